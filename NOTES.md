@@ -1,0 +1,24 @@
+# Notes
+
+## Open questions
+SPEC.md leaves these open. Each has the answer that the program gives today.
+- **What is one move?** One block slid any distance, around corners too, as published pars count
+  it. `--count steps` counts each cell of travel instead.
+- **Does "every solution" mean the shortest ones, or all?** All, however long. A bottleneck may
+  fall in the middle of a move. The start and the solved position aren't listed as bottlenecks.
+- **What is "too large to finish"?** More arrangements than `--family-limit`. Each family has the
+  table to itself, so a huge one can't crowd out a small one, and the search goes outward from all
+  of that family's solved positions together.
+- **Are families that can't be solved mapped too?** Only the drawn arrangement's, unless `--all` is
+  given, since they have no start to offer.
+- **May blocks be turned or flipped?** No. Two blocks have the same shape only if they lie the same
+  way, and a mirror image of an arrangement is another arrangement.
+
+## Rules that must always hold
+1. A start's stated par is its true shortest distance to any solved position.
+2. No arrangement of a family is farther from the goal than its hardest starts.
+3. Exchanging identical blocks never makes a new puzzle.
+4. A family too large to finish is labeled incomplete and given no hardest start.
+5. I can play a printed solution in my tray: no block crosses a wall or another block, and it ends
+   solved, in par.
+6. Every solution crosses each listed bottleneck, and no such position is left out.
