@@ -1,0 +1,78 @@
+// Sets of cells in a rectangle of up to 64, with one bit for each cell.
+
+pub const max_cells = 64
+
+// Cells are numbered in reading order, so the one at a row and column is row * width + column.
+pub type Cell = Int where 0 <= it < max_cells
+pub type Cells = u64
+pub type Side = Int where 1 <= it <= max_cells
+
+pub type Grid {
+  pub readonly width: Side,
+  pub readonly height: Side,
+  // The cells that aren't in the first column.
+  with_left_neighbor: Cells,
+}
+  claim every cell in 0..64 { has(@with_left_neighbor, cell) == (cell % @width != 0) }
+
+pub fn Grid.new(width: Side, height: Side) -> Grid {
+  require width * height <= max_cells
+  claim result.width == width and result.height == height
+
+  var with_left_neighbor: Cells = 0
+  for cell in 0..max_cells {
+    if cell % width != 0 { with_left_neighbor |= only(cell) }
+  }
+
+  Grid { width, height, with_left_neighbor }
+}
+
+// Returns the cells that are one step from any of the given ones. Those may lie below the last row,
+// so callers mask the result.
+pub inline fn Grid.neighbors(self, cells: Cells) -> Cells {
+  // A step goes left, right, up or down, and never from the end of one row to the start of the
+  // next.
+  claim every cell in 0..64 {
+    has(result, cell)
+      == ((cell % @width != 0 and has(cells, cell - 1))
+        or ((cell + 1) % @width != 0 and has(cells, cell + 1))
+        or has(cells, cell - @width)
+        or has(cells, cell + @width))
+  }
+
+  sideways = ((cells <<% 1) & @with_left_neighbor) | ((cells & @with_left_neighbor) >> 1)
+
+  // A row can have 64 cells, which is too far for one shift.
+  sideways | ((cells <<% (@width - 1)) <<% 1) | ((cells >> (@width - 1)) >> 1)
+}
+
+// Returns `from`, and all that can be reached from it by steps that stay within `open`.
+pub inline fn Grid.reachable(self, from: Cells, open: Cells) -> Cells {
+  var reached = from
+  loop {
+    wider = reached | (@neighbors(reached) & open)
+    if wider == reached { return reached }
+    reached = wider
+  }
+}
+
+pub inline fn only(cell: Cell) -> Cells { u64(1) << cell }
+
+pub inline fn has(cells: Cells, cell: Int) -> Bool {
+  0 <= cell < max_cells and (cells >> cell) & 1 == 1
+}
+
+pub inline fn first(cells: Cells) -> Cell {
+  require cells != 0
+
+  cells.trailing_zeros()
+}
+
+// Visits the cells in reading order.
+pub inline fn each_cell(cells: Cells, visit: fn(Cell)) {
+  var remaining = cells
+  while remaining != 0 {
+    visit(first(remaining))
+    remaining &= remaining - 1
+  }
+}
