@@ -1,0 +1,175 @@
+// An arrangement of blocks, packed into two words.
+//
+// A block's anchor is the first of its cells in reading order. One word has a bit for each anchor,
+// and the other has a field for each anchor's shape, in the same order. Neither says which block is
+// which, so exchanging identical blocks leaves both words as they were, with nothing to sort.
+import ./grid { Cell, Cells, has, only }
+
+pub const max_shapes = 16
+pub const word_bits = 64
+
+pub type ShapeId = Int where 0 <= it < max_shapes
+
+// The width of a shape's field. It's the same for all the arrangements of one puzzle.
+pub type FieldBits = Int where 1 <= it <= 4
+
+type Offset = Int where 0 <= it < word_bits
+
+pub data Arrangement { anchors: Cells = 0, shape_fields: u64 = 0 }
+
+// Returns none if that many blocks, of that many different shapes, don't fit in two words.
+pub fn field_bits_for(block_count: Size, shape_count: Size) -> FieldBits? {
+  claim if result is some(bits) { shape_count <= 1 << bits and block_count * bits <= word_bits }
+
+  for bits in 1..=4 {
+    if shape_count <= 1 << bits and block_count * bits <= word_bits { return bits }
+  }
+
+  none
+}
+
+pub inline fn Arrangement.shape_at(self, bits: FieldBits, anchor: Cell) -> ShapeId {
+  read_field(@shape_fields, bits, rank(@anchors, anchor) * bits)
+}
+
+pub inline fn Arrangement.with_block(
+  self,
+  bits: FieldBits,
+  anchor: Cell,
+  shape: ShapeId,
+) -> Arrangement {
+  require rank(@anchors, anchor) * bits < word_bits
+  claim never panics
+
+  Arrangement {
+    anchors: @anchors | only(anchor),
+    shape_fields: insert_field(@shape_fields, bits, rank(@anchors, anchor) * bits, shape),
+  }
+}
+
+pub inline fn Arrangement.without_block(self, bits: FieldBits, anchor: Cell) -> Arrangement {
+  Arrangement {
+    anchors: @anchors & ~only(anchor),
+    shape_fields: remove_field(@shape_fields, bits, rank(@anchors, anchor) * bits),
+  }
+}
+
+// Visits each block's anchor and shape, in reading order.
+pub inline fn Arrangement.each_block(self, bits: FieldBits, visit: fn(Cell, ShapeId)) {
+  var fields = @shape_fields
+  grid.each_cell(@anchors, anchor => {
+    visit(anchor, Int(fields & low_bits(bits)))
+    fields >>= bits
+  })
+}
+
+// Returns how many anchors come before a cell.
+inline fn rank(anchors: Cells, cell: Cell) -> Int {
+  claim 0 <= result <= cell by bits
+
+  (anchors & low_bits(cell)).count_ones()
+}
+
+inline fn read_field(word: u64, bits: FieldBits, offset: Offset) -> ShapeId {
+  Int((word >> offset) & low_bits(bits))
+}
+
+inline fn insert_field(word: u64, bits: FieldBits, offset: Offset, shape: ShapeId) -> u64 {
+  earlier = low_bits(offset)
+  (word & earlier) | (u64(shape) <<% offset) | ((word & ~earlier) <<% bits)
+}
+
+inline fn remove_field(word: u64, bits: FieldBits, offset: Offset) -> u64 {
+  earlier = low_bits(offset)
+  (word & earlier) | ((word >> bits) & ~earlier)
+}
+
+inline fn low_bits(count: Offset) -> u64 { (u64(1) << count) - 1 }
+
+// Says that a block can be added: its anchor is free, and its shape fits in a field that's unused.
+spec fn has_room(rest: Arrangement, bits: FieldBits, anchor: Cell, shape: ShapeId) -> Bool {
+  not has(rest.anchors, anchor)
+    and shape < 1 << bits
+    and (rest.anchors.count_ones() + 1) * bits <= word_bits
+    and rest.shape_fields >> (word_bits - bits) == 0
+}
+
+// A block that's put in can be read back, and taking it out leaves the others as they were.
+pub proof fn packing_loses_nothing(
+  rest: Arrangement,
+  bits: FieldBits,
+  anchor: Cell,
+  shape: ShapeId,
+) {
+  require has_room(rest, bits, anchor, shape)
+  claim rest.with_block(bits, anchor, shape).shape_at(bits, anchor) == shape
+  claim rest.with_block(bits, anchor, shape).without_block(bits, anchor) == rest
+
+  rank_after_adding(rest.anchors, anchor, anchor)
+  prove (rest.anchors | only(anchor)) & ~only(anchor) == rest.anchors by bits
+  prove rank(rest.anchors, anchor) * bits + bits <= word_bits by { cases bits }
+  field_reads_back(rest.shape_fields, bits, rank(rest.anchors, anchor) * bits, shape)
+}
+
+// The words don't depend on the order in which two blocks are put in. In particular, two identical
+// blocks that change places give the same words.
+pub proof fn order_is_forgotten(
+  rest: Arrangement,
+  bits: FieldBits,
+  a: Cell,
+  a_shape: ShapeId,
+  b: Cell,
+  b_shape: ShapeId,
+) {
+  require has_room(rest, bits, a, a_shape), has_room(rest, bits, b, b_shape), a < b
+  require (rest.anchors.count_ones() + 2) * bits <= word_bits
+  claim rest.with_block(bits, a, a_shape).with_block(bits, b, b_shape)
+    == rest.with_block(bits, b, b_shape).with_block(bits, a, a_shape)
+
+  rank_after_adding(rest.anchors, a, b)
+  rank_after_adding(rest.anchors, b, a)
+  ranks_rise(rest.anchors, a, b)
+  prove (rest.anchors | only(a)) | only(b) == (rest.anchors | only(b)) | only(a) by bits
+  prove rank(rest.anchors | only(a), b) * bits == rank(rest.anchors, b) * bits + bits
+  prove rank(rest.anchors, b) * bits + 2 * bits <= word_bits by { cases bits }
+  prove rank(rest.anchors, a) * bits <= rank(rest.anchors, b) * bits by { cases bits }
+  prove rank(rest.anchors | only(b), a) * bits == rank(rest.anchors, a) * bits
+  fields_commute(
+    rest.shape_fields,
+    bits,
+    rank(rest.anchors, a) * bits,
+    a_shape,
+    rank(rest.anchors, b) * bits,
+    b_shape,
+  )
+}
+
+proof fn rank_after_adding(anchors: Cells, added: Cell, cell: Cell) {
+  require not has(anchors, added)
+  claim rank(anchors | only(added), cell) == rank(anchors, cell) + Int(added < cell) by bits
+  claim rank(anchors, cell) <= anchors.count_ones() by bits
+}
+
+proof fn ranks_rise(anchors: Cells, a: Cell, b: Cell) {
+  require a < b
+  claim rank(anchors, a) <= rank(anchors, b) by bits
+}
+
+proof fn field_reads_back(word: u64, bits: FieldBits, offset: Offset, shape: ShapeId) {
+  require shape < 1 << bits, offset + bits <= word_bits, word >> (word_bits - bits) == 0
+  claim read_field(insert_field(word, bits, offset, shape), bits, offset) == shape by bits
+  claim remove_field(insert_field(word, bits, offset, shape), bits, offset) == word by bits
+}
+
+proof fn fields_commute(
+  word: u64,
+  bits: FieldBits,
+  a: Offset,
+  a_shape: ShapeId,
+  b: Offset,
+  b_shape: ShapeId,
+) {
+  require a_shape < 1 << bits, b_shape < 1 << bits, a <= b, b + 2 * bits <= word_bits
+  claim insert_field(insert_field(word, bits, a, a_shape), bits, b + bits, b_shape)
+    == insert_field(insert_field(word, bits, b, b_shape), bits, a, a_shape) by bits
+}
