@@ -1,0 +1,144 @@
+// A puzzle: the tray, the shapes of its blocks, and the goal.
+import ./arrangement { Arrangement, FieldBits, ShapeId }
+import ./drawing { BadPuzzle, Drawing, Row }
+import ./grid { Cell, Cells, Grid, each_cell, first, max_cells, only }
+
+// `cells` is shifted to put the anchor at bit 0. That alone can be the same for two shapes in a
+// narrow tray, so `overhang` says how many columns the shape reaches to the left of its anchor.
+pub data Outline { cells: Cells, overhang: Int }
+
+pub data Shape {
+  outline: Outline,
+  // The anchors at which it lies in the empty tray.
+  homes: Cells,
+  // The label of each block that has this shape, in alphabetical order.
+  labels: List<u8>,
+}
+
+pub data Block { anchor: Cell, shape: ShapeId }
+
+pub type Puzzle {
+  pub readonly grid: Grid,
+  pub readonly floor: Cells,
+  pub readonly shapes: List<Shape>,
+  pub readonly bits: FieldBits,
+  // The arrangement in the drawing of the tray.
+  pub readonly drawn: Arrangement,
+  pub readonly goal: List<Block>,
+}
+
+// Reads a drawing under the heading `tray:`, and another under `goal:`.
+pub fn Puzzle.parse(text: Str) -> Puzzle {
+  (tray_rows, goal_rows) = split_sections(text)
+  tray = Drawing.parse("tray", tray_rows)
+  shapes = group_by_shape(tray)
+  bits = arrangement.field_bits_for(tray.blocks.size, shapes.size) else fail BadPuzzle {
+    message: "{tray.blocks.size} blocks of {shapes.size} different shapes don't fit in two words"
+      + " (the most is 16 blocks of any shapes, 21 of 8 shapes, 32 of 4, or any number of 2)",
+  }
+
+  var drawn = Arrangement {}
+  for block in tray.blocks {
+    shape = shape_labeled(shapes, block.label) else panic("every block was given a shape")
+    drawn = drawn.with_block(bits, first(block.cells), shape)
+  }
+
+  goal = goal_blocks(tray, shapes, Drawing.parse("goal", goal_rows))
+  Puzzle { grid: tray.grid, floor: tray.floor, shapes, bits, drawn, goal }
+}
+
+// Any block of the right shape will do for each place in the goal.
+pub inline fn Puzzle.is_solved(self, position: Arrangement) -> Bool {
+  @goal.all(
+    block => grid.has(position.anchors, block.anchor)
+      and position.shape_at(@bits, block.anchor) == block.shape
+  )
+}
+
+pub inline fn Puzzle.cells_of(self, anchor: Cell, shape: ShapeId) -> Cells {
+  @shapes[shape].outline.cells << anchor
+}
+
+fn split_sections(text: Str) -> (List<Row>, List<Row>) {
+  var tray = List<Row>(), goal = List<Row>(), headings_read = 0
+  for index, raw_line in text.trim_prefix("\u{feff}").lines() {
+    (uncommented, _) = raw_line.cut_text("//")
+    row = Row { line_number: index + 1, symbols: uncommented.trim() }
+    match (headings_read, row.symbols) {
+      (_, "") => {}
+      (0, "tray:") | (1, "goal:") => headings_read += 1
+      (0, _) => fail BadPuzzle { message: "line {row.line_number}: expected the heading tray:" }
+      (1, _) => tray.push(row)
+      else => goal.push(row)
+    }
+  }
+
+  if headings_read < 2 {
+    fail BadPuzzle { message: "expected the headings tray: and goal:" }
+  }
+
+  (tray, goal)
+}
+
+// Shapes are numbered as they're met in reading order, so the labels have no effect on the search.
+fn group_by_shape(tray: Drawing) -> List<Shape> {
+  var shapes = List<Shape>()
+  for block in tray.blocks {
+    outline = outline_of(tray.grid, block.cells)
+    if edit shapes.first_where(shape => shape.outline == outline) is some(shape) {
+      shape.labels.push(block.label)
+      shape.labels.sort()
+    } else {
+      shapes.push(Shape { outline, homes: homes_of(tray, outline), labels: [block.label] })
+    }
+  }
+
+  shapes
+}
+
+fn outline_of(grid: Grid, cells: Cells) -> Outline {
+  anchor = first(cells)
+  var overhang = 0
+  each_cell(cells, cell => {
+    overhang = max(overhang, anchor % grid.width - cell % grid.width)
+  })
+
+  Outline { cells: cells >> anchor, overhang }
+}
+
+fn homes_of(tray: Drawing, outline: Outline) -> Cells {
+  var homes: Cells = 0
+  for anchor in 0..max_cells {
+    // A shape that wraps around a side, or falls off the end of the word, gets another outline.
+    cells = outline.cells <<% anchor
+    if cells & ~tray.floor == 0 and outline_of(tray.grid, cells) == outline {
+      homes |= only(anchor)
+    }
+  }
+
+  homes
+}
+
+fn shape_labeled(shapes: [Shape], label: u8) -> ShapeId? {
+  try shapes.find_where(shape => shape.labels.has(label))
+}
+
+fn goal_blocks(tray: Drawing, shapes: [Shape], goal: Drawing) -> List<Block> {
+  if goal.grid != tray.grid or goal.floor != tray.floor {
+    fail BadPuzzle { message: "the goal has to have the tray's size and walls" }
+  }
+
+  if goal.blocks.is_empty() { fail BadPuzzle { message: "the goal has no block" } }
+  goal.blocks.map(block => {
+    shape = shape_labeled(shapes, block.label)
+      else fail BadPuzzle { message: "block {Char(block.label)} of the goal isn't in the tray" }
+
+    if outline_of(goal.grid, block.cells) != shapes[shape].outline {
+      fail BadPuzzle {
+        message: "block {Char(block.label)} of the goal has another shape in the tray",
+      }
+    }
+
+    Block { anchor: first(block.cells), shape }
+  })
+}

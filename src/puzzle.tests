@@ -1,0 +1,60 @@
+import ./samples { file_of, klotski, puzzle_of }
+
+fn complaint(text: Str) -> Text {
+  _ = Puzzle.parse(text) catch problem { return problem.message }
+  "none"
+}
+
+test "blocks of the same shape are grouped" {
+  expect klotski().shapes.map(shape => shape.labels.utf8_lossy()) == ["ACDF", "B", "E", "GHIJ"]
+}
+
+test "exchanging identical blocks gives the same puzzle" {
+  expect puzzle_of("FBBD FBBD CEEA CJIA H..G", ".... .... .... .BB. .BB.") == klotski()
+}
+
+test "two shapes with the same bits are told apart" {
+  expect puzzle_of("AA A. .B BB", "AA A. .. ..").shapes.size == 2
+}
+
+test "a shape's homes avoid the walls and don't wrap around" {
+  expect puzzle_of("AA. ... .#.", "AA. ... .#.").shapes[0].homes == 0b000_011_011
+  expect puzzle_of(".A. AA. ...", ".A. AA. ...").shapes[0].homes == 0b000_110_110
+  expect puzzle_of("AA A. .. ..", "AA A. .. ..").shapes[0].homes == 0b00_01_01_01
+}
+
+test "any block of the right shape meets the goal" {
+  for (tray, is_solved) in [("A.BCC", true), ("B.ACC", true), (".ABCC", false), ("CCAB.", false)] {
+    puzzle = puzzle_of(tray, "A....")
+    expect puzzle.is_solved(puzzle.drawn) == is_solved
+  }
+}
+
+test "comments, indents, CR LF and a byte-order mark are ignored" {
+  expect Puzzle.parse("\u{feff}// Mine\r\ntray:\r\n  A. // A is oak\r\n\r\ngoal:\r\n\t.A")
+    == puzzle_of("A.", ".A")
+}
+
+test complaint {
+  ""                        => "expected the headings tray: and goal:"
+  "tray:\nA."               => "expected the headings tray: and goal:"
+  "\ngoal:\nA."             => "line 2: expected the heading tray:"
+  file_of("A.", "")         => "the goal has no cells"
+  file_of("A.", "..")       => "the goal has no block"
+  file_of("A.", "..A")      => "the goal has to have the tray's size and walls"
+  file_of("A#.", "..A")     => "the goal has to have the tray's size and walls"
+  file_of("A.", ".B")       => "block B of the goal isn't in the tray"
+  file_of("AA ..", "A. A.") => "block A of the goal has another shape in the tray"
+}
+
+test "blocks that don't fit in two words are refused" {
+  tray = "abcdefgh ijklmnop qrstuvwx yzABCDEF GG.HHH.."
+  expect complaint(file_of(tray, "a....... " + "........ ".repeat(4)))
+    .starts_with("34 blocks of 3 different shapes don't fit in two words")
+}
+
+test "a file with one byte changed is read or refused, without a panic" (at: u8, byte: u8) {
+  var file = copy file_of("AB#C ABBC D..C", "..#. .... D...").bytes
+  file[Int(at) % file.size] = byte
+  expect not complaint(file.utf8_lossy()).is_empty()
+}
