@@ -1,4 +1,8 @@
 // Puzzles for the tests to share.
+import random
+import ./arrangement { Arrangement }
+import ./grid
+import ./model { Model, Piece, Position, Spot }
 import ./puzzle { Puzzle }
 
 // Returns the text of a puzzle file, given two drawings with a space between their rows.
@@ -11,3 +15,87 @@ pub fn puzzle_of(tray: Str, goal: Str) -> Puzzle { Puzzle.parse(file_of(tray, go
 pub fn klotski() -> Puzzle {
   puzzle_of("ABBC ABBC DEEF DGHF I..J", ".... .... .... .BB. .BB.")
 }
+
+// Returns an arrangement in the model's form.
+pub fn unpacked(puzzle: Puzzle, packed: Arrangement) -> Position {
+  var position = List<Piece>()
+  packed.each_block(puzzle.bits, (anchor, shape) => {
+    var piece = List<Spot>()
+    grid.each_cell(
+      puzzle.cells_of(anchor, shape),
+      cell => piece.push((cell / puzzle.grid.width, cell % puzzle.grid.width)),
+    )
+    position.push(piece)
+  })
+
+  position
+}
+
+pub data Sample { tray: Text, goal: Text }
+
+pub fn Sample.puzzle(self) -> Puzzle { puzzle_of(@tray, @goal) }
+pub fn Sample.model(self) -> Model { Model.new(@tray, @goal) }
+
+// Makes up a crowded tray of at most 4 by 4, with one or two of its blocks in the goal.
+pub fn small_sample(seed: u64) -> Sample {
+  var rng = random.new(seed)
+  sizes = [(1, 6), (6, 1), (2, 4), (5, 2), (3, 3), (3, 3), (3, 4), (4, 3), (4, 3), (4, 4)]
+  (width, height) = sizes[rng.below(sizes.size)]
+  random_sample(edit rng, width, height, 2 + rng.below(4), 5)
+}
+
+// Blocks are added until there are `max_blocks`, or only `gaps` cells are left. Small ones are
+// likeliest, so that there are often identical ones.
+pub fn random_sample(
+  edit rng: random.Rng,
+  width: Int,
+  height: Int,
+  gaps: Int,
+  max_blocks: Int,
+) -> Sample {
+  var walls = List.filled(height, List.filled(width, u8('.')))
+
+  // One wall can't fill an edge, which the program would then trim.
+  if width > 1 and height > 1 and rng.below(3) == 0 {
+    walls[rng.below(height)][rng.below(width)] = '#'
+  }
+
+  var tray = copy walls, goal = copy walls
+  for label in "ABCDEFGHIJKLMNOP".bytes[..max_blocks] {
+    if label != 'A' and empty_spots(tray).size <= gaps { break }
+    piece = random_piece(edit rng, empty_spots(tray), [1, 1, 2, 2, 2, 3, 3, 4][rng.below(8)])
+    paint(edit tray, piece, label)
+    if label == 'A' or (label == 'B' and rng.below(3) == 0) {
+      free = empty_spots(goal)
+      places = free
+        .map(((row, column)) => model.shifted(piece, row - piece[0].0, column - piece[0].1))
+        .filter(place => place.all(spot => free.has(spot)))
+      if rng.choice(places) is some(place) { paint(edit goal, place, label) }
+    }
+  }
+
+  Sample { tray: joined(tray), goal: joined(goal) }
+}
+
+fn random_piece(edit rng: random.Rng, free: [Spot], size: Int) -> Piece {
+  var piece: Piece = [free[rng.below(free.size)]]
+  while piece.size < size {
+    beside = free.filter(
+      spot => not piece.has(spot)
+        and piece.any(own => (own.0 - spot.0).abs() + (own.1 - spot.1).abs() == 1)
+    )
+    piece.push(rng.choice(beside) else break)
+  }
+
+  piece
+}
+
+fn empty_spots(rows: [List<u8>]) -> List<Spot> {
+  model.spots_where(joined(rows), symbol => symbol == '.')
+}
+
+fn paint(edit rows: [List<u8>], piece: Piece, label: u8) {
+  for (row, column) in piece { rows[row][column] = label }
+}
+
+fn joined(rows: [List<u8>]) -> Text { rows.map(row => row.utf8_lossy()).join(" ") }

@@ -1,0 +1,69 @@
+// A slow, plain version of the rules, for the tests to compare with. It calls none of the program.
+
+// A piece is its (row, column) pairs, sorted, and a position is its pieces, sorted. So a position
+// can't tell identical blocks apart.
+pub type Spot = (Int, Int)
+pub type Piece = List<Spot>
+pub type Position = List<Piece>
+
+pub data Model { floor: List<Spot>, drawn: Position, goal: Position }
+
+// The drawings have a space between their rows.
+pub fn Model.new(tray: Str, goal: Str) -> Model {
+  Model {
+    floor: spots_where(tray, symbol => symbol != '#'),
+    drawn: position_in(tray),
+    goal: position_in(goal),
+  }
+}
+
+pub fn position_in(drawing: Str) -> Position {
+  labels = Set.of(drawing.bytes.filter(symbol => symbol.is_letter() or symbol.is_digit()))
+  labels.map(label => spots_where(drawing, symbol => symbol == label)).sorted()
+}
+
+pub fn spots_where(drawing: Str, is_wanted: fn(u8) -> Bool) -> List<Spot> {
+  var spots = List<Spot>()
+  for row, symbols in drawing.split(' ').list() {
+    for column, symbol in symbols.bytes {
+      if is_wanted(symbol) { spots.push((row, column)) }
+    }
+  }
+
+  spots
+}
+
+pub fn shifted(piece: Piece, down: Int, right: Int) -> Piece {
+  piece.map(((row, column)) => (row + down, column + right))
+}
+
+pub fn Model.fits(self, piece: Piece, others: Position) -> Bool {
+  piece.all(spot => @floor.has(spot) and not others.any(other => other.has(spot)))
+}
+
+// Returns the positions that sliding one block leads to, by one cell or by any number.
+pub fn Model.neighbors(self, position: Position, slides_far: Bool) -> List<Position> {
+  var found = List<Position>()
+  for piece in position {
+    others = position.filter(other => other != piece)
+    var places: List<Piece> = [piece], done = 0
+    while done < places.size and (slides_far or done == 0) {
+      for (down, right) in [(-1, 0), (1, 0), (0, -1), (0, 1)] {
+        next = shifted(places[done], down, right)
+        if @fits(next, others) { places.push_unique(next) }
+      }
+
+      done += 1
+    }
+
+    for place in places[1..] { found.push(with_piece(others, place)) }
+  }
+
+  found
+}
+
+fn with_piece(others: Position, piece: Piece) -> Position {
+  var position = copy others
+  position.push(piece)
+  position.sorted()
+}

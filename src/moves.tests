@@ -1,0 +1,40 @@
+import random
+import ./samples { klotski, puzzle_of, random_sample, unpacked }
+
+fn neighbors_of(puzzle: Puzzle, metric: Metric, position: Arrangement) -> List<Arrangement> {
+  var found = List<Arrangement>()
+  each_neighbor(puzzle, metric, position, next => found.push(next))
+  found
+}
+
+test "Klotski opens with four steps, or eight moves" {
+  expect neighbors_of(klotski(), :steps, klotski().drawn).size == 4
+  expect neighbors_of(klotski(), :moves, klotski().drawn).size == 8
+}
+
+test "a block can't jump a wall, or leave by one side and come back by the other" {
+  puzzle = puzzle_of(".#A .##", "A#. .##")
+  expect neighbors_of(puzzle, :moves, puzzle.drawn).is_empty()
+}
+
+test "a block slides inside a ring, and the ring around it" {
+  puzzle = puzzle_of("AAAA. A.BA. AAAA.", ".AAAA .A..A .AAAA")
+  expect neighbors_of(puzzle, :moves, puzzle.drawn).size == 2
+}
+
+test "on a random walk, the neighbors are the model's" (seed: u64, metric: Metric) {
+  var rng = random.new(seed)
+  (width, height) = [(8, 8), (64, 1), (1, 64), (2, 32), (9, 7), (4, 5), (2, 4)][rng.below(7)]
+  sample = random_sample(edit rng, width, height, 3, 16)
+  puzzle = sample.puzzle()
+  model = sample.model()
+  expect unpacked(puzzle, puzzle.drawn) == model.drawn
+
+  var position = puzzle.drawn
+  for _ in 0..4 {
+    found = neighbors_of(puzzle, metric, position)
+    expect found.map(next => unpacked(puzzle, next)).sorted()
+      == model.neighbors(unpacked(puzzle, position), metric == :moves).sorted()
+    position = rng.choice(found) else break
+  }
+}
