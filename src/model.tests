@@ -67,3 +67,23 @@ fn with_piece(others: Position, piece: Piece) -> Position {
   position.push(piece)
   position.sorted()
 }
+
+pub fn Model.is_solved(self, position: Position) -> Bool { @goal.all(piece => position.has(piece)) }
+
+// Tries each piece in every place.
+pub fn Model.all_positions(self) -> List<Position> {
+  var positions: List<Position> = [[]]
+  for piece in @drawn {
+    var longer = Set<Position>()
+    for others in positions {
+      for (row, column) in @floor {
+        place = shifted(piece, row - piece[0].0, column - piece[0].1)
+        if @fits(place, others) { longer.add(with_piece(others, place)) }
+      }
+    }
+
+    positions = longer.keys()
+  }
+
+  positions.sorted()
+}

@@ -1,0 +1,84 @@
+// Lists the ways to lay the blocks in the tray, whether or not sliding leads from one to another.
+//
+// The first undecided cell either stays empty or becomes the anchor of some shape. The choice is
+// among shapes and not blocks, so each arrangement comes up once.
+import ./arrangement { Arrangement, ShapeId, max_shapes }
+import ./grid { Cell, Cells, first, has, only }
+import ./moves { fitting_anchors }
+import ./puzzle { Block, Puzzle }
+
+// A dead end that took fewer tries than this is cheaper to find again than to remember.
+const tries_worth_remembering = 1000
+
+// What's left to do: the undecided cells, how many of them stay empty, and the blocks of each
+// shape.
+data Rest { free: Cells, gaps: Size, unplaced: [u8; max_shapes] }
+
+type Packer { dead_ends: Set<Rest> = Set(), tries: Size = 0 }
+
+// Visits every arrangement that includes the given blocks. To stop early, make `visit` fail.
+pub fn each_packing<E>(puzzle: Puzzle, fixed: [Block], visit: fn(Arrangement) fails E) {
+  var rest = Rest { free: puzzle.floor, gaps: puzzle.floor.count_ones(), unplaced: [0; max_shapes] }
+  for id, shape in puzzle.shapes {
+    rest.unplaced[id] = u8(shape.labels.size)
+    rest.gaps -= shape.labels.size * shape.outline.cells.count_ones()
+  }
+
+  var placed = Arrangement {}
+  for block in fixed {
+    placed = placed.with_block(puzzle.bits, block.anchor, block.shape)
+    rest = rest.after_placing(puzzle, block.anchor, block.shape)
+  }
+
+  var packer = Packer {}
+  _ = packer.fill(puzzle, placed, rest, visit)
+}
+
+// Returns whether there was any way to finish.
+fn Packer.fill<E>(
+  edit self,
+  puzzle: Puzzle,
+  placed: Arrangement,
+  rest: Rest,
+  visit: fn(Arrangement) fails E,
+) -> Bool {
+  if rest.free.count_ones() == rest.gaps {
+    visit(placed)
+    return true
+  }
+
+  @tries += 1
+  if not rest.has_room_for_each_shape(puzzle) or @dead_ends.has(rest) { return false }
+
+  tries_before = @tries
+  cell = first(rest.free)
+  var can_finish = false
+  for id, shape in puzzle.shapes {
+    if rest.unplaced[id] == 0 or not has(fitting_anchors(shape, rest.free), cell) { continue }
+    more = placed.with_block(puzzle.bits, cell, id)
+    if @fill(puzzle, more, rest.after_placing(puzzle, cell, id), visit) { can_finish = true }
+  }
+
+  if rest.gaps > 0 {
+    with_gap = Rest { ..rest, free: rest.free & ~only(cell), gaps: rest.gaps - 1 }
+    if @fill(puzzle, placed, with_gap, visit) { can_finish = true }
+  }
+
+  if not can_finish and @tries - tries_before >= tries_worth_remembering { @dead_ends.add(rest) }
+  can_finish
+}
+
+fn Rest.after_placing(self, puzzle: Puzzle, anchor: Cell, shape: ShapeId) -> Rest {
+  var rest = self
+  rest.free &= ~puzzle.cells_of(anchor, shape)
+  rest.unplaced[shape] -= 1
+  rest
+}
+
+fn Rest.has_room_for_each_shape(self, puzzle: Puzzle) -> Bool {
+  for id, shape in puzzle.shapes {
+    if @unplaced[id] > 0 and fitting_anchors(shape, @free) == 0 { return false }
+  }
+
+  true
+}

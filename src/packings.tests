@@ -1,0 +1,31 @@
+import ./samples { klotski, puzzle_of, small_sample, unpacked }
+
+fn packings_of(puzzle: Puzzle, fixed: [Block]) -> List<Arrangement> {
+  var found = List<Arrangement>()
+  each_packing(puzzle, fixed, position => found.push(position))
+  found
+}
+
+test "it lists each of the model's positions once" (seed: u64) {
+  sample = small_sample(seed)
+  puzzle = sample.puzzle()
+  model = sample.model()
+  expected = model.all_positions()
+  expect packings_of(puzzle, []).map(position => unpacked(puzzle, position)).sorted() == expected
+  expect packings_of(puzzle, puzzle.goal).map(position => unpacked(puzzle, position)).sorted()
+    == expected.filter(position => model.is_solved(position))
+}
+
+test "Klotski has 65,880 arrangements, of which 6,795 are solved" {
+  expect packings_of(klotski(), []).size == 65_880
+  expect packings_of(klotski(), klotski().goal).size == 6795
+}
+
+// Either large block would fit, but not both, and there are tens of millions of ways to begin.
+test "a hopeless goal is given up quickly" {
+  puzzle = puzzle_of(
+    "abcdefgh i#j#k#l# mnop.... .#.#.#.# .#.#.#.# AAAABBBB AAAABBBB AAAABBBB",
+    "........ .#.#.#.# ........ .#.#.#.# .#.#.#.# ........ ........ .......a",
+  )
+  expect packings_of(puzzle, puzzle.goal).is_empty()
+}
