@@ -87,3 +87,17 @@ pub fn Model.all_positions(self) -> List<Position> {
 
   positions.sorted()
 }
+
+// Returns the positions that steps can reach from `start` without passing through `avoided`.
+pub fn Model.reachable(self, start: Position, avoided: Position? = none) -> List<Position> {
+  var found: List<Position> = [start], seen = Set.of(found), done = 0
+  while done < found.size {
+    for next in @neighbors(found[done], false) {
+      if next != avoided and seen.add(next) { found.push(next) }
+    }
+
+    done += 1
+  }
+
+  found.sorted()
+}

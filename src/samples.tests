@@ -1,6 +1,7 @@
 // Puzzles for the tests to share.
 import random
 import ./arrangement { Arrangement }
+import ./family { Family, map_family }
 import ./grid
 import ./model { Model, Piece, Position, Spot }
 import ./puzzle { Puzzle }
@@ -14,6 +15,12 @@ pub fn puzzle_of(tray: Str, goal: Str) -> Puzzle { Puzzle.parse(file_of(tray, go
 
 pub fn klotski() -> Puzzle {
   puzzle_of("ABBC ABBC DEEF DGHF I..J", ".... .... .... .BB. .BB.")
+}
+
+pub fn drawn_family(puzzle: Puzzle) -> Family {
+  :finished(family) =
+    map_family(puzzle, puzzle.drawn, 1_000_000, _ => true) else panic("the sample is too large")
+  family
 }
 
 // Returns an arrangement in the model's form.

@@ -1,0 +1,45 @@
+// Maps a family: all the arrangements that sliding can reach from one of them.
+import ./arrangement { Arrangement }
+import ./flat_table { Table }
+import ./moves { each_neighbor }
+import ./puzzle { Puzzle }
+
+// This many arrangements are expanded together, so that the table can fetch its slots ahead.
+const batch_size = 512
+
+// Only `map_family` makes one, so a Family is always whole.
+pub type Family { pub readonly table: Table }
+
+pub type Mapping = finished(Family) | too_large | abandoned
+
+// Each member is passed to `should_continue` once, as it's found. If that returns false, the rest
+// are abandoned.
+pub fn map_family(
+  puzzle: Puzzle,
+  member: Arrangement,
+  limit: Size,
+  should_continue: fn([Arrangement]) -> Bool,
+) -> Mapping {
+  // A family that's over the limit is never called finished.
+  claim if result is :finished(family) { family.table.size() <= limit }
+
+  var table = Table.new(), neighbors = List<Arrangement>(), expanded = 0, passed_on = 0
+  _ = table.add(member)
+  loop {
+    if not should_continue(table.arrangements[passed_on..]) { return :abandoned }
+    passed_on = table.size()
+    if table.size() > limit { return :too_large }
+    if expanded == table.size() { return :finished(Family { table }) }
+
+    end = min(expanded + batch_size, table.size())
+    neighbors.clear()
+
+    // A move is a run of steps, so steps alone reach the whole family, and there are fewer of them.
+    for position in table.arrangements[expanded..end] {
+      each_neighbor(puzzle, :steps, position, next => neighbors.push(next))
+    }
+
+    table.add_all(neighbors)
+    expanded = end
+  }
+}
