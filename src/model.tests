@@ -101,3 +101,22 @@ pub fn Model.reachable(self, start: Position, avoided: Position? = none) -> List
 
   found.sorted()
 }
+
+// Searches forward from one start, which is the opposite way to the program.
+pub fn Model.par(self, start: Position, slides_far: Bool) -> Int? {
+  var layer: List<Position> = [start], seen = Set.of(layer), par = 0
+  while not layer.is_empty() {
+    if layer.any(position => @is_solved(position)) { return par }
+    var next_layer = List<Position>()
+    for position in layer {
+      for next in @neighbors(position, slides_far) {
+        if seen.add(next) { next_layer.push(next) }
+      }
+    }
+
+    layer = next_layer
+    par += 1
+  }
+
+  none
+}
