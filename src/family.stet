@@ -10,6 +10,10 @@ const batch_size = 512
 // Only `map_family` makes one, so a Family is always whole.
 pub type Family { pub readonly table: Table }
 
+pub inline fn Family.number_of(self, member: Arrangement) -> Size {
+  @table.number_of(member) else panic("sliding never leaves a family")
+}
+
 pub type Mapping = finished(Family) | too_large | abandoned
 
 // Each member is passed to `should_continue` once, as it's found. If that returns false, the rest
