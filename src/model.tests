@@ -120,3 +120,12 @@ pub fn Model.par(self, start: Position, slides_far: Bool) -> Int? {
 
   none
 }
+
+// Takes out each position in turn, and sees whether the start can still be solved.
+pub fn Model.bottlenecks(self, start: Position) -> List<Position> {
+  @reachable(start).filter(avoided => {
+    avoided != start
+      and not @is_solved(avoided)
+      and not @reachable(start, avoided).any(position => @is_solved(position))
+  })
+}

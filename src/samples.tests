@@ -4,6 +4,7 @@ import ./arrangement { Arrangement }
 import ./family { Family, map_family }
 import ./grid
 import ./model { Model, Piece, Position, Spot }
+import ./packings { each_packing }
 import ./puzzle { Puzzle }
 
 // Returns the text of a puzzle file, given two drawings with a space between their rows.
@@ -43,12 +44,41 @@ pub data Sample { tray: Text, goal: Text }
 pub fn Sample.puzzle(self) -> Puzzle { puzzle_of(@tray, @goal) }
 pub fn Sample.model(self) -> Model { Model.new(@tray, @goal) }
 
-// Makes up a crowded tray of at most 4 by 4, with one or two of its blocks in the goal.
+const max_small_arrangements = 300
+
+type TooMany {}
+
+// Makes up a crowded tray of at most 4 by 4, with one or two of its blocks in the goal. The model's
+// time grows with the square of the number of arrangements, so that's kept small.
 pub fn small_sample(seed: u64) -> Sample {
   var rng = random.new(seed)
-  sizes = [(1, 6), (6, 1), (2, 4), (5, 2), (3, 3), (3, 3), (3, 4), (4, 3), (4, 3), (4, 4)]
-  (width, height) = sizes[rng.below(sizes.size)]
-  random_sample(edit rng, width, height, 2 + rng.below(4), 5)
+  sizes = [(1, 6), (6, 1), (2, 4), (5, 2), (3, 3), (3, 3), (3, 4), (4, 3), (4, 3), (4, 4), (4, 4)]
+
+  // Most random trays are jammed, so only some of those are kept.
+  may_be_dull = rng.below(4) == 0
+  loop {
+    (width, height) = sizes[rng.below(sizes.size)]
+    sample = random_sample(edit rng, width, height, 2 + rng.below(5), 8)
+    puzzle = sample.puzzle()
+    if is_small(puzzle) and (may_be_dull or is_lively(puzzle)) { return sample }
+  }
+}
+
+fn is_lively(puzzle: Puzzle) -> Bool {
+  members = drawn_family(puzzle).table.arrangements
+  members.size >= 20 and members.any(position => puzzle.is_solved(position))
+}
+
+fn is_small(puzzle: Puzzle) -> Bool {
+  var count = 0
+  each_packing(puzzle, [], _ => {
+    count += 1
+    if count > max_small_arrangements { fail TooMany {} }
+  }) catch _ {
+    return false
+  }
+
+  true
 }
 
 // Blocks are added until there are `max_blocks`, or only `gaps` cells are left. Small ones are
