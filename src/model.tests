@@ -129,3 +129,12 @@ pub fn Model.bottlenecks(self, start: Position) -> List<Position> {
       and not @reachable(start, avoided).any(position => @is_solved(position))
   })
 }
+
+pub fn Model.families(self) -> List<List<Position>> {
+  var families = List<List<Position>>()
+  for position in @all_positions() {
+    if not families.any(family => family.has(position)) { families.push(@reachable(position)) }
+  }
+
+  families
+}

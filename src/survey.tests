@@ -1,0 +1,125 @@
+import ./model { Position }
+import ./samples { klotski, puzzle_of, small_sample, unpacked }
+
+const roomy = Settings {
+  metric: :moves,
+  includes_unsolvable: false,
+  family_limit: 100_000,
+  survey_limit: 100_000,
+  families_kept: 1000,
+  starts_kept: 1000,
+}
+
+fn tally_of(families: [List<Position>]) -> Tally {
+  Tally { families: families.size, arrangements: families.sum(family => family.size) }
+}
+
+test "Klotski's blocks have 898 families" {
+  survey = run_survey(klotski(), Settings {
+    ..roomy,
+    includes_unsolvable: true,
+    families_kept: 2,
+    starts_kept: 1,
+  })
+
+  expect survey.solvable.families + survey.unsolvable.families == 898
+  expect survey.solvable.arrangements + survey.unsolvable.arrangements == 65_880
+  expect survey.drawn == :par(81) and survey.hardest.size == 2
+  expect survey.hardest.all(family => family.size == 25_955 and family.starts.size == 1)
+}
+
+test "small families are finished beside ones that are too large" {
+  survey = run_survey(klotski(), Settings { ..roomy, family_limit: 1000, starts_kept: 1 })
+  whole = run_survey(klotski(), Settings { ..roomy, starts_kept: 1 })
+  expect survey.drawn == :incomplete and not survey.incomplete.is_empty()
+  expect survey.hardest == whole.hardest.filter(family => family.size <= 1000)
+  expect survey.solvable.arrangements == whole.solvable.arrangements - 2 * 25_955
+}
+
+test "the survey is cut short only if a family is left" {
+  puzzle = puzzle_of("A.BCC", "A....")
+  expect run_survey(puzzle, Settings { ..roomy, survey_limit: 3 }).was_cut_short
+  expect not run_survey(puzzle, Settings { ..roomy, survey_limit: 4 }).was_cut_short
+}
+
+test "a goal that the blocks can't be packed around has no families" {
+  expect run_survey(puzzle_of("ABB", ".A."), roomy)
+    == Survey { drawn: :unsolvable, unsolvable: Tally { families: 1, arrangements: 1 } }
+}
+
+test "the survey is the model's, under any limit" (
+  seed: u64,
+  metric: Metric,
+  includes_unsolvable: Bool,
+  limit: u8?,
+) {
+  sample = small_sample(seed)
+  puzzle = sample.puzzle()
+  model = sample.model()
+  family_limit = if limit is some(n) { 1 + Int(n) % 60 } else { roomy.family_limit }
+  survey = run_survey(puzzle, Settings { ..roomy, metric, includes_unsolvable, family_limit })
+
+  var solvable = List<List<Position>>()
+  var unsolvable = List<List<Position>>()
+  var too_large = List<List<Position>>()
+  for family in model.families() {
+    can_be_solved = family.any(position => model.is_solved(position))
+    if not (can_be_solved or includes_unsolvable or family.has(model.drawn)) { continue }
+    edit group = if family.size > family_limit {
+      too_large
+    } else if can_be_solved {
+      solvable
+    } else {
+      unsolvable
+    }
+
+    group.push(family)
+  }
+
+  expect survey.solvable == tally_of(solvable) and survey.unsolvable == tally_of(unsolvable)
+  expect not survey.was_cut_short
+
+  // The families that are labeled incomplete are exactly those over the limit.
+  labeled = survey.incomplete.map(member => unpacked(puzzle, member))
+  expect labeled.all(member => too_large.any(family => family.has(member)))
+  expect too_large.all(family => labeled.any(member => family.has(member)))
+
+  expect survey.drawn
+    == if too_large.any(family => family.has(model.drawn)) {
+      Verdict.incomplete
+    } else if model.par(model.drawn, metric == :moves) is some(par) {
+      :par(par)
+    } else {
+      :unsolvable
+    }
+
+  var expected = List<(Int, Int, Int, Int, List<Position>)>()
+  for family in solvable {
+    pars = family.map(position => model.par(position, metric == :moves) else panic("it's solvable"))
+    par = pars.max() else panic("a family isn't empty")
+    var starts = List<Position>()
+    for i, position in family {
+      if pars[i] == par { starts.push(position) }
+    }
+
+    if par > 0 {
+      expected.push((par, family.size, pars.count(each => each == 0), starts.size, starts))
+    }
+  }
+
+  found = survey.hardest.map(family => {
+    starts = family.starts.map(start => unpacked(puzzle, start.position)).sorted()
+    (Int(family.par), Int(family.size), Int(family.solved_count), Int(family.start_count), starts)
+  })
+
+  expect found.sorted() == expected.sorted()
+  expect found.map(family => (-family.0, -family.1)).is_sorted()
+}
+
+test "keeping fewer families and starts keeps the first of them" (seed: u64) {
+  puzzle = small_sample(seed).puzzle()
+  expect run_survey(puzzle, Settings { ..roomy, families_kept: 2, starts_kept: 1 }).hardest
+    == run_survey(puzzle, roomy).hardest
+      .first_items(2)
+      .map(family => HardFamily { ..family, starts: family.starts[..1] })
+}
