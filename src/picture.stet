@@ -1,0 +1,65 @@
+// Draws arrangements, in the same symbols that a puzzle file uses.
+import ./arrangement { Arrangement, max_shapes }
+import ./drawing { empty, wall }
+import ./grid { each_cell, has }
+import ./puzzle { Puzzle }
+import ./solution { Step }
+
+const page_width = 80
+const gutter = 3
+
+// Unlike an arrangement, a picture says which block is which.
+pub type Picture { width: Size, symbols: List<u8> }
+
+// Identical blocks get their labels in reading order.
+pub fn Picture.new(puzzle: Puzzle, position: Arrangement) -> Picture {
+  var symbols = List.filled_by(
+    puzzle.grid.width * puzzle.grid.height,
+    cell => if has(puzzle.floor, cell) { empty } else { wall },
+  )
+  var labels_used = [0; max_shapes]
+  position.each_block(puzzle.bits, (anchor, shape) => {
+    label = puzzle.shapes[shape].labels[labels_used[shape]]
+    labels_used[shape] += 1
+    each_cell(puzzle.cells_of(anchor, shape), cell => { symbols[cell] = label })
+  })
+
+  Picture { width: puzzle.grid.width, symbols }
+}
+
+pub fn Picture.label_of(self, step: Step) -> Char { Char(@symbols[step.from]) }
+
+// The block keeps its label, so that the reader can follow it through a solution.
+pub fn Picture.slide(edit self, step: Step) {
+  label = @symbols[step.from]
+  before = copy @symbols
+  @symbols = before.map(symbol => if symbol == label { empty } else { symbol })
+  for cell, symbol in before {
+    if symbol == label { @symbols[cell + step.to - step.from] = label }
+  }
+}
+
+// Returns a line for the caption, and one for each row.
+pub fn Picture.captioned(self, caption: Str) -> List<Text> {
+  var lines: List<Text> = [caption]
+  for row in @symbols.chunks(@width) { lines.push(row.utf8_lossy()) }
+  lines
+}
+
+// Sets panels of equal height side by side, as many as fit the page, with a blank line after each
+// such band.
+pub fn side_by_side(panels: [List<Text>], indent: Size) -> Text {
+  widest = panels.flat_map(panel => panel.map(line => line.size)).max() else return ""
+  column_width = widest + gutter
+  var page = ""
+  for band in panels.chunks(max((page_width - indent + gutter) / column_width, 1)) {
+    for row in 0..band[0].size {
+      line = band.map(panel => panel[row].pad_end(column_width)).join("")
+      page.add("{" ".repeat(indent)}{line.trim_end()}\n")
+    }
+
+    page.add("\n")
+  }
+
+  page
+}
