@@ -7,6 +7,7 @@ import ./solution { Step }
 
 const page_width = 80
 const gutter = 3
+const min_column_height = 5
 
 // Unlike an arrangement, a picture says which block is which.
 pub type Picture { width: Size, symbols: List<u8> }
@@ -50,11 +51,10 @@ pub fn Picture.captioned(self, caption: Str) -> List<Text> {
 // such band.
 pub fn side_by_side(panels: [List<Text>], indent: Size) -> Text {
   widest = panels.flat_map(panel => panel.map(line => line.size)).max() else return ""
-  column_width = widest + gutter
   var page = ""
-  for band in panels.chunks(max((page_width - indent + gutter) / column_width, 1)) {
+  for band in panels.chunks(column_count(widest, indent)) {
     for row in 0..band[0].size {
-      line = band.map(panel => panel[row].pad_end(column_width)).join("")
+      line = band.map(panel => panel[row].pad_end(widest + gutter)).join("")
       page.add("{" ".repeat(indent)}{line.trim_end()}\n")
     }
 
@@ -62,4 +62,23 @@ pub fn side_by_side(panels: [List<Text>], indent: Size) -> Text {
   }
 
   page
+}
+
+// Sets lines in columns that are read downward, with a blank line after them.
+pub fn columns(lines: [Text], indent: Size) -> Text {
+  widest = lines.map(line => line.size).max() else return ""
+  height =
+    max(lines.size.ceil_div(column_count(widest, indent)), min(lines.size, min_column_height))
+  var panels = List<List<Text>>()
+  for column in lines.chunks(height) {
+    var panel = copy column
+    panel.grow_to(height, "")
+    panels.push(panel)
+  }
+
+  side_by_side(panels, indent)
+}
+
+fn column_count(widest: Size, indent: Size) -> Int {
+  max((page_width - indent + gutter) / (widest + gutter), 1)
 }

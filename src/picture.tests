@@ -25,3 +25,8 @@ test "panels wrap at the edge of the page" {
   expect side_by_side([[wide], [wide], [wide]], 1) == " {wide}   {wide}\n\n {wide}\n\n"
   expect side_by_side([[wide], [wide]], 50).lines().size == 4
 }
+
+test "columns are read downward" {
+  expect columns(["a", "b"], 0) == "a\nb\n\n"
+  expect columns(["a", "b", "c", "d", "e", "f", "g"], 0) == "a   f\nb   g\nc\nd\ne\n\n"
+}

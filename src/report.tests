@@ -1,0 +1,126 @@
+import ./model { Model, Piece, position_in, shifted, spots_where }
+import ./samples { puzzle_of, small_sample }
+import ./survey { run_survey }
+
+const roomy = Settings {
+  metric: :moves,
+  includes_unsolvable: false,
+  family_limit: 100_000,
+  survey_limit: 100_000,
+  families_kept: 1,
+  starts_kept: 1,
+}
+
+fn report_of(tray: Str, goal: Str, settings: Settings = roomy) -> Text {
+  puzzle = puzzle_of(tray, goal)
+  write_report(puzzle, settings, run_survey(puzzle, settings))
+}
+
+test "a whole report" {
+  expect report_of("ABB..", "..A..", Settings { ..roomy, includes_unsolvable: true }) == """
+    Tray:         5 by 1, with 2 blocks of 2 shapes
+    As drawn:     par 2 moves
+    Solvable:     12 arrangements in 2 families
+    Unsolvable:   0 arrangements in 0 families
+    Hardest par:  2 moves
+
+    Family 1: 6 arrangements, 1 solved, 3 hardest starts
+
+      Start 1.1: par 2 moves
+
+        start    solved
+        ABB..    ..ABB
+
+        1. B right 2
+        2. A right 2
+
+        Every solution crosses 2 bottlenecks:
+
+        during 1   during 2
+        A.BB.      .A.BB
+
+    """
+}
+
+test "a bottleneck can come between two moves" {
+  expect report_of("ABB.", ".A..").ends_with("1 bottleneck:\n\n    after 1\n    A.BB\n")
+}
+
+test "an incomplete family is labeled, and has no start" {
+  expect report_of("AB...", "A...B", Settings { ..roomy, family_limit: 9 }) == """
+    Tray:         5 by 1, with 2 blocks of 1 shape
+    As drawn:     in an incomplete family, so its par is unknown
+    Solvable:     0 arrangements in 0 families
+    Incomplete:   at least one family is over --family-limit, and isn't counted
+    Hardest par:  unknown
+
+    Incomplete: each arrangement below is in a family of more than 9,
+    which is given no hardest start. Two of them may be in the same family.
+
+        incomplete
+        AB...
+
+    """
+}
+
+test "a finished family's par isn't called the hardest while another is unfinished" {
+  expect report_of("A...#..", "....#.A", Settings { ..roomy, family_limit: 3 })
+    .contains("Hardest par:  unknown, but the finished families reach 1 move\n")
+
+  cut_short = report_of("A.BCC", "A....", Settings { ..roomy, survey_limit: 1 })
+  expect cut_short.contains("Cut short:") and cut_short.contains("Hardest par:  unknown, but")
+}
+
+test "it says why there's no start" {
+  expect report_of("ABB", ".A.").ends_with("none, since no arrangement meets the goal\n")
+  expect report_of("ABB", "A..").ends_with("none, since whatever can be solved is solved already\n")
+}
+
+test "exchanging identical blocks changes nothing in the report" {
+  expect report_of("AB. CDD EE.", "... ... ..A") == report_of("CA. BEE DD.", "... ... ..B")
+}
+
+// Reads the printed start and instructions as the woodworker would, and plays them on the model.
+test "the printed solution can be played, and takes its par" (seed: u64, metric: Metric) {
+  sample = small_sample(seed)
+  model = sample.model()
+  paragraphs =
+    report_of(sample.tray, sample.goal, Settings { ..roomy, metric }).split_text("\n\n").list()
+  [_, _, heading, pictures, instructions, ..] = paragraphs else return
+  start = picture_in(pictures, 0)
+  var pieces = Map<u8, Piece>()
+  for label in start.bytes.filter(symbol => symbol.is_letter()) {
+    pieces[label] = spots_where(start, symbol => symbol == label)
+  }
+
+  moves = instructions.lines()
+    .flat_map(line => line.split_text("   ").map(cell => cell.trim()))
+    .filter(cell => not cell.is_empty())
+    .sorted_by(cell => cell.cut('.').0.to_int() else panic("a move has a number"))
+  for move in moves {
+    play(model, edit pieces, move.cut_text(". ").1 else panic("a move has a number"))
+  }
+
+  expect heading.contains(": par {moves.size} ")
+  expect model.par(position_in(start), metric == :moves) == moves.size
+  expect model.is_solved(pieces.values())
+  expect pieces.values().sorted() == position_in(picture_in(pictures, 1))
+}
+
+fn picture_in(paragraph: Str, column: Int) -> Text {
+  paragraph.lines()[1..].map(line => line.words().list()[column]).join(" ")
+}
+
+fn play(model: Model, edit pieces: Map<u8, Piece>, move: Str) {
+  label = move[0]
+  others = pieces.values().filter(piece => piece != pieces[label])
+  for run in move[2..].split_text(", ") {
+    (direction, count) = run.cut(' ')
+    for _ in 0..((count else "1").to_int() else panic("a count is a number")) {
+      down = Int(direction == "down") - Int(direction == "up")
+      right = Int(direction == "right") - Int(direction == "left")
+      pieces[label] = shifted(pieces[label], down, right)
+      expect model.fits(pieces[label], others)
+    }
+  }
+}
