@@ -1,12 +1,12 @@
 // Measures how far each arrangement of a family is from the goal, by a breadth-first search that
 // starts from all of the family's solved positions together. Any slide can be undone, so the
 // distance out from the goal is also the distance back to it.
+import parallel
 import ./arrangement { Arrangement }
-import ./family { Family }
+import ./family { Family, batch_size, round_size }
 import ./moves { Metric, each_neighbor }
 import ./puzzle { Puzzle }
 
-const batch_size = 512
 const unreached = u32.max_value()
 
 pub type Distances {
@@ -52,26 +52,42 @@ fn next_layer(
   distance: u32,
   edit by_number: [u32],
 ) -> List<u32> {
-  var next = List<u32>(), neighbors = List<Arrangement>()
-  for batch in layer.chunks(batch_size) {
-    neighbors.clear()
-    for number in batch {
-      each_neighbor(
-        puzzle,
-        metric,
-        family.table.arrangements[number],
-        found => neighbors.push(found),
-      )
-    }
-
-    family.table.find_all(neighbors, (_, found) => {
-      number = found else panic("a family has all of its members' neighbors")
-      if by_number[number] == unreached {
+  var next = List<u32>()
+  for round in layer.chunks(round_size) {
+    finds = parallel.map(
+      round.chunks(batch_size).list(),
+      batch => unreached_neighbors(puzzle, metric, family, by_number, batch),
+    )
+    for found in finds {
+      for number in found {
+        if by_number[number] != unreached { continue }
         by_number[number] = distance
-        next.push(u32(number))
+        next.push(number)
       }
-    })
+    }
   }
 
   next
+}
+
+fn unreached_neighbors(
+  puzzle: Puzzle,
+  metric: Metric,
+  family: Family,
+  by_number: [u32],
+  batch: [u32],
+) -> List<u32> {
+  // Each read from a large list has a short loop to itself, so that the cache misses overlap.
+  positions = batch.map(number => family.table.arrangements[number])
+  var neighbors = List<Arrangement>(), numbers = List<u32>()
+  for position in positions {
+    each_neighbor(puzzle, metric, position, next => neighbors.push(next))
+  }
+
+  family.table.find_all(
+    neighbors,
+    (_, number) => numbers.push(u32(number else panic("sliding never leaves a family"))),
+  )
+  numbers.retain(number => by_number[number] == unreached)
+  numbers
 }
