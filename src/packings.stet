@@ -3,7 +3,7 @@
 // The first undecided cell either stays empty or becomes the anchor of some shape. The choice is
 // among shapes and not blocks, so each arrangement comes up once.
 import ./arrangement { Arrangement, ShapeId, max_shapes }
-import ./grid { Cell, Cells, first, has, only }
+import ./grid { Cell, Cells, each_cell, first, has, only }
 import ./moves { fitting_anchors }
 import ./puzzle { Block, Puzzle }
 
@@ -48,7 +48,7 @@ fn Packer.fill<E>(
   }
 
   @tries += 1
-  if not rest.has_room_for_each_shape(puzzle) or @dead_ends.has(rest) { return false }
+  if rest.is_hopeless(puzzle) or @dead_ends.has(rest) { return false }
 
   tries_before = @tries
   cell = first(rest.free)
@@ -75,10 +75,16 @@ fn Rest.after_placing(self, puzzle: Puzzle, anchor: Cell, shape: ShapeId) -> Res
   rest
 }
 
-fn Rest.has_room_for_each_shape(self, puzzle: Puzzle) -> Bool {
+// A quick test that finds most dead ends early: a shape has nowhere to go, or more cells are out of
+// every shape's reach than may stay empty.
+fn Rest.is_hopeless(self, puzzle: Puzzle) -> Bool {
+  var uncovered = @free
   for id, shape in puzzle.shapes {
-    if @unplaced[id] > 0 and fitting_anchors(shape, @free) == 0 { return false }
+    if @unplaced[id] == 0 { continue }
+    anchors = fitting_anchors(shape, @free)
+    if anchors == 0 { return true }
+    each_cell(shape.outline.cells, offset => { uncovered &= ~(anchors << offset) })
   }
 
-  true
+  uncovered.count_ones() > @gaps
 }
