@@ -14,12 +14,12 @@ import ./survey { Count, Limit, Settings, run_survey }
 // empty cell with a period, and a wall with #.
 data Options {
   file: cli.File?,
-  count: Metric = :moves,            // a move slides a block any distance, and a step one cell
-  families: Count = 3,               // show the N hardest families
-  starts: Count = 2,                 // show N of each family's hardest starts
-  all: Bool,                         // also map the families that can't be solved
-  family_limit: Limit = 20_000_000,  // give up on a family of more than N arrangements
-  survey_limit: Limit = 20_000_000,  // begin no more families after N solved positions
+  count: Metric = :moves,             // a move slides a block any distance, and a step one cell
+  families: Count = 3,                // show the N hardest families
+  starts: Count = 2,                  // show N of each family's hardest starts
+  all: Bool,                          // also map the families that can't be solved
+  family_limit: Limit = 20_000_000,   // give up on a family of more than N arrangements
+  survey_limit: Limit = 100_000_000,  // begin no more families after looking at N arrangements
 }
 
 Options is cli.Cli { file as "FILE", count as "--count" }

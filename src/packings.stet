@@ -7,17 +7,25 @@ import ./grid { Cell, Cells, each_cell, first, has, only }
 import ./moves { fitting_anchors }
 import ./puzzle { Block, Puzzle }
 
-// A dead end that took fewer tries than this is cheaper to find again than to remember.
-const tries_worth_remembering = 1000
+// A dead end that leads to fewer others than this is cheaper to find again than to remember.
+const worth_remembering = 1000
 
 // What's left to do: the undecided cells, how many of them stay empty, and the blocks of each
 // shape.
 data Rest { free: Cells, gaps: Size, unplaced: [u8; max_shapes] }
 
-type Packer { dead_ends: Set<Rest> = Set(), tries: Size = 0 }
+type Packer { costly_dead_ends: Set<Rest> = Set(), dead_ends_met: Size = 0, dead_end_limit: Size }
 
-// Visits every arrangement that includes the given blocks. To stop early, make `visit` fail.
-pub fn each_packing<E>(puzzle: Puzzle, fixed: [Block], visit: fn(Arrangement) fails E) {
+pub data TooManyDeadEnds {}
+
+// Visits every arrangement that includes the given blocks. To stop early, make `visit` fail. A
+// tight jigsaw can take any amount of time between two arrangements, which is why there's a limit.
+pub fn each_packing<E>(
+  puzzle: Puzzle,
+  fixed: [Block],
+  dead_end_limit: Size,
+  visit: fn(Arrangement) fails E,
+) {
   var rest = Rest { free: puzzle.floor, gaps: puzzle.floor.count_ones(), unplaced: [0; max_shapes] }
   for id, shape in puzzle.shapes {
     rest.unplaced[id] = u8(shape.labels.size)
@@ -30,7 +38,7 @@ pub fn each_packing<E>(puzzle: Puzzle, fixed: [Block], visit: fn(Arrangement) fa
     rest = rest.after_placing(puzzle, block.anchor, block.shape)
   }
 
-  var packer = Packer {}
+  var packer = Packer { dead_end_limit }
   _ = packer.fill(puzzle, placed, rest, visit)
 }
 
@@ -47,10 +55,12 @@ fn Packer.fill<E>(
     return true
   }
 
-  @tries += 1
-  if rest.is_hopeless(puzzle) or @dead_ends.has(rest) { return false }
+  if rest.is_hopeless(puzzle) or @costly_dead_ends.has(rest) {
+    @count_dead_end()
+    return false
+  }
 
-  tries_before = @tries
+  met_before = @dead_ends_met
   cell = first(rest.free)
   var can_finish = false
   for id, shape in puzzle.shapes {
@@ -64,8 +74,17 @@ fn Packer.fill<E>(
     if @fill(puzzle, placed, with_gap, visit) { can_finish = true }
   }
 
-  if not can_finish and @tries - tries_before >= tries_worth_remembering { @dead_ends.add(rest) }
+  if not can_finish {
+    @count_dead_end()
+    if @dead_ends_met - met_before >= worth_remembering { @costly_dead_ends.add(rest) }
+  }
+
   can_finish
+}
+
+fn Packer.count_dead_end(edit self) {
+  @dead_ends_met += 1
+  if @dead_ends_met > @dead_end_limit { fail TooManyDeadEnds {} }
 }
 
 fn Rest.after_placing(self, puzzle: Puzzle, anchor: Cell, shape: ShapeId) -> Rest {

@@ -1,8 +1,12 @@
 import ./samples { klotski, puzzle_of, small_sample, unpacked }
 
-fn packings_of(puzzle: Puzzle, fixed: [Block]) -> List<Arrangement> {
+fn packings_of(
+  puzzle: Puzzle,
+  fixed: [Block],
+  dead_end_limit: Size = 1_000_000,
+) -> List<Arrangement> {
   var found = List<Arrangement>()
-  each_packing(puzzle, fixed, position => found.push(position))
+  each_packing(puzzle, fixed, dead_end_limit, position => found.push(position))
   found
 }
 
@@ -28,4 +32,5 @@ test "a hopeless goal is given up quickly" {
     "........ .#.#.#.# ........ .#.#.#.# .#.#.#.# ........ ........ .......a",
   )
   expect packings_of(puzzle, puzzle.goal).is_empty()
+  expect packings_of(puzzle, puzzle.goal, 100) fails TooManyDeadEnds {}
 }

@@ -36,7 +36,7 @@ fn summary(puzzle: Puzzle, settings: Settings, survey: Survey) -> Text {
   }
 
   if survey.was_cut_short {
-    lines.add("Cut short:    --survey-limit was reached before every family was looked at\n")
+    lines.add("Cut short:    --survey-limit was reached, so there may be more families\n")
   }
 
   "{lines}Hardest par:  {hardest_par_text(settings.metric, survey)}\n\n"

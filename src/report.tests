@@ -6,7 +6,7 @@ const roomy = Settings {
   metric: :moves,
   includes_unsolvable: false,
   family_limit: 100_000,
-  survey_limit: 100_000,
+  survey_limit: 1_000_000,
   families_kept: 1,
   starts_kept: 1,
 }

@@ -71,7 +71,7 @@ fn is_lively(puzzle: Puzzle) -> Bool {
 
 fn is_small(puzzle: Puzzle) -> Bool {
   var count = 0
-  each_packing(puzzle, [], _ => {
+  each_packing(puzzle, [], 1_000_000, _ => {
     count += 1
     if count > max_small_arrangements { fail TooMany {} }
   }) catch _ {

@@ -5,7 +5,7 @@ import ./distances { Distances }
 import ./family { Family, Mapping, map_family }
 import ./flat_table { Table }
 import ./moves { Metric }
-import ./packings { each_packing }
+import ./packings { TooManyDeadEnds, each_packing }
 import ./puzzle { Puzzle }
 import ./solution { Move, solve }
 
@@ -47,23 +47,29 @@ pub data Survey {
   // A member of each family that was too large. Two searches of one family may both give up before
   // they meet, so it can be here twice.
   incomplete: List<Arrangement> = [],
-  // The survey limit was reached while there were still families to look at.
+  // The survey limit was reached, so some families may be missing.
   was_cut_short: Bool = false,
 }
+
+// `looked_at` counts the arrangements of every search, whether or not it finished.
+type Progress { seeds_met: Table, looked_at: Size = 0 }
 
 type OverSurveyLimit {}
 
 // A search begins from each seed that no earlier search has met. The seeds are the solved
 // positions, or every arrangement if unsolvable families are wanted too.
 pub fn run_survey(puzzle: Puzzle, settings: Settings) -> Survey {
-  var survey = Survey {}, seeds_met = Table.new()
-  survey.drawn = survey.explore(puzzle, settings, puzzle.drawn, edit seeds_met)
-  each_packing(puzzle, if settings.includes_unsolvable { [] } else { puzzle.goal[..] }, seed => {
-    if seeds_met.has(seed) { return }
-    if seeds_met.size() >= settings.survey_limit { fail OverSurveyLimit {} }
-    _ = survey.explore(puzzle, settings, seed, edit seeds_met)
-  }) catch _ {
-    survey.was_cut_short = true
+  var survey = Survey {}, progress = Progress { seeds_met: Table.new() }
+  survey.drawn = survey.explore(puzzle, settings, puzzle.drawn, edit progress)
+  fixed = if settings.includes_unsolvable { [] } else { puzzle.goal[..] }
+  each_packing(puzzle, fixed, settings.survey_limit, seed => {
+    if progress.seeds_met.has(seed) { return }
+    if progress.looked_at >= settings.survey_limit { fail OverSurveyLimit {} }
+    _ = survey.explore(puzzle, settings, seed, edit progress)
+  }) catch e {
+    match e {
+      OverSurveyLimit(_) | TooManyDeadEnds(_) => survey.was_cut_short = true
+    }
   }
 
   survey
@@ -75,9 +81,9 @@ fn Survey.explore(
   puzzle: Puzzle,
   settings: Settings,
   member: Arrangement,
-  edit seeds_met: Table,
+  edit progress: Progress,
 ) -> Verdict {
-  match map_unmet_family(puzzle, settings, member, edit seeds_met) {
+  match progress.map_unmet_family(puzzle, settings, member) {
     :abandoned => :incomplete
     :too_large => {
       @incomplete.push(member)
@@ -98,17 +104,18 @@ fn Survey.explore(
 
 // An earlier search that finished met all of its family's seeds, so this one can't be in that
 // family. If it comes to a seed that's been met, it's in one that's known to be too large.
-fn map_unmet_family(
+fn Progress.map_unmet_family(
+  edit self,
   puzzle: Puzzle,
   settings: Settings,
   member: Arrangement,
-  edit seeds_met: Table,
 ) -> Mapping {
   map_family(puzzle, member, settings.family_limit, found => {
+    @looked_at += found.size
     seeds = found.filter(position => settings.includes_unsolvable or puzzle.is_solved(position))
-    size_before = seeds_met.size()
-    seeds_met.add_all(seeds)
-    seeds_met.size() == size_before + seeds.size
+    size_before = @seeds_met.size()
+    @seeds_met.add_all(seeds)
+    @seeds_met.size() == size_before + seeds.size
   })
 }
 

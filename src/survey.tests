@@ -5,7 +5,7 @@ const roomy = Settings {
   metric: :moves,
   includes_unsolvable: false,
   family_limit: 100_000,
-  survey_limit: 100_000,
+  survey_limit: 1_000_000,
   families_kept: 1000,
   starts_kept: 1000,
 }
@@ -36,10 +36,26 @@ test "small families are finished beside ones that are too large" {
   expect survey.solvable.arrangements == whole.solvable.arrangements - 2 * 25_955
 }
 
+// The families have 12 arrangements between them, and the drawn one has 6.
 test "the survey is cut short only if a family is left" {
-  puzzle = puzzle_of("A.BCC", "A....")
-  expect run_survey(puzzle, Settings { ..roomy, survey_limit: 3 }).was_cut_short
-  expect not run_survey(puzzle, Settings { ..roomy, survey_limit: 4 }).was_cut_short
+  puzzle = puzzle_of("ABB..", "..A..")
+  expect run_survey(puzzle, Settings { ..roomy, survey_limit: 6 }).was_cut_short
+  expect run_survey(puzzle, Settings { ..roomy, survey_limit: 7 }) == run_survey(puzzle, roomy)
+}
+
+test "searches that give up count toward the survey limit" {
+  puzzle = puzzle_of("ABB..", "..A..")
+  survey = run_survey(puzzle, Settings { ..roomy, family_limit: 3, survey_limit: 4 })
+  expect survey == Survey { incomplete: [puzzle.drawn], was_cut_short: true }
+}
+
+test "so do the dead ends of a jigsaw" {
+  puzzle = puzzle_of(
+    "aaccbbbf aeccbdff aeegiddf leggidhh ljjjikh. lmpjkkkk mmmnnnoo ..mn.noo",
+    "........ ".repeat(5) + "..p..... ........ ........",
+  )
+
+  expect run_survey(puzzle, Settings { ..roomy, survey_limit: 10_000 }).was_cut_short
 }
 
 test "a goal that the blocks can't be packed around has no families" {
