@@ -1,6 +1,6 @@
 // Finds the ways that the blocks of an arrangement can slide.
 import ./arrangement { Arrangement, ShapeId }
-import ./grid { Cell, Cells, each_cell, only }
+import ./grid { Cell, Cells, each_cell, has, only }
 import ./puzzle { Puzzle, Shape }
 
 // What a par counts. A move slides one block any distance, and a step slides it by one cell.
@@ -47,6 +47,14 @@ pub inline fn each_loose_block(
 
 // Tests all 64 anchors at once, by shifting each of the shape's cells back onto its anchor.
 pub inline fn fitting_anchors(shape: Shape, free: Cells) -> Cells {
+  // A block fits exactly where it lies in the tray and all of its cells are free.
+  claim every anchor in 0..64 {
+    has(result, anchor)
+      == (has(shape.homes, anchor) and every offset in 0..64 {
+        if has(shape.outline.cells, offset) { has(free, anchor + offset) }
+      })
+  }
+
   var anchors = shape.homes
   each_cell(shape.outline.cells, offset => { anchors &= free >> offset })
   anchors

@@ -81,7 +81,7 @@ fn start_section(puzzle: Puzzle, start: Start) -> Text {
     for step_index, step in move {
       picture.slide(step)
       steps_taken += 1
-      if start.bottlenecks.has(steps_taken) {
+      if start.bottlenecks.has(Size(steps_taken)) {
         when = if step_index == move.size - 1 { "after" } else { "during" }
         bottlenecks.push(picture.captioned("{when} {index + 1}"))
       }

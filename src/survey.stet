@@ -83,6 +83,12 @@ fn Survey.explore(
   member: Arrangement,
   edit progress: Progress,
 ) -> Verdict {
+  // A family that wasn't finished is given no start, and neither is one that's over the limit.
+  claim if result == :incomplete { @hardest == old @hardest }
+  claim if every family in old @hardest { family.size <= settings.family_limit } {
+    every family in @hardest { family.size <= settings.family_limit }
+  }
+
   match progress.map_unmet_family(puzzle, settings, member) {
     :abandoned => :incomplete
     :too_large => {
