@@ -24,3 +24,14 @@ SPEC.md leaves these open. Each has the answer that the program gives today.
 5. I can play a printed solution in my tray: no block crosses a wall or another block, and it ends
    solved, in par.
 6. Every solution crosses each listed bottleneck, and no such position is left out.
+
+## Other rules
+- One block moves at a time, so blocks that could only slide together are stuck.
+- A block's cells have to be joined by their sides, and the goal has to repeat the tray's walls.
+- Families are ranked by par, then by size. One in which everything is solved has no start to show.
+- In each start, identical blocks take their labels in reading order, and keep them through its
+  solution. So a block with another label than the goal's may end up in the goal's place.
+- If any family is incomplete, or the survey is cut short, the puzzle's hardest par is reported as
+  unknown. The finished families still get their starts.
+- One huge family may be listed as incomplete more than once, if it was entered at places too far
+  apart for the searches to meet.

@@ -1,0 +1,7 @@
+// Bring the long block to the right.
+tray:
+AAB.
+#..#
+goal:
+..AA
+#..#
