@@ -107,7 +107,6 @@ pub proof fn packing_loses_nothing(
 
   rank_after_adding(rest.anchors, anchor, anchor)
   prove (rest.anchors | only(anchor)) & ~only(anchor) == rest.anchors by bits
-  prove rank(rest.anchors, anchor) * bits + bits <= word_bits by { cases bits }
   field_reads_back(rest.shape_fields, bits, rank(rest.anchors, anchor) * bits, shape)
 }
 
@@ -129,11 +128,6 @@ pub proof fn order_is_forgotten(
   rank_after_adding(rest.anchors, a, b)
   rank_after_adding(rest.anchors, b, a)
   ranks_rise(rest.anchors, a, b)
-  prove (rest.anchors | only(a)) | only(b) == (rest.anchors | only(b)) | only(a) by bits
-  prove rank(rest.anchors | only(a), b) * bits == rank(rest.anchors, b) * bits + bits
-  prove rank(rest.anchors, b) * bits + 2 * bits <= word_bits by { cases bits }
-  prove rank(rest.anchors, a) * bits <= rank(rest.anchors, b) * bits by { cases bits }
-  prove rank(rest.anchors | only(b), a) * bits == rank(rest.anchors, a) * bits
   fields_commute(
     rest.shape_fields,
     bits,
