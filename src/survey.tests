@@ -1,4 +1,6 @@
+import random
 import ./model { Position }
+import ./plain { plain_survey, without_solutions }
 import ./samples { klotski, puzzle_of, small_sample, unpacked }
 
 const roomy = Settings {
@@ -138,4 +140,26 @@ test "keeping fewer families and starts keeps the first of them" (seed: u64) {
     == run_survey(puzzle, roomy).hardest
       .first_items(2)
       .map(family => HardFamily { ..family, starts: family.starts[..1] })
+}
+
+test "the survey is the plain one, wherever the limits fall" (
+  seed: u64,
+  metric: Metric,
+  includes_unsolvable: Bool,
+) {
+  var rng = random.new(seed)
+  puzzle = small_sample(seed).puzzle()
+  for _ in 0..8 {
+    settings = Settings {
+      metric,
+      includes_unsolvable,
+      family_limit: 1 + rng.below([8, 40, 400][rng.below(3)]),
+      survey_limit: 1 + rng.below([40, 400, 4000][rng.below(3)]),
+      families_kept: 1 + rng.below(4),
+      starts_kept: 1 + rng.below(4),
+    }
+
+    expect without_solutions(run_survey(puzzle, settings))
+      == plain_survey(puzzle, settings, family.round_size)
+  }
 }

@@ -1,0 +1,117 @@
+// The survey as it was before it was tuned: one search at a time, with Sets and Maps.
+//
+// The model says what's true of a puzzle. This also fixes what the rules leave open: which starts
+// come first, how ties are ranked, and exactly where each limit takes effect.
+import ./arrangement { Arrangement }
+import ./moves { Metric, each_neighbor }
+import ./packings { each_packing }
+import ./puzzle { Puzzle }
+import ./survey { HardFamily, Settings, Start, Survey, Verdict }
+
+// Returns each arrangement's distance from the sources, in the order that they're found.
+pub fn plain_distances(
+  puzzle: Puzzle,
+  metric: Metric,
+  sources: [Arrangement],
+) -> Map<Arrangement, Size> {
+  var distances = Map.of(sources, source => (source, Size(0))), queue = copy sources, done = 0
+  while done < queue.size {
+    position = queue[done]
+    distance = distances[position]
+    done += 1
+    each_neighbor(puzzle, metric, position, next => {
+      if not distances.has(next) {
+        distances[next] = distance + 1
+        queue.push(next)
+      }
+    })
+  }
+
+  distances
+}
+
+type Run { round_size: Size, survey: Survey, seeds_met: Set<Arrangement>, looked_at: Size = 0 }
+type OverLimit {}
+
+// Its starts have no solutions or bottlenecks.
+pub fn plain_survey(puzzle: Puzzle, settings: Settings, round_size: Size) -> Survey {
+  var run = Run { round_size, survey: Survey {}, seeds_met: Set() }
+  run.survey.drawn = run.explore(puzzle, settings, puzzle.drawn)
+  fixed = if settings.includes_unsolvable { [] } else { puzzle.goal[..] }
+  each_packing(puzzle, fixed, settings.survey_limit, seed => {
+    if run.seeds_met.has(seed) { return }
+    if run.looked_at >= settings.survey_limit { fail OverLimit {} }
+    _ = run.explore(puzzle, settings, seed)
+  }) catch _ {
+    run.survey.was_cut_short = true
+  }
+
+  run.survey
+}
+
+pub fn without_solutions(take survey: Survey) -> Survey {
+  for edit family in survey.hardest {
+    family.starts = family.starts.map(start => bare_start(start.position))
+  }
+
+  survey
+}
+
+fn bare_start(position: Arrangement) -> Start { Start { position, moves: [], bottlenecks: [] } }
+
+fn Run.explore(edit self, puzzle: Puzzle, settings: Settings, member: Arrangement) -> Verdict {
+  members = @map_family(puzzle, settings, member) else return :incomplete
+  solved = members.filter(position => puzzle.is_solved(position))
+  edit tally = if solved.is_empty() { @survey.unsolvable } else { @survey.solvable }
+  tally.families += 1
+  tally.arrangements += members.size
+
+  pars = plain_distances(puzzle, settings.metric, solved)
+  par = pars.values().max() else return :unsolvable
+  hardest = pars.keys().filter(position => pars[position] == par)
+  if par > 0 {
+    @survey.hardest.push(HardFamily {
+      size: members.size,
+      solved_count: solved.size,
+      par,
+      start_count: hardest.size,
+      starts: hardest.first_items(settings.starts_kept).map(bare_start),
+    })
+
+    @survey.hardest.sort_by(family => (-family.par, -family.size))
+    @survey.hardest.truncate(settings.families_kept)
+  }
+
+  :par(pars[member])
+}
+
+fn Run.map_family(
+  edit self,
+  puzzle: Puzzle,
+  settings: Settings,
+  member: Arrangement,
+) -> List<Arrangement>? {
+  var members: List<Arrangement> = [member], seen = Set.of(members), expanded = 0, counted = 0
+  loop {
+    var was_met = false
+    for position in members[counted..] {
+      @looked_at += 1
+      is_seed = settings.includes_unsolvable or puzzle.is_solved(position)
+      if is_seed and not @seeds_met.add(position) { was_met = true }
+    }
+
+    counted = members.size
+    if was_met { return none }
+    if members.size > settings.family_limit {
+      @survey.incomplete.push(member)
+      return none
+    }
+
+    if expanded == members.size { return members }
+    round = copy members[expanded..].first_items(@round_size)
+    expanded += round.size
+    for position in round {
+      each_neighbor(puzzle, :steps, position, next => if seen.add(next) { members.push(next) })
+    }
+  }
+}
