@@ -13,15 +13,16 @@ pub type ShapeId = Int where 0 <= it < max_shapes
 // The width of a shape's field. It's the same for all the arrangements of one puzzle.
 pub type FieldBits = Int where 1 <= it <= 4
 
-type Offset = Int where 0 <= it < word_bits
+pub type Offset = Int where 0 <= it < word_bits
 
 pub data Arrangement { anchors: Cells = 0, shape_fields: u64 = 0 }
 
 // Returns none if that many blocks, of that many different shapes, don't fit in two words.
+// The fields are as wide as can be, since the slider is fastest with four bits.
 pub fn field_bits_for(block_count: Size, shape_count: Size) -> FieldBits? {
   claim if result is some(bits) { shape_count <= 1 << bits and block_count * bits <= word_bits }
 
-  for bits in 1..=4 {
+  for bits in reverse 1..=4 {
     if shape_count <= 1 << bits and block_count * bits <= word_bits { return bits }
   }
 
@@ -74,12 +75,12 @@ inline fn read_field(word: u64, bits: FieldBits, offset: Offset) -> ShapeId {
   Int((word >> offset) & low_bits(bits))
 }
 
-inline fn insert_field(word: u64, bits: FieldBits, offset: Offset, shape: ShapeId) -> u64 {
+pub inline fn insert_field(word: u64, bits: FieldBits, offset: Offset, shape: ShapeId) -> u64 {
   earlier = low_bits(offset)
   (word & earlier) | (u64(shape) <<% offset) | ((word & ~earlier) <<% bits)
 }
 
-inline fn remove_field(word: u64, bits: FieldBits, offset: Offset) -> u64 {
+pub inline fn remove_field(word: u64, bits: FieldBits, offset: Offset) -> u64 {
   earlier = low_bits(offset)
   (word & earlier) | ((word >> bits) & ~earlier)
 }
