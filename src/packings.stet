@@ -8,11 +8,11 @@ import ./moves { fitting_anchors }
 import ./puzzle { Block, Puzzle }
 
 // A dead end that leads to fewer others than this is cheaper to find again than to remember.
-const worth_remembering = 1000
+pub const worth_remembering = 1000
 
 // What's left to do: the undecided cells, how many of them stay empty, and the blocks of each
 // shape.
-data Rest { free: Cells, gaps: Size, unplaced: [u8; max_shapes] }
+pub data Rest { free: Cells, gaps: Size, unplaced: [u8; max_shapes] }
 
 type Packer { costly_dead_ends: Set<Rest> = Set(), dead_ends_met: Size = 0, dead_end_limit: Size }
 
@@ -26,20 +26,28 @@ pub fn each_packing<E>(
   dead_end_limit: Size,
   visit: fn(Arrangement) fails E,
 ) {
+  var packer = Packer { dead_end_limit }
+  _ = packer.fill(puzzle, arrangement_of(puzzle, fixed), Rest.around(puzzle, fixed), visit)
+}
+
+pub fn arrangement_of(puzzle: Puzzle, blocks: [Block]) -> Arrangement {
+  var placed = Arrangement {}
+  for block in blocks {
+    placed = placed.with_block(puzzle.bits, block.anchor, block.shape)
+  }
+
+  placed
+}
+
+pub fn Rest.around(puzzle: Puzzle, fixed: [Block]) -> Rest {
   var rest = Rest { free: puzzle.floor, gaps: puzzle.floor.count_ones(), unplaced: [0; max_shapes] }
   for id, shape in puzzle.shapes {
     rest.unplaced[id] = u8(shape.labels.size)
     rest.gaps -= shape.labels.size * shape.outline.cells.count_ones()
   }
 
-  var placed = Arrangement {}
-  for block in fixed {
-    placed = placed.with_block(puzzle.bits, block.anchor, block.shape)
-    rest = rest.after_placing(puzzle, block.anchor, block.shape)
-  }
-
-  var packer = Packer { dead_end_limit }
-  _ = packer.fill(puzzle, placed, rest, visit)
+  for block in fixed { rest = rest.after_placing(puzzle, block.anchor, block.shape) }
+  rest
 }
 
 // Returns whether there was any way to finish.
@@ -50,7 +58,7 @@ fn Packer.fill<E>(
   rest: Rest,
   visit: fn(Arrangement) fails E,
 ) -> Bool {
-  if rest.free.count_ones() == rest.gaps {
+  if rest.is_done() {
     visit(placed)
     return true
   }
@@ -63,16 +71,13 @@ fn Packer.fill<E>(
   met_before = @dead_ends_met
   cell = first(rest.free)
   var can_finish = false
-  for id, shape in puzzle.shapes {
-    if rest.unplaced[id] == 0 or not has(fitting_anchors(shape, rest.free), cell) { continue }
+  for id in 0..puzzle.shapes.size {
+    if not rest.can_place(puzzle, cell, id) { continue }
     more = placed.with_block(puzzle.bits, cell, id)
     if @fill(puzzle, more, rest.after_placing(puzzle, cell, id), visit) { can_finish = true }
   }
 
-  if rest.gaps > 0 {
-    with_gap = Rest { ..rest, free: rest.free & ~only(cell), gaps: rest.gaps - 1 }
-    if @fill(puzzle, placed, with_gap, visit) { can_finish = true }
-  }
+  if rest.gaps > 0 and @fill(puzzle, placed, rest.after_gap(cell), visit) { can_finish = true }
 
   if not can_finish {
     @count_dead_end()
@@ -87,7 +92,19 @@ fn Packer.count_dead_end(edit self) {
   if @dead_ends_met > @dead_end_limit { fail TooManyDeadEnds {} }
 }
 
-fn Rest.after_placing(self, puzzle: Puzzle, anchor: Cell, shape: ShapeId) -> Rest {
+pub inline fn Rest.is_done(self) -> Bool { @free.count_ones() == @gaps }
+
+pub inline fn Rest.can_place(self, puzzle: Puzzle, anchor: Cell, shape: ShapeId) -> Bool {
+  @unplaced[shape] > 0
+    and has(puzzle.shapes[shape].homes, anchor)
+    and puzzle.cells_of(anchor, shape) & ~@free == 0
+}
+
+pub inline fn Rest.after_gap(self, cell: Cell) -> Rest {
+  Rest { ..self, free: @free & ~only(cell), gaps: @gaps - 1 }
+}
+
+pub inline fn Rest.after_placing(self, puzzle: Puzzle, anchor: Cell, shape: ShapeId) -> Rest {
   var rest = self
   rest.free &= ~puzzle.cells_of(anchor, shape)
   rest.unplaced[shape] -= 1
@@ -96,7 +113,7 @@ fn Rest.after_placing(self, puzzle: Puzzle, anchor: Cell, shape: ShapeId) -> Res
 
 // A quick test that finds most dead ends early: a shape has nowhere to go, or more cells are out of
 // every shape's reach than may stay empty.
-fn Rest.is_hopeless(self, puzzle: Puzzle) -> Bool {
+pub fn Rest.is_hopeless(self, puzzle: Puzzle) -> Bool {
   var uncovered = @free
   for id, shape in puzzle.shapes {
     if @unplaced[id] == 0 { continue }

@@ -1,0 +1,254 @@
+// Numbers the packings in the order of `each_packing`, without going through them.
+//
+// Many ways to begin leave the same cells and blocks, so the choices form a graph that's far
+// smaller than the list: 240 million arrangements take some 100,000 choices. An arrangement's
+// number is the count of packings under the choices that it passes over.
+import ./arrangement { Arrangement, FieldBits, max_shapes }
+import ./grid { first, max_cells }
+import ./packings { Rest, arrangement_of, worth_remembering }
+import ./puzzle { Block, Puzzle }
+
+// A link holds a row of links in its low bits, and a count of packings in the rest.
+const row_bits = 24
+const row_mask: u64 = (1 << row_bits) - 1
+const max_packings = (1 << (64 - row_bits)) - 1
+
+type ChoiceId = u32
+const no_choice: ChoiceId = 0
+
+// One place for the next block in reading order, from which there are `count` ways to finish.
+// `then` is the first choice for the block after it, and `otherwise` the next one for this block.
+data Choice {
+  count: Size = 0,
+  then: ChoiceId = no_choice,
+  otherwise: ChoiceId = no_choice,
+  anchor: u8 = 0,
+  shape: u8 = 0,
+}
+
+pub type Catalog {
+  pub readonly size: Size,
+  // How many packings `each_packing` visits before it meets too many dead ends, if it does.
+  pub readonly cut_short_at: Size?,
+  bits: FieldBits,
+  shape_count: Int where 0 <= it <= max_shapes,
+  fixed: Arrangement,
+  choices: List<Choice>,
+  first_choice: ChoiceId,
+  // The same choices, laid out so that a block's anchor and shape pick one from its row.
+  links: List<u64>,
+  first_row: u64,
+}
+
+// Returns none if there are too many packings to number, or over `max_rests` ways to be left.
+pub fn Catalog.of(
+  puzzle: Puzzle,
+  fixed: [Block],
+  dead_end_limit: Size,
+  max_rests: Size,
+) -> Catalog? {
+  var counter = Counter { dead_end_limit, max_rests }
+  whole = counter.count(puzzle, Rest.around(puzzle, fixed)) catch _ { return none }
+  Counter { choices, cut_short_at, .. } = take counter
+  var linker = Linker { shape_count: puzzle.shapes.size, rows: List.filled(choices.size, u32(0)) }
+  first_row = linker.row_of(choices, whole.first_choice) catch _ { return none }
+  Catalog {
+    size: whole.count,
+    cut_short_at,
+    bits: puzzle.bits,
+    shape_count: puzzle.shapes.size,
+    fixed: arrangement_of(puzzle, fixed),
+    choices,
+    first_choice: whole.first_choice,
+    links: take linker.links,
+    first_row,
+  }
+}
+
+// The arrangement has to be one of the catalog's.
+pub inline fn Catalog.number_of(self, position: Arrangement) -> Size {
+  var others = position
+  grid.each_cell(@fixed.anchors, anchor => { others = others.without_block(@bits, anchor) })
+  links = @links[..]
+  var link = @first_row, number = 0
+  others.each_block(@bits, (anchor, shape) => {
+    link = links[Int(link & row_mask) + (anchor * @shape_count + shape)]
+    number += Int(link >> row_bits)
+  })
+
+  number
+}
+
+// Finds arrangements by number. It remembers its way to the last one, so a near one is quick.
+pub type Bookmark { path: List<Turn> = [] }
+
+// `placed` is what lay in the tray before this choice, whose first packing has number `start`.
+data Turn { choice: ChoiceId, start: Size, placed: Arrangement }
+
+pub fn Bookmark.new() -> Bookmark { Bookmark {} }
+
+pub inline fn Catalog.arrangement_at(self, edit bookmark: Bookmark, number: Size) -> Arrangement {
+  require number < @size
+
+  var turn = Turn { choice: @first_choice, start: 0, placed: @fixed }
+  while bookmark.path.pop() is some(last) {
+    earlier = bookmark.path.last() else break
+    if last.start <= number < earlier.start + @choices[earlier.choice].count {
+      turn = last
+      break
+    }
+  }
+
+  while turn.choice != no_choice {
+    choice = @choices[turn.choice]
+    if number < turn.start + choice.count {
+      bookmark.path.push(turn)
+      turn.placed = turn.placed.with_block(@bits, choice.anchor, choice.shape)
+      turn.choice = choice.then
+    } else {
+      turn.start += choice.count
+      turn.choice = choice.otherwise
+    }
+  }
+
+  turn.placed
+}
+
+type TooLarge {}
+
+// `dead_ends` is how many `each_packing` would meet if it came to the same Rest again.
+data Finishes { count: Size = 0, dead_ends: Size = 0, first_choice: ChoiceId = no_choice }
+
+// Follows `each_packing`, but skips over what it has been through before.
+type Counter {
+  dead_end_limit: Size,
+  max_rests: Size,
+  known: Map<Rest, Finishes> = Map(),
+  choices: List<Choice> = [Choice {}],
+  packings_passed: Size = 0,
+  dead_ends_passed: Size = 0,
+  cut_short_at: Size? = none,
+}
+
+fn Counter.count(edit self, puzzle: Puzzle, rest: Rest) -> Finishes {
+  if rest.is_done() { return @pass(Finishes { count: 1 }) }
+
+  // If the limit falls inside, it has to go through again to find where.
+  if @known.get(rest) is some(known) and not @reaches_limit(known) { return @pass(known) }
+  if rest.is_hopeless(puzzle) { return @pass(Finishes { dead_ends: 1 }) }
+
+  passed_before = @dead_ends_passed
+  var finishes = @count_choices(puzzle, rest)
+  if finishes.count == 0 {
+    finishes.dead_ends += @pass(Finishes { dead_ends: 1 }).dead_ends
+    if @dead_ends_passed - passed_before >= worth_remembering { finishes.dead_ends = 1 }
+  }
+
+  // Past the limit they no longer matter, and there could be more than a word can count.
+  if @cut_short_at is not none { finishes.dead_ends = 0 }
+  @known[rest] = finishes
+  if @known.size > @max_rests or @packings_passed > max_packings { fail TooLarge {} }
+  finishes
+}
+
+fn Counter.count_choices(edit self, puzzle: Puzzle, rest: Rest) -> Finishes {
+  cell = first(rest.free)
+  var total = Finishes {}, last = no_choice
+  for shape in 0..puzzle.shapes.size {
+    if not rest.can_place(puzzle, cell, shape) { continue }
+    after = @count(puzzle, rest.after_placing(puzzle, cell, shape))
+    total.dead_ends += after.dead_ends
+    if after.count == 0 { continue }
+
+    id = u32(@choices.size)
+    @choices.push(Choice {
+      count: after.count,
+      then: after.first_choice,
+      anchor: u8(cell),
+      shape: u8(shape),
+    })
+
+    total.count += after.count
+    @chain(edit total, last, id)
+    last = id
+  }
+
+  if rest.gaps > 0 {
+    after = @count(puzzle, rest.after_gap(cell))
+    total.dead_ends += after.dead_ends
+    total.count += after.count
+    @chain(edit total, last, after.first_choice)
+  }
+
+  total
+}
+
+fn Counter.chain(edit self, edit total: Finishes, last: ChoiceId, next: ChoiceId) {
+  if last == no_choice { total.first_choice = next } else { @choices[last].otherwise = next }
+}
+
+fn Counter.reaches_limit(self, finishes: Finishes) -> Bool {
+  @cut_short_at is none and @dead_ends_passed + finishes.dead_ends > @dead_end_limit
+}
+
+fn Counter.pass(edit self, finishes: Finishes) -> Finishes {
+  if @reaches_limit(finishes) { @cut_short_at = @packings_passed }
+  if @cut_short_at is none { @dead_ends_passed += finishes.dead_ends }
+  @packings_passed += finishes.count
+  finishes
+}
+
+const unused_link = u64.max_value()
+
+// How far from the end of the links a new row may begin.
+const overlap = 12
+
+// A row uses few of its places, so rows are laid over each other. The first links are left unused,
+// so that no row has to begin at or before 0.
+type Linker {
+  shape_count: Size,
+  rows: List<u32>,
+  links: List<u64> = List.filled(max_cells * max_shapes + overlap, unused_link),
+}
+
+// Returns the row for a choice and those that follow it for the same block.
+fn Linker.row_of(edit self, choices: [Choice], first_choice: ChoiceId) -> u32 {
+  if first_choice == no_choice or @rows[first_choice] != 0 { return @rows[first_choice] }
+  each_choice(choices, first_choice, choice => { _ = @row_of(choices, choice.then) })
+
+  var row = @links.size - overlap - @column_of(choices[first_choice]), passed_over: u64 = 0
+  while not @has_room(choices, first_choice, row) { row += 1 }
+  if row > Int(row_mask) { fail TooLarge {} }
+  each_choice(choices, first_choice, choice => {
+    at = row + @column_of(choice)
+    if at >= @links.size { @links.grow_to(at + 1, unused_link) }
+    @links[at] = (passed_over << row_bits) | u64(@rows[choice.then])
+    passed_over += u64(choice.count)
+  })
+
+  @rows[first_choice] = u32(row)
+  u32(row)
+}
+
+inline fn Linker.has_room(self, choices: [Choice], first_choice: ChoiceId, row: Int) -> Bool {
+  var id = first_choice
+  while id != no_choice {
+    link = @links.get(row + @column_of(choices[id])) else break
+    if link != unused_link { return false }
+    id = choices[id].otherwise
+  }
+
+  true
+}
+
+inline fn Linker.column_of(self, choice: Choice) -> Int {
+  Int(choice.anchor) * @shape_count + Int(choice.shape)
+}
+
+inline fn each_choice<E>(choices: [Choice], first_choice: ChoiceId, visit: fn(Choice) fails E) {
+  var id = first_choice
+  while id != no_choice {
+    visit(choices[id])
+    id = choices[id].otherwise
+  }
+}

@@ -1,0 +1,49 @@
+import ./packings { each_packing }
+import ./samples { klotski, puzzle_of, small_sample }
+
+fn expect_same_as_each_packing(puzzle: Puzzle, fixed: [Block], dead_end_limit: Size) {
+  catalog = Catalog.of(puzzle, fixed, dead_end_limit, 1_000_000) else panic("it's small")
+  var number: Size = 0, bookmark = Bookmark.new()
+  each_packing(puzzle, fixed, dead_end_limit, position => {
+    expect catalog.number_of(position) == number
+    expect catalog.arrangement_at(edit bookmark, number) == position
+    number += 1
+  }) catch _ {
+    expect catalog.cut_short_at == number
+    return
+  }
+
+  expect catalog.size == number and catalog.cut_short_at is none
+}
+
+test "it numbers the packings in order, and stops where they do" (seed: u64, limit: u8) {
+  puzzle = small_sample(seed).puzzle()
+  for dead_end_limit in [Int(limit) % 8, Int(limit), 1_000_000] {
+    expect_same_as_each_packing(puzzle, [], dead_end_limit)
+    expect_same_as_each_packing(puzzle, puzzle.goal, dead_end_limit)
+  }
+}
+
+test "a jigsaw's costly dead ends count as one when they're met again" {
+  puzzle = puzzle_of(
+    "aaccbbb aeccbdd aeegidd leggihh ljjjik. lmmjkkk",
+    "aa..... a...... a...... " + "....... ".repeat(3),
+  )
+  expect_same_as_each_packing(puzzle, [], each(5000, 40_000, 150_000))
+}
+
+test "a bookmark can go back and forth" (numbers: List<u16>) {
+  catalog = Catalog.of(klotski(), [], 0, 1_000_000) else panic("it's small")
+  expect catalog.size == 65_880
+  var bookmark = Bookmark.new()
+  for number in numbers {
+    expect catalog.number_of(catalog.arrangement_at(edit bookmark, number)) == Int(number)
+  }
+}
+
+test "there's none if it would be too large" {
+  expect Catalog.of(klotski(), [], 1_000_000, 10) is none
+  roomy =
+    puzzle_of("abcdefgh ijklmnop " + "........ ".repeat(6), "a....... " + "........ ".repeat(7))
+  expect Catalog.of(roomy, [], 1_000_000, 1_000_000) is none
+}
