@@ -110,7 +110,7 @@ inline fn number_mask(slots: [u32]) -> u32 { u32(slots.size - 1) }
 inline fn hash(position: Arrangement) -> u64 { mix(mix(position.anchors) ^ position.shape_fields) }
 
 // Lets each bit affect both ends of the result. The factor is 2^64 over the golden ratio.
-inline fn mix(word: u64) -> u64 {
+pub inline fn mix(word: u64) -> u64 {
   factor = u64(0x9e37_79b9_7f4a_7c15)
   (word *% factor) ^ word.mul_high(factor)
 }

@@ -1,0 +1,116 @@
+// A flat table with one or two bits for each number of a catalog.
+//
+// While few of its words are in use they're hashed, so its memory follows what's been marked,
+// however large the catalog is. Once that saves little, each word moves to its own index.
+import ./flat_table
+
+const initial_slots = 1024
+const prefetch_distance = 24
+
+pub type Width = Int where 1 <= it <= 2
+
+// A number that hasn't been marked has 0.
+pub type Mark = Int where 0 <= it <= 3
+
+// A slot is vacant if its word is 0.
+data Slot { index: Size = 0, word: u64 = 0 }
+
+// One of the lists is empty. The number of slots is a power of two, and at least half are vacant.
+pub type Marks {
+  width: Width,
+  word_count: Size,
+  words: List<u64> = [],
+  slots: List<Slot> = [],
+  slots_used: Size = 0,
+}
+
+// Has room for the numbers below `size`.
+pub fn Marks.new(size: Size, width: Width) -> Marks {
+  var marks = Marks { width, word_count: size * width / 64 + 1 }
+  marks.rehash(initial_slots)
+  marks
+}
+
+pub inline fn Marks.get(self, number: Size) -> Mark {
+  bit = number * @width
+  Int((@word_at(bit / 64) >> (bit % 64)) & field_mask(@width))
+}
+
+pub inline fn Marks.word_at(self, index: Size) -> u64 {
+  if @slots.is_empty() { @words[index] } else { @slots[slot_for(@slots, index)].word }
+}
+
+// Returns false, and changes nothing, if the number has a mark already.
+pub inline fn Marks.add(edit self, number: Size, mark: Mark) -> Bool {
+  bit = number * @width
+  if @slots.is_empty() {
+    return add_to_word(edit @words[bit / 64], bit % 64, @width, mark)
+  }
+
+  edit slot = @slots[slot_for(@slots, bit / 64)]
+  @slots_used += Int(slot.word == 0)
+  slot.index = bit / 64
+  is_new = add_to_word(edit slot.word, bit % 64, @width, mark)
+  if @slots_used > @slots.size / 2 { @rehash(2 * @slots.size) }
+  is_new
+}
+
+// Returns the indexes of the numbers that had no mark.
+pub simd fn Marks.add_all(edit self, numbers: [Size], mark: Mark) -> List<u32> {
+  require 0 < mark < 1 << @width, numbers.size < 1 << 32
+
+  var fresh = List.filled(numbers.size, u32(0)), count: Size = 0
+  width = @width
+  if @slots.is_empty() {
+    edit words = @words[..]
+    for number in numbers.first_items(prefetch_distance) { words.prefetch(number * width / 64) }
+    for i, number in numbers {
+      if numbers.get(i + prefetch_distance) is some(later) { words.prefetch(later * width / 64) }
+      bit = number * width
+      fresh[count] = u32(i)
+      count += Int(add_to_word(edit words[bit / 64], bit % 64, width, mark))
+    }
+  } else {
+    for i, number in numbers {
+      if numbers.get(i + prefetch_distance) is some(later) {
+        @slots.prefetch(home_slot(@slots, later * width / 64))
+      }
+
+      fresh[count] = u32(i)
+      count += Int(@add(number, mark))
+    }
+  }
+
+  fresh.truncate(count)
+  fresh
+}
+
+fn Marks.rehash(edit self, slot_count: Size) {
+  used = @slots.take().into_filtered(slot => slot.word != 0)
+  if @word_count <= 4 * slot_count {
+    @words = List.filled(@word_count, u64(0))
+    for slot in used { @words[slot.index] = slot.word }
+  } else {
+    @slots = List.filled(slot_count, Slot {})
+    for slot in used { @slots[slot_for(@slots, slot.index)] = slot }
+  }
+}
+
+inline fn add_to_word(edit word: u64, offset: Int, width: Width, mark: Mark) -> Bool {
+  is_new = (word >> offset) & field_mask(width) == 0
+  word |= u64(mark * Int(is_new)) <<% offset
+  is_new
+}
+
+inline fn field_mask(width: Width) -> u64 { u64(2 * width - 1) }
+
+// Returns the slot that has a word, or the one where it belongs.
+inline fn slot_for(slots: [Slot], index: Size) -> Int {
+  var at = home_slot(slots, index)
+  while (slots[at].word != 0) & (slots[at].index != index) { at = (at + 1) & (slots.size - 1) }
+  at
+}
+
+inline fn home_slot(slots: [Slot], index: Size) -> Int {
+  Int(flat_table.mix(u64(index)) >> 1) & (slots.size - 1)
+}

@@ -1,0 +1,26 @@
+import random
+
+// The sizes stay at their own indexes, move there on the way, and stay hashed.
+test "it keeps each number's first mark, as a Map does" (seed: u64, width: Width) {
+  var rng = random.new(seed)
+  size = [70, 300_000, 1 << 40][rng.below(3)]
+  var marks = Marks.new(size, width), model = Map<Size, Mark>()
+  for _ in 0..4 {
+    mark = 1 + rng.below((1 << width) - 1)
+    var numbers = List.filled_by(300, _ => Size(rng.below(size))), fresh = List<u32>()
+    numbers.extend([0, size - 1, numbers[0], numbers[1] / 2 * 2])
+    for i, number in numbers {
+      if not model.has(number) {
+        model[number] = mark
+        fresh.push(u32(i))
+      }
+    }
+
+    expect marks.add_all(numbers, mark) == fresh
+  }
+
+  for number, mark in model {
+    expect marks.get(number) == mark and not marks.add(number, 1)
+    expect marks.get(number / 2) == (model.get(number / 2) else 0)
+  }
+}
