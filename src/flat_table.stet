@@ -8,7 +8,7 @@ import ./arrangement { Arrangement }
 
 const vacant: u32 = 0
 const initial_slots = 16
-const prefetch_distance = 16
+pub const prefetch_distance = 16
 
 // The number of slots is a power of two, and at least half are vacant, so a search soon ends.
 pub type Table { pub readonly arrangements: List<Arrangement> = [], slots: List<u32> }
@@ -54,6 +54,8 @@ pub inline fn Table.find_all(self, positions: [Arrangement], visit: fn(Arrangeme
     visit(position, @number_of(position))
   }
 }
+
+pub inline fn Table.prefetch(self, position: Arrangement) { prefetch(@slots, position) }
 
 type Search = found(Size) | belongs_at(Size)
 

@@ -4,6 +4,7 @@ import ./arrangement { Arrangement }
 import ./family { Family, map_family }
 import ./grid
 import ./model { Model, Piece, Position, Spot }
+import ./pace { Pace }
 import ./packings { each_packing }
 import ./puzzle { Puzzle }
 
@@ -43,6 +44,19 @@ pub data Sample { tray: Text, goal: Text }
 
 pub fn Sample.puzzle(self) -> Puzzle { puzzle_of(@tray, @goal) }
 pub fn Sample.model(self) -> Model { Model.new(@tray, @goal) }
+
+// Cuts the work so finely that a small sample has many rounds and batches, with or without
+// catalogs.
+pub fn small_pace(seed: u64) -> Pace {
+  var rng = random.new(~seed)
+  Pace {
+    round_size: 1 + rng.below([3, 10, 100][rng.below(3)]),
+    max_batch_size: 1 + rng.below(9),
+    min_batch_size: 1 + rng.below(4),
+    catalog_threshold: 1 + rng.below([2, 30, 300][rng.below(3)]),
+    max_rests: [0, 20, 10_000, 10_000][rng.below(4)],
+  }
+}
 
 const max_small_arrangements = 300
 

@@ -1,0 +1,33 @@
+// What all the searches of one puzzle share.
+import ./catalog { Catalog }
+import ./pace { Pace }
+import ./puzzle { Puzzle }
+import ./slider { Slider }
+
+const rests_per_arrangement = 64
+const retry_factor = 4
+
+pub type Atlas {
+  pub readonly puzzle: Puzzle,
+  pub readonly slider: Slider,
+  pub readonly pace: Pace,
+  catalog: Frozen<Catalog>? = none,
+  rests_tried: Size = 0,
+}
+
+pub fn Atlas.new(puzzle: Puzzle, pace: Pace = Pace {}) -> Atlas {
+  Atlas { puzzle, slider: Slider.new(puzzle), pace }
+}
+
+// Returns the catalog of every arrangement, if it's worth having for a search of this size. A
+// jigsaw's could take far longer than the search, so the effort is in proportion.
+pub fn Atlas.catalog_for(edit self, size: Size) -> Frozen<Catalog>? {
+  if size < @pace.catalog_threshold { return none }
+  rests = size * rests_per_arrangement
+  if @catalog is none and @rests_tried < @pace.max_rests and rests >= retry_factor * @rests_tried {
+    @rests_tried = min(rests, @pace.max_rests)
+    if Catalog.of(@puzzle, [], 0, @rests_tried) is some(made) { @catalog = Frozen.of(made) }
+  }
+
+  @catalog
+}

@@ -1,0 +1,239 @@
+// A breadth-first search on all cores, which finds arrangements in the same order as a plain one.
+//
+// It goes in rounds. The cores expand a round's batches without looking at what's been visited. One
+// core then sifts out the repeats, in order, while the others go on to the next round if they can.
+import parallel
+import ./arrangement { Arrangement }
+import ./atlas { Atlas }
+import ./catalog { Catalog }
+import ./marks { Mark }
+import ./moves { Metric }
+import ./pace { Pace }
+import ./slider { Node, Scratch }
+import ./visited { Visited }
+
+// Which of the arrangements that it finds the caller wants to see.
+pub type Wanted = nothing | solved | everything
+
+// With `keeps_depths`, each arrangement's mark is the `depth_mark` of its distance from the
+// sources.
+pub data Plan {
+  metric: Metric,
+  wanted: Wanted = :nothing,
+  keeps_depths: Bool = false,
+  deepest_kept: Int where it >= 0 = 0,
+}
+
+// Neighbors are at most one apart in depth, so this is enough to tell which of them is nearer.
+pub inline fn depth_mark(depth: Size) -> Mark { 1 + depth % 3 }
+
+// Nodes of one depth. `fresh` has the indexes of those that are new, once it's been sifted.
+data Batch {
+  depth: Size,
+  nodes: List<Node>,
+  numbers: List<Size> = [],
+  wanted: List<(u32, Arrangement)> = [],
+  fresh: List<u32> = [],
+}
+
+// `count` fresh nodes of one depth, from a place in the queue.
+data Job { batch: Size, offset: Size, count: Size }
+
+// `deepest` has the first few of the `deepest_count` arrangements that are `depth` from the
+// sources.
+pub data Findings {
+  visited: Visited = Visited.new(),
+  size: Size = 0,
+  depth: Size = 0,
+  deepest_count: Size = 0,
+  deepest: List<Arrangement> = [],
+  // The wanted arrangements that the last round found.
+  latest: List<Arrangement> = [],
+}
+
+pub type Search {
+  plan: Plan,
+  pub readonly findings: Findings = Findings {},
+  // `waiting` of its fresh nodes are still to be expanded, after the first batch's first `taken`.
+  queue: Deque<Batch> = Deque(),
+  taken: Size = 0,
+  waiting: Size = 0,
+  // What the next round finds, if it's been expanded ahead of its turn.
+  ahead: List<Batch> = [],
+}
+
+// The sources count as the first round's finds. It's expected to find at least `min_size`.
+pub fn Search.new(edit atlas: Atlas, plan: Plan, sources: [Arrangement], min_size: Size) -> Search {
+  var search = Search { plan }
+  search.use_catalog(edit atlas, min_size)
+  catalog = search.findings.visited.catalog()
+  for round in sources.chunks(atlas.pace.round_size) {
+    var batches = parallel.map(round.chunks(atlas.pace.max_batch_size).list(), positions => {
+      batch_of(atlas, plan, catalog, 0, positions.map(position => atlas.slider.node_of(position)))
+    })
+
+    search.findings.sift(plan, edit batches)
+    search.enqueue(batches)
+  }
+
+  search
+}
+
+pub fn Search.is_finished(self) -> Bool { @waiting == 0 and @ahead.is_empty() }
+
+pub fn Search.into_findings(take self) -> Findings { take @findings }
+
+// Expands the first `round_size` arrangements that are waiting, or all if there are fewer.
+pub fn Search.run_round(edit self, edit atlas: Atlas) {
+  var batches = @ahead.take()
+  if batches.is_empty() {
+    @use_catalog(edit atlas, @findings.size)
+    batches = expand_all(atlas, @plan, @findings.visited.catalog(), @queue, @next_jobs(atlas.pace))
+    @dequeue_round(atlas.pace)
+  } else if @findings.visited is :listed(_, _) {
+    @use_catalog(edit atlas, @findings.size)
+    if @findings.visited.catalog() is some(catalog) {
+      for edit batch in batches { batch.numbers = numbers_of(catalog, batch.nodes) }
+    }
+  }
+
+  @findings.latest.clear()
+  if @waiting < atlas.pace.round_size {
+    @findings.sift(@plan, edit batches)
+  } else {
+    // The next round is full without these batches, so it needn't wait for them.
+    jobs = @next_jobs(atlas.pace)
+    catalog = @findings.visited.catalog()
+    (_, ahead) = parallel.both_complete(
+      () => @findings.sift(@plan, edit batches),
+      () => expand_all(atlas, @plan, catalog, @queue, jobs),
+    )
+    @ahead = ahead
+    @dequeue_round(atlas.pace)
+  }
+
+  @enqueue(batches)
+}
+
+fn Search.use_catalog(edit self, edit atlas: Atlas, size: Size) {
+  if @findings.visited is :listed(_, _) and atlas.catalog_for(size) is some(catalog) {
+    @findings.visited.renumber(catalog, if @plan.keeps_depths { 2 } else { 1 })
+  }
+}
+
+fn Search.enqueue(edit self, take batches: List<Batch>) {
+  for batch in take batches {
+    @waiting += batch.fresh.size
+    if not batch.fresh.is_empty() { @queue.push_back(batch) }
+  }
+}
+
+fn Search.dequeue_round(edit self, pace: Pace) {
+  count = min(@waiting, pace.round_size)
+  @waiting -= count
+  @taken += count
+  while @queue.first() is some(batch) and batch.fresh.size <= @taken {
+    @taken -= batch.fresh.size
+    _ = @queue.pop_front()
+  }
+}
+
+// A small round is cut into about this many jobs, so that every core has some.
+const jobs_per_round = 12
+
+fn Search.next_jobs(self, pace: Pace) -> List<Job> {
+  var jobs = List<Job>(), left = min(@waiting, pace.round_size), batch: Size = 0, offset = @taken
+  batch_size = max(min(left.ceil_div(jobs_per_round), pace.max_batch_size), pace.min_batch_size)
+  while left > 0 {
+    var job = Job { batch, offset, count: 0 }
+    goal = min(left, batch_size)
+    while job.count < goal and @queue[batch].depth == @queue[job.batch].depth {
+      count = min(goal - job.count, @queue[batch].fresh.size - offset)
+      job.count += count
+      offset += count
+      if offset == @queue[batch].fresh.size { (batch, offset) = (batch + 1, 0) }
+    }
+
+    left -= job.count
+    jobs.push(job)
+  }
+
+  jobs
+}
+
+fn expand_all(
+  atlas: Atlas,
+  plan: Plan,
+  catalog: Frozen<Catalog>?,
+  queue: Deque<Batch>,
+  jobs: [Job],
+) -> List<Batch> {
+  parallel.map(jobs, job => {
+    var nodes = List<Node>(), scratch = Scratch.new()
+    atlas.slider.expand(plan.metric, nodes_for(queue, job), edit scratch, edit nodes)
+    batch_of(atlas, plan, catalog, queue[job.batch].depth + 1, nodes)
+  })
+}
+
+simd fn nodes_for(queue: Deque<Batch>, job: Job) -> List<Node> {
+  var nodes = List<Node>(), at = job.batch, offset = job.offset
+  nodes.reserve_exact(job.count)
+  while nodes.size < job.count {
+    batch = queue[at]
+    for index in batch.fresh[offset..].first_items(job.count - nodes.size) {
+      nodes.push(batch.nodes[index])
+    }
+
+    (at, offset) = (at + 1, 0)
+  }
+
+  nodes
+}
+
+simd fn batch_of(
+  atlas: Atlas,
+  plan: Plan,
+  catalog: Frozen<Catalog>?,
+  depth: Size,
+  take nodes: List<Node>,
+) -> Batch {
+  var batch = Batch { depth, nodes }
+  if catalog is some(numbering) { batch.numbers = numbers_of(numbering, batch.nodes) }
+  if plan.wanted == :nothing { return batch }
+  for index, node in batch.nodes {
+    if plan.wanted == :everything or atlas.puzzle.is_solved(node.position) {
+      batch.wanted.push((u32(index), node.position))
+    }
+  }
+
+  batch
+}
+
+simd fn numbers_of(catalog: Catalog, nodes: [Node]) -> List<Size> {
+  nodes.map(node => catalog.number_of(node.position))
+}
+
+fn Findings.sift(edit self, plan: Plan, edit batches: [Batch]) {
+  for edit batch in batches {
+    mark = if plan.keeps_depths { depth_mark(batch.depth) } else { 1 }
+    batch.fresh = @visited.add_all(batch.nodes, batch.numbers.take(), mark)
+    if batch.fresh.is_empty() { continue }
+
+    if batch.depth > @depth { (@depth, @deepest_count, @deepest) = (batch.depth, 0, []) }
+    @size += batch.fresh.size
+    @deepest_count += batch.fresh.size
+    for index in batch.fresh.first_items(plan.deepest_kept - @deepest.size) {
+      @deepest.push(batch.nodes[index].position)
+    }
+
+    if not batch.wanted.is_empty() { @keep_wanted(batch.wanted.take(), batch) }
+  }
+}
+
+fn Findings.keep_wanted(edit self, wanted: [(u32, Arrangement)], batch: Batch) {
+  var is_fresh = List.filled(batch.nodes.size, false)
+  for index in batch.fresh { is_fresh[index] = true }
+  for (index, position) in wanted {
+    if is_fresh[index] { @latest.push(position) }
+  }
+}
