@@ -5,11 +5,9 @@
 // solution beyond it, or finds another solved position. No arrangement is explored twice.
 import ./arrangement { Arrangement }
 import ./distances { Distances }
-import ./family { Family }
+import ./flat_table { Table }
 import ./moves { each_neighbor }
 import ./puzzle { Puzzle }
-
-type Mark = unseen | on_detour | on_path
 
 data Waiting { par: Size, number: Size }
 
@@ -17,43 +15,35 @@ data Waiting { par: Size, number: Size }
 // last position is solved. Returns the indexes of its bottlenecks, leaving out both ends.
 pub fn find_bottlenecks(
   puzzle: Puzzle,
-  family: Family,
   distances: Distances,
   path: [Arrangement],
+  start_par: Size,
 ) -> List<Size> {
-  var marks = List.filled(family.table.size(), Mark.unseen), path_indexes = Map<Arrangement, Size>()
-  for index, position in path {
-    marks[family.number_of(position)] = :on_path
-    path_indexes[position] = index
-  }
+  // The path goes in first, so its positions' numbers are their indexes.
+  var seen = Table.new()
+  seen.add_all(path)
 
-  var bottlenecks = List<Size>(), farthest_rejoined = 0
+  var bottlenecks = List<Size>(), farthest_rejoined = 0, path_par = start_par
   var waiting = Heap<Waiting>(), neighbors = List<Arrangement>()
   for index in 0..path.size - 1 {
     if index > 0 and farthest_rejoined == index { bottlenecks.push(index) }
-    var position = path[index]
-    loop {
+    path_par = distances.par_beside(path[index], path_par)
+    waiting.push(Waiting { par: path_par, number: index }, is_nearer)
+    while waiting.pop(is_nearer) is some(nearest) {
       neighbors.clear()
-      each_neighbor(puzzle, :steps, position, next => neighbors.push(next))
+      each_neighbor(puzzle, :steps, seen.arrangements[nearest.number], next => neighbors.push(next))
       for next in neighbors {
-        number = family.number_of(next)
-        par = distances.par_of(number)
-
         // This way to the goal avoids all the rest of the path.
-        if par == 0 { return bottlenecks }
+        if puzzle.is_solved(next) { return bottlenecks }
 
-        match marks[number] {
-          :on_path => farthest_rejoined = max(farthest_rejoined, path_indexes[next])
-          :on_detour => {}
-          :unseen => {
-            marks[number] = :on_detour
-            waiting.push(Waiting { par, number }, is_nearer)
-          }
+        if seen.number_of(next) is some(number) {
+          if number < path.size { farthest_rejoined = max(farthest_rejoined, number) }
+        } else {
+          par = distances.par_beside(next, nearest.par)
+          waiting.push(Waiting { par, number: seen.size() }, is_nearer)
+          _ = seen.add(next)
         }
       }
-
-      nearest = waiting.pop(is_nearer) else break
-      position = family.table.arrangements[nearest.number]
     }
   }
 

@@ -1,28 +1,20 @@
 import ./moves { Metric }
-import ./samples { drawn_family, puzzle_of, small_sample, unpacked }
+import ./samples { drawn_distances, drawn_members, puzzle_of, small_sample, unpacked }
 import ./solution { solve }
 
-fn bottlenecks_from(
-  puzzle: Puzzle,
-  metric: Metric,
-  family: Family,
-  distances: Distances,
-  start: Arrangement,
-) -> List<Arrangement> {
+fn bottlenecks_from(puzzle: Puzzle, distances: Distances, start: Arrangement) -> List<Arrangement> {
+  par = distances.par_of(puzzle, start)
   var path: List<Arrangement> = [start]
-  for move in solve(puzzle, metric, family, distances, start) {
-    path.extend(move.map(step => step.after))
-  }
+  for move in solve(puzzle, distances, start, par) { path.extend(move.map(step => step.after)) }
 
-  find_bottlenecks(puzzle, family, distances, path).map(index => path[index])
+  find_bottlenecks(puzzle, distances, path, par).map(index => path[index])
 }
 
 // With a single small block, each bottleneck is one cell of a maze.
 fn maze_bottlenecks(tray: Str, goal: Str) -> List<Int> {
   puzzle = puzzle_of(tray, goal)
-  family = drawn_family(puzzle)
-  distances = Distances.measure(puzzle, :moves, family) else panic("it can be solved")
-  bottlenecks_from(puzzle, :moves, family, distances, puzzle.drawn)
+  distances = drawn_distances(puzzle, :moves) else panic("it can be solved")
+  bottlenecks_from(puzzle, distances, puzzle.drawn)
     .map(position => position.anchors.trailing_zeros())
 }
 
@@ -42,11 +34,10 @@ test "a longer way around means that there's no bottleneck" {
 test "the bottlenecks are the model's" (seed: u64, metric: Metric, choice: u16) {
   sample = small_sample(seed)
   puzzle = sample.puzzle()
-  family = drawn_family(puzzle)
-  distances = Distances.measure(puzzle, metric, family) else return
-  for number in [Int(distances.hardest[0]), Int(choice) % family.table.size()] {
-    start = family.table.arrangements[number]
-    found = bottlenecks_from(puzzle, metric, family, distances, start)
+  distances = drawn_distances(puzzle, metric) else return
+  members = drawn_members(puzzle)
+  for start in [distances.hardest[0], members[Int(choice) % members.size]] {
+    found = bottlenecks_from(puzzle, distances, start)
     expect found.map(position => unpacked(puzzle, position)).sorted()
       == sample.model().bottlenecks(unpacked(puzzle, start))
   }

@@ -1,8 +1,11 @@
-import ./samples { drawn_family, klotski, puzzle_of, small_sample, unpacked }
+import ./samples {
+  drawn_distances, drawn_family, drawn_members, klotski, puzzle_of, small_pace, small_sample,
+  unpacked,
+}
 
 fn drawn_par(puzzle: Puzzle, metric: Metric) -> Int? {
-  distances = try Distances.measure(puzzle, metric, drawn_family(puzzle))
-  distances.par_of(0)
+  distances = try drawn_distances(puzzle, metric)
+  distances.par_of(puzzle, puzzle.drawn)
 }
 
 test "Klotski has its published pars" {
@@ -28,20 +31,19 @@ test "every par is the model's, and so are the hardest starts" (seed: u64, metri
   sample = small_sample(seed)
   puzzle = sample.puzzle()
   model = sample.model()
-  family = drawn_family(puzzle)
-  pars = family.table.arrangements.map(
-    position => model.par(unpacked(puzzle, position), metric == :moves)
-  )
-  distances = Distances.measure(puzzle, metric, family) else {
+  members = drawn_members(puzzle)
+  pars = members.map(position => model.par(unpacked(puzzle, position), metric == :moves))
+  distances = drawn_distances(puzzle, metric, small_pace(seed)) else {
     expect pars.all(par => par is none)
     return
   }
 
-  for number, par in pars {
-    expect par == distances.par_of(number) and distances.par_of(number) <= distances.hardest_par
-    expect distances.hardest.count(each => Int(each) == number) == Int(par == distances.hardest_par)
+  for number, member in members {
+    par = distances.par_of(puzzle, member)
+    expect pars[number] == par and par <= distances.hardest_par
+    expect distances.hardest.count(each => each == member) == Int(par == distances.hardest_par)
   }
 
-  expect not distances.hardest.is_empty()
-  expect distances.solved_count == pars.count(par => par == 0)
+  expect not distances.hardest.is_empty() and distances.hardest_count == distances.hardest.size
+  expect drawn_family(puzzle).solved.size == pars.count(par => par == 0)
 }

@@ -1,60 +1,42 @@
 // Maps a family: all the arrangements that sliding can reach from one of them.
-import parallel
 import ./arrangement { Arrangement }
-import ./flat_table { Table }
-import ./moves { each_neighbor }
-import ./puzzle { Puzzle }
+import ./atlas { Atlas }
+import ./search { Plan, Search }
 
-// The arrangements in a batch are expanded together, so that the table can fetch its slots ahead.
-// The batches of a round are expanded on all cores, which only read the table. What they find is
-// then added in order, so the result doesn't depend on the number of cores.
-pub const batch_size = 256
-pub const round_size = 64 * batch_size
-
-// Only `map_family` makes one, so a Family is always whole.
-pub type Family { pub readonly table: Table }
-
-pub inline fn Family.number_of(self, member: Arrangement) -> Size {
-  @table.number_of(member) else panic("sliding never leaves a family")
-}
+// Only `map_family` makes one, so a Family is always whole. `solved` is in the order it was found.
+pub type Family { pub readonly size: Size, pub readonly solved: List<Arrangement> }
 
 pub type Mapping = finished(Family) | too_large | abandoned
 
-// Each member is passed to `should_continue` once, as it's found. If that returns false, the rest
-// are abandoned.
+// Each solved member, or with `passes_all` each member, is passed to `should_continue` once, as
+// it's found, along with how many members that round found. If it returns false, the rest are
+// abandoned.
 pub fn map_family(
-  puzzle: Puzzle,
+  edit atlas: Atlas,
   member: Arrangement,
   limit: Size,
-  should_continue: fn([Arrangement]) -> Bool,
+  passes_all: Bool,
+  should_continue: fn([Arrangement], Size) -> Bool,
 ) -> Mapping {
   // A family that's over the limit is never called finished.
-  claim if result is :finished(family) { family.table.size() <= limit }
-
-  var table = Table.new(), expanded = 0, passed_on = 0
-  _ = table.add(member)
-  loop {
-    if not should_continue(table.arrangements[passed_on..]) { return :abandoned }
-    passed_on = table.size()
-    if table.size() > limit { return :too_large }
-    if expanded == table.size() { return :finished(Family { table }) }
-
-    round = table.arrangements[expanded..].first_items(round_size)
-    expanded += round.size
-    finds =
-      parallel.map(round.chunks(batch_size).list(), batch => new_neighbors(puzzle, table, batch))
-    for found in finds { table.add_all(found) }
-  }
-}
-
-fn new_neighbors(puzzle: Puzzle, table: Table, batch: [Arrangement]) -> List<Arrangement> {
-  var neighbors = List<Arrangement>(), found = List<Arrangement>()
+  tested claim if result is :finished(family) { family.size <= limit }
 
   // A move is a run of steps, so steps alone reach the whole family, and there are fewer of them.
-  for position in batch {
-    each_neighbor(puzzle, :steps, position, next => neighbors.push(next))
-  }
+  plan = Plan { metric: :steps, wanted: if passes_all { :everything } else { :solved } }
+  var search = Search.new(edit atlas, plan, [member], 1), solved = List<Arrangement>()
+  var size: Size = 0
+  loop {
+    latest = search.findings.latest[..]
+    if not should_continue(latest, search.findings.size - size) { return :abandoned }
+    size = search.findings.size
+    if size > limit { return :too_large }
+    if passes_all {
+      solved.append(latest.filter(position => atlas.puzzle.is_solved(position)))
+    } else {
+      solved.extend(latest)
+    }
 
-  table.find_all(neighbors, (next, number) => if number is none { found.push(next) })
-  found
+    if search.is_finished() { return :finished(Family { size, solved }) }
+    search.run_round(edit atlas)
+  }
 }

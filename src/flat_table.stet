@@ -47,14 +47,6 @@ pub fn Table.add_all(edit self, positions: [Arrangement]) {
   }
 }
 
-// Visits each position with its number. It's faster than looking them up one at a time.
-pub inline fn Table.find_all(self, positions: [Arrangement], visit: fn(Arrangement, Size?)) {
-  for i, position in positions {
-    if positions.get(i + prefetch_distance) is some(later) { prefetch(@slots, later) }
-    visit(position, @number_of(position))
-  }
-}
-
 pub inline fn Table.prefetch(self, position: Arrangement) { prefetch(@slots, position) }
 
 type Search = found(Size) | belongs_at(Size)

@@ -11,8 +11,7 @@ test "it numbers arrangements as a plain list does" (batches: List<List<u8>>, wa
     expect table.arrangements == model
   }
 
-  var numbers = List<Size?>()
-  table.find_all(wanted.map(arrangement_of), (_, number) => numbers.push(number))
+  numbers = wanted.map(seed => table.number_of(arrangement_of(seed)))
   expect numbers == wanted.map(seed => Size.of(model.find(arrangement_of(seed)) else -1))
 }
 

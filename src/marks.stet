@@ -17,7 +17,7 @@ data Slot { index: Size = 0, word: u64 = 0 }
 
 // One of the lists is empty. The number of slots is a power of two, and at least half are vacant.
 pub type Marks {
-  width: Width,
+  pub readonly width: Width,
   word_count: Size,
   words: List<u64> = [],
   slots: List<Slot> = [],
@@ -36,7 +36,25 @@ pub inline fn Marks.get(self, number: Size) -> Mark {
   Int((@word_at(bit / 64) >> (bit % 64)) & field_mask(@width))
 }
 
-pub inline fn Marks.word_at(self, index: Size) -> u64 {
+// Returns the first number in `from..end` that has no mark.
+pub inline fn Marks.first_unmarked(self, from: Size, end: Size) -> Size? {
+  require @width == 1
+
+  var number = from
+  while number < end {
+    unmarked = ~@word_at(number / 64) >> (number % 64)
+    if unmarked != 0 {
+      number += unmarked.trailing_zeros()
+      break
+    }
+
+    number += 64 - number % 64
+  }
+
+  if number < end { number } else { none }
+}
+
+inline fn Marks.word_at(self, index: Size) -> u64 {
   if @slots.is_empty() { @words[index] } else { @slots[slot_for(@slots, index)].word }
 }
 

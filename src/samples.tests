@@ -1,7 +1,10 @@
 // Puzzles for the tests to share.
 import random
 import ./arrangement { Arrangement }
+import ./atlas { Atlas }
+import ./distances { Distances }
 import ./family { Family, map_family }
+import ./moves { Metric }
 import ./grid
 import ./model { Model, Piece, Position, Spot }
 import ./pace { Pace }
@@ -19,10 +22,26 @@ pub fn klotski() -> Puzzle {
   puzzle_of("ABBC ABBC DEEF DGHF I..J", ".... .... .... .BB. .BB.")
 }
 
-pub fn drawn_family(puzzle: Puzzle) -> Family {
-  :finished(family) =
-    map_family(puzzle, puzzle.drawn, 1_000_000, _ => true) else panic("the sample is too large")
+pub fn drawn_family(puzzle: Puzzle, pace: Pace = Pace {}) -> Family {
+  var atlas = Atlas.new(puzzle, pace)
+  :finished(family) = map_family(edit atlas, puzzle.drawn, 1_000_000, false, (_, _) => true)
+    else panic("the sample is too large")
   family
+}
+
+pub fn drawn_members(puzzle: Puzzle, pace: Pace = Pace {}) -> List<Arrangement> {
+  var atlas = Atlas.new(puzzle, pace), members = List<Arrangement>()
+  _ = map_family(edit atlas, puzzle.drawn, 1_000_000, true, (found, _) => {
+    members.extend(found)
+    true
+  })
+
+  members
+}
+
+pub fn drawn_distances(puzzle: Puzzle, metric: Metric, pace: Pace = Pace {}) -> Distances? {
+  var atlas = Atlas.new(puzzle, pace)
+  Distances.measure(edit atlas, metric, drawn_family(puzzle, pace), 1_000_000)
 }
 
 // Returns an arrangement in the model's form.
@@ -79,7 +98,7 @@ pub fn small_sample(seed: u64) -> Sample {
 }
 
 fn is_lively(puzzle: Puzzle) -> Bool {
-  members = drawn_family(puzzle).table.arrangements
+  members = drawn_members(puzzle)
   members.size >= 20 and members.any(position => puzzle.is_solved(position))
 }
 

@@ -27,6 +27,8 @@ pub data Plan {
 // Neighbors are at most one apart in depth, so this is enough to tell which of them is nearer.
 pub inline fn depth_mark(depth: Size) -> Mark { 1 + depth % 3 }
 
+pub inline fn mark_before(mark: Mark) -> Mark { 1 + (mark + 1) % 3 }
+
 // Nodes of one depth. `fresh` has the indexes of those that are new, once it's been sifted.
 data Batch {
   depth: Size,

@@ -1,7 +1,6 @@
 // Finds a shortest solution, by always making a move that lowers the par by one.
 import ./arrangement { Arrangement, ShapeId }
 import ./distances { Distances }
-import ./family { Family }
 import ./grid { Cell, Cells, Grid, each_cell, first, only }
 import ./moves { Metric, each_loose_block }
 import ./puzzle { Puzzle }
@@ -12,23 +11,17 @@ pub data Step { from: Cell, to: Cell, after: Arrangement }
 // One block makes all of a move's steps. If the par counts steps, each move has just one.
 pub type Move = List<Step>
 
-pub fn solve(
-  puzzle: Puzzle,
-  metric: Metric,
-  family: Family,
-  distances: Distances,
-  start: Arrangement,
-) -> List<Move> {
+pub fn solve(puzzle: Puzzle, distances: Distances, start: Arrangement, par: Size) -> List<Move> {
   // A solution takes exactly as many moves as the stated par.
-  claim result.size == distances.par_of(family.number_of(start))
+  tested claim result.size == par
 
   var moves = List<Move>(), position = start
-  for par_after in reverse 0..distances.par_of(family.number_of(start)) {
+  for par_after in reverse 0..par {
     move = shortest_move(
       puzzle,
-      metric,
+      distances.metric,
       position,
-      next => distances.par_of(family.number_of(next)) == par_after,
+      next => distances.par_beside(next, par_after + 1) == par_after,
     ) else panic("an arrangement gets its par from a neighbor whose par is one less")
     position = move[move.size - 1].after
     moves.push(move)

@@ -1,9 +1,8 @@
-import ./samples { drawn_family, klotski, puzzle_of, small_sample, unpacked }
+import ./samples { drawn_distances, klotski, puzzle_of, small_sample, unpacked }
 
 fn drawn_solution(puzzle: Puzzle, metric: Metric) -> List<Move> {
-  family = drawn_family(puzzle)
-  distances = Distances.measure(puzzle, metric, family) else panic("it can be solved")
-  solve(puzzle, metric, family, distances, puzzle.drawn)
+  distances = drawn_distances(puzzle, metric) else panic("it can be solved")
+  solve(puzzle, distances, puzzle.drawn, distances.par_of(puzzle, puzzle.drawn))
 }
 
 fn anchors_visited(moves: [Move]) -> List<List<Int>> {
@@ -29,10 +28,9 @@ test "the model can play each step, and is first solved by the last" (seed: u64,
   sample = small_sample(seed)
   puzzle = sample.puzzle()
   model = sample.model()
-  family = drawn_family(puzzle)
-  distances = Distances.measure(puzzle, metric, family) else return
-  start = family.table.arrangements[distances.hardest[0]]
-  moves = solve(puzzle, metric, family, distances, start)
+  distances = drawn_distances(puzzle, metric) else return
+  start = distances.hardest[0]
+  moves = solve(puzzle, distances, start, distances.hardest_par)
   var position = unpacked(puzzle, start)
   expect model.par(position, metric == :moves) == moves.size
 

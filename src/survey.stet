@@ -1,12 +1,15 @@
 // Goes through a puzzle's families one at a time, and keeps the hardest.
 import ./arrangement { Arrangement }
+import ./atlas { Atlas }
 import ./bottlenecks { find_bottlenecks }
+import ./catalog { Bookmark, Catalog }
 import ./distances { Distances }
 import ./family { Family, Mapping, map_family }
-import ./flat_table { Table }
 import ./moves { Metric }
+import ./pace { Pace }
 import ./packings { TooManyDeadEnds, each_packing }
 import ./puzzle { Puzzle }
+import ./seeds { SeedsMet }
 import ./solution { Move, solve }
 
 // A table's slots are 32 bits and at most half full, and one table may hold the sum of two limits.
@@ -52,21 +55,29 @@ pub data Survey {
 }
 
 // `looked_at` counts the arrangements of every search, whether or not it finished.
-type Progress { seeds_met: Table, looked_at: Size = 0 }
+type Progress { atlas: Atlas, seeds_met: SeedsMet, looked_at: Size = 0 }
 
 type OverSurveyLimit {}
 
-// A search begins from each seed that no earlier search has met. The seeds are the solved
-// positions, or every arrangement if unsolvable families are wanted too.
-pub fn run_survey(puzzle: Puzzle, settings: Settings) -> Survey {
-  var survey = Survey {}, progress = Progress { seeds_met: Table.new() }
-  survey.drawn = survey.explore(puzzle, settings, puzzle.drawn, edit progress)
+// A search begins from each seed that no earlier search has met.
+pub fn run_survey(puzzle: Puzzle, settings: Settings, pace: Pace = Pace {}) -> Survey {
   fixed = if settings.includes_unsolvable { [] } else { puzzle.goal[..] }
-  each_packing(puzzle, fixed, settings.survey_limit, seed => {
-    if progress.seeds_met.has(seed) { return }
-    if progress.looked_at >= settings.survey_limit { fail OverSurveyLimit {} }
-    _ = survey.explore(puzzle, settings, seed, edit progress)
-  }) catch e {
+  catalog =
+    Catalog.of(puzzle, fixed, settings.survey_limit, pace.max_rests).map(made => Frozen.of(made))
+  var survey = Survey {}
+  var progress = Progress { atlas: Atlas.new(puzzle, pace), seeds_met: SeedsMet.new(catalog) }
+  survey.drawn = survey.explore(settings, puzzle.drawn, edit progress)
+  {
+    if catalog is some(seeds) {
+      survey.sweep(settings, seeds, edit progress)
+    } else {
+      each_packing(puzzle, fixed, settings.survey_limit, seed => {
+        if progress.seeds_met.has(seed) { return }
+        progress.check_limit(settings)
+        _ = survey.explore(settings, seed, edit progress)
+      })
+    }
+  } catch e {
     match e {
       OverSurveyLimit(_) | TooManyDeadEnds(_) => survey.was_cut_short = true
     }
@@ -75,59 +86,78 @@ pub fn run_survey(puzzle: Puzzle, settings: Settings) -> Survey {
   survey
 }
 
+// Goes through the seeds by number, and stops where `each_packing` would.
+fn Survey.sweep(edit self, settings: Settings, seeds: Catalog, edit progress: Progress) {
+  end = seeds.cut_short_at else seeds.size
+  var next: Size = 0, bookmark = Bookmark.new()
+  while progress.seeds_met.marks().first_unmarked(next, end) is some(number) {
+    progress.check_limit(settings)
+    _ = @explore(settings, seeds.arrangement_at(edit bookmark, number), edit progress)
+    next = number + 1
+  }
+
+  if seeds.cut_short_at is not none { fail TooManyDeadEnds {} }
+}
+
+fn Progress.check_limit(self, settings: Settings) {
+  if @looked_at >= settings.survey_limit { fail OverSurveyLimit {} }
+}
+
 // Records the family that `member` is in, and returns what was learned about `member` itself.
 fn Survey.explore(
   edit self,
-  puzzle: Puzzle,
   settings: Settings,
   member: Arrangement,
   edit progress: Progress,
 ) -> Verdict {
   // A family that wasn't finished is given no start, and neither is one that's over the limit.
-  claim if result == :incomplete { @hardest == old @hardest }
-  claim if every family in old @hardest { family.size <= settings.family_limit } {
+  tested claim if result == :incomplete { @hardest == old @hardest }
+  tested claim if every family in old @hardest { family.size <= settings.family_limit } {
     every family in @hardest { family.size <= settings.family_limit }
   }
 
-  match progress.map_unmet_family(puzzle, settings, member) {
+  match progress.map_unmet_family(settings, member) {
     :abandoned => :incomplete
     :too_large => {
       @incomplete.push(member)
       :incomplete
     }
     :finished(family) => {
-      distances = Distances.measure(puzzle, settings.metric, family) else {
-        @unsolvable.add(family)
+      distances = Distances.measure(
+        edit progress.atlas,
+        settings.metric,
+        family,
+        settings.starts_kept,
+      ) else {
+        @unsolvable.add(family.size)
         return :unsolvable
       }
 
-      @solvable.add(family)
-      @rank(puzzle, settings, family, distances)
-      :par(distances.par_of(family.number_of(member)))
+      @solvable.add(family.size)
+      @rank(progress.atlas.puzzle, settings, family, distances)
+      :par(distances.par_of(progress.atlas.puzzle, member))
     }
   }
 }
 
 // An earlier search that finished met all of its family's seeds, so this one can't be in that
 // family. If it comes to a seed that's been met, it's in one that's known to be too large.
-fn Progress.map_unmet_family(
-  edit self,
-  puzzle: Puzzle,
-  settings: Settings,
-  member: Arrangement,
-) -> Mapping {
-  map_family(puzzle, member, settings.family_limit, found => {
-    @looked_at += found.size
-    seeds = found.filter(position => settings.includes_unsolvable or puzzle.is_solved(position))
-    size_before = @seeds_met.size()
-    @seeds_met.add_all(seeds)
-    @seeds_met.size() == size_before + seeds.size
-  })
+fn Progress.map_unmet_family(edit self, settings: Settings, member: Arrangement) -> Mapping {
+  map_family(
+    edit @atlas,
+    member,
+    settings.family_limit,
+    settings.includes_unsolvable,
+    (seeds, found_count) => {
+      @looked_at += found_count
+      @seeds_met.add_all(seeds)
+    },
+  )
 }
 
-fn Tally.add(edit self, family: Family) {
+fn Tally.add(edit self, family_size: Size) {
   @families += 1
-  @arrangements += family.table.size()
+  @arrangements += family_size
 }
 
 // A family's table is dropped before the next one is mapped, so its starts are solved now.
@@ -139,34 +169,28 @@ fn Survey.rank(
   distances: Distances,
 ) {
   par = distances.hardest_par
-  size = family.table.size()
-  place = @hardest.partition_point(other => (other.par, other.size) >= (par, size))
-  if par == 0 or place >= settings.families_kept { return }
-
-  starts = distances.hardest.first_items(settings.starts_kept).map(number => {
-    solved_start(puzzle, settings.metric, family, distances, family.table.arrangements[number])
-  })
-
+  place = @place_for(settings, par, family.size) else return
   @hardest.insert(place, HardFamily {
-    size,
-    solved_count: distances.solved_count,
+    size: family.size,
+    solved_count: family.solved.size,
     par,
-    start_count: distances.hardest.size,
-    starts,
+    start_count: distances.hardest_count,
+    starts: distances.hardest.map(position => solved_start(puzzle, distances, position)),
   })
 
   @hardest.truncate(settings.families_kept)
 }
 
-fn solved_start(
-  puzzle: Puzzle,
-  metric: Metric,
-  family: Family,
-  distances: Distances,
-  position: Arrangement,
-) -> Start {
-  moves = solve(puzzle, metric, family, distances, position)
+// Returns where a family would come among the hardest, if it would be kept.
+fn Survey.place_for(self, settings: Settings, par: Size, size: Size) -> Size? {
+  place = @hardest.partition_point(other => (other.par, other.size) >= (par, size))
+  if par == 0 or place >= settings.families_kept { none } else { place }
+}
+
+fn solved_start(puzzle: Puzzle, distances: Distances, position: Arrangement) -> Start {
+  par = distances.hardest_par
+  moves = solve(puzzle, distances, position, par)
   var path: List<Arrangement> = [position]
   for move in moves { path.extend(move.map(step => step.after)) }
-  Start { position, moves, bottlenecks: find_bottlenecks(puzzle, family, distances, path) }
+  Start { position, moves, bottlenecks: find_bottlenecks(puzzle, distances, path, par) }
 }

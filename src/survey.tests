@@ -1,7 +1,7 @@
 import random
 import ./model { Position }
 import ./plain { plain_survey, without_solutions }
-import ./samples { klotski, puzzle_of, small_sample, unpacked }
+import ./samples { klotski, puzzle_of, small_pace, small_sample, unpacked }
 
 const roomy = Settings {
   metric: :moves,
@@ -159,7 +159,8 @@ test "the survey is the plain one, wherever the limits fall" (
       starts_kept: 1 + rng.below(4),
     }
 
-    expect without_solutions(run_survey(puzzle, settings))
-      == plain_survey(puzzle, settings, family.round_size)
+    pace = small_pace(u64(rng.below(1 << 32)))
+    expect without_solutions(run_survey(puzzle, settings, pace))
+      == plain_survey(puzzle, settings, pace.round_size)
   }
 }

@@ -1,0 +1,52 @@
+// The seeds are the arrangements that a search may begin from: the solved positions, or every
+// arrangement if unsolvable families are wanted too. This remembers which ones a search has met.
+import parallel
+import ./arrangement { Arrangement }
+import ./catalog { Catalog }
+import ./flat_table { Table }
+import ./marks { Marks }
+
+const batch_size = 1024
+
+pub type SeedsMet = listed(Table) | numbered(Frozen<Catalog>, Marks)
+
+pub fn SeedsMet.new(catalog: Frozen<Catalog>?) -> SeedsMet {
+  seeds = catalog else return :listed(Table.new())
+  :numbered(seeds, Marks.new(seeds.size, 1))
+}
+
+pub fn SeedsMet.has(self, seed: Arrangement) -> Bool {
+  match self {
+    :listed(table) => table.has(seed)
+    :numbered(catalog, marks) => marks.get(catalog.number_of(seed)) != 0
+  }
+}
+
+// Adds them all, and returns whether all of them were new.
+pub fn SeedsMet.add_all(edit self, seeds: [Arrangement]) -> Bool {
+  match edit self {
+    :listed(table) => {
+      size_before = table.size()
+      table.add_all(seeds)
+      table.size() == size_before + seeds.size
+    }
+    :numbered(catalog, marks) => {
+      batches = parallel.map(seeds.chunks(batch_size).list(), batch => numbers_of(catalog, batch))
+      var new_count = 0
+      for numbers in batches { new_count += marks.add_all(numbers, 1).size }
+      new_count == seeds.size
+    }
+  }
+}
+
+// This is only for seeds that have a catalog.
+pub inline fn SeedsMet.marks(self) -> edit Marks {
+  match edit self {
+    :numbered(_, marks) => marks
+    :listed(_) => panic("seeds without a catalog have no numbers")
+  }
+}
+
+simd fn numbers_of(catalog: Catalog, seeds: [Arrangement]) -> List<Size> {
+  seeds.map(seed => catalog.number_of(seed))
+}
