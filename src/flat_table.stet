@@ -101,7 +101,9 @@ inline fn tag(slots: [u32], position: Arrangement) -> u32 {
 
 inline fn number_mask(slots: [u32]) -> u32 { u32(slots.size - 1) }
 
-inline fn hash(position: Arrangement) -> u64 { mix(mix(position.anchors) ^ position.shape_fields) }
+pub inline fn hash(position: Arrangement) -> u64 {
+  mix(mix(position.anchors) ^ position.shape_fields)
+}
 
 // Lets each bit affect both ends of the result. The factor is 2^64 over the golden ratio.
 pub inline fn mix(word: u64) -> u64 {

@@ -1,4 +1,7 @@
 // Goes through a puzzle's families one at a time, and keeps the hardest.
+part sweep
+
+import parallel
 import ./arrangement { Arrangement }
 import ./atlas { Atlas }
 import ./bottlenecks { find_bottlenecks }
@@ -9,6 +12,7 @@ import ./moves { Metric }
 import ./pace { Pace }
 import ./packings { TooManyDeadEnds, each_packing }
 import ./puzzle { Puzzle }
+import ./scout { Journal, Outlook, Scout, Terrain, scout_stretch }
 import ./seeds { SeedsMet }
 import ./solution { Move, solve }
 
@@ -84,19 +88,6 @@ pub fn run_survey(puzzle: Puzzle, settings: Settings, pace: Pace = Pace {}) -> S
   }
 
   survey
-}
-
-// Goes through the seeds by number, and stops where `each_packing` would.
-fn Survey.sweep(edit self, settings: Settings, seeds: Catalog, edit progress: Progress) {
-  end = seeds.cut_short_at else seeds.size
-  var next: Size = 0, bookmark = Bookmark.new()
-  while progress.seeds_met.marks().first_unmarked(next, end) is some(number) {
-    progress.check_limit(settings)
-    _ = @explore(settings, seeds.arrangement_at(edit bookmark, number), edit progress)
-    next = number + 1
-  }
-
-  if seeds.cut_short_at is not none { fail TooManyDeadEnds {} }
 }
 
 fn Progress.check_limit(self, settings: Settings) {

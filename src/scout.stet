@@ -1,0 +1,245 @@
+// Makes the searches from a stretch of seeds ahead of their turn, so that all cores can share them.
+//
+// A search stops at the first round that finds a seed that's been met, so it depends on all those
+// before it. But its rounds don't. A scout logs the rounds, up to where the search seems to stop,
+// and the survey replays the log in order against the seeds that really have been met.
+import ./arrangement { Arrangement }
+import ./atlas { Atlas }
+import ./catalog { Bookmark, Catalog }
+import ./flat_table { hash }
+import ./marks { Marks }
+import ./slider { Node, Scratch }
+
+const initial_slots = 4096
+const slots_per_member = 4
+
+// What a scout reads. It gives up on a family of more than `max_size`.
+pub data Terrain { atlas: read Atlas, seeds: read Catalog, seeds_are_all: Bool, max_size: Size }
+
+// No member is more than `max_par` from the goal.
+pub data SmallFamily { size: u32, solved_count: u32, max_par: u32 }
+
+type Ending =
+  | finished(SmallFamily)
+  | met_seed       // It found one that's sure to have been met by its turn.
+  | expects(Size)  // It found this one, which an earlier search of the scout's own would meet.
+  | gave_up
+
+// The search from one seed.
+data Trip { seed: Size, first_round: u32, round_count: u32, first_number: Size, ending: Ending }
+data Round { found_count: u32, number_count: u32 }
+
+// `numbers` has the seeds that each round found, apart from those that are sure to have been met.
+pub type Journal {
+  trips: List<Trip> = [],
+  rounds: List<Round> = [],
+  numbers: List<Size> = [],
+  next_trip: Size = 0,
+}
+
+pub type Scout {
+  pub journal: Journal = Journal {},
+  bookmark: Bookmark = Bookmark.new(),
+  scratch: Scratch = Scratch.new(),
+  neighbors: List<Node> = [],
+  members: List<Node> = [],
+  // A slot holds `first_serial` plus a member's index. Anything less is left from an earlier
+  // search, and counts as vacant, so that a search of three arrangements needn't clear the table.
+  slots: List<u32> = List.filled(initial_slots, u32(0)),
+  slot_count: Size = initial_slots,
+  first_serial: Size = 1,
+}
+
+pub fn Scout.new() -> Scout { Scout {} }
+
+// Logs a search from each seed in `start..end` that it expects to be unmet when its turn comes.
+pub simd fn scout_stretch(terrain: Terrain, met: Marks, start: Size, end: Size) -> Journal {
+  var scout = Scout.new(), expected = Marks.new(end - start, 1), next = start
+  while expected.first_unmarked(next - start, end - start) is some(offset) {
+    seed = start + offset
+    next = seed + 1
+    if met.get(seed) != 0 {
+      next = met.first_unmarked(next, end) else break
+      continue
+    }
+
+    scout.travel(terrain, met, seed, number => number < end and not expected.add(number - start, 1))
+  }
+
+  take scout.journal
+}
+
+// Logs just the search from the seed whose turn it is.
+pub simd fn Scout.go_now(edit self, terrain: Terrain, met: Marks, seed: Size) {
+  @journal.trips.clear()
+  @journal.rounds.clear()
+  @journal.numbers.clear()
+  @journal.next_trip = 0
+  @travel(terrain, met, seed, _ => false)
+}
+
+inline fn Scout.travel(
+  edit self,
+  terrain: Terrain,
+  met: Marks,
+  seed: Size,
+  is_expected: fn(Size) -> Bool,
+) {
+  position = terrain.seeds.arrangement_at(edit @bookmark, seed)
+  @begin(terrain.atlas.slider.node_of(position))
+  var trip = Trip {
+    seed,
+    first_round: u32(@journal.rounds.size),
+    round_count: 0,
+    first_number: @journal.numbers.size,
+    ending: :gave_up,
+  }
+
+  var expanded: Size = 0
+  while trip.ending is :gave_up and @members.size <= terrain.max_size {
+    if expanded == @members.size {
+      trip.ending = :finished(@family(terrain, trip.round_count - 1))
+      break
+    }
+
+    (size_before, logged_before) = (@members.size, @journal.numbers.size)
+    round_end = min(size_before, expanded + terrain.atlas.pace.round_size)
+    @expand(terrain, expanded, round_end)
+    expanded = round_end
+    if @log_seeds(terrain, met, seed, size_before) { trip.ending = :met_seed }
+    for number in @journal.numbers[logged_before..] {
+      if is_expected(number) & (trip.ending is :gave_up) { trip.ending = :expects(number) }
+    }
+
+    trip.round_count += 1
+    @journal.rounds.push(Round {
+      found_count: u32(@members.size - size_before),
+      number_count: u32(@journal.numbers.size - logged_before),
+    })
+  }
+
+  @journal.trips.push(trip)
+}
+
+inline fn Scout.begin(edit self, seed: Node) {
+  @first_serial += @members.size
+  if @first_serial >= 1 << 31 {
+    @slots.fill(0)
+    @first_serial = 1
+  }
+
+  @slot_count = initial_slots
+  @members.clear()
+  @members.push(seed)
+  @slots[@slot_for(seed.position)] = u32(@first_serial)
+}
+
+inline fn Scout.expand(edit self, terrain: Terrain, from: Size, end: Size) {
+  @neighbors.clear()
+  terrain.atlas.slider.expand(:steps, @members[from..end], edit @scratch, edit @neighbors)
+  while (@members.size + @neighbors.size) * slots_per_member > @slot_count { @grow() }
+  for node in @neighbors {
+    slot = @slot_for(node.position)
+    if Int(@slots[slot]) < @first_serial {
+      @slots[slot] = u32(@first_serial + @members.size)
+      @members.push(node)
+    }
+  }
+}
+
+// Returns the slot that has an arrangement, or the one where it belongs.
+inline fn Scout.slot_for(self, position: Arrangement) -> Int {
+  var slot = Int(hash(position) >> 1) & (@slot_count - 1)
+  while Int(@slots[slot]) >= @first_serial {
+    if @members[Int(@slots[slot]) - @first_serial].position == position { break }
+    slot = (slot + 1) & (@slot_count - 1)
+  }
+
+  slot
+}
+
+fn Scout.grow(edit self) {
+  @slot_count *= 8
+  if @slots.size < @slot_count { @slots.grow_to(@slot_count, 0) }
+  @first_serial += @members.size
+  for index, node in @members {
+    @slots[@slot_for(node.position)] = u32(@first_serial + index)
+  }
+}
+
+// Logs the seeds among the members from `from` on. Returns whether any is sure to have been met, as
+// all that come before `seed` are.
+inline fn Scout.log_seeds(edit self, terrain: Terrain, met: Marks, seed: Size, from: Size) -> Bool {
+  edit numbers = @journal.numbers
+  var kept = numbers.size
+  for node in @members[from..] {
+    if terrain.seeds_are_all or terrain.atlas.puzzle.is_solved(node.position) {
+      numbers.push(terrain.seeds.number_of(node.position))
+    }
+  }
+
+  first = kept
+  for i in first..numbers.size {
+    number = numbers[i]
+    numbers[kept] = number
+    kept += Int((number > seed) & (met.get(max(number, seed)) == 0))
+  }
+
+  was_met = kept < numbers.size
+  numbers.truncate(kept)
+  was_met
+}
+
+// No member is more than `depth` steps from the seed, so none is more than twice that from another.
+inline fn Scout.family(self, terrain: Terrain, depth: Size) -> SmallFamily {
+  solved_count = @members.count(node => terrain.atlas.puzzle.is_solved(node.position))
+  reach = if terrain.atlas.puzzle.is_solved(@members[0].position) { depth } else { 2 * depth }
+  SmallFamily {
+    size: u32(@members.size),
+    solved_count: u32(solved_count),
+    max_par: u32(min(reach, @members.size - solved_count)),
+  }
+}
+
+pub type Outlook = finishes(SmallFamily) | is_abandoned | is_large | is_unknown
+
+// Turns to the seed whose turn it is, and says how its search would end.
+pub inline fn Journal.turn_to(edit self, seed: Size, met: Marks) -> Outlook {
+  while @next_trip < @trips.size and @trips[@next_trip].seed < seed { @next_trip += 1 }
+  trip = @trips.get(@next_trip) else return :is_unknown
+  if trip.seed != seed { return :is_unknown }
+  match trip.ending {
+    :finished(family) => :finishes(family)
+    :met_seed => :is_abandoned
+    :expects(number) if met.get(number) != 0 => :is_abandoned
+    _ if @meets_a_seed(trip, met) => :is_abandoned
+    :expects(_) => :is_unknown
+    :gave_up => :is_large
+  }
+}
+
+fn Journal.meets_a_seed(self, trip: Trip, met: Marks) -> Bool {
+  count = @rounds_of(trip).sum(round => Int(round.number_count))
+  @numbers[trip.first_number..][..count].any(number => met.get(number) != 0)
+}
+
+inline fn Journal.rounds_of(self, trip: Trip) -> [Round] {
+  @rounds[trip.first_round..][..trip.round_count]
+}
+
+// Plays the search that it has turned to, which has to finish or be abandoned. Marks the seeds that
+// it meets, and returns how many arrangements it looks at.
+pub inline fn Journal.replay(self, edit met: Marks) -> Size {
+  trip = @trips[@next_trip]
+  _ = met.add(trip.seed, 1)
+  var looked_at: Size = 1, at = trip.first_number
+  for round in @rounds_of(trip) {
+    looked_at += round.found_count
+    var are_new = true
+    for number in @numbers[at..][..round.number_count] { are_new &= met.add(number, 1) }
+    if not are_new { break }
+    at += round.number_count
+  }
+
+  looked_at
+}
