@@ -3,12 +3,14 @@
 // Many ways to begin leave the same cells and blocks, so the choices form a graph that's far
 // smaller than the list: 240 million arrangements take some 100,000 choices. An arrangement's
 // number is the count of packings under the choices that it passes over.
-import ./arrangement { Arrangement, FieldBits, max_shapes }
-import ./grid { first, max_cells }
+import ./arrangement { Arrangement, FieldBits, max_shapes, remove_field }
+import ./grid { first, max_cells, only }
 import ./packings { Rest, arrangement_of, worth_remembering }
 import ./puzzle { Block, Puzzle }
+import ./rows { Row, count_ones, lanes, lowest_bits, row_at, row_of, shift, store_row, times }
 
-// A link holds a row of links in its low bits, and a count of packings in the rest.
+// A link holds a row of links in its low bits, and a count of packings in the rest. What's
+// stored is the change from one link to the next, so following it is one addition.
 const row_bits = 24
 const row_mask: u64 = (1 << row_bits) - 1
 const max_packings = (1 << (64 - row_bits)) - 1
@@ -33,6 +35,7 @@ pub type Catalog {
   bits: FieldBits,
   shape_count: Int where 0 <= it <= max_shapes,
   fixed: Arrangement,
+  loose_count: Int where 0 <= it <= max_cells,
   choices: List<Choice>,
   first_choice: ChoiceId,
   // The same choices, laid out so that a block's anchor and shape pick one from its row.
@@ -58,6 +61,7 @@ pub fn Catalog.of(
     bits: puzzle.bits,
     shape_count: puzzle.shapes.size,
     fixed: arrangement_of(puzzle, fixed),
+    loose_count: puzzle.drawn.anchors.count_ones() - fixed.size,
     choices,
     first_choice: whole.first_choice,
     links: take linker.links,
@@ -70,13 +74,87 @@ pub inline fn Catalog.number_of(self, position: Arrangement) -> Size {
   var others = position
   grid.each_cell(@fixed.anchors, anchor => { others = others.without_block(@bits, anchor) })
   links = @links[..]
-  var link = @first_row, number = 0
+  var link = @first_row
   others.each_block(@bits, (anchor, shape) => {
-    link = links[Int(link & row_mask) + (anchor * @shape_count + shape)]
-    number += Int(link >> row_bits)
+    link = follow(links, link, u64(anchor * @shape_count + shape))
   })
 
-  number
+  Int(link >> row_bits)
+}
+
+inline fn follow(links: [u64], link: u64, column: u64) -> u64 {
+  link +% links[Int((link +% column) & row_mask)]
+}
+
+const group_size = 64
+
+// Working space for `number_all`.
+pub type Abacus {
+  anchors: [u64; group_size] = [0; group_size],
+  fields: [u64; group_size] = [0; group_size],
+  columns: [u64; group_size] = [0; group_size],
+  links: [u64; group_size] = [0; group_size],
+}
+
+pub fn Abacus.new() -> Abacus { Abacus {} }
+
+// Adds the items' numbers to `out`. That's several times faster than `number_of`, since it follows
+// many chains of links at once.
+pub inline fn Catalog.number_all<T>(
+  self,
+  items: [T],
+  position_of: fn(T) -> Arrangement,
+  edit abacus: Abacus,
+  edit out: List<Size>,
+) {
+  for group in items.chunks(group_size) {
+    if group.size <= 2 {
+      for item in group { out.push(@number_of(position_of(item))) }
+      continue
+    }
+
+    for i, item in group {
+      position = position_of(item)
+      (abacus.anchors[i], abacus.fields[i]) = (position.anchors, position.shape_fields)
+    }
+
+    @number_group(group.size, edit abacus, edit out)
+  }
+}
+
+simd fn Catalog.number_group(self, count: Size, edit abacus: Abacus, edit out: List<Size>) {
+  require 0 < count <= group_size
+
+  grid.each_cell(@fixed.anchors, anchor => {
+    for at in 0..count by lanes {
+      (anchors, fields) = (row_at(abacus.anchors, at), row_at(abacus.fields, at))
+      offsets = times(count_ones(row_of(k => anchors[k] & (only(anchor) - 1))), @bits)
+      store_row(edit abacus.anchors, at, row_of(k => anchors[k] & ~only(anchor)))
+      store_row(
+        edit abacus.fields,
+        at,
+        row_of(k => remove_field(fields[k], @bits, shift(offsets[k]))),
+      )
+    }
+  })
+
+  for at in 0..count by lanes { store_row(edit abacus.links, at, [@first_row; lanes]) }
+  (links, bits, shape_count) = (@links[..], @bits, @shape_count)
+  for _ in 0..@loose_count {
+    for at in 0..count by lanes {
+      (anchors, fields) = (row_at(abacus.anchors, at), row_at(abacus.fields, at))
+      columns = times(lowest_bits(anchors), shape_count)
+      store_row(edit abacus.columns, at, row_of(k => columns[k] +% (fields[k] & (only(bits) - 1))))
+      store_row(edit abacus.anchors, at, row_of(k => anchors[k] & (anchors[k] -% 1)))
+      store_row(edit abacus.fields, at, row_of(k => fields[k] >> bits))
+    }
+
+    for i in 0..count {
+      abacus.links[i] = follow(links, abacus.links[i], abacus.columns[i])
+    }
+  }
+
+  for link in abacus.links[..count] { out.push(Int(link >> row_bits)) }
 }
 
 // Finds arrangements by number. It remembers its way to the last one, so a near one is quick.
@@ -198,8 +276,6 @@ fn Counter.pass(edit self, finishes: Finishes) -> Finishes {
   finishes
 }
 
-const unused_link = u64.max_value()
-
 // How far from the end of the links a new row may begin.
 const overlap = 12
 
@@ -208,7 +284,8 @@ const overlap = 12
 type Linker {
   shape_count: Size,
   rows: List<u32>,
-  links: List<u64> = List.filled(max_cells * max_shapes + overlap, unused_link),
+  links: List<u64> = List.filled(max_cells * max_shapes + overlap, u64(0)),
+  is_taken: List<Bool> = List.filled(max_cells * max_shapes + overlap, false),
 }
 
 // Returns the row for a choice and those that follow it for the same block.
@@ -221,8 +298,13 @@ fn Linker.row_of(edit self, choices: [Choice], first_choice: ChoiceId) -> u32 {
   if row > Int(row_mask) { fail TooLarge {} }
   each_choice(choices, first_choice, choice => {
     at = row + @column_of(choice)
-    if at >= @links.size { @links.grow_to(at + 1, unused_link) }
-    @links[at] = (passed_over << row_bits) | u64(@rows[choice.then])
+    while @links.size <= at {
+      @links.push(0)
+      @is_taken.push(false)
+    }
+
+    @links[at] = ((passed_over << row_bits) | u64(@rows[choice.then])) -% u64(row)
+    @is_taken[at] = true
     passed_over += u64(choice.count)
   })
 
@@ -233,8 +315,8 @@ fn Linker.row_of(edit self, choices: [Choice], first_choice: ChoiceId) -> u32 {
 inline fn Linker.has_room(self, choices: [Choice], first_choice: ChoiceId, row: Int) -> Bool {
   var id = first_choice
   while id != no_choice {
-    link = @links.get(row + @column_of(choices[id])) else break
-    if link != unused_link { return false }
+    is_taken = @is_taken.get(row + @column_of(choices[id])) else break
+    if is_taken { return false }
     id = choices[id].otherwise
   }
 

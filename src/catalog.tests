@@ -47,3 +47,15 @@ test "there's none if it would be too large" {
     puzzle_of("abcdefgh ijklmnop " + "........ ".repeat(6), "a....... " + "........ ".repeat(7))
   expect Catalog.of(roomy, [], 1_000_000, 1_000_000) is none
 }
+
+test "any number of arrangements can be numbered together" (seed: u64, count: u8) {
+  puzzle = small_sample(seed).puzzle()
+  for fixed in [puzzle.goal[..], puzzle.goal[..0]] {
+    catalog = Catalog.of(puzzle, fixed, 0, 1_000_000) else panic("it's small")
+    var positions = List<Arrangement>(), numbers = List<Size>(), abacus = Abacus.new()
+    each_packing(puzzle, fixed, 1_000_000, position => positions.push(position))
+    positions.truncate(count)
+    catalog.number_all(positions, position => position, edit abacus, edit numbers)
+    expect numbers == List.filled_by(positions.size, number => Size(number))
+  }
+}

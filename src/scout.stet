@@ -5,7 +5,7 @@
 // and the survey replays the log in order against the seeds that really have been met.
 import ./arrangement { Arrangement }
 import ./atlas { Atlas }
-import ./catalog { Bookmark, Catalog }
+import ./catalog { Abacus, Bookmark, Catalog }
 import ./flat_table { hash }
 import ./marks { Marks }
 import ./slider { Node, Scratch }
@@ -41,7 +41,9 @@ pub type Scout {
   pub journal: Journal = Journal {},
   bookmark: Bookmark = Bookmark.new(),
   scratch: Scratch = Scratch.new(),
+  abacus: Abacus = Abacus.new(),
   neighbors: List<Node> = [],
+  seeds_found: List<Arrangement> = [],
   members: List<Node> = [],
   // A slot holds `first_serial` plus a member's index. Anything less is left from an earlier
   // search, and counts as vacant, so that a search of three arrangements needn't clear the table.
@@ -131,7 +133,7 @@ inline fn Scout.begin(edit self, seed: Node) {
   @slot_count = initial_slots
   @members.clear()
   @members.push(seed)
-  @slots[@slot_for(seed.position)] = u32(@first_serial)
+  @slots[@slot_for(seed.position())] = u32(@first_serial)
 }
 
 inline fn Scout.expand(edit self, terrain: Terrain, from: Size, end: Size) {
@@ -139,7 +141,7 @@ inline fn Scout.expand(edit self, terrain: Terrain, from: Size, end: Size) {
   terrain.atlas.slider.expand(:steps, @members[from..end], edit @scratch, edit @neighbors)
   while (@members.size + @neighbors.size) * slots_per_member > @slot_count { @grow() }
   for node in @neighbors {
-    slot = @slot_for(node.position)
+    slot = @slot_for(node.position())
     if Int(@slots[slot]) < @first_serial {
       @slots[slot] = u32(@first_serial + @members.size)
       @members.push(node)
@@ -151,7 +153,7 @@ inline fn Scout.expand(edit self, terrain: Terrain, from: Size, end: Size) {
 inline fn Scout.slot_for(self, position: Arrangement) -> Int {
   var slot = Int(hash(position) >> 1) & (@slot_count - 1)
   while Int(@slots[slot]) >= @first_serial {
-    if @members[Int(@slots[slot]) - @first_serial].position == position { break }
+    if @members[Int(@slots[slot]) - @first_serial].position() == position { break }
     slot = (slot + 1) & (@slot_count - 1)
   }
 
@@ -163,7 +165,7 @@ fn Scout.grow(edit self) {
   if @slots.size < @slot_count { @slots.grow_to(@slot_count, 0) }
   @first_serial += @members.size
   for index, node in @members {
-    @slots[@slot_for(node.position)] = u32(@first_serial + index)
+    @slots[@slot_for(node.position())] = u32(@first_serial + index)
   }
 }
 
@@ -173,10 +175,13 @@ inline fn Scout.log_seeds(edit self, terrain: Terrain, met: Marks, seed: Size, f
   edit numbers = @journal.numbers
   var kept = numbers.size
   for node in @members[from..] {
-    if terrain.seeds_are_all or terrain.atlas.puzzle.is_solved(node.position) {
-      numbers.push(terrain.seeds.number_of(node.position))
+    if terrain.seeds_are_all or terrain.atlas.puzzle.is_solved(node.position()) {
+      @seeds_found.push(node.position())
     }
   }
+
+  terrain.seeds.number_all(@seeds_found, position => position, edit @abacus, edit numbers)
+  @seeds_found.clear()
 
   first = kept
   for i in first..numbers.size {
@@ -192,8 +197,8 @@ inline fn Scout.log_seeds(edit self, terrain: Terrain, met: Marks, seed: Size, f
 
 // No member is more than `depth` steps from the seed, so none is more than twice that from another.
 inline fn Scout.family(self, terrain: Terrain, depth: Size) -> SmallFamily {
-  solved_count = @members.count(node => terrain.atlas.puzzle.is_solved(node.position))
-  reach = if terrain.atlas.puzzle.is_solved(@members[0].position) { depth } else { 2 * depth }
+  solved_count = @members.count(node => terrain.atlas.puzzle.is_solved(node.position()))
+  reach = if terrain.atlas.puzzle.is_solved(@members[0].position()) { depth } else { 2 * depth }
   SmallFamily {
     size: u32(@members.size),
     solved_count: u32(solved_count),

@@ -5,10 +5,11 @@
 import parallel
 import ./arrangement { Arrangement }
 import ./atlas { Atlas }
-import ./catalog { Catalog }
+import ./catalog { Abacus, Catalog }
 import ./marks { Mark }
 import ./moves { Metric }
 import ./pace { Pace }
+import ./rows { lanes }
 import ./slider { Node, Scratch }
 import ./visited { Visited }
 
@@ -172,6 +173,7 @@ fn expand_all(
 ) -> List<Batch> {
   parallel.map(jobs, job => {
     var nodes = List<Node>(), scratch = Scratch.new()
+    nodes.reserve_exact(job.count * 3 / 2 + lanes)
     atlas.slider.expand(plan.metric, nodes_for(queue, job), edit scratch, edit nodes)
     batch_of(atlas, plan, catalog, queue[job.batch].depth + 1, nodes)
   })
@@ -203,8 +205,8 @@ simd fn batch_of(
   if catalog is some(numbering) { batch.numbers = numbers_of(numbering, batch.nodes) }
   if plan.wanted == :nothing { return batch }
   for index, node in batch.nodes {
-    if plan.wanted == :everything or atlas.puzzle.is_solved(node.position) {
-      batch.wanted.push((u32(index), node.position))
+    if plan.wanted == :everything or atlas.puzzle.is_solved(node.position()) {
+      batch.wanted.push((u32(index), node.position()))
     }
   }
 
@@ -212,7 +214,10 @@ simd fn batch_of(
 }
 
 simd fn numbers_of(catalog: Catalog, nodes: [Node]) -> List<Size> {
-  nodes.map(node => catalog.number_of(node.position))
+  var numbers = List<Size>(), abacus = Abacus.new()
+  numbers.reserve_exact(nodes.size + lanes)
+  catalog.number_all(nodes, node => node.position(), edit abacus, edit numbers)
+  numbers
 }
 
 fn Findings.sift(edit self, plan: Plan, edit batches: [Batch]) {
@@ -225,7 +230,7 @@ fn Findings.sift(edit self, plan: Plan, edit batches: [Batch]) {
     @size += batch.fresh.size
     @deepest_count += batch.fresh.size
     for index in batch.fresh.first_items(plan.deepest_kept - @deepest.size) {
-      @deepest.push(batch.nodes[index].position)
+      @deepest.push(batch.nodes[index].position())
     }
 
     if not batch.wanted.is_empty() { @keep_wanted(batch.wanted.take(), batch) }

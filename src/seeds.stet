@@ -2,7 +2,7 @@
 // arrangement if unsolvable families are wanted too. This remembers which ones a search has met.
 import parallel
 import ./arrangement { Arrangement }
-import ./catalog { Catalog }
+import ./catalog { Abacus, Catalog }
 import ./flat_table { Table }
 import ./marks { Marks }
 
@@ -48,5 +48,7 @@ pub inline fn SeedsMet.marks(self) -> edit Marks {
 }
 
 simd fn numbers_of(catalog: Catalog, seeds: [Arrangement]) -> List<Size> {
-  seeds.map(seed => catalog.number_of(seed))
+  var numbers = List<Size>(), abacus = Abacus.new()
+  catalog.number_all(seeds, seed => seed, edit abacus, edit numbers)
+  numbers
 }

@@ -12,15 +12,15 @@ fn expect_plain_layers(puzzle: Puzzle, metric: Metric, sources: [Arrangement], l
   while not layer.is_empty() and seen.size < limit {
     var expected = List<Arrangement>(), next = List<Node>()
     for node in layer {
-      each_neighbor(puzzle, metric, node.position, position => {
+      each_neighbor(puzzle, metric, node.position(), position => {
         if plainly_seen.add(position) { expected.push(position) }
       })
     }
 
     slider.expand(metric, layer, edit scratch, edit next)
     made += next.size
-    layer = next.filter(node => seen.add(node.position))
-    expect layer.map(node => node.position) == expected
+    layer = next.filter(node => seen.add(node.position()))
+    expect layer.map(node => node.position()) == expected
   }
 
   made

@@ -6,36 +6,8 @@
 // are asleep. To mark that block, its anchor is left out of `filled`.
 part of slider
 
-const lanes = 8
-const max_packed_offsets = 8
-
-// `offsets` has a byte for each cell after the anchor, unless the shape is too large for that.
-data Footprint { homes: Cells = 0, offsets: u64 = 0, is_large: Bool = false }
-
-fn footprint_of(shape: Shape) -> Footprint {
-  after_anchor = shape.outline.cells & ~only(0)
-  if after_anchor.count_ones() > max_packed_offsets { return Footprint { is_large: true } }
-  var offsets: u64 = 0
-  each_cell(after_anchor, offset => { offsets = (offsets << 8) | u64(offset) })
-  Footprint { homes: shape.homes, offsets }
-}
-
-// A block that can step.
-data LooseBlock { node: u32 = 0, place: Place = 0 }
-
-// Loose blocks side by side, one in each lane of a vector.
-type Row = [u64; lanes]
-
-data LooseRow {
-  from: Row = [0; lanes],
-  free: Row = [0; lanes],
-  quiet: Row = [0; lanes],
-  homes: Row = [0; lanes],
-  offsets: Row = [0; lanes],
-}
-
 // A block that has a slide to make.
-data Mover { block: LooseBlock = LooseBlock {}, targets: Cells = 0 }
+data Mover { targets: Cells = 0, index: u8 = 0, anchor: u8 = 0 }
 
 simd fn Slider.expand_slides(
   self,
@@ -44,145 +16,171 @@ simd fn Slider.expand_slides(
   edit scratch: Scratch,
   edit out: List<Node>,
 ) {
-  loose_count = @find_loose(nodes, edit scratch.loose)
-  loose = scratch.loose[..loose_count]
-  @fill_rows(nodes, loose, edit scratch.rows)
-  scratch.movers.grow_to(max(scratch.movers.size, loose.size), Mover {})
-  scratch.awake_anchors.clear()
-  scratch.awake_anchors.grow_to(nodes.size, 0)
+  require nodes.size <= group_size
 
-  var mover_count: Size = 0, slide_count: Size = 0
-  for index, row in scratch.rows {
-    targets = awake_targets(@grid, metric, row)
-    for lane, block in loose[index * lanes..].first_items(lanes) {
-      scratch.movers[mover_count] = Mover { block, targets: targets[lane] }
-      scratch.awake_anchors[block.node] |= row.from[lane] & mask_if(targets[lane] != 0)
-      slide_count += targets[lane].count_ones()
-      mover_count += Int(targets[lane] != 0)
-    }
-  }
+  mover_count = @find_movers(metric, nodes, edit scratch)
+  movers = scratch.movers[..mover_count]
+  var moving = [u64(0); group_size]
+  for mover in movers { moving[mover.index] |= only(mover.anchor) }
 
-  out.reserve(slide_count)
   var at: Size = 0, made: Cells = 0
-  for _ in 0..slide_count {
-    block = scratch.movers[at].block
-    left = scratch.movers[at].targets & ~made
-    awake = scratch.awake_anchors[block.node]
-    out.push(@after_slide(metric, nodes[block.node], awake, block.place, first(left)))
-    is_last = left & (left - 1) == 0
-    made = (left ^ (left - 1)) & mask_if(not is_last)
-    at += Int(is_last)
+  while at < movers.size {
+    var count: Size = 0
+    while count < group_size and at < movers.size {
+      mover = movers[at]
+      left = mover.targets & ~made
+      scratch.picked[count] = nodes[mover.index]
+      scratch.picked_anchors[count] = mover.anchor
+      scratch.picked_left[count] = left
+      scratch.picked_masks[count] = moving[mover.index]
+      count += 1
+      is_last = left & (left -% 1) == 0
+      made = (left ^ (left -% 1)) & mask_if(not is_last)
+      at += Int(is_last)
+    }
+
+    for start in 0..count by lanes {
+      @after_slides(
+        metric,
+        NodeRow.at(scratch.picked, start),
+        row_at(scratch.picked_anchors, start),
+        lowest_bits(row_at(scratch.picked_left, start)),
+        row_at(scratch.picked_masks, start),
+      ).add_to(edit out, min(count - start, lanes))
+    }
   }
 }
 
-// Returns how many it wrote at the start of `loose`.
-simd fn Slider.find_loose(self, nodes: [Node], edit loose: List<LooseBlock>) -> Size {
-  loose.grow_to(max(loose.size, nodes.size * @block_count), LooseBlock {})
-  var count: Size = 0
-  for index, node in nodes {
-    filled = node.filled | node.position.anchors
-    just_moved = node.position.anchors & ~node.filled
-    others = if just_moved == 0 {
-      node.position
-    } else {
-      node.position.without_block(@bits, first(just_moved))
-    }
+// Returns how many it wrote at the start of `scratch.movers`.
+simd fn Slider.find_movers(self, metric: Metric, nodes: [Node], edit scratch: Scratch) -> Size {
+  require nodes.size <= group_size
 
-    number = u32(index)
-    others.each_block(@bits, (anchor, shape) => {
-      place = place_of(anchor, shape)
-      loose[count] = LooseBlock { node: number, place }
-      count += Int(open_directions(@entered[place], filled) != 0)
+  var active: u64 = 0
+  for at in 0..nodes.size by lanes {
+    marked = scratch.node_row(nodes, at)
+    var loose: Row = [0; lanes]
+    @each_block(marked.unmarked(), (_, anchors, directions) => {
+      loose = row_of(k => if directions[k] != 0 { loose[k] | bit(anchors[k]) } else { loose[k] })
     })
+
+    active |= scratch.set_pending(at, row_of(k => loose[k] & marked.filled[k]))
   }
 
-  count
-}
+  room = nodes.size * @block_count
+  if scratch.movers.size < room { scratch.movers.grow_to(room, Mover {}) }
+  var walk = Walk.over(active, nodes.size), mover_count: Size = 0
+  while walk.active != 0 {
+    count = scratch.pick(nodes, edit walk, (edit space, at, index, _) => {
+      space.picked_masks[at] = u64(index)
+    })
 
-simd fn Slider.fill_rows(self, nodes: [Node], loose: [LooseBlock], edit rows: List<LooseRow>) {
-  rows.clear()
-  rows.grow_to(loose.size.ceil_div(lanes), LooseRow {})
-  for index, block in loose {
-    edit row = rows[index / lanes]
-    lane = index % lanes
-    node = nodes[block.node]
-    footprint = @footprints[shape_of(block.place)]
-    from = only(anchor_of(block.place))
-    empty = ~(node.filled | node.position.anchors)
-    own = @covered[block.place]
-    row.from[lane] = from
-    row.free[lane] = empty | own
-    row.quiet[lane] = ((empty & node.asleep) | own) & mask_if(node.asleep & from != 0)
-    row.homes[lane] = footprint.homes
-    row.offsets[lane] = footprint.offsets
-    if footprint.is_large {
-      row.homes[lane] = fitting_anchors(@shapes[shape_of(block.place)], empty | own)
-      row.quiet[lane] = 0
+    for at in 0..count by lanes {
+      anchors = lowest_bits(row_at(scratch.picked_left, at))
+      targets = @awake_targets(metric, NodeRow.at(scratch.picked, at).unmarked(), anchors)
+      store_row(edit scratch.picked_anchors, at, anchors)
+      store_row(edit scratch.picked_left, at, targets)
     }
-  }
-}
 
-// Floods each lane's free cells and its quiet ones, and returns the anchors that need the former.
-inline fn awake_targets(grid: Grid, metric: Metric, row: LooseRow) -> Row {
-  var open: Row = [0; lanes], quietly_open: Row = [0; lanes], offsets = copy row.offsets
-  for k in 0..lanes {
-    open[k] = row.homes[k] & row.free[k]
-    quietly_open[k] = row.homes[k] & row.quiet[k]
-  }
-
-  loop {
-    for _ in 0..3 {
-      for k in 0..lanes {
-        open[k] &= row.free[k] >> Int(offsets[k] & 63)
-        quietly_open[k] &= row.quiet[k] >> Int(offsets[k] & 63)
-        offsets[k] >>= 8
+    for k in 0..count {
+      targets = scratch.picked_left[k]
+      scratch.movers[mover_count] = Mover {
+        targets,
+        index: u8(scratch.picked_masks[k]),
+        anchor: u8(scratch.picked_anchors[k]),
       }
-    }
 
-    if is_blank(offsets) { break }
+      mover_count += Int(targets != 0)
+    }
   }
 
-  var reached = copy row.from, quietly_reached = copy row.from, ring = copy row.from
+  mover_count
+}
+
+inline fn NodeRow.unmarked(self) -> NodeRow {
+  NodeRow { ..self, filled: row_of(k => @filled[k] | @anchors[k]) }
+}
+
+// Returns where the field of each lane's block is, or would be.
+inline fn Slider.offsets_of(self, all_anchors: Row, anchors: Row) -> Row {
+  ranks = count_ones(row_of(k => all_anchors[k] & (bit(anchors[k]) - 1)))
+  times(ranks, @bits)
+}
+
+inline fn Slider.shapes_at(self, row: NodeRow, offsets: Row) -> Row {
+  row_of(k => (row.shape_fields[k] >> shift(offsets[k])) & ((u64(1) << @bits) - 1))
+}
+
+// Floods the places where each lane's block fits, and those where it fits quietly, and returns the
+// anchors that only the first flood reaches.
+inline fn Slider.awake_targets(self, metric: Metric, row: NodeRow, anchors: Row) -> Row {
+  shapes = @shapes_at(row, @offsets_of(row.anchors, anchors))
+  var cells_left = look_up(@outlines, shapes), open = look_up(@homes, shapes)
+  from = row_of(k => bit(anchors[k]))
+  own = row_of(k => cells_left[k] <<% shift(anchors[k]))
+  free = row_of(k => own[k] | ~row.filled[k])
+  quiet = row_of(k => if row.asleep[k] & from[k] != 0 {
+    own[k] | (row.asleep[k] & ~row.filled[k])
+  } else {
+    0
+  })
+
+  var quietly_open = copy open
+  for _ in 0..@largest_shape {
+    offsets = lowest_bits(cells_left)
+    for k in 0..lanes {
+      open[k] &= free[k] >> shift(offsets[k])
+      quietly_open[k] &= quiet[k] >> shift(offsets[k])
+      cells_left[k] &= cells_left[k] -% 1
+    }
+  }
+
+  var reached = copy from, quietly_reached = copy from, ring = copy from
   loop {
     for _ in 0..(if metric == :steps { 1 } else { 4 }) {
       for k in 0..lanes {
-        ring[k] = grid.neighbors(ring[k]) & open[k] & ~reached[k]
+        ring[k] = @grid.neighbors(ring[k]) & open[k] & ~reached[k]
         reached[k] |= ring[k]
-        quietly_reached[k] |= grid.neighbors(quietly_reached[k]) & quietly_open[k]
+        quietly_reached[k] |= @grid.neighbors(quietly_reached[k]) & quietly_open[k]
       }
     }
 
     if metric == :steps or is_blank(ring) { break }
   }
 
-  for k in 0..lanes { reached[k] &= ~quietly_reached[k] }
-  reached
-}
-
-inline fn is_blank(row: Row) -> Bool {
-  var union: u64 = 0
-  for k in 0..lanes { union |= row[k] }
-  union == 0
+  row_of(k => reached[k] & ~quietly_reached[k])
 }
 
 // Every block falls asleep but the later ones that have slides of their own to make. A slide of
 // several steps leaves no cell quiet, which is simpler than finding its route.
-inline fn Slider.after_slide(
+inline fn Slider.after_slides(
   self,
   metric: Metric,
-  node: Node,
-  awake_anchors: Cells,
-  place: Place,
-  target: Cell,
-) -> Node {
-  (anchor, shape) = (anchor_of(place), shape_of(place))
-  others = node.position.without_block(@bits, anchor)
-  filled = node.filled | node.position.anchors
-  cells = @covered[place_of(target, shape)]
-  quiet = ~(filled | cells) & mask_if(@adjacent[anchor] & only(target) != 0)
-  Node {
-    position: others.with_block(@bits, target, shape),
-    filled: filled ^ @covered[place] ^ cells ^ (only(target) & mask_if(metric == :moves)),
-    asleep: quiet | (others.anchors & ~(awake_anchors & ~(only(anchor) - 1))),
+  marked: NodeRow,
+  anchors: Row,
+  targets: Row,
+  awake: Row,
+) -> NodeRow {
+  row = marked.unmarked()
+  from = @offsets_of(row.anchors, anchors)
+  shapes = @shapes_at(row, from)
+  outlines = look_up(@outlines, shapes)
+  others = row_of(k => row.anchors[k] ^ bit(anchors[k]))
+  to = @offsets_of(others, targets)
+  cells = row_of(k => outlines[k] <<% shift(targets[k]))
+  marks_mover = mask_if(metric == :moves)
+  NodeRow {
+    anchors: row_of(k => others[k] | bit(targets[k])),
+    shape_fields: row_of(k => moved_field(row.shape_fields[k], @bits, from[k], to[k], shapes[k])),
+    filled: row_of(k => {
+      row.filled[k]
+        ^ (outlines[k] <<% shift(anchors[k]))
+        ^ cells[k]
+        ^ (bit(targets[k]) & marks_mover)
+    }),
+    asleep: row_of(k => {
+      is_one_step = @grid.neighbors(bit(anchors[k])) & bit(targets[k]) != 0
+      quiet = if is_one_step { ~(row.filled[k] | cells[k]) } else { 0 }
+      quiet | (others[k] & (~awake[k] | (bit(anchors[k]) - 1)))
+    }),
   }
 }

@@ -39,10 +39,10 @@ pub fn Visited.add_all(edit self, nodes: [Node], numbers: [Size], mark: Mark) ->
       var fresh = List<u32>()
       for i, node in nodes {
         if nodes.get(i + flat_table.prefetch_distance) is some(later) {
-          table.prefetch(later.position)
+          table.prefetch(later.position())
         }
 
-        if table.add(node.position) { fresh.push(u32(i)) }
+        if table.add(node.position()) { fresh.push(u32(i)) }
       }
 
       marks.grow_to(table.size(), u8(mark))
