@@ -64,6 +64,20 @@ pub inline fn Arrangement.each_block(self, bits: FieldBits, visit: fn(Cell, Shap
   })
 }
 
+// Compares the blocks in reading order, by anchor and then by shape, which is the order in which
+// packings are listed.
+pub inline fn Arrangement.comes_before(self, bits: FieldBits, other: Arrangement) -> Bool {
+  moved = @anchors ^ other.anchors
+  same_cells = (moved -% 1) & ~moved
+  changed_bit = (@shape_fields ^ other.shape_fields).trailing_zeros()
+  if (@anchors & same_cells).count_ones() * bits <= changed_bit {
+    return @anchors & (same_cells +% 1) != 0
+  }
+
+  offset = changed_bit / bits * bits
+  read_field(@shape_fields, bits, offset) < read_field(other.shape_fields, bits, offset)
+}
+
 // Returns how many anchors come before a cell.
 inline fn rank(anchors: Cells, cell: Cell) -> Int {
   claim 0 <= result <= cell by bits

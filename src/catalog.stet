@@ -15,6 +15,9 @@ const row_bits = 24
 const row_mask: u64 = (1 << row_bits) - 1
 const max_packings = (1 << (64 - row_bits)) - 1
 
+// A row has a column for each anchor and shape, with the shape in this many low bits.
+type ShapeBits = Int where 0 <= it <= 4
+
 type ChoiceId = u32
 const no_choice: ChoiceId = 0
 
@@ -33,7 +36,7 @@ pub type Catalog {
   // How many packings `each_packing` visits before it meets too many dead ends, if it does.
   pub readonly cut_short_at: Size?,
   bits: FieldBits,
-  shape_count: Int where 0 <= it <= max_shapes,
+  shape_bits: ShapeBits,
   fixed: Arrangement,
   loose_count: Int where 0 <= it <= max_cells,
   choices: List<Choice>,
@@ -53,13 +56,14 @@ pub fn Catalog.of(
   var counter = Counter { dead_end_limit, max_rests }
   whole = counter.count(puzzle, Rest.around(puzzle, fixed)) catch _ { return none }
   Counter { choices, cut_short_at, .. } = take counter
-  var linker = Linker { shape_count: puzzle.shapes.size, rows: List.filled(choices.size, u32(0)) }
+  shape_bits = u64(puzzle.shapes.size - 1).bit_width()
+  var linker = Linker { shape_bits, rows: List.filled(choices.size, u32(0)) }
   first_row = linker.row_of(choices, whole.first_choice) catch _ { return none }
   Catalog {
     size: whole.count,
     cut_short_at,
     bits: puzzle.bits,
-    shape_count: puzzle.shapes.size,
+    shape_bits,
     fixed: arrangement_of(puzzle, fixed),
     loose_count: puzzle.drawn.anchors.count_ones() - fixed.size,
     choices,
@@ -76,7 +80,7 @@ pub inline fn Catalog.number_of(self, position: Arrangement) -> Size {
   links = @links[..]
   var link = @first_row
   others.each_block(@bits, (anchor, shape) => {
-    link = follow(links, link, u64(anchor * @shape_count + shape))
+    link = follow(links, link, u64((anchor << @shape_bits) + shape))
   })
 
   Int(link >> row_bits)
@@ -139,12 +143,16 @@ simd fn Catalog.number_group(self, count: Size, edit abacus: Abacus, edit out: L
   })
 
   for at in 0..count by lanes { store_row(edit abacus.links, at, [@first_row; lanes]) }
-  (links, bits, shape_count) = (@links[..], @bits, @shape_count)
+  (links, bits, shape_bits) = (@links[..], @bits, @shape_bits)
   for _ in 0..@loose_count {
     for at in 0..count by lanes {
       (anchors, fields) = (row_at(abacus.anchors, at), row_at(abacus.fields, at))
-      columns = times(lowest_bits(anchors), shape_count)
-      store_row(edit abacus.columns, at, row_of(k => columns[k] +% (fields[k] & (only(bits) - 1))))
+      cells = lowest_bits(anchors)
+      store_row(
+        edit abacus.columns,
+        at,
+        row_of(k => (cells[k] <<% shape_bits) | (fields[k] & (only(bits) - 1))),
+      )
       store_row(edit abacus.anchors, at, row_of(k => anchors[k] & (anchors[k] -% 1)))
       store_row(edit abacus.fields, at, row_of(k => fields[k] >> bits))
     }
@@ -282,7 +290,7 @@ const overlap = 12
 // A row uses few of its places, so rows are laid over each other. The first links are left unused,
 // so that no row has to begin at or before 0.
 type Linker {
-  shape_count: Size,
+  shape_bits: ShapeBits,
   rows: List<u32>,
   links: List<u64> = List.filled(max_cells * max_shapes + overlap, u64(0)),
   is_taken: List<Bool> = List.filled(max_cells * max_shapes + overlap, false),
@@ -324,7 +332,7 @@ inline fn Linker.has_room(self, choices: [Choice], first_choice: ChoiceId, row: 
 }
 
 inline fn Linker.column_of(self, choice: Choice) -> Int {
-  Int(choice.anchor) * @shape_count + Int(choice.shape)
+  (Int(choice.anchor) << @shape_bits) + Int(choice.shape)
 }
 
 inline fn each_choice<E>(choices: [Choice], first_choice: ChoiceId, visit: fn(Choice) fails E) {

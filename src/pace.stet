@@ -11,8 +11,8 @@ pub data Pace {
   // No catalog is made if it would need more Rests than this.
   max_rests: Size = 1_000_000,
   // Each scout takes a stretch of this many seeds, and a wave of scouts goes out together.
-  stretch_size: Amount = 16_384,
-  scouts_per_wave: Amount = 32,
+  stretch_size: Amount = 65_536,
+  scouts_per_wave: Amount = 16,
   // A scout leaves a larger search to be made in its turn, on all cores.
   max_scouted: Amount = 30_000,
 }

@@ -34,3 +34,12 @@ test "a hopeless goal is given up quickly" {
   expect packings_of(puzzle, puzzle.goal).is_empty()
   expect packings_of(puzzle, puzzle.goal, 100) fails TooManyDeadEnds {}
 }
+
+test "one arrangement comes before another just if it's listed first" (seed: u64, choice: u16) {
+  puzzle = small_sample(seed).puzzle()
+  listed = packings_of(puzzle, [])
+  chosen = Int(choice) % listed.size
+  for index, position in listed {
+    expect position.comes_before(puzzle.bits, listed[chosen]) == (index < chosen)
+  }
+}

@@ -10,8 +10,8 @@ import ./flat_table { hash }
 import ./marks { Marks }
 import ./slider { Node, Scratch }
 
-const initial_slots = 4096
-const slots_per_member = 4
+const initial_slots = 8192
+const slots_per_member = 8
 
 // What a scout reads. It gives up on a family of more than `max_size`.
 pub data Terrain { atlas: read Atlas, seeds: read Catalog, seeds_are_all: Bool, max_size: Size }
@@ -43,7 +43,7 @@ pub type Scout {
   scratch: Scratch = Scratch.new(),
   abacus: Abacus = Abacus.new(),
   neighbors: List<Node> = [],
-  seeds_found: List<Arrangement> = [],
+  later_seeds: List<Arrangement> = [],
   members: List<Node> = [],
   // A slot holds `first_serial` plus a member's index. Anything less is left from an earlier
   // search, and counts as vacant, so that a search of three arrangements needn't clear the table.
@@ -108,7 +108,7 @@ inline fn Scout.travel(
     round_end = min(size_before, expanded + terrain.atlas.pace.round_size)
     @expand(terrain, expanded, round_end)
     expanded = round_end
-    if @log_seeds(terrain, met, seed, size_before) { trip.ending = :met_seed }
+    if @log_seeds(terrain, met, size_before) { trip.ending = :met_seed }
     for number in @journal.numbers[logged_before..] {
       if is_expected(number) & (trip.ending is :gave_up) { trip.ending = :expects(number) }
     }
@@ -161,7 +161,7 @@ inline fn Scout.slot_for(self, position: Arrangement) -> Int {
 }
 
 fn Scout.grow(edit self) {
-  @slot_count *= 8
+  @slot_count *= 4
   if @slots.size < @slot_count { @slots.grow_to(@slot_count, 0) }
   @first_serial += @members.size
   for index, node in @members {
@@ -170,29 +170,37 @@ fn Scout.grow(edit self) {
 }
 
 // Logs the seeds among the members from `from` on. Returns whether any is sure to have been met, as
-// all that come before `seed` are.
-inline fn Scout.log_seeds(edit self, terrain: Terrain, met: Marks, seed: Size, from: Size) -> Bool {
+// all that come before the first member are.
+inline fn Scout.log_seeds(edit self, terrain: Terrain, met: Marks, from: Size) -> Bool {
   edit numbers = @journal.numbers
-  var kept = numbers.size
+  var kept = numbers.size, has_earlier = false, later_count: Size = 0
+  puzzle = terrain.atlas.puzzle
+  seed = @members[0].position()
+  if @later_seeds.size < @members.size - from { @later_seeds.grow_to(@members.size - from, seed) }
   for node in @members[from..] {
-    if terrain.seeds_are_all or terrain.atlas.puzzle.is_solved(node.position()) {
-      @seeds_found.push(node.position())
-    }
+    if not terrain.seeds_are_all and not puzzle.is_solved(node.position()) { continue }
+    is_earlier = node.position().comes_before(puzzle.bits, seed)
+    has_earlier |= is_earlier
+    @later_seeds[later_count] = node.position()
+    later_count += Int(not is_earlier)
   }
 
-  terrain.seeds.number_all(@seeds_found, position => position, edit @abacus, edit numbers)
-  @seeds_found.clear()
-
+  terrain.seeds.number_all(
+    @later_seeds[..later_count],
+    position => position,
+    edit @abacus,
+    edit numbers,
+  )
   first = kept
   for i in first..numbers.size {
     number = numbers[i]
     numbers[kept] = number
-    kept += Int((number > seed) & (met.get(max(number, seed)) == 0))
+    kept += Int(met.get(number) == 0)
   }
 
-  was_met = kept < numbers.size
+  has_met = kept < numbers.size
   numbers.truncate(kept)
-  was_met
+  has_earlier or has_met
 }
 
 // No member is more than `depth` steps from the seed, so none is more than twice that from another.

@@ -30,13 +30,15 @@ pub inline fn depth_mark(depth: Size) -> Mark { 1 + depth % 3 }
 
 pub inline fn mark_before(mark: Mark) -> Mark { 1 + (mark + 1) % 3 }
 
-// Nodes of one depth. `fresh` has the indexes of those that are new, once it's been sifted.
+// Nodes of one depth. Once it's been sifted, `size` of them are new, and `fresh` has their indexes.
+// If it has long to wait, the others are dropped, and then `fresh` is empty.
 data Batch {
   depth: Size,
   nodes: List<Node>,
   numbers: List<Size> = [],
   wanted: List<(u32, Arrangement)> = [],
   fresh: List<u32> = [],
+  size: Size = 0,
 }
 
 // `count` fresh nodes of one depth, from a place in the queue.
@@ -61,6 +63,7 @@ pub type Search {
   queue: Deque<Batch> = Deque(),
   taken: Size = 0,
   waiting: Size = 0,
+  last_enqueued: Size = 0,
   // What the next round finds, if it's been expanded ahead of its turn.
   ahead: List<Batch> = [],
 }
@@ -91,7 +94,9 @@ pub fn Search.run_round(edit self, edit atlas: Atlas) {
   var batches = @ahead.take()
   if batches.is_empty() {
     @use_catalog(edit atlas, @findings.size)
-    batches = expand_all(atlas, @plan, @findings.visited.catalog(), @queue, @next_jobs(atlas.pace))
+    catalog = @findings.visited.catalog()
+    batches =
+      parallel.map(@next_jobs(atlas.pace), job => expand(atlas, @plan, catalog, @queue, job))
     @dequeue_round(atlas.pace)
   } else if @findings.visited is :listed(_, _) {
     @use_catalog(edit atlas, @findings.size)
@@ -107,11 +112,20 @@ pub fn Search.run_round(edit self, edit atlas: Atlas) {
     // The next round is full without these batches, so it needn't wait for them.
     jobs = @next_jobs(atlas.pace)
     catalog = @findings.visited.catalog()
-    (_, ahead) = parallel.both_complete(
+    first_loose = max(@queue.size - @last_enqueued, jobs[jobs.size - 1].batch + 1)
+    (_, made) = parallel.both_complete(
       () => @findings.sift(@plan, edit batches),
-      () => expand_all(atlas, @plan, catalog, @queue, jobs),
+      () => parallel.filled_by(jobs.size + @queue.size - first_loose, k => {
+        if k < jobs.size {
+          expand(atlas, @plan, catalog, @queue, jobs[k])
+        } else {
+          @queue[first_loose + k - jobs.size].compacted()
+        }
+      }),
     )
-    @ahead = ahead
+
+    @ahead = made
+    for k, batch in take @ahead.split_off(jobs.size) { @queue[first_loose + k] = batch }
     @dequeue_round(atlas.pace)
   }
 
@@ -125,9 +139,11 @@ fn Search.use_catalog(edit self, edit atlas: Atlas, size: Size) {
 }
 
 fn Search.enqueue(edit self, take batches: List<Batch>) {
+  batches.retain(batch => batch.size > 0)
+  @last_enqueued = batches.size
   for batch in take batches {
-    @waiting += batch.fresh.size
-    if not batch.fresh.is_empty() { @queue.push_back(batch) }
+    @waiting += batch.size
+    @queue.push_back(batch)
   }
 }
 
@@ -135,8 +151,8 @@ fn Search.dequeue_round(edit self, pace: Pace) {
   count = min(@waiting, pace.round_size)
   @waiting -= count
   @taken += count
-  while @queue.first() is some(batch) and batch.fresh.size <= @taken {
-    @taken -= batch.fresh.size
+  while @queue.first() is some(batch) and batch.size <= @taken {
+    @taken -= batch.size
     _ = @queue.pop_front()
   }
 }
@@ -151,10 +167,10 @@ fn Search.next_jobs(self, pace: Pace) -> List<Job> {
     var job = Job { batch, offset, count: 0 }
     goal = min(left, batch_size)
     while job.count < goal and @queue[batch].depth == @queue[job.batch].depth {
-      count = min(goal - job.count, @queue[batch].fresh.size - offset)
+      count = min(goal - job.count, @queue[batch].size - offset)
       job.count += count
       offset += count
-      if offset == @queue[batch].fresh.size { (batch, offset) = (batch + 1, 0) }
+      if offset == @queue[batch].size { (batch, offset) = (batch + 1, 0) }
     }
 
     left -= job.count
@@ -164,34 +180,38 @@ fn Search.next_jobs(self, pace: Pace) -> List<Job> {
   jobs
 }
 
-fn expand_all(
+simd fn expand(
   atlas: Atlas,
   plan: Plan,
   catalog: Frozen<Catalog>?,
   queue: Deque<Batch>,
-  jobs: [Job],
-) -> List<Batch> {
-  parallel.map(jobs, job => {
-    var nodes = List<Node>(), scratch = Scratch.new()
-    nodes.reserve_exact(job.count * 3 / 2 + lanes)
-    atlas.slider.expand(plan.metric, nodes_for(queue, job), edit scratch, edit nodes)
-    batch_of(atlas, plan, catalog, queue[job.batch].depth + 1, nodes)
-  })
-}
-
-simd fn nodes_for(queue: Deque<Batch>, job: Job) -> List<Node> {
-  var nodes = List<Node>(), at = job.batch, offset = job.offset
-  nodes.reserve_exact(job.count)
-  while nodes.size < job.count {
+  job: Job,
+) -> Batch {
+  var nodes = List<Node>(), scratch = Scratch.new()
+  nodes.reserve_exact(2 * job.count + lanes)
+  var at = job.batch, offset = job.offset, left = job.count
+  while left > 0 {
     batch = queue[at]
-    for index in batch.fresh[offset..].first_items(job.count - nodes.size) {
-      nodes.push(batch.nodes[index])
+    end = min(offset + left, batch.size)
+    if batch.fresh.is_empty() {
+      atlas.slider.expand(plan.metric, batch.nodes[offset..end], edit scratch, edit nodes)
+    } else {
+      atlas.slider.expand(plan.metric, batch.fresh_nodes(offset, end), edit scratch, edit nodes)
     }
 
+    left -= end - offset
     (at, offset) = (at + 1, 0)
   }
 
-  nodes
+  batch_of(atlas, plan, catalog, queue[job.batch].depth + 1, nodes)
+}
+
+fn Batch.compacted(self) -> Batch {
+  Batch { depth: @depth, nodes: @fresh_nodes(0, @size), size: @size }
+}
+
+simd fn Batch.fresh_nodes(self, start: Size, end: Size) -> List<Node> {
+  @fresh[start..end].map(index => @nodes[index])
 }
 
 simd fn batch_of(
@@ -224,11 +244,12 @@ fn Findings.sift(edit self, plan: Plan, edit batches: [Batch]) {
   for edit batch in batches {
     mark = if plan.keeps_depths { depth_mark(batch.depth) } else { 1 }
     batch.fresh = @visited.add_all(batch.nodes, batch.numbers.take(), mark)
-    if batch.fresh.is_empty() { continue }
+    batch.size = batch.fresh.size
+    if batch.size == 0 { continue }
 
     if batch.depth > @depth { (@depth, @deepest_count, @deepest) = (batch.depth, 0, []) }
-    @size += batch.fresh.size
-    @deepest_count += batch.fresh.size
+    @size += batch.size
+    @deepest_count += batch.size
     for index in batch.fresh.first_items(plan.deepest_kept - @deepest.size) {
       @deepest.push(batch.nodes[index].position())
     }
