@@ -19,7 +19,7 @@ pub fn map_family(
   should_continue: fn([Arrangement], Size) -> Bool,
 ) -> Mapping {
   // A family that's over the limit is never called finished.
-  tested claim if result is :finished(family) { family.size <= limit }
+  claim if result is :finished(family) { family.size <= limit }
 
   // A move is a run of steps, so steps alone reach the whole family, and there are fewer of them.
   plan = Plan { metric: :steps, wanted: if passes_all { :everything } else { :solved } }

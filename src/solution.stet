@@ -13,7 +13,7 @@ pub type Move = List<Step>
 
 pub fn solve(puzzle: Puzzle, distances: Distances, start: Arrangement, par: Size) -> List<Move> {
   // A solution takes exactly as many moves as the stated par.
-  tested claim result.size == par
+  claim result.size == par
 
   var moves = List<Move>(), position = start
   for par_after in reverse 0..par {

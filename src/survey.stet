@@ -102,8 +102,8 @@ fn Survey.explore(
   edit progress: Progress,
 ) -> Verdict {
   // A family that wasn't finished is given no start, and neither is one that's over the limit.
-  tested claim if result == :incomplete { @hardest == old @hardest }
-  tested claim if every family in old @hardest { family.size <= settings.family_limit } {
+  claim if result == :incomplete { @hardest == old @hardest }
+  claim if every family in old @hardest { family.size <= settings.family_limit } {
     every family in @hardest { family.size <= settings.family_limit }
   }
 
