@@ -61,25 +61,32 @@ or all 62 labels if there are only 2 shapes.
 It exits with 0 after any report, even an incomplete one, with 1 for a mistake in the puzzle, with 2
 for a wrong option or a file that can't be read, and with 3 if the report can't be written.
 
-On four cores, the 12 million arrangements of puzzles/crowded.txt take about 4 s and 420 MB, and a
-family of 155 million took 137 s and 5.3 GB. Under the default limits, puzzles that were far too
-large ended within half a minute and 2 GB.
+## Speed
+On four cores with AVX-512, puzzles/crowded.txt takes about 1 s and 90 MB.
 
 ## What's proved
 - A step goes left, right, up or down, and never wraps around to another row.
 - Of the places where a shape lies in the empty tray, it fits in exactly those whose cells are free.
-  Finding those places, and putting steps together into moves, are only tested.
+  Finding those places, and putting steps together into moves, are only tested. So is the vector
+  code with which the searches slide blocks, and pack them again.
 - A block that's packed into the two words can be read back and taken out again, and two blocks give
   the same words in either order, so two identical ones can change places.
-- The table never mistakes one arrangement for another, and never drops or renumbers one. That it
-  never stores one twice is only tested.
-- A family with more arrangements in its table than the limit is never called finished, and the
-  survey gives it no start. Labeling it in the report is only tested.
-- A solution has exactly as many moves as the par that was measured for its start.
+- The table of two-word arrangements never mistakes one for another, and never drops or renumbers
+  one. That it never stores one twice is only tested. Most searches use the catalog's numbers or a
+  scout's own table in its place, and those are only tested.
+- A family for which the main search counts more arrangements than the limit is never called
+  finished, and no family with a count over the limit gets a start. The counting, the scouts' limit
+  and the label in the report are only tested.
+- A solution has exactly as many moves as the par that it's asked for. That this is its start's par
+  is only tested.
 
 ## What's only tested
 That a par is the true shortest distance isn't proved. The pars, the families, the hardest starts and
 the bottlenecks are compared with a slow, plain model (src/model.tests) on random small trays, and
 the printed solutions are played on it. Klotski and Dad's Puzzler give their published pars, and a
-script checks a family of 2.7 million. As it runs, the program also checks that every neighbor it
-looks up is in the family, and that each move of a solution lowers the par by one.
+script checks a family of 2.7 million.
+
+The survey is also compared with a plain version of itself (src/plain.tests) under random limits, and
+a script checks that the large puzzles' reports are the same, byte for byte, as before the program
+was tuned. As it runs, the program checks that the search from the goal finds as many arrangements as
+the family has, and that each move of a solution lowers the par by one.

@@ -70,12 +70,14 @@ pub inline fn Arrangement.comes_before(self, bits: FieldBits, other: Arrangement
   moved = @anchors ^ other.anchors
   same_cells = (moved -% 1) & ~moved
   changed_bit = (@shape_fields ^ other.shape_fields).trailing_zeros()
-  if (@anchors & same_cells).count_ones() * bits <= changed_bit {
-    return @anchors & (same_cells +% 1) != 0
-  }
+  anchor_differs_first = (@anchors & same_cells).count_ones() * bits <= changed_bit
+  has_earlier_anchor = @anchors & (same_cells +% 1) != 0
 
-  offset = changed_bit / bits * bits
-  read_field(@shape_fields, bits, offset) < read_field(other.shape_fields, bits, offset)
+  // If no field differs, any offset will do. This avoids a division, and a branch on the data.
+  offset = (if bits == 3 { changed_bit / 3 * 3 } else { changed_bit & -bits }) % word_bits
+  has_earlier_shape =
+    read_field(@shape_fields, bits, offset) < read_field(other.shape_fields, bits, offset)
+  (anchor_differs_first & has_earlier_anchor) | ((not anchor_differs_first) & has_earlier_shape)
 }
 
 // Returns how many anchors come before a cell.

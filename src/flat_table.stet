@@ -101,12 +101,10 @@ inline fn tag(slots: [u32], position: Arrangement) -> u32 {
 
 inline fn number_mask(slots: [u32]) -> u32 { u32(slots.size - 1) }
 
-pub inline fn hash(position: Arrangement) -> u64 {
-  mix(mix(position.anchors) ^ position.shape_fields)
-}
+inline fn hash(position: Arrangement) -> u64 { mix(mix(position.anchors) ^ position.shape_fields) }
 
-// Lets each bit affect both ends of the result. The factor is 2^64 over the golden ratio.
-pub inline fn mix(word: u64) -> u64 {
-  factor = u64(0x9e37_79b9_7f4a_7c15)
-  (word *% factor) ^ word.mul_high(factor)
-}
+// 2^64 over the golden ratio.
+pub const golden_factor: u64 = 0x9e37_79b9_7f4a_7c15
+
+// Lets each bit affect both ends of the result.
+pub inline fn mix(word: u64) -> u64 { (word *% golden_factor) ^ word.mul_high(golden_factor) }

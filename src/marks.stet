@@ -31,6 +31,8 @@ pub fn Marks.new(size: Size, width: Width) -> Marks {
   marks
 }
 
+pub fn Marks.words_held(self) -> Int { @words.size + 2 * @slots.size }
+
 pub inline fn Marks.get(self, number: Size) -> Mark {
   bit = number * @width
   Int((@word_at(bit / 64) >> (bit % 64)) & field_mask(@width))

@@ -11,10 +11,10 @@ pub data Pace {
   // No catalog is made if it would need more Rests than this.
   max_rests: Size = 1_000_000,
   // Each scout takes a stretch of this many seeds, and a wave of scouts goes out together.
-  stretch_size: Amount = 65_536,
-  scouts_per_wave: Amount = 16,
+  stretch_size: Amount = 4096,
+  scouts_per_wave: Amount = 24,
   // A scout leaves a larger search to be made in its turn, on all cores.
-  max_scouted: Amount = 30_000,
+  max_scouted: Amount = 60_000,
 }
 
 pub type Amount = Int where 1 <= it <= 1 << 30

@@ -6,15 +6,15 @@
 import ./arrangement { Arrangement }
 import ./atlas { Atlas }
 import ./catalog { Abacus, Bookmark, Catalog }
-import ./flat_table { hash }
+import ./flat_table { golden_factor, prefetch_distance }
 import ./marks { Marks }
 import ./slider { Node, Scratch }
 
-const initial_slots = 8192
-const slots_per_member = 8
+const initial_slots = 32_768
+const slots_per_member = 4
 
 // What a scout reads. It gives up on a family of more than `max_size`.
-pub data Terrain { atlas: read Atlas, seeds: read Catalog, seeds_are_all: Bool, max_size: Size }
+pub data Terrain { atlas: Atlas, seeds: read Catalog, seeds_are_all: Bool, max_size: Size }
 
 // No member is more than `max_par` from the goal.
 pub data SmallFamily { size: u32, solved_count: u32, max_par: u32 }
@@ -31,6 +31,8 @@ data Round { found_count: u32, number_count: u32 }
 
 // `numbers` has the seeds that each round found, apart from those that are sure to have been met.
 pub type Journal {
+  pub readonly start: Size = 0,
+  pub readonly end: Size = 0,
   trips: List<Trip> = [],
   rounds: List<Round> = [],
   numbers: List<Size> = [],
@@ -44,7 +46,9 @@ pub type Scout {
   abacus: Abacus = Abacus.new(),
   neighbors: List<Node> = [],
   later_seeds: List<Arrangement> = [],
-  members: List<Node> = [],
+  members: List<Arrangement> = [],
+  // The last of the members, which are still to be expanded.
+  queue: List<Node> = [],
   // A slot holds `first_serial` plus a member's index. Anything less is left from an earlier
   // search, and counts as vacant, so that a search of three arrangements needn't clear the table.
   slots: List<u32> = List.filled(initial_slots, u32(0)),
@@ -57,6 +61,7 @@ pub fn Scout.new() -> Scout { Scout {} }
 // Logs a search from each seed in `start..end` that it expects to be unmet when its turn comes.
 pub simd fn scout_stretch(terrain: Terrain, met: Marks, start: Size, end: Size) -> Journal {
   var scout = Scout.new(), expected = Marks.new(end - start, 1), next = start
+  scout.journal = Journal { start, end }
   while expected.first_unmarked(next - start, end - start) is some(offset) {
     seed = start + offset
     next = seed + 1
@@ -97,17 +102,14 @@ inline fn Scout.travel(
     ending: :gave_up,
   }
 
-  var expanded: Size = 0
   while trip.ending is :gave_up and @members.size <= terrain.max_size {
-    if expanded == @members.size {
+    if @queue.is_empty() {
       trip.ending = :finished(@family(terrain, trip.round_count - 1))
       break
     }
 
     (size_before, logged_before) = (@members.size, @journal.numbers.size)
-    round_end = min(size_before, expanded + terrain.atlas.pace.round_size)
-    @expand(terrain, expanded, round_end)
-    expanded = round_end
+    @run_round(terrain.atlas)
     if @log_seeds(terrain, met, size_before) { trip.ending = :met_seed }
     for number in @journal.numbers[logged_before..] {
       if is_expected(number) & (trip.ending is :gave_up) { trip.ending = :expects(number) }
@@ -132,41 +134,77 @@ inline fn Scout.begin(edit self, seed: Node) {
 
   @slot_count = initial_slots
   @members.clear()
-  @members.push(seed)
-  @slots[@slot_for(seed.position())] = u32(@first_serial)
+  @members.push(seed.position())
+  @queue.clear()
+  @queue.push(seed)
+  @fill_slots()
 }
 
-inline fn Scout.expand(edit self, terrain: Terrain, from: Size, end: Size) {
+inline fn Scout.run_round(edit self, atlas: Atlas) {
+  count = min(@queue.size, atlas.pace.round_size)
   @neighbors.clear()
-  terrain.atlas.slider.expand(:steps, @members[from..end], edit @scratch, edit @neighbors)
+  atlas.slider.expand(:steps, @queue[..count], edit @scratch, edit @neighbors)
+  if count == @queue.size { @queue.clear() } else { @queue.remove_range(0, count) }
   while (@members.size + @neighbors.size) * slots_per_member > @slot_count { @grow() }
-  for node in @neighbors {
-    slot = @slot_for(node.position())
-    if Int(@slots[slot]) < @first_serial {
-      @slots[slot] = u32(@first_serial + @members.size)
-      @members.push(node)
+  @add_neighbors()
+}
+
+simd fn Scout.add_neighbors(edit self) {
+  (first_serial, neighbors) = (@first_serial, @neighbors[..])
+  edit slots = @slots[..@slot_count]
+  for node in neighbors.first_items(prefetch_distance) {
+    slots.prefetch(home_slot(slots, node.position()))
+  }
+
+  for i, node in neighbors {
+    if neighbors.get(i + prefetch_distance) is some(later) {
+      slots.prefetch(home_slot(slots, later.position()))
+    }
+
+    slot = slot_for(slots, first_serial, @members, node.position())
+    if Int(slots[slot]) < first_serial {
+      slots[slot] = u32(first_serial + @members.size)
+      @members.push(node.position())
+      @queue.push(node)
     }
   }
 }
 
 // Returns the slot that has an arrangement, or the one where it belongs.
-inline fn Scout.slot_for(self, position: Arrangement) -> Int {
-  var slot = Int(hash(position) >> 1) & (@slot_count - 1)
-  while Int(@slots[slot]) >= @first_serial {
-    if @members[Int(@slots[slot]) - @first_serial].position() == position { break }
-    slot = (slot + 1) & (@slot_count - 1)
+inline fn slot_for(
+  slots: [u32],
+  first_serial: Size,
+  members: [Arrangement],
+  position: Arrangement,
+) -> Int {
+  var slot = home_slot(slots, position)
+  while Int(slots[slot]) >= first_serial {
+    if members[Int(slots[slot]) - first_serial] == position { break }
+    slot = (slot + 1) & (slots.size - 1)
   }
 
   slot
+}
+
+// This is cheaper than the flat table's hash, since it only needs the high bits to be well mixed.
+inline fn home_slot(slots: [u32], position: Arrangement) -> Int {
+  mixed = ((position.anchors *% golden_factor) ^ position.shape_fields) *% golden_factor
+  Int(mixed.mul_high(u64(slots.size)))
+}
+
+// Gives every member a slot, in a table that's vacant.
+inline fn Scout.fill_slots(edit self) {
+  edit slots = @slots[..@slot_count]
+  for index, member in @members {
+    slots[slot_for(slots, @first_serial, @members, member)] = u32(@first_serial + index)
+  }
 }
 
 fn Scout.grow(edit self) {
   @slot_count *= 4
   if @slots.size < @slot_count { @slots.grow_to(@slot_count, 0) }
   @first_serial += @members.size
-  for index, node in @members {
-    @slots[@slot_for(node.position())] = u32(@first_serial + index)
-  }
+  @fill_slots()
 }
 
 // Logs the seeds among the members from `from` on. Returns whether any is sure to have been met, as
@@ -175,13 +213,13 @@ inline fn Scout.log_seeds(edit self, terrain: Terrain, met: Marks, from: Size) -
   edit numbers = @journal.numbers
   var kept = numbers.size, has_earlier = false, later_count: Size = 0
   puzzle = terrain.atlas.puzzle
-  seed = @members[0].position()
+  seed = @members[0]
   if @later_seeds.size < @members.size - from { @later_seeds.grow_to(@members.size - from, seed) }
-  for node in @members[from..] {
-    if not terrain.seeds_are_all and not puzzle.is_solved(node.position()) { continue }
-    is_earlier = node.position().comes_before(puzzle.bits, seed)
+  for member in @members[from..] {
+    if not terrain.seeds_are_all and not puzzle.is_solved(member) { continue }
+    is_earlier = member.comes_before(puzzle.bits, seed)
     has_earlier |= is_earlier
-    @later_seeds[later_count] = node.position()
+    @later_seeds[later_count] = member
     later_count += Int(not is_earlier)
   }
 
@@ -205,8 +243,8 @@ inline fn Scout.log_seeds(edit self, terrain: Terrain, met: Marks, from: Size) -
 
 // No member is more than `depth` steps from the seed, so none is more than twice that from another.
 inline fn Scout.family(self, terrain: Terrain, depth: Size) -> SmallFamily {
-  solved_count = @members.count(node => terrain.atlas.puzzle.is_solved(node.position()))
-  reach = if terrain.atlas.puzzle.is_solved(@members[0].position()) { depth } else { 2 * depth }
+  solved_count = @members.count(member => terrain.atlas.puzzle.is_solved(member))
+  reach = if terrain.atlas.puzzle.is_solved(@members[0]) { depth } else { 2 * depth }
   SmallFamily {
     size: u32(@members.size),
     solved_count: u32(solved_count),

@@ -166,7 +166,7 @@ fn Survey.rank(
     solved_count: family.solved.size,
     par,
     start_count: distances.hardest_count,
-    starts: distances.hardest.map(position => solved_start(puzzle, distances, position)),
+    starts: parallel.map(distances.hardest, position => solved_start(puzzle, distances, position)),
   })
 
   @hardest.truncate(settings.families_kept)

@@ -4,28 +4,37 @@ part of survey
 // It stops where `each_packing` would.
 fn Survey.sweep(edit self, settings: Settings, seeds: Catalog, edit progress: Progress) {
   end = seeds.cut_short_at else seeds.size
-  stretch_size = progress.atlas.pace.stretch_size
-  var next: Size = 0, spare_scout = Scout.new()
-  while progress.seeds_met.marks().first_unmarked(next, end) is some(start) {
-    progress.check_limit(settings)
-    terrain = progress.terrain(settings, seeds)
-    met = progress.seeds_met.marks()
-    scout_count = min(progress.atlas.pace.scouts_per_wave, (end - start).ceil_div(stretch_size))
-    var journals = parallel.filled_by(scout_count, k => {
-      scout_stretch(
-        terrain,
-        met,
-        start + k * stretch_size,
-        min(start + (k + 1) * stretch_size, end),
-      )
-    })
+  pace = progress.atlas.pace
+  terrain = Terrain {
+    atlas: progress.atlas,
+    seeds,
+    seeds_are_all: settings.includes_unsolvable,
+    max_size: min(settings.family_limit, pace.max_scouted),
+  }
 
-    next = start
-    for edit journal in journals {
-      stretch_end = min(next + stretch_size, end)
-      @follow(settings, seeds, next, stretch_end, edit journal, edit spare_scout, edit progress)
-      next = stretch_end
+  // One wave goes out while the last one's journals are followed, so the scouts read a copy of the
+  // marks. An old copy only makes them search farther than they need to.
+  var known = copy progress.seeds_met.marks(), known_at = progress.looked_at
+  var next: Size = 0, journals = List<Journal>(), spare = Scout.new()
+  while next < end or not journals.is_empty() {
+    if progress.looked_at - known_at >= known.words_held() / 4 {
+      (known, known_at) = (progress.seeds_met.marks(), progress.looked_at)
     }
+
+    start = known.first_unmarked(next, end) else end
+    if journals.is_empty() and start < end { progress.check_limit(settings) }
+    next = min(start + pace.scouts_per_wave * pace.stretch_size, end)
+    (_, scouted) = parallel.both_complete(
+      () => for edit journal in journals {
+        @follow(settings, terrain, edit journal, edit spare, edit progress)
+      },
+      () => parallel.filled_by((next - start).ceil_div(pace.stretch_size), k => {
+        first = start + k * pace.stretch_size
+        scout_stretch(terrain, known, first, min(first + pace.stretch_size, next))
+      }),
+    )
+
+    journals = scouted
   }
 
   if seeds.cut_short_at is not none { fail TooManyDeadEnds {} }
@@ -35,27 +44,25 @@ fn Survey.sweep(edit self, settings: Settings, seeds: Catalog, edit progress: Pr
 simd fn Survey.follow(
   edit self,
   settings: Settings,
-  seeds: Catalog,
-  start: Size,
-  end: Size,
+  terrain: Terrain,
   edit journal: Journal,
   edit spare: Scout,
   edit progress: Progress,
 ) {
-  var next = start
-  while progress.seeds_met.marks().first_unmarked(next, end) is some(seed) {
+  var next = journal.start
+  while progress.seeds_met.marks().first_unmarked(next, journal.end) is some(seed) {
     progress.check_limit(settings)
     next = seed + 1
     var outlook = journal.turn_to(seed, progress.seeds_met.marks())
     has_gap = outlook is :is_unknown
     if has_gap {
-      spare.go_now(progress.terrain(settings, seeds), progress.seeds_met.marks(), seed)
+      spare.go_now(terrain, progress.seeds_met.marks(), seed)
       outlook = spare.journal.turn_to(seed, progress.seeds_met.marks())
     }
 
     if @needs_full_search(settings, outlook) {
       var bookmark = Bookmark.new()
-      _ = @explore(settings, seeds.arrangement_at(edit bookmark, seed), edit progress)
+      _ = @explore(settings, terrain.seeds.arrangement_at(edit bookmark, seed), edit progress)
       continue
     }
 
@@ -75,14 +82,5 @@ inline fn Survey.needs_full_search(self, settings: Settings, outlook: Outlook) -
       family.solved_count > 0 and @place_for(settings, family.max_par, family.size) is not none
     :is_abandoned => false
     :is_large | :is_unknown => true
-  }
-}
-
-inline fn Progress.terrain(self, settings: Settings, seeds: Catalog) -> Terrain {
-  Terrain {
-    atlas: @atlas,
-    seeds,
-    seeds_are_all: settings.includes_unsolvable,
-    max_size: min(settings.family_limit, @atlas.pace.max_scouted),
   }
 }
