@@ -5,6 +5,7 @@
 // number is the count of packings under the choices that it passes over.
 import ./arrangement { Arrangement, FieldBits, max_shapes, remove_field }
 import ./grid { first, max_cells, only }
+import ./marks
 import ./packings { Rest, arrangement_of, worth_remembering }
 import ./puzzle { Block, Puzzle }
 import ./rows { Row, count_ones, lanes, lowest_bits, row_at, row_of, shift, store_row, times }
@@ -13,7 +14,7 @@ import ./rows { Row, count_ones, lanes, lowest_bits, row_at, row_of, shift, stor
 // stored is the change from one link to the next, so following it is one addition.
 const row_bits = 24
 const row_mask: u64 = (1 << row_bits) - 1
-const max_packings = (1 << (64 - row_bits)) - 1
+const max_packings = min((1 << (64 - row_bits)) - 1, marks.max_size)
 
 // A row has a column for each anchor and shape, with the shape in this many low bits.
 type ShapeBits = Int where 0 <= it <= 4

@@ -3,7 +3,7 @@ import random
 // The sizes stay at their own indexes, move there on the way, and stay hashed.
 test "it keeps each number's first mark, as a Map does" (seed: u64, width: Width) {
   var rng = random.new(seed)
-  size = [70, 300_000, 1 << 40][rng.below(3)]
+  size = [70, 300_000, max_size][rng.below(3)]
   var marks = Marks.new(size, width), model = Map<Size, Mark>()
   for _ in 0..4 {
     mark = 1 + rng.below((1 << width) - 1)
@@ -23,4 +23,13 @@ test "it keeps each number's first mark, as a Map does" (seed: u64, width: Width
     expect marks.get(number) == mark and not marks.add(number, 1)
     expect marks.get(number / 2) == (model.get(number / 2) else 0)
   }
+}
+
+test "it finds the unmarked numbers" (marked: List<u8>, from: u8, count: u8) {
+  var marks = Marks.new(each(1000, max_size), 1)
+  for number in 60..140 { _ = marks.add(number, 1) }
+  for number in marked { _ = marks.add(number, 1) }
+  end = Int(from) + Int(count)
+  range = List.filled_by(count, i => Size(Int(from) + i))
+  expect marks.first_unmarked(from, end) == range.first_where(number => marks.get(number) == 0)
 }

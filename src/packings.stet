@@ -119,6 +119,7 @@ pub fn Rest.is_hopeless(self, puzzle: Puzzle) -> Bool {
     if @unplaced[id] == 0 { continue }
     anchors = fitting_anchors(shape, @free)
     if anchors == 0 { return true }
+    if uncovered.count_ones() <= @gaps { continue }
     each_cell(shape.outline.cells, offset => { uncovered &= ~(anchors << offset) })
   }
 

@@ -208,29 +208,40 @@ inline fn NodeRow.add_to(self, edit out: List<Node>, count: Size) {
 // Visits each lane's blocks in reading order, with their rank, their anchors, and a bit for each
 // direction in which they can step.
 inline fn Slider.each_block(self, row: NodeRow, visit: fn(Size, Row, Row)) {
-  var anchors_left = copy row.anchors, fields = copy row.shape_fields, barred = [[u64(0); lanes]; 4]
-  for direction in 0..4 {
-    barred[direction] = row_of(k => row.filled[k] | @far_sides[direction])
-  }
-
+  var anchors_left = copy row.anchors, fields = copy row.shape_fields
+  barred = @barred(row.filled)
   for rank in 0..@block_count {
     anchors = lowest_bits(anchors_left)
     shapes = row_of(k => fields[k] & ((u64(1) << @bits) - 1))
-    var directions: Row = [0; lanes]
-    for direction in 0..4 {
-      entered = look_up(@entered[direction], shapes)
-      for k in 0..lanes {
-        is_open = entered[k].rotate_left(shift(anchors[k])) & barred[direction][k] == 0
-        directions[k] = if is_open { directions[k] | (u64(1) << direction) } else { directions[k] }
-      }
-    }
-
-    visit(rank, anchors, directions)
+    visit(rank, anchors, @open_directions(barred, anchors, shapes))
     for k in 0..lanes {
       anchors_left[k] &= anchors_left[k] -% 1
       fields[k] >>= @bits
     }
   }
+}
+
+// Returns the cells that a step in each direction can't enter.
+inline fn Slider.barred(self, filled: Row) -> [Row; 4] {
+  var barred = [[u64(0); lanes]; 4]
+  for direction in 0..4 {
+    barred[direction] = row_of(k => filled[k] | @far_sides[direction])
+  }
+
+  barred
+}
+
+inline fn Slider.open_directions(self, barred: [Row; 4], anchors: Row, shapes: Row) -> Row {
+  var directions: Row = [0; lanes]
+  for direction in 0..4 {
+    entered = look_up(@entered[direction], shapes)
+    for k in 0..lanes {
+      is_open = entered[k].rotate_left(shift(anchors[k])) & barred[direction][k] == 0
+      directions[k] = if is_open { directions[k] | (u64(1) << direction) } else { directions[k] }
+    }
+  }
+
+  directions
 }
 
 inline fn look_up(by_shape: ByShape, shapes: Row) -> Row {

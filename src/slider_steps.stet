@@ -4,11 +4,22 @@
 // node's `asleep` is.
 part of slider
 
+// It isn't worth a pass over every block for a row with so few nodes in it.
+const max_lone_nodes = 3
+
 simd fn Slider.expand_steps(self, nodes: [Node], edit scratch: Scratch, edit out: List<Node>) {
   require @bits == 4, @block_count <= max_quick_blocks, nodes.size <= group_size
 
   var active: u64 = 0
   for at in 0..nodes.size by lanes {
+    if nodes.size - at <= max_lone_nodes {
+      for index in at..nodes.size {
+        active |= @find_lone_steps(nodes[index], index, edit scratch)
+      }
+
+      break
+    }
+
     row = scratch.node_row(nodes, at)
     var open: Row = [0; lanes]
     @each_block(row, (rank, anchors, directions) => {
@@ -38,6 +49,33 @@ simd fn Slider.expand_steps(self, nodes: [Node], edit scratch: Scratch, edit out
       ).add_to(edit out, min(count - at, lanes))
     }
   }
+}
+
+// Puts one node's blocks in the lanes. Returns the node's bit if it has a step that's awake.
+inline fn Slider.find_lone_steps(self, node: Node, index: Cell, edit scratch: Scratch) -> u64 {
+  barred = @barred([node.filled; lanes])
+  var anchors_left = node.anchors, steps: Row = [0; lanes]
+  for first_rank in 0..max_quick_blocks by lanes {
+    var packed: u64 = 0
+    for k in 0..lanes {
+      anchor = u64(anchors_left.trailing_zeros())
+      scratch.anchors[first_rank + k][index] = anchor
+      packed |= anchor <<% (8 * k)
+      anchors_left &= anchors_left -% 1
+    }
+
+    fields = node.shape_fields >> (4 * first_rank)
+    anchors = row_of(k => packed >> (8 * k))
+    directions = @open_directions(barred, anchors, row_of(k => fields >> (4 * k)))
+    for k in 0..lanes { steps[k] |= (directions[k] <<% (4 * k)) <<% (4 * first_rank) }
+  }
+
+  var open: u64 = 0
+  for k in 0..lanes { open |= steps[k] }
+  open &= u64.max_value() >> (64 - 4 * @block_count)
+  scratch.open[index] = open
+  scratch.pending[index] = open & ~node.asleep
+  only(index) & mask_if(open & ~node.asleep != 0)
 }
 
 // Makes the first of each lane's `steps_left`. The open steps that were asleep, or have been made
