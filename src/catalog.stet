@@ -3,8 +3,8 @@
 // Many ways to begin leave the same cells and blocks, so the choices form a graph that's far
 // smaller than the list: 240 million arrangements take some 100,000 choices. An arrangement's
 // number is the count of packings under the choices that it passes over.
-import ./arrangement { Arrangement, FieldBits, max_shapes, remove_field }
-import ./grid { first, max_cells, only }
+import ./arrangement { Arrangement, FieldBits, ShapeId, max_shapes, remove_field }
+import ./grid { Cell, first, max_cells, only }
 import ./marks
 import ./packings { Rest, arrangement_of, worth_remembering }
 import ./puzzle { Block, Puzzle }
@@ -76,15 +76,47 @@ pub fn Catalog.of(
 
 // The arrangement has to be one of the catalog's.
 pub inline fn Catalog.number_of(self, position: Arrangement) -> Size {
+  @number_from(@first_row, @without_fixed(position))
+}
+
+// The same, but it skips the blocks that are as they were in the bookmark's last arrangement.
+pub inline fn Catalog.number_near(self, bookmark: Bookmark, position: Arrangement) -> Size {
+  others = @without_fixed(position)
+  moved = others.anchors ^ bookmark.last.anchors
+  same_cells = (moved -% 1) & ~moved
+  same_count = (others.anchors & same_cells).count_ones()
+  same_bits = same_count * @bits
+  if same_count >= bookmark.path.size
+      or (others.shape_fields ^ bookmark.last.shape_fields).trailing_zeros() < same_bits {
+    return @number_from(@first_row, others)
+  }
+
+  rest = Arrangement {
+    anchors: others.anchors & ~same_cells,
+    shape_fields: others.shape_fields >> same_bits,
+  }
+
+  @number_from(bookmark.path[same_count].link, rest)
+}
+
+inline fn Catalog.without_fixed(self, position: Arrangement) -> Arrangement {
   var others = position
   grid.each_cell(@fixed.anchors, anchor => { others = others.without_block(@bits, anchor) })
+  others
+}
+
+inline fn Catalog.number_from(self, first_link: u64, blocks: Arrangement) -> Size {
   links = @links[..]
-  var link = @first_row
-  others.each_block(@bits, (anchor, shape) => {
-    link = follow(links, link, u64((anchor << @shape_bits) + shape))
+  var link = first_link
+  blocks.each_block(@bits, (anchor, shape) => {
+    link = follow(links, link, @column_of(anchor, shape))
   })
 
   Int(link >> row_bits)
+}
+
+inline fn Catalog.column_of(self, anchor: Cell, shape: ShapeId) -> u64 {
+  u64((anchor << @shape_bits) + shape)
 }
 
 inline fn follow(links: [u64], link: u64, column: u64) -> u64 {
@@ -113,11 +145,6 @@ pub inline fn Catalog.number_all<T>(
   edit out: List<Size>,
 ) {
   for group in items.chunks(group_size) {
-    if group.size <= 2 {
-      for item in group { out.push(@number_of(position_of(item))) }
-      continue
-    }
-
     for i, item in group {
       position = position_of(item)
       (abacus.anchors[i], abacus.fields[i]) = (position.anchors, position.shape_fields)
@@ -167,17 +194,22 @@ simd fn Catalog.number_group(self, count: Size, edit abacus: Abacus, edit out: L
 }
 
 // Finds arrangements by number. It remembers its way to the last one, so a near one is quick.
-pub type Bookmark { path: List<Turn> = [] }
+pub type Bookmark {
+  path: List<Turn> = [],
+  // This leaves out the fixed blocks.
+  last: Arrangement = Arrangement {},
+}
 
 // `placed` is what lay in the tray before this choice, whose first packing has number `start`.
-data Turn { choice: ChoiceId, start: Size, placed: Arrangement }
+// `link` is where those blocks lead.
+data Turn { choice: ChoiceId, start: Size, placed: Arrangement, link: u64 }
 
 pub fn Bookmark.new() -> Bookmark { Bookmark {} }
 
 pub inline fn Catalog.arrangement_at(self, edit bookmark: Bookmark, number: Size) -> Arrangement {
   require number < @size
 
-  var turn = Turn { choice: @first_choice, start: 0, placed: @fixed }
+  var turn = Turn { choice: @first_choice, start: 0, placed: @fixed, link: @first_row }
   while bookmark.path.pop() is some(last) {
     earlier = bookmark.path.last() else break
     if last.start <= number < earlier.start + @choices[earlier.choice].count {
@@ -191,6 +223,7 @@ pub inline fn Catalog.arrangement_at(self, edit bookmark: Bookmark, number: Size
     if number < turn.start + choice.count {
       bookmark.path.push(turn)
       turn.placed = turn.placed.with_block(@bits, choice.anchor, choice.shape)
+      turn.link = follow(@links, turn.link, @column_of(choice.anchor, choice.shape))
       turn.choice = choice.then
     } else {
       turn.start += choice.count
@@ -198,6 +231,7 @@ pub inline fn Catalog.arrangement_at(self, edit bookmark: Bookmark, number: Size
     }
   }
 
+  bookmark.last = @without_fixed(turn.placed)
   turn.placed
 }
 
@@ -286,7 +320,7 @@ fn Counter.pass(edit self, finishes: Finishes) -> Finishes {
 }
 
 // How far from the end of the links a new row may begin.
-const overlap = 12
+const overlap = 256
 
 // A row uses few of its places, so rows are laid over each other. The first links are left unused,
 // so that no row has to begin at or before 0.
@@ -294,7 +328,8 @@ type Linker {
   shape_bits: ShapeBits,
   rows: List<u32>,
   links: List<u64> = List.filled(max_cells * max_shapes + overlap, u64(0)),
-  is_taken: List<Bool> = List.filled(max_cells * max_shapes + overlap, false),
+  // A bit for each link that's in use.
+  taken: List<u64> = [],
 }
 
 // Returns the row for a choice and those that follow it for the same block.
@@ -302,18 +337,15 @@ fn Linker.row_of(edit self, choices: [Choice], first_choice: ChoiceId) -> u32 {
   if first_choice == no_choice or @rows[first_choice] != 0 { return @rows[first_choice] }
   each_choice(choices, first_choice, choice => { _ = @row_of(choices, choice.then) })
 
-  var row = @links.size - overlap - @column_of(choices[first_choice]), passed_over: u64 = 0
-  while not @has_room(choices, first_choice, row) { row += 1 }
+  row = @room_for(choices, first_choice)
+  var passed_over: u64 = 0
   if row > Int(row_mask) { fail TooLarge {} }
   each_choice(choices, first_choice, choice => {
     at = row + @column_of(choice)
-    while @links.size <= at {
-      @links.push(0)
-      @is_taken.push(false)
-    }
-
+    while @links.size <= at { @links.push(0) }
+    while @taken.size <= at / 64 { @taken.push(0) }
     @links[at] = ((passed_over << row_bits) | u64(@rows[choice.then])) -% u64(row)
-    @is_taken[at] = true
+    @taken[at / 64] |= only(at % 64)
     passed_over += u64(choice.count)
   })
 
@@ -321,15 +353,24 @@ fn Linker.row_of(edit self, choices: [Choice], first_choice: ChoiceId) -> u32 {
   u32(row)
 }
 
-inline fn Linker.has_room(self, choices: [Choice], first_choice: ChoiceId, row: Int) -> Bool {
-  var id = first_choice
-  while id != no_choice {
-    is_taken = @is_taken.get(row + @column_of(choices[id])) else break
-    if is_taken { return false }
-    id = choices[id].otherwise
-  }
+// Returns the first row in which none of the choices' links is taken. It tries 64 at a time.
+inline fn Linker.room_for(self, choices: [Choice], first_choice: ChoiceId) -> Size {
+  var row = @links.size - overlap - @column_of(choices[first_choice])
+  loop {
+    var clashes: u64 = 0
+    each_choice(choices, first_choice, choice => {
+      clashes |= @taken_from(row + @column_of(choice))
+    })
 
-  true
+    if ~clashes != 0 { return row + first(~clashes) }
+    row += 64
+  }
+}
+
+// Returns the bits of 64 links. Those past the end aren't taken.
+inline fn Linker.taken_from(self, at: Size) -> u64 {
+  (low, high) = (@taken.get(at / 64) else 0, @taken.get(at / 64 + 1) else 0)
+  (low >> (at % 64)) | ((high <<% 1) <<% (63 - at % 64))
 }
 
 inline fn Linker.column_of(self, choice: Choice) -> Int {

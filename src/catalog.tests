@@ -6,7 +6,9 @@ fn expect_same_as_each_packing(puzzle: Puzzle, fixed: [Block], dead_end_limit: S
   var number: Size = 0, bookmark = Bookmark.new()
   each_packing(puzzle, fixed, dead_end_limit, position => {
     expect catalog.number_of(position) == number
+    expect catalog.number_near(bookmark, position) == number
     expect catalog.arrangement_at(edit bookmark, number) == position
+    expect catalog.number_near(bookmark, position) == number
     number += 1
   }) catch _ {
     expect catalog.cut_short_at == number

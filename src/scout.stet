@@ -12,6 +12,7 @@ import ./slider { Node, Scratch }
 
 const initial_slots = 32_768
 const slots_per_member = 4
+const max_numbered_singly = 8
 
 // What a scout reads. It gives up on a family of more than `max_size`.
 pub data Terrain { atlas: Atlas, seeds: read Catalog, seeds_are_all: Bool, max_size: Size }
@@ -223,12 +224,13 @@ inline fn Scout.log_seeds(edit self, terrain: Terrain, met: Marks, from: Size) -
     later_count += Int(not is_earlier)
   }
 
-  terrain.seeds.number_all(
-    @later_seeds[..later_count],
-    position => position,
-    edit @abacus,
-    edit numbers,
-  )
+  later_seeds = @later_seeds[..later_count]
+  if later_count <= max_numbered_singly {
+    for later in later_seeds { numbers.push(terrain.seeds.number_near(@bookmark, later)) }
+  } else {
+    terrain.seeds.number_all(later_seeds, later => later, edit @abacus, edit numbers)
+  }
+
   first = kept
   for i in first..numbers.size {
     number = numbers[i]
