@@ -4,8 +4,10 @@ import ./pace { Pace }
 import ./puzzle { Puzzle }
 import ./slider { Slider }
 
-const rests_per_arrangement = 64
-const retry_factor = 4
+// The first try is enough for most trays of 6 by 6. Later ones wait until they cost little beside
+// the search itself.
+const first_rests_per_arrangement = 40
+const retry_factor = 3
 
 pub type Atlas {
   pub readonly puzzle: Puzzle,
@@ -20,10 +22,10 @@ pub fn Atlas.new(puzzle: Puzzle, pace: Pace = Pace {}) -> Atlas {
 }
 
 // Returns the catalog of every arrangement, if it's worth having for a search of this size. A
-// jigsaw's could take far longer than the search, so the effort is in proportion.
+// jigsaw's could take far longer than the search, so the effort is limited.
 pub fn Atlas.catalog_for(edit self, size: Size) -> Frozen<Catalog>? {
   if size < @pace.catalog_threshold { return none }
-  rests = size * rests_per_arrangement
+  rests = @pace.catalog_threshold * first_rests_per_arrangement + size
   if @catalog is none and @rests_tried < @pace.max_rests and rests >= retry_factor * @rests_tried {
     @rests_tried = min(rests, @pace.max_rests)
     if Catalog.of(@puzzle, [], 0, @rests_tried) is some(made) { @catalog = Frozen.of(made) }

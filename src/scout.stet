@@ -59,11 +59,19 @@ pub type Scout {
 
 pub fn Scout.new() -> Scout { Scout {} }
 
-// Logs a search from each seed in `start..end` that it expects to be unmet when its turn comes.
-pub simd fn scout_stretch(terrain: Terrain, met: Marks, start: Size, end: Size) -> Journal {
+// Logs a search from each seed in `start..end` that it expects to be unmet when its turn comes. It
+// begins no more once it has looked at `budget` arrangements.
+pub simd fn scout_stretch(
+  terrain: Terrain,
+  met: Marks,
+  start: Size,
+  end: Size,
+  budget: Int,
+) -> Journal {
   var scout = Scout.new(), expected = Marks.new(end - start, 1), next = start
   scout.journal = Journal { start, end }
-  while expected.first_unmarked(next - start, end - start) is some(offset) {
+  var looked_at = 0
+  while looked_at < budget and expected.first_unmarked(next - start, end - start) is some(offset) {
     seed = start + offset
     next = seed + 1
     if met.get(seed) != 0 {
@@ -72,6 +80,7 @@ pub simd fn scout_stretch(terrain: Terrain, met: Marks, start: Size, end: Size) 
     }
 
     scout.travel(terrain, met, seed, number => number < end and not expected.add(number - start, 1))
+    looked_at += scout.members.size
   }
 
   take scout.journal

@@ -109,23 +109,24 @@ pub fn Search.run_round(edit self, edit atlas: Atlas) {
   if @waiting < atlas.pace.round_size {
     @findings.sift(@plan, edit batches)
   } else {
-    // The next round is full without these batches, so it needn't wait for them.
+    // The next round is full without these batches, so it needn't wait for them. The same cores
+    // compact the last round's batches.
     jobs = @next_jobs(atlas.pace)
     catalog = @findings.visited.catalog()
-    first_loose = max(@queue.size - @last_enqueued, jobs[jobs.size - 1].batch + 1)
+    first_uncompacted = max(@queue.size - @last_enqueued, jobs[jobs.size - 1].batch + 1)
     (_, made) = parallel.both_complete(
       () => @findings.sift(@plan, edit batches),
-      () => parallel.filled_by(jobs.size + @queue.size - first_loose, k => {
+      () => parallel.filled_by(jobs.size + @queue.size - first_uncompacted, k => {
         if k < jobs.size {
           expand(atlas, @plan, catalog, @queue, jobs[k])
         } else {
-          @queue[first_loose + k - jobs.size].compacted()
+          @queue[first_uncompacted + k - jobs.size].compacted()
         }
       }),
     )
 
     @ahead = made
-    for k, batch in take @ahead.split_off(jobs.size) { @queue[first_loose + k] = batch }
+    for k, batch in take @ahead.split_off(jobs.size) { @queue[first_uncompacted + k] = batch }
     @dequeue_round(atlas.pace)
   }
 

@@ -58,6 +58,7 @@ pub type Slider {
 pub type Scratch {
   // Each node's steps, or blocks, that are to be looked at.
   pending: [u64; group_size] = [0; group_size],
+  // Each node's open steps, and the anchors of its blocks by rank.
   open: [u64; group_size] = [0; group_size],
   anchors: [[u64; group_size]; max_quick_blocks] = [[0; group_size]; max_quick_blocks],
   movers: List<Mover> = [],

@@ -63,11 +63,15 @@ type Progress { atlas: Atlas, seeds_met: SeedsMet, looked_at: Size = 0 }
 
 type OverSurveyLimit {}
 
+// A survey that will soon be cut short isn't worth a large catalog of seeds.
+const min_rests = 4096
+const arrangements_per_rest = 200
+
 // A search begins from each seed that no earlier search has met.
 pub fn run_survey(puzzle: Puzzle, settings: Settings, pace: Pace = Pace {}) -> Survey {
   fixed = if settings.includes_unsolvable { [] } else { puzzle.goal[..] }
-  catalog =
-    Catalog.of(puzzle, fixed, settings.survey_limit, pace.max_rests).map(made => Frozen.of(made))
+  max_rests = min(min_rests + settings.survey_limit / arrangements_per_rest, pace.max_rests)
+  catalog = Catalog.of(puzzle, fixed, settings.survey_limit, max_rests).map(made => Frozen.of(made))
   var survey = Survey {}
   var progress = Progress { atlas: Atlas.new(puzzle, pace), seeds_met: SeedsMet.new(catalog) }
   survey.drawn = survey.explore(settings, puzzle.drawn, edit progress)

@@ -1,7 +1,7 @@
 import random
 import ./model { Position }
 import ./plain { plain_survey, without_solutions }
-import ./samples { klotski, puzzle_of, small_pace, small_sample, unpacked }
+import ./samples { klotski, puzzle_of, random_sample, small_pace, small_sample, unpacked }
 
 const roomy = Settings {
   metric: :moves,
@@ -163,4 +163,22 @@ test "the survey is the plain one, wherever the limits fall" (
     expect without_solutions(run_survey(puzzle, settings, pace))
       == plain_survey(puzzle, settings, pace.round_size)
   }
+}
+
+test "and in a tray with many families and long rounds" (seed: u64, includes_unsolvable: Bool) {
+  var rng = random.new(seed)
+  (width, height) = [(5, 4), (4, 5), (5, 5)][rng.below(3)]
+  puzzle = random_sample(edit rng, width, height, 4 + rng.below(3), 16).puzzle()
+  settings = Settings {
+    ..roomy,
+    includes_unsolvable,
+    family_limit: 1 + rng.below(600),
+    survey_limit: 1 + rng.below(3000),
+    families_kept: 2,
+    starts_kept: 1,
+  }
+
+  pace = Pace { ..small_pace(seed), max_batch_size: 70, stretch_size: 50 }
+  expect without_solutions(run_survey(puzzle, settings, pace))
+    == plain_survey(puzzle, settings, pace.round_size)
 }

@@ -24,13 +24,16 @@ fn Survey.sweep(edit self, settings: Settings, seeds: Catalog, edit progress: Pr
     start = known.first_unmarked(next, end) else end
     if journals.is_empty() and start < end { progress.check_limit(settings) }
     next = min(start + pace.scouts_per_wave * pace.stretch_size, end)
+
+    // The scouts share what's left of the limit, so that it bounds their work too.
+    budget = (settings.survey_limit - progress.looked_at) / pace.scouts_per_wave
     (_, scouted) = parallel.both_complete(
       () => for edit journal in journals {
         @follow(settings, terrain, edit journal, edit spare, edit progress)
       },
       () => parallel.filled_by((next - start).ceil_div(pace.stretch_size), k => {
         first = start + k * pace.stretch_size
-        scout_stretch(terrain, known, first, min(first + pace.stretch_size, next))
+        scout_stretch(terrain, known, first, min(first + pace.stretch_size, next), budget)
       }),
     )
 
