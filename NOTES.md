@@ -9,6 +9,8 @@ SPEC.md leaves these open. Each has the answer that the program gives today.
 - **What is "too large to finish"?** More arrangements than `--family-limit`. Each family has the
   table to itself, so a huge one can't crowd out a small one, and the search goes outward from all
   of that family's solved positions together.
+- **Does the flat table have to hold the two words themselves?** No. The search's queue holds them,
+  and where it can, the table has just a bit or two at an index that's worked out from them.
 - **May a run go on forever?** No. It begins no more families once it has looked at `--survey-limit`
   arrangements, or met that many dead ends in laying out the blocks, and says that it was cut short.
 - **Are families that can't be solved mapped too?** Only the drawn arrangement's, unless `--all` is

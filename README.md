@@ -92,8 +92,7 @@ that ran into both default limits took about 6 s and 500 MB.
 - A family for which the main search counts more arrangements than the limit is never called
   finished, and no family with a count over the limit gets a start. The counting, the scouts' limit
   and the label in the report are only tested.
-- A solution has exactly as many moves as the par that it's asked for. That this is its start's par
-  is only tested.
+- A solution has exactly as many moves as the par that was measured for its start.
 
 ## What's only tested
 That a par is the true shortest distance isn't proved. The pars, the families, the hardest starts and

@@ -183,6 +183,9 @@ fn Survey.place_for(self, settings: Settings, par: Size, size: Size) -> Size? {
 }
 
 fn solved_start(puzzle: Puzzle, distances: Distances, position: Arrangement) -> Start {
+  // A start's solution has as many moves as the par that was measured for it.
+  claim result.moves.size == distances.hardest_par
+
   par = distances.hardest_par
   moves = solve(puzzle, distances, position, par)
   var path: List<Arrangement> = [position]

@@ -1,0 +1,20 @@
+import ./samples { klotski }
+
+// The survey's tests compare what scouts find with the plain survey. They never get this far.
+test "a scout whose serial numbers run out starts them again" {
+  puzzle = klotski()
+  seeds = Catalog.of(puzzle, puzzle.goal, 1_000_000, 1_000_000) else panic("it's small")
+  terrain = Terrain { atlas: Atlas.new(puzzle), seeds, seeds_are_all: false, max_size: 30_000 }
+
+  // A search only finishes from its family's first seed.
+  numbers = samples.drawn_family(puzzle).solved.map(position => seeds.number_of(position))
+  seed = numbers.min() else panic("it can be solved")
+  met = Marks.new(seeds.size, 1)
+  var scout = Scout { first_serial: (1 << 31) - 1 }
+  for _ in 0..2 {
+    scout.go_now(terrain, met, seed)
+    expect scout.journal.turn_to(seed, met) is :finishes(family) and family.size == 25_955
+  }
+
+  expect scout.first_serial < 1 << 31
+}
