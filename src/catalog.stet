@@ -339,7 +339,7 @@ fn Linker.row_of(edit self, choices: [Choice], first_choice: ChoiceId) -> u32 {
 
   row = @room_for(choices, first_choice)
   var passed_over: u64 = 0
-  if row > Int(row_mask) { fail TooLarge {} }
+  if row + max_cells * max_shapes > Int(row_mask) { fail TooLarge {} }
   each_choice(choices, first_choice, choice => {
     at = row + @column_of(choice)
     while @links.size <= at { @links.push(0) }
