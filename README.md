@@ -65,15 +65,16 @@ for a wrong option or a file that can't be read, and with 3 if the report can't 
 | Puzzle | What it has | Time | Memory |
 |-|-|-|-|
 | puzzles/deep.txt | a family of a million among 20,000 small ones | 0.2 s | 30 MB |
-| puzzles/crowded.txt | a family of 12 million | 1.0 s | 90 MB |
-| puzzles/vast.txt | a family over the limit among 472,000 small ones | 3.3 s | 110 MB |
+| puzzles/crowded.txt | a family of 12 million | 1.1 s | 90 MB |
+| puzzles/vast.txt | a family over the limit among 472,000 small ones | 3.5 s | 110 MB |
 
 Those are for four cores with AVX-512. With only AVX2, it takes about twice as long. Trays of 6 by 6
 that ran into both default limits took about 6 s and 500 MB.
 
 - A **catalog** (src/catalog.stet) turns an arrangement's two words into a number, so the flat table
   needs only a bit or two for each. If there's no catalog, because the tray has more than 2^36
-  arrangements or is too intricate a jigsaw, the table holds the two words, which is slower.
+  arrangements or is too intricate a jigsaw, the table holds the two words, which is slower. A
+  roomy tray of 8 by 8 took 15 s and 1.1 GB to reach the default limits.
 - The **slider** (src/slider.stet) expands eight arrangements at once, and leaves out slides that are
   sure to lead somewhere that's been found already.
 - **Scouts** (src/scout.stet) search the small families on all cores, and their journals are replayed

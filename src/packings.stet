@@ -113,13 +113,12 @@ pub inline fn Rest.after_placing(self, puzzle: Puzzle, anchor: Cell, shape: Shap
 
 // A quick test that finds most dead ends early: a shape has nowhere to go, or more cells are out of
 // every shape's reach than may stay empty.
-pub fn Rest.is_hopeless(self, puzzle: Puzzle) -> Bool {
+pub inline fn Rest.is_hopeless(self, puzzle: Puzzle) -> Bool {
   var uncovered = @free
   for id, shape in puzzle.shapes {
     if @unplaced[id] == 0 { continue }
     anchors = fitting_anchors(shape, @free)
     if anchors == 0 { return true }
-    if uncovered.count_ones() <= @gaps { continue }
     each_cell(shape.outline.cells, offset => { uncovered &= ~(anchors << offset) })
   }
 
