@@ -1,5 +1,6 @@
+import random
 import ./packings { each_packing }
-import ./samples { klotski, puzzle_of, small_sample }
+import ./samples { NarrowBits, crowded_sample, klotski, puzzle_of, small_sample }
 
 fn expect_same_as_each_packing(puzzle: Puzzle, fixed: [Block], dead_end_limit: Size) {
   catalog = Catalog.of(puzzle, fixed, dead_end_limit, 1_000_000) else panic("it's small")
@@ -59,5 +60,36 @@ test "any number of arrangements can be numbered together" (seed: u64, count: u8
     positions.truncate(count)
     catalog.number_all(positions, position => position, edit abacus, edit numbers)
     expect numbers == List.filled_by(positions.size, number => Size(number))
+  }
+}
+
+test "with narrow fields too, each way of numbering keeps the order" (seed: u64, bits: NarrowBits) {
+  var rng = random.new(seed)
+  puzzle = crowded_sample(seed, bits).puzzle()
+  for fixed in [puzzle.goal[..], puzzle.goal[..0]] {
+    catalog = Catalog.of(puzzle, fixed, 0, 1_000_000) else panic("it's small")
+    if catalog.size == 0 { continue }
+
+    // Every other number follows the one before it, so that the two differ only near their ends.
+    var numbers = List<Size>(), bookmark = Bookmark.new(), positions = List<Arrangement>()
+    for _ in 0..20 {
+      number = rng.below(catalog.size)
+      numbers.extend([number, (number + 1) % catalog.size])
+    }
+
+    for number in numbers {
+      positions.push(catalog.arrangement_at(edit bookmark, number))
+    }
+
+    var together = List<Size>(), abacus = Abacus.new()
+    catalog.number_all(positions, position => position, edit abacus, edit together)
+    expect together == numbers
+    for i, position in positions {
+      expect catalog.number_of(position) == numbers[i]
+      expect catalog.number_near(bookmark, position) == numbers[i]
+      for j, other in positions {
+        expect position.comes_before(bits, other) == (numbers[i] < numbers[j])
+      }
+    }
   }
 }

@@ -1,5 +1,5 @@
 import random
-import ./samples { klotski, puzzle_of, random_sample, unpacked }
+import ./samples { NarrowBits, Sample, crowded_sample, klotski, puzzle_of, random_sample, unpacked }
 
 fn neighbors_of(puzzle: Puzzle, metric: Metric, position: Arrangement) -> List<Arrangement> {
   var found = List<Arrangement>()
@@ -26,6 +26,15 @@ test "on a random walk, the neighbors are the model's" (seed: u64, metric: Metri
   var rng = random.new(seed)
   (width, height) = [(8, 8), (64, 1), (1, 64), (2, 32), (9, 7), (4, 5), (2, 4)][rng.below(7)]
   sample = random_sample(edit rng, width, height, 3, 16)
+  expect_model_neighbors(edit rng, sample, metric)
+}
+
+test "and so they are when the fields are narrow" (seed: u64, bits: NarrowBits, metric: Metric) {
+  var rng = random.new(seed)
+  expect_model_neighbors(edit rng, crowded_sample(seed, bits), metric)
+}
+
+fn expect_model_neighbors(edit rng: random.Rng, sample: Sample, metric: Metric) {
   puzzle = sample.puzzle()
   model = sample.model()
   expect unpacked(puzzle, puzzle.drawn) == model.drawn

@@ -81,6 +81,9 @@ pub fn small_pace(seed: u64) -> Pace {
 }
 
 const max_small_arrangements = 300
+const all_labels = "ABCDEFGHIJKLMNOPQRSTUVWXYZabcdefghijklmnopqrstuvwxyz0123456789"
+
+pub type NarrowBits = Int where 1 <= it <= 3
 
 type TooMany {}
 
@@ -134,20 +137,49 @@ pub fn random_sample(
   }
 
   var tray = copy walls, goal = copy walls
-  for label in "ABCDEFGHIJKLMNOP".bytes[..max_blocks] {
+  for label in all_labels.bytes[..max_blocks] {
     if label != 'A' and empty_spots(tray).size <= gaps { break }
     piece = random_piece(edit rng, empty_spots(tray), [1, 1, 2, 2, 2, 3, 3, 4][rng.below(8)])
     paint(edit tray, piece, label)
     if label == 'A' or (label == 'B' and rng.below(3) == 0) {
-      free = empty_spots(goal)
-      places = free
-        .map(((row, column)) => model.shifted(piece, row - piece[0].0, column - piece[0].1))
-        .filter(place => place.all(spot => free.has(spot)))
-      if rng.choice(places) is some(place) { paint(edit goal, place, label) }
+      paint_anywhere(edit rng, edit goal, piece, label)
     }
   }
 
   Sample { tray: joined(tray), goal: joined(goal) }
+}
+
+// Makes up a nearly full tray with so many blocks that their shapes' fields are `bits` wide. The
+// other samples have at most 16 blocks, so their fields always have four bits.
+pub fn crowded_sample(seed: u64, bits: NarrowBits) -> Sample {
+  var rng = random.new(seed)
+  sizes = [[(6, 6), (8, 8), (8, 5)], [(6, 5), (4, 8), (3, 10)], [(4, 6), (8, 3), (5, 5)]]
+  (width, height) = sizes[bits - 1][rng.below(3)]
+  loop {
+    var tray = List.filled(height, List.filled(width, u8('.'))), goal = copy tray
+    gaps = 2 + rng.below(2)
+    for index, label in all_labels.bytes {
+      if empty_spots(tray).size <= gaps { break }
+      piece =
+        random_piece(edit rng, empty_spots(tray), if index < bits { 2 + index / 2 } else { 1 })
+      paint(edit tray, piece, label)
+      if index == 0 or (index == bits and rng.below(2) == 0) {
+        paint_anywhere(edit rng, edit goal, piece, label)
+      }
+    }
+
+    sample = Sample { tray: joined(tray), goal: joined(goal) }
+    puzzle = Puzzle.parse(file_of(sample.tray, sample.goal)) catch _ { continue }
+    if puzzle.bits == bits { return sample }
+  }
+}
+
+fn paint_anywhere(edit rng: random.Rng, edit rows: [List<u8>], piece: Piece, label: u8) {
+  free = empty_spots(rows)
+  places = free
+    .map(((row, column)) => model.shifted(piece, row - piece[0].0, column - piece[0].1))
+    .filter(place => place.all(spot => free.has(spot)))
+  if rng.choice(places) is some(place) { paint(edit rows, place, label) }
 }
 
 fn random_piece(edit rng: random.Rng, free: [Spot], size: Int) -> Piece {

@@ -1,7 +1,7 @@
 import random
 import ./moves { each_neighbor }
 import ./packings
-import ./samples { klotski, puzzle_of, random_sample, small_sample }
+import ./samples { NarrowBits, crowded_sample, klotski, puzzle_of, random_sample, small_sample }
 
 // Searches with and without sleeping slides, a layer at a time, and returns how many nodes were
 // made.
@@ -50,6 +50,11 @@ test "and one with over 16 blocks, or with very large ones" {
   )
   puzzle = puzzle_of(tray, goal)
   _ = expect_plain_layers(puzzle, each(Metric.all), [puzzle.drawn], 3000)
+}
+
+test "and one whose fields are narrow" (seed: u64, bits: NarrowBits, metric: Metric) {
+  puzzle = crowded_sample(seed, bits).puzzle()
+  _ = expect_plain_layers(puzzle, metric, [puzzle.drawn], 300)
 }
 
 test "Klotski's 25,955 arrangements are seldom made twice" {

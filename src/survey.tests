@@ -1,7 +1,9 @@
 import random
 import ./model { Position }
 import ./plain { plain_survey, without_solutions }
-import ./samples { klotski, puzzle_of, random_sample, small_pace, small_sample, unpacked }
+import ./samples {
+  NarrowBits, crowded_sample, klotski, puzzle_of, random_sample, small_pace, small_sample, unpacked,
+}
 
 const roomy = Settings {
   metric: :moves,
@@ -174,6 +176,28 @@ test "and in a tray with many families and long rounds" (seed: u64, includes_uns
     includes_unsolvable,
     family_limit: 1 + rng.below(600),
     survey_limit: 1 + rng.below(3000),
+    families_kept: 2,
+    starts_kept: 1,
+  }
+
+  pace = Pace { ..small_pace(seed), max_batch_size: 70, stretch_size: 50 }
+  expect without_solutions(run_survey(puzzle, settings, pace))
+    == plain_survey(puzzle, settings, pace.round_size)
+}
+
+test "and in one whose fields are narrow" (
+  seed: u64,
+  bits: NarrowBits,
+  metric: Metric,
+  includes_unsolvable: Bool,
+) {
+  var rng = random.new(seed)
+  puzzle = crowded_sample(seed, bits).puzzle()
+  settings = Settings {
+    metric,
+    includes_unsolvable,
+    family_limit: 1 + rng.below(600),
+    survey_limit: 1 + rng.below(2000),
     families_kept: 2,
     starts_kept: 1,
   }
