@@ -3,6 +3,8 @@
 // A block's anchor is the first of its cells in reading order. One word has a bit for each anchor,
 // and the other has a field for each anchor's shape, in the same order. Neither says which block is
 // which, so exchanging identical blocks leaves both words as they were, with nothing to sort.
+part proofs/arrangement
+
 import ./grid { Cell, Cells, has, only }
 
 pub const max_shapes = 16
@@ -17,6 +19,62 @@ pub type Offset = Int where 0 <= it < word_bits
 
 pub data Arrangement { anchors: Cells = 0, shape_fields: u64 = 0 }
 
+pub const no_block = -1
+
+// The shape of the block that's anchored at a cell, if there is one.
+pub spec fn Arrangement.block_at(self, bits: FieldBits, cell: Int) -> Int {
+  opaque
+
+  claim no_block <= result < 1 << bits and result < max_shapes
+  claim (result != no_block) == has(@anchors, cell)
+
+  if has(@anchors, cell) {
+    field_at(@shape_fields, bits, rank(@anchors, cell) * bits)
+  } else {
+    no_block
+  }
+}
+
+pub spec fn Arrangement.block_count(self) -> Int { @anchors.count_ones() }
+
+pub spec fn Arrangement.count_of(self, bits: FieldBits, shape: Int) -> Int {
+  range_list(0, 64).count(cell => @block_at(bits, cell) == shape)
+}
+
+// Says that every block has a field, and that the rest of the word is clear.
+pub spec fn Arrangement.is_packed(self, bits: FieldBits) -> Bool {
+  ends_by(@shape_fields, @block_count() * bits)
+}
+
+pub spec fn Arrangement.is_part_of(self, bits: FieldBits, whole: Arrangement) -> Bool {
+  @is_packed(bits) and every cell in 0..64 {
+    if has(@anchors, cell) { @block_at(bits, cell) == whole.block_at(bits, cell) }
+  }
+}
+
+// These are `with_block` and `without_block`, with an answer for any arguments.
+pub spec fn Arrangement.plus(self, bits: FieldBits, anchor: Cell, shape: Int) -> Arrangement {
+  opaque
+
+  offset = rank(@anchors, anchor) * bits
+  if offset >= word_bits or not (0 <= shape < max_shapes) { return self }
+  Arrangement {
+    anchors: @anchors | only(anchor),
+    shape_fields: insert_field(@shape_fields, bits, offset, shape),
+  }
+}
+
+pub spec fn Arrangement.minus(self, bits: FieldBits, anchor: Cell) -> Arrangement {
+  opaque
+
+  offset = rank(@anchors, anchor) * bits
+  if offset >= word_bits { return self }
+  Arrangement {
+    anchors: @anchors & ~only(anchor),
+    shape_fields: remove_field(@shape_fields, bits, offset),
+  }
+}
+
 // Returns none if that many blocks, of that many different shapes, don't fit in two words.
 // The fields are as wide as can be, since the slider is fastest with four bits.
 pub fn field_bits_for(block_count: Size, shape_count: Size) -> FieldBits? {
@@ -30,6 +88,8 @@ pub fn field_bits_for(block_count: Size, shape_count: Size) -> FieldBits? {
 }
 
 pub inline fn Arrangement.shape_at(self, bits: FieldBits, anchor: Cell) -> ShapeId {
+  claim if has(@anchors, anchor) { result == @block_at(bits, anchor) }
+
   read_field(@shape_fields, bits, rank(@anchors, anchor) * bits)
 }
 
@@ -41,6 +101,7 @@ pub inline fn Arrangement.with_block(
 ) -> Arrangement {
   require rank(@anchors, anchor) * bits < word_bits
   claim never panics
+  claim result == @plus(bits, anchor, shape)
 
   Arrangement {
     anchors: @anchors | only(anchor),
@@ -49,6 +110,8 @@ pub inline fn Arrangement.with_block(
 }
 
 pub inline fn Arrangement.without_block(self, bits: FieldBits, anchor: Cell) -> Arrangement {
+  claim result == @minus(bits, anchor)
+
   Arrangement {
     anchors: @anchors & ~only(anchor),
     shape_fields: remove_field(@shape_fields, bits, rank(@anchors, anchor) * bits),
@@ -57,11 +120,28 @@ pub inline fn Arrangement.without_block(self, bits: FieldBits, anchor: Cell) -> 
 
 // Visits each block's anchor and shape, in reading order.
 pub inline fn Arrangement.each_block(self, bits: FieldBits, visit: fn(Cell, ShapeId)) {
-  var fields = @shape_fields
-  grid.each_cell(@anchors, anchor => {
-    visit(anchor, Int(fields & low_bits(bits)))
-    fields >>= bits
-  })
+  var rest = self
+  while rest.anchors != 0 {
+    (anchor, shape) = rest.take_first(bits)
+    visit(anchor, shape)
+  }
+}
+
+// Takes out the first block in reading order, and returns its anchor and shape.
+pub inline fn Arrangement.take_first(edit self, bits: FieldBits) -> (Cell, ShapeId) {
+  require @anchors != 0
+  claim result.0 == grid.first(old @anchors) and @anchors == old @anchors & ~only(result.0) by bits
+  claim if (old self).is_packed(bits) {
+    result.1 == (old self).block_at(bits, result.0)
+      and self == (old self).minus(bits, result.0)
+      and @is_part_of(bits, old self)
+  }
+
+  proof shifting_a_block_out(self, bits)
+  block = (grid.first(@anchors), ShapeId(Int(@shape_fields & low_bits(bits))))
+  @anchors &= @anchors - 1
+  @shape_fields >>= bits
+  block
 }
 
 // Compares the blocks in reading order, by anchor and then by shape, which is the order in which
@@ -81,7 +161,7 @@ pub inline fn Arrangement.comes_before(self, bits: FieldBits, other: Arrangement
 }
 
 // Returns how many anchors come before a cell.
-inline fn rank(anchors: Cells, cell: Cell) -> Int {
+pub inline fn rank(anchors: Cells, cell: Cell) -> Int {
   claim 0 <= result <= cell by bits
 
   (anchors & low_bits(cell)).count_ones()

@@ -76,3 +76,22 @@ pub inline fn each_cell(cells: Cells, visit: fn(Cell)) {
     remaining &= remaining - 1
   }
 }
+
+pub spec fn cells_where(test: fn(Int) -> Bool) -> Cells {
+  opaque
+
+  claim every cell in 0..64 { has(result, cell) == test(cell) }
+
+  var cells: Cells = 0
+  for cell in 0..max_cells {
+    invariant every other in 0..64 { has(cells, other) == (other < cell and test(other)) }
+
+    if test(cell) { cells |= only(cell) }
+  }
+
+  cells
+}
+
+pub proof fn same_cells(a: Cells, b: Cells) {
+  claim if every cell in 0..64 { has(a, cell) == has(b, cell) } { a == b } by bits
+}
