@@ -95,3 +95,17 @@ pub spec fn cells_where(test: fn(Int) -> Bool) -> Cells {
 pub proof fn same_cells(a: Cells, b: Cells) {
   claim if every cell in 0..64 { has(a, cell) == has(b, cell) } { a == b } by bits
 }
+
+pub proof fn combining(a: Cells, b: Cells) {
+  claim every cell in 0..64 { has(a | b, cell) == (has(a, cell) or has(b, cell)) } by bits
+  claim every cell in 0..64 { has(a & b, cell) == (has(a, cell) and has(b, cell)) } by bits
+  claim every cell in 0..64 {
+    has(~a, cell) != has(a, cell) and has(~b, cell) != has(b, cell)
+  } by bits
+}
+
+pub proof fn staying_apart(outside: Cells, room: Cells, inside: Cells) {
+  claim if outside & room == 0 and inside & ~room == 0 {
+    outside & inside == 0 and inside & outside == 0
+  } by bits
+}

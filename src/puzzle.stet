@@ -1,7 +1,8 @@
 // A puzzle: the tray, the shapes of its blocks, and the goal.
 import ./arrangement { Arrangement, FieldBits, ShapeId }
 import ./drawing { BadPuzzle, Drawing, Row }
-import ./grid { Cell, Cells, Grid, each_cell, first, max_cells, only }
+import ./rules
+import ./grid { Cell, Cells, Grid, each_cell, first, has, max_cells, only }
 
 // `cells` is shifted to put the anchor at bit 0. That alone can be the same for two shapes in a
 // narrow tray, so `overhang` says how many columns the shape reaches to the left of its anchor.
@@ -15,6 +16,17 @@ pub data Shape {
   labels: List<u8>,
 }
 
+// Says that the shape covers its anchor, and that at each of its homes it's wholly on the floor.
+pub spec fn Shape.lies_on(self, floor: Cells) -> Bool {
+  has(@outline.cells, 0) and every anchor in 0..64 {
+    if has(@homes, anchor) { is_on_floor(@outline.cells, anchor, floor) }
+  }
+}
+
+pub spec fn is_on_floor(cells: Cells, anchor: Cell, floor: Cells) -> Bool {
+  (cells <<% anchor) >> anchor == cells and (cells <<% anchor) & ~floor == 0
+}
+
 pub data Block { anchor: Cell, shape: ShapeId }
 
 pub type Puzzle {
@@ -26,6 +38,8 @@ pub type Puzzle {
   pub readonly drawn: Arrangement,
   pub readonly goal: List<Block>,
 }
+  claim @shapes.size <= 1 << @bits
+  claim every shape in @shapes { shape.lies_on(@floor) }
 
 // Reads a drawing under the heading `tray:`, and another under `goal:`.
 pub fn Puzzle.parse(text: Str) -> Puzzle {
@@ -49,6 +63,8 @@ pub fn Puzzle.parse(text: Str) -> Puzzle {
 
 // Any block of the right shape will do for each place in the goal.
 pub inline fn Puzzle.is_solved(self, position: Arrangement) -> Bool {
+  claim result == rules.meets_goal(self, position)
+
   @goal.all(
     block => grid.has(position.anchors, block.anchor)
       and position.shape_at(@bits, block.anchor) == block.shape
@@ -82,8 +98,12 @@ fn split_sections(text: Str) -> (List<Row>, List<Row>) {
 
 // Shapes are numbered as they're met in reading order, so the labels have no effect on the search.
 fn group_by_shape(tray: Drawing) -> List<Shape> {
+  claim every shape in result { shape.lies_on(tray.floor) }
+
   var shapes = List<Shape>()
   for block in tray.blocks {
+    invariant every shape in shapes { shape.lies_on(tray.floor) }
+
     outline = outline_of(tray.grid, block.cells)
     if edit shapes.first_where(shape => shape.outline == outline) is some(shape) {
       shape.labels.push(block.label)
@@ -97,6 +117,8 @@ fn group_by_shape(tray: Drawing) -> List<Shape> {
 }
 
 fn outline_of(grid: Grid, cells: Cells) -> Outline {
+  claim cells != 0 and result.cells == cells >> first(cells) and has(result.cells, 0)
+
   anchor = first(cells)
   var overhang = 0
   each_cell(cells, cell => {
@@ -107,10 +129,16 @@ fn outline_of(grid: Grid, cells: Cells) -> Outline {
 }
 
 fn homes_of(tray: Drawing, outline: Outline) -> Cells {
+  proved require has(outline.cells, 0)
+  claim every anchor in 0..64 {
+    if has(result, anchor) { is_on_floor(outline.cells, anchor, tray.floor) }
+  }
+
   var homes: Cells = 0
   for anchor in 0..max_cells {
     // A shape that wraps around a side, or falls off the end of the word, gets another outline.
     cells = outline.cells <<% anchor
+    prove cells != 0 and cells.trailing_zeros() == anchor by bits
     if cells & ~tray.floor == 0 and outline_of(tray.grid, cells) == outline {
       homes |= only(anchor)
     }

@@ -1,0 +1,297 @@
+// What follows from the rules.
+part of rules
+
+// A block covers its own anchor, and no wall.
+pub proof fn lying_at_home(puzzle: Puzzle, shape: Int, anchor: Int) {
+  require is_home(puzzle, shape, anchor)
+  claim has(footprint(puzzle, shape, anchor), anchor)
+  claim footprint(puzzle, shape, anchor) & ~puzzle.floor == 0
+  claim footprint(puzzle, shape, anchor) >> anchor == puzzle.shapes[shape].outline.cells
+  claim shape < 1 << puzzle.bits and has(puzzle.shapes[shape].outline.cells, 0)
+
+  prove puzzle.shapes[shape].lies_on(puzzle.floor)
+}
+
+pub proof fn lifting_a_block(puzzle: Puzzle, position: Arrangement, anchor: Int) {
+  require is_legal(puzzle, position), has(position.anchors, anchor)
+  claim fits(
+    puzzle,
+    position.block_at(puzzle.bits, anchor),
+    room_for(puzzle, position, anchor),
+    anchor,
+  )
+  claim has(cells_at(puzzle, position, anchor), anchor)
+  claim cells_at(puzzle, position, anchor) & ~filled(puzzle, position) == 0
+  claim every other in 0..64 {
+    other == anchor or cells_at(puzzle, position, other) & room_for(puzzle, position, anchor) == 0
+  } by {
+    being_filled(puzzle, position, other)
+  }
+
+  claim room_for(puzzle, position, anchor) & ~puzzle.floor == 0
+  claim slid(puzzle, position, anchor, anchor) == position
+
+  prove lies_flat(puzzle, position)
+
+  lying_at_home(puzzle, position.block_at(puzzle.bits, anchor), anchor)
+  being_filled(puzzle, position, anchor)
+  arrangement.removing_a_block(position, puzzle.bits, anchor)
+}
+
+pub proof fn being_filled(puzzle: Puzzle, position: Arrangement, anchor: Cell) {
+  claim cells_at(puzzle, position, anchor) & ~filled(puzzle, position) == 0
+  claim ~puzzle.floor & ~filled(puzzle, position) == 0
+
+  grid.same_cells(cells_at(puzzle, position, anchor) & ~filled(puzzle, position), 0)
+  grid.same_cells(~puzzle.floor & ~filled(puzzle, position), 0)
+}
+
+pub proof fn anchors_are_filled(puzzle: Puzzle, position: Arrangement) {
+  require is_legal(puzzle, position)
+  claim position.anchors & ~filled(puzzle, position) == 0
+
+  prove every cell in 0..64 {
+    if has(position.anchors, cell) { has(filled(puzzle, position), cell) }
+  } by {
+    lifting_a_block(puzzle, position, cell)
+  }
+
+  grid.same_cells(position.anchors & ~filled(puzzle, position), 0)
+}
+
+// Says that a block can be lifted out and put down at `to`.
+pub spec fn can_put(puzzle: Puzzle, position: Arrangement, from: Int, to: Int) -> Bool {
+  is_legal(puzzle, position)
+    and has(position.anchors, from)
+    and fits(puzzle, position.block_at(puzzle.bits, from), room_for(puzzle, position, from), to)
+}
+
+pub proof fn putting_a_block(puzzle: Puzzle, position: Arrangement, from: Int, to: Int) {
+  require can_put(puzzle, position, from, to)
+  claim from == to or not has(position.anchors, to)
+  claim slid(puzzle, position, from, to).is_packed(puzzle.bits)
+  claim slid(puzzle, position, from, to).block_count() == position.block_count()
+  claim slid(puzzle, position, from, to).anchors == (position.anchors & ~only(from)) | only(to)
+  claim every cell in 0..64 {
+    slid(puzzle, position, from, to).block_at(puzzle.bits, cell)
+      == if cell == to {
+        position.block_at(puzzle.bits, from)
+      } else if cell == from {
+        no_block
+      } else {
+        position.block_at(puzzle.bits, cell)
+      }
+  }
+
+  claim every shape in 0..16 {
+    slid(puzzle, position, from, to).count_of(puzzle.bits, shape)
+      == position.count_of(puzzle.bits, shape)
+  }
+
+  (bits, shape) = (puzzle.bits, position.block_at(puzzle.bits, from))
+  lifting_a_block(puzzle, position, from)
+  lying_at_home(puzzle, shape, to)
+  if from != to and has(position.anchors, to) {
+    lifting_a_block(puzzle, position, to)
+    prove false
+  }
+
+  others = position.minus(bits, from)
+  arrangement.removing_a_block(position, bits, from)
+  arrangement.adding_a_block(others, bits, to, shape)
+  arrangement.counting_shapes(position, others, bits, from)
+  arrangement.counting_shapes(others.plus(bits, to, shape), others, bits, to)
+}
+
+// No slide makes an arrangement illegal, and the block has the same room as it had before.
+pub proof fn sliding(puzzle: Puzzle, position: Arrangement, from: Int, to: Int) {
+  require can_put(puzzle, position, from, to)
+  claim is_legal(puzzle, slid(puzzle, position, from, to))
+  claim slid(puzzle, position, from, to).block_at(puzzle.bits, to)
+    == position.block_at(puzzle.bits, from)
+  claim filled(puzzle, slid(puzzle, position, from, to))
+    == ~room_for(puzzle, position, from)
+      | footprint(puzzle, position.block_at(puzzle.bits, from), to)
+  claim room_for(puzzle, slid(puzzle, position, from, to), to) == room_for(puzzle, position, from)
+  claim every next in 0..64 {
+    slid(puzzle, slid(puzzle, position, from, to), to, next) == slid(puzzle, position, from, next)
+  }
+
+  after = slid(puzzle, position, from, to)
+  room = room_for(puzzle, position, from)
+  cells = footprint(puzzle, position.block_at(puzzle.bits, from), to)
+  lifting_a_block(puzzle, position, from)
+  putting_a_block(puzzle, position, from, to)
+  prove lies_flat(puzzle, position)
+  prove every a in 0..64 {
+    cells_at(puzzle, after, a)
+      == if a == to { cells } else if a == from { 0 } else { cells_at(puzzle, position, a) }
+  }
+
+  prove every a in 0..64 { a == to or cells_at(puzzle, after, a) & cells == 0 } by {
+    grid.staying_apart(cells_at(puzzle, position, a), room, cells)
+  }
+
+  prove lies_flat(puzzle, after)
+  filling_after_a_slide(puzzle, position, after, from, to, cells)
+  arrangement.removing_a_block(position, puzzle.bits, from)
+  arrangement.removing_a_block(after, puzzle.bits, to)
+  arrangement.same_blocks_same_words(
+    position.minus(puzzle.bits, from),
+    after.minus(puzzle.bits, to),
+    puzzle.bits,
+  )
+}
+
+proof fn filling_after_a_slide(
+  puzzle: Puzzle,
+  position: Arrangement,
+  after: Arrangement,
+  from: Cell,
+  to: Cell,
+  cells: Cells,
+) {
+  require every a in 0..64 {
+    cells_at(puzzle, after, a)
+      == if a == to { cells } else if a == from { 0 } else { cells_at(puzzle, position, a) }
+  }
+
+  require from == to or cells_at(puzzle, position, to) == 0
+  require every a in 0..64 {
+    a == from or cells_at(puzzle, position, a) & room_for(puzzle, position, from) == 0
+  }
+
+  require room_for(puzzle, position, from) & ~puzzle.floor == 0
+  claim filled(puzzle, after) == ~room_for(puzzle, position, from) | cells
+
+  room = room_for(puzzle, position, from)
+  prove every cell in 0..64 {
+    has(filled(puzzle, after), cell) == (not has(room, cell) or has(cells, cell))
+  } by {
+    grid.combining(~filled(puzzle, position), cells_at(puzzle, position, from))
+    prove has(cells_at(puzzle, after, to), cell) == has(cells, cell)
+    prove has(room, cell)
+      == (not has(filled(puzzle, position), cell) or has(cells_at(puzzle, position, from), cell))
+    prove every a in 0..64 {
+      if a != from and has(cells_at(puzzle, position, a), cell) {
+        not has(room, cell) and has(cells_at(puzzle, after, a), cell)
+      }
+    }
+  }
+
+  grid.same_cells(filled(puzzle, after), ~room | cells)
+}
+
+pub proof fn adjacent_cells(puzzle: Puzzle, cells: Cells) {
+  claim every b in 0..64 {
+    has(puzzle.grid.neighbors(cells), b)
+      == any a in 0..64 { has(cells, a) and are_adjacent(puzzle, a, b) }
+  } by {
+    width = puzzle.grid.width
+    prove if b > 0 and b % width != 0 { are_adjacent(puzzle, b - 1, b) }
+    prove if b < 63 and (b + 1) % width != 0 { are_adjacent(puzzle, b + 1, b) }
+    prove if b >= width { are_adjacent(puzzle, b - width, b) }
+    prove if b + width < 64 { are_adjacent(puzzle, b + width, b) }
+  }
+}
+
+pub proof fn stepping_back(puzzle: Puzzle, a: Int, b: Int) {
+  claim are_adjacent(puzzle, a, b) == are_adjacent(puzzle, b, a)
+}
+
+pub proof fn traveling(puzzle: Puzzle, shape: Int, room: Cells, from: Cell) {
+  claim can_travel(puzzle, shape, room, from, from)
+  claim every a in 0..64 {
+    every b in 0..64 {
+      if can_travel(puzzle, shape, room, from, a)
+          and are_adjacent(puzzle, a, b)
+          and fits(puzzle, shape, room, b) {
+        can_travel(puzzle, shape, room, from, b)
+      }
+    }
+  }
+}
+
+pub proof fn penning(puzzle: Puzzle, shape: Int, room: Cells, from: Cell, pen: Cells) {
+  require has(pen, from), is_pen(puzzle, shape, room, pen)
+  claim every to in 0..64 {
+    if can_travel(puzzle, shape, room, from, to) { has(pen, to) }
+  }
+}
+
+pub proof fn traveling_back(puzzle: Puzzle, shape: Int, room: Cells, from: Cell, to: Cell) {
+  require fits(puzzle, shape, room, from), can_travel(puzzle, shape, room, from, to)
+  claim can_travel(puzzle, shape, room, to, from)
+
+  pen = cells_where(
+    cell => fits(puzzle, shape, room, cell) and can_travel(puzzle, shape, room, cell, from)
+  )
+  traveling(puzzle, shape, room, from)
+  prove every a in 0..64 {
+    every b in 0..64 {
+      if has(pen, a) and are_adjacent(puzzle, a, b) and fits(puzzle, shape, room, b) { has(pen, b) }
+    }
+  } by {
+    stepping_back(puzzle, a, b)
+    traveling(puzzle, shape, room, b)
+    traveling_on(puzzle, shape, room, b, a, from)
+  }
+
+  penning(puzzle, shape, room, from, pen)
+}
+
+pub proof fn traveling_on(puzzle: Puzzle, shape: Int, room: Cells, a: Int, b: Int, c: Int) {
+  claim if can_travel(puzzle, shape, room, a, b) and can_travel(puzzle, shape, room, b, c) {
+    can_travel(puzzle, shape, room, a, c)
+  }
+}
+
+pub proof fn making_a_slide(
+  puzzle: Puzzle,
+  metric: Metric,
+  position: Arrangement,
+  from: Int,
+  to: Int,
+) {
+  require is_legal(puzzle, position), can_slide(puzzle, metric, position, from, to)
+  claim can_put(puzzle, position, from, to)
+  claim is_neighbor(puzzle, metric, position, slid(puzzle, position, from, to))
+  claim is_legal(puzzle, slid(puzzle, position, from, to))
+  claim can_slide(puzzle, :moves, position, from, to)
+  claim can_slide(puzzle, metric, slid(puzzle, position, from, to), to, from)
+  claim slid(puzzle, slid(puzzle, position, from, to), to, from) == position
+
+  (shape, room) = (position.block_at(puzzle.bits, from), room_for(puzzle, position, from))
+  lifting_a_block(puzzle, position, from)
+  sliding(puzzle, position, from, to)
+  stepping_back(puzzle, from, to)
+  traveling(puzzle, shape, room, from)
+  traveling_back(puzzle, shape, room, from, to)
+}
+
+// Any slide can be undone.
+pub proof fn being_neighbors(
+  puzzle: Puzzle,
+  metric: Metric,
+  position: Arrangement,
+  next: Arrangement,
+) {
+  require is_legal(puzzle, position), is_neighbor(puzzle, metric, position, next)
+  claim is_legal(puzzle, next) and is_neighbor(puzzle, metric, next, position)
+  claim is_neighbor(puzzle, :moves, position, next)
+
+  prove every from in 0..64 {
+    every to in 0..64 {
+      if can_slide(puzzle, metric, position, from, to)
+          and next == slid(puzzle, position, from, to) {
+        is_legal(puzzle, next)
+          and is_neighbor(puzzle, metric, next, position)
+          and is_neighbor(puzzle, :moves, position, next)
+      }
+    }
+  } by {
+    making_a_slide(puzzle, metric, position, from, to)
+    making_a_slide(puzzle, metric, next, to, from)
+    making_a_slide(puzzle, :moves, position, from, to)
+  }
+}
