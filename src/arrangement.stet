@@ -87,6 +87,13 @@ pub fn field_bits_for(block_count: Size, shape_count: Size) -> FieldBits? {
   none
 }
 
+pub fn Arrangement.has_clear_end(self, bits: FieldBits) -> Bool {
+  claim result == @is_packed(bits)
+
+  end = @anchors.count_ones() * bits
+  end == word_bits or (end < word_bits and @shape_fields >> end == 0)
+}
+
 pub inline fn Arrangement.shape_at(self, bits: FieldBits, anchor: Cell) -> ShapeId {
   claim if has(@anchors, anchor) { result == @block_at(bits, anchor) }
 

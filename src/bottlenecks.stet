@@ -6,7 +6,7 @@
 import ./arrangement { Arrangement }
 import ./distances { Distances }
 import ./flat_table { Table }
-import ./moves { each_neighbor }
+import ./moves { list_neighbors }
 import ./puzzle { Puzzle }
 
 data Waiting { par: Size, number: Size }
@@ -30,8 +30,7 @@ pub fn find_bottlenecks(
     path_par = distances.par_beside(path[index], path_par)
     waiting.push(Waiting { par: path_par, number: index }, is_nearer)
     while waiting.pop(is_nearer) is some(nearest) {
-      neighbors.clear()
-      each_neighbor(puzzle, :steps, seen.arrangements[nearest.number], next => neighbors.push(next))
+      list_neighbors(puzzle, :steps, seen.arrangements[nearest.number], edit neighbors)
       for next in neighbors {
         // This way to the goal avoids all the rest of the path.
         if puzzle.is_solved(next) { return bottlenecks }

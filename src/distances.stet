@@ -4,7 +4,7 @@
 import ./arrangement { Arrangement }
 import ./atlas { Atlas }
 import ./family { Family }
-import ./moves { Metric, each_neighbor }
+import ./moves { Metric, neighbors_of }
 import ./puzzle { Puzzle }
 import ./search { Plan, Search, depth_mark, mark_before }
 import ./visited { Visited }
@@ -57,13 +57,9 @@ pub fn Distances.par_of(self, puzzle: Puzzle, member: Arrangement) -> Size {
   var position = member, par: Size = 0
   while not puzzle.is_solved(position) {
     mark = @visited.mark_of(position)
-    var nearer: Arrangement? = none
-    each_neighbor(puzzle, @metric, position, next => {
-      if @visited.mark_of(next) == mark_before(mark) { nearer = next }
-    })
-
-    position =
-      nearer else panic("an arrangement gets its par from a neighbor whose par is one less")
+    position = neighbors_of(puzzle, @metric, position)
+        .last_where(next => @visited.mark_of(next) == mark_before(mark))
+      else panic("an arrangement gets its par from a neighbor whose par is one less")
     par += 1
   }
 

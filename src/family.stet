@@ -1,6 +1,7 @@
 // Maps a family: all the arrangements that sliding can reach from one of them.
 import ./arrangement { Arrangement }
 import ./atlas { Atlas }
+import ./moves { check_legal }
 import ./search { Plan, Search }
 
 // Only `map_family` makes one, so a Family is always whole. `solved` is in the order it was found.
@@ -20,6 +21,8 @@ pub fn map_family(
 ) -> Mapping {
   // A family that's over the limit is never called finished.
   claim if result is :finished(family) { family.size <= limit }
+
+  if not check_legal(atlas.puzzle, member) { panic("a search begins from a legal arrangement") }
 
   // A move is a run of steps, so steps alone reach the whole family, and there are fewer of them.
   plan = Plan { metric: :steps, wanted: if passes_all { :everything } else { :solved } }

@@ -48,12 +48,41 @@ pub inline fn Grid.neighbors(self, cells: Cells) -> Cells {
 
 // Returns `from`, and all that can be reached from it by steps that stay within `open`.
 pub inline fn Grid.reachable(self, from: Cells, open: Cells) -> Cells {
+  claim @is_flood(from, open, result)
+
   var reached = from
   loop {
+    invariant from & ~reached == 0
+    invariant every other: Cells {
+      if @holds_flood(from, open, other) { reached & ~other == 0 }
+    }
+
     wider = reached | (@neighbors(reached) & open)
     if wider == reached { return reached }
+    prove every other: Cells {
+      if @holds_flood(from, open, other) { wider & ~other == 0 }
+    } by {
+      flood_stays_in(self, from, open, reached, other)
+    }
+
     reached = wider
   }
+}
+
+// A flood is the least set that has `from`, and that no step within `open` leads out of.
+pub spec fn Grid.is_flood(self, from: Cells, open: Cells, cells: Cells) -> Bool {
+  @holds_flood(from, open, cells) and every other: Cells {
+    if @holds_flood(from, open, other) { cells & ~other == 0 }
+  }
+}
+
+pub spec fn Grid.holds_flood(self, from: Cells, open: Cells, cells: Cells) -> Bool {
+  from & ~cells == 0 and @neighbors(cells) & open & ~cells == 0
+}
+
+proof fn flood_stays_in(grid: Grid, from: Cells, open: Cells, reached: Cells, other: Cells) {
+  require grid.holds_flood(from, open, other), reached & ~other == 0
+  claim (reached | (grid.neighbors(reached) & open)) & ~other == 0 by bits
 }
 
 pub inline fn only(cell: Cell) -> Cells { u64(1) << cell }
@@ -66,6 +95,19 @@ pub inline fn first(cells: Cells) -> Cell {
   require cells != 0
 
   cells.trailing_zeros()
+}
+
+// Takes the first cell out of a set, and returns it.
+pub inline fn take_first(edit cells: Cells) -> Cell {
+  require cells != 0
+  claim has(old cells, result) by bits
+  claim every cell in 0..64 {
+    has(cells, cell) == (cell != result and has(old cells, cell))
+  } by bits
+
+  cell = first(cells)
+  cells &= cells - 1
+  cell
 }
 
 // Visits the cells in reading order.
@@ -108,4 +150,9 @@ pub proof fn staying_apart(outside: Cells, room: Cells, inside: Cells) {
   claim if outside & room == 0 and inside & ~room == 0 {
     outside & inside == 0 and inside & outside == 0
   } by bits
+}
+
+pub proof fn shifting(cells: Cells, count: Cell) {
+  claim every cell in 0..64 { has(cells <<% count, cell) == has(cells, cell - count) } by bits
+  claim every cell in 0..64 { has(cells >> count, cell) == has(cells, cell + count) } by bits
 }

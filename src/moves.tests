@@ -1,12 +1,6 @@
 import random
 import ./samples { NarrowBits, Sample, crowded_sample, klotski, puzzle_of, random_sample, unpacked }
 
-fn neighbors_of(puzzle: Puzzle, metric: Metric, position: Arrangement) -> List<Arrangement> {
-  var found = List<Arrangement>()
-  each_neighbor(puzzle, metric, position, next => found.push(next))
-  found
-}
-
 test "Klotski opens with four steps, or eight moves" {
   expect neighbors_of(klotski(), :steps, klotski().drawn).size == 4
   expect neighbors_of(klotski(), :moves, klotski().drawn).size == 8
@@ -46,4 +40,17 @@ fn expect_model_neighbors(edit rng: random.Rng, sample: Sample, metric: Metric) 
       == model.neighbors(unpacked(puzzle, position), metric == :moves).sorted()
     position = rng.choice(found) else break
   }
+}
+
+test "an arrangement is legal only if it has just the puzzle's blocks, apart and in the tray" {
+  puzzle = puzzle_of("AAB. ...#", "..AA ...#")
+  expect check_legal(puzzle, puzzle.drawn)
+
+  long_block = puzzle.drawn.without_block(4, 2)
+  expect check_legal(puzzle, long_block.with_block(4, 6, 1))
+  expect not check_legal(puzzle, long_block)
+  expect not check_legal(puzzle, long_block.with_block(4, each(1, 7, 8), 1))
+  expect not check_legal(puzzle, long_block.with_block(4, 4, each(0, 2)))
+  expect not check_legal(puzzle, puzzle.drawn.without_block(4, 0).with_block(4, 3, 0))
+  expect not check_legal(puzzle, Arrangement { ..puzzle.drawn, shape_fields: 0x110 })
 }

@@ -3,7 +3,7 @@
 // The model says what's true of a puzzle. This also fixes what the rules leave open: which starts
 // come first, how ties are ranked, and exactly where each limit takes effect.
 import ./arrangement { Arrangement }
-import ./moves { Metric, each_neighbor }
+import ./moves { Metric, neighbors_of }
 import ./packings { each_packing }
 import ./puzzle { Puzzle }
 import ./survey { HardFamily, Settings, Start, Survey, Verdict }
@@ -19,12 +19,12 @@ pub fn plain_distances(
     position = queue[done]
     distance = distances[position]
     done += 1
-    each_neighbor(puzzle, metric, position, next => {
+    for next in neighbors_of(puzzle, metric, position) {
       if not distances.has(next) {
         distances[next] = distance + 1
         queue.push(next)
       }
-    })
+    }
   }
 
   distances
@@ -111,7 +111,7 @@ fn Run.map_family(
     round = copy members[expanded..].first_items(@round_size)
     expanded += round.size
     for position in round {
-      each_neighbor(puzzle, :steps, position, next => if seen.add(next) { members.push(next) })
+      members.append(neighbors_of(puzzle, :steps, position).filter(next => seen.add(next)))
     }
   }
 }

@@ -72,6 +72,8 @@ pub inline fn Puzzle.is_solved(self, position: Arrangement) -> Bool {
 }
 
 pub inline fn Puzzle.cells_of(self, anchor: Cell, shape: ShapeId) -> Cells {
+  claim if rules.is_home(self, shape, anchor) { result == rules.footprint(self, shape, anchor) }
+
   @shapes[shape].outline.cells << anchor
 }
 

@@ -15,7 +15,7 @@ test "each round finds what a plain queue's would" (seed: u64, metric: Metric) {
     round = copy queue[expanded..].first_items(atlas.pace.round_size)
     expanded += round.size
     for position in round {
-      moves.each_neighbor(puzzle, metric, position, next => queue.push_unique(next))
+      for next in moves.neighbors_of(puzzle, metric, position) { queue.push_unique(next) }
     }
 
     search.run_round(edit atlas)

@@ -128,7 +128,7 @@ pub inline fn Slider.node_of(self, position: Arrangement) -> Node {
   Node { anchors: position.anchors, shape_fields: position.shape_fields, filled, asleep: 0 }
 }
 
-// Adds the nodes' neighbors that are awake to `out`, in the order of `each_neighbor`. A search has
+// Adds the nodes' neighbors that are awake to `out`, in the order of `neighbors_of`. A search has
 // to keep to one metric, and expand the first node that it gets for each arrangement, in order.
 pub inline fn Slider.expand(
   self,

@@ -1,5 +1,5 @@
 import random
-import ./moves { each_neighbor }
+import ./moves { neighbors_of }
 import ./packings
 import ./samples { NarrowBits, crowded_sample, klotski, puzzle_of, random_sample, small_sample }
 
@@ -12,9 +12,9 @@ fn expect_plain_layers(puzzle: Puzzle, metric: Metric, sources: [Arrangement], l
   while not layer.is_empty() and seen.size < limit {
     var expected = List<Arrangement>(), next = List<Node>()
     for node in layer {
-      each_neighbor(puzzle, metric, node.position(), position => {
+      for position in neighbors_of(puzzle, metric, node.position()) {
         if plainly_seen.add(position) { expected.push(position) }
-      })
+      }
     }
 
     slider.expand(metric, layer, edit scratch, edit next)

@@ -2,7 +2,7 @@
 import ./arrangement { Arrangement, ShapeId }
 import ./distances { Distances }
 import ./grid { Cell, Cells, Grid, each_cell, first, only }
-import ./moves { Metric, each_loose_block }
+import ./moves { Metric, empty_cells, open_anchors }
 import ./puzzle { Puzzle }
 
 // A block slides by one cell. `from` and `to` are its anchors.
@@ -38,7 +38,9 @@ fn shortest_move(
   is_wanted: fn(Arrangement) -> Bool,
 ) -> Move? {
   var candidates = List<Move>()
-  each_loose_block(puzzle, position, (anchor, shape, open) => {
+  empty = empty_cells(puzzle, position)
+  position.each_block(puzzle.bits, (anchor, shape) => {
+    open = open_anchors(puzzle, shape, empty | puzzle.cells_of(anchor, shape))
     others = position.without_block(puzzle.bits, anchor)
     rings = rings_around(puzzle.grid, anchor, open)
     for length in 1..rings.size {

@@ -35,6 +35,8 @@ pub proof fn lifting_a_block(puzzle: Puzzle, position: Arrangement, anchor: Int)
 
   lying_at_home(puzzle, position.block_at(puzzle.bits, anchor), anchor)
   being_filled(puzzle, position, anchor)
+  (walls, full, own) = (~puzzle.floor, filled(puzzle, position), cells_at(puzzle, position, anchor))
+  prove if walls & ~full == 0 and own & walls == 0 { (~full | own) & walls == 0 } by bits
   arrangement.removing_a_block(position, puzzle.bits, anchor)
 }
 
@@ -294,4 +296,67 @@ pub proof fn being_neighbors(
     making_a_slide(puzzle, metric, next, to, from)
     making_a_slide(puzzle, :moves, position, from, to)
   }
+}
+
+// A block that has no step has no move.
+pub proof fn having_no_step(puzzle: Puzzle, metric: Metric, position: Arrangement, anchor: Cell) {
+  require every to in 0..64 { not can_slide(puzzle, :steps, position, anchor, to) }
+  claim every to in 0..64 { not can_slide(puzzle, metric, position, anchor, to) }
+
+  (shape, room) = (position.block_at(puzzle.bits, anchor), room_for(puzzle, position, anchor))
+  prove every to in 0..64 {
+    can_slide(puzzle, :steps, position, anchor, to)
+      == (are_adjacent(puzzle, anchor, to) and fits(puzzle, shape, room, to))
+  }
+
+  prove every cell in 0..64 { has(only(anchor), cell) == (cell == anchor) }
+  penning(puzzle, shape, room, anchor, only(anchor))
+}
+
+// The cells that have a wall, or a block whose anchor isn't among those that are `left_out`.
+pub spec fn filled_apart_from(puzzle: Puzzle, position: Arrangement, left_out: Cells) -> Cells {
+  opaque
+
+  claim every cell in 0..64 {
+    has(result, cell)
+      == (not has(puzzle.floor, cell) or any anchor in 0..64 {
+        not has(left_out, anchor) and has(cells_at(puzzle, position, anchor), cell)
+      })
+  }
+
+  cells_where(
+    cell => not has(puzzle.floor, cell) or any anchor in 0..64 {
+      not has(left_out, anchor) and has(cells_at(puzzle, position, anchor), cell)
+    }
+  )
+}
+
+pub proof fn filling_none_or_all(puzzle: Puzzle, position: Arrangement) {
+  claim filled_apart_from(puzzle, position, position.anchors) == ~puzzle.floor
+  claim filled_apart_from(puzzle, position, 0) == filled(puzzle, position)
+
+  grid.same_cells(filled_apart_from(puzzle, position, position.anchors), ~puzzle.floor)
+  grid.same_cells(filled_apart_from(puzzle, position, 0), filled(puzzle, position))
+}
+
+pub proof fn filling_one_more(
+  puzzle: Puzzle,
+  position: Arrangement,
+  left_out: Cells,
+  anchor: Cell,
+) {
+  require is_legal(puzzle, position), has(position.anchors, anchor)
+  claim is_home(puzzle, position.block_at(puzzle.bits, anchor), anchor)
+  claim filled_apart_from(puzzle, position, left_out & ~only(anchor))
+    == filled_apart_from(puzzle, position, left_out) | cells_at(puzzle, position, anchor)
+
+  lifting_a_block(puzzle, position, anchor)
+  (before, cells) =
+    (filled_apart_from(puzzle, position, left_out), cells_at(puzzle, position, anchor))
+  prove every a in 0..64 {
+    has(left_out & ~only(anchor), a) == (a != anchor and has(left_out, a))
+  }
+
+  grid.combining(before, cells)
+  grid.same_cells(filled_apart_from(puzzle, position, left_out & ~only(anchor)), before | cells)
 }
