@@ -242,7 +242,7 @@ pub proof fn order_is_forgotten(
   )
 }
 
-proof fn rank_after_adding(anchors: Cells, added: Cell, cell: Cell) {
+pub proof fn rank_after_adding(anchors: Cells, added: Cell, cell: Cell) {
   require not has(anchors, added)
   claim rank(anchors | only(added), cell) == rank(anchors, cell) + Int(added < cell) by bits
   claim rank(anchors, cell) <= anchors.count_ones() by bits

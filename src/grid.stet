@@ -80,7 +80,7 @@ pub spec fn Grid.holds_flood(self, from: Cells, open: Cells, cells: Cells) -> Bo
   from & ~cells == 0 and @neighbors(cells) & open & ~cells == 0
 }
 
-proof fn flood_stays_in(grid: Grid, from: Cells, open: Cells, reached: Cells, other: Cells) {
+pub proof fn flood_stays_in(grid: Grid, from: Cells, open: Cells, reached: Cells, other: Cells) {
   require grid.holds_flood(from, open, other), reached & ~other == 0
   claim (reached | (grid.neighbors(reached) & open)) & ~other == 0 by bits
 }
@@ -155,4 +155,12 @@ pub proof fn staying_apart(outside: Cells, room: Cells, inside: Cells) {
 pub proof fn shifting(cells: Cells, count: Cell) {
   claim every cell in 0..64 { has(cells <<% count, cell) == has(cells, cell - count) } by bits
   claim every cell in 0..64 { has(cells >> count, cell) == has(cells, cell + count) } by bits
+}
+
+pub proof fn joining_neighbors(grid: Grid, a: Cells, b: Cells) {
+  claim grid.neighbors(a | b) == grid.neighbors(a) | grid.neighbors(b)
+
+  combining(a, b)
+  combining(grid.neighbors(a), grid.neighbors(b))
+  same_cells(grid.neighbors(a | b), grid.neighbors(a) | grid.neighbors(b))
 }

@@ -60,3 +60,18 @@ test "and one whose fields are narrow" (seed: u64, bits: NarrowBits, metric: Met
 test "Klotski's 25,955 arrangements are seldom made twice" {
   expect expect_plain_layers(klotski(), each(Metric.all), [klotski().drawn], 99_999) < 35_000
 }
+
+test "tables that allow a wrong step, or bar a right one, are noticed" {
+  puzzle = klotski()
+  var tables = Tables.new(puzzle)
+  expect tables.check(puzzle)
+
+  match each(0..4) {
+    0 => tables.far_sides[1] = 0
+    1 => tables.far_sides[0] |= only(5)
+    2 => tables.entered[2][1] = tables.entered[2][0]
+    else => tables.largest_shape = 3
+  }
+
+  expect not tables.check(puzzle)
+}

@@ -36,12 +36,12 @@ proof fn removing_a_field(word: u64, bits: FieldBits, at: Offset, end: Int) {
     == word by bits
 }
 
-proof fn counting_an_anchor(anchors: Cells, added: Cell) {
+pub proof fn counting_an_anchor(anchors: Cells, added: Cell) {
   require not has(anchors, added)
   claim (anchors | only(added)).count_ones() == anchors.count_ones() + 1 by bits
 }
 
-proof fn ranks_differ(anchors: Cells, a: Cell, b: Cell) {
+pub proof fn ranks_differ(anchors: Cells, a: Cell, b: Cell) {
   require has(anchors, a)
   claim rank(anchors, a) < anchors.count_ones() by bits
   claim if a < b { rank(anchors, a) < rank(anchors, b) } by bits
@@ -185,4 +185,14 @@ pub proof fn counting_shapes(a: Arrangement, b: Arrangement, bits: FieldBits, an
       cell => b.block_at(bits, cell) == shape,
     )
   }
+}
+
+pub proof fn reading_a_block(whole: Arrangement, bits: FieldBits, anchor: Cell) {
+  require whole.is_packed(bits), has(whole.anchors, anchor)
+  claim 0 <= rank(whole.anchors, anchor) * bits < word_bits
+  claim whole.block_at(bits, anchor)
+    == Int((whole.shape_fields >> (rank(whole.anchors, anchor) * bits)) & ((u64(1) << bits) - 1))
+
+  ranks_differ(whole.anchors, anchor, anchor)
+  prove rank(whole.anchors, anchor) * bits < word_bits by { cases bits }
 }

@@ -101,7 +101,7 @@ proof fn being_beside(puzzle: Puzzle, cells: Cells, cell: Cell) {
   claim has(beside(puzzle, cells), cell)
 }
 
-proof fn flooding(
+pub proof fn flooding(
   puzzle: Puzzle,
   shape: Int,
   room: Cells,
@@ -119,7 +119,31 @@ proof fn flooding(
   prove is_pen(puzzle, shape, room, reached)
   rules.penning(puzzle, shape, room, from, reached)
 
-  range = grid.cells_where(to => has(open, to) and can_travel(puzzle, shape, room, from, to))
+  staying_in_range(puzzle, shape, room, from, open, reached)
+}
+
+pub proof fn staying_in_range(
+  puzzle: Puzzle,
+  shape: Int,
+  room: Cells,
+  from: Cell,
+  open: Cells,
+  reached: Cells,
+) {
+  require every anchor in 0..64 { has(open, anchor) == fits(puzzle, shape, room, anchor) }
+  require every other: Cells {
+    if puzzle.grid.holds_flood(only(from), open, other) { reached & ~other == 0 }
+  }
+
+  claim every to in 0..64 {
+    if has(reached, to) and to != from {
+      has(open, to) and can_travel(puzzle, shape, room, from, to)
+    }
+  }
+
+  range = grid.cells_where(
+    to => to == from or (has(open, to) and can_travel(puzzle, shape, room, from, to))
+  )
   rules.traveling(puzzle, shape, room, from)
   rules.adjacent_cells(puzzle, range)
   prove puzzle.grid.holds_flood(only(from), open, range)

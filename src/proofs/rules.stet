@@ -360,3 +360,144 @@ pub proof fn filling_one_more(
   grid.combining(before, cells)
   grid.same_cells(filled_apart_from(puzzle, position, left_out & ~only(anchor)), before | cells)
 }
+
+// A slide empties the block's old cells and fills its new ones, even where the two overlap.
+pub proof fn toggling_cells(puzzle: Puzzle, position: Arrangement, from: Cell, to: Cell) {
+  require can_put(puzzle, position, from, to)
+  claim is_home(puzzle, position.block_at(puzzle.bits, from), from)
+  claim filled(puzzle, slid(puzzle, position, from, to))
+    == filled(puzzle, position)
+      ^ cells_at(puzzle, position, from)
+      ^ footprint(puzzle, position.block_at(puzzle.bits, from), to)
+
+  lifting_a_block(puzzle, position, from)
+  sliding(puzzle, position, from, to)
+  (full, own) = (filled(puzzle, position), cells_at(puzzle, position, from))
+  cells = footprint(puzzle, position.block_at(puzzle.bits, from), to)
+  prove if own & ~full == 0 and cells & ~(~full | own) == 0 {
+    ~(~full | own) | cells == full ^ own ^ cells
+  } by bits
+}
+
+// If another block can make the same slide before a step and after it, the two go in either order.
+pub proof fn changing_the_order(
+  puzzle: Puzzle,
+  metric: Metric,
+  position: Arrangement,
+  from: Cell,
+  to: Cell,
+  a: Cell,
+  b: Cell,
+) {
+  require is_legal(puzzle, position), can_slide(puzzle, :steps, position, from, to), a != from
+  require can_slide(puzzle, metric, position, a, b),
+    can_slide(puzzle, metric, slid(puzzle, position, from, to), a, b)
+  claim is_neighbor(
+    puzzle,
+    metric,
+    slid(puzzle, position, a, b),
+    slid(puzzle, slid(puzzle, position, from, to), a, b),
+  )
+
+  (stepped, other) = (slid(puzzle, position, from, to), slid(puzzle, position, a, b))
+  making_a_slide(puzzle, :steps, position, from, to)
+  making_a_slide(puzzle, metric, position, a, b)
+  making_a_slide(puzzle, metric, stepped, a, b)
+  putting_a_block(puzzle, position, from, to)
+  putting_a_block(puzzle, position, a, b)
+  putting_a_block(puzzle, stepped, a, b)
+  prove a != to and b != to and b != from
+  prove stepped.block_at(puzzle.bits, a) == position.block_at(puzzle.bits, a)
+  prove other.block_at(puzzle.bits, from) == position.block_at(puzzle.bits, from)
+  sliding(puzzle, position, from, to)
+  sliding(puzzle, position, a, b)
+  lifting_a_block(puzzle, position, from)
+  keeping_room(
+    filled(puzzle, position),
+    cells_at(puzzle, position, from),
+    footprint(puzzle, position.block_at(puzzle.bits, from), to),
+    cells_at(puzzle, position, a),
+    footprint(puzzle, position.block_at(puzzle.bits, a), b),
+  )
+  prove are_adjacent(puzzle, from, to) and can_slide(puzzle, :steps, other, from, to)
+  making_a_slide(puzzle, :steps, other, from, to)
+  making_a_slide(puzzle, metric, other, from, to)
+  putting_a_block(puzzle, other, from, to)
+  arrangement.same_blocks_same_words(
+    slid(puzzle, other, from, to),
+    slid(puzzle, stepped, a, b),
+    puzzle.bits,
+  )
+}
+
+proof fn keeping_room(full: Cells, own: Cells, next: Cells, other: Cells, other_next: Cells) {
+  require next & ~(~full | own) == 0, other & (~full | own) == 0
+  require other_next & ~(~(~(~full | own) | next) | other) == 0
+  claim next & ~(~(~(~full | other) | other_next) | own) == 0 by bits
+}
+
+// A block can't slide at all without entering a cell that isn't its own.
+pub proof fn leaving_its_cells(puzzle: Puzzle, shape: Int, from: Cell, to: Cell) {
+  require is_home(puzzle, shape, from), fits(puzzle, shape, footprint(puzzle, shape, from), to)
+  claim from == to
+
+  outline = puzzle.shapes[shape].outline.cells
+  lying_at_home(puzzle, shape, from)
+  lying_at_home(puzzle, shape, to)
+  last = 63 - outline.leading_zeros()
+  prove has(outline, last)
+    and every cell in 0..64 { cell <= last or not has(outline, cell) } by bits
+  front = if to < from { 0 } else { last }
+  grid.shifting(outline, from)
+  grid.shifting(outline <<% to, to)
+  prove has(outline <<% to, front + to) and has(outline <<% from, front + to)
+}
+
+pub proof fn having_more_room(
+  puzzle: Puzzle,
+  shape: Int,
+  room: Cells,
+  more: Cells,
+  from: Cell,
+  to: Cell,
+) {
+  require room & ~more == 0,
+    fits(puzzle, shape, room, to),
+    can_travel(puzzle, shape, room, from, to)
+  claim fits(puzzle, shape, more, to) and can_travel(puzzle, shape, more, from, to)
+
+  prove every anchor in 0..64 {
+    if fits(puzzle, shape, room, anchor) { fits(puzzle, shape, more, anchor) }
+  } by {
+    grid.staying_apart(~more, room, footprint(puzzle, shape, anchor))
+  }
+
+  prove every pen: Cells {
+    if is_pen(puzzle, shape, more, pen) { is_pen(puzzle, shape, room, pen) }
+  }
+}
+
+// Two moves of one block come to one move, or to none.
+pub proof fn moving_again(puzzle: Puzzle, position: Arrangement, from: Cell, to: Cell, next: Cell) {
+  require is_legal(puzzle, position), can_slide(puzzle, :moves, position, from, to)
+  require can_slide(puzzle, :moves, slid(puzzle, position, from, to), to, next)
+  claim slid(puzzle, slid(puzzle, position, from, to), to, next)
+    == slid(puzzle, position, from, next)
+  claim if next == from {
+    slid(puzzle, position, from, next) == position
+  } else {
+    can_slide(puzzle, :moves, position, from, next)
+  }
+
+  making_a_slide(puzzle, :moves, position, from, to)
+  lifting_a_block(puzzle, position, from)
+  sliding(puzzle, position, from, to)
+  traveling_on(
+    puzzle,
+    position.block_at(puzzle.bits, from),
+    room_for(puzzle, position, from),
+    from,
+    to,
+    next,
+  )
+}
