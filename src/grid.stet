@@ -164,3 +164,29 @@ pub proof fn joining_neighbors(grid: Grid, a: Cells, b: Cells) {
   combining(grid.neighbors(a), grid.neighbors(b))
   same_cells(grid.neighbors(a | b), grid.neighbors(a) | grid.neighbors(b))
 }
+
+pub proof fn counting_part(whole: Cells, part: Cells) {
+  require part & ~whole == 0
+  decreases part
+  claim (whole & ~part).count_ones() == whole.count_ones() - part.count_ones()
+
+  if part != 0 {
+    cell = first(part)
+    fewer = part & ~only(cell)
+    prove has(part, cell) and fewer < part and fewer & ~whole == 0 by bits
+    prove has(whole & ~fewer, cell) and (whole & ~fewer) & ~only(cell) == whole & ~part by bits
+    counting_part(whole, fewer)
+    counting_one(part, cell)
+    counting_one(whole & ~fewer, cell)
+  }
+}
+
+proof fn counting_one(cells: Cells, cell: Cell) {
+  require has(cells, cell)
+  claim (cells & ~only(cell)).count_ones() == cells.count_ones() - 1 by bits
+}
+
+pub proof fn counting_shifted(cells: Cells, count: Cell) {
+  require (cells <<% count) >> count == cells
+  claim (cells <<% count).count_ones() == cells.count_ones() by bits
+}

@@ -2,10 +2,13 @@
 //
 // The first undecided cell either stays empty or becomes the anchor of some shape. The choice is
 // among shapes and not blocks, so each arrangement comes up once.
+part proofs/packings
+
 import ./arrangement { Arrangement, ShapeId, max_shapes }
-import ./grid { Cell, Cells, each_cell, first, has, only }
-import ./moves { fitting_anchors }
+import ./grid { Cell, Cells, first, has, only }
+import ./moves { open_anchors }
 import ./puzzle { Block, Puzzle }
+import ./rules { cells_at }
 
 // A dead end that leads to fewer others than this is cheaper to find again than to remember.
 pub const worth_remembering = 1000
@@ -31,6 +34,8 @@ pub fn each_packing<E>(
 }
 
 pub fn arrangement_of(puzzle: Puzzle, blocks: [Block]) -> Arrangement {
+  claim if blocks.is_empty() { result.anchors == 0 }
+
   var placed = Arrangement {}
   for block in blocks {
     placed = placed.with_block(puzzle.bits, block.anchor, block.shape)
@@ -40,13 +45,28 @@ pub fn arrangement_of(puzzle: Puzzle, blocks: [Block]) -> Arrangement {
 }
 
 pub fn Rest.around(puzzle: Puzzle, fixed: [Block]) -> Rest {
+  claim if fixed.is_empty() { result.is_whole(puzzle) }
+
   var rest = Rest { free: puzzle.floor, gaps: puzzle.floor.count_ones(), unplaced: [0; max_shapes] }
   for id, shape in puzzle.shapes {
+    invariant rest.free == puzzle.floor
+      and rest.gaps == puzzle.floor.count_ones() - area_of(puzzle, rest.unplaced, id)
+    invariant every earlier in 0..id {
+      Int(rest.unplaced[earlier]) == puzzle.shapes[earlier].labels.size
+    }
+
+    spec before = rest.unplaced
     rest.unplaced[id] = u8(shape.labels.size)
     rest.gaps -= shape.labels.size * shape.outline.cells.count_ones()
+    proof keeping_area(puzzle, before, rest.unplaced, id)
   }
 
-  for block in fixed { rest = rest.after_placing(puzzle, block.anchor, block.shape) }
+  for block in fixed {
+    invariant if fixed.is_empty() { rest.is_whole(puzzle) }
+
+    rest = rest.after_placing(puzzle, block.anchor, block.shape)
+  }
+
   rest
 }
 
@@ -95,6 +115,8 @@ fn Packer.count_dead_end(edit self) {
 pub inline fn Rest.is_done(self) -> Bool { @free.count_ones() == @gaps }
 
 pub inline fn Rest.can_place(self, puzzle: Puzzle, anchor: Cell, shape: ShapeId) -> Bool {
+  claim result == (@unplaced[shape] > 0 and rules.fits(puzzle, shape, @free, anchor))
+
   @unplaced[shape] > 0
     and has(puzzle.shapes[shape].homes, anchor)
     and puzzle.cells_of(anchor, shape) & ~@free == 0
@@ -105,6 +127,8 @@ pub inline fn Rest.after_gap(self, cell: Cell) -> Rest {
 }
 
 pub inline fn Rest.after_placing(self, puzzle: Puzzle, anchor: Cell, shape: ShapeId) -> Rest {
+  claim if rules.is_home(puzzle, shape, anchor) { @leaves(puzzle, anchor, shape, result) }
+
   var rest = self
   rest.free &= ~puzzle.cells_of(anchor, shape)
   rest.unplaced[shape] -= 1
@@ -114,13 +138,57 @@ pub inline fn Rest.after_placing(self, puzzle: Puzzle, anchor: Cell, shape: Shap
 // A quick test that finds most dead ends early: a shape has nowhere to go, or more cells are out of
 // every shape's reach than may stay empty.
 pub inline fn Rest.is_hopeless(self, puzzle: Puzzle) -> Bool {
-  var uncovered = @free
-  for id, shape in puzzle.shapes {
-    if @unplaced[id] == 0 { continue }
-    anchors = fitting_anchors(shape, @free)
-    if anchors == 0 { return true }
-    each_cell(shape.outline.cells, offset => { uncovered &= ~(anchors << offset) })
+  // It never gives up on a tray that can be finished.
+  claim if result {
+    every blocks: Arrangement { not @is_finished_by(puzzle, blocks) }
   }
 
+  var uncovered = @free
+  for id, shape in puzzle.shapes {
+    invariant @leaves_bare(puzzle, uncovered, id)
+
+    spec before = uncovered
+    if @unplaced[id] != 0 {
+      anchors = open_anchors(puzzle, id, @free)
+      if anchors == 0 {
+        proof having_nowhere_to_go(puzzle, self, id)
+        return true
+      }
+
+      uncovered = out_of_reach(uncovered, anchors, shape.outline.cells)
+    }
+
+    proof ruling_out_a_shape(puzzle, self, before, id, uncovered)
+  }
+
+  proof leaving_too_much_bare(puzzle, self, uncovered)
   uncovered.count_ones() > @gaps
+}
+
+// Returns those of the cells that an outline doesn't cover from any of the anchors.
+inline fn out_of_reach(cells: Cells, anchors: Cells, outline: Cells) -> Cells {
+  claim result & ~cells == 0
+  claim every anchor in 0..64 {
+    if has(anchors, anchor) { (outline <<% anchor) & result == 0 }
+  } by {
+    staying_out_of_reach(result, anchors, outline, anchor)
+  }
+
+  var uncovered = cells, offsets = outline
+  while offsets != 0 {
+    invariant uncovered & ~cells == 0 and is_out_of_reach(uncovered, anchors, outline & ~offsets)
+
+    spec left = offsets
+    offset = grid.take_first(edit offsets)
+    proof grid.shifting(anchors, offset)
+    proof grid.combining(uncovered, ~(anchors <<% offset))
+    prove every other in 0..64 {
+      has(outline & ~offsets, other)
+        == (has(outline, other) and (other == offset or has(outline & ~left, other)))
+    }
+
+    uncovered &= ~(anchors <<% offset)
+  }
+
+  uncovered
 }
