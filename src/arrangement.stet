@@ -138,6 +138,8 @@ pub inline fn Arrangement.each_block(self, bits: FieldBits, visit: fn(Cell, Shap
 pub inline fn Arrangement.take_first(edit self, bits: FieldBits) -> (Cell, ShapeId) {
   require @anchors != 0
   claim result.0 == grid.first(old @anchors) and @anchors == old @anchors & ~only(result.0) by bits
+  claim @anchors == old @anchors & (old @anchors - 1) and @shape_fields == old @shape_fields >> bits
+  claim u64(result.1) == old @shape_fields & (only(bits) - 1)
   claim if (old self).is_packed(bits) {
     result.1 == (old self).block_at(bits, result.0)
       and self == (old self).minus(bits, result.0)

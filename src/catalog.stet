@@ -3,11 +3,14 @@
 // Many ways to begin leave the same cells and blocks, so the choices form a graph that's far
 // smaller than the list: 240 million arrangements take some 100,000 choices. An arrangement's
 // number is the count of packings under the choices that it passes over.
+part proofs/catalog
+
 import ./arrangement { Arrangement, FieldBits, ShapeId, max_shapes, remove_field }
-import ./grid { Cell, first, max_cells, only }
+import ./grid { Cell, first, has, max_cells, only }
 import ./marks
 import ./packings { Rest, arrangement_of, worth_remembering }
 import ./puzzle { Block, Puzzle }
+import ./rules
 import ./rows { Row, count_ones, lanes, lowest_bits, row_at, row_of, shift, store_row, times }
 
 // A link holds a row of links in its low bits, and a count of packings in the rest. What's
@@ -32,6 +35,16 @@ data Choice {
   shape: u8 = 0,
 }
 
+fn Choice.between(anchor: Cell, shape: ShapeId, after: Finishes, later: Finishes) -> Choice {
+  Choice {
+    count: after.count,
+    then: after.first_choice,
+    otherwise: later.first_choice,
+    anchor: u8(anchor),
+    shape: u8(shape),
+  }
+}
+
 pub type Catalog {
   pub readonly size: Size,
   // How many packings `each_packing` visits before it meets too many dead ends, if it does.
@@ -47,6 +60,32 @@ pub type Catalog {
   first_row: u64,
 }
 
+// The number that the links give an arrangement, if no block is fixed.
+pub spec fn Catalog.number(self, position: Arrangement) -> Size {
+  opaque
+
+  Int(link_after(@links, @bits, @shape_bits, @first_row, position, @loose_count) >> row_bits)
+}
+
+// Says that no two of a puzzle's arrangements have the same number.
+pub spec fn Catalog.is_exact(self, puzzle: Puzzle) -> Bool {
+  opaque
+
+  claim if result { @fixes_nothing(puzzle.drawn.block_count()) }
+
+  @fixes_nothing(puzzle.drawn.block_count()) and every a: Arrangement {
+    every b: Arrangement {
+      if rules.is_legal(puzzle, a) and rules.is_legal(puzzle, b) and @number(a) == @number(b) {
+        a == b
+      }
+    }
+  }
+}
+
+pub spec fn Catalog.fixes_nothing(self, block_count: Int) -> Bool {
+  @fixed.anchors == 0 and @loose_count == block_count
+}
+
 // Returns none if there are too many packings to number, or over `max_rests` ways to be left.
 pub fn Catalog.of(
   puzzle: Puzzle,
@@ -54,17 +93,23 @@ pub fn Catalog.of(
   dead_end_limit: Size,
   max_rests: Size,
 ) -> Catalog? {
+  claim if fixed.is_empty() and result is some(catalog) { catalog.is_exact(puzzle) }
+
   var counter = Counter { dead_end_limit, max_rests }
-  whole = counter.count(puzzle, Rest.around(puzzle, fixed)) catch _ { return none }
+  rest = Rest.around(puzzle, fixed)
+  whole = counter.count(puzzle, rest) catch _ { return none }
   Counter { choices, cut_short_at, .. } = take counter
   shape_bits = u64(puzzle.shapes.size - 1).bit_width()
   var linker = Linker { shape_bits, rows: List.filled(choices.size, u32(0)) }
   first_row = linker.row_of(choices, whole.first_choice) catch _ { return none }
-  Catalog {
+  if not linker.check(choices, whole, first_row) { panic("the links lead where the choices do") }
+
+  spec linked = linker
+  catalog = Catalog {
     size: whole.count,
     cut_short_at,
     bits: puzzle.bits,
-    shape_bits,
+    shape_bits: linker.shape_bits,
     fixed: arrangement_of(puzzle, fixed),
     loose_count: puzzle.drawn.anchors.count_ones() - fixed.size,
     choices,
@@ -72,10 +117,18 @@ pub fn Catalog.of(
     links: take linker.links,
     first_row,
   }
+
+  prove if fixed.is_empty() { catalog.is_exact(puzzle) } by {
+    numbering(catalog, puzzle, rest, linked, whole)
+  }
+
+  catalog
 }
 
 // The arrangement has to be one of the catalog's.
 pub inline fn Catalog.number_of(self, position: Arrangement) -> Size {
+  claim if @fixes_nothing(position.block_count()) { result == @number(position) }
+
   @number_from(@first_row, @without_fixed(position))
 }
 
@@ -100,26 +153,49 @@ pub inline fn Catalog.number_near(self, bookmark: Bookmark, position: Arrangemen
 }
 
 inline fn Catalog.without_fixed(self, position: Arrangement) -> Arrangement {
-  var others = position
-  grid.each_cell(@fixed.anchors, anchor => { others = others.without_block(@bits, anchor) })
+  claim if @fixed.anchors == 0 { result == position }
+
+  var others = position, anchors = @fixed.anchors
+  while anchors != 0 {
+    invariant @fixed.anchors != 0 or (anchors == 0 and others == position)
+
+    others = others.without_block(@bits, grid.take_first(edit anchors))
+  }
+
   others
 }
 
 inline fn Catalog.number_from(self, first_link: u64, blocks: Arrangement) -> Size {
+  claim result == Int(
+    link_after(@links, @bits, @shape_bits, first_link, blocks, blocks.block_count()) >> row_bits
+  )
+
   links = @links[..]
-  var link = first_link
-  blocks.each_block(@bits, (anchor, shape) => {
-    link = follow(links, link, @column_of(anchor, shape))
-  })
+  var link = first_link, rest = blocks
+  while rest.anchors != 0 {
+    invariant link_after(links, @bits, @shape_bits, link, rest, rest.block_count())
+      == link_after(links, @bits, @shape_bits, first_link, blocks, blocks.block_count())
+
+    spec before = rest
+    prove (before.anchors & (before.anchors - 1)).count_ones()
+      == before.anchors.count_ones() - 1 by bits
+    (anchor, shape) = rest.take_first(@bits)
+    prove rest == tail_of(before, @bits)
+      and column_of(@shape_bits, u64(anchor), u64(shape))
+        == first_column(@bits, @shape_bits, before)
+    link = follow(links, link, column_of(@shape_bits, u64(anchor), u64(shape)))
+  }
 
   Int(link >> row_bits)
 }
 
-inline fn Catalog.column_of(self, anchor: Cell, shape: ShapeId) -> u64 {
-  u64((anchor << @shape_bits) + shape)
+inline fn column_of(shape_bits: ShapeBits, anchor: u64, shape: u64) -> u64 {
+  (anchor <<% shape_bits) | shape
 }
 
 inline fn follow(links: [u64], link: u64, column: u64) -> u64 {
+  claim result == next_link(links, link, column)
+
   link +% links[Int((link +% column) & row_mask)]
 }
 
@@ -144,18 +220,73 @@ pub inline fn Catalog.number_all<T>(
   edit abacus: Abacus,
   edit out: List<Size>,
 ) {
-  for group in items.chunks(group_size) {
-    for i, item in group {
+  claim out.size == old out.size + items.size and (old out).is_prefix_of(out)
+  claim if not @has_fixed_blocks() {
+    every i in 0..items.size { out[old out.size + i] == @number(position_of(items[i])) }
+  }
+
+  var done: Size = 0
+  while done < items.size {
+    invariant done <= items.size and out.size == old out.size + done and (old out).is_prefix_of(out)
+    invariant if not @has_fixed_blocks() {
+      every i in 0..done { out[old out.size + i] == @number(position_of(items[i])) }
+    }
+
+    count = min(items.size - done, group_size)
+    for i, item in items[done..done + count] {
+      invariant every j in 0..i { abacus.position(j) == position_of(items[done + j]) }
+
       position = position_of(item)
       (abacus.anchors[i], abacus.fields[i]) = (position.anchors, position.shape_fields)
     }
 
-    @number_group(group.size, edit abacus, edit out)
+    spec before = out
+    @number_group(count, edit abacus, edit out)
+    prove if not @has_fixed_blocks() {
+      every i in done..done + count { out[old out.size + i] == @number(position_of(items[i])) }
+    } by {
+      prove every i in done..done + count {
+        out[before.size + (i - done)] == @number(position_of(items[done + (i - done)]))
+      }
+    }
+
+    done += count
   }
 }
 
+pub spec fn Catalog.has_fixed_blocks(self) -> Bool { @fixed.anchors != 0 }
+
 simd fn Catalog.number_group(self, count: Size, edit abacus: Abacus, edit out: List<Size>) {
   require 0 < count <= group_size
+  claim out.size == old out.size + count and (old out).is_prefix_of(out)
+  claim if not @has_fixed_blocks() {
+    every i in 0..count { out[old out.size + i] == @number((old abacus).position(i)) }
+  }
+
+  if @fixed.anchors != 0 { @take_out_fixed(count, edit abacus) }
+
+  spec loose = abacus
+  abacus.start(count, @first_row)
+  for taken in 0..@loose_count {
+    invariant every i in 0..count {
+      @is_counting(abacus, i, loose.position(i), @loose_count - taken)
+    }
+
+    abacus.take_columns(count, @bits, @shape_bits)
+    abacus.follow_columns(count, @links)
+  }
+
+  for i in 0..count {
+    invariant out.size == old out.size + i and (old out).is_prefix_of(out)
+    invariant every j in 0..i { out[old out.size + j] == @number(loose.position(j)) }
+
+    prove @is_counting(abacus, i, loose.position(i), 0)
+    out.push(Int(abacus.links[i] >> row_bits))
+  }
+}
+
+inline fn Catalog.take_out_fixed(self, count: Size, edit abacus: Abacus) {
+  require count <= group_size
 
   grid.each_cell(@fixed.anchors, anchor => {
     for at in 0..count by lanes {
@@ -169,28 +300,45 @@ simd fn Catalog.number_group(self, count: Size, edit abacus: Abacus, edit out: L
       )
     }
   })
+}
 
-  for at in 0..count by lanes { store_row(edit abacus.links, at, [@first_row; lanes]) }
-  (links, bits, shape_bits) = (@links[..], @bits, @shape_bits)
-  for _ in 0..@loose_count {
-    for at in 0..count by lanes {
-      (anchors, fields) = (row_at(abacus.anchors, at), row_at(abacus.fields, at))
-      cells = lowest_bits(anchors)
-      store_row(
-        edit abacus.columns,
-        at,
-        row_of(k => (cells[k] <<% shape_bits) | (fields[k] & (only(bits) - 1))),
-      )
-      store_row(edit abacus.anchors, at, row_of(k => anchors[k] & (anchors[k] -% 1)))
-      store_row(edit abacus.fields, at, row_of(k => fields[k] >> bits))
-    }
+inline fn Abacus.start(edit self, count: Size, link: u64) {
+  require count <= group_size
+  claim every i in 0..count { @links[i] == link }
 
-    for i in 0..count {
-      abacus.links[i] = follow(links, abacus.links[i], abacus.columns[i])
-    }
+  for at in 0..count by lanes {
+    invariant every i in 0..at { @links[i] == link }
+
+    store_row(edit @links, at, [link; lanes])
   }
+}
 
-  for link in abacus.links[..count] { out.push(Int(link >> row_bits)) }
+// Takes the first block out of each arrangement, and notes its column.
+inline fn Abacus.take_columns(edit self, count: Size, bits: FieldBits, shape_bits: ShapeBits) {
+  require count <= group_size
+  claim every i in 0..count { @has_taken(old self, i, bits, shape_bits) }
+
+  for at in 0..count by lanes {
+    invariant every i in 0..at { @has_taken(old self, i, bits, shape_bits) }
+    invariant every i in at..64 { @position(i) == (old self).position(i) }
+
+    (anchors, fields) = (row_at(@anchors, at), row_at(@fields, at))
+    cells = lowest_bits(anchors)
+    store_row(
+      edit @columns,
+      at,
+      row_of(k => column_of(shape_bits, cells[k], fields[k] & (only(bits) - 1))),
+    )
+    store_row(edit @anchors, at, row_of(k => anchors[k] & (anchors[k] -% 1)))
+    store_row(edit @fields, at, row_of(k => fields[k] >> bits))
+  }
+}
+
+inline fn Abacus.follow_columns(edit self, count: Size, links: [u64]) {
+  require count <= group_size
+  claim every i in 0..count { @links[i] == next_link(links, (old @links)[i], @columns[i]) }
+
+  for i in 0..count { @links[i] = follow(links, @links[i], @columns[i]) }
 }
 
 // Finds arrangements by number. It remembers its way to the last one, so a near one is quick.
@@ -223,7 +371,7 @@ pub inline fn Catalog.arrangement_at(self, edit bookmark: Bookmark, number: Size
     if number < turn.start + choice.count {
       bookmark.path.push(turn)
       turn.placed = turn.placed.with_block(@bits, choice.anchor, choice.shape)
-      turn.link = follow(@links, turn.link, @column_of(choice.anchor, choice.shape))
+      turn.link = follow(@links, turn.link, column_of(@shape_bits, choice.anchor, choice.shape))
       turn.choice = choice.then
     } else {
       turn.start += choice.count
@@ -252,14 +400,27 @@ type Counter {
 }
 
 fn Counter.count(edit self, puzzle: Puzzle, rest: Rest) -> Finishes {
-  if rest.is_done() { return @pass(Finishes { count: 1 }) }
+  proved require @is_sound(puzzle)
+  claim if succeeds {
+    @is_sound(puzzle)
+      and (old @choices).is_prefix_of(@choices)
+      and result.are_of(@choices, puzzle, rest, 0)
+  }
+
+  if rest.is_done() {
+    proof finishing(@choices, puzzle, rest)
+    return @pass(Finishes { count: 1 })
+  }
 
   // If the limit falls inside, it has to go through again to find where.
   if @known.get(rest) is some(known) and not @reaches_limit(known) { return @pass(known) }
-  if rest.is_hopeless(puzzle) { return @pass(Finishes { dead_ends: 1 }) }
+  if rest.is_hopeless(puzzle) {
+    proof having_no_way(@choices, puzzle, rest, 0)
+    return @pass(Finishes { dead_ends: 1 })
+  }
 
   passed_before = @dead_ends_passed
-  var finishes = @count_choices(puzzle, rest)
+  var finishes = @count_choices(puzzle, rest, 0)
   if finishes.count == 0 {
     finishes.dead_ends += @pass(Finishes { dead_ends: 1 }).dead_ends
     if @dead_ends_passed - passed_before >= worth_remembering { finishes.dead_ends = 1 }
@@ -272,40 +433,64 @@ fn Counter.count(edit self, puzzle: Puzzle, rest: Rest) -> Finishes {
   finishes
 }
 
-fn Counter.count_choices(edit self, puzzle: Puzzle, rest: Rest) -> Finishes {
+// Counts the ways that leave the first cell empty, or put `first_shape` or a later one there. A
+// choice is only made once those that it leads to have been, so it never has to be changed.
+fn Counter.count_choices(edit self, puzzle: Puzzle, rest: Rest, first_shape: Size) -> Finishes {
+  proved require @is_sound(puzzle), not rest.is_done(), first_shape <= puzzle.shapes.size
+  claim if succeeds {
+    @is_sound(puzzle)
+      and (old @choices).is_prefix_of(@choices)
+      and result.are_of(@choices, puzzle, rest, first_shape)
+  }
+
   cell = first(rest.free)
-  var total = Finishes {}, last = no_choice
-  for shape in 0..puzzle.shapes.size {
-    if not rest.can_place(puzzle, cell, shape) { continue }
-    after = @count(puzzle, rest.after_placing(puzzle, cell, shape))
-    total.dead_ends += after.dead_ends
-    if after.count == 0 { continue }
+  for shape in first_shape..puzzle.shapes.size {
+    invariant skips(puzzle, rest, first_shape, shape) and identical(self, old self)
 
-    id = u32(@choices.size)
-    @choices.push(Choice {
-      count: after.count,
-      then: after.first_choice,
-      anchor: u8(cell),
-      shape: u8(shape),
-    })
+    if not rest.can_place(puzzle, cell, shape) {
+      proof skipping_a_shape(puzzle, rest, first_shape, shape)
+      continue
+    }
 
-    total.count += after.count
-    @chain(edit total, last, id)
-    last = id
+    left = rest.after_placing(puzzle, cell, shape)
+    after = @count(puzzle, left)
+    spec counted = @choices
+    later = @count_choices(puzzle, rest, shape + 1)
+    spec earlier = @choices
+    proof keeping_places(counted, earlier, puzzle, left, 0, after)
+    total = @choose(cell, shape, after, later)
+    proof choosing_a_shape(earlier, @choices, puzzle, rest, shape, left, after, later, total)
+    proof having_skipped(@choices, puzzle, rest, first_shape, shape, total)
+    proof keeping_the_known(@known, earlier, @choices, puzzle)
+    return total
   }
 
-  if rest.gaps > 0 {
-    after = @count(puzzle, rest.after_gap(cell))
-    total.dead_ends += after.dead_ends
-    total.count += after.count
-    @chain(edit total, last, after.first_choice)
-  }
-
+  total = if rest.gaps > 0 { @count(puzzle, rest.after_gap(cell)) } else { Finishes {} }
+  proof choosing_a_gap(@choices, puzzle, rest, total)
+  proof having_skipped(@choices, puzzle, rest, first_shape, puzzle.shapes.size, total)
   total
 }
 
-fn Counter.chain(edit self, edit total: Finishes, last: ChoiceId, next: ChoiceId) {
-  if last == no_choice { total.first_choice = next } else { @choices[last].otherwise = next }
+// A place from which there's no way to finish gets no choice.
+inline fn Counter.choose(
+  edit self,
+  anchor: Cell,
+  shape: ShapeId,
+  after: Finishes,
+  later: Finishes,
+) -> Finishes {
+  var total = Finishes {
+    ..later,
+    count: after.count + later.count,
+    dead_ends: after.dead_ends + later.dead_ends,
+  }
+
+  if after.count > 0 {
+    total.first_choice = u32(@choices.size)
+    @choices.push(Choice.between(anchor, shape, after, later))
+  }
+
+  total
 }
 
 fn Counter.reaches_limit(self, finishes: Finishes) -> Bool {
@@ -374,7 +559,59 @@ inline fn Linker.taken_from(self, at: Size) -> u64 {
 }
 
 inline fn Linker.column_of(self, choice: Choice) -> Int {
-  (Int(choice.anchor) << @shape_bits) + Int(choice.shape)
+  Int(column_of(@shape_bits, choice.anchor, choice.shape))
+}
+
+// Follows every link, which stands in for a proof that no row was laid over another's.
+fn Linker.check(self, choices: [Choice], whole: Finishes, first_row: u32) -> Bool {
+  claim if result {
+    @follows(choices)
+      and @has_links(choices, first_row, whole.first_choice, 0)
+      and first_row < 1 << row_bits
+      and whole.count <= max_packings
+  }
+
+  for id, row in @rows {
+    invariant every earlier in 0..id {
+      @rows[earlier] == 0 or @has_links(choices, @rows[earlier], earlier, 0)
+    }
+
+    if row != 0 and not @check_row(choices, row, id) { return false }
+  }
+
+  whole.count <= max_packings
+    and u64(first_row) <= row_mask
+    and @check_row(choices, first_row, whole.first_choice)
+}
+
+inline fn Linker.check_row(self, choices: [Choice], row: u32, first_choice: Size) -> Bool {
+  claim if result { @has_links(choices, row, first_choice, 0) }
+
+  var id = first_choice, passed_over: Size = 0
+  while id != 0 {
+    invariant @has_links(choices, row, id, passed_over) == @has_links(choices, row, first_choice, 0)
+
+    choice = choices[id]
+    if max(choice.then, choice.otherwise) >= id or not @check_link(choice, row, passed_over) {
+      return false
+    }
+
+    (id, passed_over) = (choice.otherwise, passed_over + choice.count)
+  }
+
+  true
+}
+
+inline fn Linker.check_link(self, choice: Choice, row: u32, passed_over: Size) -> Bool {
+  claim if result { @has_link(choice, row, passed_over) }
+
+  (at, next) = (row + @column_of(choice), @rows[choice.then])
+  link = @links[at] +% u64(row)
+  choice.anchor < max_cells
+    and u64(at) <= row_mask
+    and (next == 0) == (choice.then == no_choice)
+    and Int(link >> row_bits) == passed_over
+    and link & row_mask == u64(next)
 }
 
 inline fn each_choice<E>(choices: [Choice], first_choice: ChoiceId, visit: fn(Choice) fails E) {

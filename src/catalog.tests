@@ -93,3 +93,15 @@ test "with narrow fields too, each way of numbering keeps the order" (seed: u64,
     }
   }
 }
+
+test "a link that's been written over is noticed" {
+  var counter = Counter { dead_end_limit: 0, max_rests: 1_000_000 }
+  whole = counter.count(klotski(), Rest.around(klotski(), []))
+  var linker = Linker { shape_bits: 2, rows: List.filled(counter.choices.size, u32(0)) }
+  first_row = linker.row_of(counter.choices, whole.first_choice)
+  expect linker.check(counter.choices, whole, first_row)
+
+  used = linker.links.find_where(link => link != 0) else panic("there are links")
+  linker.links[used] +%= each(1, 1 << row_bits)
+  expect not linker.check(counter.choices, whole, first_row)
+}
