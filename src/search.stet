@@ -6,9 +6,10 @@ import parallel
 import ./arrangement { Arrangement }
 import ./atlas { Atlas }
 import ./catalog { Abacus, Catalog }
-import ./marks { Mark }
+import ./marks { Mark, Width }
 import ./moves { Metric }
 import ./pace { Pace }
+import ./puzzle { Puzzle }
 import ./rows { lanes }
 import ./slider { Node, Scratch }
 import ./visited { Visited }
@@ -23,6 +24,10 @@ pub data Plan {
   wanted: Wanted = :nothing,
   keeps_depths: Bool = false,
   deepest_kept: Int where it >= 0 = 0,
+}
+
+inline fn Plan.mark_width(self) -> Width {
+  if @keeps_depths { 2 } else { 1 }
 }
 
 // Neighbors are at most one apart in depth, so this is enough to tell which of them is nearer.
@@ -78,7 +83,7 @@ pub fn Search.new(edit atlas: Atlas, plan: Plan, sources: [Arrangement], min_siz
       batch_of(atlas, plan, catalog, 0, positions.map(position => atlas.slider.node_of(position)))
     })
 
-    search.findings.sift(plan, edit batches)
+    search.findings.sift(atlas.slider.puzzle, plan, edit batches)
     search.enqueue(batches)
   }
 
@@ -107,7 +112,7 @@ pub fn Search.run_round(edit self, edit atlas: Atlas) {
 
   @findings.latest.clear()
   if @waiting < atlas.pace.round_size {
-    @findings.sift(@plan, edit batches)
+    @findings.sift(atlas.slider.puzzle, @plan, edit batches)
   } else {
     // The next round is full without these batches, so it needn't wait for them. The same cores
     // compact the last round's batches.
@@ -115,7 +120,7 @@ pub fn Search.run_round(edit self, edit atlas: Atlas) {
     catalog = @findings.visited.catalog()
     first_uncompacted = max(@queue.size - @last_enqueued, jobs[jobs.size - 1].batch + 1)
     (_, made) = parallel.both_complete(
-      () => @findings.sift(@plan, edit batches),
+      () => @findings.sift(atlas.slider.puzzle, @plan, edit batches),
       () => parallel.filled_by(jobs.size + @queue.size - first_uncompacted, k => {
         if k < jobs.size {
           expand(atlas, @plan, catalog, @queue, jobs[k])
@@ -135,7 +140,7 @@ pub fn Search.run_round(edit self, edit atlas: Atlas) {
 
 fn Search.use_catalog(edit self, edit atlas: Atlas, size: Size) {
   if @findings.visited is :listed(_, _) and atlas.catalog_for(size) is some(catalog) {
-    @findings.visited.renumber(catalog, if @plan.keeps_depths { 2 } else { 1 })
+    @findings.visited.renumber(atlas.slider.puzzle, catalog, @plan.mark_width())
   }
 }
 
@@ -241,10 +246,16 @@ simd fn numbers_of(catalog: Catalog, nodes: [Node]) -> List<Size> {
   numbers
 }
 
-fn Findings.sift(edit self, plan: Plan, edit batches: [Batch]) {
+fn Findings.sift(edit self, puzzle: ProofOnly<Puzzle>, plan: Plan, edit batches: [Batch]) {
   for edit batch in batches {
     mark = if plan.keeps_depths { depth_mark(batch.depth) } else { 1 }
-    batch.fresh = @visited.add_all(batch.nodes, batch.numbers.take(), mark)
+    batch.fresh = @visited.add_all(
+      puzzle,
+      proof_only(plan.mark_width()),
+      batch.nodes,
+      batch.numbers.take(),
+      mark,
+    )
     batch.size = batch.fresh.size
     if batch.size == 0 { continue }
 
