@@ -1,8 +1,9 @@
 // The rules of the puzzle, in the terms that the claims use. None of this is built into the
 // program.
-part proofs/rules
+part proofs/routes, proofs/rules
 
 import ./arrangement { Arrangement, no_block }
+import ./flat_table { are_distinct }
 import ./grid { Cell, Cells, cells_where, has, only }
 import ./moves { Metric }
 import ./puzzle { Puzzle }
@@ -153,4 +154,59 @@ pub spec fn meets_goal(puzzle: Puzzle, position: Arrangement) -> Bool {
   opaque
 
   every block in puzzle.goal { position.block_at(puzzle.bits, block.anchor) == block.shape }
+}
+
+// An arrangement, and then the one after each slide. It can be of any length.
+pub spec data Route { positions: List<Arrangement> }
+
+pub spec fn Route.length(self) -> Int { @positions.size - 1 }
+
+pub spec fn Route.joins(
+  self,
+  puzzle: Puzzle,
+  metric: Metric,
+  start: Arrangement,
+  end: Arrangement,
+) -> Bool {
+  @positions.size > 0
+    and @positions[0] == start
+    and @positions[@length()] == end
+    and every i in 1..@positions.size {
+      is_neighbor(puzzle, metric, @positions[i - 1], @positions[i])
+    }
+}
+
+pub spec fn Route.solves(self, puzzle: Puzzle, metric: Metric, start: Arrangement) -> Bool {
+  @positions.size > 0
+    and @joins(puzzle, metric, start, @positions[@length()])
+    and meets_goal(puzzle, @positions[@length()])
+}
+
+// A start's par is its shortest distance to any solved position.
+pub spec fn has_par(puzzle: Puzzle, metric: Metric, start: Arrangement, par: Int) -> Bool {
+  opaque
+
+  (any route: Route {
+    route.solves(puzzle, metric, start) and route.length() == par
+  })
+    and every route: Route {
+      if route.solves(puzzle, metric, start) { route.length() >= par }
+    }
+}
+
+pub spec fn leads_to(puzzle: Puzzle, start: Arrangement, end: Arrangement) -> Bool {
+  opaque
+
+  any route: Route { route.joins(puzzle, :steps, start, end) }
+}
+
+// Says that a list has each arrangement that sliding can reach from a member, once.
+pub spec fn is_family(puzzle: Puzzle, member: Arrangement, members: [Arrangement]) -> Bool {
+  opaque
+
+  claim if result { are_distinct(members) }
+
+  is_legal(puzzle, member)
+    and are_distinct(members)
+    and every position: Arrangement { members.has(position) == leads_to(puzzle, member, position) }
 }

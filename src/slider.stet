@@ -37,7 +37,7 @@ pub inline fn Node.position(self) -> Arrangement {
   Arrangement { anchors: @anchors, shape_fields: @shape_fields }
 }
 
-const no_node = Node { anchors: 0, shape_fields: 0, filled: 0, asleep: 0 }
+pub const no_node = Node { anchors: 0, shape_fields: 0, filled: 0, asleep: 0 }
 
 type ByShape = [u64; max_shapes]
 
