@@ -161,3 +161,8 @@ pub spec fn Trail.extended(self, end: Int, depth: Int, children: [Node], fresh: 
 pub spec fn Trail.continues(self, before: Trail) -> Bool {
   before.nodes.is_prefix_of(@nodes) and before.depths.is_prefix_of(@depths)
 }
+
+// Says that a trail has gone on from another, with no new sources.
+pub spec fn Trail.deepens(self, before: Trail) -> Bool {
+  @continues(before) and every i in before.size()..@depths.size { @depths[i] > 0 }
+}

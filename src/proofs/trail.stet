@@ -572,3 +572,12 @@ pub proof fn measuring(trail: Trail, slider: Slider, metric: Metric, i: Int) {
     taking_no_shortcut(trail, slider, metric, i, route, 0)
   }
 }
+
+pub proof fn keeping_sources(before: Trail, after: Trail, sources: [Arrangement]) {
+  require before.starts_from(sources), after.deepens(before), after.is_in_order()
+  claim after.starts_from(sources)
+
+  prove every i in 0..before.size() {
+    after.nodes[i] == before.nodes[i] and after.depths[i] == before.depths[i]
+  }
+}
