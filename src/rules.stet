@@ -200,6 +200,19 @@ pub spec fn leads_to(puzzle: Puzzle, start: Arrangement, end: Arrangement) -> Bo
   any route: Route { route.joins(puzzle, :steps, start, end) }
 }
 
+pub spec data Group { members: List<Arrangement> }
+
+// Says that sliding can reach more than this many arrangements from a member.
+pub spec fn is_over_limit(puzzle: Puzzle, member: Arrangement, limit: Int) -> Bool {
+  opaque
+
+  any group: Group {
+    group.members.size > limit
+      and are_distinct(group.members)
+      and every position in group.members { leads_to(puzzle, member, position) }
+  }
+}
+
 // Says that a list has each arrangement that sliding can reach from a member, once.
 pub spec fn is_family(puzzle: Puzzle, member: Arrangement, members: [Arrangement]) -> Bool {
   opaque

@@ -145,3 +145,10 @@ pub proof fn counting_members(
   comparing_sizes(passing, chosen)
   comparing_sizes(chosen, passing)
 }
+
+pub proof fn passing_the_limit(puzzle: Puzzle, member: Arrangement, group: Group, limit: Int) {
+  require group.members.size > limit,
+    are_distinct(group.members),
+    every position in group.members { leads_to(puzzle, member, position) }
+  claim is_over_limit(puzzle, member, limit)
+}
