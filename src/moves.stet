@@ -62,6 +62,7 @@ pub inline fn list_neighbors(
 
 pub fn neighbors_of(puzzle: Puzzle, metric: Metric, position: Arrangement) -> List<Arrangement> {
   proved require is_legal(puzzle, position)
+  claim every next in result { is_neighbor(puzzle, metric, position, next) }
 
   var found = List<Arrangement>()
   list_neighbors(puzzle, metric, position, edit found)

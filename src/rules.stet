@@ -194,6 +194,12 @@ pub spec fn has_par(puzzle: Puzzle, metric: Metric, start: Arrangement, par: Int
     }
 }
 
+pub spec fn is_unsolvable(puzzle: Puzzle, metric: Metric, start: Arrangement) -> Bool {
+  opaque
+
+  every route: Route { not route.solves(puzzle, metric, start) }
+}
+
 pub spec fn leads_to(puzzle: Puzzle, start: Arrangement, end: Arrangement) -> Bool {
   opaque
 

@@ -152,3 +152,61 @@ pub proof fn passing_the_limit(puzzle: Puzzle, member: Arrangement, group: Group
     every position in group.members { leads_to(puzzle, member, position) }
   claim is_over_limit(puzzle, member, limit)
 }
+
+pub proof fn having_a_par(puzzle: Puzzle, metric: Metric, start: Arrangement, par: Int) {
+  require has_par(puzzle, metric, start, par)
+  claim par >= 0 and (par == 0) == meets_goal(puzzle, start)
+
+  prove meets_goal(puzzle, start) == Route { positions: [start] }.solves(puzzle, metric, start)
+}
+
+pub proof fn having_one_par(
+  puzzle: Puzzle,
+  metric: Metric,
+  start: Arrangement,
+  par: Int,
+  other: Int,
+) {
+  require has_par(puzzle, metric, start, par), has_par(puzzle, metric, start, other)
+  claim par == other
+}
+
+// A slide lowers the par by at most one.
+pub proof fn lowering_the_par(
+  puzzle: Puzzle,
+  metric: Metric,
+  start: Arrangement,
+  par: Int,
+  next: Arrangement,
+  next_par: Int,
+) {
+  require has_par(puzzle, metric, start, par),
+    has_par(puzzle, metric, next, next_par),
+    is_neighbor(puzzle, metric, start, next)
+  claim par <= next_par + 1
+
+  prove every rest: Route {
+    if rest.solves(puzzle, metric, next) and rest.length() == next_par { par <= next_par + 1 }
+  } by {
+    prove Route { positions: [start] + rest.positions }.solves(puzzle, metric, start)
+  }
+}
+
+pub proof fn having_no_solution(
+  puzzle: Puzzle,
+  metric: Metric,
+  members: [Arrangement],
+  start: Arrangement,
+) {
+  require is_closed(puzzle, :steps, members),
+    members.has(start),
+    every member in members { not meets_goal(puzzle, member) }
+  claim is_unsolvable(puzzle, metric, start)
+
+  closing_under_moves(puzzle, metric, members)
+  prove every route: Route {
+    if route.solves(puzzle, metric, start) { false }
+  } by {
+    staying_inside(puzzle, metric, members, route, start, route.positions[route.length()])
+  }
+}
