@@ -1,12 +1,10 @@
 import ./moves { Metric }
 import ./samples { drawn_distances, drawn_members, puzzle_of, small_sample, unpacked }
-import ./solution { solve }
+import ./solution { path_of, solve }
 
 fn bottlenecks_from(puzzle: Puzzle, distances: Distances, start: Arrangement) -> List<Arrangement> {
   par = distances.par_of(puzzle, start)
-  var path: List<Arrangement> = [start]
-  for move in solve(puzzle, distances, start, par) { path.extend(move.map(step => step.after)) }
-
+  path = path_of(start, solve(puzzle, distances, start, par))
   find_bottlenecks(puzzle, distances, path, par).map(index => path[index])
 }
 

@@ -1,9 +1,14 @@
 // Finds a shortest solution, by always making a move that lowers the par by one.
+part proofs/solution
+
 import ./arrangement { Arrangement, ShapeId }
-import ./distances { Distances }
-import ./grid { Cell, Cells, Grid, each_cell, first, only }
+import ./distances as measured { Distances }
+import ./grid { Cell, Cells, Grid, first, has, only }
 import ./moves { Metric, empty_cells, open_anchors }
 import ./puzzle { Puzzle }
+import ./rules {
+  Route, are_adjacent, can_slide, fits, has_par, is_legal, is_neighbor, meets_goal, room_for, slid,
+}
 
 // A block slides by one cell. `from` and `to` are its anchors.
 pub data Step { from: Cell, to: Cell, after: Arrangement }
@@ -11,55 +16,164 @@ pub data Step { from: Cell, to: Cell, after: Arrangement }
 // One block makes all of a move's steps. If the par counts steps, each move has just one.
 pub type Move = List<Step>
 
+// Says that the moves can be played one after another, and that they end solved.
+pub spec fn is_solution(puzzle: Puzzle, metric: Metric, start: Arrangement, moves: [Move]) -> Bool {
+  are_moves(puzzle, metric, start, moves)
+    and meets_goal(puzzle, after_moves(start, moves, moves.size))
+}
+
+pub spec fn are_moves(puzzle: Puzzle, metric: Metric, start: Arrangement, moves: [Move]) -> Bool {
+  every i in 0..moves.size {
+    is_move(puzzle, metric, after_moves(start, moves, i), moves[i])
+  }
+}
+
+pub spec fn is_move(puzzle: Puzzle, metric: Metric, before: Arrangement, move: [Step]) -> Bool {
+  opaque
+
+  claim if result { move.size > 0 }
+
+  move.size > 0 and (metric == :moves or move.size == 1) and every i in 0..move.size {
+    (i == 0 or move[i].from == move[i - 1].to)
+      and can_slide(puzzle, :steps, after_steps(before, move, i), move[i].from, move[i].to)
+      and move[i].after == slid(puzzle, after_steps(before, move, i), move[i].from, move[i].to)
+  }
+}
+
+pub spec fn after_steps(before: Arrangement, move: [Step], count: Int) -> Arrangement {
+  if 0 < count <= move.size { move[count - 1].after } else { before }
+}
+
+pub spec fn after_moves(start: Arrangement, moves: [Move], count: Int) -> Arrangement {
+  if 0 < count <= moves.size {
+    after_steps(start, moves[count - 1], moves[count - 1].size)
+  } else {
+    start
+  }
+}
+
 pub fn solve(puzzle: Puzzle, distances: Distances, start: Arrangement, par: Size) -> List<Move> {
-  // A solution takes exactly as many moves as the stated par.
-  claim result.size == par
+  proved require identical(puzzle, distances.puzzle),
+    distances.members.has(start),
+    has_par(puzzle, distances.metric, start, par)
+
+  // A solution can be played, and takes exactly as many moves as its start's par.
+  claim is_solution(puzzle, distances.metric, start, result) and result.size == par
 
   var moves = List<Move>(), position = start
   for par_after in reverse 0..par {
-    move = shortest_move(
-      puzzle,
-      distances.metric,
-      position,
-      next => distances.par_beside(next, par_after + 1) == par_after,
-    ) else panic("an arrangement gets its par from a neighbor whose par is one less")
+    invariant moves.size == par - par_after and are_moves(puzzle, distances.metric, start, moves)
+    invariant position == after_moves(start, moves, moves.size)
+    invariant distances.members.has(position)
+      and has_par(puzzle, distances.metric, position, par_after)
+
+    move = shortest_move(puzzle, distances, position, par_after)
+      else panic("an arrangement gets its par from a neighbor whose par is one less")
+    proof making_one_more_move(puzzle, distances.metric, start, moves, move)
     position = move[move.size - 1].after
     moves.push(move)
   }
 
+  proof rules.having_a_par(puzzle, distances.metric, position, 0)
   moves
 }
 
-// Of the moves to a wanted arrangement, returns one with the fewest steps.
+// Returns the start, and then the arrangement after each step.
+pub fn path_of(start: Arrangement, moves: [Move]) -> List<Arrangement> {
+  claim result == positions_of(start, moves)
+
+  var path: List<Arrangement> = [start]
+  for i, move in moves {
+    invariant path == positions_of(start, moves[..i])
+
+    prove moves[..i + 1][..i] == moves[..i]
+    path.extend(move.map(step => step.after))
+  }
+
+  path
+}
+
+pub spec fn positions_of(start: Arrangement, moves: [Move]) -> [Arrangement] {
+  last = moves.last() else return [start]
+  positions_of(start, moves[..moves.size - 1]) + last.map(step => step.after)
+}
+
+// Of the moves that lower the par to `par_after`, returns one with the fewest steps.
 fn shortest_move(
   puzzle: Puzzle,
-  metric: Metric,
+  distances: Distances,
   position: Arrangement,
-  is_wanted: fn(Arrangement) -> Bool,
+  par_after: Size,
 ) -> Move? {
-  var candidates = List<Move>()
+  proved require identical(puzzle, distances.puzzle),
+    distances.members.has(position),
+    has_par(puzzle, distances.metric, position, par_after + 1)
+  claim if result is some(move) { lowers(distances, position, par_after, move) }
+
+  var candidates = List<Move>(), rest = position
   empty = empty_cells(puzzle, position)
-  position.each_block(puzzle.bits, (anchor, shape) => {
-    open = open_anchors(puzzle, shape, empty | puzzle.cells_of(anchor, shape))
+  while rest.anchors != 0 {
+    invariant rest.is_part_of(puzzle.bits, position)
+      and every move in candidates { lowers(distances, position, par_after, move) }
+
+    (anchor, shape) = rest.take_first(puzzle.bits)
+    proof rules.lifting_a_block(puzzle, position, anchor)
     others = position.without_block(puzzle.bits, anchor)
-    rings = rings_around(puzzle.grid, anchor, open)
+    rings = rings_around(
+      puzzle.grid,
+      anchor,
+      open_anchors(puzzle, shape, empty | puzzle.cells_of(anchor, shape)),
+    )
+    prove are_rings(puzzle, position, anchor, rings)
     for length in 1..rings.size {
-      if metric == :steps and length > 1 { break }
-      each_cell(rings[length], target => {
-        if is_wanted(others.with_block(puzzle.bits, target, shape)) {
-          candidates.push(route(puzzle, others, shape, rings[..length], target))
+      invariant every move in candidates { lowers(distances, position, par_after, move) }
+
+      if distances.metric == :steps and length > 1 { break }
+      var targets = rings[length]
+      while targets != 0 {
+        invariant every cell in 0..64 { not has(targets, cell) or has(rings[length], cell) }
+        invariant every move in candidates { lowers(distances, position, par_after, move) }
+
+        target = grid.take_first(edit targets)
+        if distances.par_beside(others.with_block(puzzle.bits, target, shape), par_after + 1)
+            != par_after {
+          continue
         }
-      })
+
+        move = route(puzzle, others, shape, rings[..length], target)
+        proof taking_a_route(
+          distances,
+          position,
+          par_after + 1,
+          anchor,
+          rings,
+          length,
+          target,
+          move,
+        )
+        candidates.push(move)
+      }
     }
-  })
+  }
 
   candidates.min_by(move => move.size)
 }
 
 // Item n has the open cells that are n steps from the center.
 fn rings_around(grid: Grid, center: Cell, open: Cells) -> List<Cells> {
+  proved require has(open, center)
+  claim result.size > 0 and result[0] == only(center)
+  claim every ring in result {
+    every cell in 0..64 { not has(ring, cell) or has(open, cell) }
+  }
+
   var rings = List<Cells>(), ring = only(center), outside = open
   while ring != 0 {
+    invariant (if rings.is_empty() { ring } else { rings[0] }) == only(center)
+      and outside & ~open == 0
+      and ring & ~open == 0
+    invariant every inner in rings { inner & ~open == 0 }
+
     rings.push(ring)
     outside &= ~ring
     ring = grid.neighbors(ring) & outside
@@ -76,12 +190,31 @@ fn route(
   inner_rings: [Cells],
   target: Cell,
 ) -> Move {
-  var steps = List<Step>(), to = target
-  for ring in reverse inner_rings {
-    from = first(puzzle.grid.neighbors(only(to)) & ring)
-    steps.push(Step { from, to, after: others.with_block(puzzle.bits, to, shape) })
+  claim result.size == inner_rings.size
+    and goes_through(puzzle, others, shape, inner_rings, target, result, 0)
+
+  var steps = List.filled(inner_rings.size, Step { from: target, to: target, after: others })
+  var to = target
+  for i, ring in reverse inner_rings {
+    invariant steps.size == inner_rings.size
+      and goes_through(puzzle, others, shape, inner_rings, target, steps, i)
+    invariant to == if i == steps.size { target } else { steps[i].from }
+
+    from = step_back(puzzle, to, ring)
+    steps[i] = Step { from, to, after: others.with_block(puzzle.bits, to, shape) }
     to = from
   }
 
-  steps.reversed()
+  steps
+}
+
+inline fn step_back(puzzle: Puzzle, to: Cell, ring: Cells) -> Cell {
+  claim has(ring, result) and are_adjacent(puzzle, result, to)
+
+  around = puzzle.grid.neighbors(only(to))
+  from = first(around & ring)
+  prove has(around, from) and has(ring, from) by bits
+  proof rules.adjacent_cells(puzzle, only(to))
+  proof rules.stepping_back(puzzle, from, to)
+  from
 }

@@ -14,7 +14,7 @@ import ./packings { TooManyDeadEnds, each_packing }
 import ./puzzle { Puzzle }
 import ./scout { Journal, Outlook, Scout, Terrain, scout_stretch }
 import ./seeds { SeedsMet }
-import ./solution { Move, solve }
+import ./solution { Move, path_of, solve }
 
 // A table's slots are 32 bits and at most half full, and one table may hold the sum of two limits.
 pub type Limit = Int where 1 <= it <= 1_000_000_000
@@ -188,7 +188,6 @@ fn solved_start(puzzle: Puzzle, distances: Distances, position: Arrangement) -> 
 
   par = distances.hardest_par
   moves = solve(puzzle, distances, position, par)
-  var path: List<Arrangement> = [position]
-  for move in moves { path.extend(move.map(step => step.after)) }
+  path = path_of(position, moves)
   Start { position, moves, bottlenecks: find_bottlenecks(puzzle, distances, path, par) }
 }
