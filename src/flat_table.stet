@@ -68,6 +68,8 @@ pub inline fn Table.add(edit self, position: Arrangement) -> Bool {
 }
 
 pub fn Table.add_all(edit self, positions: [Arrangement]) {
+  claim (@arrangements.size == old @arrangements.size + positions.size)
+    == (@arrangements == old @arrangements + positions)
   claim if are_distinct(old @arrangements + positions) {
     @arrangements == old @arrangements + positions
   }
@@ -77,6 +79,9 @@ pub fn Table.add_all(edit self, positions: [Arrangement]) {
   }
 
   for i, position in positions {
+    invariant @arrangements.size < old @arrangements.size + i
+      or @arrangements == old @arrangements + positions[..i]
+
     if positions.get(i + prefetch_distance) is some(later) { prefetch(@slots, later) }
     _ = @add(position)
   }

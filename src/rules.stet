@@ -194,6 +194,15 @@ pub spec fn has_par(puzzle: Puzzle, metric: Metric, start: Arrangement, par: Int
     }
 }
 
+// A bottleneck is on every solution, however long. The start and the solved positions don't count.
+pub spec fn is_bottleneck(puzzle: Puzzle, start: Arrangement, position: Arrangement) -> Bool {
+  opaque
+
+  position != start and not meets_goal(puzzle, position) and every route: Route {
+    if route.solves(puzzle, :steps, start) { route.positions.has(position) }
+  }
+}
+
 pub spec fn is_unsolvable(puzzle: Puzzle, metric: Metric, start: Arrangement) -> Bool {
   opaque
 
