@@ -17,7 +17,18 @@ pub const worth_remembering = 1000
 // shape.
 pub data Rest { free: Cells, gaps: Size, unplaced: [u8; max_shapes] }
 
-type Packer { costly_dead_ends: Set<Rest> = Set(), dead_ends_met: Size = 0, dead_end_limit: Size }
+// The packer keeps a stack of these in place of recursing, so that a proof can follow its visits.
+type Task =
+  | fill(Arrangement, Rest)
+  | close(Rest, found_before: Size, met_before: Size)  // All the ways to fill it have been tried.
+
+type Packer {
+  tasks: List<Task>,
+  found: Size = 0,
+  costly_dead_ends: Set<Rest> = Set(),
+  dead_ends_met: Size = 0,
+  dead_end_limit: Size,
+}
 
 pub data TooManyDeadEnds {}
 
@@ -29,8 +40,12 @@ pub fn each_packing<E>(
   dead_end_limit: Size,
   visit: fn(Arrangement) fails E,
 ) {
-  var packer = Packer { dead_end_limit }
-  _ = packer.fill(puzzle, arrangement_of(puzzle, fixed), Rest.around(puzzle, fixed), visit)
+  var packer = Packer {
+    tasks: [:fill(arrangement_of(puzzle, fixed), Rest.around(puzzle, fixed))],
+    dead_end_limit,
+  }
+
+  while packer.next(puzzle) is some(position) { visit(position) }
 }
 
 pub fn arrangement_of(puzzle: Puzzle, blocks: [Block]) -> Arrangement {
@@ -70,41 +85,36 @@ pub fn Rest.around(puzzle: Puzzle, fixed: [Block]) -> Rest {
   rest
 }
 
-// Returns whether there was any way to finish.
-fn Packer.fill<E>(
-  edit self,
-  puzzle: Puzzle,
-  placed: Arrangement,
-  rest: Rest,
-  visit: fn(Arrangement) fails E,
-) -> Bool {
-  if rest.is_done() {
-    visit(placed)
-    return true
+fn Packer.next(edit self, puzzle: Puzzle) -> Arrangement? {
+  while @tasks.pop() is some(task) {
+    match task {
+      :fill(placed, rest) if rest.is_done() => {
+        @found += 1
+        return placed
+      }
+      :fill(_, rest) if rest.is_hopeless(puzzle) or @costly_dead_ends.has(rest) => @count_dead_end()
+      :fill(placed, rest) => @branch(puzzle, placed, rest)
+      :close(rest, found_before, met_before) => if @found == found_before {
+        @count_dead_end()
+        if @dead_ends_met - met_before >= worth_remembering { @costly_dead_ends.add(rest) }
+      }
+    }
   }
 
-  if rest.is_hopeless(puzzle) or @costly_dead_ends.has(rest) {
-    @count_dead_end()
-    return false
-  }
+  none
+}
 
-  met_before = @dead_ends_met
+// The shapes are tried in order and then the gap, so they go on the stack the other way around.
+inline fn Packer.branch(edit self, puzzle: Puzzle, placed: Arrangement, rest: Rest) {
   cell = first(rest.free)
-  var can_finish = false
-  for id in 0..puzzle.shapes.size {
+  @tasks.push(:close(rest, @found, @dead_ends_met))
+  if rest.gaps > 0 { @tasks.push(:fill(placed, rest.after_gap(cell))) }
+  for id in reverse 0..puzzle.shapes.size {
     if not rest.can_place(puzzle, cell, id) { continue }
-    more = placed.with_block(puzzle.bits, cell, id)
-    if @fill(puzzle, more, rest.after_placing(puzzle, cell, id), visit) { can_finish = true }
+    @tasks.push(
+      :fill(placed.with_block(puzzle.bits, cell, id), rest.after_placing(puzzle, cell, id))
+    )
   }
-
-  if rest.gaps > 0 and @fill(puzzle, placed, rest.after_gap(cell), visit) { can_finish = true }
-
-  if not can_finish {
-    @count_dead_end()
-    if @dead_ends_met - met_before >= worth_remembering { @costly_dead_ends.add(rest) }
-  }
-
-  can_finish
 }
 
 fn Packer.count_dead_end(edit self) {

@@ -4,17 +4,18 @@ part sweep
 import parallel
 import ./arrangement { Arrangement }
 import ./atlas { Atlas }
-import ./bottlenecks { find_bottlenecks }
+import ./bottlenecks { are_bottlenecks, find_bottlenecks }
 import ./catalog { Bookmark, Catalog }
-import ./distances { Distances }
+import ./distances { Distances, are_hardest, are_within }
 import ./family { Family, Mapping, map_family }
 import ./moves { Metric }
 import ./pace { Pace }
 import ./packings { TooManyDeadEnds, each_packing }
 import ./puzzle { Puzzle }
+import ./rules { Group, has_par, is_family, is_over_limit, is_unsolvable, meets_goal }
 import ./scout { Journal, Outlook, Scout, Terrain, scout_stretch }
 import ./seeds { SeedsMet }
-import ./solution { Move, path_of, solve }
+import ./solution { Move, is_solution, path_of, positions_of, solve }
 
 // A table's slots are 32 bits and at most half full, and one table may hold the sum of two limits.
 pub type Limit = Int where 1 <= it <= 1_000_000_000
@@ -58,6 +59,58 @@ pub data Survey {
   was_cut_short: Bool = false,
 }
 
+// Says that it can be played in par, and that its bottlenecks are all of them and no more.
+pub spec fn Start.is_true(self, puzzle: Puzzle, metric: Metric, par: Size) -> Bool {
+  is_solution(puzzle, metric, @position, @moves)
+    and @moves.size == par
+    and are_bottlenecks(puzzle, positions_of(@position, @moves), @bottlenecks)
+}
+
+pub spec fn HardFamily.is_true(self, puzzle: Puzzle, metric: Metric) -> Bool {
+  opaque
+
+  any group: Group { @describes(puzzle, metric, group.members) }
+}
+
+// Says that these are a whole family, that its counts are right, that each start has its par, and
+// that no member is farther from the goal.
+pub spec fn HardFamily.describes(
+  self,
+  puzzle: Puzzle,
+  metric: Metric,
+  members: [Arrangement],
+) -> Bool {
+  (any member in members { is_family(puzzle, member, members) })
+    and @size == members.size
+    and @solved_count == members.count(member => meets_goal(puzzle, member))
+    and are_within(puzzle, metric, members, @par)
+    and are_hardest(
+      puzzle,
+      metric,
+      members,
+      @par,
+      @start_count,
+      @starts.map(start => start.position),
+    )
+    and not @starts.is_empty()
+    and every start in @starts { start.is_true(puzzle, metric, @par) }
+}
+
+pub spec fn Verdict.is_true(self, puzzle: Puzzle, metric: Metric, position: Arrangement) -> Bool {
+  match self {
+    :par(par) => has_par(puzzle, metric, position, par)
+    :unsolvable => is_unsolvable(puzzle, metric, position)
+    :incomplete => true
+  }
+}
+
+// Says that only a family within the limit has starts, and only one over it is labeled incomplete.
+pub spec fn Survey.is_true(self, puzzle: Puzzle, settings: Settings) -> Bool {
+  (every family in @hardest {
+    family.is_true(puzzle, settings.metric) and family.size <= settings.family_limit
+  }) and every member in @incomplete { is_over_limit(puzzle, member, settings.family_limit) }
+}
+
 // `looked_at` counts the arrangements of every search, whether or not it finished.
 type Progress { atlas: Atlas, seeds_met: SeedsMet, looked_at: Size = 0 }
 
@@ -69,6 +122,9 @@ const arrangements_per_rest = 200
 
 // A search begins from each seed that no earlier search has met.
 pub fn run_survey(puzzle: Puzzle, settings: Settings, pace: Pace = Pace {}) -> Survey {
+  claim result.is_true(puzzle, settings)
+    and result.drawn.is_true(puzzle, settings.metric, puzzle.drawn)
+
   fixed = if settings.includes_unsolvable { [] } else { puzzle.goal[..] }
   max_rests = min(min_rests + settings.survey_limit / arrangements_per_rest, pace.max_rests)
   catalog = Catalog.of(puzzle, fixed, settings.survey_limit, max_rests).map(made => Frozen.of(made))
@@ -80,6 +136,8 @@ pub fn run_survey(puzzle: Puzzle, settings: Settings, pace: Pace = Pace {}) -> S
       survey.sweep(settings, seeds, edit progress)
     } else {
       each_packing(puzzle, fixed, settings.survey_limit, seed => {
+        invariant identical(progress.atlas.puzzle, puzzle) and survey.is_true(puzzle, settings)
+
         if progress.seeds_met.has(seed) { return }
         progress.check_limit(settings)
         _ = survey.explore(settings, seed, edit progress)
@@ -105,6 +163,10 @@ fn Survey.explore(
   member: Arrangement,
   edit progress: Progress,
 ) -> Verdict {
+  proved require @is_true(progress.atlas.puzzle, settings)
+  claim @is_true(progress.atlas.puzzle, settings)
+    and result.is_true(progress.atlas.puzzle, settings.metric, member)
+
   // A family that wasn't finished is given no start, and neither is one that's over the limit.
   claim if result == :incomplete { @hardest == old @hardest }
   claim if every family in old @hardest { family.size <= settings.family_limit } {
@@ -124,12 +186,15 @@ fn Survey.explore(
         family,
         settings.starts_kept,
       ) else {
+        proof rules.having_no_solution(
+          progress.atlas.puzzle, settings.metric, family.members, member,
+        )
         @unsolvable.add(family.size)
         return :unsolvable
       }
 
       @solvable.add(family.size)
-      @rank(progress.atlas.puzzle, settings, family, distances)
+      @rank(progress.atlas.puzzle, settings, member, family, distances)
       :par(distances.par_of(progress.atlas.puzzle, member))
     }
   }
@@ -138,6 +203,12 @@ fn Survey.explore(
 // An earlier search that finished met all of its family's seeds, so this one can't be in that
 // family. If it comes to a seed that's been met, it's in one that's known to be too large.
 fn Progress.map_unmet_family(edit self, settings: Settings, member: Arrangement) -> Mapping {
+  claim if result is :finished(family) {
+    family.is_of(@atlas.puzzle, member) and family.size <= settings.family_limit
+  }
+
+  claim if result is :too_large { is_over_limit(@atlas.puzzle, member, settings.family_limit) }
+
   map_family(
     edit @atlas,
     member,
@@ -160,19 +231,31 @@ fn Survey.rank(
   edit self,
   puzzle: Puzzle,
   settings: Settings,
+  _member: Arrangement,
   family: Family,
   distances: Distances,
 ) {
+  proved require @is_true(puzzle, settings),
+    family.is_of(puzzle, _member),
+    family.size <= settings.family_limit
+  proved require identical(distances.puzzle, puzzle), distances.members == family.members
+  proved require distances.metric == settings.metric, not distances.hardest.is_empty()
+  claim @is_true(puzzle, settings)
+
   par = distances.hardest_par
   place = @place_for(settings, par, family.size) else return
-  @hardest.insert(place, HardFamily {
+  ranked = HardFamily {
     size: family.size,
     solved_count: family.solved.size,
     par,
     start_count: distances.hardest_count,
-    starts: parallel.map(distances.hardest, position => solved_start(puzzle, distances, position)),
-  })
+    starts: solved_starts(puzzle, distances),
+  }
 
+  proof rules.counting_members(family.members, family.solved, member => meets_goal(puzzle, member))
+  prove ranked.describes(puzzle, settings.metric, Group { members: family.members }.members)
+  prove ranked.is_true(puzzle, settings.metric)
+  @hardest.insert(place, ranked)
   @hardest.truncate(settings.families_kept)
 }
 
@@ -182,12 +265,27 @@ fn Survey.place_for(self, settings: Settings, par: Size, size: Size) -> Size? {
   if par == 0 or place >= settings.families_kept { none } else { place }
 }
 
+fn solved_starts(puzzle: Puzzle, distances: Distances) -> List<Start> {
+  proved require identical(distances.puzzle, puzzle)
+  claim result.map(start => start.position) == distances.hardest
+  claim every start in result {
+    start.is_true(puzzle, distances.metric, distances.hardest_par)
+  }
+
+  parallel.map(distances.hardest, position => solved_start(puzzle, distances, position))
+}
+
 fn solved_start(puzzle: Puzzle, distances: Distances, position: Arrangement) -> Start {
-  // A start's solution has as many moves as the par that was measured for it.
-  claim result.moves.size == distances.hardest_par
+  proved require identical(distances.puzzle, puzzle), distances.hardest.has(position)
+
+  // A start has the family's hardest par, and its solution has as many moves.
+  claim has_par(puzzle, distances.metric, position, distances.hardest_par)
+  claim result.position == position
+    and result.is_true(puzzle, distances.metric, distances.hardest_par)
 
   par = distances.hardest_par
   moves = solve(puzzle, distances, position, par)
+  proof solution.playing(puzzle, distances.metric, position, moves)
   path = path_of(position, moves)
   Start { position, moves, bottlenecks: find_bottlenecks(puzzle, distances, path, par) }
 }

@@ -3,6 +3,9 @@ part of survey
 
 // It stops where `each_packing` would.
 fn Survey.sweep(edit self, settings: Settings, seeds: Catalog, edit progress: Progress) {
+  proved require @is_true(progress.atlas.puzzle, settings)
+  claim @is_true(progress.atlas.puzzle, settings)
+
   end = seeds.cut_short_at else seeds.size
   pace = progress.atlas.pace
   terrain = Terrain {
@@ -17,6 +20,8 @@ fn Survey.sweep(edit self, settings: Settings, seeds: Catalog, edit progress: Pr
   var known = copy progress.seeds_met.marks(), known_at = progress.looked_at
   var next: Size = 0, journals = List<Journal>(), spare = Scout.new()
   while next < end or not journals.is_empty() {
+    invariant @is_true(progress.atlas.puzzle, settings)
+
     if progress.looked_at - known_at >= known.words_held() / 4 {
       (known, known_at) = (progress.seeds_met.marks(), progress.looked_at)
     }
@@ -29,6 +34,8 @@ fn Survey.sweep(edit self, settings: Settings, seeds: Catalog, edit progress: Pr
     budget = (settings.survey_limit - progress.looked_at) / pace.scouts_per_wave
     (_, scouted) = parallel.both_complete(
       () => for edit journal in journals {
+        invariant @is_true(progress.atlas.puzzle, settings)
+
         @follow(settings, terrain, edit journal, edit spare, edit progress)
       },
       () => parallel.filled_by((next - start).ceil_div(pace.stretch_size), k => {
@@ -52,8 +59,13 @@ simd fn Survey.follow(
   edit spare: Scout,
   edit progress: Progress,
 ) {
+  proved require @is_true(progress.atlas.puzzle, settings)
+  claim @is_true(progress.atlas.puzzle, settings)
+
   var next = journal.start
   while progress.seeds_met.marks().first_unmarked(next, journal.end) is some(seed) {
+    invariant @is_true(progress.atlas.puzzle, settings)
+
     progress.check_limit(settings)
     next = seed + 1
     var outlook = journal.turn_to(seed, progress.seeds_met.marks())
