@@ -150,30 +150,28 @@ pub fn check_legal(puzzle: Puzzle, position: Arrangement) -> Bool {
     return false
   }
 
-  var taken: Cells = 0, counts = [0; max_shapes]
-  for anchor in 0..grid.max_cells {
-    invariant every a in 0..anchor { cells_at(puzzle, position, a) & ~taken == 0 }
-    invariant lies_flat_before(puzzle, position, anchor)
+  var taken: Cells = 0, counts = [0; max_shapes], rest = position
+  while rest.anchors != 0 {
+    invariant rest.is_part_of(puzzle.bits, position)
+      and lies_flat_apart_from(puzzle, position, rest.anchors, taken)
     invariant every shape in 0..16 {
-      counts[shape]
-        == range_list(0, anchor).count(cell => position.block_at(puzzle.bits, cell) == shape)
+      counts[shape] + rest.count_of(puzzle.bits, shape) == position.count_of(puzzle.bits, shape)
     }
 
-    if not has(position.anchors, anchor) { continue }
-    shape = position.shape_at(puzzle.bits, anchor)
+    spec before = rest
+    (anchor, shape) = rest.take_first(puzzle.bits)
     if shape >= puzzle.shapes.size or not has(puzzle.shapes[shape].homes, anchor) { return false }
     cells = puzzle.cells_of(anchor, shape)
     if cells & taken != 0 { return false }
-    prove every a in 0..anchor {
-      cells_at(puzzle, position, a) & cells == 0 and cells & cells_at(puzzle, position, a) == 0
-    } by {
-      grid.staying_apart(cells, taken, cells_at(puzzle, position, a))
-    }
-
+    proof laying_one_more(puzzle, position, before.anchors, taken, anchor)
+    proof arrangement.removing_a_block(before, puzzle.bits, anchor)
+    proof arrangement.counting_shapes(before, rest, puzzle.bits, anchor)
     taken |= cells
     counts[shape] += 1
   }
 
+  prove every cell in 0..64 { rest.block_at(puzzle.bits, cell) == arrangement.no_block }
+  prove every shape in 0..16 { rest.count_of(puzzle.bits, shape) == 0 }
   every shape in 0..puzzle.shapes.size { counts[shape] == puzzle.shapes[shape].labels.size }
 }
 

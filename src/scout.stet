@@ -3,12 +3,20 @@
 // A search stops at the first round that finds a seed that's been met, so it depends on all those
 // before it. But its rounds don't. A scout logs the rounds, up to where the search seems to stop,
 // and the survey replays the log in order against the seeds that really have been met.
+part proofs/scout
+
 import ./arrangement { Arrangement }
 import ./atlas { Atlas }
 import ./catalog { Abacus, Bookmark, Catalog }
 import ./flat_table { golden_factor, prefetch_distance }
 import ./marks { Marks }
-import ./slider { Node, Scratch }
+import ./moves { check_legal }
+import ./probing { is_passed, is_power_of_two, next_slot }
+import ./puzzle { Puzzle }
+import ./rules { is_closed, is_family, meets_goal }
+import ./slider { Node, Scratch, Slider }
+import ./trail as trails { Trail }
+import ./visited { has_listed, listing_one_more }
 
 const initial_slots = 32_768
 const slots_per_member = 4
@@ -19,6 +27,15 @@ pub data Terrain { atlas: Atlas, seeds: read Catalog, seeds_are_all: Bool, max_s
 
 // No member is more than `max_par` from the goal.
 pub data SmallFamily { size: u32, solved_count: u32, max_par: u32 }
+
+// Says that these are a whole family, and that the counts are theirs.
+spec fn SmallFamily.counts(self, puzzle: Puzzle, members: [Arrangement]) -> Bool {
+  members.size > 0
+    and is_family(puzzle, members[0], members)
+    and is_closed(puzzle, :steps, members)
+    and Int(@size) == members.size
+    and Int(@solved_count) == members.count(member => meets_goal(puzzle, member))
+}
 
 type Ending =
   | finished(SmallFamily)
@@ -34,11 +51,16 @@ data Round { found_count: u32, number_count: u32 }
 pub type Journal {
   pub readonly start: Size = 0,
   pub readonly end: Size = 0,
+  pub readonly max_size: Size = 0,
   trips: List<Trip> = [],
   rounds: List<Round> = [],
   numbers: List<Size> = [],
   next_trip: Size = 0,
 }
+  // A scout never calls a family finished if it's over the limit.
+  claim every trip in @trips {
+    not (trip.ending is :finished(family) and Int(family.size) > @max_size)
+  }
 
 pub type Scout {
   pub journal: Journal = Journal {},
@@ -55,7 +77,10 @@ pub type Scout {
   slots: List<u32> = List.filled(initial_slots, u32(0)),
   slot_count: Size = initial_slots,
   first_serial: Size = 1,
+  trail: ProofOnly<Trail> = proof_only(Trail.empty(has_layers: false)),
 }
+  claim is_power_of_two(@slot_count) and initial_slots <= @slot_count <= @slots.size
+  claim @first_serial > 0 and are_below(@slots, @first_serial + @members.size)
 
 pub fn Scout.new() -> Scout { Scout {} }
 
@@ -68,8 +93,10 @@ pub simd fn scout_stretch(
   end: Size,
   budget: Int,
 ) -> Journal {
+  claim result.max_size == terrain.max_size
+
   var scout = Scout.new(), expected = Marks.new(end - start, 1), next = start
-  scout.journal = Journal { start, end }
+  scout.journal = Journal { start, end, max_size: terrain.max_size }
   var looked_at = 0
   while looked_at < budget and expected.first_unmarked(next - start, end - start) is some(offset) {
     seed = start + offset
@@ -88,7 +115,10 @@ pub simd fn scout_stretch(
 
 // Logs just the search from the seed whose turn it is.
 pub simd fn Scout.go_now(edit self, terrain: Terrain, met: Marks, seed: Size) {
+  claim @journal.max_size == terrain.max_size
+
   @journal.trips.clear()
+  @journal.max_size = terrain.max_size
   @journal.rounds.clear()
   @journal.numbers.clear()
   @journal.next_trip = 0
@@ -102,8 +132,20 @@ inline fn Scout.travel(
   seed: Size,
   is_expected: fn(Size) -> Bool,
 ) {
+  proved require @journal.max_size == terrain.max_size
+  claim @journal.max_size == old @journal.max_size
+
+  // A finished search has found all of the seed's family, and each member once.
+  claim if @journal.trips.last() is some(trip) and trip.ending is :finished(family) {
+    family.counts(terrain.atlas.puzzle, @members)
+  }
+
   position = terrain.seeds.arrangement_at(edit @bookmark, seed)
-  @begin(terrain.atlas.slider.node_of(position))
+  if not check_legal(terrain.atlas.puzzle, position) {
+    panic("a search begins from a legal arrangement")
+  }
+
+  @begin(terrain.atlas.slider, position)
   var trip = Trip {
     seed,
     first_round: u32(@journal.rounds.size),
@@ -113,15 +155,22 @@ inline fn Scout.travel(
   }
 
   while trip.ending is :gave_up and @members.size <= terrain.max_size {
+    invariant @is_searching(terrain.atlas.slider, position)
+      and @journal.max_size == terrain.max_size
+    invariant trip.ending is not :finished(_)
+
     if @queue.is_empty() {
+      proof trails.finding_a_family(@trail, terrain.atlas.slider, position)
       trip.ending = :finished(@family(terrain, trip.round_count - 1))
       break
     }
 
     (size_before, logged_before) = (@members.size, @journal.numbers.size)
-    @run_round(terrain.atlas)
+    @run_round(terrain.atlas, position)
     if @log_seeds(terrain, met, size_before) { trip.ending = :met_seed }
     for number in @journal.numbers[logged_before..] {
+      invariant trip.ending is not :finished(_)
+
       if is_expected(number) & (trip.ending is :gave_up) { trip.ending = :expects(number) }
     }
 
@@ -135,49 +184,90 @@ inline fn Scout.travel(
   @journal.trips.push(trip)
 }
 
-inline fn Scout.begin(edit self, seed: Node) {
+inline fn Scout.begin(edit self, slider: Slider, seed: Arrangement) {
+  proved require rules.is_legal(slider.puzzle, seed)
+  claim @is_searching(slider, seed)
+
   @first_serial += @members.size
   if @first_serial >= 1 << 31 {
     @slots.fill(0)
     @first_serial = 1
   }
 
+  node = slider.node_of(seed)
   @slot_count = initial_slots
   @members.clear()
-  @members.push(seed.position())
+  @members.push(seed)
   @queue.clear()
-  @queue.push(seed)
+  @queue.push(node)
+  @trail = proof_only(first_trail(node))
+  proof setting_out(slider, node)
   @fill_slots()
 }
 
-inline fn Scout.run_round(edit self, atlas: Atlas) {
+inline fn Scout.run_round(edit self, atlas: Atlas, _seed: Arrangement) {
+  proved require @is_searching(atlas.slider, _seed), not @queue.is_empty()
+  claim @is_searching(atlas.slider, _seed)
+
   count = min(@queue.size, atlas.pace.round_size)
   @neighbors.clear()
   atlas.slider.expand(:steps, @queue[..count], edit @scratch, edit @neighbors)
+  prove @neighbors[0..] == @neighbors
+    and @queue[..count] == @trail.nodes[@trail.expanded..@trail.expanded + count]
   if count == @queue.size { @queue.clear() } else { @queue.remove_range(0, count) }
-  while (@members.size + @neighbors.size) * slots_per_member > @slot_count { @grow() }
-  @add_neighbors()
+  while (@members.size + @neighbors.size) * slots_per_member > @slot_count {
+    invariant @can_find_members()
+
+    @grow()
+  }
+
+  fresh = @add_neighbors()
+  proof going_on(@trail, atlas.slider, _seed, count, @neighbors, fresh, @members, @queue)
+  @trail = proof_only(@trail.extended(@trail.expanded + count, 1, @neighbors, fresh))
 }
 
-simd fn Scout.add_neighbors(edit self) {
+// Returns the indexes of those that were new.
+simd fn Scout.add_neighbors(edit self) -> ProofOnly<List<u32>> {
+  require @neighbors.size < 1 << 32
+  proved require @can_find_members()
+
+  // No arrangement is taken for another, and none is added twice.
+  claim @can_find_members()
+    and has_listed(old @members, @members, @neighbors, @neighbors.size, result)
+  claim has_queued(old @queue, @queue, @neighbors, result)
+
   (first_serial, neighbors) = (@first_serial, @neighbors[..])
+  spec var fresh = List<u32>()
   edit slots = @slots[..@slot_count]
   for node in neighbors.first_items(prefetch_distance) {
     slots.prefetch(home_slot(slots, node.position()))
   }
 
   for i, node in neighbors {
+    invariant can_find(slots, first_serial, @members)
+      and are_below(slots, first_serial + @members.size)
+    invariant has_listed(old @members, @members, neighbors, i, fresh)
+      and has_queued(old @queue, @queue, neighbors, fresh)
+
     if neighbors.get(i + prefetch_distance) is some(later) {
       slots.prefetch(home_slot(slots, later.position()))
     }
 
+    spec before = (@members, fresh)
     slot = slot_for(slots, first_serial, @members, node.position())
+    proof looking(slots, first_serial, @members, node.position(), slot)
     if Int(slots[slot]) < first_serial {
+      proof filling_a_slot(slots, first_serial, @members, node.position(), slot)
       slots[slot] = u32(first_serial + @members.size)
       @members.push(node.position())
       @queue.push(node)
+      spec fresh += [u32(i)]
     }
+
+    proof listing_one_more(old @members, before.0, @members, neighbors, i, before.1, fresh)
   }
+
+  proof_only(fresh)
 }
 
 // Returns the slot that has an arrangement, or the one where it belongs.
@@ -187,10 +277,15 @@ inline fn slot_for(
   members: [Arrangement],
   position: Arrangement,
 ) -> Int {
+  proved require is_power_of_two(slots.size)
+  claim is_slot_for(slots, first_serial, members, position, result)
+
   var slot = home_slot(slots, position)
   while Int(slots[slot]) >= first_serial {
+    invariant 0 <= slot < slots.size and passes_others(slots, first_serial, members, position, slot)
+
     if members[Int(slots[slot]) - first_serial] == position { break }
-    slot = (slot + 1) & (slots.size - 1)
+    slot = next_slot(slot, slots.size)
   }
 
   slot
@@ -198,19 +293,37 @@ inline fn slot_for(
 
 // This is cheaper than the flat table's hash, since it only needs the high bits to be well mixed.
 inline fn home_slot(slots: [u32], position: Arrangement) -> Int {
-  mixed = ((position.anchors *% golden_factor) ^ position.shape_fields) *% golden_factor
-  Int(mixed.mul_high(u64(slots.size)))
+  claim result == home_of(slots.size, position) and (slots.is_empty() or 0 <= result < slots.size)
+
+  Int(hash(position).mul_high(u64(slots.size)))
+}
+
+inline fn hash(position: Arrangement) -> u64 {
+  ((position.anchors *% golden_factor) ^ position.shape_fields) *% golden_factor
 }
 
 // Gives every member a slot, in a table that's vacant.
 inline fn Scout.fill_slots(edit self) {
+  proved require are_below(@slots, @first_serial), flat_table.are_distinct(@members)
+  claim @can_find_members()
+
   edit slots = @slots[..@slot_count]
   for index, member in @members {
-    slots[slot_for(slots, @first_serial, @members, member)] = u32(@first_serial + index)
+    invariant can_find(slots, @first_serial, @members[..index])
+      and are_below(slots, @first_serial + index)
+
+    slot = slot_for(slots, @first_serial, @members, member)
+    prove Int(slots[slot]) < @first_serial and @members[..index] + [member] == @members[..index + 1]
+    proof filling_a_slot(slots, @first_serial, @members[..index], member, slot)
+    slots[slot] = u32(@first_serial + index)
   }
 }
 
 fn Scout.grow(edit self) {
+  proved require flat_table.are_distinct(@members)
+  claim @can_find_members()
+
+  proof quadrupling(@slot_count)
   @slot_count *= 4
   if @slots.size < @slot_count { @slots.grow_to(@slot_count, 0) }
   @first_serial += @members.size
@@ -254,6 +367,10 @@ inline fn Scout.log_seeds(edit self, terrain: Terrain, met: Marks, from: Size) -
 
 // No member is more than `depth` steps from the seed, so none is more than twice that from another.
 inline fn Scout.family(self, terrain: Terrain, depth: Size) -> SmallFamily {
+  claim Int(result.size) == @members.size
+  claim Int(result.solved_count)
+    == @members.count(member => meets_goal(terrain.atlas.puzzle, member))
+
   solved_count = @members.count(member => terrain.atlas.puzzle.is_solved(member))
   reach = if terrain.atlas.puzzle.is_solved(@members[0]) { depth } else { 2 * depth }
   SmallFamily {
@@ -267,6 +384,8 @@ pub type Outlook = finishes(SmallFamily) | is_abandoned | is_large | is_unknown
 
 // Turns to the seed whose turn it is, and says how its search would end.
 pub inline fn Journal.turn_to(edit self, seed: Size, met: Marks) -> Outlook {
+  claim if result is :finishes(family) { Int(family.size) <= @max_size }
+
   while @next_trip < @trips.size and @trips[@next_trip].seed < seed { @next_trip += 1 }
   trip = @trips.get(@next_trip) else return :is_unknown
   if trip.seed != seed { return :is_unknown }

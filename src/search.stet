@@ -72,7 +72,7 @@ pub data Findings {
   // The wanted arrangements that the last round found.
   latest: List<Arrangement> = [],
   // All that's been found, and how much of it had been before the last round.
-  trail: ProofOnly<Trail> = proof_only(Trail.empty()),
+  trail: ProofOnly<Trail> = proof_only(Trail.empty(has_layers: true)),
   size_before: ProofOnly<Size> = proof_only(0),
 }
 
@@ -87,7 +87,8 @@ pub type Search {
 // Says that the findings are those of a sound trail. So the size is just how many arrangements are
 // marked, and each is counted once.
 pub spec fn Findings.are_true(self, slider: Slider, plan: Plan) -> Bool {
-  @trail.is_sound(slider, plan.metric)
+  @trail.has_layers
+    and @trail.is_sound(slider, plan.metric)
     and @size == @trail.size()
     and @depth == @trail.depth()
     and @are_marked(slider.puzzle, plan)

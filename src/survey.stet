@@ -189,11 +189,11 @@ fn Survey.explore(
         proof rules.having_no_solution(
           progress.atlas.puzzle, settings.metric, family.members, member,
         )
-        @unsolvable.add(family.size)
+        @count_finished(settings, family.size, can_be_solved: false)
         return :unsolvable
       }
 
-      @solvable.add(family.size)
+      @count_finished(settings, family.size, can_be_solved: true)
       @rank(progress.atlas.puzzle, settings, member, family, distances)
       :par(distances.par_of(progress.atlas.puzzle, member))
     }
@@ -221,9 +221,13 @@ fn Progress.map_unmet_family(edit self, settings: Settings, member: Arrangement)
   )
 }
 
-fn Tally.add(edit self, family_size: Size) {
-  @families += 1
-  @arrangements += family_size
+fn Survey.count_finished(edit self, _settings: Settings, size: Size, can_be_solved: Bool) {
+  // Neither the main search nor a scout counts a family that's over the limit as finished.
+  proved require size <= _settings.family_limit
+
+  edit tally = if can_be_solved { @solvable } else { @unsolvable }
+  tally.families += 1
+  tally.arrangements += size
 }
 
 // A family's table is dropped before the next one is mapped, so its starts are solved now.

@@ -22,6 +22,8 @@ fn Survey.sweep(edit self, settings: Settings, seeds: Catalog, edit progress: Pr
   while next < end or not journals.is_empty() {
     invariant @is_true(progress.atlas.puzzle, settings)
 
+    invariant every journal in journals { journal.max_size == terrain.max_size }
+
     if progress.looked_at - known_at >= known.words_held() / 4 {
       (known, known_at) = (progress.seeds_met.marks(), progress.looked_at)
     }
@@ -60,6 +62,7 @@ simd fn Survey.follow(
   edit progress: Progress,
 ) {
   proved require @is_true(progress.atlas.puzzle, settings)
+  proved require journal.max_size == terrain.max_size, terrain.max_size <= settings.family_limit
   claim @is_true(progress.atlas.puzzle, settings)
 
   var next = journal.start
@@ -84,8 +87,7 @@ simd fn Survey.follow(
     source = if has_gap { spare.journal } else { journal }
     progress.looked_at += source.replay(edit progress.seeds_met.marks())
     if outlook is :finishes(family) {
-      edit tally = if family.solved_count > 0 { @solvable } else { @unsolvable }
-      tally.add(family.size)
+      @count_finished(settings, family.size, can_be_solved: family.solved_count > 0)
     }
   }
 }

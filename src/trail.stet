@@ -9,10 +9,18 @@ import ./rules { Route, can_slide, is_legal, is_neighbor, slid }
 import ./slider { Node, Slide, Slider, Slides }
 import ./visited { are_apart, is_among }
 
-// The children of the first `expanded` nodes have been sifted.
-pub spec data Trail { nodes: List<Node>, depths: List<Int>, expanded: Int }
+// The children of the first `expanded` nodes have been sifted. A scout doesn't tell its layers
+// apart, so in its trail all but the sources have a depth of 1.
+pub spec data Trail { nodes: List<Node>, depths: List<Int>, expanded: Int, has_layers: Bool }
 
-pub spec fn Trail.empty() -> Trail { Trail { nodes: [], depths: [], expanded: 0 } }
+// The depth of a node's children.
+pub spec fn Trail.below(self, depth: Int) -> Int {
+  if @has_layers { depth + 1 } else { 1 }
+}
+
+pub spec fn Trail.empty(has_layers: Bool) -> Trail {
+  Trail { nodes: [], depths: [], expanded: 0, has_layers }
+}
 
 pub spec fn Trail.size(self) -> Int { @nodes.size }
 
@@ -50,7 +58,7 @@ pub spec fn Trail.is_sound(self, slider: Slider, metric: Metric) -> Bool {
 pub spec fn Trail.is_in_order(self) -> Bool {
   @depths.size == @size()
     and 0 <= @expanded <= @size()
-    and (@expanded == @size() or @depth() <= @depths[@expanded] + 1)
+    and (@expanded == @size() or @depth() <= @below(@depths[@expanded]))
     and every j in 0..@size() {
       @depths[j] >= 0 and every i in 0..j {
         @depths[i] <= @depths[j] and @nodes[i].position() != @nodes[j].position()
@@ -66,7 +74,7 @@ spec fn Trail.has_parent(self, slider: Slider, metric: Metric, i: Int) -> Bool {
 
   @has_index(i)
     and (@depths[i] == 0 or any j in 0..i {
-      @depths[j] + 1 == @depths[i]
+      @below(@depths[j]) == @depths[i]
         and is_neighbor(slider.puzzle, metric, @nodes[j].position(), @nodes[i].position())
     })
 }
@@ -78,7 +86,7 @@ spec fn Trail.has_neighbors(self, slider: Slider, metric: Metric, i: Int) -> Boo
   @has_index(i) and every next: Arrangement {
     if is_neighbor(slider.puzzle, metric, @nodes[i].position(), next) {
       any j in 0..@size() {
-        @nodes[j].position() == next and @depths[j] <= @depths[i] + 1
+        @nodes[j].position() == next and @depths[j] <= @below(@depths[i])
       }
     }
   }
@@ -129,7 +137,7 @@ pub spec fn Trail.leads_to(
 
   0 <= start < end <= @size()
     and @depths.size == @size()
-    and (every i in start..end { @depths[i] == depth - 1 })
+    and (every i in start..end { @below(@depths[i]) == depth })
     and slider.is_expansion(metric, @nodes[start..end], children)
 }
 
@@ -155,11 +163,14 @@ pub spec fn Trail.extended(self, end: Int, depth: Int, children: [Node], fresh: 
     nodes: @nodes + fresh.map(index => children.get(Int(index)) else slider.no_node),
     depths: @depths + fresh.map(_ => depth),
     expanded: end,
+    has_layers: @has_layers,
   }
 }
 
 pub spec fn Trail.continues(self, before: Trail) -> Bool {
-  before.nodes.is_prefix_of(@nodes) and before.depths.is_prefix_of(@depths)
+  @has_layers == before.has_layers
+    and before.nodes.is_prefix_of(@nodes)
+    and before.depths.is_prefix_of(@depths)
 }
 
 // Says that a trail has gone on from another, with no new sources.

@@ -9,7 +9,10 @@ proof fn covering_the_family(
   members: [Arrangement],
   solved: [Arrangement],
 ) {
-  require found.is_finished(slider, metric), found.starts_from(solved), found.size() == members.size
+  require found.has_layers,
+    found.is_finished(slider, metric),
+    found.starts_from(solved),
+    found.size() == members.size
   require is_closed(slider.puzzle, :steps, members), are_the_solved(slider.puzzle, members, solved)
   claim found.is_from_the_goal(slider, metric)
     and every position: Arrangement { members.has(position) == found.has(position) }

@@ -18,13 +18,56 @@ spec fn lists_slides(
   }
 }
 
-spec fn lies_flat_before(puzzle: Puzzle, position: Arrangement, end: Int) -> Bool {
-  every a in 0..end {
-    if has(position.anchors, a) {
-      is_home(puzzle, position.block_at(puzzle.bits, a), a) and every b in 0..end {
-        a == b or cells_at(puzzle, position, a) & cells_at(puzzle, position, b) == 0
-      }
+// Says that the blocks that aren't left out lie flat, on cells that are `taken`.
+spec fn lies_flat_apart_from(
+  puzzle: Puzzle,
+  position: Arrangement,
+  left_out: Cells,
+  taken: Cells,
+) -> Bool {
+  every a in 0..64 {
+    if has(position.anchors, a) and not has(left_out, a) {
+      is_home(puzzle, position.block_at(puzzle.bits, a), a)
+        and cells_at(puzzle, position, a) & ~taken == 0
+        and every b in 0..64 {
+          a == b
+            or has(left_out, b)
+            or cells_at(puzzle, position, a) & cells_at(puzzle, position, b) == 0
+        }
     }
+  }
+}
+
+proof fn laying_one_more(
+  puzzle: Puzzle,
+  position: Arrangement,
+  left_out: Cells,
+  taken: Cells,
+  anchor: Cell,
+) {
+  require lies_flat_apart_from(puzzle, position, left_out, taken),
+    cells_at(puzzle, position, anchor) & taken == 0
+  require is_home(puzzle, position.block_at(puzzle.bits, anchor), anchor)
+  claim lies_flat_apart_from(
+    puzzle,
+    position,
+    left_out & ~only(anchor),
+    taken | cells_at(puzzle, position, anchor),
+  )
+
+  cells = cells_at(puzzle, position, anchor)
+  prove every a in 0..64 {
+    has(left_out & ~only(anchor), a) == (a != anchor and has(left_out, a))
+  }
+
+  prove every a in 0..64 {
+    if not has(left_out, a) {
+      cells_at(puzzle, position, a) & cells == 0
+        and cells & cells_at(puzzle, position, a) == 0
+        and cells_at(puzzle, position, a) & ~(taken | cells) == 0
+    }
+  } by {
+    grid.staying_apart(cells, taken, cells_at(puzzle, position, a))
   }
 }
 

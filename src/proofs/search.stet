@@ -292,7 +292,10 @@ spec fn Queue.can_expand(
   catalog: Frozen<Catalog>?,
   trail: Trail,
 ) -> Bool {
-  @follows(trail) and trail.is_sound(slider, plan.metric) and numbers_all(catalog)
+  @follows(trail)
+    and trail.has_layers
+    and trail.is_sound(slider, plan.metric)
+    and numbers_all(catalog)
 }
 
 spec fn Queue.has_done(
@@ -431,7 +434,7 @@ proof fn keeping(before: Findings, after: Findings, batch: Batch, sifted: Batch)
 }
 
 proof fn beginning(slider: Slider, plan: Plan, findings: Findings) {
-  require findings.trail == Trail.empty(),
+  require findings.trail == Trail.empty(has_layers: true),
     findings.size == 0,
     findings.depth == 0,
     findings.size_before == 0
@@ -440,7 +443,7 @@ proof fn beginning(slider: Slider, plan: Plan, findings: Findings) {
     every position: Arrangement { findings.visited.at(position) == 0 }
   claim findings.are_true(slider, plan)
 
-  trails.beginning(slider, plan.metric)
+  trails.beginning(slider, plan.metric, has_layers: true)
 }
 
 proof fn renumbering(before: Visited, after: Visited, puzzle: Puzzle, plan: Plan, trail: Trail) {

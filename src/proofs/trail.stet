@@ -1,8 +1,8 @@
 // Why a search that leaves out the sleeping slides still finds each arrangement at its true depth.
 part of trail
 
-pub proof fn beginning(slider: Slider, metric: Metric) {
-  claim Trail.empty().is_sound(slider, metric)
+pub proof fn beginning(slider: Slider, metric: Metric, has_layers: Bool) {
+  claim Trail.empty(has_layers).is_sound(slider, metric)
 }
 
 // Says that the next nodes of a sound trail make these children, by these slides.
@@ -192,7 +192,8 @@ proof fn ordering(
     after == trail.extended(end, depth, children, fresh)
   require trail.depth() <= depth,
     0 <= end <= trail.size(),
-    end == trail.size() or depth <= trail.depths[end] + 1
+    end == trail.size() or depth <= trail.below(trail.depths[end])
+  require trail.has_layers or depth <= 1
   claim after.is_in_order() and after.depth() <= depth
 
   prove every j in 0..trail.size() {
@@ -218,11 +219,11 @@ proof fn expanding(
 ) {
   require trail.makes(slider, metric, end, slides, children),
     trail.expanded < end,
-    every i in trail.expanded..end { trail.depths[i] == depth - 1 }
+    every i in trail.expanded..end { trail.below(trail.depths[i]) == depth }
   require trail.finds_new(children, fresh), after == trail.extended(end, depth, children, fresh)
   claim after.is_sound(slider, metric) and trail.depth() <= depth
 
-  prove trail.depths[trail.expanded] == depth - 1
+  prove trail.below(trail.depths[trail.expanded]) == depth
 
   ordering(trail, after, end, depth, children, fresh)
   prove every j in 0..trail.size() {
@@ -272,7 +273,7 @@ proof fn adding_a_child(
   i: Int,
 ) {
   require trail.makes(slider, metric, end, slides, children),
-    every j in trail.expanded..end { trail.depths[j] == depth - 1 }
+    every j in trail.expanded..end { trail.below(trail.depths[j]) == depth }
   require trail.finds_new(children, fresh),
     after == trail.extended(end, depth, children, fresh),
     trail.size() <= i < after.size()
@@ -471,7 +472,7 @@ pub proof fn staying_inside(
 
 // Says that a finished search began from all the solved positions that it found.
 pub spec fn Trail.is_from_the_goal(self, slider: Slider, metric: Metric) -> Bool {
-  @is_finished(slider, metric) and every i in 0..@size() {
+  @has_layers and @is_finished(slider, metric) and every i in 0..@size() {
     (@depths[i] == 0) == rules.meets_goal(slider.puzzle, @nodes[i].position())
   }
 }
@@ -512,7 +513,7 @@ proof fn descending(trail: Trail, slider: Slider, metric: Metric, i: Int) {
 }
 
 // A slide changes the depth by at most one.
-pub proof fn sliding(trail: Trail, slider: Slider, metric: Metric, i: Int, next: Arrangement) {
+proof fn sliding(trail: Trail, slider: Slider, metric: Metric, i: Int, next: Arrangement) {
   require trail.is_finished(slider, metric),
     0 <= i < trail.size(),
     is_neighbor(slider.puzzle, metric, trail.nodes[i].position(), next)

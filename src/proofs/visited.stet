@@ -31,7 +31,7 @@ pub spec fn has_listed(
     and every i in 0..end { before.has(nodes[i].position()) or is_among(nodes, fresh, i) }
 }
 
-proof fn listing_one_more(
+pub proof fn listing_one_more(
   first: [Arrangement],
   before: [Arrangement],
   after: [Arrangement],
