@@ -1,4 +1,5 @@
-import ./model { Model, Piece, position_in, shifted, spots_where }
+import random
+import ./model { Model, Piece, Position, position_in, shifted, spots_where }
 import ./samples { puzzle_of, small_sample }
 import ./survey { run_survey }
 
@@ -80,8 +81,35 @@ test "exchanging identical blocks changes nothing in the report" {
   expect report_of("AB. CDD EE.", "... ... ..A") == report_of("CA. BEE DD.", "... ... ..B")
 }
 
+test "nor does exchanging all of them at random, or framing the tray" (seed: u64, metric: Metric) {
+  var rng = random.new(seed)
+  sample = small_sample(seed)
+  settings = Settings { ..roomy, metric, families_kept: 3, starts_kept: 2 }
+  var exchanged = copy sample.tray.bytes
+  for shape in sample.puzzle().shapes {
+    var labels = copy shape.labels
+    rng.shuffle(edit labels)
+    for i, symbol in sample.tray.bytes {
+      if shape.labels.find(symbol) is some(index) { exchanged[i] = labels[index] }
+    }
+  }
+
+  report = report_of(sample.tray, sample.goal, settings)
+  expect report_of(exchanged.utf8_lossy(), sample.goal, settings) == report
+  expect report_of(framed(sample.tray), framed(sample.goal), settings) == report
+}
+
+fn framed(drawing: Str) -> Text {
+  rows = drawing.split(' ').map(row => "#{row}##")
+  edge = "#".repeat(rows[0].size)
+  "{edge} {rows.join(" ")} {edge}"
+}
+
 // Reads the printed start and instructions as the woodworker would, and plays them on the model.
-test "the printed solution can be played, and takes its par" (seed: u64, metric: Metric) {
+test "the printed solution can be played in par, through the printed bottlenecks" (
+  seed: u64,
+  metric: Metric,
+) {
   sample = small_sample(seed)
   model = sample.model()
   paragraphs =
@@ -97,23 +125,47 @@ test "the printed solution can be played, and takes its par" (seed: u64, metric:
     .flat_map(line => line.split_text("   ").map(cell => cell.trim()))
     .filter(cell => not cell.is_empty())
     .sorted_by(cell => cell.cut('.').0.to_int() else panic("a move has a number"))
-  for move in moves {
-    play(model, edit pieces, move.cut_text(". ").1 else panic("a move has a number"))
+  var passed = List<(Text, Position)>()
+  for index, move in moves {
+    positions = play(model, edit pieces, move.cut_text(". ").1 else panic("a move has a number"))
+    expect metric == :moves or positions.size == 1
+    for step, position in positions {
+      when = if step == positions.size - 1 { "after" } else { "during" }
+      passed.push(("{when} {index + 1}", position))
+    }
   }
 
   expect heading.contains(": par {moves.size} ")
   expect model.par(position_in(start), metric == :moves) == moves.size
   expect model.is_solved(pieces.values())
   expect pieces.values().sorted() == position_in(picture_in(pictures, 1))
+
+  bottlenecks = model.bottlenecks(position_in(start))
+  printed = paragraphs[6..].flat_map(band => bottlenecks_in(band))
+  expect printed == passed.filter(((_, position)) => bottlenecks.has(position))
+  expect printed.size == bottlenecks.size
+  expect paragraphs[5].contains(if printed.is_empty() { "No " } else { " {printed.size} " })
 }
 
 fn picture_in(paragraph: Str, column: Int) -> Text {
   paragraph.lines()[1..].map(line => line.words().list()[column]).join(" ")
 }
 
-fn play(model: Model, edit pieces: Map<u8, Piece>, move: Str) {
+// Each has a caption of two words.
+fn bottlenecks_in(band: Str) -> List<(Text, Position)> {
+  var found = List<(Text, Position)>()
+  for column, caption in band.lines()[0].words().list().chunks(2).list() {
+    found.push((caption.join(" "), position_in(picture_in(band, column))))
+  }
+
+  found
+}
+
+// Returns the position after each step.
+fn play(model: Model, edit pieces: Map<u8, Piece>, move: Str) -> List<Position> {
   label = move[0]
   others = pieces.values().filter(piece => piece != pieces[label])
+  var positions = List<Position>()
   for run in move[2..].split_text(", ") {
     (direction, count) = run.cut(' ')
     for _ in 0..((count else "1").to_int() else panic("a count is a number")) {
@@ -121,6 +173,9 @@ fn play(model: Model, edit pieces: Map<u8, Piece>, move: Str) {
       right = Int(direction == "right") - Int(direction == "left")
       pieces[label] = shifted(pieces[label], down, right)
       expect model.fits(pieces[label], others)
+      positions.push(pieces.values().sorted())
     }
   }
+
+  positions
 }
