@@ -206,3 +206,31 @@ test "and in one whose fields are narrow" (
   expect without_solutions(run_survey(puzzle, settings, pace))
     == plain_survey(puzzle, settings, pace.round_size)
 }
+
+// The plain survey takes its seeds from the same packer. Turning a tray puts them in another order,
+// so a family that's missed or counted twice shows up here, in trays too large for the model.
+test "a tray has the same families when it's turned, or when all are mapped" (seed: u64) {
+  var rng = random.new(seed)
+  (width, height) = [(4, 4), (5, 3), (4, 5)][rng.below(3)]
+  sample = random_sample(edit rng, width, height, 2 + rng.below(3), 16)
+  settings = Settings { ..roomy, survey_limit: 20_000, families_kept: 2, starts_kept: 1 }
+  all = run_survey(sample.puzzle(), Settings { ..settings, includes_unsolvable: true })
+  if all.was_cut_short or all.solvable.arrangements > 20_000 { return }
+
+  var count = 0
+  each_packing(sample.puzzle(), [], 1_000_000_000, _ => { count += 1 })
+  expect all.solvable.arrangements + all.unsolvable.arrangements == count
+
+  pace = Pace { ..small_pace(seed), round_size: 100, max_batch_size: 70, stretch_size: 50 }
+  puzzle = puzzle_of(turned(sample.tray), turned(sample.goal))
+  survey = run_survey(puzzle, Settings { ..settings, survey_limit: roomy.survey_limit }, pace)
+  expect survey.drawn == all.drawn and survey.solvable == all.solvable
+  expect survey.hardest.map(family => (family.par, family.size))
+    == all.hardest.map(family => (family.par, family.size))
+}
+
+// Gives a drawing a quarter turn.
+fn turned(drawing: Str) -> Text {
+  rows = drawing.split(' ').list().reversed()
+  List.filled_by(rows[0].size, column => rows.map(row => row[column]).utf8_lossy()).join(" ")
+}
