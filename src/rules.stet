@@ -102,9 +102,22 @@ pub spec fn is_pen(puzzle: Puzzle, shape: Int, room: Cells, pen: Cells) -> Bool 
 pub spec fn can_travel(puzzle: Puzzle, shape: Int, room: Cells, from: Int, to: Int) -> Bool {
   opaque
 
-  every pen: Cells {
-    if has(pen, from) and is_pen(puzzle, shape, room, pen) { has(pen, to) }
-  }
+  // The first half follows from the second. It's for `stet test --coverage`, which would only try a
+  // sample of the pens.
+  tightest = tightest_pen(puzzle, shape, room, from)
+  (has(tightest, to) or not has(tightest, from) or not is_pen(puzzle, shape, room, tightest))
+    and every pen: Cells {
+      if has(pen, from) and is_pen(puzzle, shape, room, pen) { has(pen, to) }
+    }
+}
+
+spec fn tightest_pen(puzzle: Puzzle, shape: Int, room: Cells, from: Int) -> Cells {
+  opaque
+
+  open = cells_where(anchor => fits(puzzle, shape, room, anchor))
+  var pen = cells_where(anchor => anchor == from)
+  for _ in 0..64 { pen |= puzzle.grid.neighbors(pen) & open }
+  pen
 }
 
 // Says that one step, or one move, takes the block that's anchored at `from` to `to`.
