@@ -55,6 +55,7 @@ pub fn find_bottlenecks(
   proof beginning(puzzle, path, detours)
   var bottlenecks = List<Size>(), path_par = start_par, neighbors = List<Arrangement>()
   for index in 0..path.size - 1 {
+    // All the detours from earlier positions have been explored, and those positions judged.
     invariant detours.have_reached(puzzle, path, index)
       and lists_bottlenecks(puzzle, path, index, bottlenecks)
 
@@ -65,8 +66,6 @@ pub fn find_bottlenecks(
     detours.waiting.push(Waiting { par: path_par, number: index }, is_nearer)
     proof leaving_the_path(puzzle, path, before, detours, index, path_par)
     while not detours.waiting.is_empty() {
-      invariant detours.are_exploring(puzzle, path, index, -1)
-
       if detours.explore_one(puzzle, distances, path, index, edit neighbors) == :finds_goal {
         // This way to the goal avoids all the rest of the path.
         proof concluding(puzzle, path, index + 1, bottlenecks)
@@ -106,8 +105,6 @@ inline fn Detours.explore_one(
   position = @seen.arrangements[nearest.number]
   list_neighbors(puzzle, :steps, position, edit neighbors)
   for at, next in neighbors {
-    invariant @are_exploring(puzzle, path, _index, nearest.number)
-      and @seen.arrangements.get(nearest.number) == position
     invariant every i in 0..at { @have_met(puzzle, path, neighbors[i]) }
 
     if puzzle.is_solved(next) {

@@ -234,21 +234,11 @@ pub inline fn Catalog.number_all<T>(
 
     count = min(items.size - done, group_size)
     for i, item in items[done..done + count] {
-      invariant every j in 0..i { abacus.position(j) == position_of(items[done + j]) }
-
       position = position_of(item)
       (abacus.anchors[i], abacus.fields[i]) = (position.anchors, position.shape_fields)
     }
 
-    spec before = out
     @number_group(count, edit abacus, edit out)
-    prove if not @has_fixed_blocks() {
-      every i in done..done + count { out[old out.size + i] == @number(position_of(items[i])) }
-    } by {
-      prove every i in done..done + count {
-        out[before.size + (i - done)] == @number(position_of(items[done + (i - done)]))
-      }
-    }
 
     done += count
   }
@@ -280,7 +270,6 @@ simd fn Catalog.number_group(self, count: Size, edit abacus: Abacus, edit out: L
     invariant out.size == old out.size + i and (old out).is_prefix_of(out)
     invariant every j in 0..i { out[old out.size + j] == @number(loose.position(j)) }
 
-    prove @is_counting(abacus, i, loose.position(i), 0)
     out.push(Int(abacus.links[i] >> row_bits))
   }
 }
@@ -306,11 +295,7 @@ inline fn Abacus.start(edit self, count: Size, link: u64) {
   require count <= group_size
   claim every i in 0..count { @links[i] == link }
 
-  for at in 0..count by lanes {
-    invariant every i in 0..at { @links[i] == link }
-
-    store_row(edit @links, at, [link; lanes])
-  }
+  for at in 0..count by lanes { store_row(edit @links, at, [link; lanes]) }
 }
 
 // Takes the first block out of each arrangement, and notes its column.
@@ -414,10 +399,7 @@ fn Counter.count(edit self, puzzle: Puzzle, rest: Rest) -> Finishes {
 
   // If the limit falls inside, it has to go through again to find where.
   if @known.get(rest) is some(known) and not @reaches_limit(known) { return @pass(known) }
-  if rest.is_hopeless(puzzle) {
-    proof having_no_way(@choices, puzzle, rest, 0)
-    return @pass(Finishes { dead_ends: 1 })
-  }
+  if rest.is_hopeless(puzzle) { return @pass(Finishes { dead_ends: 1 }) }
 
   passed_before = @dead_ends_passed
   var finishes = @count_choices(puzzle, rest, 0)
@@ -445,8 +427,6 @@ fn Counter.count_choices(edit self, puzzle: Puzzle, rest: Rest, first_shape: Siz
 
   cell = first(rest.free)
   for shape in first_shape..puzzle.shapes.size {
-    invariant skips(puzzle, rest, first_shape, shape) and identical(self, old self)
-
     if not rest.can_place(puzzle, cell, shape) {
       proof skipping_a_shape(puzzle, rest, first_shape, shape)
       continue
@@ -572,10 +552,6 @@ fn Linker.check(self, choices: [Choice], whole: Finishes, first_row: u32) -> Boo
   }
 
   for id, row in @rows {
-    invariant every earlier in 0..id {
-      @rows[earlier] == 0 or @has_links(choices, @rows[earlier], earlier, 0)
-    }
-
     if row != 0 and not @check_row(choices, row, id) { return false }
   }
 
@@ -589,8 +565,6 @@ inline fn Linker.check_row(self, choices: [Choice], row: u32, first_choice: Size
 
   var id = first_choice, passed_over: Size = 0
   while id != 0 {
-    invariant @has_links(choices, row, id, passed_over) == @has_links(choices, row, first_choice, 0)
-
     choice = choices[id]
     if max(choice.then, choice.otherwise) >= id or not @check_link(choice, row, passed_over) {
       return false

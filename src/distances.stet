@@ -104,13 +104,10 @@ pub fn Distances.measure(
   plan = Plan { metric, keeps_depths: true, deepest_kept: hardest_kept }
   var search = Search.new(edit atlas, plan, family.solved, family.size)
   while not search.is_finished() {
-    invariant search.plan == plan
-      and search.is_sound(atlas.slider)
-      and search.findings.trail.starts_from(family.solved)
+    // The rounds so far are the beginning of a breadth-first search from the solved positions.
+    invariant search.is_sound(atlas.slider) and search.findings.trail.starts_from(family.solved)
 
-    spec before = search.findings.trail
     search.run_round(edit atlas)
-    proof trail.keeping_sources(before, search.findings.trail, family.solved)
   }
 
   findings = search.into_findings()
@@ -168,7 +165,6 @@ pub fn Distances.par_of(self, puzzle: Puzzle, member: Arrangement) -> Size {
     (position, par) = (nearer, par + 1)
   }
 
-  proof having_a_mark(self, member)
   proof having_a_mark(self, position)
   par
 }

@@ -117,15 +117,9 @@ proof fn adding_the_solved(
   claim are_the_solved(puzzle, findings.trail.positions(), solved)
 
   (all, start, added) = (findings.trail.positions(), findings.size_before, solved[before.size..])
-  prove solved == before + added and are_distinct(findings.latest) and are_distinct(added)
-  prove every position: Arrangement {
-    added.has(position) == (findings.latest.has(position) and meets_goal(puzzle, position))
-  }
 
   prove every position: Arrangement {
     added.has(position)
       == (meets_goal(puzzle, position) and any i in start..all.size { all[i] == position })
   }
-
-  prove every position in added { not all[..start].has(position) and not before.has(position) }
 }

@@ -60,7 +60,6 @@ pub inline fn Table.add(edit self, position: Arrangement) -> Bool {
   @arrangements.push(position)
   if @arrangements.size > @slots.size / 2 {
     slot_count = 2 * @slots.size
-    proof probing.doubling_keeps_powers(@slots.size, slot_count)
     @slots = slots_for(@arrangements, slot_count)
   }
 
@@ -100,7 +99,6 @@ inline fn Table.search(self, position: Arrangement) -> Search {
   mask = number_mask(@slots)
   var slot = home_slot(@slots, position)
   while @slots[slot] != vacant {
-    invariant 0 <= slot < @slots.size
     invariant every passed in 0..@slots.size {
       if is_passed(home_of(@slots.size, position), passed, slot) {
         @slots[passed] != vacant and every number in 0..@arrangements.size {
@@ -128,8 +126,6 @@ fn slots_for(positions: [Arrangement], slot_count: Size) -> List<u32> {
 
   var slots = List.filled(slot_count, vacant)
   for number, position in positions {
-    invariant slots.size == slot_count and can_find(slots, positions[..number])
-
     if positions.get(number + prefetch_distance) is some(later) { prefetch(slots, later) }
     var slot = home_slot(slots, position)
     while slots[slot] != vacant {

@@ -53,6 +53,8 @@ pub inline fn Grid.reachable(self, from: Cells, open: Cells) -> Cells {
   var reached = from
   loop {
     invariant from & ~reached == 0
+
+    // It never leaves a set that would hold the flood.
     invariant every other: Cells {
       if @holds_flood(from, open, other) { reached & ~other == 0 }
     }
@@ -159,10 +161,6 @@ pub proof fn shifting(cells: Cells, count: Cell) {
 
 pub proof fn joining_neighbors(grid: Grid, a: Cells, b: Cells) {
   claim grid.neighbors(a | b) == grid.neighbors(a) | grid.neighbors(b)
-
-  combining(a, b)
-  combining(grid.neighbors(a), grid.neighbors(b))
-  same_cells(grid.neighbors(a | b), grid.neighbors(a) | grid.neighbors(b))
 }
 
 pub proof fn counting_part(whole: Cells, part: Cells) {
@@ -173,10 +171,8 @@ pub proof fn counting_part(whole: Cells, part: Cells) {
   if part != 0 {
     cell = first(part)
     fewer = part & ~only(cell)
-    prove has(part, cell) and fewer < part and fewer & ~whole == 0 by bits
     prove has(whole & ~fewer, cell) and (whole & ~fewer) & ~only(cell) == whole & ~part by bits
     counting_part(whole, fewer)
-    counting_one(part, cell)
     counting_one(whole & ~fewer, cell)
   }
 }

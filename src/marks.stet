@@ -70,8 +70,6 @@ pub inline fn Marks.first_unmarked(self, from: Size, end: Size) -> Size? {
 
   var number = from
   while number < end {
-    invariant from <= number and every passed in from..number { @at(passed) != 0 }
-
     unmarked = ~@word_at(number / word_bits) >> (number % word_bits)
     proof ones_are_passed(@word(number / word_bits), number % word_bits)
     if unmarked != 0 {
@@ -104,13 +102,6 @@ pub inline fn Marks.add(edit self, number: Size, mark: Mark) -> Bool {
   if @slots.is_empty() { return add_to_words(edit @words, number, @width, mark) }
 
   bit = number * @width
-  prove every other: Size {
-    if other != number { are_apart(number, other, @width) }
-  } by {
-    fields_are_apart(number, other, @width)
-  }
-
-  prove is_field(bit % word_bits, @width)
 
   at = slot_for(@slots, bit / word_bits)
   var slot = Slot { index: u32(bit / word_bits), word: @slots[at].word }
@@ -120,7 +111,6 @@ pub inline fn Marks.add(edit self, number: Size, mark: Mark) -> Bool {
   @slots[at] = slot
   if @slots_used > @slots.size / 2 {
     slot_count = 2 * @slots.size
-    proof probing.doubling_keeps_powers(@slots.size, slot_count)
     @rehash(slot_count)
   }
 
@@ -153,16 +143,11 @@ pub simd fn Marks.add_all(edit self, numbers: [Size], mark: Mark) -> List<u32> {
         words.prefetch(later * width / word_bits)
       }
 
-      spec listed = fresh[..count]
       fresh[count] = u32(i)
       count += Int(add_to_words(edit words, number, width, mark))
-      proof one_more_first(old self, numbers, i, mark, listed, fresh[..count])
     }
   } else {
     for i, number in numbers {
-      invariant count <= i
-        and fresh.size == numbers.size
-        and are_firsts(old self, numbers, i, fresh[..count])
       invariant is_marked_with(old self, self, numbers, i, mark)
 
       if numbers.get(i + prefetch_distance) is some(later) {
@@ -237,14 +222,9 @@ fn Marks.rehash(edit self, slot_count: Size) {
     }
   } else {
     @slots = List.filled(slot_count, Slot {})
-    for at, slot in old_slots {
-      invariant @slots.size == slot_count and can_find(@slots)
-      invariant every index: Int { word_in(@slots, index) == word_before(old_slots, at, index) }
-
-      proof one_more_word(old_slots, at)
+    for slot in old_slots {
       if slot.word == 0 { continue }
       place = slot_for(@slots, slot.index)
-      proof writing_a_slot(@slots, place, slot)
       @slots[place] = slot
     }
   }
@@ -260,13 +240,7 @@ inline fn add_to_words(edit words: [u32], number: Size, width: Width, mark: Mark
   }
 
   bit = number * width
-  prove every other: Size {
-    if other != number { are_apart(number, other, width) }
-  } by {
-    fields_are_apart(number, other, width)
-  }
 
-  prove is_field(bit % word_bits, width)
   add_to_word(edit words[bit / word_bits], bit % word_bits, width, mark)
 }
 
@@ -298,7 +272,6 @@ inline fn slot_for(slots: [Slot], index: Size) -> Int {
     at = next_slot(at, slots.size)
   }
 
-  proof reading_a_slot(slots, index, at)
   at
 }
 

@@ -33,7 +33,6 @@ pub inline fn list_neighbors(
   var rest = position
   while rest.anchors != 0 {
     invariant rest.is_part_of(puzzle.bits, position)
-    invariant every next in found { is_neighbor(puzzle, metric, position, next) }
     invariant lists_slides(puzzle, metric, position, ~rest.anchors, found)
 
     spec waiting = rest.anchors

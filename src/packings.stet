@@ -66,21 +66,12 @@ pub fn Rest.around(puzzle: Puzzle, fixed: [Block]) -> Rest {
   for id, shape in puzzle.shapes {
     invariant rest.free == puzzle.floor
       and rest.gaps == puzzle.floor.count_ones() - area_of(puzzle, rest.unplaced, id)
-    invariant every earlier in 0..id {
-      Int(rest.unplaced[earlier]) == puzzle.shapes[earlier].labels.size
-    }
 
-    spec before = rest.unplaced
     rest.unplaced[id] = u8(shape.labels.size)
     rest.gaps -= shape.labels.size * shape.outline.cells.count_ones()
-    proof keeping_area(puzzle, before, rest.unplaced, id)
   }
 
-  for block in fixed {
-    invariant if fixed.is_empty() { rest.is_whole(puzzle) }
-
-    rest = rest.after_placing(puzzle, block.anchor, block.shape)
-  }
+  for block in fixed { rest = rest.after_placing(puzzle, block.anchor, block.shape) }
 
   rest
 }
@@ -155,6 +146,7 @@ pub inline fn Rest.is_hopeless(self, puzzle: Puzzle) -> Bool {
 
   var uncovered = @free
   for id, shape in puzzle.shapes {
+    // No block of the shapes so far could cover any of these cells.
     invariant @leaves_bare(puzzle, uncovered, id)
 
     spec before = uncovered
@@ -180,8 +172,6 @@ inline fn out_of_reach(cells: Cells, anchors: Cells, outline: Cells) -> Cells {
   claim result & ~cells == 0
   claim every anchor in 0..64 {
     if has(anchors, anchor) { (outline <<% anchor) & result == 0 }
-  } by {
-    staying_out_of_reach(result, anchors, outline, anchor)
   }
 
   var uncovered = cells, offsets = outline
@@ -190,8 +180,6 @@ inline fn out_of_reach(cells: Cells, anchors: Cells, outline: Cells) -> Cells {
 
     spec left = offsets
     offset = grid.take_first(edit offsets)
-    proof grid.shifting(anchors, offset)
-    proof grid.combining(uncovered, ~(anchors <<% offset))
     prove every other in 0..64 {
       has(outline & ~offsets, other)
         == (has(outline, other) and (other == offset or has(outline & ~left, other)))

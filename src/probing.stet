@@ -16,8 +16,3 @@ pub spec fn is_power_of_two(count: Size) -> Bool { count > 0 and count & (count 
 pub spec fn is_passed(home: Int, slot: Int, end: Int) -> Bool {
   if home <= end { home <= slot < end } else { slot >= home or slot < end }
 }
-
-pub proof fn doubling_keeps_powers(count: Size, doubled: Size) {
-  require is_power_of_two(count), doubled == 2 * count
-  claim is_power_of_two(doubled) by bits
-}

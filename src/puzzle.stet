@@ -104,8 +104,6 @@ fn group_by_shape(tray: Drawing) -> List<Shape> {
 
   var shapes = List<Shape>()
   for block in tray.blocks {
-    invariant every shape in shapes { shape.lies_on(tray.floor) }
-
     outline = outline_of(tray.grid, block.cells)
     if edit shapes.first_where(shape => shape.outline == outline) is some(shape) {
       shape.labels.push(block.label)
@@ -140,7 +138,6 @@ fn homes_of(tray: Drawing, outline: Outline) -> Cells {
   for anchor in 0..max_cells {
     // A shape that wraps around a side, or falls off the end of the word, gets another outline.
     cells = outline.cells <<% anchor
-    prove cells != 0 and cells.trailing_zeros() == anchor by bits
     if cells & ~tray.floor == 0 and outline_of(tray.grid, cells) == outline {
       homes |= only(anchor)
     }

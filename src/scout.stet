@@ -169,8 +169,6 @@ inline fn Scout.travel(
     @run_round(terrain.atlas, position)
     if @log_seeds(terrain, met, size_before) { trip.ending = :met_seed }
     for number in @journal.numbers[logged_before..] {
-      invariant trip.ending is not :finished(_)
-
       if is_expected(number) & (trip.ending is :gave_up) { trip.ending = :expects(number) }
     }
 
@@ -212,14 +210,8 @@ inline fn Scout.run_round(edit self, atlas: Atlas, _seed: Arrangement) {
   count = min(@queue.size, atlas.pace.round_size)
   @neighbors.clear()
   atlas.slider.expand(:steps, @queue[..count], edit @scratch, edit @neighbors)
-  prove @neighbors[0..] == @neighbors
-    and @queue[..count] == @trail.nodes[@trail.expanded..@trail.expanded + count]
   if count == @queue.size { @queue.clear() } else { @queue.remove_range(0, count) }
-  while (@members.size + @neighbors.size) * slots_per_member > @slot_count {
-    invariant @can_find_members()
-
-    @grow()
-  }
+  while (@members.size + @neighbors.size) * slots_per_member > @slot_count { @grow() }
 
   fresh = @add_neighbors()
   proof going_on(@trail, atlas.slider, _seed, count, @neighbors, fresh, @members, @queue)
@@ -244,8 +236,6 @@ simd fn Scout.add_neighbors(edit self) -> ProofOnly<List<u32>> {
   }
 
   for i, node in neighbors {
-    invariant can_find(slots, first_serial, @members)
-      and are_below(slots, first_serial + @members.size)
     invariant has_listed(old @members, @members, neighbors, i, fresh)
       and has_queued(old @queue, @queue, neighbors, fresh)
 
@@ -253,9 +243,7 @@ simd fn Scout.add_neighbors(edit self) -> ProofOnly<List<u32>> {
       slots.prefetch(home_slot(slots, later.position()))
     }
 
-    spec before = (@members, fresh)
     slot = slot_for(slots, first_serial, @members, node.position())
-    proof looking(slots, first_serial, @members, node.position(), slot)
     if Int(slots[slot]) < first_serial {
       proof filling_a_slot(slots, first_serial, @members, node.position(), slot)
       slots[slot] = u32(first_serial + @members.size)
@@ -263,8 +251,6 @@ simd fn Scout.add_neighbors(edit self) -> ProofOnly<List<u32>> {
       @queue.push(node)
       spec fresh += [u32(i)]
     }
-
-    proof listing_one_more(old @members, before.0, @members, neighbors, i, before.1, fresh)
   }
 
   proof_only(fresh)
@@ -282,8 +268,6 @@ inline fn slot_for(
 
   var slot = home_slot(slots, position)
   while Int(slots[slot]) >= first_serial {
-    invariant 0 <= slot < slots.size and passes_others(slots, first_serial, members, position, slot)
-
     if members[Int(slots[slot]) - first_serial] == position { break }
     slot = next_slot(slot, slots.size)
   }
@@ -309,12 +293,7 @@ inline fn Scout.fill_slots(edit self) {
 
   edit slots = @slots[..@slot_count]
   for index, member in @members {
-    invariant can_find(slots, @first_serial, @members[..index])
-      and are_below(slots, @first_serial + index)
-
     slot = slot_for(slots, @first_serial, @members, member)
-    prove Int(slots[slot]) < @first_serial and @members[..index] + [member] == @members[..index + 1]
-    proof filling_a_slot(slots, @first_serial, @members[..index], member, slot)
     slots[slot] = u32(@first_serial + index)
   }
 }
@@ -323,7 +302,6 @@ fn Scout.grow(edit self) {
   proved require flat_table.are_distinct(@members)
   claim @can_find_members()
 
-  proof quadrupling(@slot_count)
   @slot_count *= 4
   if @slots.size < @slot_count { @slots.grow_to(@slot_count, 0) }
   @first_serial += @members.size

@@ -182,14 +182,12 @@ pub fn Search.new(edit atlas: Atlas, plan: Plan, sources: [Arrangement], min_siz
   search.findings.use_catalog(edit atlas, plan, min_size)
   var done: Size = 0
   while done < sources.size {
-    invariant search.plan == plan and search.ahead.is_empty() and search.findings.size_before == 0
     invariant search.findings.are_true(atlas.slider, plan)
       and search.findings.depth == 0
       and search.findings.trail.expanded == 0
     invariant search.queue.follows(search.findings.trail)
       and search.queue.end == search.findings.size
       and search.queue.cursor() == 0
-    invariant done <= sources.size and search.findings.trail.starts_from(sources[..done])
 
     spec before = search.findings.trail
     round = sources[done..min(done + atlas.pace.round_size, sources.size)]
@@ -197,7 +195,6 @@ pub fn Search.new(edit atlas: Atlas, plan: Plan, sources: [Arrangement], min_siz
     spec made = batches
     search.findings.sift(proof_only(atlas.slider), plan, proof_only(0), edit batches)
     proof adding_sources(before, search.findings.trail, sources, done, round, made)
-    proof following_on(search.queue, before, search.findings.trail)
     search.queue.add(proof_only(search.findings.trail), batches)
     done += round.size
   }
@@ -222,8 +219,6 @@ fn source_batches(
 
   prove every i in 0..sources.size {
     i / size < batches.size and has_node(batches[i / size].nodes, sources[i])
-  } by {
-    prove i / size * size <= i < i / size * size + size
   }
 
   batches
@@ -243,7 +238,6 @@ fn source_batch(
   claim every node in result.nodes { sources.has(node.position()) }
 
   nodes = sources[start..end].map(source => atlas.slider.node_of(source))
-  prove every i in start..end { nodes[i - start].position() == sources[i] }
   batch_of(atlas, plan, catalog, 0, proof_only(Span { start: 0, end: 0 }), nodes)
 }
 
@@ -265,7 +259,6 @@ pub fn Search.run_round(edit self, edit atlas: Atlas) {
 
   var batches = @next_batches(edit atlas)
   spec before = @findings.trail
-  spec made = batches
   @findings.begin_round(proof_only(atlas.slider), proof_only(@plan))
   if @queue.waiting < atlas.pace.round_size {
     @findings.sift(proof_only(atlas.slider), @plan, proof_only(@queue.cursor()), edit batches)
@@ -274,7 +267,6 @@ pub fn Search.run_round(edit self, edit atlas: Atlas) {
     @sift_and_look_ahead(atlas, edit batches)
   }
 
-  proof deepening(before, @findings.trail, made)
   @queue.add(proof_only(@findings.trail), batches)
 }
 
@@ -313,12 +305,7 @@ fn number_batches(catalog: Catalog, edit batches: [Batch]) {
   proved require not catalog.has_fixed_blocks()
   claim every i in 0..batches.size { batches[i].is_numbered_copy((old batches)[i], catalog) }
 
-  for i in 0..batches.size {
-    invariant every j in 0..i { batches[j].is_numbered_copy((old batches)[j], catalog) }
-    invariant every j in i..batches.size { batches[j] == (old batches)[j] }
-
-    batches[i].numbers = numbers_of(catalog, batches[i].nodes)
-  }
+  for i in 0..batches.size { batches[i].numbers = numbers_of(catalog, batches[i].nodes) }
 }
 
 // The next round is full without these batches, so it needn't wait for them. The same cores compact
@@ -350,19 +337,7 @@ inline fn Search.sift_and_look_ahead(edit self, atlas: Atlas, edit batches: List
   )
 
   @ahead = made
-  spec done = @ahead
   compacted = @ahead.split_off(jobs.size)
-  proof doing_jobs(
-    @queue,
-    jobs,
-    @ahead,
-    atlas.slider,
-    @plan,
-    catalog,
-    trail,
-    @queue.round_end(atlas.pace),
-  )
-  prove every k in 0..compacted.size { compacted[k] == done[jobs.size + k] }
   @queue.replace_from(first_uncompacted, trail, compacted)
   @queue.drop_round(atlas.pace, trail)
   proof following_on(@queue, trail, @findings.trail)
@@ -385,7 +360,6 @@ inline fn Findings.begin_round(edit self, _slider: ProofOnly<Slider>, _plan: Pro
 
   @latest.clear()
   @size_before = proof_only(@size)
-  prove are_latest(@trail, @size, @latest, _slider.puzzle, _plan)
 }
 
 simd fn batch_of(
@@ -410,11 +384,8 @@ inline fn wanted_among(puzzle: Puzzle, plan: Plan, nodes: [Node]) -> List<(u32, 
   var wanted = List<(u32, Arrangement)>()
   if plan.wanted == :nothing { return wanted }
   for index, node in nodes {
-    invariant are_wanted(wanted, puzzle, plan, nodes, index)
-
     if plan.wanted == :everything or puzzle.is_solved(node.position()) {
       wanted.push((u32(index), node.position()))
-      prove Int(wanted[wanted.size - 1].0) == index
     }
   }
 
@@ -451,17 +422,12 @@ fn Findings.sift(
   claim if old @depth == 0 and every batch in old batches { batch.depth == 0 } { @depth == 0 }
 
   for i in 0..batches.size {
-    invariant @are_true(slider, plan) and identical(@visited.catalog(), (old @visited).catalog())
     invariant @has_sifted(old self, (old batches)[..i], batches[..i])
       and @trail.expanded == edge(old batches, old @trail.expanded, i)
-    invariant every j in i..batches.size { batches[j] == (old batches)[j] }
-    invariant if old @depth == 0 and every batch in old batches { batch.depth == 0 } { @depth == 0 }
 
     spec before = (self, batches)
     proof staying_due(old batches, slider, plan, @visited.catalog(), old @trail, @trail)
     @sift_batch(slider, plan, edit batches[i])
-    prove batches[..i + 1] == before.1[..i] + [batches[i]]
-      and (old batches)[..i + 1] == (old batches)[..i] + [(old batches)[i]]
     proof sifting_one_more(
       old self,
       before.0,
@@ -494,7 +460,6 @@ inline fn Findings.sift_batch(edit self, slider: ProofOnly<Slider>, plan: Plan, 
     plan.mark_for(batch.depth),
   )
   batch.size = batch.fresh.size
-  proof finding_new(old @visited, slider.puzzle, plan, @trail, batch.nodes, batch.fresh)
   proof trails.sifting(
     @trail, slider, plan.metric, batch.span.end, batch.depth, batch.nodes, batch.fresh,
   )
@@ -545,17 +510,8 @@ inline fn Findings.keep_deepest(edit self, plan: Plan, _before: ProofOnly<Trail>
   @deepest_count += batch.fresh.size
   for k, index in batch.fresh.first_items(plan.deepest_kept - @deepest.size) {
     invariant kept.is_prefix_of(@deepest) and @deepest.size == kept.size + k
-    invariant every j in kept.size..@deepest.size {
-      @deepest[j] == @trail.nodes[_before.size() + j - kept.size].position()
-    }
 
     @deepest.push(batch.nodes[index].position())
-  }
-
-  prove every i in 0.._before.size() {
-    @trail.nodes[i] == _before.nodes[i]
-      and @trail.depths[i] == _before.depths[i]
-      and _before.depths[i] <= _before.depth()
   }
 }
 

@@ -25,13 +25,10 @@ fn Queue.add(edit self, _trail: ProofOnly<Trail>, take batches: List<Batch>) {
       and @cursor() == (old self).cursor()
 
     if batch.size == 0 { continue }
-    spec before = self
-    spec added = batch
     @last_added += 1
     @waiting += batch.size
     @end += batch.size
     @batches.push_back(batch)
-    proof queueing(before, self, _trail, added)
   }
 }
 
@@ -45,10 +42,8 @@ fn Queue.drop_round(edit self, pace: Pace, _trail: ProofOnly<Trail>) {
   while @batches.first() is some(batch) and batch.size <= @taken {
     invariant @holds(_trail)
 
-    spec before = self
     @taken -= batch.size
     _ = @batches.pop_front()
-    proof dequeueing(before, self, _trail)
   }
 }
 
@@ -65,12 +60,7 @@ fn Queue.replace_from(
 
   claim @follows(_trail)
 
-  for k, batch in take compacted {
-    invariant @batches.size == old @batches.size
-    invariant every i in 0..@batches.size { @batches[i].can_replace((old @batches)[i], _trail) }
-
-    @batches[first + k] = batch
-  }
+  for k, batch in take compacted { @batches[first + k] = batch }
 
   proof replacing(old self, self, _trail)
 }
@@ -99,13 +89,11 @@ fn Queue.next_jobs(self, pace: Pace, _trail: ProofOnly<Trail>) -> List<Job> {
       invariant job.count == 0 or @is_job(job, _trail)
 
       count = min(goal - job.count, @batches[batch].size - offset)
-      prove @batches[batch].is_kept(_trail) and count > 0
       job.count += count
       offset += count
       if offset == @batches[batch].size { (batch, offset) = (batch + 1, 0) }
     }
 
-    proof planning_a_job(self, jobs, job, _trail, start)
     left -= job.count
     jobs.push(job)
   }
@@ -179,11 +167,6 @@ simd fn Queue.expand(
   proof expanding_nothing(atlas.slider, plan.metric, _trail.nodes[span.start..span.start], nodes)
   while left > 0 {
     invariant left <= job.count and (left == 0 or @is_at(at, offset, span.end - left))
-    invariant atlas.slider.is_expansion(
-      plan.metric,
-      _trail.nodes[span.start..span.end - left],
-      nodes,
-    )
 
     batch = @batches[at]
     end = min(offset + left, batch.size)
@@ -204,9 +187,6 @@ simd fn Queue.expand(
       parents,
       nodes[before.size..],
     )
-    prove before + nodes[before.size..] == nodes
-    prove _trail.nodes[span.start..span.end - left] + parents
-      == _trail.nodes[span.start..span.end - left + end - offset]
     left -= end - offset
     (at, offset) = (at + 1, 0)
   }

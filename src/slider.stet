@@ -136,8 +136,6 @@ fn Tables.check(self, puzzle: Puzzle) -> Bool {
   width = puzzle.grid.width
   if @strides != [u64.wrap(-width), u64.wrap(-1), 1, u64(width)] { return false }
   for id in 0..puzzle.shapes.size {
-    invariant every earlier in 0..id { @fit_shape(puzzle, earlier) }
-
     if not @check_shape(puzzle, id) { return false }
   }
 
@@ -246,7 +244,7 @@ pub inline fn Slider.expand(
   proof expanding_nothing(self, metric, nodes[..0], out[out.size..])
   var done: Size = 0
   while done < nodes.size {
-    invariant done <= nodes.size and (old out).is_prefix_of(out)
+    // Cutting the nodes into groups changes neither the children nor their order.
     invariant @is_expansion(metric, nodes[..done], out[old out.size..])
 
     spec before = out
@@ -265,8 +263,6 @@ pub inline fn Slider.expand(
       group,
       out[before.size..],
     )
-    prove nodes[..done] + group == nodes[..done + group.size]
-    prove before[old out.size..] + out[before.size..] == out[old out.size..]
     done += group.size
   }
 }
@@ -415,7 +411,6 @@ inline fn Scratch.set_pending(edit self, at: Size, pending: Row) -> u64 {
     active |= if pending[k] != 0 { u64(1) << k } else { 0 }
   }
 
-  proof grid.shifting(active, at)
   active <<% at
 }
 
@@ -429,8 +424,6 @@ inline fn Walk.over(active: u64, node_count: Size, _pending: ProofOnly<[u64; gro
   claim result.is_through(_pending, node_count) and result.picks.is_empty()
 
   kept = if node_count < group_size { active & (only(node_count) - 1) } else { active }
-  prove every i in 0..64 { has(kept, i) == (i < node_count and has(active, i)) }
-  prove kept == 0 or has(kept, first(kept))
   Walk { active: kept }
 }
 
@@ -450,7 +443,6 @@ inline fn Walk.next(edit self, pending: [u64; group_size], _node_count: Size) ->
   @active &= @active - u64(Int(is_last))
   @picks = proof_only(@picks + [Pick { index, bit: left.trailing_zeros() }])
   proof walking_on(old self, self, pending, _node_count, left)
-  prove @picks[old @picks.size].index == index
   (index, left)
 }
 

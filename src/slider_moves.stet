@@ -25,16 +25,11 @@ simd fn Slider.expand_slides(
   moving = moving_anchors(scratch.movers[..mover_count])
   proof listing_the_awake(self, metric, nodes, movers, moving)
   var turn = Turn {}
-  proof starting_a_turn(self, metric, nodes, movers, turn)
   while turn.mover < mover_count {
-    invariant mover_count <= scratch.movers.size and scratch.movers[..mover_count] == movers
-    invariant turn.is_among(movers) and (old out).is_prefix_of(out)
     invariant out.size == old out.size + turn.slides.size
       and @are_slid(metric, nodes, turn.slides, out, old out.size)
 
-    spec done = turn.slides
     count = @pick_slides(proof_only(metric), nodes, mover_count, moving, edit turn, edit scratch)
-    proof sliding_more(self, metric, nodes, done, turn.slides, out, old out.size)
     @make_slides(
       metric,
       scratch,
@@ -54,14 +49,7 @@ inline fn moving_anchors(movers: [Mover]) -> [u64; group_size] {
   claim every mover in movers { mover.index < 64 and has(result[mover.index], mover.anchor) }
 
   var moving = [u64(0); group_size]
-  for at, mover in movers {
-    invariant every i in 0..at {
-      movers[i].index < 64 and has(moving[movers[i].index], movers[i].anchor)
-    }
-
-    proof grid.combining(moving.get(mover.index) else 0, only(mover.anchor % 64))
-    moving[mover.index] |= only(mover.anchor)
-  }
+  for mover in movers { moving[mover.index] |= only(mover.anchor) }
 
   moving
 }
@@ -93,14 +81,6 @@ inline fn Slider.pick_slides(
 
   var count: Size = 0
   while count < group_size and turn.mover < mover_count {
-    invariant turn.is_among(scratch.movers[..mover_count])
-    invariant (old turn.slides).is_prefix_of(turn.slides)
-      and turn.slides.size == old turn.slides.size + count
-      and count <= group_size
-    invariant every i in 0..count {
-      @is_set(_metric, scratch, i, nodes, turn.slides[old turn.slides.size + i])
-    }
-
     spec before = turn
     mover = scratch.movers[turn.mover]
     left = mover.targets & ~turn.made
@@ -191,22 +171,16 @@ simd fn Slider.find_movers(self, metric: Metric, nodes: [Node], edit scratch: Sc
   room = nodes.size * @block_count
   if scratch.movers.size < room { scratch.movers.grow_to(room, Mover {}) }
   var walk = Walk.over(active, nodes.size, proof_only(scratch.pending)), mover_count: Size = 0
-  proof listing_no_movers(self, metric, nodes, walk.picks, scratch.movers[..0])
   while walk.active != 0 {
-    invariant scratch.pending == pending
-      and walk.is_through(pending, nodes.size)
-      and mover_count <= scratch.movers.size
     invariant @lists_movers(metric, nodes, walk.picks, scratch.movers[..mover_count])
 
     spec done = walk.picks.size
     count = scratch.pick_blocks(nodes, edit walk)
     @find_targets(metric, count, proof_only(nodes), proof_only(walk.picks[done..]), edit scratch)
     for k in 0..count {
-      invariant mover_count <= scratch.movers.size
       invariant @lists_movers(metric, nodes, walk.picks[..done + k], scratch.movers[..mover_count])
 
       spec listed = scratch.movers[..mover_count]
-      prove @has_targets(metric, scratch, k, nodes, walk.picks[done + k])
       mover = Mover {
         targets: scratch.picked_left[k],
         index: u8(scratch.picked_masks[k]),
@@ -243,11 +217,9 @@ inline fn Slider.find_loose_blocks(self, nodes: [Node], edit scratch: Scratch) -
 
   var active: u64 = 0, at: Size = 0
   while at < nodes.size {
-    invariant every i in 0..min(at, nodes.size) { scratch.pending[i] == @unmarked_loose(nodes[i]) }
     invariant every i in 0..64 { has(active, i) == (i < at and scratch.pending[i] != 0) }
 
     found = scratch.set_pending(at, @loose_anchors(scratch.node_row(nodes, at)))
-    proof grid.combining(active, found)
     active |= found
     at += lanes
   }
@@ -287,10 +259,6 @@ inline fn Scratch.pick_blocks(edit self, nodes: [Node], edit walk: Walk) -> Size
 
   var count: Size = 0
   while count < group_size and walk.active != 0 {
-    invariant walk.is_through(@pending, nodes.size) and (old walk.picks).is_prefix_of(walk.picks)
-    invariant walk.picks.size == old walk.picks.size + count and count <= group_size
-    invariant every i in 0..count { @has_block(i, nodes, walk.picks[old walk.picks.size + i]) }
-
     (index, left) = walk.next(@pending, nodes.size)
     @picked[count] = nodes[index]
     @picked_left[count] = left
@@ -327,9 +295,6 @@ inline fn Slider.find_targets(
 
     anchors = lowest_bits(row_at(scratch.picked_left, at))
     targets = @awake_targets(metric, NodeRow.at(scratch.picked, at), anchors)
-    prove every i in at..min(at + lanes, count) {
-      @are_targets(metric, scratch.picked[i], Int(anchors[i - at]), targets[i - at])
-    }
 
     store_row(edit scratch.picked_anchors, at, anchors)
     store_row(edit scratch.picked_left, at, targets)
@@ -447,9 +412,7 @@ inline fn Slider.flood(self, metric: Metric, from: Row, open: Row, quietly_open:
   }
 
   var floods = Floods { reached: from, quietly_reached: from, ring: from }
-  prove floods.are_spreading(@grid, from, open, quietly_open) by {
-    starting_floods(@grid, floods, from, open, quietly_open)
-  }
+  prove floods.are_spreading(@grid, from, open, quietly_open)
 
   if metric == :steps {
     floods.spread(@grid, proof_only(from), open, quietly_open)
@@ -457,13 +420,7 @@ inline fn Slider.flood(self, metric: Metric, from: Row, open: Row, quietly_open:
   }
 
   loop {
-    invariant floods.are_spreading(@grid, from, open, quietly_open)
-
-    for _ in 0..4 {
-      invariant floods.are_spreading(@grid, from, open, quietly_open)
-
-      floods.spread(@grid, proof_only(from), open, quietly_open)
-    }
+    for _ in 0..4 { floods.spread(@grid, proof_only(from), open, quietly_open) }
 
     if is_blank(floods.ring) { return floods }
   }

@@ -15,14 +15,10 @@ simd fn Slider.expand_steps(self, nodes: [Node], edit scratch: Scratch, edit out
   active = @find_steps(nodes, edit scratch)
   var walk = Walk.over(active, nodes.size, proof_only(scratch.pending))
   while walk.active != 0 {
-    invariant every i in 0..nodes.size { @has_steps(scratch, nodes[i], i) }
-    invariant walk.is_through(scratch.pending, nodes.size) and (old out).is_prefix_of(out)
     invariant out.size == old out.size + walk.picks.size
       and @are_stepped(nodes, walk.picks, out, old out.size)
 
-    spec done = walk.picks
     count = @pick_steps(nodes, edit walk, edit scratch)
-    proof picking_more(self, nodes, done, walk.picks, out, old out.size)
     @make_steps(
       scratch,
       count,
@@ -50,12 +46,10 @@ inline fn Slider.find_steps(self, nodes: [Node], edit scratch: Scratch) -> u64 {
 
     if nodes.size - at <= max_lone_nodes {
       found = @find_lone_steps(nodes[at], at, edit scratch)
-      proof grid.combining(active, found)
       active |= found
       at += 1
     } else {
       found = @find_row_steps(scratch.node_row(nodes, at), at, edit scratch)
-      proof grid.combining(active, found)
       active |= found
       at += lanes
     }
@@ -74,14 +68,7 @@ inline fn Slider.find_row_steps(self, row: NodeRow, at: Size, edit scratch: Scra
 
   var open: Row = [0; lanes], scan = @scan(row)
   for count in 0..@block_count {
-    invariant @has_scanned(scan, row, count)
-      and every i in 0..at { keeps_steps(old scratch, scratch, i) }
     invariant every k in 0..8 { @has_gathered(open[k], row.node(k), count) }
-    invariant every k in 0..8 {
-      every j in 0..count {
-        Int(scratch.anchors[j][at + k]) == nth_anchor(row.node(k).position(), 4, j)
-      }
-    }
 
     (anchors, directions) = @next_blocks(edit scan, proof_only(row), count)
     store_row(edit scratch.anchors[count], at, anchors)
@@ -119,8 +106,6 @@ inline fn Slider.find_lone_steps(self, node: Node, index: Cell, edit scratch: Sc
   steps = row_of(k => (low[k] | (high[k] <<% 32)) <<% (4 * k))
   var open: u64 = 0
   for k in 0..lanes {
-    invariant @has_joined(open, node, k)
-
     proof joining(self, open, low[k], high[k], node, k)
     open |= steps[k]
   }
@@ -235,7 +220,6 @@ inline fn Slider.make_steps(
   var at: Size = 0
   while at < count {
     invariant (old out).is_prefix_of(out) and out.size == old out.size + min(at, count)
-    invariant @are_stepped(_nodes, _picks, out, _start)
 
     children = @after_steps(
       NodeRow.at(scratch.picked, at),
@@ -243,9 +227,6 @@ inline fn Slider.make_steps(
       row_at(scratch.picked_masks, at),
       row_at(scratch.picked_left, at),
     )
-    prove every i in at..min(at + lanes, count) {
-      @is_stepped(_nodes, _picks[_picks.size - count + i], children.node(i - at))
-    }
 
     children.add_to(edit out, min(count - at, lanes))
     at += lanes

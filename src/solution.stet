@@ -64,17 +64,16 @@ pub fn solve(puzzle: Puzzle, distances: Distances, start: Arrangement, par: Size
   for par_after in reverse 0..par {
     invariant moves.size == par - par_after and are_moves(puzzle, distances.metric, start, moves)
     invariant position == after_moves(start, moves, moves.size)
-    invariant distances.members.has(position)
-      and has_par(puzzle, distances.metric, position, par_after)
+
+    // Each move lowers the true par by one, so the last ends solved.
+    invariant has_par(puzzle, distances.metric, position, par_after)
 
     move = shortest_move(puzzle, distances, position, par_after)
       else panic("an arrangement gets its par from a neighbor whose par is one less")
-    proof making_one_more_move(puzzle, distances.metric, start, moves, move)
     position = move[move.size - 1].after
     moves.push(move)
   }
 
-  proof rules.having_a_par(puzzle, distances.metric, position, 0)
   moves
 }
 
@@ -83,12 +82,7 @@ pub fn path_of(start: Arrangement, moves: [Move]) -> List<Arrangement> {
   claim result == positions_of(start, moves)
 
   var path: List<Arrangement> = [start]
-  for i, move in moves {
-    invariant path == positions_of(start, moves[..i])
-
-    prove moves[..i + 1][..i] == moves[..i]
-    path.extend(move.map(step => step.after))
-  }
+  for move in moves { path.extend(move.map(step => step.after)) }
 
   path
 }
@@ -132,7 +126,6 @@ fn shortest_move(
       var targets = rings[length]
       while targets != 0 {
         invariant every cell in 0..64 { not has(targets, cell) or has(rings[length], cell) }
-        invariant every move in candidates { lowers(distances, position, par_after, move) }
 
         target = grid.take_first(edit targets)
         if distances.par_beside(others.with_block(puzzle.bits, target, shape), par_after + 1)
@@ -172,7 +165,6 @@ fn rings_around(grid: Grid, center: Cell, open: Cells) -> List<Cells> {
     invariant (if rings.is_empty() { ring } else { rings[0] }) == only(center)
       and outside & ~open == 0
       and ring & ~open == 0
-    invariant every inner in rings { inner & ~open == 0 }
 
     rings.push(ring)
     outside &= ~ring
@@ -196,8 +188,6 @@ fn route(
   var steps = List.filled(inner_rings.size, Step { from: target, to: target, after: others })
   var to = target
   for i, ring in reverse inner_rings {
-    invariant steps.size == inner_rings.size
-      and goes_through(puzzle, others, shape, inner_rings, target, steps, i)
     invariant to == if i == steps.size { target } else { steps[i].from }
 
     from = step_back(puzzle, to, ring)
@@ -213,8 +203,5 @@ inline fn step_back(puzzle: Puzzle, to: Cell, ring: Cells) -> Cell {
 
   around = puzzle.grid.neighbors(only(to))
   from = first(around & ring)
-  prove has(around, from) and has(ring, from) by bits
-  proof rules.adjacent_cells(puzzle, only(to))
-  proof rules.stepping_back(puzzle, from, to)
   from
 }

@@ -136,8 +136,6 @@ pub fn run_survey(puzzle: Puzzle, settings: Settings, pace: Pace = Pace {}) -> S
       survey.sweep(settings, seeds, edit progress)
     } else {
       each_packing(puzzle, fixed, settings.survey_limit, seed => {
-        invariant identical(progress.atlas.puzzle, puzzle) and survey.is_true(puzzle, settings)
-
         if progress.seeds_met.has(seed) { return }
         progress.check_limit(settings)
         _ = survey.explore(settings, seed, edit progress)
@@ -257,8 +255,6 @@ fn Survey.rank(
   }
 
   proof rules.counting_members(family.members, family.solved, member => meets_goal(puzzle, member))
-  prove ranked.describes(puzzle, settings.metric, Group { members: family.members }.members)
-  prove ranked.is_true(puzzle, settings.metric)
   @hardest.insert(place, ranked)
   @hardest.truncate(settings.families_kept)
 }
@@ -283,9 +279,9 @@ fn solved_start(puzzle: Puzzle, distances: Distances, position: Arrangement) -> 
   proved require identical(distances.puzzle, puzzle), distances.hardest.has(position)
 
   // A start has the family's hardest par, and its solution has as many moves.
-  claim has_par(puzzle, distances.metric, position, distances.hardest_par)
   claim result.position == position
-    and result.is_true(puzzle, distances.metric, distances.hardest_par)
+    and has_par(puzzle, distances.metric, result.position, distances.hardest_par)
+  claim result.is_true(puzzle, distances.metric, distances.hardest_par)
 
   par = distances.hardest_par
   moves = solve(puzzle, distances, position, par)

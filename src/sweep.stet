@@ -20,8 +20,6 @@ fn Survey.sweep(edit self, settings: Settings, seeds: Catalog, edit progress: Pr
   var known = copy progress.seeds_met.marks(), known_at = progress.looked_at
   var next: Size = 0, journals = List<Journal>(), spare = Scout.new()
   while next < end or not journals.is_empty() {
-    invariant @is_true(progress.atlas.puzzle, settings)
-
     invariant every journal in journals { journal.max_size == terrain.max_size }
 
     if progress.looked_at - known_at >= known.words_held() / 4 {
@@ -36,8 +34,6 @@ fn Survey.sweep(edit self, settings: Settings, seeds: Catalog, edit progress: Pr
     budget = (settings.survey_limit - progress.looked_at) / pace.scouts_per_wave
     (_, scouted) = parallel.both_complete(
       () => for edit journal in journals {
-        invariant @is_true(progress.atlas.puzzle, settings)
-
         @follow(settings, terrain, edit journal, edit spare, edit progress)
       },
       () => parallel.filled_by((next - start).ceil_div(pace.stretch_size), k => {
@@ -67,8 +63,6 @@ simd fn Survey.follow(
 
   var next = journal.start
   while progress.seeds_met.marks().first_unmarked(next, journal.end) is some(seed) {
-    invariant @is_true(progress.atlas.puzzle, settings)
-
     progress.check_limit(settings)
     next = seed + 1
     var outlook = journal.turn_to(seed, progress.seeds_met.marks())

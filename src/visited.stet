@@ -59,7 +59,6 @@ pub fn Visited.renumber(
   proof listing(self, table, listed_marks)
   var marks = Marks.new(catalog.size, width)
   for i, position in table.arrangements {
-    invariant marks.width == width
     invariant every other: Arrangement {
       if is_legal(_puzzle, other) {
         marks.at(catalog.number(other))
@@ -121,23 +120,11 @@ fn add_to_list(edit table: Table, edit marks: List<u8>, nodes: [Node], mark: Mar
 
   var fresh = List<u32>()
   for i, node in nodes {
-    invariant has_listed(old table.arrangements, table.arrangements, nodes, i, fresh)
-
     if nodes.get(i + flat_table.prefetch_distance) is some(later) {
       table.prefetch(later.position())
     }
 
-    spec before = (table.arrangements, fresh)
     if table.add(node.position()) { fresh.push(u32(i)) }
-    proof listing_one_more(
-      old table.arrangements,
-      before.0,
-      table.arrangements,
-      nodes,
-      i,
-      before.1,
-      fresh,
-    )
   }
 
   marks.grow_to(table.size(), u8(mark))

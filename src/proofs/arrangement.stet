@@ -82,9 +82,7 @@ proof fn adding_beside(
   require not has(rest.anchors, anchor), shape < 1 << bits
   require (rest.block_count() + 1) * bits <= word_bits
   claim rest.plus(bits, anchor, shape).block_at(bits, cell)
-      == if cell == anchor { shape } else { rest.block_at(bits, cell) } by {
-    cases bits
-  }
+    == if cell == anchor { shape } else { rest.block_at(bits, cell) }
 
   rank_after_adding(rest.anchors, anchor, anchor)
   rank_after_adding(rest.anchors, anchor, cell)
@@ -115,8 +113,6 @@ pub proof fn removing_a_block(whole: Arrangement, bits: FieldBits, anchor: Cell)
   prove others | only(anchor) == whole.anchors and not has(others, anchor) by bits
   counting_an_anchor(others, anchor)
   rank_after_adding(others, anchor, anchor)
-  ranks_differ(whole.anchors, anchor, anchor)
-  prove rank(whole.anchors, anchor) * bits + bits <= whole.block_count() * bits by { cases bits }
   removing_a_field(
     whole.shape_fields,
     bits,
@@ -194,5 +190,4 @@ pub proof fn reading_a_block(whole: Arrangement, bits: FieldBits, anchor: Cell) 
     == Int((whole.shape_fields >> (rank(whole.anchors, anchor) * bits)) & ((u64(1) << bits) - 1))
 
   ranks_differ(whole.anchors, anchor, anchor)
-  prove rank(whole.anchors, anchor) * bits < word_bits by { cases bits }
 }

@@ -71,15 +71,6 @@ proof fn following_the_path(
   }
 }
 
-proof fn avoiding(puzzle: Puzzle, start: Arrangement, end: Arrangement, avoided: Arrangement) {
-  require gets_around(puzzle, start, end, avoided), meets_goal(puzzle, end)
-  claim not is_bottleneck(puzzle, start, avoided)
-
-  prove every route: Route {
-    if route.joins(puzzle, :steps, start, end) { route.solves(puzzle, :steps, start) }
-  }
-}
-
 // Says that a number is off the path, or on it before `end`.
 spec fn Detours.is_inside(self, path: [Arrangement], end: Int, number: Int) -> Bool {
   0 <= number < @seen.arrangements.size and (number < end or number >= path.size)
@@ -205,13 +196,10 @@ proof fn being_the_only_way(
   claim false
 
   seen = detours.seen.arrangements
-  prove seen[0] == path[0] and seen[index] == path[index] and not meets_goal(puzzle, path[0])
   prove every i in 0..route.positions.size {
     not meets_goal(puzzle, route.positions[i]) and any number in 0..seen.size {
       seen[number] == route.positions[i] and detours.is_inside(path, index, number)
     }
-  } by {
-    if i > 0 { prove detours.have_met(puzzle, path, route.positions[i]) }
   }
 }
 
@@ -234,19 +222,14 @@ proof fn judging(
   )
 
   farthest = detours.farthest_rejoined
-  prove detours.get_around(puzzle, path, index) and index <= farthest
   if index > 0 and farthest == index {
     prove every route: Route {
       if route.solves(puzzle, :steps, path[0]) and not route.positions.has(path[index]) { false }
     } by {
       being_the_only_way(puzzle, path, detours, index, route)
     }
-
-    prove is_bottleneck(puzzle, path[0], path[index])
-    prove (indexes + [index])[indexes.size] == index
   } else if index > 0 {
     following_the_path(puzzle, path, farthest, path.size - 1, path[index])
-    avoiding(puzzle, path[0], path[path.size - 1], path[index])
   }
 }
 
@@ -313,12 +296,8 @@ proof fn stepping_out(
   claim every later in index + 1..path.size {
     if path[later] != next { gets_around(puzzle, path[0], next, path[later]) }
   } by {
-    prove detours.get_around(puzzle, path, index + 1)
-      and detours.is_inside(path, index + 1, current)
     going_on(puzzle, path[0], detours.seen.arrangements[current], next, path[later])
   }
-
-  prove detours.get_around(puzzle, path, index + 1)
 
   rules.being_neighbors(puzzle, :steps, detours.seen.arrangements[current], next)
 }
@@ -335,9 +314,7 @@ proof fn finding_the_goal(
     current < detours.seen.arrangements.size
   require is_neighbor(puzzle, :steps, detours.seen.arrangements[current], next),
     meets_goal(puzzle, next)
-  claim every later in index + 1..path.size { not is_bottleneck(puzzle, path[0], path[later]) } by {
-    if path[later] != next { avoiding(puzzle, path[0], next, path[later]) }
-  }
+  claim every later in index + 1..path.size { not is_bottleneck(puzzle, path[0], path[later]) }
 
   stepping_out(puzzle, path, detours, index, current, next)
 }
@@ -371,8 +348,6 @@ proof fn rejoining(
   claim after.are_exploring(puzzle, path, index, current)
 
   stepping_out(puzzle, path, before, index, current, before.seen.arrangements[number])
-  prove number >= path.size or before.seen.arrangements[number] == path[number]
-  prove after.get_around(puzzle, path, index + 1)
   prove every next: Arrangement {
     if before.have_met(puzzle, path, next) { after.have_met(puzzle, path, next) }
   }
@@ -404,16 +379,10 @@ proof fn straying(
   claim meets_goal(puzzle, next) or after.have_met(puzzle, path, next)
 
   stepping_out(puzzle, path, before, index, current, next)
-  prove every number in 0..added.number {
-    after.seen.arrangements[number] == before.seen.arrangements[number]
-  }
 
   prove after.seen.arrangements[added.number] == next
     and every i in 0..path.size { path[i] == before.seen.arrangements[i] }
   prove after.get_around(puzzle, path, index + 1)
-  prove every item: Waiting {
-    after.waiting.items().has(item) == (item == added or before.waiting.items().has(item))
-  }
 
   prove after.is_waiting(added.number)
   prove every other: Arrangement {
@@ -452,8 +421,6 @@ proof fn concluding(puzzle: Puzzle, path: [Arrangement], end: Int, indexes: [Siz
   require every later in end..path.size - 1 { not is_bottleneck(puzzle, path[0], path[later]) }
   claim are_bottlenecks(puzzle, path, indexes)
 
-  prove Route { positions: path }.solves(puzzle, :steps, path[0])
-    and not is_bottleneck(puzzle, path[0], path[path.size - 1])
   prove every position: Arrangement {
     if is_bottleneck(puzzle, path[0], position) { path.has(position) }
   }

@@ -46,8 +46,6 @@ proof fn keeping_a_place(
   decreases id
   claim place_of(more, bits, id, blocks) == place_of(choices, bits, id, blocks)
 
-  prove more[id] == choices[id]
-
   if is_choice(choices, id) {
     keeping_a_place(choices, more, bits, choices[id].then, tail_of(blocks, bits))
     keeping_a_place(choices, more, bits, choices[id].otherwise, blocks)
@@ -148,13 +146,6 @@ proof fn finishing(choices: [Choice], puzzle: Puzzle, rest: Rest) {
   } by {
     packings.being_done(puzzle, rest, a)
   }
-
-  prove place_of(choices, puzzle.bits, 0, Arrangement {}) == 0
-}
-
-proof fn having_no_way(choices: [Choice], puzzle: Puzzle, rest: Rest, first_shape: Int) {
-  require choices.size > 0, every a: Arrangement { not is_way(puzzle, rest, first_shape, a) }
-  claim gives_places(choices, puzzle, rest, first_shape, no_choice, 0)
 }
 
 // Says that no way to finish puts one of these shapes on the first cell.
@@ -395,9 +386,6 @@ proof fn following_a_link(
       column_of(linker.shape_bits, u64(choice.anchor), u64(choice.shape)),
     )
   ) == (base + passed_over) * (1 << row_bits) + Int(linker.rows[choice.then])
-
-  column = column_of(linker.shape_bits, u64(choice.anchor), u64(choice.shape))
-  prove Int((link +% column) & row_mask) == Int(row) + Int(column)
 }
 
 // So following the links adds up an arrangement's place.
@@ -429,7 +417,6 @@ proof fn following_links(
 
   anchors = blocks.anchors
   prove (anchors & (anchors -% 1)).count_ones() == max(anchors.count_ones() - 1, 0) by bits
-  prove (anchors.count_ones() == 0) == (anchors == 0) by bits
   if id > 0 {
     choice = choices[id]
     prove anchors != 0
@@ -485,7 +472,6 @@ proof fn numbering(catalog: Catalog, puzzle: Puzzle, rest: Rest, linker: Linker,
     }
   } by {
     packings.beginning(puzzle, rest, a)
-    prove is_way(puzzle, rest, 0, a)
     following_links(
       linker,
       catalog.choices,

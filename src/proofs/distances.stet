@@ -22,7 +22,6 @@ proof fn covering_the_family(
     trail.staying_inside(found, slider, metric, solved, members, i)
   }
 
-  trail.having_no_repeats(found)
   rules.comparing_sizes(found.positions(), members)
 }
 
@@ -72,23 +71,10 @@ proof fn finding_the_hardest(
     has_par(puzzle, plan.metric, found.nodes[i].position(), findings.depth) == (i >= first)
   } by {
     trail.measuring(found, slider, plan.metric, i)
-    prove (found.depths[i] == findings.depth) == (i >= first)
-    if has_par(puzzle, plan.metric, found.nodes[i].position(), findings.depth) {
-      rules.having_one_par(
-        puzzle,
-        plan.metric,
-        found.nodes[i].position(),
-        findings.depth,
-        found.depths[i],
-      )
-    }
   }
 
   prove found.depths[found.size() - 1] == findings.depth and findings.deepest_count > 0
   deepest = found.positions()[first..]
-  prove every i in first..found.size() { deepest[i - first] == found.nodes[i].position() }
-  prove findings.deepest.size == min(plan.deepest_kept, deepest.size)
-    and every k in 0..findings.deepest.size { findings.deepest[k] == deepest[k] }
   rules.counting_members(
     members,
     deepest,
@@ -111,16 +97,10 @@ proof fn having_a_mark(distances: Distances, member: Arrangement) {
   claim distances.visited.at(member) == 1 + distances.true_par(member) % 3
 
   (puzzle, metric, own) = (distances.puzzle, distances.metric, distances.true_par(member))
-  prove every par in 0..=distances.hardest_par {
-    range_list(0, distances.hardest_par + 1)[par] == par
-  }
 
-  prove has_par(puzzle, metric, member, own)
   rules.having_a_par(puzzle, metric, member, own)
   prove every par in 0..=distances.hardest_par {
     if has_par(puzzle, metric, member, par) { par == own }
-  } by {
-    rules.having_one_par(puzzle, metric, member, par, own)
   }
 }
 
@@ -132,7 +112,6 @@ proof fn sliding(distances: Distances, member: Arrangement, next: Arrangement) {
 
   (puzzle, metric) = (distances.puzzle, distances.metric)
   rules.closing_under_moves(puzzle, metric, distances.members)
-  prove distances.members.has(next)
   having_a_mark(distances, member)
   having_a_mark(distances, next)
   rules.being_neighbors(puzzle, metric, member, next)
@@ -163,14 +142,6 @@ proof fn reading_a_mark(distances: Distances, position: Arrangement, known_par: 
         or has_par(distances.puzzle, distances.metric, position, par))
   } by {
     having_a_mark(distances, position)
-    own = distances.true_par(position)
-    prove every other in known_par - 1..=known_par + 1 {
-      if has_par(distances.puzzle, distances.metric, position, other) { other == own }
-    } by {
-      rules.having_one_par(distances.puzzle, distances.metric, position, other, own)
-    }
-
-    prove known_par - 1 <= own <= known_par + 1
   }
 }
 
@@ -180,7 +151,6 @@ pub proof fn being_beside(distances: Distances, member: Arrangement, par: Size, 
   claim distances.is_beside(next, par)
 
   having_a_mark(distances, member)
-  rules.having_one_par(distances.puzzle, distances.metric, member, par, distances.true_par(member))
   if next != member { sliding(distances, member, next) }
   having_a_mark(distances, next)
 }

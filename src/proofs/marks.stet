@@ -43,14 +43,6 @@ spec fn home_of(slot_count: Int, index: Int) -> Int {
   }
 }
 
-proof fn reading_a_slot(slots: [Slot], index: Int, at: Int) {
-  require can_find(slots), is_slot_for(slots, index, at)
-  claim word_in(slots, index) == slots[at].word
-  claim every other in 0..slots.size {
-    if holds_word(slots, other, index) { other == at }
-  }
-}
-
 proof fn writing_a_slot(slots: [Slot], at: Int, slot: Slot) {
   require can_find(slots), is_slot_for(slots, Int(slot.index), at)
   require slot.word != 0 or slots[at].word == 0
@@ -59,20 +51,12 @@ proof fn writing_a_slot(slots: [Slot], at: Int, slot: Slot) {
     word_in(slots.with_item_at(at, slot), index)
       == if index == Int(slot.index) { slot.word } else { word_in(slots, index) }
   }
-
-  reading_a_slot(slots, Int(slot.index), at)
-  after = slots.with_item_at(at, slot)
-  prove can_find(after)
-  every_word_is_found(slots)
-  every_word_is_found(after)
 }
 
 proof fn every_word_is_found(slots: [Slot]) {
   require can_find(slots)
   claim every at in 0..slots.size {
     if slots[at].word != 0 { word_in(slots, Int(slots[at].index)) == slots[at].word }
-  } by {
-    reading_a_slot(slots, Int(slots[at].index), at)
   }
 }
 
@@ -95,17 +79,6 @@ spec fn differ_only_at(before: u32, after: u32, offset: Int, width: Width) -> Bo
       field_of(after, other, width) == field_of(before, other, width)
     }
   }
-}
-
-spec fn are_apart(a: Size, b: Size, width: Width) -> Bool {
-  is_field(b * width % word_bits, width)
-    and (a * width / word_bits != b * width / word_bits
-      or a * width % word_bits != b * width % word_bits)
-}
-
-proof fn fields_are_apart(a: Size, b: Size, width: Width) {
-  require a != b
-  claim are_apart(a, b, width) by { cases width }
 }
 
 proof fn ones_are_passed(word: u32, from: Int) {
@@ -135,8 +108,6 @@ proof fn one_more_word(slots: [Slot], at: Int) {
   }
 
   claim if slots[at].word != 0 { word_before(slots, at, Int(slots[at].index)) == 0 }
-
-  if slots[at].word != 0 { reading_a_slot(slots, Int(slots[at].index), at) }
 }
 
 proof fn one_more_first(

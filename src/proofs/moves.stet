@@ -78,23 +78,7 @@ pub proof fn fitting_cell_by_cell(puzzle: Puzzle, shape: Int, room: Cells, ancho
     }
   } by {
     rules.lying_at_home(puzzle, shape, anchor)
-    shifting_into(puzzle.shapes[shape].outline.cells, room, anchor)
   }
-}
-
-proof fn shifting_into(cells: Cells, room: Cells, anchor: Cell) {
-  require (cells <<% anchor) >> anchor == cells
-  claim ((cells <<% anchor) & ~room == 0) == every offset in 0..64 {
-    if has(cells, offset) { has(room, anchor + offset) }
-  }
-
-  prove ((cells <<% anchor) & ~room == 0) == (cells & ~(room >> anchor) == 0) by bits
-  prove every offset in 0..64 { has(room >> anchor, offset) == has(room, anchor + offset) }
-
-  shifted = room >> anchor
-  prove (cells & ~shifted == 0) == every offset in 0..64 {
-    if has(cells, offset) { has(shifted, offset) }
-  } by bits
 }
 
 // A block that touches no empty cell can't slide.
@@ -104,7 +88,6 @@ proof fn being_boxed_in(puzzle: Puzzle, metric: Metric, position: Arrangement, a
   claim every to in 0..64 { not can_slide(puzzle, metric, position, anchor, to) }
 
   shape = position.block_at(puzzle.bits, anchor)
-  rules.lifting_a_block(puzzle, position, anchor)
   rules.lying_at_home(puzzle, shape, anchor)
   prove every to in 0..64 {
     if can_slide(puzzle, :steps, position, anchor, to) { false }
@@ -128,11 +111,7 @@ proof fn entering(puzzle: Puzzle, outline: Cells, empty: Cells, from: Cell, to: 
   prove has(outline, last)
     and every cell in 0..64 { cell <= last or not has(outline, cell) } by bits
   front = if to < from { 0 } else { last }
-  grid.shifting(outline, from)
-  grid.shifting(outline, to)
-  grid.shifting(outline <<% to, to)
   prove has(outline <<% to, front + to) and not has(outline <<% from, front + to)
-  prove has(empty, front + to) and has(outline <<% from, front + from)
   being_beside(puzzle, empty, front + from)
 }
 
@@ -158,9 +137,7 @@ pub proof fn flooding(
     has(reached, to) == (has(open, to) and can_travel(puzzle, shape, room, from, to))
   }
 
-  rules.adjacent_cells(puzzle, reached)
   prove is_pen(puzzle, shape, room, reached)
-  rules.penning(puzzle, shape, room, from, reached)
 
   staying_in_range(puzzle, shape, room, from, open, reached)
 }

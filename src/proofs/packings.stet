@@ -43,10 +43,6 @@ proof fn covering_nothing(puzzle: Puzzle, blocks: Arrangement) {
   require blocks.anchors == 0
   claim covered(puzzle, blocks) == 0
   claim every shape in 0..16 { blocks.count_of(puzzle.bits, shape) == 0 }
-
-  prove every anchor in 0..64 { blocks.block_at(puzzle.bits, anchor) == arrangement.no_block }
-
-  grid.same_cells(covered(puzzle, blocks), 0)
 }
 
 spec fn one_fewer(unplaced: [u8; max_shapes], shape: ShapeId) -> [u8; max_shapes] {
@@ -77,7 +73,6 @@ proof fn uncovering(
   (others, own) = (blocks.minus(puzzle.bits, anchor), cells_at(puzzle, blocks, anchor))
   arrangement.removing_a_block(blocks, puzzle.bits, anchor)
   arrangement.counting_shapes(blocks, others, puzzle.bits, anchor)
-  prove others.count_of(puzzle.bits, shape) >= 0
   prove every a in 0..64 {
     cells_at(puzzle, others, a) == if a == anchor { 0 } else { cells_at(puzzle, blocks, a) }
   }
@@ -94,7 +89,6 @@ proof fn uncovering(
     }
   }
 
-  grid.combining(covered(puzzle, blocks), ~own)
   grid.same_cells(covered(puzzle, others), covered(puzzle, blocks) & ~own)
 }
 
@@ -114,14 +108,6 @@ proof fn taking_area(puzzle: Puzzle, unplaced: [u8; max_shapes], shape: ShapeId,
   if count > 0 { taking_area(puzzle, unplaced, shape, count - 1) }
 }
 
-proof fn keeping_area(puzzle: Puzzle, a: [u8; max_shapes], b: [u8; max_shapes], count: Int) {
-  require 0 <= count <= puzzle.shapes.size,
-    every shape in 0..16 { shape >= count or a[shape] == b[shape] }
-  claim area_of(puzzle, a, count) == area_of(puzzle, b, count)
-
-  if count > 0 { keeping_area(puzzle, a, b, count - 1) }
-}
-
 proof fn measuring(puzzle: Puzzle, unplaced: [u8; max_shapes], blocks: Arrangement) {
   require are_laid_out(puzzle, unplaced, blocks)
   decreases blocks.block_count()
@@ -133,7 +119,6 @@ proof fn measuring(puzzle: Puzzle, unplaced: [u8; max_shapes], blocks: Arrangeme
   } else {
     anchor = first(blocks.anchors)
     shape = blocks.block_at(puzzle.bits, anchor)
-    prove has(blocks.anchors, anchor)
     covering(puzzle, blocks, anchor)
     uncovering(puzzle, unplaced, blocks, anchor, shape)
     measuring(puzzle, one_fewer(unplaced, shape), blocks.minus(puzzle.bits, anchor))
@@ -157,14 +142,11 @@ pub proof fn beginning(puzzle: Puzzle, rest: Rest, blocks: Arrangement) {
   require rest.is_whole(puzzle), rules.is_legal(puzzle, blocks)
   claim rest.is_finished_by(puzzle, blocks)
 
-  prove are_laid_out(puzzle, rest.unplaced, blocks)
-
   measuring(puzzle, rest.unplaced, blocks)
   prove every anchor in 0..64 { cells_at(puzzle, blocks, anchor) & ~puzzle.floor == 0 } by {
     if has(blocks.anchors, anchor) { covering(puzzle, blocks, anchor) }
   }
 
-  grid.same_cells(covered(puzzle, blocks) & ~puzzle.floor, 0)
   grid.counting_part(puzzle.floor, covered(puzzle, blocks))
 }
 
@@ -225,8 +207,6 @@ proof fn anchors_are_free(puzzle: Puzzle, rest: Rest, blocks: Arrangement) {
   } by {
     covering(puzzle, blocks, anchor)
   }
-
-  grid.same_cells(blocks.anchors & ~rest.free, 0)
 }
 
 // If it isn't an anchor, it's a gap.
@@ -322,9 +302,6 @@ proof fn ruling_out_a_shape(
 
   claim rest.leaves_bare(puzzle, fewer, shape + 1)
 
-  prove cells & ~rest.free == 0
-
-  grid.staying_apart(~rest.free, cells, fewer)
   prove every blocks: Arrangement {
     every anchor in 0..64 {
       if rest.is_finished_by(puzzle, blocks) and blocks.block_at(puzzle.bits, anchor) <= shape {
@@ -332,7 +309,6 @@ proof fn ruling_out_a_shape(
       }
     }
   } by {
-    grid.staying_apart(cells_at(puzzle, blocks, anchor), cells, fewer)
     if blocks.block_at(puzzle.bits, anchor) == shape {
       finding_a_place(puzzle, rest, blocks, anchor, shape)
     }
@@ -363,14 +339,4 @@ spec fn is_out_of_reach(cells: Cells, anchors: Cells, offsets: Cells) -> Bool {
       not (has(cells, cell) and has(offsets, offset) and has(anchors, cell - offset))
     }
   }
-}
-
-proof fn staying_out_of_reach(cells: Cells, anchors: Cells, outline: Cells, anchor: Cell) {
-  require is_out_of_reach(cells, anchors, outline), has(anchors, anchor)
-  claim (outline <<% anchor) & cells == 0
-
-  grid.shifting(outline, anchor)
-  grid.combining(outline <<% anchor, cells)
-  prove every cell in 0..64 { not (has(cells, cell) and has(outline, cell - anchor)) }
-  grid.same_cells((outline <<% anchor) & cells, 0)
 }

@@ -137,10 +137,6 @@ pub proof fn counting_members(
   claim members.count(test) == chosen.size
 
   passing = members.filter(test)
-  prove are_distinct(passing)
-  prove every position: Arrangement {
-    passing.has(position) == (members.has(position) and test(position))
-  }
 
   comparing_sizes(passing, chosen)
   comparing_sizes(chosen, passing)
@@ -158,17 +154,6 @@ pub proof fn having_a_par(puzzle: Puzzle, metric: Metric, start: Arrangement, pa
   claim par >= 0 and (par == 0) == meets_goal(puzzle, start)
 
   prove meets_goal(puzzle, start) == Route { positions: [start] }.solves(puzzle, metric, start)
-}
-
-pub proof fn having_one_par(
-  puzzle: Puzzle,
-  metric: Metric,
-  start: Arrangement,
-  par: Int,
-  other: Int,
-) {
-  require has_par(puzzle, metric, start, par), has_par(puzzle, metric, start, other)
-  claim par == other
 }
 
 // A slide lowers the par by at most one.

@@ -8,8 +8,6 @@ pub proof fn lying_at_home(puzzle: Puzzle, shape: Int, anchor: Int) {
   claim footprint(puzzle, shape, anchor) & ~puzzle.floor == 0
   claim footprint(puzzle, shape, anchor) >> anchor == puzzle.shapes[shape].outline.cells
   claim shape < 1 << puzzle.bits and has(puzzle.shapes[shape].outline.cells, 0)
-
-  prove puzzle.shapes[shape].lies_on(puzzle.floor)
 }
 
 pub proof fn lifting_a_block(puzzle: Puzzle, position: Arrangement, anchor: Int) {
@@ -43,9 +41,6 @@ pub proof fn lifting_a_block(puzzle: Puzzle, position: Arrangement, anchor: Int)
 pub proof fn being_filled(puzzle: Puzzle, position: Arrangement, anchor: Cell) {
   claim cells_at(puzzle, position, anchor) & ~filled(puzzle, position) == 0
   claim ~puzzle.floor & ~filled(puzzle, position) == 0
-
-  grid.same_cells(cells_at(puzzle, position, anchor) & ~filled(puzzle, position), 0)
-  grid.same_cells(~puzzle.floor & ~filled(puzzle, position), 0)
 }
 
 pub proof fn anchors_are_filled(puzzle: Puzzle, position: Arrangement) {
@@ -57,8 +52,6 @@ pub proof fn anchors_are_filled(puzzle: Puzzle, position: Arrangement) {
   } by {
     lifting_a_block(puzzle, position, cell)
   }
-
-  grid.same_cells(position.anchors & ~filled(puzzle, position), 0)
 }
 
 // Says that a block can be lifted out and put down at `to`.
@@ -170,8 +163,6 @@ proof fn filling_after_a_slide(
   prove every cell in 0..64 {
     has(filled(puzzle, after), cell) == (not has(room, cell) or has(cells, cell))
   } by {
-    grid.combining(~filled(puzzle, position), cells_at(puzzle, position, from))
-    prove has(cells_at(puzzle, after, to), cell) == has(cells, cell)
     prove has(room, cell)
       == (not has(filled(puzzle, position), cell) or has(cells_at(puzzle, position, from), cell))
     prove every a in 0..64 {
@@ -191,9 +182,7 @@ pub proof fn adjacent_cells(puzzle: Puzzle, cells: Cells) {
   } by {
     width = puzzle.grid.width
     prove if b > 0 and b % width != 0 { are_adjacent(puzzle, b - 1, b) }
-    prove if b < 63 and (b + 1) % width != 0 { are_adjacent(puzzle, b + 1, b) }
     prove if b >= width { are_adjacent(puzzle, b - width, b) }
-    prove if b + width < 64 { are_adjacent(puzzle, b + width, b) }
   }
 }
 
@@ -228,14 +217,12 @@ pub proof fn traveling_back(puzzle: Puzzle, shape: Int, room: Cells, from: Cell,
   pen = cells_where(
     cell => fits(puzzle, shape, room, cell) and can_travel(puzzle, shape, room, cell, from)
   )
-  traveling(puzzle, shape, room, from)
   prove every a in 0..64 {
     every b in 0..64 {
       if has(pen, a) and are_adjacent(puzzle, a, b) and fits(puzzle, shape, room, b) { has(pen, b) }
     }
   } by {
     stepping_back(puzzle, a, b)
-    traveling(puzzle, shape, room, b)
     traveling_on(puzzle, shape, room, b, a, from)
   }
 
@@ -267,7 +254,6 @@ pub proof fn making_a_slide(
   lifting_a_block(puzzle, position, from)
   sliding(puzzle, position, from, to)
   stepping_back(puzzle, from, to)
-  traveling(puzzle, shape, room, from)
   traveling_back(puzzle, shape, room, from, to)
 }
 
@@ -336,7 +322,6 @@ pub proof fn filling_none_or_all(puzzle: Puzzle, position: Arrangement) {
   claim filled_apart_from(puzzle, position, 0) == filled(puzzle, position)
 
   grid.same_cells(filled_apart_from(puzzle, position, position.anchors), ~puzzle.floor)
-  grid.same_cells(filled_apart_from(puzzle, position, 0), filled(puzzle, position))
 }
 
 pub proof fn filling_one_more(
@@ -350,14 +335,12 @@ pub proof fn filling_one_more(
   claim filled_apart_from(puzzle, position, left_out & ~only(anchor))
     == filled_apart_from(puzzle, position, left_out) | cells_at(puzzle, position, anchor)
 
-  lifting_a_block(puzzle, position, anchor)
   (before, cells) =
     (filled_apart_from(puzzle, position, left_out), cells_at(puzzle, position, anchor))
   prove every a in 0..64 {
     has(left_out & ~only(anchor), a) == (a != anchor and has(left_out, a))
   }
 
-  grid.combining(before, cells)
   grid.same_cells(filled_apart_from(puzzle, position, left_out & ~only(anchor)), before | cells)
 }
 
@@ -402,13 +385,10 @@ pub proof fn changing_the_order(
   (stepped, other) = (slid(puzzle, position, from, to), slid(puzzle, position, a, b))
   making_a_slide(puzzle, :steps, position, from, to)
   making_a_slide(puzzle, metric, position, a, b)
-  making_a_slide(puzzle, metric, stepped, a, b)
   putting_a_block(puzzle, position, from, to)
   putting_a_block(puzzle, position, a, b)
   putting_a_block(puzzle, stepped, a, b)
-  prove a != to and b != to and b != from
   prove stepped.block_at(puzzle.bits, a) == position.block_at(puzzle.bits, a)
-  prove other.block_at(puzzle.bits, from) == position.block_at(puzzle.bits, from)
   sliding(puzzle, position, from, to)
   sliding(puzzle, position, a, b)
   lifting_a_block(puzzle, position, from)
@@ -420,7 +400,6 @@ pub proof fn changing_the_order(
     footprint(puzzle, position.block_at(puzzle.bits, a), b),
   )
   prove are_adjacent(puzzle, from, to) and can_slide(puzzle, :steps, other, from, to)
-  making_a_slide(puzzle, :steps, other, from, to)
   making_a_slide(puzzle, metric, other, from, to)
   putting_a_block(puzzle, other, from, to)
   arrangement.same_blocks_same_words(
@@ -442,15 +421,10 @@ pub proof fn leaving_its_cells(puzzle: Puzzle, shape: Int, from: Cell, to: Cell)
   claim from == to
 
   outline = puzzle.shapes[shape].outline.cells
-  lying_at_home(puzzle, shape, from)
   lying_at_home(puzzle, shape, to)
   last = 63 - outline.leading_zeros()
   prove has(outline, last)
     and every cell in 0..64 { cell <= last or not has(outline, cell) } by bits
-  front = if to < from { 0 } else { last }
-  grid.shifting(outline, from)
-  grid.shifting(outline <<% to, to)
-  prove has(outline <<% to, front + to) and has(outline <<% from, front + to)
 }
 
 pub proof fn having_more_room(
@@ -468,8 +442,6 @@ pub proof fn having_more_room(
 
   prove every anchor in 0..64 {
     if fits(puzzle, shape, room, anchor) { fits(puzzle, shape, more, anchor) }
-  } by {
-    grid.staying_apart(~more, room, footprint(puzzle, shape, anchor))
   }
 
   prove every pen: Cells {
@@ -490,7 +462,6 @@ pub proof fn moving_again(puzzle: Puzzle, position: Arrangement, from: Cell, to:
   }
 
   making_a_slide(puzzle, :moves, position, from, to)
-  lifting_a_block(puzzle, position, from)
   sliding(puzzle, position, from, to)
   traveling_on(
     puzzle,

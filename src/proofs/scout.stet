@@ -55,18 +55,6 @@ spec fn is_slot_for(
       or members.get(Int(slots[slot]) - first_serial) == position)
 }
 
-proof fn looking(
-  slots: [u32],
-  first_serial: Size,
-  members: [Arrangement],
-  position: Arrangement,
-  slot: Int,
-) {
-  require can_find(slots, first_serial, members),
-    is_slot_for(slots, first_serial, members, position, slot)
-  claim members.has(position) == (Int(slots[slot]) >= first_serial)
-}
-
 proof fn filling_a_slot(
   slots: [u32],
   first_serial: Size,
@@ -83,11 +71,6 @@ proof fn filling_a_slot(
       can_find(slots.with_item_at(slot, serial), first_serial, members + [position])
     }
   }
-}
-
-proof fn quadrupling(count: Size) {
-  require is_power_of_two(count)
-  claim 4 * count > 1 << 56 or is_power_of_two(4 * count) by bits
 }
 
 spec fn has_queued(before: [Node], after: [Node], neighbors: [Node], fresh: [u32]) -> Bool {
@@ -125,10 +108,7 @@ proof fn setting_out(slider: Slider, node: Node) {
   require slider.starts_awake(:steps, node)
   claim is_search(first_trail(node), slider, node.position(), [node.position()], [node])
 
-  trails.beginning(slider, :steps, has_layers: false)
-  prove Int([u32(0)][0]) == 0 and visited.is_among([node], [0], 0)
   trails.sifting(Trail.empty(has_layers: false), slider, :steps, 0, 0, [node], [0])
-  prove first_trail(node).nodes[0] == node and first_trail(node).depths[0] == 0
 }
 
 proof fn going_on(
@@ -159,14 +139,5 @@ proof fn going_on(
     queue,
   )
 
-  after = trail.extended(trail.expanded + count, 1, neighbors, fresh)
-  trails.having_no_repeats(trail)
   trails.sifting(trail, slider, :steps, trail.expanded + count, 1, neighbors, fresh)
-  trails.keeping_sources(trail, after, [seed])
-  prove every i in 0..trail.size() {
-    after.nodes[i] == trail.nodes[i] and members[i] == trail.positions()[i]
-  }
-
-  prove members == after.positions()
-  prove queue == after.nodes[after.expanded..]
 }

@@ -92,12 +92,7 @@ proof fn staying_due(
   require every batch in batches { batch.is_due(slider, plan, catalog, before) },
     after.continues(before),
     after.depths.size == after.size()
-  claim every batch in batches { batch.is_due(slider, plan, catalog, after) } by {
-    trails.leading_on(
-      before, after, slider, plan.metric, batch.span.start, batch.span.end, batch.depth,
-      batch.nodes,
-    )
-  }
+  claim every batch in batches { batch.is_due(slider, plan, catalog, after) }
 }
 
 spec fn Batch.is_numbered_copy(self, other: Batch, catalog: Catalog) -> Bool {
@@ -120,9 +115,7 @@ proof fn numbering_late(
     and every i in 0..after.size { after[i].is_numbered_copy(before[i], numbering) }
   claim are_due(after, slider, plan, catalog, trail, end)
 
-  prove every i in 0..after.size { after[i].is_due(slider, plan, catalog, trail) } by {
-    prove before[i].is_due(slider, plan, none, trail)
-  }
+  prove every i in 0..after.size { after[i].is_due(slider, plan, catalog, trail) }
 }
 
 spec fn Batch.is_of_sources(self, slider: Slider, plan: Plan, catalog: Frozen<Catalog>?) -> Bool {
@@ -173,13 +166,6 @@ spec fn Batch.can_replace(self, other: Batch, trail: Trail) -> Bool {
   @is_kept(trail) and @span == other.span and @size == other.size
 }
 
-proof fn staying_kept(batches: [Batch], before: Trail, after: Trail) {
-  require every batch in batches { batch.is_kept(before) },
-    after.continues(before),
-    after.depths.size == after.size()
-  claim every batch in batches { batch.is_kept(after) }
-}
-
 proof fn reading_a_batch(batch: Batch, trail: Trail, start: Int, end: Int) {
   require batch.is_kept(trail), 0 <= start <= end <= batch.size
   claim every k in start..end { batch.node(k) == trail.nodes[batch.span.start + k] }
@@ -214,28 +200,6 @@ spec fn Queue.is_at(self, batch: Int, offset: Int, place: Int) -> Bool {
 proof fn following_on(queue: Queue, before: Trail, after: Trail) {
   require queue.follows(before), after.continues(before), after.depths.size == after.size()
   claim queue.follows(after)
-
-  staying_kept(queue.batches.items(), before, after)
-}
-
-proof fn queueing(before: Queue, after: Queue, trail: Trail, batch: Batch) {
-  require before.follows(trail),
-    batch.is_kept(trail),
-    batch.size > 0,
-    batch.span.start == before.end
-  require after.batches.items() == before.batches.items() + [batch], after.end == batch.span.end
-  require after.taken == before.taken, after.waiting == before.waiting + batch.size
-  claim after.follows(trail)
-}
-
-proof fn dequeueing(before: Queue, after: Queue, trail: Trail) {
-  require before.holds(trail),
-    before.batches.size > 0,
-    after.batches.items() == before.batches.items()[1..]
-  require after.end == before.end,
-    after.waiting == before.waiting,
-    after.taken == before.taken - before.batches[0].size
-  claim after.holds(trail)
 }
 
 proof fn replacing(before: Queue, after: Queue, trail: Trail) {
@@ -249,9 +213,6 @@ proof fn replacing(before: Queue, after: Queue, trail: Trail) {
 
   prove every i in 0..after.batches.size {
     after.batches.items()[i].can_replace(before.batches.items()[i], trail)
-  } by {
-    prove after.batches.items()[i] == after.batches[i]
-      and before.batches.items()[i] == before.batches[i]
   }
 }
 
@@ -276,13 +237,6 @@ spec fn Queue.are_jobs(self, jobs: [Job], trail: Trail, end: Int) -> Bool {
   @job_edge(jobs, jobs.size) == end and every k in 0..jobs.size {
     @is_job(jobs[k], trail) and @span_of(jobs[k]).start == @job_edge(jobs, k)
   }
-}
-
-proof fn planning_a_job(queue: Queue, jobs: [Job], job: Job, trail: Trail, start: Int) {
-  require queue.are_jobs(jobs, trail, start),
-    queue.is_job(job, trail),
-    queue.span_of(job).start == start
-  claim queue.are_jobs(jobs + [job], trail, start + job.count)
 }
 
 spec fn Queue.can_expand(
@@ -391,15 +345,6 @@ proof fn sifting_one_more(
 ) {
   require before.has_sifted(first, batches, sifted), after.has_sifted_one(before, batch, last)
   claim after.has_sifted(first, batches + [batch], sifted + [last])
-
-  staying_kept(sifted, before.trail, after.trail)
-  prove every i in 0..before.trail.size() {
-    after.trail.nodes[i] == before.trail.nodes[i]
-      and after.trail.depths[i] == before.trail.depths[i]
-  }
-
-  prove (batches + [batch])[batches.size] == batch and [batch][0] == batch
-  prove has_gained(first.trail, after.trail, batches + [batch])
 }
 
 spec fn is_extension(before: Trail, after: Trail, depth: Int, nodes: [Node], fresh: [u32]) -> Bool {
@@ -428,9 +373,6 @@ proof fn keeping(before: Findings, after: Findings, batch: Batch, sifted: Batch)
   require sifted.nodes == batch.nodes, sifted.depth == batch.depth, sifted.size == sifted.fresh.size
   require sifted.span == Span { start: before.trail.size(), end: after.trail.size() }
   claim after.has_sifted_one(before, batch, sifted)
-
-  extending(before.trail, after.trail, batch.depth, batch.nodes, sifted.fresh)
-  prove [batch][0] == batch and has_gained(before.trail, after.trail, [batch])
 }
 
 proof fn beginning(slider: Slider, plan: Plan, findings: Findings) {
@@ -453,21 +395,6 @@ proof fn renumbering(before: Visited, after: Visited, puzzle: Puzzle, plan: Plan
   }
 
   claim marks_trail(after, puzzle, plan, trail)
-}
-
-proof fn finding_new(
-  visited: Visited,
-  puzzle: Puzzle,
-  plan: Plan,
-  trail: Trail,
-  nodes: [Node],
-  fresh: [u32],
-) {
-  require marks_trail(visited, puzzle, plan, trail),
-    visited.finds_new(nodes, fresh),
-    every node in nodes { is_legal(puzzle, node.position()) }
-  require every i in 0..trail.depths.size { trail.depths[i] >= 0 }
-  claim trail.finds_new(nodes, fresh)
 }
 
 proof fn marking(
@@ -524,21 +451,11 @@ proof fn listing_latest(
 
   items = wanted[..wanted.size].filter(item => fresh.has(item.0))
   added = items.map(item => item.1)
-  prove every i in 0..before.size() { after.nodes[i] == before.nodes[i] }
   prove after.size() == before.size() + fresh.size
     and every k in 0..fresh.size { after.nodes[before.size() + k] == nodes[fresh[k]] }
-  prove every k in 0..items.size {
-    every j in 0..k { items[j].0 < items[k].0 }
-  }
 
   prove every item in items {
     fresh.has(item.0) and item.1 == nodes[item.0].position() and plan.wants(puzzle, item.1)
-  }
-
-  prove are_distinct(added)
-    and every position in added { not before.has(position) and not earlier.has(position) }
-  prove every k in 0..fresh.size {
-    if plan.wants(puzzle, nodes[fresh[k]].position()) { added.has(nodes[fresh[k]].position()) }
   }
 
   prove every position: Arrangement {
@@ -546,13 +463,6 @@ proof fn listing_latest(
       == (plan.wants(puzzle, position)
         and any i in before.size()..after.size() { after.nodes[i].position() == position })
   }
-
-  prove are_distinct(earlier) and are_distinct(latest)
-}
-
-proof fn deepening(before: Trail, after: Trail, batches: [Batch]) {
-  require has_gained(before, after, batches), every batch in batches { batch.depth > 0 }
-  claim after.deepens(before)
 }
 
 proof fn adding_sources(
@@ -571,9 +481,4 @@ proof fn adding_sources(
     every batch in batches { batch.depth == 0 }
   require before.is_in_order(), before.depth() == 0
   claim after.starts_from(sources[..done + round.size])
-
-  prove sources[..done + round.size] == sources[..done] + round
-  prove every i in 0..before.size() {
-    after.nodes[i] == before.nodes[i] and after.depths[i] == 0 and before.depths[i] == 0
-  }
 }

@@ -171,9 +171,7 @@ pub proof fn expanding_more(
       both.list[a.list.size + i] == Slide { ..b.list[i], index: b.list[i].index + nodes.size }
     }
 
-    prove are_in_order(both.list)
     prove slider.covers(metric, nodes + more, both.list)
-    following(slider, metric, nodes + more, both, children + later)
   }
 }
 
@@ -247,12 +245,6 @@ proof fn heading(puzzle: Puzzle, from: Cell, to: Cell) {
   claim every direction in 0..4 {
     if step_target(puzzle, from, direction) == to { step_target(puzzle, to, 3 - direction) == from }
   }
-
-  prove are_adjacent(puzzle, from, to)
-    == (step_target(puzzle, from, 0) == to
-      or step_target(puzzle, from, 1) == to
-      or step_target(puzzle, from, 2) == to
-      or step_target(puzzle, from, 3) == to)
 }
 
 spec fn Slider.is_clear(
@@ -376,7 +368,6 @@ proof fn counting_on(anchors: Cells, anchor: Cell) {
   next = rest.trailing_zeros()
   prove has(anchors, next) and rest == anchors & ~(only(next) - 1) by bits
   prove anchors & (only(next) - 1) == (anchors & (only(anchor) - 1)) | only(anchor) by bits
-  prove not has(anchors & (only(anchor) - 1), anchor) by bits
   arrangement.counting_an_anchor(anchors & (only(anchor) - 1), anchor)
 }
 
@@ -426,10 +417,6 @@ proof fn opening(slider: Slider, node: Node, count: Int, direction: Direction) {
 
   counting_off(node.position(), slider.bits, count)
   anchor = nth_anchor(node.position(), slider.bits, count)
-  arrangement.reading_a_block(node.position(), slider.bits, anchor)
-  fields = after_blocks(node.position(), slider.bits, count).shape_fields
-  prove fields & ((u64(1) << slider.bits) - 1) & 15
-    == fields & ((u64(1) << slider.bits) - 1) by bits
   letting_step(slider, node.position(), anchor, direction)
 }
 
@@ -471,9 +458,7 @@ proof fn moving_a_field(
   others = position.anchors ^ only(from)
   prove others == position.anchors & ~only(from) and not has(others, to) by bits
   arrangement.removing_a_block(position, bits, from)
-  arrangement.reading_a_block(position, bits, from)
   arrangement.rank_after_adding(others, to, to)
-  prove rank(others, to) * bits < 64 by { cases bits }
 }
 
 spec data Pick { index: Int, bit: Int }
@@ -609,8 +594,6 @@ proof fn waking(slider: Slider, metric: Metric, node: Node) {
   claim slider.starts_awake(metric, node)
 
   rules.anchors_are_filled(slider.puzzle, node.position())
-  prove node.filled | node.anchors == node.filled by bits
-  prove every from in 0..64 { not has(node.anchors, from) or has(node.filled, from) } by bits
 }
 
 spec fn NodeRow.node(self, k: Lane) -> Node {

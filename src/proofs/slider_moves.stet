@@ -68,10 +68,6 @@ proof fn counting_loose(slider: Slider, node: Node, count: Int) {
   if count > 0 {
     counting_loose(slider, node, count - 1)
     counting_off(node.position(), slider.bits, count - 1)
-    grid.combining(
-      slider.loose_among(node, count - 1),
-      only(nth_anchor(node.position(), slider.bits, count - 1)),
-    )
   }
 }
 
@@ -99,7 +95,6 @@ proof fn loosening(slider: Slider, metric: Metric, node: Node) {
     }
   } by {
     direction = direction_to(puzzle, from, to)
-    prove are_adjacent(puzzle, from, to)
     ranking(node.position(), slider.bits, from)
     opening(slider, node.unmarked(), rank(node.anchors, from), direction)
   }
@@ -111,8 +106,6 @@ proof fn loosening(slider: Slider, metric: Metric, node: Node) {
   } by {
     rules.having_no_step(puzzle, metric, node.position(), from)
   }
-
-  grid.combining(loose, node.filled)
 }
 
 spec fn Slider.offset_of(self, anchors: Cells, anchor: u64) -> u64 {
@@ -136,7 +129,6 @@ proof fn reading_a_lane(slider: Slider, metric: Metric, node: Node, from: Cell) 
     == cells_at(slider.puzzle, node.position(), from)
   claim (node.asleep & only(from) != 0) == has(node.asleep, from) by bits
 
-  rules.lifting_a_block(slider.puzzle, node.position(), from)
   arrangement.reading_a_block(node.position(), slider.bits, from)
 }
 
@@ -184,7 +176,6 @@ proof fn narrowing(homes: Cells, outline: Cells, room: Cells, count: Int, anchor
     dropping_a_cell(left)
     offset = shift(u64(left.trailing_zeros()))
     prove has(outline, offset) and not has(without_first(outline, count), offset)
-    grid.shifting(room, offset)
     grid.combining(narrowed(homes, outline, room, count - 1), room >> offset)
   }
 }
@@ -195,7 +186,6 @@ proof fn narrowing_all(slider: Slider, shape: ShapeId, room: Cells) {
     has(slider.places(shape, room), anchor) == fits(slider.puzzle, shape, room, anchor)
   } by {
     tables = slider.tables
-    prove slider.puzzle.shapes[shape].lies_on(slider.floor)
     narrowing(tables.homes[shape], tables.outlines[shape], room, tables.largest_shape, anchor)
     dropping_a_cell(without_first(tables.outlines[shape], tables.largest_shape))
     moves.fitting_cell_by_cell(slider.puzzle, shape, room, anchor)
@@ -242,14 +232,6 @@ spec fn Floods.are_spreading(self, grid: Grid, from: Row, open: Row, quietly_ope
     is_spreading(grid, from[k], open[k], @reached[k], @ring[k])
       and is_within_flood(grid, from[k], quietly_open[k], @quietly_reached[k])
   }
-}
-
-proof fn starting_floods(grid: Grid, floods: Floods, from: Row, open: Row, quietly_open: Row) {
-  require floods == Floods { reached: from, quietly_reached: from, ring: from }
-  claim floods.are_spreading(grid, from, open, quietly_open)
-
-  prove grid.neighbors(0) == 0 by bits
-  prove every k in 0..8 { from[k] & ~from[k] == 0 }
 }
 
 proof fn spreading(cells: Grid, from: Cells, open: Cells, reached: Cells, ring: Cells) {
@@ -325,13 +307,7 @@ proof fn targeting(
   prove has(quietly_reached, from)
   prove every to in 0..64 {
     if has(quietly_reached, to) and to != from { slider.sleeps(metric, node, from, to) }
-  } by {
-    rules.lying_at_home(puzzle, shape, to)
   }
-
-  prove every to in 0..64 {
-    has(reached & ~quietly_reached, to) == (has(reached, to) and not has(quietly_reached, to))
-  } by bits
 }
 
 proof fn reaching(
@@ -453,17 +429,6 @@ spec fn Slider.are_all_movers(self, metric: Metric, nodes: [Node], movers: [Move
   }
 }
 
-proof fn listing_no_movers(
-  slider: Slider,
-  metric: Metric,
-  nodes: [Node],
-  picks: [Pick],
-  movers: [Mover],
-) {
-  require picks.is_empty(), movers.is_empty()
-  claim slider.lists_movers(metric, nodes, picks, movers)
-}
-
 proof fn listing_a_mover(
   slider: Slider,
   metric: Metric,
@@ -485,14 +450,9 @@ proof fn listing_a_mover(
   require longer == if mover.targets != 0 { listed + [mover] } else { listed }
   claim slider.lists_movers(metric, nodes, picks[..at + 1], longer)
 
-  prove slider.are_movers(metric, nodes, listed)
   prove every j in 0..listed.size {
     longer[j] == listed[j] and (listed[j].index, listed[j].anchor) < (mover.index, mover.anchor)
   }
-
-  prove slider.are_movers(metric, nodes, longer)
-  prove mover.targets == 0 or longer[listed.size] == mover
-  prove every i in 0..at + 1 { picks[..at + 1][i] == picks[i] }
 }
 
 proof fn listing_all_movers(
@@ -560,20 +520,6 @@ spec fn Turn.is_among(self, movers: [Mover]) -> Bool {
     }
 }
 
-proof fn starting_a_turn(
-  slider: Slider,
-  metric: Metric,
-  nodes: [Node],
-  movers: [Mover],
-  turn: Turn,
-) {
-  require slider.are_movers(metric, nodes, movers),
-    turn.mover == 0,
-    turn.made == 0,
-    turn.slides.is_empty()
-  claim turn.is_among(movers)
-}
-
 proof fn taking_a_turn(
   slider: Slider,
   metric: Metric,
@@ -607,7 +553,6 @@ proof fn taking_a_turn(
   passing_a_bit(mover.targets, before.made, left)
   prove slider.are_targets(metric, nodes[mover.index], mover.anchor, mover.targets)
     and has(mover.targets, first(left))
-  prove every i in 0..before.slides.size { after.slides[i] == before.slides[i] }
   prove after.slides[before.slides.size] == mover.slide_to(first(left))
   prove are_in_order(after.slides)
 }
@@ -647,19 +592,6 @@ spec fn Slider.are_slid(
     and every i in start..out.size { @is_slid(metric, nodes, slides[i - start], out[i]) }
 }
 
-proof fn sliding_more(
-  slider: Slider,
-  metric: Metric,
-  nodes: [Node],
-  slides: [Slide],
-  more: [Slide],
-  out: [Node],
-  start: Size,
-) {
-  require slider.are_slid(metric, nodes, slides, out, start), slides.is_prefix_of(more)
-  claim slider.are_slid(metric, nodes, more, out, start)
-}
-
 proof fn making_all_slides(
   slider: Slider,
   metric: Metric,
@@ -689,11 +621,6 @@ proof fn making_all_slides(
   }
 
   prove slider.covers(metric, nodes, turn.slides)
-  prove every i in 0..turn.slides.size {
-    slider.is_slid(metric, nodes, turn.slides[i], out[start + i])
-  }
-
-  following(slider, metric, nodes, Slides { list: turn.slides }, out[start..])
 }
 
 // One lane of `after_slides`.
@@ -752,15 +679,11 @@ proof fn sliding(
   (puzzle, position) = (slider.puzzle, node.position())
   shape = position.block_at(slider.bits, from)
   reading_a_lane(slider, metric, node, from)
-  rules.making_a_slide(puzzle, metric, position, from, to)
   rules.putting_a_block(puzzle, position, from, to)
   rules.toggling_cells(puzzle, position, from, to)
   moving_a_field(position, slider.bits, from, to, shape)
   prove bit(u64(from)) == only(from) and bit(u64(to)) == only(to) and Int(u64(shape) & 15) == shape
-  prove slider.offset_of(node.anchors ^ only(from), u64(to))
-    == u64(rank(node.anchors ^ only(from), to) * slider.bits)
   prove slider.tables.outlines[shape] <<% to == footprint(puzzle, shape, to)
-  rules.adjacent_cells(puzzle, only(from))
   prove only(to) & mask_if(metric == :moves) == if metric == :moves { only(to) } else { 0 }
   around = slider.grid.neighbors(only(from))
   prove (around & only(to) != 0) == has(around, to) by bits
@@ -836,9 +759,7 @@ proof fn sliding_quietly(
     rules.leaving_its_cells(puzzle, shape, a, b)
   }
 
-  prove can_slide(puzzle, :steps, position, from, to)
   rules.having_more_room(puzzle, shape, room, room_for(puzzle, position, a), a, b)
-  prove can_slide(puzzle, metric, position, a, b)
   rules.changing_the_order(puzzle, metric, position, from, to, a, b)
 }
 
@@ -877,7 +798,6 @@ proof fn excusing_slides(
     quiet,
     sleepers,
   )
-  prove slider.holds(metric, child)
   prove every a in 0..64 {
     every b in 0..64 {
       if can_slide(puzzle, metric, child.position(), a, b) and slider.sleeps(metric, child, a, b) {

@@ -113,18 +113,11 @@ proof fn joining(slider: Slider, word: u64, low: u64, high: u64, node: Node, k: 
     has(steps, step)
       == ((step / 4 == k and has(low, step % 4)) or (step / 4 == k + 8 and has(high, step % 4)))
   } by bits
-
-  grid.combining(word, steps)
 }
 
 proof fn joining_all(slider: Slider, word: u64, node: Node) {
   require slider.block_count <= 16, slider.has_joined(word, node, 8)
   claim word & (u64.max_value() >> (64 - 4 * slider.block_count)) == slider.open_steps(node)
-
-  count = slider.block_count
-  steps = word & (u64.max_value() >> (64 - 4 * count))
-  prove every step in 0..64 { has(steps, step) == (step / 4 < count and has(word, step)) } by bits
-  grid.same_cells(steps, slider.open_steps(node))
 }
 
 spec fn byte_of(word: u64, k: Lane) -> Int { Int((word >> (8 * k)) & 255) }
@@ -133,8 +126,6 @@ proof fn packing_a_byte(word: u64, value: u64, k: Lane) {
   require value < 256, byte_of(word, k) == 0
   claim every j in 0..8 {
     byte_of(word | (value <<% (8 * k)), j) == if j == k { Int(value) } else { byte_of(word, j) }
-  } by {
-    cases k
   }
 }
 
@@ -145,17 +136,13 @@ proof fn unpacking(position: Arrangement, packed: u64, count: Int, k: Lane) {
     == after_blocks(position, 4, count + k).shape_fields
 
   shifting_fields(position, count + k)
-  shifting_twice(position.shape_fields, 4 * count, 4 * k)
 }
 
 proof fn shifting_fields(position: Arrangement, count: Int) {
   require 0 <= count < 16
   claim after_blocks(position, 4, count).shape_fields == position.shape_fields >> (4 * count)
 
-  if count > 0 {
-    shifting_fields(position, count - 1)
-    shifting_twice(position.shape_fields, 4 * (count - 1), 4)
-  }
+  if count > 0 { shifting_fields(position, count - 1) }
 }
 
 // The steps that are awake, from a given one on.
@@ -189,18 +176,6 @@ spec fn Slider.are_stepped(self, nodes: [Node], picks: [Pick], out: [Node], star
     and every i in start..out.size { @is_stepped(nodes, picks[i - start], out[i]) }
 }
 
-proof fn picking_more(
-  slider: Slider,
-  nodes: [Node],
-  picks: [Pick],
-  more: [Pick],
-  out: [Node],
-  start: Size,
-) {
-  require slider.are_stepped(nodes, picks, out, start), picks.is_prefix_of(more)
-  claim slider.are_stepped(nodes, more, out, start)
-}
-
 // One lane of `after_steps`.
 spec fn Slider.after_step(self, node: Node, anchor: u64, open: u64, steps_left: u64) -> Node {
   opaque
@@ -231,20 +206,6 @@ proof fn reading_steps(anchors: Cells, steps: u64, anchor: Cell) {
     has(steps, 4 * rank(anchors, anchor) + direction)
       == has(u64(step_fields(anchors, steps).block_at(4, anchor)), direction)
   }
-
-  arrangement.reading_a_block(step_fields(anchors, steps), 4, anchor)
-  offset = 4 * rank(anchors, anchor)
-  prove every direction in 0..4 {
-    has(steps, offset + direction) == has((steps >> offset) & 15, direction)
-  } by {
-    masking_steps(steps, offset)
-  }
-}
-
-proof fn masking_steps(steps: u64, offset: Cell) {
-  claim every direction in 0..4 {
-    has(steps, offset + direction) == has((steps >> offset) & 15, direction)
-  } by bits
 }
 
 // The open steps that are asleep, or come before a given one.
@@ -310,14 +271,11 @@ proof fn stepping(slider: Slider, node: Node, step: Cell, from: Cell, to: Cell, 
   shape = position.block_at(4, from)
   counting_off(position, 4, step / 4)
   passing_steps(slider, node, step)
-  rules.making_a_slide(puzzle, :steps, position, from, to)
   rules.putting_a_block(puzzle, position, from, to)
   rules.toggling_cells(puzzle, position, from, to)
-  arrangement.reading_a_block(position, 4, from)
   prove Int(u64(step) & 3) == step % 4 and Int(u64(step) & ~3) == 4 * (step / 4) by bits
   prove u64(from) +% slider.tables.strides[step % 4] == u64(to)
   count = rank(node.anchors ^ only(from), to)
-  prove u64(count) <<% 2 == u64(count * 4)
   moving_a_field(position, 4, from, to, shape)
   moving_a_field(
     step_fields(node.anchors, slider.steps_passed(node, step)),
@@ -328,7 +286,6 @@ proof fn stepping(slider: Slider, node: Node, step: Cell, from: Cell, to: Cell, 
   )
   prove rank(node.anchors, from) * 4 == 4 * (step / 4)
   prove u64(shape) == (node.shape_fields >> (4 * (step / 4))) & 15
-  prove u64(8) >> (step % 4) == u64(8 >> (step % 4)) by { cases step % 4 }
   prove bit(u64(from)) == only(from) and bit(u64(to)) == only(to)
   prove child == Node {
     anchors: (node.anchors ^ only(from)) | only(to),
@@ -350,8 +307,6 @@ proof fn stepping(slider: Slider, node: Node, step: Cell, from: Cell, to: Cell, 
       u64(8 >> (step % 4)),
     ),
   }
-
-  prove slid(puzzle, position, from, to) == position.minus(4, from).plus(4, to, shape)
 }
 
 // The child's step back sleeps, and so do the other blocks' steps that its parent has passed.
@@ -380,10 +335,7 @@ proof fn sleeping_steps(
   arrangement.adding_a_block(steps.minus(4, from), 4, to, 8 >> direction)
   reading_steps(child.anchors, child.asleep, a)
   prove has(u64(8 >> direction), d) == (d == 3 - direction) by bits
-  if a != to {
-    prove step_fields(child.anchors, child.asleep).block_at(4, a) == steps.block_at(4, a)
-    reading_steps(anchors, passed, a)
-  }
+  if a != to { reading_steps(anchors, passed, a) }
 }
 
 proof fn excusing_a_step(
@@ -412,10 +364,7 @@ proof fn excusing_a_step(
   rules.making_a_slide(puzzle, :steps, position, from, to)
   rules.putting_a_block(puzzle, position, from, to)
   sleeping_steps(node.anchors, slider.steps_passed(node, step), from, to, step % 4, child, a, d)
-  if a == to {
-    heading(puzzle, from, to)
-    prove b == from
-  } else {
+  if a != to {
     ranking(position, 4, a)
     counting_off(position, 4, step / 4)
     other = 4 * rank(node.anchors, a) + d
@@ -424,7 +373,6 @@ proof fn excusing_a_step(
       and has(slider.open_steps(node), other)
     opening(slider, node, rank(node.anchors, a), d)
     arrangement.ranks_differ(node.anchors, from, a)
-    prove a < from or slider.sleeps(:steps, node, a, b)
     rules.changing_the_order(puzzle, :steps, position, from, to, a, b)
   }
 }
@@ -449,14 +397,11 @@ proof fn making_a_step(slider: Slider, node: Node, step: Cell, child: Node) {
   )
 
   (puzzle, position) = (slider.puzzle, node.position())
-  prove has(slider.open_steps(node), step)
   opening(slider, node, step / 4, step % 4)
   (from, to) = (nth_anchor(position, 4, step / 4), slider.target_of(node, step))
   stepping(slider, node, step, from, to, child)
   rules.making_a_slide(puzzle, :steps, position, from, to)
   rules.anchors_are_filled(puzzle, child.position())
-  prove child.filled | child.anchors == child.filled by bits
-  prove slider.holds(:steps, child)
   prove every a in 0..64 {
     every b in 0..64 {
       every d in 0..4 {
@@ -506,7 +451,6 @@ proof fn finding_a_step(slider: Slider, node: Node, from: Cell, to: Cell) {
   step = 4 * rank(node.anchors, from) + direction
   prove step / 4 == rank(node.anchors, from) and step % 4 == direction
   prove has(slider.open_steps(node), step) and not has(node.asleep, step)
-  prove has(slider.open_steps(node) & ~node.asleep, step) and slider.target_of(node, step) == to
 }
 
 proof fn ordering_steps(slider: Slider, node: Node, a: Cell, b: Cell) {

@@ -74,7 +74,6 @@ proof fn taking_a_route(
 
   puzzle = distances.puzzle
   (shape, room) = (position.block_at(puzzle.bits, anchor), room_for(puzzle, position, anchor))
-  prove is_legal(puzzle, position)
   rules.lifting_a_block(puzzle, position, anchor)
   prove every i in 0..length {
     has(rings[i], move[i].from) and has(rings[i + 1], move[i].to)
@@ -91,35 +90,29 @@ proof fn taking_a_route(
     can_slide(puzzle, :steps, after_steps(position, move, i), move[i].from, move[i].to)
       and move[i].after == slid(puzzle, after_steps(position, move, i), move[i].from, move[i].to)
   } by {
-    prove after_steps(position, move, i) == slid(puzzle, position, anchor, move[i].from)
     rules.sliding(puzzle, position, anchor, move[i].from)
   }
 
-  rules.traveling(puzzle, shape, room, anchor)
-  prove every i in 0..length { rules.can_travel(puzzle, shape, room, anchor, move[i].to) }
-  prove move[length - 1].to == target
+  following_steps(puzzle, shape, room, move, length)
   if target != anchor {
     prove can_slide(puzzle, distances.metric, position, anchor, target)
-    rules.making_a_slide(puzzle, distances.metric, position, anchor, target)
   }
 
   measured.being_beside(distances, position, par, move[length - 1].after)
 }
 
-proof fn making_one_more_move(
-  puzzle: Puzzle,
-  metric: Metric,
-  start: Arrangement,
-  moves: [Move],
-  move: Move,
-) {
-  require are_moves(puzzle, metric, start, moves),
-    is_move(puzzle, metric, after_moves(start, moves, moves.size), move)
-  claim are_moves(puzzle, metric, start, moves + [move])
-
-  prove every i in 0..=moves.size {
-    after_moves(start, moves + [move], i) == after_moves(start, moves, i)
+// A block can travel to wherever its first few steps take it.
+proof fn following_steps(puzzle: Puzzle, shape: Int, room: Cells, move: [Step], count: Int) {
+  require 0 < count <= move.size, every i in 1..move.size { move[i].from == move[i - 1].to }
+  require every step in move {
+    are_adjacent(puzzle, step.from, step.to) and fits(puzzle, shape, room, step.to)
   }
+
+  decreases count
+  claim rules.can_travel(puzzle, shape, room, move[0].from, move[count - 1].to)
+
+  rules.traveling(puzzle, shape, room, move[0].from)
+  if count > 1 { following_steps(puzzle, shape, room, move, count - 1) }
 }
 
 // So the positions of a solution are a route by steps.
@@ -142,7 +135,6 @@ pub proof fn playing(puzzle: Puzzle, metric: Metric, start: Arrangement, moves: 
     playing(puzzle, metric, start, earlier)
     (path, before) = (positions_of(start, earlier), after_moves(start, moves, moves.size - 1))
     whole = path + last.map(step => step.after)
-    prove is_move(puzzle, metric, before, last) and whole == positions_of(start, moves)
     prove every i in 0..last.size {
       is_neighbor(puzzle, :steps, after_steps(before, last, i), last[i].after)
     }

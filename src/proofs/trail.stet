@@ -63,13 +63,6 @@ proof fn waking_nothing(
     } by {
       if slider.sleeps(metric, trail.nodes[i], from, to) {
         prove trail.excuses(slider, metric, i) and trail.is_near(slider, metric, i, next)
-      } else {
-        prove slider.is_awake(
-          metric,
-          trail.nodes[trail.expanded..end][i - trail.expanded],
-          from,
-          to,
-        )
       }
     }
   }
@@ -122,15 +115,8 @@ proof fn excusing(
         waking_nothing(trail, slider, metric, end, slides, children, m, j, other)
       }
     } else {
-      prove slider.is_awake(metric, trail.nodes[trail.expanded..end][slide.index], a, b)
       prove any n in 0..slides.size {
         slides[n].index == slide.index and slides[n].from == a and slides[n].to == b
-      }
-
-      prove every n in 0..slides.size {
-        if slides[n].index == slide.index and slides[n].from == a and slides[n].to == b {
-          n < m and children[n].position() == other
-        }
       }
     }
 
@@ -158,9 +144,6 @@ proof fn placing(
       any j in 0..at { after.nodes[j].position() == position }
     }
   }
-
-  prove every j in 0..trail.size() { after.nodes[j] == trail.nodes[j] }
-  prove every k in 0..fresh.size { after.nodes[trail.size() + k] == children[fresh[k]] }
 }
 
 proof fn continuing(trail: Trail, after: Trail, slider: Slider, metric: Metric, i: Int) {
@@ -195,15 +178,6 @@ proof fn ordering(
     end == trail.size() or depth <= trail.below(trail.depths[end])
   require trail.has_layers or depth <= 1
   claim after.is_in_order() and after.depth() <= depth
-
-  prove every j in 0..trail.size() {
-    after.nodes[j] == trail.nodes[j]
-      and after.depths[j] == trail.depths[j]
-      and trail.depths[j] <= depth
-  }
-
-  prove depth >= 0
-  prove every j in 0..after.size() { after.depths[j] <= depth }
 }
 
 proof fn expanding(
@@ -247,8 +221,6 @@ proof fn expanding(
     } by {
       waking_nothing(trail, slider, metric, end, slides, children, children.size, i, next)
     }
-
-    prove every j in 0..after.size() { after.depths[j] <= depth }
   }
 
   prove every i in trail.size()..after.size() {
@@ -286,8 +258,6 @@ proof fn adding_a_child(
   prove after.nodes[i] == children[m]
     and after.nodes[parent] == trail.nodes[parent]
     and after.depths[parent] == trail.depths[parent]
-  prove slider.is_child(metric, trail.nodes[parent], slide.from, slide.to, children[m])
-  rules.making_a_slide(slider.puzzle, metric, trail.nodes[parent].position(), slide.from, slide.to)
   placing(trail, after, end, depth, children, fresh, m, i)
   prove every a in 0..64 {
     every b in 0..64 {
@@ -319,7 +289,6 @@ pub proof fn sifting(
 
   after = trail.extended(end, depth, children, fresh)
   if depth == 0 {
-    ordering(trail, after, end, depth, children, fresh)
     prove every i in 0..after.size() {
       slider.holds(metric, after.nodes[i])
         and after.has_parent(slider, metric, i)
@@ -327,7 +296,6 @@ pub proof fn sifting(
     } by {
       if i < trail.size() {
         continuing(trail, after, slider, metric, i)
-        prove after.nodes[i] == trail.nodes[i]
       } else {
         prove slider.starts_awake(metric, after.nodes[i])
       }
@@ -362,24 +330,6 @@ pub proof fn having_legal_children(
       }
     }
   }
-}
-
-pub proof fn leading_on(
-  trail: Trail,
-  after: Trail,
-  slider: Slider,
-  metric: Metric,
-  start: Int,
-  end: Int,
-  depth: Int,
-  children: [Node],
-) {
-  require trail.leads_to(slider, metric, start, end, depth, children),
-    after.continues(trail),
-    after.depths.size == after.size()
-  claim after.leads_to(slider, metric, start, end, depth, children)
-
-  prove depth == 0 or after.nodes[start..end] == trail.nodes[start..end]
 }
 
 // Says that the arrangements at depth 0 are just the given ones.
@@ -423,6 +373,8 @@ pub proof fn closing(trail: Trail, slider: Slider, metric: Metric) {
   claim rules.is_closed(slider.puzzle, metric, trail.positions())
 
   having_no_repeats(trail)
+
+  // Each node has been expanded, so its neighbors are there, even those of its sleeping slides.
   prove every i in 0..trail.size() { trail.has_neighbors(slider, metric, i) }
 }
 
@@ -435,7 +387,6 @@ pub proof fn finding_a_family(trail: Trail, slider: Slider, source: Arrangement)
       and rules.is_family(slider.puzzle, source, trail.positions())
   }
 
-  having_no_repeats(trail)
   prove every i in 0..trail.size() {
     rules.leads_to(slider.puzzle, source, trail.nodes[i].position())
   } by {
@@ -577,8 +528,4 @@ pub proof fn measuring(trail: Trail, slider: Slider, metric: Metric, i: Int) {
 pub proof fn keeping_sources(before: Trail, after: Trail, sources: [Arrangement]) {
   require before.starts_from(sources), after.deepens(before), after.is_in_order()
   claim after.starts_from(sources)
-
-  prove every i in 0..before.size() {
-    after.nodes[i] == before.nodes[i] and after.depths[i] == before.depths[i]
-  }
 }

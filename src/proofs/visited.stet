@@ -48,10 +48,6 @@ pub proof fn listing_one_more(
   }
 
   claim has_listed(first, after, nodes, i + 1, longer)
-
-  prove every k in 0..fresh.size { longer[k] == fresh[k] }
-  prove before.has(nodes[i].position()) or Int(longer[fresh.size]) == i
-  prove are_apart(nodes, i + 1, longer)
 }
 
 proof fn adding(
@@ -109,12 +105,6 @@ proof fn adding(
         }
       }
 
-      prove every i in 0..nodes.size {
-        every j in 0..i {
-          (numbers[j] == numbers[i]) == (nodes[j].position() == nodes[i].position())
-        }
-      }
-
       prove are_apart(nodes, nodes.size, fresh)
       prove every i in 0..nodes.size {
         before.at(nodes[i].position()) != 0 or is_among(nodes, fresh, i)
@@ -123,7 +113,6 @@ proof fn adding(
         prove first <= i
           and numbers[first] == numbers[i]
           and not numbers[..first].has(numbers[first])
-        prove bits.at(numbers[i]) != 0 or marks.is_first(bits, numbers, first)
       }
     }
   }
