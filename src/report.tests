@@ -77,6 +77,15 @@ test "it says why there's no start" {
   expect report_of("ABB", "A..").ends_with("none, since whatever can be solved is solved already\n")
 }
 
+test "the hardest par is the greatest of any arrangement" (seed: u64, metric: Metric) {
+  sample = small_sample(seed)
+  model = sample.model()
+  pars = model.all_positions().map(position => model.par(position, metric == :moves) else 0)
+  hardest = pars.max() else panic("the drawn arrangement is one")
+  report = report_of(sample.tray, sample.goal, Settings { ..roomy, metric, families_kept: 3 })
+  expect report.contains(if hardest == 0 { "par:  none" } else { "Hardest par:  {hardest} " })
+}
+
 test "exchanging identical blocks changes nothing in the report" {
   expect report_of("AB. CDD EE.", "... ... ..A") == report_of("CA. BEE DD.", "... ... ..B")
 }

@@ -1,4 +1,5 @@
-import ./samples { klotski }
+import ./plain { plain_distances }
+import ./samples { klotski, small_pace, small_sample }
 
 // The survey's tests compare what scouts find with the plain survey. They never get this far.
 test "a scout whose serial numbers run out starts them again" {
@@ -17,4 +18,24 @@ test "a scout whose serial numbers run out starts them again" {
   }
 
   expect scout.first_serial < 1 << 31
+}
+
+// A family whose bound is too low could be passed over, though it's the hardest.
+test "no member of a finished family is farther from the goal than its bound" (
+  seed: u64,
+  seeds_are_all: Bool,
+) {
+  puzzle = small_sample(seed).puzzle()
+  fixed = if seeds_are_all { [] } else { puzzle.goal[..] }
+  seeds = Catalog.of(puzzle, fixed, 1_000_000, 1_000_000) else panic("it's small")
+  atlas = Atlas.new(puzzle, small_pace(seed))
+  terrain = Terrain { atlas, seeds, seeds_are_all, max_size: 1000 }
+  met = Marks.new(seeds.size, 1)
+  var scout = Scout.new()
+  for number in 0..seeds.size {
+    scout.go_now(terrain, met, number)
+    :finishes(family) = scout.journal.turn_to(number, met) else continue
+    solved = scout.members.filter(member => puzzle.is_solved(member))
+    expect plain_distances(puzzle, :steps, solved).values().all(par => par <= Int(family.max_par))
+  }
 }
