@@ -81,27 +81,58 @@ that ran into both default limits took about 6 s and 500 MB.
   in order. So the report doesn't depend on the number of cores.
 
 ## What's proved
-- A step goes left, right, up or down, and never wraps around to another row.
-- Of the places where a shape lies in the empty tray, it fits in exactly those whose cells are free.
-  Finding those places, and putting steps together into moves, are only tested. So is the vector
-  code with which the searches slide blocks, and pack them again.
-- A block that's packed into the two words can be read back and taken out again, and two blocks give
-  the same words in either order, so two identical ones can change places.
-- The table of two-word arrangements never mistakes one for another, and never drops or renumbers
-  one. That it never stores one twice is only tested. Most searches use the catalog's numbers or a
-  scout's own table in its place, and those are only tested.
-- A family for which the main search counts more arrangements than the limit is never called
-  finished, and no family with a count over the limit gets a start. The counting, the scouts' limit
-  and the label in the report are only tested.
-- A solution has exactly as many moves as the par that was measured for its start.
+The rules of sliding are stated in src/rules.stet, apart from the code that searches. The proofs
+begin with the puzzle as it was read, and end with the survey that's handed to the printer
+(`run_survey` in src/survey.stet). They're about the code that really runs, on any number of cores.
+For every run that finishes:
+
+- **A start's par is its true shortest distance** to any solved position. So is the par of the drawn
+  arrangement, and if that's called unsolvable, it is.
+- **No arrangement of a ranked family is farther from the goal than its starts.** Its counts of
+  arrangements, of solved ones and of hardest starts are right, and no start is shown twice in it.
+- **A finished family is whole,** whether the main search or a scout mapped it. It has just what
+  sliding can reach, and each arrangement once.
+- **A family over the limit gets no start,** and no count over the limit goes into the totals. An
+  arrangement that's labeled incomplete really is in a family over the limit.
+- **A solution can be played.** Each move slides one block, a cell at a time, and never onto a wall
+  or another block. It ends solved, in par.
+- **The bottlenecks are exact.** Every solution, however long, crosses each of them, and none is
+  left out.
+- **The two words depend only on which shape lies where,** so exchanging blocks of one shape gives
+  the same arrangement.
+
+Those say that what's reported is true. They don't say that every family is found, so the puzzle's
+`Hardest par` and its totals aren't proved.
+
+The longer proofs are in src/proofs/. The one that sleeping slides can be left out is about
+src/trail.stet, a record of a search that exists only in proofs.
+
+## What's checked as it runs
+The proofs lean on these checks. If one failed, the program would stop with no report. That none
+ever fails, and that every search ends, are only tested.
+
+- The slider's tables allow just the right steps, for every shape in every place.
+- A catalog's links lead where its choices do.
+- A search begins from a legal arrangement.
+- The search from the goal finds as many arrangements as the family has. It's proved from this that
+  it finds the very same ones.
+- There's always a move that lowers the par, and a solution never crosses itself or passes the goal.
 
 ## What's only tested
-That a par is the true shortest distance isn't proved. The pars, the families, the hardest starts and
-the bottlenecks are compared with a slow, plain model (src/model.tests) on random small trays, and
-the printed solutions are played on it. Klotski and Dad's Puzzler give their published pars, and a
-script checks a family of 2.7 million.
+- **Reading a puzzle:** which blocks have the same shape, the goal, and the places where a shape can
+  lie. It's proved that those are on the floor, but not that they're all there, or that none wraps
+  around a side.
+- **Meeting each family exactly once:** listing the seeds that searches begin from, the catalog of
+  solved positions, replaying the scouts' journals, and giving up on a family that's been met. So
+  it's only tested that each family over the limit gets its label, and that the drawn arrangement's
+  par is given whenever its family is within the limit.
+- **Ranking the families,** and passing over those that a scout says are too shallow to be ranked.
+- **The survey limit,** and the line that says it was reached.
+- **Printing:** the figures, the pictures, the blocks' labels and the words for each move.
 
-The survey is also compared with a plain version of itself (src/plain.tests) under random limits, and
-a script checks that the large puzzles' reports are the same, byte for byte, as before the program
-was tuned. As it runs, the program checks that the search from the goal finds as many arrangements as
-the family has, and that each move of a solution lowers the par by one.
+Surveys of random small trays are compared with a slow, plain model (src/model.tests), and the
+printed solutions are played on it, through the printed bottlenecks. Larger and more crowded trays
+are compared with a plain version of the survey (src/plain.tests) under random limits. A tray has to
+give the same report when identical blocks are exchanged, and the same families when it's turned.
+Klotski and Dad's Puzzler give their published pars. Scripts check a family of 2.7 million, and that
+the large puzzles' reports are the same, byte for byte, as before the program was tuned.
