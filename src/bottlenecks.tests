@@ -1,12 +1,13 @@
 import random
 import ./moves { Metric }
-import ./samples { drawn_distances, drawn_members, puzzle_of, small_sample, unpacked }
+import ./samples { drawn_distances, drawn_family, drawn_members, puzzle_of, small_sample, unpacked }
 import ./solution { path_of, solve }
 
 fn bottlenecks_from(puzzle: Puzzle, distances: Distances, start: Arrangement) -> List<Arrangement> {
   par = distances.par_of(puzzle, start)
   path = path_of(start, solve(puzzle, distances, start, par))
-  find_bottlenecks(puzzle, distances, path, par).map(index => path[index])
+  find_bottlenecks(puzzle, distances, drawn_family(puzzle).solved, path, par)
+    .map(index => path[index])
 }
 
 // With a single small block, each bottleneck is one cell of a maze.
@@ -69,7 +70,8 @@ test "finding bottlenecks doesn't take a pass over the family, whichever end the
   distances = drawn_distances(puzzle, metric) else panic("it can be solved")
   par = distances.par_of(puzzle, puzzle.drawn)
   path = path_of(puzzle.drawn, solve(puzzle, distances, puzzle.drawn, par))
+  solved = drawn_family(puzzle).solved
   for _ in 0..1000 {
-    expect find_bottlenecks(puzzle, distances, path, par).size == lone_doors
+    expect find_bottlenecks(puzzle, distances, solved, path, par).size == lone_doors
   }
 }

@@ -7,7 +7,7 @@ import ./atlas { Atlas }
 import ./bottlenecks { are_bottlenecks, find_bottlenecks }
 import ./catalog { Bookmark, Catalog }
 import ./distances { Distances, are_hardest, are_within }
-import ./family { Family, Mapping, map_family }
+import ./family { Family, Mapping, are_the_solved, map_family }
 import ./moves { Metric }
 import ./pace { Pace }
 import ./packings { TooManyDeadEnds, each_packing }
@@ -251,7 +251,7 @@ fn Survey.rank(
     solved_count: family.solved.size,
     par,
     start_count: distances.hardest_count,
-    starts: solved_starts(puzzle, distances),
+    starts: solved_starts(puzzle, family, distances),
   }
 
   proof rules.counting_members(family.members, family.solved, member => meets_goal(puzzle, member))
@@ -265,18 +265,25 @@ fn Survey.place_for(self, settings: Settings, par: Size, size: Size) -> Size? {
   if par == 0 or place >= settings.families_kept { none } else { place }
 }
 
-fn solved_starts(puzzle: Puzzle, distances: Distances) -> List<Start> {
-  proved require identical(distances.puzzle, puzzle)
+fn solved_starts(puzzle: Puzzle, family: Family, distances: Distances) -> List<Start> {
+  proved require identical(distances.puzzle, puzzle),
+    are_the_solved(puzzle, distances.members, family.solved)
   claim result.map(start => start.position) == distances.hardest
   claim every start in result {
     start.is_true(puzzle, distances.metric, distances.hardest_par)
   }
 
-  parallel.map(distances.hardest, position => solved_start(puzzle, distances, position))
+  parallel.map(distances.hardest, position => solved_start(puzzle, family, distances, position))
 }
 
-fn solved_start(puzzle: Puzzle, distances: Distances, position: Arrangement) -> Start {
+fn solved_start(
+  puzzle: Puzzle,
+  family: Family,
+  distances: Distances,
+  position: Arrangement,
+) -> Start {
   proved require identical(distances.puzzle, puzzle), distances.hardest.has(position)
+  proved require are_the_solved(puzzle, distances.members, family.solved)
 
   // A start has the family's hardest par, and its solution has as many moves.
   claim result.position == position
@@ -287,5 +294,6 @@ fn solved_start(puzzle: Puzzle, distances: Distances, position: Arrangement) -> 
   moves = solve(puzzle, distances, position, par)
   proof solution.playing(puzzle, distances.metric, position, moves)
   path = path_of(position, moves)
-  Start { position, moves, bottlenecks: find_bottlenecks(puzzle, distances, path, par) }
+  bottlenecks = find_bottlenecks(puzzle, distances, family.solved, path, par)
+  Start { position, moves, bottlenecks }
 }
