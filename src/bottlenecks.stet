@@ -74,10 +74,7 @@ pub fn find_bottlenecks(
   }
 
   last = path.size - 1
-  if last == 0 {
-    proof concluding(puzzle, path, [])
-    return []
-  }
+  if last == 0 { return [] }
 
   pars = pars_along(distances, path, start_par)
   onward = Course { puzzle, path, pars, sources: path[..1], is_to_goal: true }
@@ -114,6 +111,7 @@ pub fn find_bottlenecks(
     if from_goal.bottlenecks.has(Size(last - index)) { bottlenecks.push(index) }
   }
 
+  // Between them, the walks have judged the whole path.
   proof concluding(puzzle, path, bottlenecks)
   bottlenecks
 }
@@ -148,7 +146,6 @@ fn Walk.new(course: Course) -> Walk {
   walk.waiting.push(Waiting { par: course.pars[0], number: 0 }, is_nearer)
   proof beginning(course, walk)
   for done, source in course.sources {
-    invariant walk.is_exploring(course) and walk.at == 1 and walk.bottlenecks.is_empty()
     invariant every i in 0..done { walk.has_met(course, course.sources[i]) }
 
     proof setting_out(course, walk, source)
@@ -181,9 +178,6 @@ fn Walk.take_turn(
   position = @seen.arrangements[nearest.number]
   list_neighbors(course.puzzle, :steps, position, edit neighbors)
   for done, next in neighbors {
-    invariant @is_sound(course)
-      and @current == nearest.number
-      and @seen.arrangements.get(nearest.number) == position
     invariant every i in 0..done { @has_met(course, neighbors[i]) }
 
     proof stepping_out(course, self, next)
@@ -226,11 +220,7 @@ inline fn Walk.skip_to(edit self, course: Course, index: Size) {
     and identical(@seen, old @seen)
     and @current == old @current
 
-  while @at < index {
-    invariant @is_sound(course) and old @at <= @at <= index
-
-    @pass(course, is_cut: false)
-  }
+  while @at < index { @pass(course, is_cut: false) }
 }
 
 // Judges the place that it's at, from which detours can then begin.

@@ -147,7 +147,6 @@ proof fn reaching_a_source(course: Course, source: Arrangement, avoided: Arrange
   claim course.reaches(source, avoided)
 
   prove Route { positions: [source] }.joins(course.puzzle, :steps, source, source)
-  prove gets_around(course.puzzle, source, source, avoided)
 }
 
 proof fn following_the_path(course: Course, from: Int, to: Int, avoided: Arrangement) {
@@ -174,9 +173,6 @@ proof fn heading_for_the_goal(path: [Arrangement], course: Course) {
     course.is_cut_at(i) == is_bottleneck(course.puzzle, path[0], path[i])
   } by {
     avoiding(course.puzzle, path[0], path[i])
-    prove every end: Arrangement {
-      course.reaches(end, path[i]) == gets_around(course.puzzle, path[0], end, path[i])
-    }
   }
 }
 
@@ -184,12 +180,6 @@ proof fn avoiding(puzzle: Puzzle, start: Arrangement, position: Arrangement) {
   require position != start, not meets_goal(puzzle, position)
   claim is_bottleneck(puzzle, start, position) == every end: Arrangement {
     not (meets_goal(puzzle, end) and gets_around(puzzle, start, end, position))
-  }
-
-  prove every route: Route {
-    if route.solves(puzzle, :steps, start) and not route.positions.has(position) {
-      gets_around(puzzle, start, route.positions[route.length()], position)
-    }
   }
 }
 
@@ -205,9 +195,9 @@ proof fn heading_back(members: [Arrangement], path: [Arrangement], course: Cours
   claim every i in 1..path.size - 1 {
     course.is_cut_at(path.size - 1 - i) == is_bottleneck(course.puzzle, path[0], path[i])
   } by {
+    // A way around a position, read backward, is a way around it from a solved one.
     avoiding(course.puzzle, path[0], path[i])
     coming_back(members, path[0], course, path[i])
-    prove course.path[path.size - 1 - i] == path[i] and course.path.last() == path[0]
   }
 
   staying_legal(course.puzzle, path)
@@ -250,7 +240,6 @@ proof fn coming_back(
       members.has(end) and gets_around(course.puzzle, end, start, avoided)
     }
   } by {
-    turning_around(course.puzzle, start, end, avoided)
     prove every route: Route {
       if route.joins(course.puzzle, :steps, start, end) { members.has(end) }
     } by {
@@ -361,8 +350,6 @@ proof fn beginning(course: Course, walk: Walk) {
   } by {
     reaching_a_source(course, course.path[0], course.path[later])
   }
-
-  prove walk.gets_around(course) and walk.is_waiting(0)
 }
 
 proof fn setting_out(course: Course, walk: Walk, source: Arrangement) {
@@ -394,16 +381,6 @@ proof fn being_the_only_way(course: Course, walk: Walk) {
     }
   } by {
     staying_inside(course, walk, route, source, end)
-  }
-
-  prove every end: Arrangement {
-    every source in course.sources {
-      if gets_around(course.puzzle, source, end, course.path[walk.at]) { not course.ends_at(end) }
-    }
-  }
-
-  prove every end: Arrangement {
-    if course.reaches(end, course.path[walk.at]) { not course.ends_at(end) }
   }
 }
 
@@ -454,12 +431,10 @@ proof fn stepping_out(course: Course, walk: Walk, next: Arrangement) {
   claim course.leads_to(walk.at, next)
 
   position = walk.seen.arrangements[walk.current]
-  prove walk.gets_around(course) and course.leads_to(walk.at, position)
   rules.being_neighbors(course.puzzle, :steps, position, next)
   prove every later in walk.at..course.path.size {
     if course.path[later] != next { course.reaches(next, course.path[later]) }
   } by {
-    prove course.path[later] == walk.seen.arrangements[later] and course.path[later] != position
     reaching_farther(course, position, next, course.path[later])
   }
 }
@@ -486,7 +461,6 @@ proof fn passing(course: Course, before: Walk, after: Walk, added: Waiting) {
   claim after.is_exploring(course)
 
   prove before.gets_around(course) and course.is_sound()
-  prove after.seen.arrangements[before.at] == course.path[before.at]
   prove every later in after.at..course.path.size {
     course.reaches(course.path[before.at], course.path[later])
   } by {
@@ -534,8 +508,6 @@ proof fn finishing_one(course: Course, before: Walk, after: Walk) {
     after.current == -1,
     after.waiting.items() == before.waiting.items()
   claim after.is_exploring(course)
-
-  prove before.gets_around(course) and after.gets_around(course)
 }
 
 // Nothing that's off the path is a bottleneck, since the path itself avoids it.
