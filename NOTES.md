@@ -7,8 +7,11 @@ SPEC.md leaves these open. Each has the answer that the program gives today.
 - **Does "every solution" mean the shortest ones, or all?** All, however long. A bottleneck may
   fall in the middle of a move. The start and the solved position aren't listed as bottlenecks.
 - **What is "too large to finish"?** More arrangements than `--family-limit`. Each family has the
-  table to itself, so a huge one can't crowd out a small one, and the search goes outward from all
-  of that family's solved positions together.
+  table to itself, and the search goes outward from all of that family's solved positions together.
+- **May a huge family crowd out the small ones?** Yes. Searches that give up count toward
+  `--survey-limit`, so one huge family can use it all before any small one is begun. The report then
+  says that it was cut short. A lower `--family-limit` doesn't always help, since each new search of
+  the huge family counts too.
 - **Does the flat table have to hold the two words themselves?** No. The search's queue holds them,
   and where it can, the table has just a bit or two at an index that's worked out from them.
 - **May a run go on forever?** No. It begins no more families once it has looked at `--survey-limit`
@@ -34,6 +37,6 @@ SPEC.md leaves these open. Each has the answer that the program gives today.
 - In each start, identical blocks take their labels in reading order, and keep them through its
   solution. So a block with another label than the goal's may end up in the goal's place.
 - If any family is incomplete, or the survey is cut short, the puzzle's hardest par is reported as
-  unknown. The finished families still get their starts.
+  unknown, even if that family couldn't be solved. The finished families still get their starts.
 - One huge family may be listed as incomplete more than once, if it was entered at places too far
-  apart for the searches to meet.
+  apart for the searches to meet. Each is drawn, so a very low `--family-limit` can print thousands.

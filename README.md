@@ -68,17 +68,19 @@ for a wrong option or a file that can't be read, and with 3 if the report can't 
 | puzzles/crowded.txt | a family of 12 million | 1.1 s | 90 MB |
 | puzzles/vast.txt | a family over the limit among 472,000 small ones | 3.5 s | 110 MB |
 
-Those are for four cores with AVX-512. With only AVX2, it takes about twice as long. Trays of 6 by 6
-that ran into both default limits took about 6 s and 500 MB.
+Those are for four cores with AVX-512. With only AVX2, it takes about twice as long. Trays that ran
+into both default limits took up to 20 s and 1.1 GB at 6 by 6, and 40 s and 3.5 GB at larger sizes.
 
 - A **catalog** (src/catalog.stet) turns an arrangement's two words into a number, so the flat table
   needs only a bit or two for each. If there's no catalog, because the tray has more than 2^36
-  arrangements or is too intricate a jigsaw, the table holds the two words, which is slower. A
-  roomy tray of 8 by 8 took 15 s and 1.1 GB to reach the default limits.
+  arrangements or is too intricate a jigsaw, the table holds the two words, which is slower.
 - The **slider** (src/slider.stet) expands eight arrangements at once, and leaves out slides that are
   sure to lead somewhere that's been found already.
 - **Scouts** (src/scout.stet) search the small families on all cores, and their journals are replayed
   in order. So the report doesn't depend on the number of cores.
+- **Bottlenecks** (src/bottlenecks.stet) are looked for from both ends of a solution, so the work
+  follows the smaller side of each. If both sides have millions of arrangements, each start that's
+  shown takes seconds or more, and neither limit counts that.
 
 ## What's proved
 The rules of sliding are stated in src/rules.stet, apart from the code that searches. The proofs
@@ -109,7 +111,7 @@ src/trail.stet, a record of a search that exists only in proofs.
 
 ## What's checked as it runs
 The proofs lean on these checks. If one failed, the program would stop with no report. That none
-ever fails, and that every search ends, are only tested.
+ever fails, that every search ends, and how long it takes, are only tested.
 
 - The slider's tables allow just the right steps, for every shape in every place.
 - A catalog's links lead where its choices do.
@@ -134,5 +136,6 @@ Surveys of random small trays are compared with a slow, plain model (src/model.t
 printed solutions are played on it, through the printed bottlenecks. Larger and more crowded trays
 are compared with a plain version of the survey (src/plain.tests) under random limits. A tray has to
 give the same report when identical blocks are exchanged, and the same families when it's turned.
-Klotski and Dad's Puzzler give their published pars. Scripts check a family of 2.7 million, and that
-the large puzzles' reports are the same, byte for byte, as before the program was tuned.
+Klotski and Dad's Puzzler give their published pars. Scripts check a family of 2.7 million, that a
+bottleneck beside the goal is found quickly, and that the large puzzles' reports are the same, byte
+for byte, as before the program was tuned.
