@@ -1,4 +1,3 @@
-import random
 import ./moves { Metric }
 import ./samples { drawn_distances, drawn_family, drawn_members, puzzle_of, small_sample, unpacked }
 import ./solution { path_of, solve }
@@ -43,35 +42,28 @@ test "the bottlenecks are the model's" (seed: u64, metric: Metric, choice: u16) 
   }
 }
 
-// Makes up a hall with a closet at each end, joined to it by one door or two. The blocks fill one
-// closet, and have to fill the other. Also returns how many of the closets have just one door.
-fn hall_with_closets(edit rng: random.Rng) -> (Puzzle, Int) {
-  hall = ".".repeat(2 + rng.below(2))
-  (doors_out, doors_in) = (random_doors(edit rng), random_doors(edit rng))
+// A hall with a closet at each end. The blocks fill one closet, and have to fill the other. Each
+// closet's wall is given from top to bottom, with a period for a door.
+fn hall_with_closets(first_wall: Str, second_wall: Str) -> Puzzle {
   var tray = List<Text>(), goal = List<Text>()
   for row, blocks in ["ab", "cd", "ef"] {
-    between = "{doors_out[row..row + 1]}{hall}{doors_in[row..row + 1]}"
+    between = "{first_wall[row..row + 1]}...{second_wall[row..row + 1]}"
     tray.push("{blocks}{between}..")
     goal.push("..{between}{blocks}")
   }
 
-  (puzzle_of(tray.join(" "), goal.join(" ")), [doors_out, doors_in].count(doors => doors != ".#."))
+  puzzle_of(tray.join(" "), goal.join(" "))
 }
 
-fn random_doors(edit rng: random.Rng) -> Str { [".##", "#.#", "##.", ".#."][rng.below(4)] }
-
-// The family has 38,760 arrangements or more, so a pass over it each time would run out of time.
-test "finding bottlenecks doesn't take a pass over the family, whichever end they're near" (
-  seed: u64,
-  metric: Metric,
-) {
-  var rng = random.new(seed)
-  (puzzle, lone_doors) = hall_with_closets(edit rng)
-  distances = drawn_distances(puzzle, metric) else panic("it can be solved")
+// The family has over 100,000 arrangements, so a pass over it each time would run out of time.
+test "finding bottlenecks doesn't take a pass over the family, whichever end they're near" {
+  walls = [each(".##", "#.#", "##.", ".#."), each(".##", "#.#", "##.", ".#.")]
+  puzzle = hall_with_closets(walls[0], walls[1])
+  distances = drawn_distances(puzzle, each(Metric.all)) else panic("it can be solved")
   par = distances.par_of(puzzle, puzzle.drawn)
   path = path_of(puzzle.drawn, solve(puzzle, distances, puzzle.drawn, par))
-  solved = drawn_family(puzzle).solved
-  for _ in 0..1000 {
+  (solved, lone_doors) = (drawn_family(puzzle).solved, walls.count(wall => wall != ".#."))
+  for _ in 0..300 {
     expect find_bottlenecks(puzzle, distances, solved, path, par).size == lone_doors
   }
 }
