@@ -41,9 +41,10 @@ pub type Puzzle {
   claim @shapes.size <= 1 << @bits
   claim every shape in @shapes { shape.lies_on(@floor) }
 
-// Reads a drawing under the heading `tray:`, and another under `goal:`.
-pub fn Puzzle.parse(text: Str) -> Puzzle {
-  (tray_rows, goal_rows) = split_sections(text)
+// Reads a drawing under the heading `tray:`, and another under `goal:`. Unless it `needs_goal`, the
+// second may have no block, or be left out with its heading.
+pub fn Puzzle.parse(text: Str, needs_goal: Bool = true) -> Puzzle {
+  (tray_rows, goal_rows) = split_sections(text, needs_goal)
   tray = Drawing.parse("tray", tray_rows)
   shapes = group_by_shape(tray)
   bits = arrangement.field_bits_for(tray.blocks.size, shapes.size) else fail BadPuzzle {
@@ -57,7 +58,8 @@ pub fn Puzzle.parse(text: Str) -> Puzzle {
     drawn = drawn.with_block(bits, first(block.cells), shape)
   }
 
-  goal = goal_blocks(tray, shapes, Drawing.parse("goal", goal_rows))
+  goal = goal_rows.map(rows => goal_blocks(tray, shapes, Drawing.parse("goal", rows))) else []
+  if needs_goal and goal.is_empty() { fail BadPuzzle { message: "the goal has no block" } }
   Puzzle { grid: tray.grid, floor: tray.floor, shapes, bits, drawn, goal }
 }
 
@@ -77,7 +79,7 @@ pub inline fn Puzzle.cells_of(self, anchor: Cell, shape: ShapeId) -> Cells {
   @shapes[shape].outline.cells << anchor
 }
 
-fn split_sections(text: Str) -> (List<Row>, List<Row>) {
+fn split_sections(text: Str, needs_goal: Bool) -> (List<Row>, List<Row>?) {
   var tray = List<Row>(), goal = List<Row>(), headings_read = 0
   for index, raw_line in text.trim_prefix("\u{feff}").lines() {
     (uncommented, _) = raw_line.cut_text("//")
@@ -91,11 +93,13 @@ fn split_sections(text: Str) -> (List<Row>, List<Row>) {
     }
   }
 
-  if headings_read < 2 {
+  if headings_read == 2 { return (tray, goal) }
+  if needs_goal {
     fail BadPuzzle { message: "expected the headings tray: and goal:" }
   }
 
-  (tray, goal)
+  if headings_read == 0 { fail BadPuzzle { message: "expected the heading tray:" } }
+  (tray, none)
 }
 
 // Shapes are numbered as they're met in reading order, so the labels have no effect on the search.
@@ -155,7 +159,6 @@ fn goal_blocks(tray: Drawing, shapes: [Shape], goal: Drawing) -> List<Block> {
     fail BadPuzzle { message: "the goal has to have the tray's size and walls" }
   }
 
-  if goal.blocks.is_empty() { fail BadPuzzle { message: "the goal has no block" } }
   goal.blocks.map(block => {
     shape = shape_labeled(shapes, block.label)
       else fail BadPuzzle { message: "block {Char(block.label)} of the goal isn't in the tray" }

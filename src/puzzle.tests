@@ -1,7 +1,7 @@
 import ./samples { file_of, klotski, puzzle_of }
 
-fn complaint(text: Str) -> Text {
-  _ = Puzzle.parse(text) catch problem { return problem.message }
+fn complaint(text: Str, needs_goal: Bool = true) -> Text {
+  _ = Puzzle.parse(text, needs_goal) catch problem { return problem.message }
   "none"
 }
 
@@ -47,14 +47,30 @@ test complaint {
   file_of("AA ..", "A. A.") => "block A of the goal has another shape in the tray"
 }
 
+test "a goal that isn't needed may have no block, or be left out with its heading" {
+  blank = Puzzle.parse(file_of("A.", ".."), needs_goal: false)
+  expect blank.goal.is_empty() and Puzzle.parse("tray:\nA.", needs_goal: false) == blank
+  expect Puzzle.parse(file_of("A.", ".A"), needs_goal: false) == puzzle_of("A.", ".A")
+}
+
+test "other mistakes are refused all the same" {
+  expect complaint("", false) == "expected the heading tray:"
+  expect complaint(file_of("A.", ""), false) == "the goal has no cells"
+  expect complaint(file_of("A#.", "..."), false) == "the goal has to have the tray's size and walls"
+}
+
 test "blocks that don't fit in two words are refused" {
   tray = "abcdefgh ijklmnop qrstuvwx yzABCDEF GG.HHH.."
   expect complaint(file_of(tray, "a....... " + "........ ".repeat(4)))
     .starts_with("34 blocks of 3 different shapes don't fit in two words")
 }
 
-test "a file with one byte changed is read or refused, without a panic" (at: u8, byte: u8) {
+test "a file with one byte changed is read or refused, without a panic" (
+  at: u8,
+  byte: u8,
+  needs_goal: Bool,
+) {
   var file = copy file_of("AB#C ABBC D..C", "..#. .... D...").bytes
   file[Int(at) % file.size] = byte
-  expect not complaint(file.utf8_lossy()).is_empty()
+  expect not complaint(file.utf8_lossy(), needs_goal).is_empty()
 }
