@@ -88,6 +88,23 @@ pub fn Model.all_positions(self) -> List<Position> {
   positions.sorted()
 }
 
+// Returns each place where a block that the goal has to spare could be added to it.
+pub fn Model.goal_additions(self) -> List<Piece> {
+  var places = Set<Piece>()
+  for piece in @drawn {
+    owned = @drawn.count(other => are_alike(piece, other))
+    if @goal.count(other => are_alike(piece, other)) == owned { continue }
+    for (row, column) in @floor {
+      place = shifted(piece, row - piece[0].0, column - piece[0].1)
+      if @fits(place, @goal) { places.add(place) }
+    }
+  }
+
+  places.keys().sorted()
+}
+
+pub fn are_alike(a: Piece, b: Piece) -> Bool { shifted(a, b[0].0 - a[0].0, b[0].1 - a[0].1) == b }
+
 // Returns the positions that steps can reach from `start` without passing through `avoided`.
 pub fn Model.reachable(self, start: Position, avoided: Position? = none) -> List<Position> {
   var found: List<Position> = [start], seen = Set.of(found), done = 0

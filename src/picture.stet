@@ -14,11 +14,7 @@ pub type Picture { width: Size, symbols: List<u8> }
 
 // Identical blocks get their labels in reading order.
 pub fn Picture.new(puzzle: Puzzle, position: Arrangement) -> Picture {
-  var symbols = List.filled_by(
-    puzzle.grid.width * puzzle.grid.height,
-    cell => if has(puzzle.floor, cell) { empty } else { wall },
-  )
-  var labels_used = [0; max_shapes]
+  var symbols = empty_tray(puzzle), labels_used = [0; max_shapes]
   position.each_block(puzzle.bits, (anchor, shape) => {
     label = puzzle.shapes[shape].labels[labels_used[shape]]
     labels_used[shape] += 1
@@ -26,6 +22,23 @@ pub fn Picture.new(puzzle: Puzzle, position: Arrangement) -> Picture {
   })
 
   Picture { width: puzzle.grid.width, symbols }
+}
+
+pub fn Picture.of_goal(puzzle: Puzzle) -> Picture {
+  var symbols = empty_tray(puzzle)
+  for block in puzzle.goal {
+    each_cell(puzzle.cells_of(block.anchor, block.shape), cell => { symbols[cell] = block.label })
+  }
+
+  Picture { width: puzzle.grid.width, symbols }
+}
+
+fn empty_tray(puzzle: Puzzle) -> List<u8> {
+  List.filled_by(puzzle.grid.width * puzzle.grid.height, cell => if has(puzzle.floor, cell) {
+    empty
+  } else {
+    wall
+  })
 }
 
 pub fn Picture.label_of(self, step: Step) -> Char { Char(@symbols[step.from]) }
@@ -40,10 +53,12 @@ pub fn Picture.slide(edit self, step: Step) {
   }
 }
 
+pub fn Picture.rows(self) -> List<Text> { @symbols.chunks(@width).map(row => row.utf8_lossy()) }
+
 // Returns a line for the caption, and one for each row.
 pub fn Picture.captioned(self, caption: Str) -> List<Text> {
   var lines: List<Text> = [caption]
-  for row in @symbols.chunks(@width) { lines.push(row.utf8_lossy()) }
+  lines.append(@rows())
   lines
 }
 

@@ -9,6 +9,10 @@ test "identical blocks are labeled in reading order" {
   expect drawn_picture("Z#B .AB", ".#. Z..").captioned("start") == ["start", "A#B", ".ZB"]
 }
 
+test "a goal's blocks keep the labels that they were drawn with" {
+  expect Picture.of_goal(puzzle_of("Z#B .AB", "Z#. ..A")).rows() == ["Z#.", "..A"]
+}
+
 test "a block keeps its label as it slides" {
   var picture = drawn_picture("AA.. ..BB", "..AA ....")
   picture.slide(Step { from: 0, to: 4, after: Arrangement {} })

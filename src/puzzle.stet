@@ -27,7 +27,8 @@ pub spec fn is_on_floor(cells: Cells, anchor: Cell, floor: Cells) -> Bool {
   (cells <<% anchor) >> anchor == cells and (cells <<% anchor) & ~floor == 0
 }
 
-pub data Block { anchor: Cell, shape: ShapeId }
+// A block of the goal. Its label is only for drawing it.
+pub data Block { anchor: Cell, shape: ShapeId, label: u8 }
 
 pub type Puzzle {
   pub readonly grid: Grid,
@@ -61,6 +62,13 @@ pub fn Puzzle.parse(text: Str, needs_goal: Bool = true) -> Puzzle {
   goal = goal_rows.map(rows => goal_blocks(tray, shapes, Drawing.parse("goal", rows))) else []
   if needs_goal and goal.is_empty() { fail BadPuzzle { message: "the goal has no block" } }
   Puzzle { grid: tray.grid, floor: tray.floor, shapes, bits, drawn, goal }
+}
+
+// The goal stays in reading order, so this is the puzzle that a drawing of the new goal would give.
+pub fn Puzzle.with_goal_block(self, added: Block) -> Puzzle {
+  var goal = copy @goal
+  goal.insert(goal.partition_point(block => block.anchor < added.anchor), added)
+  Puzzle { ..self, goal }
 }
 
 // Any block of the right shape will do for each place in the goal.
@@ -169,6 +177,6 @@ fn goal_blocks(tray: Drawing, shapes: [Shape], goal: Drawing) -> List<Block> {
       }
     }
 
-    Block { anchor: first(block.cells), shape }
+    Block { anchor: first(block.cells), shape, label: block.label }
   })
 }

@@ -64,6 +64,14 @@ pub data Sample { tray: Text, goal: Text }
 pub fn Sample.puzzle(self) -> Puzzle { puzzle_of(@tray, @goal) }
 pub fn Sample.model(self) -> Model { Model.new(@tray, @goal) }
 
+// Its goal may have no block.
+pub fn Sample.draft(self) -> Puzzle { Puzzle.parse(file_of(@tray, @goal), needs_goal: false) }
+
+pub fn Sample.with_blank_goal(self) -> Sample {
+  blank = @goal.bytes.map(symbol => if symbol.is_letter() { '.' } else { symbol })
+  Sample { tray: @tray, goal: blank.utf8_lossy() }
+}
+
 // Cuts the work so finely that a small sample has many rounds and batches, with or without
 // catalogs.
 pub fn small_pace(seed: u64) -> Pace {
