@@ -138,6 +138,17 @@ pub fn Model.par(self, start: Position, slides_far: Bool) -> Int? {
   none
 }
 
+// Counts the layers around the solved ones among `positions`. It's 0 if there's no start.
+pub fn Model.hardest_par(self, positions: [Position], slides_far: Bool) -> Int {
+  var layer = positions.filter(position => @is_solved(position)), seen = Set.of(layer), par = 0
+  loop {
+    layer = layer.flat_map(position => @neighbors(position, slides_far))
+    layer.retain(next => seen.add(next))
+    if layer.is_empty() { return par }
+    par += 1
+  }
+}
+
 // Takes out each position in turn, and sees whether the start can still be solved.
 pub fn Model.bottlenecks(self, start: Position) -> List<Position> {
   @reachable(start).filter(avoided => {

@@ -47,11 +47,10 @@ fn tally_text(tally: Tally) -> Text {
 }
 
 fn hardest_par_text(metric: Metric, survey: Survey) -> Text {
-  is_whole = survey.incomplete.is_empty() and not survey.was_cut_short
-  if survey.hardest.first() is some(family) {
-    par = family.par.with_noun(metric.unit)
-    if is_whole { par } else { "unknown, but the finished families reach {par}" }
-  } else if not is_whole {
+  if survey.hardest_par() is some(hardest) {
+    par = hardest.with_noun(metric.unit)
+    if survey.is_finished() { par } else { "unknown, but the finished families reach {par}" }
+  } else if not survey.is_finished() {
     "unknown"
   } else if survey.solvable.families == 0 {
     "none, since no arrangement meets the goal"

@@ -59,6 +59,11 @@ pub data Survey {
   was_cut_short: Bool = false,
 }
 
+pub fn Survey.is_finished(self) -> Bool { @incomplete.is_empty() and not @was_cut_short }
+
+// The greatest par among the finished families, if any of them has a start.
+pub fn Survey.hardest_par(self) -> Size? { @hardest.first()?.par }
+
 // Says that it can be played in par, and that its bottlenecks are all of them and no more.
 pub spec fn Start.is_true(self, puzzle: Puzzle, metric: Metric, par: Size) -> Bool {
   is_solution(puzzle, metric, @position, @moves)

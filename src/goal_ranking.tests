@@ -1,0 +1,66 @@
+import ./goals { goal_additions }
+import ./model { Model, Piece }
+import ./moves { Metric }
+import ./samples { Sample, small_sample }
+
+const roomy = Settings {
+  metric: :moves,
+  includes_unsolvable: false,
+  family_limit: 100_000,
+  survey_limit: 1_000_000,
+  families_kept: 1,
+  starts_kept: 1,
+}
+
+fn ranking_of(puzzle: Puzzle, settings: Settings = roomy, goals_kept: Count = 1000) -> GoalRanking {
+  rank_goals(puzzle, settings, goal_additions(puzzle, none), goals_kept)
+}
+
+fn piece_of(puzzle: Puzzle, block: Block) -> Piece {
+  cells_in_order(puzzle, block).map(cell => (cell / puzzle.grid.width, cell % puzzle.grid.width))
+}
+
+test "ties go by the added block's cells, as words do in a dictionary" {
+  puzzle = Sample { tray: "AAB. #..#", goal: ".... #..#" }.draft()
+  ranking = ranking_of(puzzle, goals_kept: 5)
+  expect ranking.tried == 10 and ranking.hardest.all(goal => goal.par == 3)
+  expect ranking.hardest.map(goal => cells_in_order(puzzle, goal.added))
+    == [[0], [0, 1], [1], [2], [2, 3]]
+}
+
+test "a goal with no start is tried, but isn't listed" {
+  expect ranking_of(Sample { tray: "AAB", goal: "..." }.draft()) == GoalRanking { tried: 5 }
+}
+
+test "an unfinished goal counts even if it isn't listed" {
+  puzzle = Sample { tray: "A.#....", goal: "..#...." }.draft()
+  ranking = ranking_of(puzzle, Settings { ..roomy, family_limit: 3 }, 1)
+  expect ranking.unfinished == 4 and ranking.hardest.map(goal => goal.is_finished) == [true]
+}
+
+// There are 12 arrangements, so no one goal can use up the limit, though two together would.
+test "the survey limit applies to each goal afresh" {
+  puzzle = Sample { tray: "ABB..", goal: "....." }.draft()
+  expect ranking_of(puzzle, Settings { ..roomy, survey_limit: 12 }) == ranking_of(puzzle)
+  expect ranking_of(puzzle, Settings { ..roomy, survey_limit: 6 }).unfinished > 0
+}
+
+test "the ranking is the model's, so no goal has a harder start than the best" (
+  seed: u64,
+  metric: Metric,
+  is_blank: Bool,
+) {
+  sample = if is_blank { small_sample(seed).with_blank_goal() } else { small_sample(seed) }
+  model = sample.model()
+  positions = model.all_positions()
+  var expected = List<(Int, Piece)>()
+  for place in model.goal_additions() {
+    par = Model { ..model, goal: model.goal + [place] }.hardest_par(positions, metric == :moves)
+    if par > 0 { expected.push((-par, place)) }
+  }
+
+  puzzle = sample.draft()
+  ranking = ranking_of(puzzle, Settings { ..roomy, metric })
+  expect ranking.tried == model.goal_additions().size and ranking.unfinished == 0
+  expect ranking.hardest.map(goal => (-goal.par, piece_of(puzzle, goal.added))) == expected.sorted()
+}
