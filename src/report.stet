@@ -1,4 +1,5 @@
-// Writes a survey for the woodworker to read.
+// Writes a survey, or a ranking of goals, for the woodworker to read.
+import ./goal_ranking { GoalRanking }
 import ./moves { Metric }
 import ./picture { Picture, columns, side_by_side }
 import ./puzzle { Puzzle }
@@ -15,6 +16,30 @@ pub fn write_report(puzzle: Puzzle, settings: Settings, survey: Survey) -> Text 
 
   if not survey.incomplete.is_empty() { page.add(incomplete_section(puzzle, settings, survey)) }
   "{page.trim_end()}\n"
+}
+
+pub fn write_goal_report(puzzle: Puzzle, settings: Settings, ranking: GoalRanking) -> Text {
+  var page = "Goals tried:  {ranking.tried.with_commas()}\n"
+  if ranking.unfinished > 0 {
+    page.add("Unfinished:   {ranking.unfinished.with_commas()}\n")
+  }
+
+  best = ranking.hardest.first()
+  best_par = greatest_par_text(settings.metric, best?.par, ranking.unfinished == 0) else "none"
+  page.add("Best goal:    {best_par}\n")
+  best_goal = best else return page
+
+  page.add("\n")
+  for index, goal in ranking.hardest {
+    bound = if goal.is_finished { "" } else { "at least " }
+    page.add("Goal {index + 1}: {bound}{goal.par.with_noun(settings.metric.unit)}\n\n")
+    page.add(side_by_side([Picture.of_goal(puzzle.with_goal_block(goal.added)).rows()], 4))
+  }
+
+  survey = ranking.best_survey else panic("the best goal's survey is kept")
+  page.add("Report for goal 1:\n\n")
+  page.add(write_report(puzzle.with_goal_block(best_goal.added), settings, survey))
+  page
 }
 
 fn summary(puzzle: Puzzle, settings: Settings, survey: Survey) -> Text {
@@ -47,16 +72,20 @@ fn tally_text(tally: Tally) -> Text {
 }
 
 fn hardest_par_text(metric: Metric, survey: Survey) -> Text {
-  if survey.hardest_par() is some(hardest) {
-    par = hardest.with_noun(metric.unit)
-    if survey.is_finished() { par } else { "unknown, but the finished families reach {par}" }
-  } else if not survey.is_finished() {
-    "unknown"
+  if greatest_par_text(metric, survey.hardest_par(), survey.is_finished()) is some(text) {
+    text
   } else if survey.solvable.families == 0 {
     "none, since no arrangement meets the goal"
   } else {
     "none, since whatever can be solved is solved already"
   }
+}
+
+// Returns none if the search was finished and found no start.
+fn greatest_par_text(metric: Metric, greatest: Size?, is_finished: Bool) -> Text? {
+  found = greatest else return if is_finished { none } else { "unknown" }
+  par = found.with_noun(metric.unit)
+  if is_finished { par } else { "unknown, but the finished families reach {par}" }
 }
 
 fn family_section(puzzle: Puzzle, metric: Metric, rank: Int, family: HardFamily) -> Text {

@@ -1,6 +1,8 @@
 import random
+import ./goal_ranking { rank_goals }
+import ./goals { goal_additions }
 import ./model { Model, Piece, Position, position_in, shifted, spots_where }
-import ./samples { puzzle_of, small_sample }
+import ./samples { Sample, puzzle_of, small_sample }
 import ./survey { run_survey }
 
 const roomy = Settings {
@@ -187,4 +189,75 @@ fn play(model: Model, edit pieces: Map<u8, Piece>, move: Str) -> List<Position> 
   }
 
   positions
+}
+
+fn goal_report_of(sample: Sample, settings: Settings) -> Text {
+  puzzle = sample.draft()
+  ranking = rank_goals(puzzle, settings, goal_additions(puzzle, none), 1000)
+  write_goal_report(puzzle, settings, ranking)
+}
+
+test "the best goal is unknown if every goal is unfinished and has no par" {
+  expect goal_report_of(Sample { tray: "A..", goal: "..." }, Settings { ..roomy, family_limit: 2 })
+    == "Goals tried:  3\nUnfinished:   3\nBest goal:    unknown\n"
+}
+
+// Runs each goal as the woodworker would, from its picture, and reads the pars from the reports.
+test "the goals' report is what runs by hand give, wherever the limits fall" (
+  seed: u64,
+  metric: Metric,
+  includes_unsolvable: Bool,
+  is_blank: Bool,
+) {
+  var rng = random.new(seed)
+  sample = if is_blank { small_sample(seed).with_blank_goal() } else { small_sample(seed) }
+  settings = Settings {
+    metric,
+    includes_unsolvable,
+    family_limit: 1 + rng.below([30, 400][rng.below(2)]),
+    survey_limit: 1 + rng.below([200, 4000][rng.below(2)]),
+    families_kept: 1 + rng.below(3),
+    starts_kept: 1 + rng.below(3),
+  }
+
+  puzzle = sample.draft()
+  var runs = List<RunByHand>()
+  for added in goal_additions(puzzle, none) {
+    goal = Picture.of_goal(puzzle.with_goal_block(added)).rows().join(" ")
+    piece = spots_where(goal, symbol => symbol == added.label)
+    runs.push(RunByHand { goal, piece, report: report_of(sample.tray, goal, settings) })
+  }
+
+  unfinished = runs.count(run => run.is_unfinished())
+  listed = runs.filter(run => run.par() > 0).sorted_by(run => (-run.par(), run.piece[..]))
+  var expected = "Goals tried:  {runs.size}\n"
+  if unfinished > 0 { expected.add("Unfinished:   {unfinished}\n") }
+  expected.add("Best goal:    ")
+  if listed.first() is some(best) {
+    if unfinished > 0 { expected.add("unknown, but the finished families reach ") }
+    expected.add("{best.par().with_noun(metric.unit)}\n\n")
+    for index, run in listed {
+      expected.add("Goal {index + 1}: {if run.is_unfinished() { "at least " } else { "" }}")
+      expected.add("{run.par().with_noun(metric.unit)}\n\n")
+      expected.add("    {run.goal.replace(" ", "\n    ")}\n\n")
+    }
+
+    expected.add("Report for goal 1:\n\n{best.report}")
+  } else {
+    expected.add(if unfinished > 0 { "unknown\n" } else { "none\n" })
+  }
+
+  expect goal_report_of(sample, settings) == expected
+}
+
+data RunByHand { goal: Text, piece: Piece, report: Text }
+
+fn RunByHand.is_unfinished(self) -> Bool {
+  @report.contains("Incomplete:") or @report.contains("Cut short:")
+}
+
+// It's 0 if the report shows no start.
+fn RunByHand.par(self) -> Int {
+  rest = @report.cut_text("Start 1.1: par ").1 else return 0
+  rest.cut(' ').0.to_int() else panic("a par is a number")
 }
