@@ -19,6 +19,13 @@ pub fn goal_additions(puzzle: Puzzle, labels: [u8]?) -> List<Block> {
   additions
 }
 
+// Returns the first of these that no block of the tray has.
+pub fn unknown_label(puzzle: Puzzle, labels: Str) -> Char? {
+  labels.char_list().first_where(
+    wanted => not puzzle.shapes.any(shape => shape.labels.any(label => Char(label) == wanted))
+  )
+}
+
 // A shape's labels are sorted, which puts digits before capitals, and those before small letters.
 fn spare_label(puzzle: Puzzle, shape: Shape) -> u8? {
   shape.labels.first_where(label => not puzzle.goal.any(block => block.label == label))

@@ -52,3 +52,98 @@ test "a reader that goes away ends the tool with 141" with scenarios {
     expect process.wait_for_exit(1m) == 141
   })
 }
+
+fn goal_report(options: Str, input: Str) -> Text {
+  result = run_command("--find-goal {options}", input)
+  expect result.exit_code == 0 and result.stderr.is_empty()
+  result.stdout
+}
+
+fn refusal(exit_code: u8, message: Str) -> CommandResult {
+  CommandResult { exit_code, stderr: "hardest-start: {message}\n" }
+}
+
+test "--find-goal lists five goals, and reports on the best" with scenarios {
+  with_tool(() => {
+    input = "tray:\nAAB.\n#..#\n"
+    expect goal_report("--starts 1", input) == """
+      Goals tried:  10
+      Best goal:    3 moves
+
+      Goal 1: 3 moves
+
+          B...
+          #..#
+
+      Goal 2: 3 moves
+
+          AA..
+          #..#
+
+      Goal 3: 3 moves
+
+          .B..
+          #..#
+
+      Goal 4: 3 moves
+
+          ..B.
+          #..#
+
+      Goal 5: 3 moves
+
+          ..AA
+          #..#
+
+      Report for goal 1:
+
+      Tray:         4 by 2, with 2 blocks of 2 shapes
+      As drawn:     par 3 moves
+      Solvable:     16 arrangements in 1 family
+      Hardest par:  3 moves
+
+      Family 1: 16 arrangements, 3 solved, 1 hardest start
+
+        Start 1.1: par 3 moves
+
+          start    solved
+          AAB.     B...
+          #..#     #AA#
+
+          1. B right
+          2. A right, down
+          3. B left 3
+
+          No bottlenecks
+
+      """
+  })
+}
+
+test "there may be no best goal, or none to try" with scenarios {
+  with_tool(() => {
+    expect goal_report("", "tray:\nAAB\n") == "Goals tried:  5\nBest goal:    none\n"
+    expect run_command("--find-goal --blocks A", input: file_of("AAB. #..#", "..AA #..#"))
+      == refusal(1, "no goal to try")
+  })
+}
+
+test "--blocks has to name blocks of the tray" with scenarios {
+  with_tool(() => {
+    for label in ["Q", "a", ".", "#", "é"] {
+      expect run_command("--find-goal --blocks 'A{label}'", input: "tray:\nAAB.\n#..#\n")
+        == refusal(2, "block {label} of --blocks isn't in the tray")
+    }
+  })
+}
+
+test "a goal is still required without --find-goal, and its options are refused" with scenarios {
+  with_tool(() => {
+    expect run_command("", input: "tray:\nA.\n")
+      == refusal(1, "expected the headings tray: and goal:")
+    for options in ["--blocks A", "--goals 5", "--find-goal --goals 0", "--find-goal --blocks ''"] {
+      result = run_command("row {options}")
+      expect result.exit_code == 2 and result.stdout.is_empty()
+    }
+  })
+}
