@@ -1,6 +1,9 @@
 // Surveys a puzzle under each of several goals, and keeps the hardest goals.
+import ./arrangement { Arrangement }
 import ./grid { Cell, each_cell }
+import ./moves { Metric }
 import ./puzzle { Block, Puzzle }
+import ./rules { has_par }
 import ./survey { Count, Settings, Survey, run_survey }
 
 // If its survey wasn't finished, the goal may have a harder start than `par`.
@@ -15,6 +18,29 @@ pub data GoalRanking {
   best_survey: Survey? = none,
 }
 
+pub spec fn HardGoal.is_from(self, survey: Survey) -> Bool {
+  survey.hardest.size > 0
+    and @par == survey.hardest[0].par
+    and @is_finished == (survey.incomplete.size == 0 and not survey.was_cut_short)
+}
+
+pub spec fn HardGoal.has_a_start(self, puzzle: Puzzle, metric: Metric) -> Bool {
+  any start: Arrangement { has_par(puzzle.with_goal_block(@added), metric, start, @par) }
+}
+
+pub spec fn are_hardest_first(goals: [HardGoal]) -> Bool {
+  every i in 0..goals.size {
+    every j in 0..i { goals[j].par >= goals[i].par }
+  }
+}
+
+// Says that the first goal is at least as hard as a survey's hardest start.
+pub spec fn GoalRanking.is_at_least(self, survey: Survey) -> Bool {
+  if survey.hardest.size > 0 {
+    @hardest.size > 0 and survey.hardest[0].par <= @hardest[0].par
+  }
+}
+
 // The surveys are made one at a time, since each can use all the cores and much of the memory.
 pub fn rank_goals(
   puzzle: Puzzle,
@@ -22,11 +48,50 @@ pub fn rank_goals(
   additions: [Block],
   goals_kept: Count,
 ) -> GoalRanking {
+  // Each listed goal has the par that an ordinary run on it finds, and some start really has it.
+  claim every goal in result.hardest {
+    additions.has(goal.added)
+      and goal.is_from(run_survey(puzzle.with_goal_block(goal.added), settings))
+  }
+
+  claim every goal in result.hardest { goal.has_a_start(puzzle, settings.metric) }
+
+  // No run finds a harder start than the first goal's, and each unfinished one is counted.
+  claim are_hardest_first(result.hardest)
+  claim every added in additions {
+    result.is_at_least(run_survey(puzzle.with_goal_block(added), settings))
+  }
+
+  claim result.unfinished == additions.count(
+    added => not run_survey(puzzle.with_goal_block(added), settings).is_finished()
+  )
+
+  claim if result.hardest.first() is some(best) {
+    result.best_survey == run_survey(puzzle.with_goal_block(best.added), settings)
+  }
+
   var ranking = GoalRanking { tried: additions.size }
 
   // Of two goals with the same par, the one that's tried first stays ahead.
-  for added in additions.sorted_by(block => cells_in_order(puzzle, block)) {
-    ranking.record(added, run_survey(puzzle.with_goal_block(added), settings))
+  in_order = additions.sorted_by(block => cells_in_order(puzzle, block))
+  for done, added in in_order {
+    invariant are_hardest_first(ranking.hardest)
+    invariant every goal in ranking.hardest {
+      additions.has(goal.added)
+        and goal.is_from(run_survey(puzzle.with_goal_block(goal.added), settings))
+    }
+
+    invariant every goal in ranking.hardest { goal.has_a_start(puzzle, settings.metric) }
+    invariant ranking.unfinished == in_order[..done].count(
+      tried => not run_survey(puzzle.with_goal_block(tried), settings).is_finished()
+    )
+    invariant every tried in in_order[..done] {
+      ranking.is_at_least(run_survey(puzzle.with_goal_block(tried), settings))
+    }
+
+    survey = run_survey(puzzle.with_goal_block(added), settings)
+    proof having_a_start(puzzle.with_goal_block(added), settings, survey)
+    ranking.record(added, survey)
   }
 
   ranking.hardest.truncate(goals_kept)
@@ -45,4 +110,20 @@ fn cells_in_order(puzzle: Puzzle, block: Block) -> List<Cell> {
   var cells = List<Cell>()
   each_cell(puzzle.cells_of(block.anchor, block.shape), cell => cells.push(cell))
   cells
+}
+
+proof fn having_a_start(puzzle: Puzzle, settings: Settings, survey: Survey) {
+  require survey.is_true(puzzle, settings)
+  claim if survey.hardest.size > 0 {
+    any start: Arrangement {
+      has_par(puzzle, settings.metric, start, survey.hardest[0].par)
+    }
+  }
+
+  if survey.hardest.size > 0 {
+    family = survey.hardest[0]
+    prove has_par(puzzle, settings.metric, family.starts[0].position, family.par) by {
+      unfold family.is_true(puzzle, settings.metric)
+    }
+  }
 }

@@ -66,6 +66,11 @@ pub fn Puzzle.parse(text: Str, needs_goal: Bool = true) -> Puzzle {
 
 // The goal stays in reading order, so this is the puzzle that a drawing of the new goal would give.
 pub fn Puzzle.with_goal_block(self, added: Block) -> Puzzle {
+  claim identical(result, Puzzle { ..self, goal: result.goal })
+  claim every block: Block {
+    result.goal.has(block) == (block == added or @goal.has(block))
+  }
+
   var goal = copy @goal
   goal.insert(goal.partition_point(block => block.anchor < added.anchor), added)
   Puzzle { ..self, goal }
