@@ -81,6 +81,7 @@ pub fn rank_goals(
         and goal.is_from(run_survey(puzzle.with_goal_block(goal.added), settings))
     }
 
+    // A listed par is that of a start in the goal's own survey.
     invariant every goal in ranking.hardest { goal.has_a_start(puzzle, settings.metric) }
     invariant ranking.unfinished == in_order[..done].count(
       tried => not run_survey(puzzle.with_goal_block(tried), settings).is_finished()
@@ -117,13 +118,6 @@ proof fn having_a_start(puzzle: Puzzle, settings: Settings, survey: Survey) {
   claim if survey.hardest.size > 0 {
     any start: Arrangement {
       has_par(puzzle, settings.metric, start, survey.hardest[0].par)
-    }
-  }
-
-  if survey.hardest.size > 0 {
-    family = survey.hardest[0]
-    prove has_par(puzzle, settings.metric, family.starts[0].position, family.par) by {
-      unfold family.is_true(puzzle, settings.metric)
     }
   }
 }

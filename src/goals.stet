@@ -70,13 +70,11 @@ pub fn goal_additions(puzzle: Puzzle, labels: [u8]?) -> List<Block> {
   for id, shape in puzzle.shapes {
     invariant if goal_lies_in_tray(puzzle) { cover_places(puzzle, labels, additions, id, 0) }
     invariant are_different_places(additions)
-    invariant every added in additions { is_well_labeled(puzzle, added) and added.shape < id }
 
     if labels is some(wanted) and not shape.labels.any(label => wanted.has(label)) { continue }
     label = spare_label(puzzle, shape) else continue
     for anchor in 0..grid.max_cells {
       invariant if goal_lies_in_tray(puzzle) { cover_places(puzzle, labels, additions, id, anchor) }
-      invariant are_different_places(additions)
       invariant every added in additions {
         is_well_labeled(puzzle, added)
           and (added.shape < id or (added.shape == id and added.anchor < anchor))
