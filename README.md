@@ -3,7 +3,7 @@
 Finds the hardest puzzle that a tray of sliding blocks can make. It maps each family of
 arrangements that sliding connects, searches outward from all of the family's solved positions, and
 reports the starts that are farthest from the goal. Each comes with a shortest solution, and the
-bottlenecks that every solution crosses.
+bottlenecks that every solution crosses. It can also find the goal that makes the hardest puzzle.
 
     stet build
     tmp/main puzzles/klotski.txt
@@ -48,6 +48,27 @@ An arrangement has to fit in two words. So a tray's width times its height is at
 counting a frame of walls. It can hold 16 blocks of any shapes, 21 of up to 8 shapes, 32 of up to 4,
 or all 62 labels if there are only 2 shapes.
 
+## Finding a goal
+With `--find-goal`, the goal drawing may have no block, or be left out with its heading. The command
+adds one block to it, of each shape that has one to spare and in each place where it fits, and makes
+an ordinary run on each of those goals. Given just Klotski's tray, it begins:
+
+    Goals tried:  63
+    Best goal:    120 moves
+
+    Goal 1: 120 moves
+
+        ....
+        .EE.
+        ....
+        ....
+        ....
+
+Each picture can be pasted under `goal:`. After the list comes the ordinary report for goal 1.
+
+Both limits apply to each goal afresh. A goal whose run is incomplete or cut short is counted as
+`Unfinished`, and its par is listed as `at least` so much. The best goal's par is then unknown.
+
 ## Options
 | Option | Default | What it does |
 |-|-|-|
@@ -57,9 +78,13 @@ or all 62 labels if there are only 2 shapes.
 | `--all` | | Also maps the families that can't be solved |
 | `--family-limit N` | 20000000 | Labels a larger family incomplete, and gives it no start |
 | `--survey-limit N` | 100000000 | Begins no more families after looking at N arrangements, or N dead ends |
+| `--find-goal` | | Adds one block to the goal in every way, and ranks those goals |
+| `--blocks LABELS` | all | With `--find-goal`, tries only the shapes of these blocks, as in `BE` |
+| `--goals N` | 5 | With `--find-goal`, lists the N hardest goals |
 
-It exits with 0 after any report, even an incomplete one, with 1 for a mistake in the puzzle, with 2
-for a wrong option or a file that can't be read, and with 3 if the report can't be written.
+It exits with 0 after any report, even an incomplete one, with 1 for a mistake in the puzzle or if
+there's no goal to try, with 2 for a wrong option or a file that can't be read, and with 3 if the
+report can't be written.
 
 ## Speed
 | Puzzle | What it has | Time | Memory |
@@ -70,6 +95,10 @@ for a wrong option or a file that can't be read, and with 3 if the report can't 
 
 Those are for four cores with AVX-512. With only AVX2, it takes about twice as long. Trays that ran
 into both default limits took up to 20 s and 1.1 GB at 6 by 6, and 40 s and 3.5 GB at larger sizes.
+
+`--find-goal` makes its runs one after another, so it takes about as long as they would by hand, or
+a little less, and the memory of the largest, plus up to 50 MB in the trays that were measured. With
+no block in the goal, Klotski's 63 goals take 1 s, and deep.txt's 139 take 28 s.
 
 - A **catalog** (src/catalog.stet) turns an arrangement's two words into a number, so the flat table
   needs only a bit or two for each. If there's no catalog, because the tray has more than 2^36
@@ -106,6 +135,17 @@ For every run that finishes:
 Those say that what's reported is true. They don't say that every family is found, so the puzzle's
 `Hardest par` and its totals aren't proved.
 
+With `--find-goal` (src/goals.stet and src/goal_ranking.stet):
+
+- **Each goal of the kind that was asked for is tried once,** and no other is, so identical blocks
+  make no goal twice. That's given the places where each shape can lie, and that the drawn goal's
+  blocks are in such places, which are only tested.
+- **A listed goal has the par that an ordinary survey of it finds,** and some start really is that
+  far from it. That its picture reads back as the same goal is only tested.
+- **No goal's survey finds a harder start than goal 1's,** and every unfinished goal is counted. That
+  a finished survey misses no harder start is only tested, as above.
+- **Higher pars come first,** and the survey that's reported is goal 1's.
+
 The longer proofs are in src/proofs/. The one that sleeping slides can be left out is about
 src/trail.stet, a record of a search that exists only in proofs.
 
@@ -129,6 +169,8 @@ ever fails, that every search ends, and how long it takes, are only tested.
   it's only tested that each family over the limit gets its label, and that the drawn arrangement's
   par is given whenever its family is within the limit.
 - **Ranking the families,** and passing over those that a scout says are too shallow to be ranked.
+- **The list of goals:** which ones follow the first, the order of ties, and which of its shape's
+  spare labels the added block takes.
 - **The survey limit,** and the line that says it was reached.
 - **Printing:** the figures, the pictures, the blocks' labels and the words for each move.
 
@@ -139,3 +181,7 @@ give the same report when identical blocks are exchanged, and the same families 
 Klotski and Dad's Puzzler give their published pars. Scripts check a family of 2.7 million, that a
 bottleneck beside the goal is found quickly, and that the large puzzles' reports are the same, byte
 for byte, as before the program was tuned.
+
+The goals of random small trays, and their ranking, are compared with the model too. The report on
+them is compared with runs on each goal's picture under random limits, and a script does the same
+for Klotski's 63.
