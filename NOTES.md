@@ -2,8 +2,10 @@
 
 ## Open questions
 Each has the answer that the program gives today.
-- **With `--find-goal`, may the heading `goal:` have nothing under it?** No. The drawing can be left
-  out together with its heading. A heading alone is still refused, as "the goal has no cells".
+- **Does a flip count if the tray is symmetric, but the set of blocks isn't?** No. Blocks are never
+  flipped, so with an L and no mirror image of it, two goals that look like mirror images are
+  different puzzles, and can have different pars. Leaving one out would break rule 7, so both are
+  tried. A flip counts only if each shape has as many blocks as its mirror image has.
 
 ## Rules that must always hold
 1. A start's stated par is its true shortest distance to any solved position.
@@ -14,9 +16,11 @@ Each has the answer that the program gives today.
    solved, in par.
 6. Every solution crosses each listed bottleneck, and no such position is left out.
 7. When the best goal's par is stated as known, no goal of the kind that I asked for has a harder
-   start.
+   start, whether it was tried or mirrored.
 8. If I paste a listed goal into my puzzle and run it with the same options (less `--find-goal`,
    `--blocks` and `--goals`), I get the par that was listed.
+9. No two listed goals are the same puzzle seen in a mirror.
+10. The goals tried and the goals mirrored add up to all the goals of the kind that I asked for.
 
 ## Other rules
 - A move is one block slid any distance, around corners too, as published pars count it.
@@ -47,9 +51,18 @@ Each has the answer that the program gives today.
   apart for the searches to meet. Each is drawn, so a very low `--family-limit` can print thousands.
 
 With `--find-goal`:
+- A `goal:` heading with nothing under it is a goal with no block. Comments count as nothing, but a
+  drawing that's all walls is refused.
 - Each goal is the drawn one and one more block, of a shape that has one to spare, on the floor and
-  clear of the drawn goal's blocks. Each such shape is tried in each such place, once, even where
-  the other blocks can't be packed around it.
+  clear of the drawn goal's blocks. Each such shape in each such place is one goal, even where the
+  other blocks can't be packed around it.
+- Two goals repeat each other if a flip turns one into the other, and leaves the walls and the set
+  of blocks as they were. The flips are left to right, top to bottom, and both at once. Whole goals
+  are compared, by shape and place. Labels, a frame of walls and where the tray's blocks are drawn
+  don't matter.
+- Of the goals that repeat one another, only the first in the order for ties is run, even if its run
+  is unfinished. The others count as mirrored, and not as tried or unfinished.
+- A goal is never left out for a mirror image that `--blocks` didn't ask for.
 - The drawn goal's blocks keep their labels. The added one takes its shape's first label that the
   drawn goal doesn't use: digits, then capitals, then small letters.
 - In `--blocks`, any label of a shape stands for it, and repeats don't matter. A shape with none to
@@ -59,5 +72,6 @@ With `--find-goal`:
   and isn't listed, but it still counts as tried, and as unfinished if it is.
 - Higher pars come first, finished or not. Ties go by the added block's cells, listed in reading
   order and compared as words are in a dictionary.
-- If any goal is unfinished, listed or not, the best goal's par is reported as unknown.
-- The search takes no longer than a run by hand for each goal, and about the memory of the largest.
+- If any goal that's tried is unfinished, listed or not, the best goal's par is reported as unknown.
+- The search takes no longer than a run by hand for each goal that's tried, and about the memory of
+  the largest.
