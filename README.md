@@ -49,9 +49,9 @@ counting a frame of walls. It can hold 16 blocks of any shapes, 21 of up to 8 sh
 or all 62 labels if there are only 2 shapes.
 
 ## Finding a goal
-With `--find-goal`, the goal drawing may have no block, or be left out with its heading. The command
-adds one block to it, of each shape that has one to spare and in each place where it fits, and makes
-an ordinary run on each of those goals. Given just Klotski's tray, it begins:
+With `--find-goal`, the goal drawing may have no block, or be left out, with or without its heading.
+The command adds one block to it, of each shape that has one to spare and in each place where it
+fits, and makes an ordinary run on each of those goals. Given just Klotski's tray, it begins:
 
     Goals tried:  63
     Best goal:    120 moves

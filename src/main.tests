@@ -141,6 +141,7 @@ test "a goal is still required without --find-goal, and its options are refused"
   with_tool(() => {
     expect run_command("", input: "tray:\nA.\n")
       == refusal(1, "expected the headings tray: and goal:")
+    expect run_command("", input: "tray:\nA.\ngoal:\n") == refusal(1, "the goal has no cells")
     for options in ["--blocks A", "--goals 5", "--find-goal --goals 0", "--find-goal --blocks ''"] {
       result = run_command("row {options}")
       expect result.exit_code == 2 and result.stdout.is_empty()

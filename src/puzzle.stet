@@ -43,7 +43,7 @@ pub type Puzzle {
   claim every shape in @shapes { shape.lies_on(@floor) }
 
 // Reads a drawing under the heading `tray:`, and another under `goal:`. Unless it `needs_goal`, the
-// second may have no block, or be left out with its heading.
+// second may have no block, or be left out, with or without its heading.
 pub fn Puzzle.parse(text: Str, needs_goal: Bool = true) -> Puzzle {
   (tray_rows, goal_rows) = split_sections(text, needs_goal)
   tray = Drawing.parse("tray", tray_rows)
@@ -106,7 +106,7 @@ fn split_sections(text: Str, needs_goal: Bool) -> (List<Row>, List<Row>?) {
     }
   }
 
-  if headings_read == 2 { return (tray, goal) }
+  if headings_read == 2 and (needs_goal or not goal.is_empty()) { return (tray, goal) }
   if needs_goal {
     fail BadPuzzle { message: "expected the headings tray: and goal:" }
   }

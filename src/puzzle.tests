@@ -47,15 +47,17 @@ test complaint {
   file_of("AA ..", "A. A.") => "block A of the goal has another shape in the tray"
 }
 
-test "a goal that isn't needed may have no block, or be left out with its heading" {
+test "a goal that isn't needed may have no block, or be left out" {
   blank = Puzzle.parse(file_of("A.", ".."), needs_goal: false)
   expect blank.goal.is_empty() and Puzzle.parse("tray:\nA.", needs_goal: false) == blank
+  expect Puzzle.parse("tray:\nA.\ngoal:", needs_goal: false) == blank
+  expect Puzzle.parse("tray:\nA.\ngoal:\n\n// To be found\n", needs_goal: false) == blank
   expect Puzzle.parse(file_of("A.", ".A"), needs_goal: false) == puzzle_of("A.", ".A")
 }
 
 test "other mistakes are refused all the same" {
   expect complaint("", false) == "expected the heading tray:"
-  expect complaint(file_of("A.", ""), false) == "the goal has no cells"
+  expect complaint(file_of("A.", "##"), false) == "the goal has no cells"
   expect complaint(file_of("A#.", "..."), false) == "the goal has to have the tray's size and walls"
 }
 
