@@ -105,6 +105,35 @@ pub fn Model.goal_additions(self) -> List<Piece> {
 
 pub fn are_alike(a: Piece, b: Piece) -> Bool { shifted(a, b[0].0 - a[0].0, b[0].1 - a[0].1) == b }
 
+// Says that a flip turns one whole goal into the other, in the same tray and with the same blocks.
+pub fn Model.are_mirrors(self, a: Position, b: Position) -> Bool {
+  corner = (@floor.map(spot => spot.0).max() else 0, @floor.map(spot => spot.1).max() else 0)
+  flips.any(flip => {
+    reflected(@floor, flip, corner) == @floor
+      and shapes_in(@drawn.map(piece => reflected(piece, flip, corner))) == shapes_in(@drawn)
+      and a.map(piece => reflected(piece, flip, corner)).sorted() == b.sorted()
+  })
+}
+
+// Each says whether it reverses the rows, and whether the columns.
+pub const flips = [(false, true), (true, false), (true, true)]
+
+// `corner` is at the bottom right of the tray.
+pub fn reflected(spots: [Spot], flip: (Bool, Bool), corner: Spot) -> List<Spot> {
+  spots
+    .map(
+      ((row, column)) => (
+        if flip.0 { corner.0 - row } else { row },
+        if flip.1 { corner.1 - column } else { column },
+      )
+    )
+    .sorted()
+}
+
+fn shapes_in(pieces: [Piece]) -> List<Piece> {
+  pieces.map(piece => shifted(piece, -piece[0].0, -piece[0].1)).sorted()
+}
+
 // Returns the positions that steps can reach from `start` without passing through `avoided`.
 pub fn Model.reachable(self, start: Position, avoided: Position? = none) -> List<Position> {
   var found: List<Position> = [start], seen = Set.of(found), done = 0

@@ -92,6 +92,12 @@ pub inline fn Puzzle.cells_of(self, anchor: Cell, shape: ShapeId) -> Cells {
   @shapes[shape].outline.cells << anchor
 }
 
+// Returns the shape of a block that would cover just these cells, if the tray has such a block.
+pub fn Puzzle.shape_with(self, cells: Cells) -> read Shape? {
+  outline = outline_of(@grid, cells)
+  @shapes.first_where(shape => shape.outline == outline)
+}
+
 fn split_sections(text: Str, needs_goal: Bool) -> (List<Row>, List<Row>?) {
   var tray = List<Row>(), goal = List<Row>(), headings_read = 0
   for index, raw_line in text.trim_prefix("\u{feff}").lines() {

@@ -182,6 +182,46 @@ pub fn crowded_sample(seed: u64, bits: NarrowBits) -> Sample {
   }
 }
 
+// Makes up a small tray whose walls, blocks and goal come in mirrored pairs, though now and then
+// one of a pair is missing. Its goal may have no block.
+pub fn symmetric_sample(seed: u64) -> Sample {
+  var rng = random.new(seed)
+  sizes = [(1, 6), (5, 1), (2, 4), (5, 2), (3, 3), (3, 4), (4, 3), (4, 3), (4, 4)]
+  loop {
+    (width, height) = sizes[rng.below(sizes.size)]
+    sample = paired_sample(edit rng, width, height)
+    puzzle = Puzzle.parse(file_of(sample.tray, sample.goal), needs_goal: false) catch _ { continue }
+
+    // The model doesn't trim an edge that's all walls.
+    is_whole = puzzle.grid.width == width and puzzle.grid.height == height
+    if is_whole and is_small(puzzle) { return sample }
+  }
+}
+
+fn paired_sample(edit rng: random.Rng, width: Int, height: Int) -> Sample {
+  flip = model.flips[rng.below(3)]
+  var tray = List.filled(height, List.filled(width, u8('.'))), goal = copy tray
+  var labels_used = 0
+  gaps = 3 + rng.below(4)
+  while labels_used == 0 or empty_spots(tray).size > gaps {
+    if empty_spots(tray).is_empty() { break }
+    is_wall = rng.below(6) == 0
+    is_in_goal = is_wall or rng.below(5) == 0
+    size = if is_wall { 1 } else { [1, 1, 2, 2, 3, 3, 3, 4][rng.below(8)] }
+    piece = random_piece(edit rng, empty_spots(tray), size)
+    for half in [piece, model.reflected(piece, flip, (height - 1, width - 1))] {
+      free = empty_spots(tray)
+      if rng.below(10) == 0 or not half.all(spot => free.has(spot)) { continue }
+      symbol = if is_wall { '#' } else { all_labels[labels_used] }
+      if not is_wall { labels_used += 1 }
+      paint(edit tray, half, symbol)
+      if is_in_goal { paint(edit goal, half, symbol) }
+    }
+  }
+
+  Sample { tray: joined(tray), goal: joined(goal) }
+}
+
 fn paint_anywhere(edit rng: random.Rng, edit rows: [List<u8>], piece: Piece, label: u8) {
   free = empty_spots(rows)
   places = free
