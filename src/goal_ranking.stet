@@ -1,6 +1,7 @@
 // Surveys a puzzle under each of several goals, and keeps the hardest goals.
 import ./arrangement { Arrangement }
 import ./grid { Cell, each_cell }
+import ./mirrors { without_mirrors }
 import ./moves { Metric }
 import ./puzzle { Block, Puzzle }
 import ./rules { has_par }
@@ -11,6 +12,8 @@ pub data HardGoal { added: Block, par: Size, is_finished: Bool }
 
 pub data GoalRanking {
   tried: Size,
+  // These were left out, since each is a mirror image of one that was tried.
+  mirrored: Size = 0,
   unfinished: Size = 0,
   // The hardest comes first. A goal whose survey has no start isn't here.
   hardest: List<HardGoal> = [],
@@ -41,6 +44,12 @@ pub spec fn GoalRanking.is_at_least(self, survey: Survey) -> Bool {
   }
 }
 
+// These are in the order for ties, so the first of each set of mirror images is the one that's
+// kept.
+pub fn goals_to_try(puzzle: Puzzle, additions: [Block]) -> List<Block> {
+  without_mirrors(puzzle, additions.sorted_by(block => cells_in_order(puzzle, block)))
+}
+
 // The surveys are made one at a time, since each can use all the cores and much of the memory.
 pub fn rank_goals(
   puzzle: Puzzle,
@@ -58,22 +67,21 @@ pub fn rank_goals(
 
   // No run finds a harder start than the first goal's, and each unfinished one is counted.
   claim are_hardest_first(result.hardest)
-  claim every added in additions {
+  claim every added in goals_to_try(puzzle, additions) {
     result.is_at_least(run_survey(puzzle.with_goal_block(added), settings))
   }
 
-  claim result.unfinished == additions.count(
-    added => not run_survey(puzzle.with_goal_block(added), settings).is_finished()
-  )
+  claim result.unfinished == goals_to_try(puzzle, additions)
+    .count(added => not run_survey(puzzle.with_goal_block(added), settings).is_finished())
 
   claim if result.hardest.first() is some(best) {
     result.best_survey == run_survey(puzzle.with_goal_block(best.added), settings)
   }
 
-  var ranking = GoalRanking { tried: additions.size }
+  in_order = goals_to_try(puzzle, additions)
+  var ranking = GoalRanking { tried: in_order.size, mirrored: additions.size - in_order.size }
 
   // Of two goals with the same par, the one that's tried first stays ahead.
-  in_order = additions.sorted_by(block => cells_in_order(puzzle, block))
   for done, added in in_order {
     invariant are_hardest_first(ranking.hardest)
     invariant every goal in ranking.hardest {

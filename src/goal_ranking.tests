@@ -1,7 +1,7 @@
 import ./goals { goal_additions }
 import ./model { Model, Piece }
 import ./moves { Metric }
-import ./samples { Sample, small_sample }
+import ./samples { DraftKind, Sample, draft_sample }
 
 const roomy = Settings {
   metric: :moves,
@@ -23,13 +23,14 @@ fn piece_of(puzzle: Puzzle, block: Block) -> Piece {
 test "ties go by the added block's cells, as words do in a dictionary" {
   puzzle = Sample { tray: "AAB. #..#", goal: ".... #..#" }.draft()
   ranking = ranking_of(puzzle, goals_kept: 5)
-  expect ranking.tried == 10 and ranking.hardest.all(goal => goal.par == 3)
+  expect ranking.tried == 6 and ranking.hardest.all(goal => goal.par == 3)
   expect ranking.hardest.map(goal => cells_in_order(puzzle, goal.added))
-    == [[0], [0, 1], [1], [2], [2, 3]]
+    == [[0], [0, 1], [1], [5], [5, 6]]
 }
 
 test "a goal with no start is tried, but isn't listed" {
-  expect ranking_of(Sample { tray: "AAB", goal: "..." }.draft()) == GoalRanking { tried: 5 }
+  expect ranking_of(Sample { tray: "AAB", goal: "..." }.draft())
+    == GoalRanking { tried: 3, mirrored: 2 }
 }
 
 test "an unfinished goal counts even if it isn't listed" {
@@ -48,19 +49,25 @@ test "the survey limit applies to each goal afresh" {
 test "the ranking is the model's, so no goal has a harder start than the best" (
   seed: u64,
   metric: Metric,
-  is_blank: Bool,
+  kind: DraftKind,
 ) {
-  sample = if is_blank { small_sample(seed).with_blank_goal() } else { small_sample(seed) }
+  sample = draft_sample(seed, kind)
   model = sample.model()
   positions = model.all_positions()
-  var expected = List<(Int, Piece)>()
+  var expected = List<(Int, Piece)>(), greatest_par = 0
+  to_try = model.additions_to_try()
   for place in model.goal_additions() {
     par = Model { ..model, goal: model.goal + [place] }.hardest_par(positions, metric == :moves)
-    if par > 0 { expected.push((-par, place)) }
+    greatest_par = max(greatest_par, par)
+    if par > 0 and to_try.has(place) { expected.push((-par, place)) }
   }
 
   puzzle = sample.draft()
   ranking = ranking_of(puzzle, Settings { ..roomy, metric })
-  expect ranking.tried == model.goal_additions().size and ranking.unfinished == 0
+  expect ranking.tried == to_try.size and ranking.unfinished == 0
+  expect ranking.tried + ranking.mirrored == model.goal_additions().size
   expect ranking.hardest.map(goal => (-goal.par, piece_of(puzzle, goal.added))) == expected.sorted()
+
+  // The goals that were mirrored count here too.
+  expect (ranking.hardest.first()?.par else 0) == greatest_par
 }

@@ -67,7 +67,8 @@ test "--find-goal lists five goals, and reports on the best" with scenarios {
   with_tool(() => {
     input = "tray:\nAAB.\n#..#\n"
     expect goal_report("--starts 1", input) == """
-      Goals tried:  10
+      Goals tried:  6
+      Mirrored:     4
       Best goal:    3 moves
 
       Goal 1: 3 moves
@@ -87,13 +88,13 @@ test "--find-goal lists five goals, and reports on the best" with scenarios {
 
       Goal 4: 3 moves
 
-          ..B.
-          #..#
+          ....
+          #B.#
 
       Goal 5: 3 moves
 
-          ..AA
-          #..#
+          ....
+          #AA#
 
       Report for goal 1:
 
@@ -122,7 +123,8 @@ test "--find-goal lists five goals, and reports on the best" with scenarios {
 
 test "there may be no best goal, or none to try" with scenarios {
   with_tool(() => {
-    expect goal_report("", "tray:\nAAB\n") == "Goals tried:  5\nBest goal:    none\n"
+    expect goal_report("", "tray:\nAAB\n")
+      == "Goals tried:  3\nMirrored:     2\nBest goal:    none\n"
     expect run_command("--find-goal --blocks A", input: file_of("AAB. #..#", "..AA #..#"))
       == refusal(1, "no goal to try")
   })
@@ -153,7 +155,8 @@ test "--blocks chooses the shapes, and --goals how many are listed" with scenari
   with_tool(() => {
     input = "tray:\nAAB\nC..\ngoal:\n...\n...\n"
     expect goal_report("--blocks CC --goals 2 --count steps --families 1 --starts 1", input) == """
-      Goals tried:  6
+      Goals tried:  2
+      Mirrored:     4
       Best goal:    5 steps
 
       Goal 1: 5 steps
@@ -161,10 +164,10 @@ test "--blocks chooses the shapes, and --goals how many are listed" with scenari
           .B.
           ...
 
-      Goal 2: 5 steps
+      Goal 2: 4 steps
 
+          B..
           ...
-          .B.
 
       Report for goal 1:
 

@@ -105,6 +105,16 @@ pub fn Model.goal_additions(self) -> List<Piece> {
 
 pub fn are_alike(a: Piece, b: Piece) -> Bool { shifted(a, b[0].0 - a[0].0, b[0].1 - a[0].1) == b }
 
+// Leaves out each addition whose goal is a mirror image of an earlier one's.
+pub fn Model.additions_to_try(self) -> List<Piece> {
+  places = @goal_additions()
+  places.filter(
+    place => not places.any(
+      other => other < place and @are_mirrors(@goal + [other], @goal + [place])
+    )
+  )
+}
+
 // Says that a flip turns one whole goal into the other, in the same tray and with the same blocks.
 pub fn Model.are_mirrors(self, a: Position, b: Position) -> Bool {
   corner = (@floor.map(spot => spot.0).max() else 0, @floor.map(spot => spot.1).max() else 0)

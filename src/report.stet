@@ -20,6 +20,7 @@ pub fn write_report(puzzle: Puzzle, settings: Settings, survey: Survey) -> Text 
 
 pub fn write_goal_report(puzzle: Puzzle, settings: Settings, ranking: GoalRanking) -> Text {
   var page = "Goals tried:  {ranking.tried.with_commas()}\n"
+  if ranking.mirrored > 0 { page.add("Mirrored:     {ranking.mirrored.with_commas()}\n") }
   if ranking.unfinished > 0 {
     page.add("Unfinished:   {ranking.unfinished.with_commas()}\n")
   }

@@ -2,7 +2,7 @@ import random
 import ./goal_ranking { rank_goals }
 import ./goals { goal_additions }
 import ./model { Model, Piece, Position, position_in, shifted, spots_where }
-import ./samples { Sample, puzzle_of, small_sample }
+import ./samples { DraftKind, Sample, draft_sample, puzzle_of, small_sample }
 import ./survey { run_survey }
 
 const roomy = Settings {
@@ -199,7 +199,7 @@ fn goal_report_of(sample: Sample, settings: Settings) -> Text {
 
 test "the best goal is unknown if every goal is unfinished and has no par" {
   expect goal_report_of(Sample { tray: "A..", goal: "..." }, Settings { ..roomy, family_limit: 2 })
-    == "Goals tried:  3\nUnfinished:   3\nBest goal:    unknown\n"
+    == "Goals tried:  2\nMirrored:     1\nUnfinished:   2\nBest goal:    unknown\n"
 }
 
 // Runs each goal as the woodworker would, from its picture, and reads the pars from the reports.
@@ -207,10 +207,10 @@ test "the goals' report is what runs by hand give, wherever the limits fall" (
   seed: u64,
   metric: Metric,
   includes_unsolvable: Bool,
-  is_blank: Bool,
+  kind: DraftKind,
 ) {
   var rng = random.new(seed)
-  sample = if is_blank { small_sample(seed).with_blank_goal() } else { small_sample(seed) }
+  sample = draft_sample(seed, kind)
   settings = Settings {
     metric,
     includes_unsolvable,
@@ -221,16 +221,22 @@ test "the goals' report is what runs by hand give, wherever the limits fall" (
   }
 
   puzzle = sample.draft()
-  var runs = List<RunByHand>()
+  to_try = sample.model().additions_to_try()
+  var runs = List<RunByHand>(), mirrored = 0
   for added in goal_additions(puzzle, none) {
     goal = Picture.of_goal(puzzle.with_goal_block(added)).rows().join(" ")
     piece = spots_where(goal, symbol => symbol == added.label)
-    runs.push(RunByHand { goal, piece, report: report_of(sample.tray, goal, settings) })
+    if to_try.has(piece) {
+      runs.push(RunByHand { goal, piece, report: report_of(sample.tray, goal, settings) })
+    } else {
+      mirrored += 1
+    }
   }
 
   unfinished = runs.count(run => run.is_unfinished())
   listed = runs.filter(run => run.par() > 0).sorted_by(run => (-run.par(), run.piece[..]))
   var expected = "Goals tried:  {runs.size}\n"
+  if mirrored > 0 { expected.add("Mirrored:     {mirrored}\n") }
   if unfinished > 0 { expected.add("Unfinished:   {unfinished}\n") }
   expected.add("Best goal:    ")
   if listed.first() is some(best) {

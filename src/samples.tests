@@ -182,6 +182,17 @@ pub fn crowded_sample(seed: u64, bits: NarrowBits) -> Sample {
   }
 }
 
+pub type DraftKind = with_goal | blank | symmetric
+
+// Makes up a puzzle to find a goal for.
+pub fn draft_sample(seed: u64, kind: DraftKind) -> Sample {
+  match kind {
+    :with_goal => small_sample(seed)
+    :blank => small_sample(seed).with_blank_goal()
+    :symmetric => symmetric_sample(seed)
+  }
+}
+
 // Makes up a small tray whose walls, blocks and goal come in mirrored pairs, though now and then
 // one of a pair is missing. Its goal may have no block.
 pub fn symmetric_sample(seed: u64) -> Sample {

@@ -1,5 +1,6 @@
 #!/bin/sh
-# Runs the built program, $PROGRAM, to find Klotski's hardest goal, and pastes each listed goal back.
+# Runs the built program, $PROGRAM, to find Klotski's hardest goal, and pastes each listed goal back,
+# as it's listed and in each mirror.
 set -eu
 sed '/^goal:/,$d' "$(dirname "$0")/../puzzles/klotski.txt" > tray
 
@@ -8,16 +9,26 @@ expect_line() {
 }
 
 "$PROGRAM" tray --find-goal --goals 63 > found
-expect_line found 'Goals tried:  63'
+expect_line found 'Goals tried:  20'
+expect_line found 'Mirrored:     43'
 expect_line found 'Best goal:    120 moves'
 
-for rank in $(seq 63); do
-  { cat tray; echo goal:; grep -A 6 "^Goal $rank: " found | tail -n 5; } > puzzle
-  "$PROGRAM" puzzle > "by_hand.$rank"
-  expect_line "by_hand.$rank" "Hardest par:  $(sed -n "s/^Goal $rank: //p" found)"
+as_listed() { cat; }
+left_to_right() { sed -E 's/(.)(.)(.)(.)$/\4\3\2\1/'; }
+top_to_bottom() { tac; }
+both() { left_to_right | top_to_bottom; }
+
+for rank in $(seq 20); do
+  for flip in as_listed left_to_right top_to_bottom both; do
+    grep -A 6 "^Goal $rank: " found | tail -n 5 | "$flip" > goal
+    { cat tray; echo goal:; cat goal; } | "$PROGRAM" > "$flip.$rank"
+    expect_line "$flip.$rank" "Hardest par:  $(sed -n "s/^Goal $rank: //p" found)"
+    paste -s goal >> pasted
+  done
 done
 
-sed '1,/^Report for goal 1:$/d' found | tail -n +2 | cmp - by_hand.1
+[ "$(sort -u pasted | wc -l)" = 63 ] || { echo "the goals and their images should be all 63"; exit 1; }
+sed '1,/^Report for goal 1:$/d' found | tail -n +2 | cmp - as_listed.1
 
 code=0
 "$PROGRAM" tray --find-goal > /dev/full 2> err || code=$?
