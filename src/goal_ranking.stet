@@ -1,7 +1,7 @@
 // Surveys a puzzle under each of several goals, and keeps the hardest goals.
 import ./arrangement { Arrangement }
 import ./grid { Cell, each_cell }
-import ./mirrors { without_mirrors }
+import ./mirrors { Flip, are_mirrors, are_unmirrored, stand_for, symmetries, without_mirrors }
 import ./moves { Metric }
 import ./puzzle { Block, Puzzle }
 import ./rules { has_par }
@@ -37,6 +37,14 @@ pub spec fn are_hardest_first(goals: [HardGoal]) -> Bool {
   }
 }
 
+pub spec fn list_no_mirrors(puzzle: Puzzle, flips: [Flip], goals: [HardGoal]) -> Bool {
+  every i in 0..goals.size {
+    every j in 0..i {
+      not are_mirrors(puzzle, flips, goals[i].added, goals[j].added)
+    }
+  }
+}
+
 // Says that the first goal is at least as hard as a survey's hardest start.
 pub spec fn GoalRanking.is_at_least(self, survey: Survey) -> Bool {
   if survey.hardest.size > 0 {
@@ -47,6 +55,10 @@ pub spec fn GoalRanking.is_at_least(self, survey: Survey) -> Bool {
 // These are in the order for ties, so the first of each set of mirror images is the one that's
 // kept.
 pub fn goals_to_try(puzzle: Puzzle, additions: [Block]) -> List<Block> {
+  claim result.size <= additions.size and every added in result { additions.has(added) }
+  claim are_unmirrored(puzzle, symmetries(puzzle), result)
+  claim stand_for(puzzle, symmetries(puzzle), result, additions)
+
   without_mirrors(puzzle, additions.sorted_by(block => cells_in_order(puzzle, block)))
 }
 
@@ -64,6 +76,11 @@ pub fn rank_goals(
   }
 
   claim every goal in result.hardest { goal.has_a_start(puzzle, settings.metric) }
+
+  // No two listed goals are mirror images, and each goal is counted as tried or as mirrored.
+  claim list_no_mirrors(puzzle, symmetries(puzzle), result.hardest)
+  claim result.tried == goals_to_try(puzzle, additions).size
+  claim result.tried + result.mirrored == additions.size
 
   // No run finds a harder start than the first goal's, and each unfinished one is counted.
   claim are_hardest_first(result.hardest)
@@ -84,6 +101,8 @@ pub fn rank_goals(
   // Of two goals with the same par, the one that's tried first stays ahead.
   for done, added in in_order {
     invariant are_hardest_first(ranking.hardest)
+    invariant every goal in ranking.hardest { in_order[..done].has(goal.added) }
+    invariant list_no_mirrors(puzzle, symmetries(puzzle), ranking.hardest)
     invariant every goal in ranking.hardest {
       additions.has(goal.added)
         and goal.is_from(run_survey(puzzle.with_goal_block(goal.added), settings))

@@ -1,5 +1,7 @@
 // Finds the goals that are the same puzzle seen in a mirror.
-import ./grid { Cell, Cells, Grid, each_cell, first, only }
+part proofs/mirrors
+
+import ./grid { Cell, Cells, Grid, cells_where, first, has, only, same_cells }
 import ./puzzle { Block, Puzzle, Shape }
 
 pub table Flip  | reverses_rows: Bool | reverses_columns: Bool {
@@ -8,21 +10,91 @@ pub table Flip  | reverses_rows: Bool | reverses_columns: Bool {
   both          | true                | true
 }
 
+// Says that the flip exchanges these two cells of the grid.
+pub spec fn are_opposite(grid: Grid, flip: Flip, a: Int, b: Int) -> Bool {
+  (row, column) = (a / grid.width, a % grid.width)
+  0 <= a < grid.width * grid.height
+    and 0 <= b < grid.width * grid.height
+    and b / grid.width == (if flip.reverses_rows { grid.height - 1 - row } else { row })
+    and b % grid.width == (if flip.reverses_columns { grid.width - 1 - column } else { column })
+}
+
+pub spec fn reflection(grid: Grid, flip: Flip, cells: Cells) -> Cells {
+  opaque
+
+  claim every cell in 0..64 {
+    has(result, cell)
+      == any other in 0..64 { has(cells, other) and are_opposite(grid, flip, other, cell) }
+  }
+
+  cells_where(cell => any other in 0..64 {
+    has(cells, other) and are_opposite(grid, flip, other, cell)
+  })
+}
+
+pub spec fn cells_under(puzzle: Puzzle, block: Block) -> Cells {
+  if block.shape >= puzzle.shapes.size { return 0 }
+  puzzle.shapes[block.shape].outline.cells <<% block.anchor
+}
+
+// Says that one of these flips exchanges the two blocks.
+pub spec fn are_mirrors(puzzle: Puzzle, flips: [Flip], a: Block, b: Block) -> Bool {
+  any flip in flips {
+    reflection(puzzle.grid, flip, cells_under(puzzle, a)) == cells_under(puzzle, b)
+      and reflection(puzzle.grid, flip, cells_under(puzzle, b)) == cells_under(puzzle, a)
+  }
+}
+
+// Says that no two are mirror images.
+pub spec fn are_unmirrored(puzzle: Puzzle, flips: [Flip], blocks: [Block]) -> Bool {
+  every i in 0..blocks.size {
+    every j in 0..i { not are_mirrors(puzzle, flips, blocks[i], blocks[j]) }
+  }
+}
+
+// Says that each addition is kept, or is a mirror image of one that is.
+pub spec fn stand_for(puzzle: Puzzle, flips: [Flip], kept: [Block], additions: [Block]) -> Bool {
+  every added in additions {
+    kept.has(added) or any other in kept { are_mirrors(puzzle, flips, added, other) }
+  }
+}
+
 // Of the additions to the goal that are mirror images of one another, keeps the first.
 //
 // Whole goals have to match, but a flip that turns one goal into another always leaves the drawn
-// part of them as it was. So under a symmetry, it's enough to compare the added blocks.
+// part of them as it was. So under a symmetry, it's enough to compare the added blocks, as
+// `comparing_whole_goals` proves.
 pub fn without_mirrors(puzzle: Puzzle, additions: [Block]) -> List<Block> {
-  flips = Flip.all.filter(flip => is_symmetry(puzzle, flip))
-  var kept = List<Block>(), images = Set<Cells>()
-  for added in additions {
-    cells = cells_of(puzzle, added)
-    if images.has(cells) { continue }
-    kept.push(added)
-    for flip in flips { images.add(flipped(puzzle.grid, flip, cells)) }
+  claim result.size <= additions.size and every added in result { additions.has(added) }
+  claim are_unmirrored(puzzle, symmetries(puzzle), result)
+  claim stand_for(puzzle, symmetries(puzzle), result, additions)
+
+  flips = symmetries(puzzle)
+  var kept = List<Block>()
+  for done, added in additions {
+    invariant kept.size <= done and every other in kept { additions.has(other) }
+    invariant are_unmirrored(puzzle, flips, kept)
+    invariant stand_for(puzzle, flips, kept, additions[..done])
+
+    if not mirrors_any(puzzle, flips, added, kept) { kept.push(added) }
   }
 
   kept
+}
+
+fn mirrors_any(puzzle: Puzzle, flips: [Flip], added: Block, others: [Block]) -> Bool {
+  claim result == any other in others { are_mirrors(puzzle, flips, added, other) }
+
+  for flip in flips {
+    image = flipped(puzzle.grid, flip, cells_of(puzzle, added))
+    if others.any(other => cells_of(puzzle, other) == image) { return true }
+  }
+
+  false
+}
+
+pub fn symmetries(puzzle: Puzzle) -> List<Flip> {
+  Flip.all.filter(flip => is_symmetry(puzzle, flip))
 }
 
 // Says that the flip leaves the walls, the set of blocks and the drawn goal as they were. Blocks
@@ -45,12 +117,30 @@ fn has_counterpart(puzzle: Puzzle, flip: Flip, shape: Shape) -> Bool {
 fn cells_of(puzzle: Puzzle, block: Block) -> Cells { puzzle.cells_of(block.anchor, block.shape) }
 
 fn flipped(grid: Grid, flip: Flip, cells: Cells) -> Cells {
+  require grid.width * grid.height <= 64
+  require every cell in grid.width * grid.height..64 { not has(cells, cell) }
+  claim result == reflection(grid, flip, cells) and reflection(grid, flip, result) == cells
+
   var image: Cells = 0
-  each_cell(cells, cell => { image |= only(opposite(grid, flip, cell)) })
+  for cell in 0..grid.width * grid.height {
+    invariant every target in 0..64 {
+      has(image, target) == any other in 0..cell {
+        has(cells, other) and are_opposite(grid, flip, other, target)
+      }
+    }
+
+    if has(cells, cell) { image |= only(opposite(grid, flip, cell)) }
+  }
+
+  proof same_cells(image, reflection(grid, flip, cells))
+  proof flipping_twice(grid, flip, cells)
   image
 }
 
 fn opposite(grid: Grid, flip: Flip, cell: Cell) -> Cell {
+  require cell < grid.width * grid.height
+  claim every other in 0..64 { are_opposite(grid, flip, cell, other) == (other == result) }
+
   var row = cell / grid.width, column = cell % grid.width
   if flip.reverses_rows { row = grid.height - 1 - row }
   if flip.reverses_columns { column = grid.width - 1 - column }

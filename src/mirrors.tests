@@ -7,7 +7,7 @@ import ./samples { Sample, symmetric_sample }
 fn symmetries_of(tray: Str, goal: Str? = none) -> List<Flip> {
   puzzle = Sample { tray, goal: goal else tray }
   draft = if goal is none { puzzle.with_blank_goal().draft() } else { puzzle.draft() }
-  Flip.all.filter(flip => is_symmetry(draft, flip))
+  symmetries(draft)
 }
 
 fn goals_kept(sample: Sample, labels: [u8]? = none) -> List<Text> {
