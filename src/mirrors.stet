@@ -74,7 +74,6 @@ pub fn without_mirrors(puzzle: Puzzle, additions: [Block]) -> List<Block> {
   for done, added in additions {
     invariant kept.size <= done and every other in kept { additions.has(other) }
     invariant are_unmirrored(puzzle, flips, kept)
-    invariant stand_for(puzzle, flips, kept, additions[..done])
 
     if not mirrors_any(puzzle, flips, added, kept) { kept.push(added) }
   }

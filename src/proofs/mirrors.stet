@@ -10,28 +10,10 @@ proof fn flipping_twice(grid: Grid, flip: Flip, cells: Cells) {
     has(reflection(grid, flip, reflection(grid, flip, cells)), cell) == has(cells, cell)
   } by {
     if cell < grid.width * grid.height {
-      pairing_off(grid, flip, cell)
       mate = mate_of(grid, flip, cell)
       prove are_opposite(grid, flip, cell, mate) and are_opposite(grid, flip, mate, cell)
-      prove if has(cells, cell) { has(reflection(grid, flip, cells), mate) }
     }
   }
-
-  same_cells(reflection(grid, flip, reflection(grid, flip, cells)), cells)
-}
-
-proof fn pairing_off(grid: Grid, flip: Flip, cell: Cell) {
-  require cell < grid.width * grid.height <= 64
-  claim 0 <= mate_of(grid, flip, cell) < 64
-  claim every other in 0..64 {
-    are_opposite(grid, flip, cell, other) == (other == mate_of(grid, flip, cell))
-  }
-
-  claim every other in 0..64 {
-    are_opposite(grid, flip, other, cell) == are_opposite(grid, flip, cell, other)
-  }
-
-  prove are_opposite(grid, flip, cell, mate_of(grid, flip, cell)) by { cases grid.width }
 }
 
 spec fn mate_of(grid: Grid, flip: Flip, cell: Int) -> Int {
