@@ -51,9 +51,11 @@ or all 62 labels if there are only 2 shapes.
 ## Finding a goal
 With `--find-goal`, the goal drawing may have no block, or be left out, with or without its heading.
 The command adds one block to it, of each shape that has one to spare and in each place where it
-fits, and makes an ordinary run on each of those goals. Given just Klotski's tray, it begins:
+fits, and makes an ordinary run on each of those goals, leaving out mirror images. Given just
+Klotski's tray, it begins:
 
-    Goals tried:  63
+    Goals tried:  20
+    Mirrored:     43
     Best goal:    120 moves
 
     Goal 1: 120 moves
@@ -65,6 +67,11 @@ fits, and makes an ordinary run on each of those goals. Given just Klotski's tra
         ....
 
 Each picture can be pasted under `goal:`. After the list comes the ordinary report for goal 1.
+
+Of the goals that are the same puzzle flipped left to right, top to bottom or both, only the one
+whose added block comes first in reading order is tried. The rest are counted as `Mirrored`. A flip
+has to leave the walls and the set of blocks as they were. Blocks can't be turned over, so an L
+needs its mirror image among the blocks, or the flipped goal is another puzzle and is tried too.
 
 Both limits apply to each goal afresh. A goal whose run is incomplete or cut short is counted as
 `Unfinished`, and its par is listed as `at least` so much. The best goal's par is then unknown.
@@ -98,7 +105,8 @@ into both default limits took up to 20 s and 1.1 GB at 6 by 6, and 40 s and 3.5 
 
 `--find-goal` makes its runs one after another, so it takes about as long as they would by hand, or
 a little less, and the memory of the largest, plus up to 50 MB in the trays that were measured. With
-no block in the goal, Klotski's 63 goals take 1 s, and deep.txt's 139 take 28 s.
+no block in the goal, Klotski's 20 goals take 0.3 s, and crowded.txt's 25 take 28 s. deep.txt's
+blocks allow no flip, and its 139 take 22 s. A mirrored goal costs next to nothing.
 
 - A **catalog** (src/catalog.stet) turns an arrangement's two words into a number, so the flat table
   needs only a bit or two for each. If there's no catalog, because the tray has more than 2^36
@@ -135,15 +143,19 @@ For every run that finishes:
 Those say that what's reported is true. They don't say that every family is found, so the puzzle's
 `Hardest par` and its totals aren't proved.
 
-With `--find-goal` (src/goals.stet and src/goal_ranking.stet):
+With `--find-goal` (src/goals.stet, src/mirrors.stet and src/goal_ranking.stet):
 
-- **Each goal of the kind that was asked for is tried once,** and no other is, so identical blocks
-  make no goal twice. That's given the places where each shape can lie, and that the drawn goal's
-  blocks are in such places, which are only tested.
+- **Each goal of the kind that was asked for is counted once,** as tried or as mirrored, and no
+  other is, so identical blocks make no goal twice. That's given the places where each shape can
+  lie, and that the drawn goal's blocks are in such places, which are only tested.
+- **No two listed goals are mirror images,** and a goal is left out only if it's a mirror image of
+  one that's tried. That's given which flips leave the walls, the blocks and the drawn goal as they
+  were. Finding those flips is only tested.
 - **A listed goal has the par that an ordinary survey of it finds,** and some start really is that
   far from it. That its picture reads back as the same goal is only tested.
-- **No goal's survey finds a harder start than goal 1's,** and every unfinished goal is counted. That
-  a finished survey misses no harder start is only tested, as above.
+- **No tried goal's survey finds a harder start than goal 1's,** and every unfinished one is
+  counted. That a finished survey misses no harder start is only tested, as above, and so is that a
+  mirrored goal is no harder than the one that was tried in its place.
 - **Higher pars come first,** and the survey that's reported is goal 1's.
 
 The longer proofs are in src/proofs/. The one that sleeping slides can be left out is about
@@ -169,8 +181,8 @@ ever fails, that every search ends, and how long it takes, are only tested.
   it's only tested that each family over the limit gets its label, and that the drawn arrangement's
   par is given whenever its family is within the limit.
 - **Ranking the families,** and passing over those that a scout says are too shallow to be ranked.
-- **The list of goals:** which ones follow the first, the order of ties, and which of its shape's
-  spare labels the added block takes.
+- **The list of goals:** which ones follow the first, the order of ties, which of a set of mirror
+  images is kept, and which of its shape's spare labels the added block takes.
 - **The survey limit,** and the line that says it was reached.
 - **Printing:** the figures, the pictures, the blocks' labels and the words for each move.
 
@@ -182,6 +194,7 @@ Klotski and Dad's Puzzler give their published pars. Scripts check a family of 2
 bottleneck beside the goal is found quickly, and that the large puzzles' reports are the same, byte
 for byte, as before the program was tuned.
 
-The goals of random small trays, and their ranking, are compared with the model too. The report on
-them is compared with runs on each goal's picture under random limits, and a script does the same
-for Klotski's 63.
+The goals of random small trays, and their ranking, are compared with the model too. Some of the
+trays are symmetric, or nearly so, and the model solves the mirrored goals as well, to check that no
+par is lost. The report is compared with runs on each goal's picture under random limits, and a
+script does the same for Klotski's 20 goals and their 43 mirror images.
