@@ -131,8 +131,9 @@ For every run that finishes:
   arrangements, of solved ones and of hardest starts are right, and no start is shown twice in it.
 - **A finished family is whole,** whether the main search or a scout mapped it. It has just what
   sliding can reach, and each arrangement once.
-- **A family over the limit gets no start,** and no count over the limit goes into the totals. An
-  arrangement that's labeled incomplete really is in a family over the limit.
+- **A family over the limit gets no start,** and no count over the limit goes into the totals. Each
+  arrangement that's pictured under `Incomplete` really is in a family over the limit. That isn't
+  proved of the `As drawn` line, when it says that the family is incomplete.
 - **A solution can be played.** Each move slides one block, a cell at a time, and never onto a wall
   or another block. It ends solved, in par.
 - **The bottlenecks are exact.** Every solution, however long, crosses each of them, and none is
@@ -140,23 +141,22 @@ For every run that finishes:
 - **The two words depend only on which shape lies where,** so exchanging blocks of one shape gives
   the same arrangement.
 
-Those say that what's reported is true. They don't say that every family is found, so the puzzle's
-`Hardest par` and its totals aren't proved.
+Those rules are about the families that are shown. It's only tested that every family is found, that
+the hardest are the ones shown, and that a run says so when it's unfinished. So the puzzle's
+`Hardest par` and its totals aren't proved, and neither is `Best goal` below.
 
 With `--find-goal` (src/goals.stet, src/mirrors.stet and src/goal_ranking.stet):
 
-- **Each goal of the kind that was asked for is counted once,** as tried or as mirrored, and no
-  other is, so identical blocks make no goal twice. That's given the places where each shape can
-  lie, and that the drawn goal's blocks are in such places, which are only tested.
-- **No two listed goals are mirror images,** and a goal is left out only if it's a mirror image of
-  one that's tried. That's given which flips leave the walls, the blocks and the drawn goal as they
-  were. Finding those flips is only tested.
-- **A listed goal has the par that an ordinary survey of it finds,** and some start really is that
-  far from it. That its picture reads back as the same goal is only tested.
-- **No tried goal's survey finds a harder start than goal 1's,** and every unfinished one is
-  counted. That a finished survey misses no harder start is only tested, as above, and so is that a
-  mirrored goal is no harder than the one that was tried in its place.
-- **Higher pars come first,** and the survey that's reported is goal 1's.
+- **The goals tried and mirrored add up** to all the goals of the kind that was asked for, and
+  identical blocks add none to that number. Each of those goals is tried, or is a mirror image of
+  one that is. That none is tried or listed twice is only tested.
+- **No two listed goals are mirror images,** under the flips that count for this puzzle. Finding
+  which flips count is only tested, and so is that a mirrored goal is no harder than the one tried.
+- **A listed goal has the par that an ordinary run on it gives,** and some start really is that far
+  from it. That its picture reads back as the same goal is only tested.
+- **Higher pars come first,** and no goal that's tried gives a higher par than goal 1. The report
+  after the list is goal 1's.
+- **`Unfinished` counts every run that says it's incomplete or cut short.**
 
 The longer proofs are in src/proofs/. The one that sleeping slides can be left out is about
 src/trail.stet, a record of a search that exists only in proofs.
@@ -173,9 +173,9 @@ ever fails, that every search ends, and how long it takes, are only tested.
 - There's always a move that lowers the par, and a solution never crosses itself or passes the goal.
 
 ## What's only tested
-- **Reading a puzzle:** which blocks have the same shape, the goal, and the places where a shape can
-  lie. It's proved that those are on the floor, but not that they're all there, or that none wraps
-  around a side.
+- **Reading a puzzle and the options:** which blocks have the same shape, the goal and that it lies
+  in the tray, and the places where a shape can lie. It's proved that those places are on the floor,
+  but not that they're all there, or that none wraps around a side. The proved rules rely on these.
 - **Meeting each family exactly once:** listing the seeds that searches begin from, the catalog of
   solved positions, replaying the scouts' journals, and giving up on a family that's been met. So
   it's only tested that each family over the limit gets its label, and that the drawn arrangement's
