@@ -123,7 +123,7 @@ blocks allow no flip, and its 139 take 22 s. A mirrored goal costs next to nothi
 The rules of sliding are stated in src/rules.stet, apart from the code that searches. The proofs
 begin with the puzzle as it was read, and end with the survey that's handed to the printer
 (`run_survey` in src/survey.stet). They're about the code that really runs, on any number of cores.
-For every run that finishes:
+For every report, even one that is incomplete or cut short:
 
 - **A start's par is its true shortest distance** to any solved position. So is the par of the drawn
   arrangement, and if that's called unsolvable, it is.
