@@ -1,11 +1,7 @@
 # Notes
 
 ## Open questions
-Each has the answer that the program gives today.
-- **Does a flip count if the tray is symmetric, but the set of blocks isn't?** No. Blocks are never
-  flipped, so with an L and no mirror image of it, two goals that look like mirror images are
-  different puzzles, and can have different pars. Leaving one out would break rule 7, so both are
-  tried. A flip counts only if each shape has as many blocks as its mirror image has.
+None.
 
 ## Rules that must always hold
 1. A start's stated par is its true shortest distance to any solved position.
@@ -60,6 +56,9 @@ With `--find-goal`:
   of blocks as they were. The flips are left to right, top to bottom, and both at once. Whole goals
   are compared, by shape and place. Labels, a frame of walls and where the tray's blocks are drawn
   don't matter.
+- A flip counts only if each shape has as many blocks as its mirror image has. So with an L and no
+  mirror image of it, two goals that look like mirror images are different puzzles, and both are
+  tried.
 - Of the goals that repeat one another, only the first in the order for ties is run, even if its run
   is unfinished. The others count as mirrored, and not as tried or unfinished.
 - A goal is never left out for a mirror image that `--blocks` didn't ask for.
