@@ -758,3 +758,44 @@ test "goals that only look like mirror images are all tried" with scenarios {
       """)
   })
 }
+
+test "a drawing whose rows are indented unequally is refused" with scenarios {
+  with_tool(() => {
+    advice = "this row isn't indented like the first one (draw walls with #)"
+    expect run_command("", input: "tray:\n  AAB.\nC...\ngoal:\n  ....\nAA..\n")
+      == refusal(1, "line 3: {advice}")
+    expect run_command("--find-goal", input: "tray:\nAAB\nC..\ngoal:\n ...\n\t..B\n")
+      == refusal(1, "line 6: {advice}")
+  })
+}
+
+test "each drawing may have an indent of its own" with scenarios {
+  with_tool(() => {
+    input = "  tray:\n\tAAB.   // the top row\n      // a note\n  \n\t#..#  \n"
+      + "goal:\n    ..AA\n    #..#\n"
+    expect run_command("", input) == CommandResult {
+      exit_code: 0,
+      stdout: """
+        Tray:         4 by 2, with 2 blocks of 2 shapes
+        As drawn:     par 2 moves
+        Solvable:     16 arrangements in 1 family
+        Hardest par:  3 moves
+
+        Family 1: 16 arrangements, 4 solved, 1 hardest start
+
+          Start 1.1: par 3 moves
+
+            start    solved
+            .AAB     ..AA
+            #..#     #.B#
+
+            1. A left
+            2. B left, down
+            3. A right 2
+
+            No bottlenecks
+
+        """,
+    }
+  })
+}
