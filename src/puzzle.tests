@@ -1,4 +1,5 @@
-import ./samples { file_of, klotski, puzzle_of }
+import random
+import ./samples { file_of, klotski, puzzle_of, small_sample }
 
 fn complaint(text: Str, needs_goal: Bool = true) -> Text {
   _ = Puzzle.parse(text, needs_goal) catch problem { return problem.message }
@@ -33,6 +34,40 @@ test "any block of the right shape meets the goal" {
 test "comments, indents, CR LF and a byte-order mark are ignored" {
   expect Puzzle.parse("\u{feff}// Mine\r\ntray:\r\n  A. // A is oak\r\n\r\ngoal:\r\n\t.A")
     == puzzle_of("A.", ".A")
+}
+
+const blanks: List<Text> = ["", " ", "  ", "\t", " \t", "\t ", "        "]
+
+// Only the indents of a drawing's own rows matter, so all other space is drawn at random too.
+test "a file is read as drawn, or refused at its first row that's out of line" (
+  seed: u64,
+  needs_goal: Bool,
+) {
+  var rng = random.new(seed), lines = List<Text>(), out_of_line = List<Int>()
+  sample = small_sample(seed)
+  for (heading, drawing) in [("tray:", sample.tray[..]), ("goal:", sample.goal[..])] {
+    lines.push("{any_blank(edit rng)}{heading}")
+    first_indent = any_blank(edit rng)
+    for index, row in drawing.split(' ').list() {
+      if rng.below(3) == 0 { lines.push("{any_blank(edit rng)}{any_comment(edit rng)}") }
+      indent = if index > 0 and rng.below(5) == 0 { any_blank(edit rng) } else { first_indent }
+      lines.push("{indent}{row}{any_blank(edit rng)}{any_comment(edit rng)}")
+      if indent != first_indent { out_of_line.push(lines.size) }
+    }
+  }
+
+  file = lines.join(if rng.below(2) == 0 { "\n" } else { "\r\n" })
+  if out_of_line.first() is some(line) {
+    expect complaint(file, needs_goal).starts_with("line {line}: this row isn't indented")
+  } else {
+    expect Puzzle.parse(file, needs_goal) == sample.puzzle()
+  }
+}
+
+fn any_blank(edit rng: random.Rng) -> Text { blanks[rng.below(blanks.size)] }
+
+fn any_comment(edit rng: random.Rng) -> Str {
+  if rng.below(2) == 0 { "" } else { "// A.#" }
 }
 
 test complaint {
