@@ -17,6 +17,7 @@ None.
    `--blocks` and `--goals`), I get the par that was listed.
 9. No two listed goals are the same puzzle seen in a mirror.
 10. The goals tried and the goals mirrored add up to all the goals of the kind that I asked for.
+11. A drawing whose rows are indented unequally is never read as a puzzle.
 
 ## Other rules
 - A move is one block slid any distance, around corners too, as published pars count it.
@@ -24,6 +25,8 @@ None.
 - Blocks are never turned or flipped. Two have the same shape only if they lie the same way, and a
   mirror image of an arrangement is another arrangement.
 - A block's cells have to be joined by their sides, and the goal has to repeat the tray's walls.
+- Of a drawing's mistakes, an unequal indent is named first, at the first row that differs from the
+  top one. A row of walls counts. Headings, blank lines, comments and space after a row don't.
 - "Every solution" means all of them, however long. A bottleneck may fall in the middle of a move.
   The start and the solved position aren't listed as bottlenecks.
 - Families are ranked by par, then by size. One in which everything is solved has no start to show.

@@ -13,6 +13,8 @@ bottlenecks that every solution crosses. It can also find the goal that makes th
 Draw the tray with its blocks anywhere in it, and then the goal with just the blocks that matter.
 Each block has its own letter or digit, `.` is empty, `#` is a wall, and `//` begins a comment.
 Blocks of the same shape are interchangeable, so any of them will do for a place in the goal.
+A space isn't a wall, so a drawing is refused unless all of its rows begin with exactly the same
+spaces and tabs, or none. The tray and the goal may be indented differently from each other.
 
     tray:
     AAB.

@@ -8,7 +8,7 @@ pub const empty: u8 = '.'
 // The message is for the person who wrote the file.
 pub data BadPuzzle { message: Text }
 
-pub data Row { line_number: Int, symbols: Str }
+pub data Row { line_number: Int, indent: Str = "", symbols: Str }
 pub data DrawnBlock { label: u8, cells: Cells }
 
 // The floor is every cell that isn't a wall. The blocks are in reading order.
@@ -16,6 +16,12 @@ pub data Drawing { grid: Grid, floor: Cells, blocks: List<DrawnBlock> }
 
 // `name` says which picture this is, for messages. A frame of walls doesn't count toward the size.
 pub fn Drawing.parse(name: Str, rows: [Row]) -> Drawing {
+  // Rows that are indented unequally are never read as a drawing.
+  claim if succeeds {
+    every row in rows { row.indent == rows[0].indent }
+  }
+
+  check_indents(rows)
   check_symbols(rows)
   top = rows.find_where(has_floor) else fail BadPuzzle { message: "the {name} has no cells" }
   bottom = rows.find_last_where(has_floor) else panic("a row with floor was just found")
@@ -49,6 +55,16 @@ fn Drawing.add(edit self, cell: Cells, symbol: u8) {
     block.cells |= cell
   } else {
     @blocks.push(DrawnBlock { label: symbol, cells: cell })
+  }
+}
+
+// This comes before the other checks, since a tray that's shaped with spaces often fails those too.
+fn check_indents(rows: [Row]) {
+  if rows.first_where(row => row.indent != rows[0].indent) is some(row) {
+    fail BadPuzzle {
+      message: "line {row.line_number}: this row isn't indented like the first one"
+        + " (draw walls with #)",
+    }
   }
 }
 

@@ -102,7 +102,8 @@ fn split_sections(text: Str, needs_goal: Bool) -> (List<Row>, List<Row>?) {
   var tray = List<Row>(), goal = List<Row>(), headings_read = 0
   for index, raw_line in text.trim_prefix("\u{feff}").lines() {
     (uncommented, _) = raw_line.cut_text("//")
-    row = Row { line_number: index + 1, symbols: uncommented.trim() }
+    indent = uncommented.first_bytes(uncommented.size - uncommented.trim_start().size)
+    row = Row { line_number: index + 1, indent, symbols: uncommented.trim() }
     match (headings_read, row.symbols) {
       (_, "") => {}
       (0, "tray:") | (1, "goal:") => headings_read += 1

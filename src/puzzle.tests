@@ -31,7 +31,7 @@ test "any block of the right shape meets the goal" {
   }
 }
 
-test "comments, indents, CR LF and a byte-order mark are ignored" {
+test "comments, equal indents, CR LF and a byte-order mark are ignored" {
   expect Puzzle.parse("\u{feff}// Mine\r\ntray:\r\n  A. // A is oak\r\n\r\ngoal:\r\n\t.A")
     == puzzle_of("A.", ".A")
 }
@@ -80,6 +80,12 @@ test complaint {
   file_of("A#.", "..A")     => "the goal has to have the tray's size and walls"
   file_of("A.", ".B")       => "block B of the goal isn't in the tray"
   file_of("AA ..", "A. A.") => "block A of the goal has another shape in the tray"
+}
+
+test "an unequal indent is named before an unequal width, and in a frame too" {
+  expect complaint("tray:\n A.\n ...\n....\ngoal:\n.A")
+    .starts_with("line 4: this row isn't indented")
+  expect complaint("tray:\n ##\nA.\ngoal:\n.A").starts_with("line 3: this row isn't indented")
 }
 
 test "a goal that isn't needed may have no block, or be left out" {
