@@ -799,3 +799,83 @@ test "each drawing may have an indent of its own" with scenarios {
     }
   })
 }
+
+test "only the first 20 incomplete arrangements are drawn" with scenarios {
+  with_tool(() => {
+    input = file_of("AB#..#..#..#..#..#..", "A.#..#..#..#..#..#..")
+    expect run_command("--all --family-limit 3", input).stdout == """
+      Tray:         20 by 1, with 2 blocks of 1 shape
+      As drawn:     par 0 moves
+      Solvable:     1 arrangement in 1 family
+      Unsolvable:   6 arrangements in 6 families
+      Incomplete:   at least one family is over --family-limit, and isn't counted
+      Hardest par:  unknown
+
+      Incomplete: each arrangement below is in a family of more than 3,
+      which is given no hardest start. Two of them may be in the same family.
+
+          incomplete             incomplete             incomplete
+          A.#B.#..#..#..#..#..   A.#..#B.#..#..#..#..   A.#..#..#B.#..#..#..
+
+          incomplete             incomplete             incomplete
+          A.#..#..#..#B.#..#..   A.#..#..#..#..#B.#..   A.#..#..#..#..#..#B.
+
+          incomplete             incomplete             incomplete
+          ..#A.#B.#..#..#..#..   ..#A.#..#B.#..#..#..   ..#A.#..#..#B.#..#..
+
+          incomplete             incomplete             incomplete
+          ..#A.#..#..#..#B.#..   ..#A.#..#..#..#..#B.   ..#..#A.#B.#..#..#..
+
+          incomplete             incomplete             incomplete
+          ..#..#A.#..#B.#..#..   ..#..#A.#..#..#B.#..   ..#..#A.#..#..#..#B.
+
+          incomplete             incomplete             incomplete
+          ..#..#..#A.#B.#..#..   ..#..#..#A.#..#B.#..   ..#..#..#A.#..#..#B.
+
+          incomplete             incomplete
+          ..#..#..#..#A.#B.#..   ..#..#..#..#A.#..#B.
+
+          and 1 more
+
+      """
+  })
+}
+
+test "if there are just 20, none is left out" with scenarios {
+  with_tool(() => {
+    input = file_of("AAB#...#...#...#...", "AA.#...#...#...#...")
+    expect run_command("--all --family-limit 5", input).stdout == """
+      Tray:         19 by 1, with 2 blocks of 2 shapes
+      As drawn:     par 0 moves
+      Solvable:     1 arrangement in 1 family
+      Unsolvable:   9 arrangements in 9 families
+      Incomplete:   at least one family is over --family-limit, and isn't counted
+      Hardest par:  unknown
+
+      Incomplete: each arrangement below is in a family of more than 5,
+      which is given no hardest start. Two of them may be in the same family.
+
+          incomplete            incomplete            incomplete
+          AA.#B..#...#...#...   AA.#...#B..#...#...   AA.#...#...#B..#...
+
+          incomplete            incomplete            incomplete
+          AA.#...#...#...#B..   B..#AA.#...#...#...   B..#...#AA.#...#...
+
+          incomplete            incomplete            incomplete
+          B..#...#...#AA.#...   B..#...#...#...#AA.   ...#AA.#B..#...#...
+
+          incomplete            incomplete            incomplete
+          ...#AA.#...#B..#...   ...#AA.#...#...#B..   ...#B..#AA.#...#...
+
+          incomplete            incomplete            incomplete
+          ...#B..#...#AA.#...   ...#B..#...#...#AA.   ...#...#AA.#B..#...
+
+          incomplete            incomplete            incomplete
+          ...#...#AA.#...#B..   ...#...#B..#AA.#...   ...#...#B..#...#AA.
+
+          incomplete            incomplete
+          ...#...#...#AA.#B..   ...#...#...#B..#AA.
+
+      """
+  })
+}

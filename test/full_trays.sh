@@ -16,3 +16,7 @@ expect_report '2991900934 25120' deep.txt
 expect_report '148638127 14574' deep.txt --all --count steps
 expect_report '2580653676 14966' deep.txt --family-limit 50000 --survey-limit 900000
 expect_report '1195854211 19346' vast.txt
+
+# A low family limit leaves 506,515 arrangements incomplete.
+"$PROGRAM" "$puzzles/vast.txt" --family-limit 10 | tail -n 2 > out
+printf '\n    and 506,495 more\n' | cmp - out
