@@ -2,7 +2,9 @@ import random
 import ./goal_ranking { rank_goals }
 import ./goals { goal_additions }
 import ./model { Model, Piece, Position, position_in, shifted, spots_where }
-import ./samples { DraftKind, Sample, draft_sample, puzzle_of, small_sample }
+import ./samples {
+  DraftKind, Sample, draft_sample, puzzle_of, random_sample, small_sample, unpacked,
+}
 import ./survey { run_survey }
 
 const roomy = Settings {
@@ -195,6 +197,45 @@ fn goal_report_of(sample: Sample, settings: Settings) -> Text {
   puzzle = sample.draft()
   ranking = rank_goals(puzzle, settings, goal_additions(puzzle, none), 1000)
   write_goal_report(puzzle, settings, ranking)
+}
+
+test "a report draws the first 20 incomplete arrangements, and counts the rest" (
+  seed: u64,
+  includes_unsolvable: Bool,
+  finds_goal: Bool,
+) {
+  var rng = random.new(seed)
+  sample = random_sample(edit rng, 5, 4, 4, 16)
+  for survey_limit in [100, 200, 1000] {
+    settings = Settings {
+      ..roomy,
+      includes_unsolvable,
+      family_limit: 1 + rng.below(9),
+      survey_limit,
+    }
+
+    var puzzle = sample.puzzle(), report = report_of(sample.tray, sample.goal, settings)
+    if finds_goal {
+      puzzle = sample.with_blank_goal().draft()
+      ranking = rank_goals(puzzle, settings, goal_additions(puzzle, "A".bytes), 1)
+      best = ranking.hardest.first() else continue
+      report = write_goal_report(puzzle, settings, ranking)
+      puzzle = puzzle.with_goal_block(best.added)
+    }
+
+    incomplete = run_survey(puzzle, settings).incomplete.map(member => unpacked(puzzle, member))
+    section = report.cut_text("may be in the same family.\n\n").1 else ""
+    (pictures, left_out) = section.cut_text("\n\n    and ")
+    drawn = pictures.split_text("\n\n").list().flat_map(band => incomplete_in(band))
+    expect drawn.size <= 20
+    expect drawn == incomplete.first_items(20)
+    expect (left_out else "")
+      == if incomplete.size > 20 { "{incomplete.size - 20} more\n" } else { "" }
+  }
+}
+
+fn incomplete_in(band: Str) -> List<Position> {
+  List.filled_by(band.count("incomplete"), column => position_in(picture_in(band, column)))
 }
 
 test "the best goal is unknown if every goal is unfinished and has no par" {
