@@ -47,7 +47,7 @@ None.
 - If any family is incomplete, or the survey is cut short, the puzzle's hardest par is reported as
   unknown, even if that family couldn't be solved. The finished families still get their starts.
 - One huge family may be listed as incomplete more than once, if it was entered at places too far
-  apart for the searches to meet. Each is drawn, so a very low `--family-limit` can print thousands.
+  apart for the searches to meet. So `and 506,495 more` counts arrangements, and not families.
 
 With `--find-goal`:
 - A `goal:` heading with nothing under it is a goal with no block. Comments count as nothing, but a

@@ -46,6 +46,9 @@ spaces and tabs, or none. The tray and the goal may be indented differently from
 
 A bottleneck is drawn with the move of the solution that it comes `during` or `after`.
 
+If any family is over `--family-limit`, the report ends with arrangements from such families. Only
+the first 20 are drawn, and a last line counts the rest, as in `and 506,495 more`.
+
 An arrangement has to fit in two words. So a tray's width times its height is at most 64, not
 counting a frame of walls. It can hold 16 blocks of any shapes, 21 of up to 8 shapes, 32 of up to 4,
 or all 62 labels if there are only 2 shapes.

@@ -6,6 +6,8 @@ import ./puzzle { Puzzle }
 import ./solution { Move, Step }
 import ./survey { HardFamily, Settings, Start, Survey, Tally }
 
+const max_incomplete_drawn = 20
+
 type Direction = up | down | left | right
 
 pub fn write_report(puzzle: Puzzle, settings: Settings, survey: Survey) -> Text {
@@ -148,8 +150,11 @@ fn direction_of(puzzle: Puzzle, step: Step) -> Direction {
 }
 
 fn incomplete_section(puzzle: Puzzle, settings: Settings, survey: Survey) -> Text {
-  panels = survey.incomplete.map(member => Picture.new(puzzle, member).captioned("incomplete"))
+  drawn = survey.incomplete.first_items(max_incomplete_drawn)
+  left_out = survey.incomplete.size - drawn.size
+  panels = drawn.map(member => Picture.new(puzzle, member).captioned("incomplete"))
   "Incomplete: each arrangement below is in a family of more than {settings.family_limit.with_commas()},\n"
     + "which is given no hardest start. Two of them may be in the same family.\n\n"
     + side_by_side(panels, 4)
+    + if left_out > 0 { "    and {left_out.with_commas()} more\n" } else { "" }
 }
