@@ -72,6 +72,21 @@ pub fn Sample.with_blank_goal(self) -> Sample {
   Sample { tray: @tray, goal: blank.utf8_lossy() }
 }
 
+// Draws it all eight ways up, beginning with the way that it is.
+pub fn Sample.every_way_up(self) -> List<Sample> {
+  var ways: List<Sample> = [self, Sample { tray: upside_down(@tray), goal: upside_down(@goal) }]
+  for i in 0..6 { ways.push(Sample { tray: turned(ways[i].tray), goal: turned(ways[i].goal) }) }
+  ways
+}
+
+fn upside_down(drawing: Str) -> Text { drawing.split(' ').list().reversed().join(" ") }
+
+// Gives a drawing a quarter turn.
+pub fn turned(drawing: Str) -> Text {
+  rows = drawing.split(' ').list().reversed()
+  List.filled_by(rows[0].size, column => rows.map(row => row[column]).utf8_lossy()).join(" ")
+}
+
 // Cuts the work so finely that a small sample has many rounds and batches, with or without
 // catalogs.
 pub fn small_pace(seed: u64) -> Pace {
@@ -128,14 +143,15 @@ fn is_small(puzzle: Puzzle) -> Bool {
   true
 }
 
-// Blocks are added until there are `max_blocks`, or only `gaps` cells are left. Small ones are
-// likeliest, so that there are often identical ones.
+// Blocks are added until there are `max_blocks`, or only `gaps` cells are left. By default small ones
+// are likeliest, so that there are often identical ones.
 pub fn random_sample(
   edit rng: random.Rng,
   width: Int,
   height: Int,
   gaps: Int,
   max_blocks: Int,
+  sizes: [Int] = [1, 1, 2, 2, 2, 3, 3, 4],
 ) -> Sample {
   var walls = List.filled(height, List.filled(width, u8('.')))
 
@@ -147,7 +163,7 @@ pub fn random_sample(
   var tray = copy walls, goal = copy walls
   for label in all_labels.bytes[..max_blocks] {
     if label != 'A' and empty_spots(tray).size <= gaps { break }
-    piece = random_piece(edit rng, empty_spots(tray), [1, 1, 2, 2, 2, 3, 3, 4][rng.below(8)])
+    piece = random_piece(edit rng, empty_spots(tray), sizes[rng.below(sizes.size)])
     paint(edit tray, piece, label)
     if label == 'A' or (label == 'B' and rng.below(3) == 0) {
       paint_anywhere(edit rng, edit goal, piece, label)

@@ -2,7 +2,8 @@ import random
 import ./model { Position }
 import ./plain { plain_survey, without_solutions }
 import ./samples {
-  NarrowBits, crowded_sample, klotski, puzzle_of, random_sample, small_pace, small_sample, unpacked,
+  NarrowBits, crowded_sample, klotski, puzzle_of, random_sample, small_pace, small_sample, turned,
+  unpacked,
 }
 
 const roomy = Settings {
@@ -229,8 +230,29 @@ test "a tray has the same families when it's turned, or when all are mapped" (se
     == all.hardest.map(family => (family.par, family.size))
 }
 
-// Gives a drawing a quarter turn.
-fn turned(drawing: Str) -> Text {
-  rows = drawing.split(' ').list().reversed()
-  List.filled_by(rows[0].size, column => rows.map(row => row[column]).utf8_lossy()).join(" ")
+// The limits are a small part of the default, so that smaller jigsaws than a user's can reach them.
+test "a jigsaw that's quick one way up is finished every way up, with the same figures" (
+  seed: u64,
+) {
+  set_time_limit(120s)
+  var rng = random.new(seed)
+  quick = Settings { ..roomy, survey_limit: 20_000, families_kept: 2, starts_kept: 1 }
+  loop {
+    (width, height) = [(3, 21), (3, 18), (4, 16), (5, 11), (7, 7)][rng.below(5)]
+    sample = random_sample(edit rng, width, height, 2 + rng.below(3), 16, [3, 4, 4, 5, 6])
+    expected = run_survey(sample.puzzle(), quick)
+    if not expected.is_finished() or expected.solvable.families == 0 { continue }
+    for way in sample.every_way_up() {
+      survey = run_survey(way.puzzle(), Settings { ..quick, survey_limit: 400_000 })
+      expect survey.is_finished()
+      expect figures_of(survey) == figures_of(expected)
+    }
+
+    return
+  }
+}
+
+fn figures_of(survey: Survey) -> (Verdict, Tally, Tally, List<(Size, Size)>) {
+  pars = survey.hardest.map(family => (family.par, family.size))
+  (survey.drawn, survey.solvable, survey.unsolvable, pars)
 }
