@@ -39,7 +39,8 @@ None.
 - The flat table needn't hold the two words themselves. The search's queue holds them, and where it
   can, the table has just a bit or two at an index that's worked out from them.
 - A run begins no more families once it has looked at `--survey-limit` arrangements, or met that
-  many dead ends in laying out the blocks, and says that it was cut short.
+  many dead ends in laying out the blocks, and says that it was cut short. Dead ends count only if
+  the tray has no catalog of the arrangements that searches begin from.
 - Searches that give up count toward `--survey-limit`, so one huge family can use it all before any
   small one is begun. A lower `--family-limit` doesn't always help, since each new search of the
   huge family counts too.

@@ -8,7 +8,7 @@ part proofs/catalog
 import ./arrangement { Arrangement, FieldBits, ShapeId, max_shapes, remove_field }
 import ./grid { Cell, first, has, max_cells, only }
 import ./marks
-import ./packings { Rest, arrangement_of, worth_remembering }
+import ./packings { Rest, arrangement_of }
 import ./puzzle { Block, Puzzle }
 import ./rules
 import ./rows { Row, count_ones, lanes, lowest_bits, row_at, row_of, shift, store_row, times }
@@ -47,8 +47,6 @@ fn Choice.between(anchor: Cell, shape: ShapeId, after: Finishes, later: Finishes
 
 pub type Catalog {
   pub readonly size: Size,
-  // How many packings `each_packing` visits before it meets too many dead ends, if it does.
-  pub readonly cut_short_at: Size?,
   bits: FieldBits,
   shape_bits: ShapeBits,
   fixed: Arrangement,
@@ -87,18 +85,13 @@ pub spec fn Catalog.fixes_nothing(self, block_count: Int) -> Bool {
 }
 
 // Returns none if there are too many packings to number, or over `max_rests` ways to be left.
-pub fn Catalog.of(
-  puzzle: Puzzle,
-  fixed: [Block],
-  dead_end_limit: Size,
-  max_rests: Size,
-) -> Catalog? {
+pub fn Catalog.of(puzzle: Puzzle, fixed: [Block], max_rests: Size) -> Catalog? {
   claim if fixed.is_empty() and result is some(catalog) { catalog.is_exact(puzzle) }
 
-  var counter = Counter { dead_end_limit, max_rests }
+  var counter = Counter { max_rests }
   rest = Rest.around(puzzle, fixed)
   whole = counter.count(puzzle, rest) catch _ { return none }
-  Counter { choices, cut_short_at, .. } = take counter
+  Counter { choices, .. } = take counter
   shape_bits = u64(puzzle.shapes.size - 1).bit_width()
   var linker = Linker { shape_bits, rows: List.filled(choices.size, u32(0)) }
   first_row = linker.row_of(choices, whole.first_choice) catch _ { return none }
@@ -107,7 +100,6 @@ pub fn Catalog.of(
   spec linked = linker
   catalog = Catalog {
     size: whole.count,
-    cut_short_at,
     bits: puzzle.bits,
     shape_bits: linker.shape_bits,
     fixed: arrangement_of(puzzle, fixed),
@@ -370,18 +362,14 @@ pub inline fn Catalog.arrangement_at(self, edit bookmark: Bookmark, number: Size
 
 type TooLarge {}
 
-// `dead_ends` is how many `each_packing` would meet if it came to the same Rest again.
-data Finishes { count: Size = 0, dead_ends: Size = 0, first_choice: ChoiceId = no_choice }
+data Finishes { count: Size = 0, first_choice: ChoiceId = no_choice }
 
 // Follows `each_packing`, but skips over what it has been through before.
 type Counter {
-  dead_end_limit: Size,
   max_rests: Size,
   known: Map<Rest, Finishes> = Map(),
   choices: List<Choice> = [Choice {}],
   packings_passed: Size = 0,
-  dead_ends_passed: Size = 0,
-  cut_short_at: Size? = none,
 }
 
 fn Counter.count(edit self, puzzle: Puzzle, rest: Rest) -> Finishes {
@@ -397,19 +385,10 @@ fn Counter.count(edit self, puzzle: Puzzle, rest: Rest) -> Finishes {
     return @pass(Finishes { count: 1 })
   }
 
-  // If the limit falls inside, it has to go through again to find where.
-  if @known.get(rest) is some(known) and not @reaches_limit(known) { return @pass(known) }
-  if rest.is_hopeless(puzzle) { return @pass(Finishes { dead_ends: 1 }) }
+  if @known.get(rest) is some(known) { return @pass(known) }
+  if rest.is_hopeless(puzzle) { return Finishes {} }
 
-  passed_before = @dead_ends_passed
-  var finishes = @count_choices(puzzle, rest, 0)
-  if finishes.count == 0 {
-    finishes.dead_ends += @pass(Finishes { dead_ends: 1 }).dead_ends
-    if @dead_ends_passed - passed_before >= worth_remembering { finishes.dead_ends = 1 }
-  }
-
-  // Past the limit they no longer matter, and there could be more than a word can count.
-  if @cut_short_at is not none { finishes.dead_ends = 0 }
+  finishes = @count_choices(puzzle, rest, 0)
   @known[rest] = finishes
   if @known.size > @max_rests or @packings_passed > max_packings { fail TooLarge {} }
   finishes
@@ -459,12 +438,7 @@ inline fn Counter.choose(
   after: Finishes,
   later: Finishes,
 ) -> Finishes {
-  var total = Finishes {
-    ..later,
-    count: after.count + later.count,
-    dead_ends: after.dead_ends + later.dead_ends,
-  }
-
+  var total = Finishes { ..later, count: after.count + later.count }
   if after.count > 0 {
     total.first_choice = u32(@choices.size)
     @choices.push(Choice.between(anchor, shape, after, later))
@@ -473,13 +447,7 @@ inline fn Counter.choose(
   total
 }
 
-fn Counter.reaches_limit(self, finishes: Finishes) -> Bool {
-  @cut_short_at is none and @dead_ends_passed + finishes.dead_ends > @dead_end_limit
-}
-
 fn Counter.pass(edit self, finishes: Finishes) -> Finishes {
-  if @reaches_limit(finishes) { @cut_short_at = @packings_passed }
-  if @cut_short_at is none { @dead_ends_passed += finishes.dead_ends }
   @packings_passed += finishes.count
   finishes
 }

@@ -2,41 +2,36 @@ import random
 import ./packings { each_packing }
 import ./samples { NarrowBits, crowded_sample, klotski, puzzle_of, small_sample }
 
-fn expect_same_as_each_packing(puzzle: Puzzle, fixed: [Block], dead_end_limit: Size) {
-  catalog = Catalog.of(puzzle, fixed, dead_end_limit, 1_000_000) else panic("it's small")
+fn expect_same_as_each_packing(puzzle: Puzzle, fixed: [Block]) {
+  catalog = Catalog.of(puzzle, fixed, 1_000_000) else panic("it's small")
   var number: Size = 0, bookmark = Bookmark.new()
-  each_packing(puzzle, fixed, dead_end_limit, position => {
+  each_packing(puzzle, fixed, 100_000_000, position => {
     expect catalog.number_of(position) == number
     expect catalog.number_near(bookmark, position) == number
     expect catalog.arrangement_at(edit bookmark, number) == position
     expect catalog.number_near(bookmark, position) == number
     number += 1
-  }) catch _ {
-    expect catalog.cut_short_at == number
-    return
-  }
+  })
 
-  expect catalog.size == number and catalog.cut_short_at is none
+  expect catalog.size == number
 }
 
-test "it numbers the packings in order, and stops where they do" (seed: u64, limit: u8) {
+test "it numbers the packings in order" (seed: u64) {
   puzzle = small_sample(seed).puzzle()
-  for dead_end_limit in [Int(limit) % 8, Int(limit), 1_000_000] {
-    expect_same_as_each_packing(puzzle, [], dead_end_limit)
-    expect_same_as_each_packing(puzzle, puzzle.goal, dead_end_limit)
-  }
+  expect_same_as_each_packing(puzzle, [])
+  expect_same_as_each_packing(puzzle, puzzle.goal)
 }
 
-test "a jigsaw's costly dead ends count as one when they're met again" {
+test "and those of a jigsaw, whose costly dead ends the packer remembers" {
   puzzle = puzzle_of(
     "aaccbbb aeccbdd aeegidd leggihh ljjjik. lmmjkkk",
     "aa..... a...... a...... " + "....... ".repeat(3),
   )
-  expect_same_as_each_packing(puzzle, [], each(5000, 40_000, 150_000))
+  expect_same_as_each_packing(puzzle, [])
 }
 
 test "a bookmark can go back and forth" (numbers: List<u16>) {
-  catalog = Catalog.of(klotski(), [], 0, 1_000_000) else panic("it's small")
+  catalog = Catalog.of(klotski(), [], 1_000_000) else panic("it's small")
   expect catalog.size == 65_880
   var bookmark = Bookmark.new()
   for number in numbers {
@@ -45,16 +40,16 @@ test "a bookmark can go back and forth" (numbers: List<u16>) {
 }
 
 test "there's none if it would be too large" {
-  expect Catalog.of(klotski(), [], 1_000_000, 10) is none
+  expect Catalog.of(klotski(), [], 10) is none
   roomy =
     puzzle_of("abcdefgh ijklmnop " + "........ ".repeat(6), "a....... " + "........ ".repeat(7))
-  expect Catalog.of(roomy, [], 1_000_000, 1_000_000) is none
+  expect Catalog.of(roomy, [], 1_000_000) is none
 }
 
 test "any number of arrangements can be numbered together" (seed: u64, count: u8) {
   puzzle = small_sample(seed).puzzle()
   for fixed in [puzzle.goal[..], puzzle.goal[..0]] {
-    catalog = Catalog.of(puzzle, fixed, 0, 1_000_000) else panic("it's small")
+    catalog = Catalog.of(puzzle, fixed, 1_000_000) else panic("it's small")
     var positions = List<Arrangement>(), numbers = List<Size>(), abacus = Abacus.new()
     each_packing(puzzle, fixed, 1_000_000, position => positions.push(position))
     positions.truncate(count)
@@ -67,7 +62,7 @@ test "with narrow fields too, each way of numbering keeps the order" (seed: u64,
   var rng = random.new(seed)
   puzzle = crowded_sample(seed, bits).puzzle()
   for fixed in [puzzle.goal[..], puzzle.goal[..0]] {
-    catalog = Catalog.of(puzzle, fixed, 0, 1_000_000) else panic("it's small")
+    catalog = Catalog.of(puzzle, fixed, 1_000_000) else panic("it's small")
     if catalog.size == 0 { continue }
 
     // Every other number follows the one before it, so that the two differ only near their ends.
@@ -95,7 +90,7 @@ test "with narrow fields too, each way of numbering keeps the order" (seed: u64,
 }
 
 test "a link that's been written over is noticed" {
-  var counter = Counter { dead_end_limit: 0, max_rests: 1_000_000 }
+  var counter = Counter { max_rests: 1_000_000 }
   whole = counter.count(klotski(), Rest.around(klotski(), []))
   var linker = Linker { shape_bits: 2, rows: List.filled(counter.choices.size, u32(0)) }
   first_row = linker.row_of(counter.choices, whole.first_choice)

@@ -1,14 +1,15 @@
 // How the work is cut into pieces. Tests make them small, so that small puzzles take every path.
 pub data Pace {
   // A search expands this many arrangements between looks at its limits. It decides how far past a
-  // limit a search goes, so it's the only one of these that can change a report.
+  // limit a search goes, so it can change a report.
   round_size: Amount = 16_384,
   // The most and the fewest arrangements that a core is given to expand at once.
   max_batch_size: Amount = 512,
   min_batch_size: Amount = 96,
   // A search that finds this many arrangements is worth a catalog of them all.
   catalog_threshold: Amount = 4096,
-  // No catalog is made if it would need more Rests than this.
+  // No catalog is made if it would need more Rests than this. That can change a report too, since
+  // dead ends then count toward the survey limit.
   max_rests: Size = 1_000_000,
   // Each scout takes a stretch of this many seeds, and a wave of scouts goes out together.
   stretch_size: Amount = 4096,

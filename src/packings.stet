@@ -11,7 +11,7 @@ import ./puzzle { Block, Puzzle }
 import ./rules { cells_at }
 
 // A dead end that leads to fewer others than this is cheaper to find again than to remember.
-pub const worth_remembering = 1000
+const worth_remembering = 1000
 
 // What's left to do: the undecided cells, how many of them stay empty, and the blocks of each
 // shape.

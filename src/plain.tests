@@ -3,7 +3,9 @@
 // The model says what's true of a puzzle. This also fixes what the rules leave open: which starts
 // come first, how ties are ranked, and exactly where each limit takes effect.
 import ./arrangement { Arrangement }
+import ./catalog { Catalog }
 import ./moves { Metric, neighbors_of }
+import ./pace { Pace }
 import ./packings { each_packing }
 import ./puzzle { Puzzle }
 import ./survey { HardFamily, Settings, Start, Survey, Verdict }
@@ -34,11 +36,12 @@ type Run { round_size: Size, survey: Survey, seeds_met: Set<Arrangement>, looked
 type OverLimit {}
 
 // Its starts have no solutions or bottlenecks.
-pub fn plain_survey(puzzle: Puzzle, settings: Settings, round_size: Size) -> Survey {
-  var run = Run { round_size, survey: Survey {}, seeds_met: Set() }
+pub fn plain_survey(puzzle: Puzzle, settings: Settings, pace: Pace) -> Survey {
+  var run = Run { round_size: pace.round_size, survey: Survey {}, seeds_met: Set() }
   run.survey.drawn = run.explore(puzzle, settings, puzzle.drawn)
   fixed = if settings.includes_unsolvable { [] } else { puzzle.goal[..] }
-  each_packing(puzzle, fixed, settings.survey_limit, seed => {
+  has_catalog = Catalog.of(puzzle, fixed, settings.max_rests(pace)) is not none
+  each_packing(puzzle, fixed, if has_catalog { 1 << 40 } else { settings.survey_limit }, seed => {
     if run.seeds_met.has(seed) { return }
     if run.looked_at >= settings.survey_limit { fail OverLimit {} }
     _ = run.explore(puzzle, settings, seed)

@@ -75,7 +75,10 @@ pub fn Sample.with_blank_goal(self) -> Sample {
 // Draws it all eight ways up, beginning with the way that it is.
 pub fn Sample.every_way_up(self) -> List<Sample> {
   var ways: List<Sample> = [self, Sample { tray: upside_down(@tray), goal: upside_down(@goal) }]
-  for i in 0..6 { ways.push(Sample { tray: turned(ways[i].tray), goal: turned(ways[i].goal) }) }
+  for i in 0..6 {
+    ways.push(Sample { tray: turned(ways[i].tray), goal: turned(ways[i].goal) })
+  }
+
   ways
 }
 
@@ -143,8 +146,8 @@ fn is_small(puzzle: Puzzle) -> Bool {
   true
 }
 
-// Blocks are added until there are `max_blocks`, or only `gaps` cells are left. By default small ones
-// are likeliest, so that there are often identical ones.
+// Blocks are added until there are `max_blocks`, or only `gaps` cells are left. By default small
+// ones are likeliest, so that there are often identical ones.
 pub fn random_sample(
   edit rng: random.Rng,
   width: Int,

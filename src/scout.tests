@@ -4,7 +4,7 @@ import ./samples { klotski, small_pace, small_sample }
 // The survey's tests compare what scouts find with the plain survey. They never get this far.
 test "a scout whose serial numbers run out starts them again" {
   puzzle = klotski()
-  seeds = Catalog.of(puzzle, puzzle.goal, 1_000_000, 1_000_000) else panic("it's small")
+  seeds = Catalog.of(puzzle, puzzle.goal, 1_000_000) else panic("it's small")
   terrain = Terrain { atlas: Atlas.new(puzzle), seeds, seeds_are_all: false, max_size: 30_000 }
 
   // A search only finishes from its family's first seed.
@@ -27,7 +27,7 @@ test "no member of a finished family is farther from the goal than its bound" (
 ) {
   puzzle = small_sample(seed).puzzle()
   fixed = if seeds_are_all { [] } else { puzzle.goal[..] }
-  seeds = Catalog.of(puzzle, fixed, 1_000_000, 1_000_000) else panic("it's small")
+  seeds = Catalog.of(puzzle, fixed, 1_000_000) else panic("it's small")
   atlas = Atlas.new(puzzle, small_pace(seed))
   terrain = Terrain { atlas, seeds, seeds_are_all, max_size: 1000 }
   met = Marks.new(seeds.size, 1)

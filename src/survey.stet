@@ -125,14 +125,18 @@ type OverSurveyLimit {}
 const min_rests = 4096
 const arrangements_per_rest = 200
 
-// A search begins from each seed that no earlier search has met.
+pub fn Settings.max_rests(self, pace: Pace) -> Size {
+  min(min_rests + @survey_limit / arrangements_per_rest, pace.max_rests)
+}
+
+// A search begins from each seed that no earlier search has met. A catalog leads straight to each
+// seed, so dead ends only count if there's none.
 pub fn run_survey(puzzle: Puzzle, settings: Settings, pace: Pace = Pace {}) -> Survey {
   claim result.is_true(puzzle, settings)
     and result.drawn.is_true(puzzle, settings.metric, puzzle.drawn)
 
   fixed = if settings.includes_unsolvable { [] } else { puzzle.goal[..] }
-  max_rests = min(min_rests + settings.survey_limit / arrangements_per_rest, pace.max_rests)
-  catalog = Catalog.of(puzzle, fixed, settings.survey_limit, max_rests).map(made => Frozen.of(made))
+  catalog = Catalog.of(puzzle, fixed, settings.max_rests(pace)).map(made => Frozen.of(made))
   var survey = Survey {}
   var progress = Progress { atlas: Atlas.new(puzzle, pace), seeds_met: SeedsMet.new(catalog) }
   survey.drawn = survey.explore(settings, puzzle.drawn, edit progress)

@@ -63,6 +63,14 @@ test "so do the dead ends of a jigsaw" {
   expect run_survey(puzzle, Settings { ..roomy, survey_limit: 10_000 }).was_cut_short
 }
 
+test "but not if the seeds have a catalog, which passes over them" {
+  puzzle = puzzle_of("aabbc adbcc eddff eegg.", "aa... a.... ..... .....")
+  whole = run_survey(puzzle, roomy)
+  survey_limit = whole.solvable.arrangements + whole.unsolvable.arrangements
+  expect run_survey(puzzle, Settings { ..roomy, survey_limit }) == whole
+  expect run_survey(puzzle, Settings { ..roomy, survey_limit }, Pace { max_rests: 0 }).was_cut_short
+}
+
 test "a goal that the blocks can't be packed around has no families" {
   expect run_survey(puzzle_of("ABB", ".A."), roomy)
     == Survey { drawn: :unsolvable, unsolvable: Tally { families: 1, arrangements: 1 } }
@@ -164,7 +172,7 @@ test "the survey is the plain one, wherever the limits fall" (
 
     pace = small_pace(u64(rng.below(1 << 32)))
     expect without_solutions(run_survey(puzzle, settings, pace))
-      == plain_survey(puzzle, settings, pace.round_size)
+      == plain_survey(puzzle, settings, pace)
   }
 }
 
@@ -183,7 +191,7 @@ test "and in a tray with many families and long rounds" (seed: u64, includes_uns
 
   pace = Pace { ..small_pace(seed), max_batch_size: 70, stretch_size: 50 }
   expect without_solutions(run_survey(puzzle, settings, pace))
-    == plain_survey(puzzle, settings, pace.round_size)
+    == plain_survey(puzzle, settings, pace)
 }
 
 test "and in one whose fields are narrow" (
@@ -205,7 +213,7 @@ test "and in one whose fields are narrow" (
 
   pace = Pace { ..small_pace(seed), max_batch_size: 70, stretch_size: 50 }
   expect without_solutions(run_survey(puzzle, settings, pace))
-    == plain_survey(puzzle, settings, pace.round_size)
+    == plain_survey(puzzle, settings, pace)
 }
 
 // The plain survey takes its seeds from the same packer. Turning a tray puts them in another order,

@@ -1,12 +1,11 @@
 // Goes through the seeds by number, a wave of scouts at a time.
 part of survey
 
-// It stops where `each_packing` would.
 fn Survey.sweep(edit self, settings: Settings, seeds: Catalog, edit progress: Progress) {
   proved require @is_true(progress.atlas.puzzle, settings)
   claim @is_true(progress.atlas.puzzle, settings)
 
-  end = seeds.cut_short_at else seeds.size
+  end = seeds.size
   pace = progress.atlas.pace
   terrain = Terrain {
     atlas: progress.atlas,
@@ -44,8 +43,6 @@ fn Survey.sweep(edit self, settings: Settings, seeds: Catalog, edit progress: Pr
 
     journals = scouted
   }
-
-  if seeds.cut_short_at is not none { fail TooManyDeadEnds {} }
 }
 
 // Gives each unmet seed of a stretch its turn. The spare scout makes up for the journal's gaps.
