@@ -1,6 +1,7 @@
 // A puzzle: the tray, the shapes of its blocks, and the goal.
 import ./arrangement { Arrangement, FieldBits, ShapeId }
 import ./drawing { BadPuzzle, Drawing, Row }
+import ./orientation { Orientation }
 import ./rules
 import ./grid { Cell, Cells, Grid, each_cell, first, has, max_cells, only }
 
@@ -76,6 +77,34 @@ pub fn Puzzle.with_goal_block(self, added: Block) -> Puzzle {
   Puzzle { ..self, goal }
 }
 
+// Returns the same puzzle another way up. Each shape keeps its number.
+pub fn Puzzle.turned(self, orientation: Orientation) -> Puzzle {
+  (grid, floor) = (orientation.turn_grid(@grid), orientation.turn_cells(@grid, @floor))
+  var shapes = List<Shape>()
+  for id, shape in @shapes {
+    cells = orientation.turn_cells(@grid, @cells_of(first(shape.homes), id))
+    outline = outline_of(grid, cells)
+    shapes.push(Shape { outline, homes: homes_of(grid, floor, outline), labels: shape.labels })
+  }
+
+  var drawn = Arrangement {}
+  @drawn.each_block(@bits, (anchor, shape) => {
+    drawn = drawn.with_block(@bits, @turned_anchor(orientation, anchor, shape), shape)
+  })
+
+  goal = @goal.map(block => Block {
+    ..block,
+    anchor: @turned_anchor(orientation, block.anchor, block.shape),
+  })
+
+  Puzzle { grid, floor, shapes, bits: @bits, drawn, goal: goal.sorted_by(block => block.anchor) }
+}
+
+// Another of the block's cells may come first once it's turned.
+pub fn Puzzle.turned_anchor(self, orientation: Orientation, anchor: Cell, shape: ShapeId) -> Cell {
+  first(orientation.turn_cells(@grid, @cells_of(anchor, shape)))
+}
+
 // Any block of the right shape will do for each place in the goal.
 pub inline fn Puzzle.is_solved(self, position: Arrangement) -> Bool {
   claim result == rules.meets_goal(self, position)
@@ -133,7 +162,11 @@ fn group_by_shape(tray: Drawing) -> List<Shape> {
       shape.labels.push(block.label)
       shape.labels.sort()
     } else {
-      shapes.push(Shape { outline, homes: homes_of(tray, outline), labels: [block.label] })
+      shapes.push(Shape {
+        outline,
+        homes: homes_of(tray.grid, tray.floor, outline),
+        labels: [block.label],
+      })
     }
   }
 
@@ -152,19 +185,17 @@ fn outline_of(grid: Grid, cells: Cells) -> Outline {
   Outline { cells: cells >> anchor, overhang }
 }
 
-fn homes_of(tray: Drawing, outline: Outline) -> Cells {
+fn homes_of(grid: Grid, floor: Cells, outline: Outline) -> Cells {
   proved require has(outline.cells, 0)
   claim every anchor in 0..64 {
-    if has(result, anchor) { is_on_floor(outline.cells, anchor, tray.floor) }
+    if has(result, anchor) { is_on_floor(outline.cells, anchor, floor) }
   }
 
   var homes: Cells = 0
   for anchor in 0..max_cells {
     // A shape that wraps around a side, or falls off the end of the word, gets another outline.
     cells = outline.cells <<% anchor
-    if cells & ~tray.floor == 0 and outline_of(tray.grid, cells) == outline {
-      homes |= only(anchor)
-    }
+    if cells & ~floor == 0 and outline_of(grid, cells) == outline { homes |= only(anchor) }
   }
 
   homes
