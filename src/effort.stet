@@ -1,0 +1,60 @@
+// Guesses which way up a tray's catalog is quickest to make.
+//
+// Blocks are laid in reading order, so one way up can leave a hundred times as many Rests as
+// another. It depends on where the walls, the goal and the awkward blocks lie, and not only on the
+// tray's width. So this follows a sample of the choices, a cell at a time, each way up.
+import parallel
+import ./grid { first, max_cells }
+import ./orientation { Orientation }
+import ./pace { Amount }
+import ./packings { Rest }
+import ./puzzle { Puzzle }
+
+// The guesses are rough, and turning throws away the work that's been done as drawn.
+const turning_factor = 1.1
+
+// The Rests that have one first free cell, and how many each of them stands for.
+type Layer = Map<Rest, F64>
+
+// With `fixes_goal`, it's for a catalog of just the solved positions.
+pub fn easiest_orientation(puzzle: Puzzle, fixes_goal: Bool, sample_size: Amount) -> Orientation {
+  efforts = parallel.map(Orientation.all, orientation => {
+    turned = puzzle.turned(orientation)
+    start = Rest.around(turned, if fixes_goal { turned.goal[..] } else { [] })
+    effort(turned, start, sample_size) * if orientation == :as_drawn { 1.0 } else { turning_factor }
+  })
+
+  Orientation.all[efforts.find_min_by(each => each) else panic("there are eight")]
+}
+
+// This is only good for comparing. A sample misses most of the choices that lead to the same Rest,
+// so it makes a large layer seem far larger. The fourth root keeps one such layer from deciding.
+fn effort(puzzle: Puzzle, start: Rest, sample_size: Amount) -> F64 {
+  var layers = List.filled(max_cells, Layer()), total = 0.0
+  add_rest(edit layers, puzzle, start, 1.0)
+  for cell in 0..max_cells {
+    layer = replace(edit layers[cell], Layer())
+    total += layer.values().sum().sqrt().sqrt()
+    followed = min(layer.size, sample_size)
+    for k in 0..followed {
+      index = k * layer.size / followed
+      rest = layer.key_at(index)
+      weight = layer.value_at(index) * F64(layer.size) / F64(followed)
+      if rest.gaps > 0 { add_rest(edit layers, puzzle, rest.after_gap(cell), weight) }
+      for shape in 0..puzzle.shapes.size {
+        if rest.can_place(puzzle, cell, shape) {
+          add_rest(edit layers, puzzle, rest.after_placing(puzzle, cell, shape), weight)
+        }
+      }
+    }
+  }
+
+  total
+}
+
+// A catalog goes through each Rest once, however many choices lead to it.
+fn add_rest(edit layers: [Layer], puzzle: Puzzle, rest: Rest, weight: F64) {
+  if rest.is_done() or rest.is_hopeless(puzzle) { return }
+  edit known = layers[first(rest.free)].get_or_insert(rest, weight)
+  known = max(known, weight)
+}
