@@ -34,7 +34,9 @@ pub fn Atlas.catalog_for(edit self, size: Size) -> Frozen<Catalog>? {
   rests = @pace.catalog_threshold * first_rests_per_arrangement + size
   if @catalog is none and @rests_tried < @pace.max_rests and rests >= retry_factor * @rests_tried {
     @rests_tried = min(rests, @pace.max_rests)
-    if Catalog.of(@puzzle, [], @rests_tried) is some(made) { @catalog = Frozen.of(made) }
+    if Catalog.of(@puzzle, [], (counted, _) => counted <= @rests_tried) is some(made) {
+      @catalog = Frozen.of(made)
+    }
   }
 
   @catalog

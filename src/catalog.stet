@@ -84,13 +84,18 @@ pub spec fn Catalog.fixes_nothing(self, block_count: Int) -> Bool {
   @fixed.anchors == 0 and @loose_count == block_count
 }
 
-// Returns none if there are too many packings to number, or over `max_rests` ways to be left.
-pub fn Catalog.of(puzzle: Puzzle, fixed: [Block], max_rests: Size) -> Catalog? {
+// Returns none if there are too many packings to number, or if `should_continue` returns false.
+// That's asked after each Rest, and is told how many Rests and how many packings have been counted.
+pub fn Catalog.of(
+  puzzle: Puzzle,
+  fixed: [Block],
+  should_continue: fn(Size, Size) -> Bool,
+) -> Catalog? {
   claim if fixed.is_empty() and result is some(catalog) { catalog.is_exact(puzzle) }
 
-  var counter = Counter { max_rests }
+  var counter = Counter {}
   rest = Rest.around(puzzle, fixed)
-  whole = counter.count(puzzle, rest) catch _ { return none }
+  whole = counter.count(puzzle, rest, should_continue) catch _ { return none }
   Counter { choices, .. } = take counter
   shape_bits = u64(puzzle.shapes.size - 1).bit_width()
   var linker = Linker { shape_bits, rows: List.filled(choices.size, u32(0)) }
@@ -366,13 +371,17 @@ data Finishes { count: Size = 0, first_choice: ChoiceId = no_choice }
 
 // Follows `each_packing`, but skips over what it has been through before.
 type Counter {
-  max_rests: Size,
   known: Map<Rest, Finishes> = Map(),
   choices: List<Choice> = [Choice {}],
   packings_passed: Size = 0,
 }
 
-fn Counter.count(edit self, puzzle: Puzzle, rest: Rest) -> Finishes {
+fn Counter.count(
+  edit self,
+  puzzle: Puzzle,
+  rest: Rest,
+  should_continue: fn(Size, Size) -> Bool,
+) -> Finishes {
   proved require @is_sound(puzzle)
   claim if succeeds {
     @is_sound(puzzle)
@@ -388,15 +397,24 @@ fn Counter.count(edit self, puzzle: Puzzle, rest: Rest) -> Finishes {
   if @known.get(rest) is some(known) { return @pass(known) }
   if rest.is_hopeless(puzzle) { return Finishes {} }
 
-  finishes = @count_choices(puzzle, rest, 0)
+  finishes = @count_choices(puzzle, rest, 0, should_continue)
   @known[rest] = finishes
-  if @known.size > @max_rests or @packings_passed > max_packings { fail TooLarge {} }
+  if @packings_passed > max_packings or not should_continue(@known.size, @packings_passed) {
+    fail TooLarge {}
+  }
+
   finishes
 }
 
 // Counts the ways that leave the first cell empty, or put `first_shape` or a later one there. A
 // choice is only made once those that it leads to have been, so it never has to be changed.
-fn Counter.count_choices(edit self, puzzle: Puzzle, rest: Rest, first_shape: Size) -> Finishes {
+fn Counter.count_choices(
+  edit self,
+  puzzle: Puzzle,
+  rest: Rest,
+  first_shape: Size,
+  should_continue: fn(Size, Size) -> Bool,
+) -> Finishes {
   proved require @is_sound(puzzle), not rest.is_done(), first_shape <= puzzle.shapes.size
   claim if succeeds {
     @is_sound(puzzle)
@@ -412,9 +430,9 @@ fn Counter.count_choices(edit self, puzzle: Puzzle, rest: Rest, first_shape: Siz
     }
 
     left = rest.after_placing(puzzle, cell, shape)
-    after = @count(puzzle, left)
+    after = @count(puzzle, left, should_continue)
     spec counted = @choices
-    later = @count_choices(puzzle, rest, shape + 1)
+    later = @count_choices(puzzle, rest, shape + 1, should_continue)
     spec earlier = @choices
     proof keeping_places(counted, earlier, puzzle, left, 0, after)
     total = @choose(cell, shape, after, later)
@@ -424,7 +442,12 @@ fn Counter.count_choices(edit self, puzzle: Puzzle, rest: Rest, first_shape: Siz
     return total
   }
 
-  total = if rest.gaps > 0 { @count(puzzle, rest.after_gap(cell)) } else { Finishes {} }
+  total = if rest.gaps > 0 {
+    @count(puzzle, rest.after_gap(cell), should_continue)
+  } else {
+    Finishes {}
+  }
+
   proof choosing_a_gap(@choices, puzzle, rest, total)
   proof having_skipped(@choices, puzzle, rest, first_shape, puzzle.shapes.size, total)
   total

@@ -3,7 +3,7 @@ import ./packings { each_packing }
 import ./samples { NarrowBits, crowded_sample, klotski, puzzle_of, small_sample }
 
 fn expect_same_as_each_packing(puzzle: Puzzle, fixed: [Block]) {
-  catalog = Catalog.of(puzzle, fixed, 1_000_000) else panic("it's small")
+  catalog = Catalog.of(puzzle, fixed, (_, _) => true) else panic("it's small")
   var number: Size = 0, bookmark = Bookmark.new()
   each_packing(puzzle, fixed, 100_000_000, position => {
     expect catalog.number_of(position) == number
@@ -31,7 +31,7 @@ test "and those of a jigsaw, whose costly dead ends the packer remembers" {
 }
 
 test "a bookmark can go back and forth" (numbers: List<u16>) {
-  catalog = Catalog.of(klotski(), [], 1_000_000) else panic("it's small")
+  catalog = Catalog.of(klotski(), [], (_, _) => true) else panic("it's small")
   expect catalog.size == 65_880
   var bookmark = Bookmark.new()
   for number in numbers {
@@ -40,16 +40,16 @@ test "a bookmark can go back and forth" (numbers: List<u16>) {
 }
 
 test "there's none if it would be too large" {
-  expect Catalog.of(klotski(), [], 10) is none
+  expect Catalog.of(klotski(), [], (rests, _) => rests <= 10) is none
   roomy =
     puzzle_of("abcdefgh ijklmnop " + "........ ".repeat(6), "a....... " + "........ ".repeat(7))
-  expect Catalog.of(roomy, [], 1_000_000) is none
+  expect Catalog.of(roomy, [], (rests, _) => rests <= 1_000_000) is none
 }
 
 test "any number of arrangements can be numbered together" (seed: u64, count: u8) {
   puzzle = small_sample(seed).puzzle()
   for fixed in [puzzle.goal[..], puzzle.goal[..0]] {
-    catalog = Catalog.of(puzzle, fixed, 1_000_000) else panic("it's small")
+    catalog = Catalog.of(puzzle, fixed, (_, _) => true) else panic("it's small")
     var positions = List<Arrangement>(), numbers = List<Size>(), abacus = Abacus.new()
     each_packing(puzzle, fixed, 1_000_000, position => positions.push(position))
     positions.truncate(count)
@@ -62,7 +62,7 @@ test "with narrow fields too, each way of numbering keeps the order" (seed: u64,
   var rng = random.new(seed)
   puzzle = crowded_sample(seed, bits).puzzle()
   for fixed in [puzzle.goal[..], puzzle.goal[..0]] {
-    catalog = Catalog.of(puzzle, fixed, 1_000_000) else panic("it's small")
+    catalog = Catalog.of(puzzle, fixed, (_, _) => true) else panic("it's small")
     if catalog.size == 0 { continue }
 
     // Every other number follows the one before it, so that the two differ only near their ends.
@@ -90,8 +90,8 @@ test "with narrow fields too, each way of numbering keeps the order" (seed: u64,
 }
 
 test "a link that's been written over is noticed" {
-  var counter = Counter { max_rests: 1_000_000 }
-  whole = counter.count(klotski(), Rest.around(klotski(), []))
+  var counter = Counter {}
+  whole = counter.count(klotski(), Rest.around(klotski(), []), (_, _) => true)
   var linker = Linker { shape_bits: 2, rows: List.filled(counter.choices.size, u32(0)) }
   first_row = linker.row_of(counter.choices, whole.first_choice)
   expect linker.check(counter.choices, whole, first_row)

@@ -6,35 +6,38 @@
 import parallel
 import ./grid { first, max_cells }
 import ./orientation { Orientation }
-import ./pace { Amount }
 import ./packings { Rest }
 import ./puzzle { Puzzle }
-
-// The guesses are rough, and turning throws away the work that's been done as drawn.
-const turning_factor = 1.1
 
 // The Rests that have one first free cell, and how many each of them stands for.
 type Layer = Map<Rest, F64>
 
-// With `fixes_goal`, it's for a catalog of just the solved positions.
-pub fn easiest_orientation(puzzle: Puzzle, fixes_goal: Bool, sample_size: Amount) -> Orientation {
+// Returns the easiest way up, if it seems over `min_gain` times as easy as the `current` one. With
+// `fixes_goal`, that's for a catalog of just the solved positions.
+pub fn easier_orientation(
+  puzzle: Puzzle,
+  fixes_goal: Bool,
+  current: Orientation,
+  min_gain: F64,
+  sample_size: Size,
+) -> Orientation? {
   efforts = parallel.map(Orientation.all, orientation => {
     turned = puzzle.turned(orientation)
-    start = Rest.around(turned, if fixes_goal { turned.goal[..] } else { [] })
-    effort(turned, start, sample_size) * if orientation == :as_drawn { 1.0 } else { turning_factor }
+    effort(turned, Rest.around(turned, if fixes_goal { turned.goal[..] } else { [] }), sample_size)
   })
 
-  Orientation.all[efforts.find_min_by(each => each) else panic("there are eight")]
+  easiest = efforts.find_min_by(guess => guess) else panic("there are eight")
+  if efforts[easiest] * min_gain < efforts[Int(current)] { Orientation.all[easiest] } else { none }
 }
 
-// This is only good for comparing. A sample misses most of the choices that lead to the same Rest,
-// so it makes a large layer seem far larger. The fourth root keeps one such layer from deciding.
-fn effort(puzzle: Puzzle, start: Rest, sample_size: Amount) -> F64 {
+// Guesses the number of Rests. It's only good for comparing, since a sample misses most of the
+// choices that lead to the same Rest, and so the guess can be far too high.
+fn effort(puzzle: Puzzle, start: Rest, sample_size: Size) -> F64 {
   var layers = List.filled(max_cells, Layer()), total = 0.0
   add_rest(edit layers, puzzle, start, 1.0)
   for cell in 0..max_cells {
     layer = replace(edit layers[cell], Layer())
-    total += layer.values().sum().sqrt().sqrt()
+    total += layer.values().sum()
     followed = min(layer.size, sample_size)
     for k in 0..followed {
       index = k * layer.size / followed

@@ -2,7 +2,7 @@ import ./catalog { Catalog }
 import ./samples { Sample, puzzle_of }
 
 fn has_catalog(puzzle: Puzzle, max_rests: Size) -> Bool {
-  Catalog.of(puzzle, puzzle.goal, max_rests) is not none
+  Catalog.of(puzzle, puzzle.goal, (rests, _) => rests <= max_rests) is not none
 }
 
 // It takes a million Rests as drawn, and under 10,000 only two ways up.
@@ -14,14 +14,15 @@ test "it finds an easy way up for a long tray, however that's drawn" {
 
   expect not has_catalog(sample.puzzle(), 100_000)
   puzzle = each(sample.every_way_up()).puzzle()
-  expect has_catalog(puzzle.turned(easiest_orientation(puzzle, true, 1024)), 10_000)
+  easiest = easier_orientation(puzzle, true, :as_drawn, 1.0, 1024) else :as_drawn
+  expect has_catalog(puzzle.turned(easiest), 10_000)
 }
 
 test "a tray stays as it's drawn if no other way is easier" (fixes_goal: Bool) {
   puzzle = puzzle_of("A..B .CC. .CC. D..E", ".... .CC. .CC. ....")
-  expect easiest_orientation(puzzle, fixes_goal, 1024) == :as_drawn
+  expect easier_orientation(puzzle, fixes_goal, :as_drawn, 1.0, 1024) is none
 }
 
 test "and so does one with nothing left to lay out" {
-  expect easiest_orientation(puzzle_of("AAB ...", "AA. ..B"), true, 1) == :as_drawn
+  expect easier_orientation(puzzle_of("AAB ...", "AA. ..B"), true, :as_drawn, 1.0, 1) is none
 }

@@ -8,9 +8,14 @@ pub data Pace {
   min_batch_size: Amount = 96,
   // A search that finds this many arrangements is worth a catalog of them all.
   catalog_threshold: Amount = 4096,
-  // No catalog is made if it would need more Rests than this. That can change a report too, since
-  // dead ends then count toward the survey limit.
+  // That catalog isn't made if it would need more Rests than this.
   max_rests: Size = 1_000_000,
+  // The same for the catalog of seeds, which may be made another way up if it needs more than
+  // `easy_rests`. Each way is judged by a sample of its Rests. These three decide the order of the
+  // seeds, and whether dead ends count, so they can change a report too.
+  max_seed_rests: Size = 2_000_000,
+  easy_rests: Size = 64_000,
+  min_sample_size: Amount = 256,
   // Each scout takes a stretch of this many seeds, and a wave of scouts goes out together.
   stretch_size: Amount = 4096,
   scouts_per_wave: Amount = 24,

@@ -3,12 +3,13 @@
 // The model says what's true of a puzzle. This also fixes what the rules leave open: which starts
 // come first, how ties are ranked, and exactly where each limit takes effect.
 import ./arrangement { Arrangement }
-import ./catalog { Catalog }
 import ./moves { Metric, neighbors_of }
 import ./pace { Pace }
 import ./packings { each_packing }
 import ./puzzle { Puzzle }
+import ./seed_catalog { SeedCatalog }
 import ./survey { HardFamily, Settings, Start, Survey, Verdict }
+import ./view { View }
 
 // Returns each arrangement's distance from the sources, in the order that they're found.
 pub fn plain_distances(
@@ -39,9 +40,14 @@ type OverLimit {}
 pub fn plain_survey(puzzle: Puzzle, settings: Settings, pace: Pace) -> Survey {
   var run = Run { round_size: pace.round_size, survey: Survey {}, seeds_met: Set() }
   run.survey.drawn = run.explore(puzzle, settings, puzzle.drawn)
-  fixed = if settings.includes_unsolvable { [] } else { puzzle.goal[..] }
-  has_catalog = Catalog.of(puzzle, fixed, settings.max_rests(pace)) is not none
-  each_packing(puzzle, fixed, if has_catalog { 1 << 40 } else { settings.survey_limit }, seed => {
+
+  // It only asks which way up the seeds are laid out, and whether dead ends count.
+  catalog = SeedCatalog.of(puzzle, settings.includes_unsolvable, settings.survey_limit, pace)
+  view = View.new(puzzle, catalog?.view.orientation else :as_drawn)
+  dead_end_limit = if catalog is none { settings.survey_limit } else { 1 << 40 }
+  fixed = if settings.includes_unsolvable { [] } else { view.puzzle.goal[..] }
+  each_packing(view.puzzle, fixed, dead_end_limit, turned => {
+    seed = view.turn_back(turned)
     if run.seeds_met.has(seed) { return }
     if run.looked_at >= settings.survey_limit { fail OverLimit {} }
     _ = run.explore(puzzle, settings, seed)

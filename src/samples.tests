@@ -100,6 +100,9 @@ pub fn small_pace(seed: u64) -> Pace {
     min_batch_size: 1 + rng.below(4),
     catalog_threshold: 1 + rng.below([2, 30, 300][rng.below(3)]),
     max_rests: [0, 20, 10_000, 10_000][rng.below(4)],
+    max_seed_rests: [0, 20, 10_000, 10_000][rng.below(4)],
+    easy_rests: [0, 0, 10, 10_000][rng.below(4)],
+    min_sample_size: 1 + rng.below(4),
     stretch_size: 1 + rng.below([3, 30][rng.below(2)]),
     scouts_per_wave: 1 + rng.below(5),
     max_scouted: 1 + rng.below([5, 30, 300][rng.below(3)]),

@@ -7,13 +7,14 @@ part proofs/scout
 
 import ./arrangement { Arrangement }
 import ./atlas { Atlas }
-import ./catalog { Abacus, Bookmark, Catalog }
+import ./catalog { Abacus, Bookmark }
 import ./flat_table { golden_factor, prefetch_distance }
 import ./marks { Marks }
 import ./moves { check_legal }
 import ./probing { is_passed, is_power_of_two, next_slot }
 import ./puzzle { Puzzle }
 import ./rules { is_closed, is_family, meets_goal }
+import ./seed_catalog { SeedCatalog }
 import ./slider { Node, Scratch, Slider }
 import ./trail as trails { Trail }
 import ./visited { has_listed, listing_one_more }
@@ -23,7 +24,7 @@ const slots_per_member = 4
 const max_numbered_singly = 8
 
 // What a scout reads. It gives up on a family of more than `max_size`.
-pub data Terrain { atlas: Atlas, seeds: read Catalog, seeds_are_all: Bool, max_size: Size }
+pub data Terrain { atlas: Atlas, seeds: read SeedCatalog, seeds_are_all: Bool, max_size: Size }
 
 // No member is more than `max_par` from the goal.
 pub data SmallFamily { size: u32, solved_count: u32, max_par: u32 }
@@ -140,7 +141,8 @@ inline fn Scout.travel(
     family.counts(terrain.atlas.puzzle, @members)
   }
 
-  position = terrain.seeds.arrangement_at(edit @bookmark, seed)
+  turned = terrain.seeds.catalog.arrangement_at(edit @bookmark, seed)
+  position = terrain.seeds.view.turn_back(turned)
   if not check_legal(terrain.atlas.puzzle, position) {
     panic("a search begins from a legal arrangement")
   }
@@ -167,7 +169,7 @@ inline fn Scout.travel(
 
     (size_before, logged_before) = (@members.size, @journal.numbers.size)
     @run_round(terrain.atlas, position)
-    if @log_seeds(terrain, met, size_before) { trip.ending = :met_seed }
+    if @log_seeds(terrain, met, turned, size_before) { trip.ending = :met_seed }
     for number in @journal.numbers[logged_before..] {
       if is_expected(number) & (trip.ending is :gave_up) { trip.ending = :expects(number) }
     }
@@ -309,26 +311,34 @@ fn Scout.grow(edit self) {
 }
 
 // Logs the seeds among the members from `from` on. Returns whether any is sure to have been met, as
-// all that come before the first member are.
-inline fn Scout.log_seeds(edit self, terrain: Terrain, met: Marks, from: Size) -> Bool {
+// all that come before the trip's own `seed` are. That and `later_seeds` are the catalog's way up.
+inline fn Scout.log_seeds(
+  edit self,
+  terrain: Terrain,
+  met: Marks,
+  seed: Arrangement,
+  from: Size,
+) -> Bool {
   edit numbers = @journal.numbers
   var kept = numbers.size, has_earlier = false, later_count: Size = 0
   puzzle = terrain.atlas.puzzle
-  seed = @members[0]
   if @later_seeds.size < @members.size - from { @later_seeds.grow_to(@members.size - from, seed) }
   for member in @members[from..] {
     if not terrain.seeds_are_all and not puzzle.is_solved(member) { continue }
-    is_earlier = member.comes_before(puzzle.bits, seed)
+    turned = terrain.seeds.view.turn(member)
+    is_earlier = turned.comes_before(puzzle.bits, seed)
     has_earlier |= is_earlier
-    @later_seeds[later_count] = member
+    @later_seeds[later_count] = turned
     later_count += Int(not is_earlier)
   }
 
   later_seeds = @later_seeds[..later_count]
   if later_count <= max_numbered_singly {
-    for later in later_seeds { numbers.push(terrain.seeds.number_near(@bookmark, later)) }
+    for later in later_seeds {
+      numbers.push(terrain.seeds.catalog.number_near(@bookmark, later))
+    }
   } else {
-    terrain.seeds.number_all(later_seeds, later => later, edit @abacus, edit numbers)
+    terrain.seeds.catalog.number_all(later_seeds, later => later, edit @abacus, edit numbers)
   }
 
   first = kept

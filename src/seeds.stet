@@ -2,23 +2,24 @@
 // arrangement if unsolvable families are wanted too. This remembers which ones a search has met.
 import parallel
 import ./arrangement { Arrangement }
-import ./catalog { Abacus, Catalog }
+import ./catalog { Abacus }
 import ./flat_table { Table }
 import ./marks { Marks }
+import ./seed_catalog { SeedCatalog }
 
 const batch_size = 1024
 
-pub type SeedsMet = listed(Table) | numbered(Frozen<Catalog>, Marks)
+pub type SeedsMet = listed(Table) | numbered(Frozen<SeedCatalog>, Marks)
 
-pub fn SeedsMet.new(catalog: Frozen<Catalog>?) -> SeedsMet {
+pub fn SeedsMet.new(catalog: Frozen<SeedCatalog>?) -> SeedsMet {
   seeds = catalog else return :listed(Table.new())
-  :numbered(seeds, Marks.new(seeds.size, 1))
+  :numbered(seeds, Marks.new(seeds.catalog.size, 1))
 }
 
 pub fn SeedsMet.has(self, seed: Arrangement) -> Bool {
   match self {
     :listed(table) => table.has(seed)
-    :numbered(catalog, marks) => marks.get(catalog.number_of(seed)) != 0
+    :numbered(all, marks) => marks.get(all.catalog.number_of(all.view.turn(seed))) != 0
   }
 }
 
@@ -30,8 +31,8 @@ pub fn SeedsMet.add_all(edit self, seeds: [Arrangement]) -> Bool {
       table.add_all(seeds)
       table.size() == size_before + seeds.size
     }
-    :numbered(catalog, marks) => {
-      batches = parallel.map(seeds.chunks(batch_size).list(), batch => numbers_of(catalog, batch))
+    :numbered(all, marks) => {
+      batches = parallel.map(seeds.chunks(batch_size).list(), batch => numbers_of(all, batch))
       var new_count = 0
       for numbers in batches { new_count += marks.add_all(numbers, 1).size }
       new_count == seeds.size
@@ -47,8 +48,8 @@ pub inline fn SeedsMet.marks(self) -> edit Marks {
   }
 }
 
-simd fn numbers_of(catalog: Catalog, seeds: [Arrangement]) -> List<Size> {
+simd fn numbers_of(all: SeedCatalog, seeds: [Arrangement]) -> List<Size> {
   var numbers = List<Size>(), abacus = Abacus.new()
-  catalog.number_all(seeds, seed => seed, edit abacus, edit numbers)
+  all.catalog.number_all(seeds, seed => all.view.turn(seed), edit abacus, edit numbers)
   numbers
 }

@@ -5,7 +5,7 @@ import parallel
 import ./arrangement { Arrangement }
 import ./atlas { Atlas }
 import ./bottlenecks { are_bottlenecks, find_bottlenecks }
-import ./catalog { Bookmark, Catalog }
+import ./catalog { Bookmark }
 import ./distances { Distances, are_hardest, are_within }
 import ./family { Family, Mapping, are_the_solved, map_family }
 import ./moves { Metric }
@@ -14,6 +14,7 @@ import ./packings { TooManyDeadEnds, each_packing }
 import ./puzzle { Puzzle }
 import ./rules { Group, has_par, is_family, is_over_limit, is_unsolvable, meets_goal }
 import ./scout { Journal, Outlook, Scout, Terrain, scout_stretch }
+import ./seed_catalog { SeedCatalog, fixed_blocks }
 import ./seeds { SeedsMet }
 import ./solution { Move, is_solution, path_of, positions_of, solve }
 
@@ -121,22 +122,14 @@ type Progress { atlas: Atlas, seeds_met: SeedsMet, looked_at: Size = 0 }
 
 type OverSurveyLimit {}
 
-// A survey that will soon be cut short isn't worth a large catalog of seeds.
-const min_rests = 4096
-const arrangements_per_rest = 200
-
-pub fn Settings.max_rests(self, pace: Pace) -> Size {
-  min(min_rests + @survey_limit / arrangements_per_rest, pace.max_rests)
-}
-
 // A search begins from each seed that no earlier search has met. A catalog leads straight to each
 // seed, so dead ends only count if there's none.
 pub fn run_survey(puzzle: Puzzle, settings: Settings, pace: Pace = Pace {}) -> Survey {
   claim result.is_true(puzzle, settings)
     and result.drawn.is_true(puzzle, settings.metric, puzzle.drawn)
 
-  fixed = if settings.includes_unsolvable { [] } else { puzzle.goal[..] }
-  catalog = Catalog.of(puzzle, fixed, settings.max_rests(pace)).map(made => Frozen.of(made))
+  catalog = SeedCatalog.of(puzzle, settings.includes_unsolvable, settings.survey_limit, pace)
+    .map(made => Frozen.of(made))
   var survey = Survey {}
   var progress = Progress { atlas: Atlas.new(puzzle, pace), seeds_met: SeedsMet.new(catalog) }
   survey.drawn = survey.explore(settings, puzzle.drawn, edit progress)
@@ -144,6 +137,7 @@ pub fn run_survey(puzzle: Puzzle, settings: Settings, pace: Pace = Pace {}) -> S
     if catalog is some(seeds) {
       survey.sweep(settings, seeds, edit progress)
     } else {
+      fixed = fixed_blocks(puzzle, settings.includes_unsolvable)
       each_packing(puzzle, fixed, settings.survey_limit, seed => {
         if progress.seeds_met.has(seed) { return }
         progress.check_limit(settings)

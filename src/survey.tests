@@ -68,7 +68,11 @@ test "but not if the seeds have a catalog, which passes over them" {
   whole = run_survey(puzzle, roomy)
   survey_limit = whole.solvable.arrangements + whole.unsolvable.arrangements
   expect run_survey(puzzle, Settings { ..roomy, survey_limit }) == whole
-  expect run_survey(puzzle, Settings { ..roomy, survey_limit }, Pace { max_rests: 0 }).was_cut_short
+  expect run_survey(
+    puzzle,
+    Settings { ..roomy, survey_limit },
+    Pace { max_seed_rests: 0 },
+  ).was_cut_short
 }
 
 test "a goal that the blocks can't be packed around has no families" {
@@ -256,6 +260,32 @@ test "a jigsaw that's quick one way up is finished every way up, with the same f
       expect figures_of(survey) == figures_of(expected)
     }
 
+    return
+  }
+}
+
+test "seeds that are laid out another way up miss no family, unless the survey says so" (
+  seed: u64,
+  metric: Metric,
+  includes_unsolvable: Bool,
+) {
+  var rng = random.new(seed)
+  settings = Settings { ..roomy, metric, includes_unsolvable, starts_kept: 1 }
+  loop {
+    puzzle = random_sample(edit rng, 7, 3, 2 + rng.below(2), 16, [1, 2, 3, 3, 4]).puzzle()
+    pace = Pace { ..small_pace(u64(rng.below(1 << 32))), max_seed_rests: 10_000, easy_rests: 0 }
+    seeds = SeedCatalog.of(puzzle, includes_unsolvable, roomy.survey_limit, pace) else continue
+    if seeds.view.orientation == :as_drawn or not (10 <= seeds.catalog.size <= 1000) { continue }
+
+    whole = run_survey(puzzle, settings, Pace { max_seed_rests: 0 })
+    turned = run_survey(puzzle, settings, pace)
+    expect whole.is_finished() and turned.is_finished() and figures_of(turned) == figures_of(whole)
+
+    total = whole.solvable.arrangements + whole.unsolvable.arrangements
+    limited = Settings { ..settings, survey_limit: 1 + rng.below(total + 1) }
+    survey = run_survey(puzzle, limited, pace)
+    expect survey.was_cut_short == (figures_of(survey) != figures_of(whole))
+    expect without_solutions(survey) == plain_survey(puzzle, limited, pace)
     return
   }
 }

@@ -1,11 +1,11 @@
 // Goes through the seeds by number, a wave of scouts at a time.
 part of survey
 
-fn Survey.sweep(edit self, settings: Settings, seeds: Catalog, edit progress: Progress) {
+fn Survey.sweep(edit self, settings: Settings, seeds: SeedCatalog, edit progress: Progress) {
   proved require @is_true(progress.atlas.puzzle, settings)
   claim @is_true(progress.atlas.puzzle, settings)
 
-  end = seeds.size
+  end = seeds.catalog.size
   pace = progress.atlas.pace
   terrain = Terrain {
     atlas: progress.atlas,
@@ -71,7 +71,8 @@ simd fn Survey.follow(
 
     if @needs_full_search(settings, outlook) {
       var bookmark = Bookmark.new()
-      _ = @explore(settings, terrain.seeds.arrangement_at(edit bookmark, seed), edit progress)
+      turned = terrain.seeds.catalog.arrangement_at(edit bookmark, seed)
+      _ = @explore(settings, terrain.seeds.view.turn_back(turned), edit progress)
       continue
     }
 

@@ -193,3 +193,13 @@ Family 1: 26 arrangements, 6 solved, 1 hardest start
     .C2YuTl.aeOg   .C2YuTl.aeOg
     .CCYYllaaedg   .CCYYllaaedg
 END
+
+# This has a catalog on its side, but that passes over more dead ends than the limit, some ways up.
+expect_every_way 'iieeee.aajjj.dd.lllff iggggaaaajjjddddlllfc ggg..aaa..j.dkkkhhhbb' \
+  '..................... ..................... ..............kkk....' \
+  '3,474,315 arrangements in 245,011 families 22 moves'
+
+# This takes over 600,000 Rests, even the easiest way up.
+expect_every_way 'nnnnnkkkh ..niiiieh .bbbbleed affbblldd afjccmmmd afjjggggd affjjjggd' \
+  '......... ....kkk.. ......... ......... ......... ......... .........' \
+  '6,179 arrangements in 2,809 families 5 moves'

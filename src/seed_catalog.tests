@@ -1,0 +1,24 @@
+import ./samples { puzzle_of }
+
+// It takes a million Rests as drawn, and some 7,000 on its side.
+fn long_jigsaw() -> Puzzle {
+  puzzle_of(
+    "ccaaaalddg.b.eeekkmhj ccciillddggbbffekkmhh cciinnldggbbbbfffmmmh",
+    "....l................ ...ll................ ....l................",
+  )
+}
+
+test "a tray that's easy as it's drawn keeps its order, though another way up is easier" {
+  puzzle = puzzle_of("aabbccde faabccde fghhii..", "aa...... .aa..... ........")
+  expect easier_orientation(puzzle, true, :as_drawn, 1.5, 256) is not none
+  expect SeedCatalog.of(puzzle, false, 100_000_000, Pace {})?.view.orientation == :as_drawn
+}
+
+test "one that isn't is turned, whatever the limit" {
+  seeds = SeedCatalog.of(long_jigsaw(), false, each(500_000, 100_000_000), Pace {})
+  expect seeds?.view.orientation.swaps_axes == true
+}
+
+test "there's none if it's too large every way up" {
+  expect SeedCatalog.of(long_jigsaw(), false, 1, Pace {}) is none
+}
