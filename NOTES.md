@@ -18,6 +18,8 @@ None.
 9. No two listed goals are the same puzzle seen in a mirror.
 10. The goals tried and the goals mirrored add up to all the goals of the kind that I asked for.
 11. A drawing whose rows are indented unequally is never read as a puzzle.
+12. A finished run gives the same totals and pars, however I flip or turn my drawings.
+13. A run that may have missed a family says so.
 
 ## Other rules
 - A move is one block slid any distance, around corners too, as published pars count it.
@@ -41,6 +43,10 @@ None.
 - A run begins no more families once it has looked at `--survey-limit` arrangements, or met that
   many dead ends in laying out the blocks, and says that it was cut short. Dead ends count only if
   the tray has no catalog of the arrangements that searches begin from.
+- A crowded tray's families may be met in the order of the tray flipped or turned. That order
+  decides ties between families and between starts, and which families a run has reached when it's
+  cut short. So a `--survey-limit` that's within one family of the total can be enough one way up and
+  not another. The same file and options always give the same report.
 - Searches that give up count toward `--survey-limit`, so one huge family can use it all before any
   small one is begun. A lower `--family-limit` doesn't always help, since each new search of the
   huge family counts too.

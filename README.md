@@ -89,7 +89,7 @@ Both limits apply to each goal afresh. A goal whose run is incomplete or cut sho
 | `--starts N` | 2 | Shows N of each family's hardest starts |
 | `--all` | | Also maps the families that can't be solved |
 | `--family-limit N` | 20000000 | Labels a larger family incomplete, and gives it no start |
-| `--survey-limit N` | 100000000 | Begins no more families after looking at N arrangements, or N dead ends |
+| `--survey-limit N` | 100000000 | Begins no more families after looking at N arrangements, or N dead ends in a jigsaw with no catalog |
 | `--find-goal` | | Adds one block to the goal in every way, and ranks those goals |
 | `--blocks LABELS` | all | With `--find-goal`, tries only the shapes of these blocks, as in `BE` |
 | `--goals N` | 5 | With `--find-goal`, lists the N hardest goals |
@@ -108,6 +108,17 @@ report can't be written.
 Those are for four cores with AVX-512. With only AVX2, it takes about twice as long. Trays that ran
 into both default limits took up to 20 s and 1.1 GB at 6 by 6, and 40 s and 3.5 GB at larger sizes.
 
+A crowded tray takes about as long whichever way up it's drawn, since its blocks are laid out in
+whichever of the eight ways seems easiest. Random jigsaws of up to 64 cells that took under a second
+their best way up took at most half a second more any other way. What remains slow:
+
+- **A jigsaw that's hard every way up.** If its catalog would need over two million steps, its blocks
+  are laid out one arrangement at a time, as drawn. That takes 10 to 25 s, and is usually cut short.
+  It's likeliest with some 16 blocks of different shapes in 60 cells or more, or with `--all`. A
+  higher `--survey-limit` lets it go on for longer.
+- **A family of millions in a wide, crowded tray,** which is searched as it's drawn. That has taken
+  twice as long as in the same tray drawn tall.
+
 `--find-goal` makes its runs one after another, so it takes about as long as they would by hand, or
 a little less, and the memory of the largest, plus up to 50 MB in the trays that were measured. With
 no block in the goal, Klotski's 20 goals take 0.3 s, and crowded.txt's 25 take 28 s. deep.txt's
@@ -116,6 +127,9 @@ blocks allow no flip, and its 139 take 22 s. A mirrored goal costs next to nothi
 - A **catalog** (src/catalog.stet) turns an arrangement's two words into a number, so the flat table
   needs only a bit or two for each. If there's no catalog, because the tray has more than 2^36
   arrangements or is too intricate a jigsaw, the table holds the two words, which is slower.
+- The **seeds** that searches begin from have a catalog of their own (src/seed_catalog.stet). If it
+  drags on, a sample of each way up is tried (src/effort.stet), and it may be begun again in an
+  easier one. The searches, and so the pictures and moves, stay the way up that was drawn.
 - The **slider** (src/slider.stet) expands eight arrangements at once, and leaves out slides that are
   sure to lead somewhere that's been found already.
 - **Scouts** (src/scout.stet) search the small families on all cores, and their journals are replayed
@@ -163,6 +177,9 @@ With `--find-goal` (src/goals.stet, src/mirrors.stet and src/goal_ranking.stet):
   after the list is goal 1's.
 - **`Unfinished` counts every run that says it's incomplete or cut short.**
 
+**A drawing is refused if its rows' indents differ** (`Drawing.parse` in src/drawing.stet). Finding
+each row's indent, and naming the right line, are only tested.
+
 The longer proofs are in src/proofs/. The one that sleeping slides can be left out is about
 src/trail.stet, a record of a search that exists only in proofs.
 
@@ -181,15 +198,18 @@ ever fails, that every search ends, and how long it takes, are only tested.
 - **Reading a puzzle and the options:** which blocks have the same shape, the goal and that it lies
   in the tray, and the places where a shape can lie. It's proved that those places are on the floor,
   but not that they're all there, or that none wraps around a side. The proved rules rely on these.
-- **Meeting each family exactly once:** listing the seeds that searches begin from, the catalog of
-  solved positions, replaying the scouts' journals, and giving up on a family that's been met. So
-  it's only tested that each family over the limit gets its label, and that the drawn arrangement's
-  par is given whenever its family is within the limit.
+- **Meeting each family exactly once:** listing the seeds that searches begin from, turning them, the
+  catalog of solved positions, replaying the scouts' journals, and giving up on a family that's been
+  met. So it's only tested that each family over the limit gets its label, that the drawn
+  arrangement's par is given whenever its family is within the limit, and that the totals are the
+  same whichever way up a tray is drawn.
+- **Choosing an easy way up.** That's a guess, which can cost time or leave a run cut short.
 - **Ranking the families,** and passing over those that a scout says are too shallow to be ranked.
 - **The list of goals:** which ones follow the first, the order of ties, which of a set of mirror
   images is kept, and which of its shape's spare labels the added block takes.
 - **The survey limit,** and the line that says it was reached.
-- **Printing:** the figures, the pictures, the blocks' labels and the words for each move.
+- **Printing:** the figures, the pictures, the blocks' labels, the words for each move, and the count
+  of incomplete arrangements that aren't drawn.
 
 Surveys of random small trays are compared with a slow, plain model (src/model.tests), and the
 printed solutions are played on it, through the printed bottlenecks. Larger and more crowded trays
@@ -198,6 +218,11 @@ give the same report when identical blocks are exchanged, and the same families 
 Klotski and Dad's Puzzler give their published pars. Scripts check a family of 2.7 million, that a
 bottleneck beside the goal is found quickly, and that the large puzzles' reports are the same, byte
 for byte, as before the program was tuned.
+
+A random jigsaw that finishes one way up under a low limit has to finish all eight ways up under a
+higher one, with the same figures. A script does the same for six large puzzles under the default
+limits. Files with random space around their rows have to be read as drawn, or refused at the right
+line.
 
 The goals of random small trays, and their ranking, are compared with the model too. Some of the
 trays are symmetric, or nearly so, and the model solves the mirrored goals as well, to check that no
