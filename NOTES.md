@@ -45,8 +45,8 @@ None.
   the tray has no catalog of the arrangements that searches begin from.
 - A crowded tray's families may be met in the order of the tray flipped or turned. That order
   decides ties between families and between starts, and which families a run has reached when it's
-  cut short. So a `--survey-limit` that's within one family of the total can be enough one way up and
-  not another. The same file and options always give the same report.
+  cut short. So a `--survey-limit` that's within one family of the total can be enough one way up
+  and not another. The same file and options always give the same report.
 - Searches that give up count toward `--survey-limit`, so one huge family can use it all before any
   small one is begun. A lower `--family-limit` doesn't always help, since each new search of the
   huge family counts too.

@@ -110,12 +110,12 @@ into both default limits took up to 20 s and 1.1 GB at 6 by 6, and 40 s and 3.5 
 
 A crowded tray takes about as long whichever way up it's drawn, since its blocks are laid out in
 whichever of the eight ways seems easiest. Random jigsaws of up to 64 cells that took under a second
-their best way up took at most half a second more any other way. What remains slow:
+their best way up took under a second more any other way. What remains slow:
 
-- **A jigsaw that's hard every way up.** If its catalog would need over two million steps, its blocks
-  are laid out one arrangement at a time, as drawn. That takes 10 to 25 s, and is usually cut short.
-  It's likeliest with some 16 blocks of different shapes in 60 cells or more, or with `--all`. A
-  higher `--survey-limit` lets it go on for longer.
+- **A jigsaw that's hard every way up.** If its catalog would need over two million part-filled
+  trays, its blocks are laid out one arrangement at a time, as drawn. That takes 10 to 25 s, and is
+  usually cut short. It's likeliest with a dozen or more different shapes in a large tray, or with
+  `--all`. A higher `--survey-limit` lets it go on for longer.
 - **A family of millions in a wide, crowded tray,** which is searched as it's drawn. That has taken
   twice as long as in the same tray drawn tall.
 
