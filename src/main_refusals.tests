@@ -1,0 +1,58 @@
+// What the command refuses, with which message and exit code.
+import server/scenarios { CommandResult, run_command }
+import ./main { with_tool }
+import ./samples { file_of }
+
+fn refusal(exit_code: u8, message: Str) -> CommandResult {
+  CommandResult { exit_code, stderr: "hardest-start: {message}\n" }
+}
+
+test "a bad puzzle exits with 1, and a bad command line with 2" with scenarios {
+  with_tool(() => {
+    expect run_command("", input: file_of("A.", ".."))
+      == CommandResult { exit_code: 1, stderr: "hardest-start: the goal has no block\n" }
+    expect run_command("x")
+      == CommandResult { exit_code: 2, stderr: "hardest-start: \"x\": no such file or folder\n" }
+    for option in ["--starts 0", "--family-limit 1000000001", "--count leaps"] {
+      expect run_command("row {option}").exit_code == 2
+    }
+  })
+}
+
+test "a drawing whose rows are indented unequally is refused" with scenarios {
+  with_tool(() => {
+    advice = "this row isn't indented like the first one (draw walls with #)"
+    expect run_command("", input: "tray:\n  AAB.\nC...\ngoal:\n  ....\nAA..\n")
+      == refusal(1, "line 3: {advice}")
+    expect run_command("--find-goal", input: "tray:\nAAB\nC..\ngoal:\n ...\n\t..B\n")
+      == refusal(1, "line 6: {advice}")
+  })
+}
+
+test "a goal is still required without --find-goal, and its options are refused" with scenarios {
+  with_tool(() => {
+    expect run_command("", input: "tray:\nA.\n")
+      == refusal(1, "expected the headings tray: and goal:")
+    expect run_command("", input: "tray:\nA.\ngoal:\n") == refusal(1, "the goal has no cells")
+    for options in ["--blocks A", "--goals 5", "--find-goal --goals 0", "--find-goal --blocks ''"] {
+      result = run_command("row {options}")
+      expect result.exit_code == 2 and result.stdout.is_empty()
+    }
+  })
+}
+
+test "--blocks has to name blocks of the tray" with scenarios {
+  with_tool(() => {
+    for label in ["Q", "a", ".", "#", "é"] {
+      expect run_command("--find-goal --blocks 'A{label}'", input: "tray:\nAAB.\n#..#\n")
+        == refusal(2, "block {label} of --blocks isn't in the tray")
+    }
+  })
+}
+
+test "--find-goal is refused if there's no goal to try" with scenarios {
+  with_tool(() => {
+    expect run_command("--find-goal --blocks A", input: file_of("AAB. #..#", "..AA #..#"))
+      == refusal(1, "no goal to try")
+  })
+}
