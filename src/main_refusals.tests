@@ -9,13 +9,23 @@ fn refusal(exit_code: u8, message: Str) -> CommandResult {
 
 test "a bad puzzle exits with 1, and a bad command line with 2" with scenarios {
   with_tool(() => {
-    expect run_command("", input: file_of("A.", ".."))
-      == CommandResult { exit_code: 1, stderr: "hardest-start: the goal has no block\n" }
-    expect run_command("x")
-      == CommandResult { exit_code: 2, stderr: "hardest-start: \"x\": no such file or folder\n" }
+    expect run_command("", input: file_of("A.", "..")) == refusal(1, "the goal has no block")
+    expect run_command("x") == refusal(2, "\"x\": no such file or folder")
+    expect run_command("missing.txt") == refusal(2, "\"missing.txt\": no such file or folder")
     for option in ["--starts 0", "--family-limit 1000000001", "--count leaps"] {
       expect run_command("row {option}").exit_code == 2
     }
+  })
+}
+
+test "a tray whose blocks don't fit in two words is refused" with scenarios {
+  with_tool(() => {
+    tray = "abcdefgh ijklmnop qrstuvwx yzABCDEF GG.HHH.."
+    expect run_command("", input: file_of(tray, "a....... " + "........ ".repeat(4))) == refusal(
+      1,
+      "34 blocks of 3 different shapes don't fit in two words"
+        + " (the most is 16 blocks of any shapes, 21 of 8 shapes, 32 of 4, or any number of 2)",
+    )
   })
 }
 
@@ -32,6 +42,8 @@ test "a drawing whose rows are indented unequally is refused" with scenarios {
 test "a goal is still required without --find-goal, and its options are refused" with scenarios {
   with_tool(() => {
     expect run_command("", input: "tray:\nA.\n")
+      == refusal(1, "expected the headings tray: and goal:")
+    expect run_command("", input: "tray:\nAAB.\n#..#\n")
       == refusal(1, "expected the headings tray: and goal:")
     expect run_command("", input: "tray:\nA.\ngoal:\n") == refusal(1, "the goal has no cells")
     for options in ["--blocks A", "--goals 5", "--find-goal --goals 0", "--find-goal --blocks ''"] {
