@@ -1,6 +1,6 @@
 import random
 import ./packings { each_packing }
-import ./samples { NarrowBits, crowded_sample, klotski, puzzle_of, small_sample }
+import ./samples { NarrowBits, crowded_sample, klotski, packings_of, puzzle_of, small_sample }
 
 fn expect_same_as_each_packing(puzzle: Puzzle, fixed: [Block]) {
   catalog = Catalog.of(puzzle, fixed, (_, _) => true) else panic("it's small")
@@ -50,8 +50,7 @@ test "any number of arrangements can be numbered together" (seed: u64, count: u8
   puzzle = small_sample(seed).puzzle()
   for fixed in [puzzle.goal[..], puzzle.goal[..0]] {
     catalog = Catalog.of(puzzle, fixed, (_, _) => true) else panic("it's small")
-    var positions = List<Arrangement>(), numbers = List<Size>(), abacus = Abacus.new()
-    each_packing(puzzle, fixed, 1_000_000, position => positions.push(position))
+    var positions = packings_of(puzzle, fixed), numbers = List<Size>(), abacus = Abacus.new()
     positions.truncate(count)
     catalog.number_all(positions, position => position, edit abacus, edit numbers)
     expect numbers == List.filled_by(positions.size, number => Size(number))

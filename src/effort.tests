@@ -1,19 +1,13 @@
 import ./catalog { Catalog }
-import ./samples { Sample, puzzle_of }
+import ./samples { long_jigsaw, puzzle_of }
 
 fn has_catalog(puzzle: Puzzle, max_rests: Size) -> Bool {
   Catalog.of(puzzle, puzzle.goal, (rests, _) => rests <= max_rests) is not none
 }
 
-// It takes a million Rests as drawn, and under 10,000 only two ways up.
 test "it finds an easy way up for a long tray, however that's drawn" {
-  sample = Sample {
-    tray: "ccaaaalddg.b.eeekkmhj ccciillddggbbffekkmhh cciinnldggbbbbfffmmmh",
-    goal: "....l................ ...ll................ ....l................",
-  }
-
-  expect not has_catalog(sample.puzzle(), 100_000)
-  puzzle = each(sample.every_way_up()).puzzle()
+  expect not has_catalog(long_jigsaw().puzzle(), 100_000)
+  puzzle = each(long_jigsaw().every_way_up()).puzzle()
   easiest = easier_orientation(puzzle, true, :as_drawn, 1.0, 1024) else :as_drawn
   expect has_catalog(puzzle.turned(easiest), 10_000)
 }

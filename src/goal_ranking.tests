@@ -1,18 +1,9 @@
 import ./goals { goal_additions }
 import ./model { Model, Piece }
 import ./moves { Metric }
-import ./samples { DraftKind, Sample, draft_sample }
+import ./samples { DraftKind, Sample, brief, draft_sample }
 
-const roomy = Settings {
-  metric: :moves,
-  includes_unsolvable: false,
-  family_limit: 100_000,
-  survey_limit: 1_000_000,
-  families_kept: 1,
-  starts_kept: 1,
-}
-
-fn ranking_of(puzzle: Puzzle, settings: Settings = roomy, goals_kept: Count = 1000) -> GoalRanking {
+fn ranking_of(puzzle: Puzzle, settings: Settings = brief, goals_kept: Count = 1000) -> GoalRanking {
   rank_goals(puzzle, settings, goal_additions(puzzle, none), goals_kept)
 }
 
@@ -35,15 +26,15 @@ test "a goal with no start is tried, but isn't listed" {
 
 test "an unfinished goal counts even if it isn't listed" {
   puzzle = Sample { tray: "A.#....", goal: "..#...." }.draft()
-  ranking = ranking_of(puzzle, Settings { ..roomy, family_limit: 3 }, 1)
+  ranking = ranking_of(puzzle, Settings { ..brief, family_limit: 3 }, 1)
   expect ranking.unfinished == 4 and ranking.hardest.map(goal => goal.is_finished) == [true]
 }
 
 // There are 12 arrangements, so no one goal can use up the limit, though two together would.
 test "the survey limit applies to each goal afresh" {
   puzzle = Sample { tray: "ABB..", goal: "....." }.draft()
-  expect ranking_of(puzzle, Settings { ..roomy, survey_limit: 12 }) == ranking_of(puzzle)
-  expect ranking_of(puzzle, Settings { ..roomy, survey_limit: 6 }).unfinished > 0
+  expect ranking_of(puzzle, Settings { ..brief, survey_limit: 12 }) == ranking_of(puzzle)
+  expect ranking_of(puzzle, Settings { ..brief, survey_limit: 6 }).unfinished > 0
 }
 
 test "the ranking is the model's, so no goal has a harder start than the best" (
@@ -63,7 +54,7 @@ test "the ranking is the model's, so no goal has a harder start than the best" (
   }
 
   puzzle = sample.draft()
-  ranking = ranking_of(puzzle, Settings { ..roomy, metric })
+  ranking = ranking_of(puzzle, Settings { ..brief, metric })
   expect ranking.tried == to_try.size and ranking.unfinished == 0
   expect ranking.tried + ranking.mirrored == model.goal_additions().size
   expect ranking.hardest.map(goal => (-goal.par, piece_of(puzzle, goal.added))) == expected.sorted()

@@ -1,12 +1,9 @@
 import ./model { are_alike, position_in, spots_where }
-import ./picture { Picture }
-import ./samples { Sample, puzzle_of, small_sample }
-
-fn drawing_of(puzzle: Puzzle) -> Text { Picture.of_goal(puzzle).rows().join(" ") }
+import ./samples { Sample, goal_drawing, puzzle_of, small_sample }
 
 fn goals_of(tray: Str, goal: Str, labels: [u8]? = none) -> List<Text> {
   puzzle = Sample { tray, goal }.draft()
-  goal_additions(puzzle, labels).map(added => drawing_of(puzzle.with_goal_block(added)))
+  goal_additions(puzzle, labels).map(added => goal_drawing(puzzle.with_goal_block(added)))
 }
 
 test "each shape is tried in each place that's on the floor and clear of the goal" {
@@ -50,6 +47,6 @@ test "pasting a goal gives the very puzzle that was tried" (seed: u64, is_blank:
   sample = if is_blank { small_sample(seed).with_blank_goal() } else { small_sample(seed) }
   for added in goal_additions(sample.draft(), none) {
     tried = sample.draft().with_goal_block(added)
-    expect puzzle_of(sample.tray, drawing_of(tried)) == tried
+    expect puzzle_of(sample.tray, goal_drawing(tried)) == tried
   }
 }

@@ -1,8 +1,7 @@
 import ./goals { goal_additions }
 import ./model { Model, Position, position_in }
 import ./moves { Metric }
-import ./picture { Picture }
-import ./samples { Sample, symmetric_sample }
+import ./samples { Sample, goal_drawing, symmetric_sample }
 
 fn symmetries_of(tray: Str, goal: Str? = none) -> List<Flip> {
   puzzle = Sample { tray, goal: goal else tray }
@@ -13,7 +12,7 @@ fn symmetries_of(tray: Str, goal: Str? = none) -> List<Flip> {
 fn goals_kept(sample: Sample, labels: [u8]? = none) -> List<Text> {
   puzzle = sample.draft()
   without_mirrors(puzzle, goal_additions(puzzle, labels))
-    .map(added => Picture.of_goal(puzzle.with_goal_block(added)).rows().join(" "))
+    .map(added => goal_drawing(puzzle.with_goal_block(added)))
 }
 
 test "a flip reaches the far corner of the largest trays" {
@@ -67,7 +66,7 @@ test "a goal is kept unless the model finds an earlier one that it mirrors" (see
   puzzle = sample.draft()
   var earlier = List<Position>(), expected = List<Text>()
   for added in goal_additions(puzzle, none) {
-    drawing = Picture.of_goal(puzzle.with_goal_block(added)).rows().join(" ")
+    drawing = goal_drawing(puzzle.with_goal_block(added))
     goal = position_in(drawing)
     if not earlier.any(other => model.are_mirrors(other, goal)) { expected.push(drawing) }
     earlier.push(goal)

@@ -1,14 +1,4 @@
-import ./samples { klotski, puzzle_of, small_sample, unpacked }
-
-fn packings_of(
-  puzzle: Puzzle,
-  fixed: [Block],
-  dead_end_limit: Size = 1_000_000,
-) -> List<Arrangement> {
-  var found = List<Arrangement>()
-  each_packing(puzzle, fixed, dead_end_limit, position => found.push(position))
-  found
-}
+import ./samples { klotski, packings_of, puzzle_of, small_sample, unpacked }
 
 test "it lists each of the model's positions once" (seed: u64) {
   sample = small_sample(seed)

@@ -3,26 +3,18 @@ import ./goal_ranking { rank_goals }
 import ./goals { goal_additions }
 import ./model { Model, Piece, Position, position_in, shifted, spots_where }
 import ./samples {
-  DraftKind, Sample, draft_sample, puzzle_of, random_sample, small_sample, unpacked,
+  DraftKind, Sample, brief, draft_sample, goal_drawing, puzzle_of, random_sample, small_sample,
+  unpacked,
 }
 import ./survey { run_survey }
 
-const roomy = Settings {
-  metric: :moves,
-  includes_unsolvable: false,
-  family_limit: 100_000,
-  survey_limit: 1_000_000,
-  families_kept: 1,
-  starts_kept: 1,
-}
-
-fn report_of(tray: Str, goal: Str, settings: Settings = roomy) -> Text {
+fn report_of(tray: Str, goal: Str, settings: Settings = brief) -> Text {
   puzzle = puzzle_of(tray, goal)
   write_report(puzzle, settings, run_survey(puzzle, settings))
 }
 
 test "a whole report" {
-  expect report_of("ABB..", "..A..", Settings { ..roomy, includes_unsolvable: true }) == """
+  expect report_of("ABB..", "..A..", Settings { ..brief, includes_unsolvable: true }) == """
     Tray:         5 by 1, with 2 blocks of 2 shapes
     As drawn:     par 2 moves
     Solvable:     12 arrangements in 2 families
@@ -52,7 +44,7 @@ test "a bottleneck can come between two moves" {
 }
 
 test "an incomplete family is labeled, and has no start" {
-  expect report_of("AB...", "A...B", Settings { ..roomy, family_limit: 9 }) == """
+  expect report_of("AB...", "A...B", Settings { ..brief, family_limit: 9 }) == """
     Tray:         5 by 1, with 2 blocks of 1 shape
     As drawn:     in an incomplete family, so its par is unknown
     Solvable:     0 arrangements in 0 families
@@ -69,10 +61,10 @@ test "an incomplete family is labeled, and has no start" {
 }
 
 test "a finished family's par isn't called the hardest while another is unfinished" {
-  expect report_of("A...#..", "....#.A", Settings { ..roomy, family_limit: 3 })
+  expect report_of("A...#..", "....#.A", Settings { ..brief, family_limit: 3 })
     .contains("Hardest par:  unknown, but the finished families reach 1 move\n")
 
-  cut_short = report_of("A.BCC", "A....", Settings { ..roomy, survey_limit: 1 })
+  cut_short = report_of("A.BCC", "A....", Settings { ..brief, survey_limit: 1 })
   expect cut_short.contains("Cut short:") and cut_short.contains("Hardest par:  unknown, but")
 }
 
@@ -86,7 +78,7 @@ test "the hardest par is the greatest of any arrangement" (seed: u64, metric: Me
   model = sample.model()
   pars = model.all_positions().map(position => model.par(position, metric == :moves) else 0)
   hardest = pars.max() else panic("the drawn arrangement is one")
-  report = report_of(sample.tray, sample.goal, Settings { ..roomy, metric, families_kept: 3 })
+  report = report_of(sample.tray, sample.goal, Settings { ..brief, metric, families_kept: 3 })
   expect report.contains(if hardest == 0 { "par:  none" } else { "Hardest par:  {hardest} " })
 }
 
@@ -97,7 +89,7 @@ test "exchanging identical blocks changes nothing in the report" {
 test "nor does exchanging all of them at random, or framing the tray" (seed: u64, metric: Metric) {
   var rng = random.new(seed)
   sample = small_sample(seed)
-  settings = Settings { ..roomy, metric, families_kept: 3, starts_kept: 2 }
+  settings = Settings { ..brief, metric, families_kept: 3, starts_kept: 2 }
   var exchanged = copy sample.tray.bytes
   for shape in sample.puzzle().shapes {
     var labels = copy shape.labels
@@ -126,7 +118,7 @@ test "the printed solution can be played in par, through the printed bottlenecks
   sample = small_sample(seed)
   model = sample.model()
   paragraphs =
-    report_of(sample.tray, sample.goal, Settings { ..roomy, metric }).split_text("\n\n").list()
+    report_of(sample.tray, sample.goal, Settings { ..brief, metric }).split_text("\n\n").list()
   [_, _, heading, pictures, instructions, ..] = paragraphs else return
   start = picture_in(pictures, 0)
   var pieces = Map<u8, Piece>()
@@ -208,7 +200,7 @@ test "a report draws the first 20 incomplete arrangements, and counts the rest" 
   sample = random_sample(edit rng, 5, 4, 4, 16)
   for survey_limit in [100, 200, 1000] {
     settings = Settings {
-      ..roomy,
+      ..brief,
       includes_unsolvable,
       family_limit: 1 + rng.below(9),
       survey_limit,
@@ -239,7 +231,7 @@ fn incomplete_in(band: Str) -> List<Position> {
 }
 
 test "the best goal is unknown if every goal is unfinished and has no par" {
-  expect goal_report_of(Sample { tray: "A..", goal: "..." }, Settings { ..roomy, family_limit: 2 })
+  expect goal_report_of(Sample { tray: "A..", goal: "..." }, Settings { ..brief, family_limit: 2 })
     == "Goals tried:  2\nMirrored:     1\nUnfinished:   2\nBest goal:    unknown\n"
 }
 
@@ -265,7 +257,7 @@ test "the goals' report is what runs by hand give, wherever the limits fall" (
   to_try = sample.model().additions_to_try()
   var runs = List<RunByHand>(), mirrored = 0
   for added in goal_additions(puzzle, none) {
-    goal = Picture.of_goal(puzzle.with_goal_block(added)).rows().join(" ")
+    goal = goal_drawing(puzzle.with_goal_block(added))
     piece = spots_where(goal, symbol => symbol == added.label)
     if to_try.has(piece) {
       runs.push(RunByHand { goal, piece, report: report_of(sample.tray, goal, settings) })

@@ -1,4 +1,4 @@
-// Puzzles for the tests to share.
+// Puzzles, settings and helpers for the tests to share.
 import random
 import ./arrangement { Arrangement }
 import ./atlas { Atlas }
@@ -9,7 +9,22 @@ import ./grid
 import ./model { Model, Piece, Position, Spot }
 import ./pace { Pace }
 import ./packings { each_packing }
-import ./puzzle { Puzzle }
+import ./picture { Picture }
+import ./puzzle { Block, Puzzle }
+import ./survey { Settings }
+
+// No small sample reaches these limits.
+pub const roomy = Settings {
+  metric: :moves,
+  includes_unsolvable: false,
+  family_limit: 100_000,
+  survey_limit: 1_000_000,
+  families_kept: 1000,
+  starts_kept: 1000,
+}
+
+// The same, but it keeps just one start of the hardest family.
+pub const brief = Settings { ..roomy, families_kept: 1, starts_kept: 1 }
 
 // Returns the text of a puzzle file, given two drawings with a space between their rows.
 pub fn file_of(tray: Str, goal: Str) -> Text {
@@ -18,8 +33,29 @@ pub fn file_of(tray: Str, goal: Str) -> Text {
 
 pub fn puzzle_of(tray: Str, goal: Str) -> Puzzle { Puzzle.parse(file_of(tray, goal)) }
 
+// Draws a puzzle's goal as `puzzle_of` reads it.
+pub fn goal_drawing(puzzle: Puzzle) -> Text { Picture.of_goal(puzzle).rows().join(" ") }
+
 pub fn klotski() -> Puzzle {
   puzzle_of("ABBC ABBC DEEF DGHF I..J", ".... .... .... .BB. .BB.")
+}
+
+// Its catalog takes a million Rests as drawn, and under 10,000 only two ways up, both on its side.
+pub fn long_jigsaw() -> Sample {
+  Sample {
+    tray: "ccaaaalddg.b.eeekkmhj ccciillddggbbffekkmhh cciinnldggbbbbfffmmmh",
+    goal: "....l................ ...ll................ ....l................",
+  }
+}
+
+pub fn packings_of(
+  puzzle: Puzzle,
+  fixed: [Block],
+  dead_end_limit: Size = 1_000_000,
+) -> List<Arrangement> {
+  var found = List<Arrangement>()
+  each_packing(puzzle, fixed, dead_end_limit, position => found.push(position))
+  found
 }
 
 pub fn drawn_family(puzzle: Puzzle, pace: Pace = Pace {}) -> Family {

@@ -1,12 +1,4 @@
-import ./samples { puzzle_of }
-
-// It takes a million Rests as drawn, and some 7,000 on its side.
-fn long_jigsaw() -> Puzzle {
-  puzzle_of(
-    "ccaaaalddg.b.eeekkmhj ccciillddggbbffekkmhh cciinnldggbbbbfffmmmh",
-    "....l................ ...ll................ ....l................",
-  )
-}
+import ./samples { long_jigsaw, puzzle_of }
 
 test "a tray that's easy as it's drawn keeps its order, though another way up is easier" {
   puzzle = puzzle_of("aabbccde faabccde fghhii..", "aa...... .aa..... ........")
@@ -15,10 +7,10 @@ test "a tray that's easy as it's drawn keeps its order, though another way up is
 }
 
 test "one that isn't is turned, whatever the limit" {
-  seeds = SeedCatalog.of(long_jigsaw(), false, each(500_000, 100_000_000), Pace {})
+  seeds = SeedCatalog.of(long_jigsaw().puzzle(), false, each(500_000, 100_000_000), Pace {})
   expect seeds?.view.orientation.swaps_axes == true
 }
 
 test "there's none if it's too large every way up" {
-  expect SeedCatalog.of(long_jigsaw(), false, 1, Pace {}) is none
+  expect SeedCatalog.of(long_jigsaw().puzzle(), false, 1, Pace {}) is none
 }

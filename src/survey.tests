@@ -2,17 +2,8 @@ import random
 import ./model { Position }
 import ./plain { plain_survey, without_solutions }
 import ./samples {
-  NarrowBits, crowded_sample, klotski, puzzle_of, random_sample, small_pace, small_sample, turned,
-  unpacked,
-}
-
-const roomy = Settings {
-  metric: :moves,
-  includes_unsolvable: false,
-  family_limit: 100_000,
-  survey_limit: 1_000_000,
-  families_kept: 1000,
-  starts_kept: 1000,
+  NarrowBits, crowded_sample, klotski, puzzle_of, random_sample, roomy, small_pace, small_sample,
+  turned, unpacked,
 }
 
 fn tally_of(families: [List<Position>]) -> Tally {

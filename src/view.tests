@@ -1,13 +1,5 @@
-import ./packings { each_packing }
 import ./picture { Picture }
-import ./puzzle { Block }
-import ./samples { NarrowBits, crowded_sample, small_sample }
-
-fn packings_of(puzzle: Puzzle, fixed: [Block]) -> List<Arrangement> {
-  var found = List<Arrangement>()
-  each_packing(puzzle, fixed, 1_000_000, position => found.push(position))
-  found
-}
+import ./samples { NarrowBits, crowded_sample, packings_of, small_sample }
 
 test "the views are the puzzles that drawings would give, all eight ways up" (seed: u64) {
   sample = small_sample(seed)

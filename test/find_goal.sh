@@ -2,11 +2,8 @@
 # Runs the built program, $PROGRAM, to find Klotski's hardest goal, and pastes each listed goal back,
 # as it's listed and in each mirror.
 set -eu
+. "$(dirname "$0")/helpers.sh"
 sed '/^goal:/,$d' "$(dirname "$0")/../puzzles/klotski.txt" > tray
-
-expect_line() {
-  grep -qxF -- "$2" "$1" || { echo "expected '$2', but got:"; head -n 12 "$1"; exit 1; }
-}
 
 "$PROGRAM" tray --find-goal --goals 63 > found
 expect_line found 'Goals tried:  20'

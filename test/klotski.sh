@@ -1,19 +1,16 @@
 #!/bin/sh
 # Runs the built program, $PROGRAM, on Klotski, whose figures have been published.
 set -eu
+. "$(dirname "$0")/helpers.sh"
 klotski="$(dirname "$0")/../puzzles/klotski.txt"
 
-expect_line() {
-  grep -qxF -- "$1" out || { echo "expected '$1', but got:"; head -n 12 out; exit 1; }
-}
-
 "$PROGRAM" "$klotski" > out
-expect_line 'As drawn:     par 81 moves'
-expect_line 'Hardest par:  93 moves'
+expect_line out 'As drawn:     par 81 moves'
+expect_line out 'Hardest par:  93 moves'
 
 "$PROGRAM" --count steps < "$klotski" > out
-expect_line 'As drawn:     par 116 steps'
-expect_line 'Hardest par:  126 steps'
+expect_line out 'As drawn:     par 116 steps'
+expect_line out 'Hardest par:  126 steps'
 
 code=0
 "$PROGRAM" "$klotski" > /dev/full 2> err || code=$?
