@@ -16,13 +16,13 @@ fn expect_same_as_each_packing(puzzle: Puzzle, fixed: [Block]) {
   expect catalog.size == number
 }
 
-test "it numbers the packings in order" (seed: u64) {
+test "a catalog numbers the packings in order" (seed: u64) {
   puzzle = small_sample(seed).puzzle()
   expect_same_as_each_packing(puzzle, [])
   expect_same_as_each_packing(puzzle, puzzle.goal)
 }
 
-test "and those of a jigsaw, whose costly dead ends the packer remembers" {
+test "a catalog numbers a jigsaw's packings in order, though the packer skips costly dead ends" {
   puzzle = puzzle_of(
     "aaccbbb aeccbdd aeegidd leggihh ljjjik. lmmjkkk",
     "aa..... a...... a...... " + "....... ".repeat(3),
@@ -39,7 +39,7 @@ test "a bookmark can go back and forth" (numbers: List<u16>) {
   }
 }
 
-test "there's none if it would be too large" {
+test "there's no catalog if it would be too large" {
   expect Catalog.of(klotski(), [], (rests, _) => rests <= 10) is none
   roomy =
     puzzle_of("abcdefgh ijklmnop " + "........ ".repeat(6), "a....... " + "........ ".repeat(7))
@@ -57,7 +57,10 @@ test "any number of arrangements can be numbered together" (seed: u64, count: u8
   }
 }
 
-test "with narrow fields too, each way of numbering keeps the order" (seed: u64, bits: NarrowBits) {
+test "each way of numbering keeps the order when the fields are narrow" (
+  seed: u64,
+  bits: NarrowBits,
+) {
   var rng = random.new(seed)
   puzzle = crowded_sample(seed, bits).puzzle()
   for fixed in [puzzle.goal[..], puzzle.goal[..0]] {

@@ -13,7 +13,7 @@ test "Klotski has its published pars" {
   expect drawn_par(klotski(), :steps) == 116
 }
 
-test "so does Dad's Puzzler" {
+test "Dad's Puzzler has its published pars" {
   puzzle = puzzle_of("AABB AACC DE.. FGHH FGII", ".... .... .... AA.. AA..")
   expect drawn_par(puzzle, :moves) == 59
   expect drawn_par(puzzle, :steps) == 83

@@ -5,7 +5,7 @@ fn has_catalog(puzzle: Puzzle, max_rests: Size) -> Bool {
   Catalog.of(puzzle, puzzle.goal, (rests, _) => rests <= max_rests) is not none
 }
 
-test "it finds an easy way up for a long tray, however that's drawn" {
+test "an easy way up is found for a long tray, however that's drawn" {
   expect not has_catalog(long_jigsaw().puzzle(), 100_000)
   puzzle = each(long_jigsaw().every_way_up()).puzzle()
   easiest = easier_orientation(puzzle, true, :as_drawn, 1.0, 1024) else :as_drawn
@@ -17,6 +17,6 @@ test "a tray stays as it's drawn if no other way is easier" (fixes_goal: Bool) {
   expect easier_orientation(puzzle, fixes_goal, :as_drawn, 1.0, 1024) is none
 }
 
-test "and so does one with nothing left to lay out" {
+test "a tray with nothing left to lay out stays as it's drawn" {
   expect easier_orientation(puzzle_of("AAB ...", "AA. ..B"), true, :as_drawn, 1.0, 1) is none
 }

@@ -3,7 +3,10 @@ fn arrangement_of(seed: u8) -> Arrangement {
   Arrangement { anchors: u64(seed % 16) << 60, shape_fields: u64(seed / 16) }
 }
 
-test "it numbers arrangements as a plain list does" (batches: List<List<u8>>, wanted: List<u8>) {
+test "a table numbers arrangements as a plain list does" (
+  batches: List<List<u8>>,
+  wanted: List<u8>,
+) {
   var table = Table.new(), model = List<Arrangement>()
   for batch in batches {
     table.add_all(batch.map(arrangement_of))
@@ -25,7 +28,7 @@ test "two arrangements with the same hash are kept apart" {
   expect table.add(second) and not table.add(first) and not table.add(second)
 }
 
-test "nothing is lost as it grows" {
+test "nothing is lost as a table grows" {
   positions = List.filled_by(5000, i => Arrangement { anchors: u64(i) })
   var table = Table.new()
   table.add_all(positions)

@@ -23,7 +23,7 @@ test "the added block takes the first label that's left: digits, capitals, then 
   expect goals_of("aZ7A", ".ZA7") == ["aZA7"]
 }
 
-test "any label stands for its shape, and repeats don't matter" {
+test "any label in --blocks stands for its shape, and repeats don't matter" {
   for labels in ["B", "C", "CBC"] {
     expect goals_of("AABC", "...B", labels.bytes) == ["C..B", ".C.B", "..CB"]
   }

@@ -13,7 +13,7 @@ fn prints(arguments: Str, text: Str) -> Bool {
   result.exit_code == 0 and result.stdout.contains(text)
 }
 
-test "it reads a file or standard input" with scenarios {
+test "the command reads a file or standard input" with scenarios {
   with_tool(() => {
     expect prints("row", "Hardest par:  1 move\n")
     expect run_command("", input: file_of("ABB..", "...BB")) == run_command("row")

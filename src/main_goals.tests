@@ -223,7 +223,7 @@ test "the drawn goal's blocks stay in every goal" with scenarios {
   })
 }
 
-test "there's no best goal if none has a start" with scenarios {
+test "there's no best goal if no goal has a start" with scenarios {
   with_tool(() => {
     expect goal_report("", "tray:\nAAB\n")
       == "Goals tried:  3\nMirrored:     2\nBest goal:    none\n"

@@ -39,7 +39,8 @@ test "a drawing whose rows are indented unequally is refused" with scenarios {
   })
 }
 
-test "a goal is still required without --find-goal, and its options are refused" with scenarios {
+test "without --find-goal, a goal is required, and --blocks and --goals are refused"
+    with scenarios {
   with_tool(() => {
     expect run_command("", input: "tray:\nA.\n")
       == refusal(1, "expected the headings tray: and goal:")

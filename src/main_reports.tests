@@ -234,7 +234,7 @@ test "only the first 20 incomplete arrangements are drawn" with scenarios {
   })
 }
 
-test "if there are just 20, none is left out" with scenarios {
+test "if just 20 arrangements are incomplete, none is left out" with scenarios {
   with_tool(() => {
     input = file_of("AAB#...#...#...#...", "AA.#...#...#...#...")
     expect run_command("--all --family-limit 5", input).stdout == """

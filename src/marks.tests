@@ -1,7 +1,7 @@
 import random
 
 // The sizes stay at their own indexes, move there on the way, and stay hashed.
-test "it keeps each number's first mark, as a Map does" (seed: u64, width: Width) {
+test "each number keeps its first mark, as in a Map" (seed: u64, width: Width) {
   var rng = random.new(seed)
   size = [70, 300_000, max_size][rng.below(3)]
   var marks = Marks.new(size, width), model = Map<Size, Mark>()
@@ -25,7 +25,7 @@ test "it keeps each number's first mark, as a Map does" (seed: u64, width: Width
   }
 }
 
-test "it finds the unmarked numbers" (marked: List<u8>, from: u8, count: u8) {
+test "the first unmarked number of a range is found" (marked: List<u8>, from: u8, count: u8) {
   var marks = Marks.new(each(1000, max_size), 1)
   for number in 60..140 { _ = marks.add(number, 1) }
   for number in marked { _ = marks.add(number, 1) }

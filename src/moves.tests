@@ -23,7 +23,11 @@ test "on a random walk, the neighbors are the model's" (seed: u64, metric: Metri
   expect_model_neighbors(edit rng, sample, metric)
 }
 
-test "and so they are when the fields are narrow" (seed: u64, bits: NarrowBits, metric: Metric) {
+test "the neighbors are the model's when the fields are narrow" (
+  seed: u64,
+  bits: NarrowBits,
+  metric: Metric,
+) {
   var rng = random.new(seed)
   expect_model_neighbors(edit rng, crowded_sample(seed, bits), metric)
 }

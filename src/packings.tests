@@ -1,6 +1,6 @@
 import ./samples { klotski, packings_of, puzzle_of, small_sample, unpacked }
 
-test "it lists each of the model's positions once" (seed: u64) {
+test "the packer lists each of the model's positions once" (seed: u64) {
   sample = small_sample(seed)
   puzzle = sample.puzzle()
   model = sample.model()

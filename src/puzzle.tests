@@ -96,7 +96,7 @@ test "a goal that isn't needed may have no block, or be left out" {
   expect Puzzle.parse(file_of("A.", ".A"), needs_goal: false) == puzzle_of("A.", ".A")
 }
 
-test "other mistakes are refused all the same" {
+test "a missing tray or a bad goal is refused, even if no goal is needed" {
   expect complaint("", false) == "expected the heading tray:"
   expect complaint(file_of("A.", "##"), false) == "the goal has no cells"
   expect complaint(file_of("A#.", "..."), false) == "the goal has to have the tray's size and walls"

@@ -13,7 +13,7 @@ fn report_of(tray: Str, goal: Str, settings: Settings = brief) -> Text {
   write_report(puzzle, settings, run_survey(puzzle, settings))
 }
 
-test "a whole report" {
+test "a report has its summary, and then each start's pictures, moves and bottlenecks" {
   expect report_of("ABB..", "..A..", Settings { ..brief, includes_unsolvable: true }) == """
     Tray:         5 by 1, with 2 blocks of 2 shapes
     As drawn:     par 2 moves
@@ -68,7 +68,7 @@ test "a finished family's par isn't called the hardest while another is unfinish
   expect cut_short.contains("Cut short:") and cut_short.contains("Hardest par:  unknown, but")
 }
 
-test "it says why there's no start" {
+test "a report says why there's no start" {
   expect report_of("ABB", ".A.").ends_with("none, since no arrangement meets the goal\n")
   expect report_of("ABB", "A..").ends_with("none, since whatever can be solved is solved already\n")
 }
@@ -86,7 +86,10 @@ test "exchanging identical blocks changes nothing in the report" {
   expect report_of("AB. CDD EE.", "... ... ..A") == report_of("CA. BEE DD.", "... ... ..B")
 }
 
-test "nor does exchanging all of them at random, or framing the tray" (seed: u64, metric: Metric) {
+test "shuffling identical blocks, or framing the tray, changes nothing in the report" (
+  seed: u64,
+  metric: Metric,
+) {
   var rng = random.new(seed)
   sample = small_sample(seed)
   settings = Settings { ..brief, metric, families_kept: 3, starts_kept: 2 }

@@ -6,11 +6,11 @@ test "a tray that's easy as it's drawn keeps its order, though another way up is
   expect SeedCatalog.of(puzzle, false, 100_000_000, Pace {})?.view.orientation == :as_drawn
 }
 
-test "one that isn't is turned, whatever the limit" {
+test "a tray that's hard as it's drawn is turned, whatever the limit" {
   seeds = SeedCatalog.of(long_jigsaw().puzzle(), false, each(500_000, 100_000_000), Pace {})
   expect seeds?.view.orientation.swaps_axes == true
 }
 
-test "there's none if it's too large every way up" {
+test "the seeds have no catalog if it's too large every way up" {
   expect SeedCatalog.of(long_jigsaw().puzzle(), false, 1, Pace {}) is none
 }

@@ -34,14 +34,14 @@ test "a search from several sources finds the plain layers" (seed: u64, metric: 
   _ = expect_plain_layers(puzzle, metric, sources[..1], 1000)
 }
 
-test "so does a search in a large tray" (seed: u64, metric: Metric) {
+test "a search in a large tray finds the plain layers" (seed: u64, metric: Metric) {
   var rng = random.new(seed)
   (width, height) = [(8, 8), (64, 1), (1, 64), (2, 32), (9, 7), (6, 6), (4, 5)][rng.below(7)]
   puzzle = random_sample(edit rng, width, height, 4 + rng.below(5), 16).puzzle()
   _ = expect_plain_layers(puzzle, metric, [puzzle.drawn], 150)
 }
 
-test "and one with over 16 blocks, or with very large ones" {
+test "a search with over 16 blocks, or with very large ones, finds the plain layers" {
   (tray, goal) = each(
     ("abcde fghij klmno PPq.R SS..R", "..... ..... ..... ..... ....a"),
     ("abcdefgh ijklmnop qrstuvwx yzABCDEF GHIJJ...", "a....... " + "........ ".repeat(4)),
@@ -52,7 +52,11 @@ test "and one with over 16 blocks, or with very large ones" {
   _ = expect_plain_layers(puzzle, each(Metric.all), [puzzle.drawn], 3000)
 }
 
-test "and one whose fields are narrow" (seed: u64, bits: NarrowBits, metric: Metric) {
+test "a search with narrow fields finds the plain layers" (
+  seed: u64,
+  bits: NarrowBits,
+  metric: Metric,
+) {
   puzzle = crowded_sample(seed, bits).puzzle()
   _ = expect_plain_layers(puzzle, metric, [puzzle.drawn], 300)
 }

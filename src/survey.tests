@@ -45,7 +45,7 @@ test "searches that give up count toward the survey limit" {
   expect survey == Survey { incomplete: [puzzle.drawn], was_cut_short: true }
 }
 
-test "so do the dead ends of a jigsaw" {
+test "a jigsaw's dead ends count toward the survey limit if its seeds have no catalog" {
   puzzle = puzzle_of(
     "aaccbbbf aeccbdff aeegiddf leggidhh ljjjikh. lmpjkkkk mmmnnnoo ..mn.noo",
     "........ ".repeat(5) + "..p..... ........ ........",
@@ -54,7 +54,7 @@ test "so do the dead ends of a jigsaw" {
   expect run_survey(puzzle, Settings { ..roomy, survey_limit: 10_000 }).was_cut_short
 }
 
-test "but not if the seeds have a catalog, which passes over them" {
+test "dead ends don't count toward the survey limit if the seeds have a catalog" {
   puzzle = puzzle_of("aabbc adbcc eddff eegg.", "aa... a.... ..... .....")
   whole = run_survey(puzzle, roomy)
   survey_limit = whole.solvable.arrangements + whole.unsolvable.arrangements
@@ -171,7 +171,10 @@ test "the survey is the plain one, wherever the limits fall" (
   }
 }
 
-test "and in a tray with many families and long rounds" (seed: u64, includes_unsolvable: Bool) {
+test "the survey is the plain one in a tray with many families and long rounds" (
+  seed: u64,
+  includes_unsolvable: Bool,
+) {
   var rng = random.new(seed)
   (width, height) = [(5, 4), (4, 5), (5, 5)][rng.below(3)]
   puzzle = random_sample(edit rng, width, height, 4 + rng.below(3), 16).puzzle()
@@ -189,7 +192,7 @@ test "and in a tray with many families and long rounds" (seed: u64, includes_uns
     == plain_survey(puzzle, settings, pace)
 }
 
-test "and in one whose fields are narrow" (
+test "the survey is the plain one when the fields are narrow" (
   seed: u64,
   bits: NarrowBits,
   metric: Metric,

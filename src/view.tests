@@ -30,7 +30,7 @@ test "a view has the same packings, and the same solved ones" (
   }
 }
 
-test "narrow fields are carried there and back too" (
+test "a view carries narrow fields there and back" (
   seed: u64,
   bits: NarrowBits,
   orientation: Orientation,
