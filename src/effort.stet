@@ -8,22 +8,23 @@ import ./grid { first, max_cells }
 import ./orientation { Orientation }
 import ./packings { Rest }
 import ./puzzle { Puzzle }
+import ./scope { Scope }
 
 // The Rests that have one first free cell, and how many each of them stands for.
 type Layer = Map<Rest, F64>
 
-// Returns the easiest way up, if it seems over `min_gain` times as easy as the `current` one. With
-// `fixes_goal`, that's for a catalog of just the solved positions.
+// Returns the easiest way up for a catalog of the scope's seeds, if it seems over `min_gain` times
+// as easy as the `current` one.
 pub fn easier_orientation(
   puzzle: Puzzle,
-  fixes_goal: Bool,
+  scope: Scope,
   current: Orientation,
   min_gain: F64,
   sample_size: Size,
 ) -> Orientation? {
   efforts = parallel.map(Orientation.all, orientation => {
     turned = puzzle.turned(orientation)
-    effort(turned, Rest.around(turned, if fixes_goal { turned.goal[..] } else { [] }), sample_size)
+    effort(turned, Rest.around(turned, scope.fixed_blocks(turned)), sample_size)
   })
 
   easiest = efforts.find_min_by(guess => guess) else panic("there are eight")

@@ -5,6 +5,7 @@ import ./flat_table { are_distinct }
 import ./moves { check_legal }
 import ./puzzle { Puzzle }
 import ./rules { Group, is_closed, is_family, is_over_limit, meets_goal }
+import ./scope { Scope }
 import ./search { Findings, Plan, Search }
 import ./trail
 
@@ -32,14 +33,13 @@ pub spec fn are_the_solved(puzzle: Puzzle, members: [Arrangement], solved: [Arra
 
 pub type Mapping = finished(Family) | too_large | abandoned
 
-// Each solved member, or with `passes_all` each member, is passed to `should_continue` once, as
-// it's found, along with how many members that round found. If it returns false, the rest are
-// abandoned.
+// Each member that's one of the scope's seeds is passed to `should_continue` once, as it's found,
+// along with how many members that round found. If it returns false, the rest are abandoned.
 pub fn map_family(
   edit atlas: Atlas,
   member: Arrangement,
   limit: Size,
-  passes_all: Bool,
+  scope: Scope,
   should_continue: fn([Arrangement], Size) -> Bool,
 ) -> Mapping {
   // A family that's over the limit is never called finished, and no other is called too large.
@@ -52,7 +52,7 @@ pub fn map_family(
   if not check_legal(atlas.puzzle, member) { panic("a search begins from a legal arrangement") }
 
   // A move is a run of steps, so steps alone reach the whole family, and there are fewer of them.
-  plan = Plan { metric: :steps, wanted: if passes_all { :everything } else { :solved } }
+  plan = Plan { metric: :steps, wanted: if scope == :every_family { :everything } else { :solved } }
   var search = Search.new(edit atlas, plan, [member], 1), solved = List<Arrangement>()
   var size: Size = 0
   loop {
@@ -78,7 +78,7 @@ pub fn map_family(
     }
 
     spec before = solved
-    if passes_all {
+    if scope == :every_family {
       solved.append(latest.filter(position => atlas.puzzle.is_solved(position)))
     } else {
       solved.extend(latest)

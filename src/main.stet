@@ -39,7 +39,7 @@ Options is cli.Cli {
 fn Options.settings(self) -> Settings {
   Settings {
     metric: @count,
-    includes_unsolvable: @all,
+    scope: if @all { :every_family } else { :solvable },
     family_limit: @family_limit,
     survey_limit: @survey_limit,
     families_kept: @families,

@@ -42,10 +42,10 @@ pub fn plain_survey(puzzle: Puzzle, settings: Settings, pace: Pace) -> Survey {
   run.survey.drawn = run.explore(puzzle, settings, puzzle.drawn)
 
   // It only asks which way up the seeds are laid out, and whether dead ends count.
-  catalog = SeedCatalog.of(puzzle, settings.includes_unsolvable, settings.survey_limit, pace)
+  catalog = SeedCatalog.of(puzzle, settings.scope, settings.survey_limit, pace)
   view = View.new(puzzle, catalog?.view.orientation else :as_drawn)
   dead_end_limit = if catalog is none { settings.survey_limit } else { 1 << 40 }
-  fixed = if settings.includes_unsolvable { [] } else { view.puzzle.goal[..] }
+  fixed = if settings.scope == :every_family { [] } else { view.puzzle.goal[..] }
   each_packing(view.puzzle, fixed, dead_end_limit, turned => {
     seed = view.turn_back(turned)
     if run.seeds_met.has(seed) { return }
@@ -105,7 +105,7 @@ fn Run.map_family(
     var was_met = false
     for position in members[counted..] {
       @looked_at += 1
-      is_seed = settings.includes_unsolvable or puzzle.is_solved(position)
+      is_seed = settings.scope == :every_family or puzzle.is_solved(position)
       if is_seed and not @seeds_met.add(position) { was_met = true }
     }
 

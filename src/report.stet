@@ -58,7 +58,10 @@ fn summary(puzzle: Puzzle, settings: Settings, survey: Survey) -> Text {
     "Tray:         {puzzle.grid.width} by {puzzle.grid.height}, with {blocks} of {shapes}\n"
   lines.add("As drawn:     {drawn}\n")
   lines.add("Solvable:     {tally_text(survey.solvable)}\n")
-  if settings.includes_unsolvable { lines.add("Unsolvable:   {tally_text(survey.unsolvable)}\n") }
+  if settings.scope == :every_family {
+    lines.add("Unsolvable:   {tally_text(survey.unsolvable)}\n")
+  }
+
   if not survey.incomplete.is_empty() {
     lines.add("Incomplete:   at least one family is over --family-limit, and isn't counted\n")
   }

@@ -6,6 +6,7 @@ import ./samples {
   DraftKind, Sample, brief, draft_sample, goal_drawing, puzzle_of, random_sample, small_sample,
   unpacked,
 }
+import ./scope { Scope }
 import ./survey { run_survey }
 
 fn report_of(tray: Str, goal: Str, settings: Settings = brief) -> Text {
@@ -14,7 +15,7 @@ fn report_of(tray: Str, goal: Str, settings: Settings = brief) -> Text {
 }
 
 test "a report has its summary, and then each start's pictures, moves and bottlenecks" {
-  expect report_of("ABB..", "..A..", Settings { ..brief, includes_unsolvable: true }) == """
+  expect report_of("ABB..", "..A..", Settings { ..brief, scope: :every_family }) == """
     Tray:         5 by 1, with 2 blocks of 2 shapes
     As drawn:     par 2 moves
     Solvable:     12 arrangements in 2 families
@@ -196,18 +197,13 @@ fn goal_report_of(sample: Sample, settings: Settings) -> Text {
 
 test "a report draws the first 20 incomplete arrangements, and counts the rest" (
   seed: u64,
-  includes_unsolvable: Bool,
+  scope: Scope,
   finds_goal: Bool,
 ) {
   var rng = random.new(seed)
   sample = random_sample(edit rng, 5, 4, 4, 16)
   for survey_limit in [100, 200, 1000] {
-    settings = Settings {
-      ..brief,
-      includes_unsolvable,
-      family_limit: 1 + rng.below(9),
-      survey_limit,
-    }
+    settings = Settings { ..brief, scope, family_limit: 1 + rng.below(9), survey_limit }
 
     var puzzle = sample.puzzle(), report = report_of(sample.tray, sample.goal, settings)
     if finds_goal {
@@ -242,14 +238,14 @@ test "the best goal is unknown if every goal is unfinished and has no par" {
 test "the goals' report is what runs by hand give, wherever the limits fall" (
   seed: u64,
   metric: Metric,
-  includes_unsolvable: Bool,
+  scope: Scope,
   kind: DraftKind,
 ) {
   var rng = random.new(seed)
   sample = draft_sample(seed, kind)
   settings = Settings {
     metric,
-    includes_unsolvable,
+    scope,
     family_limit: 1 + rng.below([30, 400][rng.below(2)]),
     survey_limit: 1 + rng.below([200, 4000][rng.below(2)]),
     families_kept: 1 + rng.below(3),

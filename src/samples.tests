@@ -16,7 +16,7 @@ import ./survey { Settings }
 // No small sample reaches these limits.
 pub const roomy = Settings {
   metric: :moves,
-  includes_unsolvable: false,
+  scope: :solvable,
   family_limit: 100_000,
   survey_limit: 1_000_000,
   families_kept: 1000,
@@ -60,14 +60,14 @@ pub fn packings_of(
 
 pub fn drawn_family(puzzle: Puzzle, pace: Pace = Pace {}) -> Family {
   var atlas = Atlas.new(puzzle, pace)
-  :finished(family) = map_family(edit atlas, puzzle.drawn, 1_000_000, false, (_, _) => true)
+  :finished(family) = map_family(edit atlas, puzzle.drawn, 1_000_000, :solvable, (_, _) => true)
     else panic("the sample is too large")
   family
 }
 
 pub fn drawn_members(puzzle: Puzzle, pace: Pace = Pace {}) -> List<Arrangement> {
   var atlas = Atlas.new(puzzle, pace), members = List<Arrangement>()
-  _ = map_family(edit atlas, puzzle.drawn, 1_000_000, true, (found, _) => {
+  _ = map_family(edit atlas, puzzle.drawn, 1_000_000, :every_family, (found, _) => {
     members.extend(found)
     true
   })

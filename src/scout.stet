@@ -14,6 +14,7 @@ import ./moves { check_legal }
 import ./probing { is_passed, is_power_of_two, next_slot }
 import ./puzzle { Puzzle }
 import ./rules { is_closed, is_family, meets_goal }
+import ./scope { Scope }
 import ./seed_catalog { SeedCatalog }
 import ./slider { Node, Scratch, Slider }
 import ./trail as trails { Trail }
@@ -24,7 +25,7 @@ const slots_per_member = 4
 const max_numbered_singly = 8
 
 // What a scout reads. It gives up on a family of more than `max_size`.
-pub data Terrain { atlas: Atlas, seeds: read SeedCatalog, seeds_are_all: Bool, max_size: Size }
+pub data Terrain { atlas: Atlas, seeds: read SeedCatalog, scope: Scope, max_size: Size }
 
 // No member is more than `max_par` from the goal.
 pub data SmallFamily { size: u32, solved_count: u32, max_par: u32 }
@@ -324,7 +325,7 @@ inline fn Scout.log_seeds(
   puzzle = terrain.atlas.puzzle
   if @later_seeds.size < @members.size - from { @later_seeds.grow_to(@members.size - from, seed) }
   for member in @members[from..] {
-    if not terrain.seeds_are_all and not puzzle.is_solved(member) { continue }
+    if not terrain.scope.is_seed(puzzle, member) { continue }
     turned = terrain.seeds.view.turn(member)
     is_earlier = turned.comes_before(puzzle.bits, seed)
     has_earlier |= is_earlier

@@ -5,8 +5,8 @@ import ./samples { klotski, small_pace, small_sample }
 // The survey's tests compare what scouts find with the plain survey. They never get this far.
 test "a scout whose serial numbers run out starts them again" {
   puzzle = klotski()
-  seeds = SeedCatalog.of(puzzle, false, 1_000_000, Pace {}) else panic("it's small")
-  terrain = Terrain { atlas: Atlas.new(puzzle), seeds, seeds_are_all: false, max_size: 30_000 }
+  seeds = SeedCatalog.of(puzzle, :solvable, 1_000_000, Pace {}) else panic("it's small")
+  terrain = Terrain { atlas: Atlas.new(puzzle), seeds, scope: :solvable, max_size: 30_000 }
 
   // A search only finishes from its family's first seed.
   numbers = samples.drawn_family(puzzle).solved.map(position => seeds.catalog.number_of(position))
@@ -24,12 +24,12 @@ test "a scout whose serial numbers run out starts them again" {
 // A family whose bound is too low could be passed over, though it's the hardest.
 test "no member of a finished family is farther from the goal than its bound" (
   seed: u64,
-  seeds_are_all: Bool,
+  scope: Scope,
 ) {
   puzzle = small_sample(seed).puzzle()
-  seeds = SeedCatalog.of(puzzle, seeds_are_all, 1_000_000, Pace {}) else panic("it's small")
+  seeds = SeedCatalog.of(puzzle, scope, 1_000_000, Pace {}) else panic("it's small")
   atlas = Atlas.new(puzzle, small_pace(seed))
-  terrain = Terrain { atlas, seeds, seeds_are_all, max_size: 1000 }
+  terrain = Terrain { atlas, seeds, scope, max_size: 1000 }
   met = Marks.new(seeds.catalog.size, 1)
   var scout = Scout.new()
   for number in 0..seeds.catalog.size {

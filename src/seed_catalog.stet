@@ -5,7 +5,8 @@ import ./catalog { Catalog }
 import ./effort { easier_orientation }
 import ./orientation { Orientation }
 import ./pace { Pace }
-import ./puzzle { Block, Puzzle }
+import ./puzzle { Puzzle }
+import ./scope { Scope }
 import ./view { View }
 
 // A survey that will soon be cut short isn't worth a large catalog.
@@ -32,7 +33,7 @@ pub data SeedCatalog { view: View, catalog: Catalog }
 // Returns none if it would be too large.
 pub fn SeedCatalog.of(
   puzzle: Puzzle,
-  seeds_are_all: Bool,
+  scope: Scope,
   survey_limit: Size,
   pace: Pace,
 ) -> SeedCatalog? {
@@ -41,18 +42,13 @@ pub fn SeedCatalog.of(
   var orientation = Orientation.as_drawn, reviews_made: Size = 0
   loop {
     view = View.new(puzzle, orientation)
-    made = Catalog.of(view.puzzle, fixed_blocks(view.puzzle, seeds_are_all), (rests, seeds) => {
+    made = Catalog.of(view.puzzle, scope.fixed_blocks(view.puzzle), (rests, seeds) => {
       while Review.all.get(reviews_made) is some(review)
           and rests > min(review.delay * pace.easy_rests + seeds / seeds_per_rest, max_rests) {
         reviews_made += 1
         sample_size = max(rests / rests_per_sample, pace.min_sample_size)
-        orientation = easier_orientation(
-          puzzle,
-          not seeds_are_all,
-          orientation,
-          review.min_gain,
-          sample_size,
-        ) else continue
+        orientation =
+          easier_orientation(puzzle, scope, orientation, review.min_gain, sample_size) else continue
         return false
       }
 
@@ -62,9 +58,4 @@ pub fn SeedCatalog.of(
     if made is some(catalog) { return SeedCatalog { view, catalog } }
     if orientation == view.orientation { return none }
   }
-}
-
-// Returns the blocks that every seed has.
-pub fn fixed_blocks(puzzle: Puzzle, seeds_are_all: Bool) -> [Block] {
-  if seeds_are_all { [] } else { puzzle.goal[..] }
 }

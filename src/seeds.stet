@@ -1,5 +1,4 @@
-// The seeds are the arrangements that a search may begin from: the solved positions, or every
-// arrangement if unsolvable families are wanted too. This remembers which ones a search has met.
+// Remembers which seeds a search has met. scope.stet says what the seeds are.
 import parallel
 import ./arrangement { Arrangement }
 import ./catalog { Abacus }

@@ -13,8 +13,9 @@ import ./pace { Pace }
 import ./packings { TooManyDeadEnds, each_packing }
 import ./puzzle { Puzzle }
 import ./rules { Group, has_par, is_family, is_over_limit, is_unsolvable, meets_goal }
+import ./scope { Scope }
 import ./scout { Journal, Outlook, Scout, Terrain, scout_stretch }
-import ./seed_catalog { SeedCatalog, fixed_blocks }
+import ./seed_catalog { SeedCatalog }
 import ./seeds { SeedsMet }
 import ./solution { Move, is_solution, path_of, positions_of, solve }
 
@@ -24,7 +25,7 @@ pub type Count = Int where it >= 1
 
 pub data Settings {
   metric: Metric,
-  includes_unsolvable: Bool,
+  scope: Scope,
   family_limit: Limit,
   survey_limit: Limit,
   families_kept: Count,
@@ -128,8 +129,8 @@ pub fn run_survey(puzzle: Puzzle, settings: Settings, pace: Pace = Pace {}) -> S
   claim result.is_true(puzzle, settings)
     and result.drawn.is_true(puzzle, settings.metric, puzzle.drawn)
 
-  catalog = SeedCatalog.of(puzzle, settings.includes_unsolvable, settings.survey_limit, pace)
-    .map(made => Frozen.of(made))
+  catalog =
+    SeedCatalog.of(puzzle, settings.scope, settings.survey_limit, pace).map(made => Frozen.of(made))
   var survey = Survey {}
   var progress = Progress { atlas: Atlas.new(puzzle, pace), seeds_met: SeedsMet.new(catalog) }
   survey.drawn = survey.explore(settings, puzzle.drawn, edit progress)
@@ -137,7 +138,7 @@ pub fn run_survey(puzzle: Puzzle, settings: Settings, pace: Pace = Pace {}) -> S
     if catalog is some(seeds) {
       survey.sweep(settings, seeds, edit progress)
     } else {
-      fixed = fixed_blocks(puzzle, settings.includes_unsolvable)
+      fixed = settings.scope.fixed_blocks(puzzle)
       each_packing(puzzle, fixed, settings.survey_limit, seed => {
         if progress.seeds_met.has(seed) { return }
         progress.check_limit(settings)
@@ -210,16 +211,10 @@ fn Progress.map_unmet_family(edit self, settings: Settings, member: Arrangement)
 
   claim if result is :too_large { is_over_limit(@atlas.puzzle, member, settings.family_limit) }
 
-  map_family(
-    edit @atlas,
-    member,
-    settings.family_limit,
-    settings.includes_unsolvable,
-    (seeds, found_count) => {
-      @looked_at += found_count
-      @seeds_met.add_all(seeds)
-    },
-  )
+  map_family(edit @atlas, member, settings.family_limit, settings.scope, (seeds, found_count) => {
+    @looked_at += found_count
+    @seeds_met.add_all(seeds)
+  })
 }
 
 fn Survey.count_finished(edit self, _settings: Settings, size: Size, can_be_solved: Bool) {

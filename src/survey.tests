@@ -13,7 +13,7 @@ fn tally_of(families: [List<Position>]) -> Tally {
 test "Klotski's blocks have 898 families" {
   survey = run_survey(klotski(), Settings {
     ..roomy,
-    includes_unsolvable: true,
+    scope: :every_family,
     families_kept: 2,
     starts_kept: 1,
   })
@@ -74,21 +74,21 @@ test "a goal that the blocks can't be packed around has no families" {
 test "the survey is the model's, under any limit" (
   seed: u64,
   metric: Metric,
-  includes_unsolvable: Bool,
+  scope: Scope,
   limit: u8?,
 ) {
   sample = small_sample(seed)
   puzzle = sample.puzzle()
   model = sample.model()
   family_limit = if limit is some(n) { 1 + Int(n) % 60 } else { roomy.family_limit }
-  survey = run_survey(puzzle, Settings { ..roomy, metric, includes_unsolvable, family_limit })
+  survey = run_survey(puzzle, Settings { ..roomy, metric, scope, family_limit })
 
   var solvable = List<List<Position>>()
   var unsolvable = List<List<Position>>()
   var too_large = List<List<Position>>()
   for family in model.families() {
     can_be_solved = family.any(position => model.is_solved(position))
-    if not (can_be_solved or includes_unsolvable or family.has(model.drawn)) { continue }
+    if not (can_be_solved or scope == :every_family or family.has(model.drawn)) { continue }
     edit group = if family.size > family_limit {
       too_large
     } else if can_be_solved {
@@ -151,14 +151,14 @@ test "keeping fewer families and starts keeps the first of them" (seed: u64) {
 test "the survey is the plain one, wherever the limits fall" (
   seed: u64,
   metric: Metric,
-  includes_unsolvable: Bool,
+  scope: Scope,
 ) {
   var rng = random.new(seed)
   puzzle = small_sample(seed).puzzle()
   for _ in 0..8 {
     settings = Settings {
       metric,
-      includes_unsolvable,
+      scope,
       family_limit: 1 + rng.below([8, 40, 400][rng.below(3)]),
       survey_limit: 1 + rng.below([40, 400, 4000][rng.below(3)]),
       families_kept: 1 + rng.below(4),
@@ -173,14 +173,14 @@ test "the survey is the plain one, wherever the limits fall" (
 
 test "the survey is the plain one in a tray with many families and long rounds" (
   seed: u64,
-  includes_unsolvable: Bool,
+  scope: Scope,
 ) {
   var rng = random.new(seed)
   (width, height) = [(5, 4), (4, 5), (5, 5)][rng.below(3)]
   puzzle = random_sample(edit rng, width, height, 4 + rng.below(3), 16).puzzle()
   settings = Settings {
     ..roomy,
-    includes_unsolvable,
+    scope,
     family_limit: 1 + rng.below(600),
     survey_limit: 1 + rng.below(3000),
     families_kept: 2,
@@ -196,13 +196,13 @@ test "the survey is the plain one when the fields are narrow" (
   seed: u64,
   bits: NarrowBits,
   metric: Metric,
-  includes_unsolvable: Bool,
+  scope: Scope,
 ) {
   var rng = random.new(seed)
   puzzle = crowded_sample(seed, bits).puzzle()
   settings = Settings {
     metric,
-    includes_unsolvable,
+    scope,
     family_limit: 1 + rng.below(600),
     survey_limit: 1 + rng.below(2000),
     families_kept: 2,
@@ -221,7 +221,7 @@ test "a tray has the same families when it's turned, or when all are mapped" (se
   (width, height) = [(4, 4), (5, 3), (4, 5)][rng.below(3)]
   sample = random_sample(edit rng, width, height, 2 + rng.below(3), 16)
   settings = Settings { ..roomy, survey_limit: 20_000, families_kept: 2, starts_kept: 1 }
-  all = run_survey(sample.puzzle(), Settings { ..settings, includes_unsolvable: true })
+  all = run_survey(sample.puzzle(), Settings { ..settings, scope: :every_family })
   if all.was_cut_short or all.solvable.arrangements > 20_000 { return }
 
   var count = 0
@@ -261,14 +261,14 @@ test "a jigsaw that's quick one way up is finished every way up, with the same f
 test "seeds that are laid out another way up miss no family, unless the survey says so" (
   seed: u64,
   metric: Metric,
-  includes_unsolvable: Bool,
+  scope: Scope,
 ) {
   var rng = random.new(seed)
-  settings = Settings { ..roomy, metric, includes_unsolvable, starts_kept: 1 }
+  settings = Settings { ..roomy, metric, scope, starts_kept: 1 }
   loop {
     puzzle = random_sample(edit rng, 7, 3, 2 + rng.below(2), 16, [1, 2, 3, 3, 4]).puzzle()
     pace = Pace { ..small_pace(u64(rng.below(1 << 32))), max_seed_rests: 10_000, easy_rests: 0 }
-    seeds = SeedCatalog.of(puzzle, includes_unsolvable, roomy.survey_limit, pace) else continue
+    seeds = SeedCatalog.of(puzzle, scope, roomy.survey_limit, pace) else continue
     if seeds.view.orientation == :as_drawn or not (10 <= seeds.catalog.size <= 1000) { continue }
 
     whole = run_survey(puzzle, settings, Pace { max_seed_rests: 0 })

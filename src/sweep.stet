@@ -10,7 +10,7 @@ fn Survey.sweep(edit self, settings: Settings, seeds: SeedCatalog, edit progress
   terrain = Terrain {
     atlas: progress.atlas,
     seeds,
-    seeds_are_all: settings.includes_unsolvable,
+    scope: settings.scope,
     max_size: min(settings.family_limit, pace.max_scouted),
   }
 
