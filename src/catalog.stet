@@ -86,16 +86,17 @@ pub spec fn Catalog.fixes_nothing(self, block_count: Int) -> Bool {
 
 // Returns none if there are too many packings to number, or if `should_continue` returns false.
 // That's asked after each Rest, and is told how many Rests and how many packings have been counted.
-pub fn Catalog.of(
+// If it fails, so does this.
+pub fn Catalog.of<E>(
   puzzle: Puzzle,
   fixed: [Block],
-  should_continue: fn(Size, Size) -> Bool,
+  should_continue: fn(Size, Size) -> Bool fails E,
 ) -> Catalog? {
-  claim if fixed.is_empty() and result is some(catalog) { catalog.is_exact(puzzle) }
+  claim if succeeds and fixed.is_empty() and result is some(catalog) { catalog.is_exact(puzzle) }
 
   var counter = Counter {}
   rest = Rest.around(puzzle, fixed)
-  whole = counter.count(puzzle, rest, should_continue) catch _ { return none }
+  whole = counter.count(puzzle, rest, should_continue) catch TooLarge(_) { return none }
   Counter { choices, .. } = take counter
   shape_bits = u64(puzzle.shapes.size - 1).bit_width()
   var linker = Linker { shape_bits, rows: List.filled(choices.size, u32(0)) }
@@ -376,11 +377,11 @@ type Counter {
   packings_passed: Size = 0,
 }
 
-fn Counter.count(
+fn Counter.count<E>(
   edit self,
   puzzle: Puzzle,
   rest: Rest,
-  should_continue: fn(Size, Size) -> Bool,
+  should_continue: fn(Size, Size) -> Bool fails E,
 ) -> Finishes {
   proved require @is_sound(puzzle)
   claim if succeeds {
@@ -408,12 +409,12 @@ fn Counter.count(
 
 // Counts the ways that leave the first cell empty, or put `first_shape` or a later one there. A
 // choice is only made once those that it leads to have been, so it never has to be changed.
-fn Counter.count_choices(
+fn Counter.count_choices<E>(
   edit self,
   puzzle: Puzzle,
   rest: Rest,
   first_shape: Size,
-  should_continue: fn(Size, Size) -> Bool,
+  should_continue: fn(Size, Size) -> Bool fails E,
 ) -> Finishes {
   proved require @is_sound(puzzle), not rest.is_done(), first_shape <= puzzle.shapes.size
   claim if succeeds {

@@ -30,6 +30,8 @@ table Review | delay: Int | min_gain: F64 {
 // The catalog's arrangements are those of the view's puzzle.
 pub data SeedCatalog { view: View, catalog: Catalog }
 
+type BeginAgain { orientation: Orientation }
+
 // Returns none if it would be too large.
 pub fn SeedCatalog.of(
   puzzle: Puzzle,
@@ -38,24 +40,48 @@ pub fn SeedCatalog.of(
   pace: Pace,
 ) -> SeedCatalog? {
   max_rests = min(min_rests + survey_limit / arrangements_per_rest, pace.max_seed_rests)
-
-  var orientation = Orientation.as_drawn, reviews_made: Size = 0
+  var reviewer = Reviewer { puzzle, scope, pace, max_rests }, orientation = Orientation.as_drawn
   loop {
     view = View.new(puzzle, orientation)
     made = Catalog.of(view.puzzle, scope.fixed_blocks(view.puzzle), (rests, seeds) => {
-      while Review.all.get(reviews_made) is some(review)
-          and rests > min(review.delay * pace.easy_rests + seeds / seeds_per_rest, max_rests) {
-        reviews_made += 1
-        sample_size = max(rests / rests_per_sample, pace.min_sample_size)
-        orientation =
-          easier_orientation(puzzle, scope, orientation, review.min_gain, sample_size) else continue
-        return false
+      if reviewer.easier_way(view.orientation, rests, seeds) is some(easier) {
+        fail BeginAgain { orientation: easier }
       }
 
       rests <= max_rests
-    })
+    }) catch BeginAgain(again) {
+      orientation = again.orientation
+      continue
+    }
 
-    if made is some(catalog) { return SeedCatalog { view, catalog } }
-    if orientation == view.orientation { return none }
+    return SeedCatalog { view, catalog: try made }
   }
+}
+
+// Each review is made just once, even if the catalog is begun again.
+type Reviewer {
+  puzzle: read Puzzle,
+  scope: Scope,
+  pace: Pace,
+  max_rests: Size,
+  reviews_made: Size = 0,
+}
+
+// Makes the reviews that are due after so many Rests and seeds, until one finds an easier way up.
+// All of them are due before the catalog is given up.
+inline fn Reviewer.easier_way(
+  edit self,
+  current: Orientation,
+  rests: Size,
+  seeds: Size,
+) -> Orientation? {
+  while Review.all.get(@reviews_made) is some(review)
+      and rests > min(review.delay * @pace.easy_rests + seeds / seeds_per_rest, @max_rests) {
+    @reviews_made += 1
+    sample_size = max(rests / rests_per_sample, @pace.min_sample_size)
+    easier = easier_orientation(@puzzle, @scope, current, review.min_gain, sample_size)
+    if easier is not none { return easier }
+  }
+
+  none
 }
