@@ -43,7 +43,7 @@ pub fn plain_survey(puzzle: Puzzle, settings: Settings, pace: Pace) -> Survey {
 
   // It only asks which way up the seeds are laid out, and whether dead ends count.
   catalog = SeedCatalog.of(puzzle, settings.scope, settings.survey_limit, pace)
-  view = View.new(puzzle, catalog?.view.orientation else :as_drawn)
+  view = View.new(puzzle, catalog?.orientation() else :as_drawn)
   dead_end_limit = if catalog is none { settings.survey_limit } else { 1 << 40 }
   fixed = if settings.scope == :every_family { [] } else { view.puzzle.goal[..] }
   each_packing(view.puzzle, fixed, dead_end_limit, turned => {

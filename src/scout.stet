@@ -2,30 +2,28 @@
 //
 // A search stops at the first round that finds a seed that's been met, so it depends on all those
 // before it. But its rounds don't. A scout logs the rounds, up to where the search seems to stop,
-// and the survey replays the log in order against the seeds that really have been met.
+// and the survey replays the log in order against the seeds that really have been met. A `seed`
+// here is always its number in the SeedCatalog.
 part proofs/scout
 
 import ./arrangement { Arrangement }
 import ./atlas { Atlas }
-import ./catalog { Abacus, Bookmark }
 import ./flat_table { golden_factor, prefetch_distance }
 import ./marks { Marks }
 import ./moves { check_legal }
 import ./probing { is_passed, is_power_of_two, next_slot }
 import ./puzzle { Puzzle }
 import ./rules { is_closed, is_family, meets_goal }
-import ./scope { Scope }
-import ./seed_catalog { SeedCatalog }
+import ./seed_catalog { SeedCatalog, SeedCursor }
 import ./slider { Node, Scratch, Slider }
 import ./trail as trails { Trail }
 import ./visited { has_listed, listing_one_more }
 
 const initial_slots = 32_768
 const slots_per_member = 4
-const max_numbered_singly = 8
 
 // What a scout reads. It gives up on a family of more than `max_size`.
-pub data Terrain { atlas: Atlas, seeds: read SeedCatalog, scope: Scope, max_size: Size }
+pub data Terrain { atlas: Atlas, seeds: read SeedCatalog, max_size: Size }
 
 // No member is more than `max_par` from the goal.
 pub data SmallFamily { size: u32, solved_count: u32, max_par: u32 }
@@ -66,11 +64,9 @@ pub type Journal {
 
 pub type Scout {
   pub journal: Journal = Journal {},
-  bookmark: Bookmark = Bookmark.new(),
+  cursor: SeedCursor = SeedCursor.new(),
   scratch: Scratch = Scratch.new(),
-  abacus: Abacus = Abacus.new(),
   neighbors: List<Node> = [],
-  later_seeds: List<Arrangement> = [],
   members: List<Arrangement> = [],
   // The last of the members, which are still to be expanded.
   queue: List<Node> = [],
@@ -142,8 +138,7 @@ inline fn Scout.travel(
     family.counts(terrain.atlas.puzzle, @members)
   }
 
-  turned = terrain.seeds.catalog.arrangement_at(edit @bookmark, seed)
-  position = terrain.seeds.view.turn_back(turned)
+  position = @cursor.move_to(terrain.seeds, seed)
   if not check_legal(terrain.atlas.puzzle, position) {
     panic("a search begins from a legal arrangement")
   }
@@ -170,7 +165,7 @@ inline fn Scout.travel(
 
     (size_before, logged_before) = (@members.size, @journal.numbers.size)
     @run_round(terrain.atlas, position)
-    if @log_seeds(terrain, met, turned, size_before) { trip.ending = :met_seed }
+    if @log_seeds(terrain.seeds, met, size_before) { trip.ending = :met_seed }
     for number in @journal.numbers[logged_before..] {
       if is_expected(number) & (trip.ending is :gave_up) { trip.ending = :expects(number) }
     }
@@ -185,9 +180,9 @@ inline fn Scout.travel(
   @journal.trips.push(trip)
 }
 
-inline fn Scout.begin(edit self, slider: Slider, seed: Arrangement) {
-  proved require rules.is_legal(slider.puzzle, seed)
-  claim @is_searching(slider, seed)
+inline fn Scout.begin(edit self, slider: Slider, position: Arrangement) {
+  proved require rules.is_legal(slider.puzzle, position)
+  claim @is_searching(slider, position)
 
   @first_serial += @members.size
   if @first_serial >= 1 << 31 {
@@ -195,10 +190,10 @@ inline fn Scout.begin(edit self, slider: Slider, seed: Arrangement) {
     @first_serial = 1
   }
 
-  node = slider.node_of(seed)
+  node = slider.node_of(position)
   @slot_count = initial_slots
   @members.clear()
-  @members.push(seed)
+  @members.push(position)
   @queue.clear()
   @queue.push(node)
   @trail = proof_only(first_trail(node))
@@ -206,9 +201,9 @@ inline fn Scout.begin(edit self, slider: Slider, seed: Arrangement) {
   @fill_slots()
 }
 
-inline fn Scout.run_round(edit self, atlas: Atlas, _seed: Arrangement) {
-  proved require @is_searching(atlas.slider, _seed), not @queue.is_empty()
-  claim @is_searching(atlas.slider, _seed)
+inline fn Scout.run_round(edit self, atlas: Atlas, _source: Arrangement) {
+  proved require @is_searching(atlas.slider, _source), not @queue.is_empty()
+  claim @is_searching(atlas.slider, _source)
 
   count = min(@queue.size, atlas.pace.round_size)
   @neighbors.clear()
@@ -217,7 +212,7 @@ inline fn Scout.run_round(edit self, atlas: Atlas, _seed: Arrangement) {
   while (@members.size + @neighbors.size) * slots_per_member > @slot_count { @grow() }
 
   fresh = @add_neighbors()
-  proof going_on(@trail, atlas.slider, _seed, count, @neighbors, fresh, @members, @queue)
+  proof going_on(@trail, atlas.slider, _source, count, @neighbors, fresh, @members, @queue)
   @trail = proof_only(@trail.extended(@trail.expanded + count, 1, @neighbors, fresh))
 }
 
@@ -312,38 +307,19 @@ fn Scout.grow(edit self) {
 }
 
 // Logs the seeds among the members from `from` on. Returns whether any is sure to have been met, as
-// all that come before the trip's own `seed` are. That and `later_seeds` are the catalog's way up.
-inline fn Scout.log_seeds(
-  edit self,
-  terrain: Terrain,
-  met: Marks,
-  seed: Arrangement,
-  from: Size,
-) -> Bool {
-  edit numbers = @journal.numbers
-  var kept = numbers.size, has_earlier = false, later_count: Size = 0
-  puzzle = terrain.atlas.puzzle
-  if @later_seeds.size < @members.size - from { @later_seeds.grow_to(@members.size - from, seed) }
-  for member in @members[from..] {
-    if not terrain.scope.is_seed(puzzle, member) { continue }
-    turned = terrain.seeds.view.turn(member)
-    is_earlier = turned.comes_before(puzzle.bits, seed)
-    has_earlier |= is_earlier
-    @later_seeds[later_count] = turned
-    later_count += Int(not is_earlier)
-  }
+// all that come before the trip's own are.
+inline fn Scout.log_seeds(edit self, seeds: SeedCatalog, met: Marks, from: Size) -> Bool {
+  logged_before = @journal.numbers.size
+  has_earlier = @cursor.number_later_seeds(seeds, @members[from..], edit @journal.numbers)
+  has_met = drop_met(edit @journal.numbers, logged_before, met)
+  has_earlier or has_met
+}
 
-  later_seeds = @later_seeds[..later_count]
-  if later_count <= max_numbered_singly {
-    for later in later_seeds {
-      numbers.push(terrain.seeds.catalog.number_near(@bookmark, later))
-    }
-  } else {
-    terrain.seeds.catalog.number_all(later_seeds, later => later, edit @abacus, edit numbers)
-  }
-
-  first = kept
-  for i in first..numbers.size {
+// Of the numbers from `from` on, takes out those that have been met. Returns whether there were
+// any.
+inline fn drop_met(edit numbers: List<Size>, from: Size, met: Marks) -> Bool {
+  var kept = from
+  for i in from..numbers.size {
     number = numbers[i]
     numbers[kept] = number
     kept += Int(met.get(number) == 0)
@@ -351,7 +327,7 @@ inline fn Scout.log_seeds(
 
   has_met = kept < numbers.size
   numbers.truncate(kept)
-  has_earlier or has_met
+  has_met
 }
 
 // No member is more than `depth` steps from the seed, so none is more than twice that from another.

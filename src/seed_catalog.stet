@@ -1,7 +1,11 @@
 // Numbers the seeds, in the order that they're laid out whichever way up is easiest.
 //
-// Only the numbers come from the turned tray. Every search is made in the tray as it's drawn.
-import ./catalog { Catalog }
+// Only the numbers come from the turned tray. Every arrangement that goes into this module or comes
+// out of it is as the tray is drawn, and in here, any that isn't has `turned` in its name.
+part seed_cursor
+
+import ./arrangement { Arrangement }
+import ./catalog { Abacus, Bookmark, Catalog }
 import ./effort { easier_orientation }
 import ./orientation { Orientation }
 import ./pace { Pace }
@@ -27,8 +31,28 @@ table Review | delay: Int | min_gain: F64 {
   late       | 8          | 1.5
 }
 
-// The catalog's arrangements are those of the view's puzzle.
-pub data SeedCatalog { view: View, catalog: Catalog }
+// `puzzle` is as it's drawn, and `catalog` is of the view's turned one.
+pub type SeedCatalog { puzzle: Puzzle, scope: Scope, view: View, catalog: Catalog }
+
+pub inline fn SeedCatalog.size(self) -> Size { @catalog.size }
+
+// The way up that decides the order of the seeds.
+pub fn SeedCatalog.orientation(self) -> Orientation { @view.orientation }
+
+pub fn SeedCatalog.seed_at(self, number: Size) -> Arrangement {
+  var cursor = SeedCursor.new()
+  cursor.move_to(self, number)
+}
+
+pub inline fn SeedCatalog.number_of(self, seed: Arrangement) -> Size {
+  @catalog.number_of(@view.turn(seed))
+}
+
+pub simd fn SeedCatalog.numbers_of(self, seeds: [Arrangement]) -> List<Size> {
+  var numbers = List<Size>(), abacus = Abacus.new()
+  @catalog.number_all(seeds, seed => @view.turn(seed), edit abacus, edit numbers)
+  numbers
+}
 
 type BeginAgain { orientation: Orientation }
 
@@ -54,7 +78,7 @@ pub fn SeedCatalog.of(
       continue
     }
 
-    return SeedCatalog { view, catalog: try made }
+    return SeedCatalog { puzzle, scope, view, catalog: try made }
   }
 }
 

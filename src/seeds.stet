@@ -1,7 +1,6 @@
 // Remembers which seeds a search has met. scope.stet says what the seeds are.
 import parallel
 import ./arrangement { Arrangement }
-import ./catalog { Abacus }
 import ./flat_table { Table }
 import ./marks { Marks }
 import ./seed_catalog { SeedCatalog }
@@ -12,13 +11,13 @@ pub type SeedsMet = listed(Table) | numbered(Frozen<SeedCatalog>, Marks)
 
 pub fn SeedsMet.new(catalog: Frozen<SeedCatalog>?) -> SeedsMet {
   seeds = catalog else return :listed(Table.new())
-  :numbered(seeds, Marks.new(seeds.catalog.size, 1))
+  :numbered(seeds, Marks.new(seeds.size(), 1))
 }
 
 pub fn SeedsMet.has(self, seed: Arrangement) -> Bool {
   match self {
     :listed(table) => table.has(seed)
-    :numbered(all, marks) => marks.get(all.catalog.number_of(all.view.turn(seed))) != 0
+    :numbered(all, marks) => marks.get(all.number_of(seed)) != 0
   }
 }
 
@@ -31,7 +30,7 @@ pub fn SeedsMet.add_all(edit self, seeds: [Arrangement]) -> Bool {
       table.size() == size_before + seeds.size
     }
     :numbered(all, marks) => {
-      batches = parallel.map(seeds.chunks(batch_size).list(), batch => numbers_of(all, batch))
+      batches = parallel.map(seeds.chunks(batch_size).list(), batch => all.numbers_of(batch))
       var new_count = 0
       for numbers in batches { new_count += marks.add_all(numbers, 1).size }
       new_count == seeds.size
@@ -45,10 +44,4 @@ pub inline fn SeedsMet.marks(self) -> edit Marks {
     :numbered(_, marks) => marks
     :listed(_) => panic("seeds without a catalog have no numbers")
   }
-}
-
-simd fn numbers_of(all: SeedCatalog, seeds: [Arrangement]) -> List<Size> {
-  var numbers = List<Size>(), abacus = Abacus.new()
-  all.catalog.number_all(seeds, seed => all.view.turn(seed), edit abacus, edit numbers)
-  numbers
 }

@@ -5,7 +5,6 @@ import parallel
 import ./arrangement { Arrangement }
 import ./atlas { Atlas }
 import ./bottlenecks { are_bottlenecks, find_bottlenecks }
-import ./catalog { Bookmark }
 import ./distances { Distances, are_hardest, are_within }
 import ./family { Family, Mapping, are_the_solved, map_family }
 import ./moves { Metric }

@@ -269,7 +269,7 @@ test "seeds that are laid out another way up miss no family, unless the survey s
     puzzle = random_sample(edit rng, 7, 3, 2 + rng.below(2), 16, [1, 2, 3, 3, 4]).puzzle()
     pace = Pace { ..small_pace(u64(rng.below(1 << 32))), max_seed_rests: 10_000, easy_rests: 0 }
     seeds = SeedCatalog.of(puzzle, scope, roomy.survey_limit, pace) else continue
-    if seeds.view.orientation == :as_drawn or not (10 <= seeds.catalog.size <= 1000) { continue }
+    if seeds.orientation() == :as_drawn or not (10 <= seeds.size() <= 1000) { continue }
 
     whole = run_survey(puzzle, settings, Pace { max_seed_rests: 0 })
     turned = run_survey(puzzle, settings, pace)

@@ -5,12 +5,11 @@ fn Survey.sweep(edit self, settings: Settings, seeds: SeedCatalog, edit progress
   proved require @is_true(progress.atlas.puzzle, settings)
   claim @is_true(progress.atlas.puzzle, settings)
 
-  end = seeds.catalog.size
+  end = seeds.size()
   pace = progress.atlas.pace
   terrain = Terrain {
     atlas: progress.atlas,
     seeds,
-    scope: settings.scope,
     max_size: min(settings.family_limit, pace.max_scouted),
   }
 
@@ -70,9 +69,7 @@ simd fn Survey.follow(
     }
 
     if @needs_full_search(settings, outlook) {
-      var bookmark = Bookmark.new()
-      turned = terrain.seeds.catalog.arrangement_at(edit bookmark, seed)
-      _ = @explore(settings, terrain.seeds.view.turn_back(turned), edit progress)
+      _ = @explore(settings, terrain.seeds.seed_at(seed), edit progress)
       continue
     }
 
