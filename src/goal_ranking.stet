@@ -1,8 +1,9 @@
 // Surveys a puzzle under each of several goals, and keeps the hardest goals.
 import ./arrangement { Arrangement }
 import ./grid { Cell, each_cell }
-import ./mirrors { Flip, are_mirrors, are_unmirrored, stand_for, symmetries, without_mirrors }
+import ./mirrors { are_mirrors, are_unmirrored, stand_for, symmetries, without_mirrors }
 import ./moves { Metric }
+import ./orientation { Flip }
 import ./puzzle { Block, Puzzle }
 import ./rules { has_par }
 import ./survey { Count, Settings, Survey, run_survey }

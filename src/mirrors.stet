@@ -1,36 +1,9 @@
 // Finds the goals that are the same puzzle seen in a mirror.
 part proofs/mirrors
 
-import ./grid { Cell, Cells, Grid, cells_where, first, has, only, same_cells }
+import ./grid { Cells, Grid, first }
+import ./orientation { Flip, all_flips, reflection }
 import ./puzzle { Block, Puzzle, Shape }
-
-pub table Flip  | reverses_rows: Bool | reverses_columns: Bool {
-  left_to_right | false               | true
-  top_to_bottom | true                | false
-  both          | true                | true
-}
-
-// Says that the flip exchanges these two cells of the grid.
-pub spec fn are_opposite(grid: Grid, flip: Flip, a: Int, b: Int) -> Bool {
-  (row, column) = (a / grid.width, a % grid.width)
-  0 <= a < grid.width * grid.height
-    and 0 <= b < grid.width * grid.height
-    and b / grid.width == (if flip.reverses_rows { grid.height - 1 - row } else { row })
-    and b % grid.width == (if flip.reverses_columns { grid.width - 1 - column } else { column })
-}
-
-pub spec fn reflection(grid: Grid, flip: Flip, cells: Cells) -> Cells {
-  opaque
-
-  claim every cell in 0..64 {
-    has(result, cell)
-      == any other in 0..64 { has(cells, other) and are_opposite(grid, flip, other, cell) }
-  }
-
-  cells_where(cell => any other in 0..64 {
-    has(cells, other) and are_opposite(grid, flip, other, cell)
-  })
-}
 
 pub spec fn cells_under(puzzle: Puzzle, block: Block) -> Cells {
   if block.shape >= puzzle.shapes.size { return 0 }
@@ -85,7 +58,7 @@ fn mirrors_any(puzzle: Puzzle, flips: [Flip], added: Block, others: [Block]) -> 
   claim result == any other in others { are_mirrors(puzzle, flips, added, other) }
 
   for flip in flips {
-    image = flipped(puzzle.grid, flip, cells_of(puzzle, added))
+    image = flip.turn_cells(puzzle.grid, cells_of(puzzle, added))
     if others.any(other => cells_of(puzzle, other) == image) { return true }
   }
 
@@ -93,55 +66,24 @@ fn mirrors_any(puzzle: Puzzle, flips: [Flip], added: Block, others: [Block]) -> 
 }
 
 pub fn symmetries(puzzle: Puzzle) -> List<Flip> {
-  Flip.all.filter(flip => is_symmetry(puzzle, flip))
+  all_flips.filter(flip => is_symmetry(puzzle, flip))
 }
 
 // Says that the flip leaves the walls, the set of blocks and the drawn goal as they were. Blocks
 // can't be turned over, so an L with no mirror image makes another puzzle of a flipped goal.
 fn is_symmetry(puzzle: Puzzle, flip: Flip) -> Bool {
-  flipped(puzzle.grid, flip, puzzle.floor) == puzzle.floor
+  flip.turn_cells(puzzle.grid, puzzle.floor) == puzzle.floor
     and puzzle.shapes.all(shape => has_counterpart(puzzle, flip, shape))
     and puzzle.goal.all(block => {
-      image = flipped(puzzle.grid, flip, cells_of(puzzle, block))
+      image = flip.turn_cells(puzzle.grid, cells_of(puzzle, block))
       puzzle.goal.any(other => cells_of(puzzle, other) == image)
     })
 }
 
 // Says that as many blocks have this shape as its mirror image, which may be the same shape.
 fn has_counterpart(puzzle: Puzzle, flip: Flip, shape: Shape) -> Bool {
-  image = flipped(puzzle.grid, flip, shape.outline.cells << first(shape.homes))
+  image = flip.turn_cells(puzzle.grid, shape.outline.cells << first(shape.homes))
   puzzle.shape_with(image)?.labels.size == shape.labels.size
 }
 
 fn cells_of(puzzle: Puzzle, block: Block) -> Cells { puzzle.cells_of(block.anchor, block.shape) }
-
-fn flipped(grid: Grid, flip: Flip, cells: Cells) -> Cells {
-  require grid.width * grid.height <= 64
-  require every cell in grid.width * grid.height..64 { not has(cells, cell) }
-  claim result == reflection(grid, flip, cells) and reflection(grid, flip, result) == cells
-
-  var image: Cells = 0
-  for cell in 0..grid.width * grid.height {
-    invariant every target in 0..64 {
-      has(image, target) == any other in 0..cell {
-        has(cells, other) and are_opposite(grid, flip, other, target)
-      }
-    }
-
-    if has(cells, cell) { image |= only(opposite(grid, flip, cell)) }
-  }
-
-  proof same_cells(image, reflection(grid, flip, cells))
-  proof flipping_twice(grid, flip, cells)
-  image
-}
-
-fn opposite(grid: Grid, flip: Flip, cell: Cell) -> Cell {
-  require cell < grid.width * grid.height
-  claim every other in 0..64 { are_opposite(grid, flip, cell, other) == (other == result) }
-
-  var row = cell / grid.width, column = cell % grid.width
-  if flip.reverses_rows { row = grid.height - 1 - row }
-  if flip.reverses_columns { column = grid.width - 1 - column }
-  row * grid.width + column
-}

@@ -15,17 +15,11 @@ fn goals_kept(sample: Sample, labels: [u8]? = none) -> List<Text> {
     .map(added => goal_drawing(puzzle.with_goal_block(added)))
 }
 
-test "a flip reaches the far corner of the largest trays" {
-  expect Flip.all.map(flip => flipped(Grid.new(8, 8), flip, 1)) == [only(7), only(56), only(63)]
-  expect Flip.all.map(flip => flipped(Grid.new(64, 1), flip, 1)) == [only(63), 1, only(63)]
-  expect Flip.all.map(flip => flipped(Grid.new(1, 64), flip, 1)) == [1, only(63), only(63)]
-}
-
 test "the walls may allow all the flips, one or none, wherever the blocks are drawn" {
-  expect symmetries_of("AAB ...") == [:left_to_right, :top_to_bottom, :both]
+  expect symmetries_of("AAB ...") == [:left_to_right, :top_to_bottom, :half_turn]
   expect symmetries_of("AAB. #..#") == [:left_to_right]
   expect symmetries_of("A# AB .. .#") == [:top_to_bottom]
-  expect symmetries_of("#AAB ...#") == [:both]
+  expect symmetries_of("#AAB ...#") == [:half_turn]
   expect symmetries_of("AAB ..#").is_empty()
 }
 
@@ -38,7 +32,7 @@ test "each shape needs as many blocks as its mirror image has" {
   expect symmetries_of("AABB A..B ....") == [:left_to_right]
   expect symmetries_of("AABB A..B CC.. C...").is_empty()
   expect symmetries_of("AAA. .A.. ....") == [:left_to_right]
-  expect symmetries_of(".AA. AA.. ....") == [:both]
+  expect symmetries_of(".AA. AA.. ....") == [:half_turn]
 }
 
 test "the drawn goal is compared by shape and place, and not by label" {
