@@ -1,0 +1,65 @@
+// Finds arrangements by number, and numbers those that are near the last one found.
+part of catalog
+
+// Remembers the way to the last arrangement that was found, so a near one is quick.
+pub type Bookmark {
+  path: List<Turn> = [],
+  // This leaves out the fixed blocks.
+  last: Arrangement = Arrangement {},
+}
+
+// `placed` is what lay in the tray before this choice, whose first packing has number `start`.
+// `link` is where those blocks lead.
+data Turn { choice: ChoiceId, start: Size, placed: Arrangement, link: u64 }
+
+pub fn Bookmark.new() -> Bookmark { Bookmark {} }
+
+pub inline fn Catalog.arrangement_at(self, edit bookmark: Bookmark, number: Size) -> Arrangement {
+  require number < @size
+
+  var turn = Turn { choice: @first_choice, start: 0, placed: @fixed, link: @first_row }
+  while bookmark.path.pop() is some(last) {
+    earlier = bookmark.path.last() else break
+    if last.start <= number < earlier.start + @choices[earlier.choice].count {
+      turn = last
+      break
+    }
+  }
+
+  while turn.choice != no_choice {
+    choice = @choices[turn.choice]
+    if number < turn.start + choice.count {
+      bookmark.path.push(turn)
+      turn.placed = turn.placed.with_block(@bits, choice.anchor, choice.shape)
+      turn.link = follow(@links, turn.link, column_of(@shape_bits, choice.anchor, choice.shape))
+      turn.choice = choice.then
+    } else {
+      turn.start += choice.count
+      turn.choice = choice.otherwise
+    }
+  }
+
+  bookmark.last = @without_fixed(turn.placed)
+  turn.placed
+}
+
+// The same as `number_of`, but it skips the blocks that are as they were in the bookmark's last
+// arrangement.
+pub inline fn Catalog.number_near(self, bookmark: Bookmark, position: Arrangement) -> Size {
+  others = @without_fixed(position)
+  moved = others.anchors ^ bookmark.last.anchors
+  same_cells = (moved -% 1) & ~moved
+  same_count = (others.anchors & same_cells).count_ones()
+  same_bits = same_count * @bits
+  if same_count >= bookmark.path.size
+      or (others.shape_fields ^ bookmark.last.shape_fields).trailing_zeros() < same_bits {
+    return @number_from(@first_row, others)
+  }
+
+  rest = Arrangement {
+    anchors: others.anchors & ~same_cells,
+    shape_fields: others.shape_fields >> same_bits,
+  }
+
+  @number_from(bookmark.path[same_count].link, rest)
+}
