@@ -32,8 +32,10 @@ pub fn Atlas.catalog_for(edit self, size: Size) -> Frozen<Catalog>? {
 
   if size < @pace.catalog_threshold { return none }
   rests = @pace.catalog_threshold * first_rests_per_arrangement + size
-  if @catalog is none and @rests_tried < @pace.max_rests and rests >= retry_factor * @rests_tried {
-    @rests_tried = min(rests, @pace.max_rests)
+  if @catalog is none
+      and @rests_tried < @pace.max_atlas_rests
+      and rests >= retry_factor * @rests_tried {
+    @rests_tried = min(rests, @pace.max_atlas_rests)
     if Catalog.of(@puzzle, [], (counted, _) => counted <= @rests_tried) is some(made) {
       @catalog = Frozen.of(made)
     }

@@ -3,44 +3,44 @@ part of catalog
 
 // Remembers the way to the last arrangement that was found, so a near one is quick.
 pub type Bookmark {
-  path: List<Turn> = [],
+  path: List<Fork> = [],
   // This leaves out the fixed blocks.
   last: Arrangement = Arrangement {},
 }
 
 // `placed` is what lay in the tray before this choice, whose first packing has number `start`.
 // `link` is where those blocks lead.
-data Turn { choice: ChoiceId, start: Size, placed: Arrangement, link: u64 }
+data Fork { choice: ChoiceId, start: Size, placed: Arrangement, link: u64 }
 
 pub fn Bookmark.new() -> Bookmark { Bookmark {} }
 
 pub inline fn Catalog.arrangement_at(self, edit bookmark: Bookmark, number: Size) -> Arrangement {
   require number < @size
 
-  var turn = Turn { choice: @first_choice, start: 0, placed: @fixed, link: @first_row }
+  var fork = Fork { choice: @first_choice, start: 0, placed: @fixed, link: @first_row }
   while bookmark.path.pop() is some(last) {
     earlier = bookmark.path.last() else break
     if last.start <= number < earlier.start + @choices[earlier.choice].count {
-      turn = last
+      fork = last
       break
     }
   }
 
-  while turn.choice != no_choice {
-    choice = @choices[turn.choice]
-    if number < turn.start + choice.count {
-      bookmark.path.push(turn)
-      turn.placed = turn.placed.with_block(@bits, choice.anchor, choice.shape)
-      turn.link = follow(@links, turn.link, column_of(@shape_bits, choice.anchor, choice.shape))
-      turn.choice = choice.then
+  while fork.choice != no_choice {
+    choice = @choices[fork.choice]
+    if number < fork.start + choice.count {
+      bookmark.path.push(fork)
+      fork.placed = fork.placed.with_block(@bits, choice.anchor, choice.shape)
+      fork.link = follow(@links, fork.link, column_of(@shape_bits, choice.anchor, choice.shape))
+      fork.choice = choice.then
     } else {
-      turn.start += choice.count
-      turn.choice = choice.otherwise
+      fork.start += choice.count
+      fork.choice = choice.otherwise
     }
   }
 
-  bookmark.last = @without_fixed(turn.placed)
-  turn.placed
+  bookmark.last = @without_fixed(fork.placed)
+  fork.placed
 }
 
 // The same as `number_of`, but it skips the blocks that are as they were in the bookmark's last

@@ -8,14 +8,14 @@ pub const empty: u8 = '.'
 // The message is for the person who wrote the file.
 pub data BadPuzzle { message: Text }
 
-pub data Row { line_number: Int, indent: Str = "", symbols: Str }
+pub data DrawnRow { line_number: Int, indent: Str = "", symbols: Str }
 pub data DrawnBlock { label: u8, cells: Cells }
 
 // The floor is every cell that isn't a wall. The blocks are in reading order.
 pub data Drawing { grid: Grid, floor: Cells, blocks: List<DrawnBlock> }
 
 // `name` says which picture this is, for messages. A frame of walls doesn't count toward the size.
-pub fn Drawing.parse(name: Str, rows: [Row]) -> Drawing {
+pub fn Drawing.parse(name: Str, rows: [DrawnRow]) -> Drawing {
   // Rows that are indented unequally are never read as a drawing.
   claim if succeeds {
     every row in rows { row.indent == rows[0].indent }
@@ -59,7 +59,7 @@ fn Drawing.add(edit self, cell: Cells, symbol: u8) {
 }
 
 // This comes before the other checks, since a tray that's shaped with spaces often fails those too.
-fn check_indents(rows: [Row]) {
+fn check_indents(rows: [DrawnRow]) {
   if rows.first_where(row => row.indent != rows[0].indent) is some(row) {
     fail BadPuzzle {
       message: "line {row.line_number}: this row isn't indented like the first one"
@@ -68,7 +68,7 @@ fn check_indents(rows: [Row]) {
   }
 }
 
-fn check_symbols(rows: [Row]) {
+fn check_symbols(rows: [DrawnRow]) {
   for row in rows {
     if not row.symbols.bytes.all(is_symbol) {
       fail BadPuzzle {
@@ -86,7 +86,7 @@ fn is_symbol(symbol: u8) -> Bool {
   symbol == wall or symbol == empty or symbol.is_letter() or symbol.is_digit()
 }
 
-fn has_floor(row: Row) -> Bool { row.symbols.bytes.any(symbol => symbol != wall) }
+fn has_floor(row: DrawnRow) -> Bool { row.symbols.bytes.any(symbol => symbol != wall) }
 
 fn grid_of_size(name: Str, width: Int, height: Int) -> Grid {
   if Side.of(width) is some(w) and Side.of(height) is some(h) and w * h <= max_cells {

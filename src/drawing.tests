@@ -1,6 +1,6 @@
 fn read_rows(rows: Str) -> Drawing {
-  var numbered = List<Row>()
-  for index, symbols in rows.lines() { numbered.push(Row { line_number: index + 1, symbols }) }
+  var numbered = List<DrawnRow>()
+  for index, symbols in rows.lines() { numbered.push(DrawnRow { line_number: index + 1, symbols }) }
   Drawing.parse("tray", numbered)
 }
 

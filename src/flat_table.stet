@@ -88,9 +88,9 @@ pub fn Table.add_all(edit self, positions: [Arrangement]) {
 
 pub inline fn Table.prefetch(self, position: Arrangement) { prefetch(@slots, position) }
 
-type Search = found(Size) | belongs_at(Size)
+type Lookup = found(Size) | belongs_at(Size)
 
-inline fn Table.search(self, position: Arrangement) -> Search {
+inline fn Table.search(self, position: Arrangement) -> Lookup {
   claim if result is :found(number) { @arrangements.get(number) == position }
   claim if result is :belongs_at(slot) {
     not @arrangements.has(position) and is_opening(@slots, position, slot)

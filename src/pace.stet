@@ -6,10 +6,10 @@ pub data Pace {
   // The most and the fewest arrangements that a core is given to expand at once.
   max_batch_size: Amount = 512,
   min_batch_size: Amount = 96,
-  // A search that finds this many arrangements is worth a catalog of them all.
+  // A search that finds this many arrangements is worth the atlas's catalog of them all.
   catalog_threshold: Amount = 4096,
   // That catalog isn't made if it would need more Rests than this.
-  max_rests: Size = 1_000_000,
+  max_atlas_rests: Size = 1_000_000,
   // The same for the catalog of seeds, which may be made another way up if it needs more than
   // `easy_rests`. Each way is judged by a sample of its Rests. These three decide the order of the
   // seeds, and whether dead ends count, so they can change a report too.

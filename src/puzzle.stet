@@ -1,6 +1,6 @@
 // A puzzle: the tray, the shapes of its blocks, and the goal.
 import ./arrangement { Arrangement, FieldBits, ShapeId }
-import ./drawing { BadPuzzle, Drawing, Row }
+import ./drawing { BadPuzzle, Drawing, DrawnRow }
 import ./orientation { Orientation }
 import ./rules
 import ./grid { Cell, Cells, Grid, each_cell, first, has, max_cells, only }
@@ -127,12 +127,12 @@ pub fn Puzzle.shape_with(self, cells: Cells) -> read Shape? {
   @shapes.first_where(shape => shape.outline == outline)
 }
 
-fn split_sections(text: Str, needs_goal: Bool) -> (List<Row>, List<Row>?) {
-  var tray = List<Row>(), goal = List<Row>(), headings_read = 0
+fn split_sections(text: Str, needs_goal: Bool) -> (List<DrawnRow>, List<DrawnRow>?) {
+  var tray = List<DrawnRow>(), goal = List<DrawnRow>(), headings_read = 0
   for index, raw_line in text.trim_prefix("\u{feff}").lines() {
     (uncommented, _) = raw_line.cut_text("//")
     indent = uncommented.first_bytes(uncommented.size - uncommented.trim_start().size)
-    row = Row { line_number: index + 1, indent, symbols: uncommented.trim() }
+    row = DrawnRow { line_number: index + 1, indent, symbols: uncommented.trim() }
     match (headings_read, row.symbols) {
       (_, "") => {}
       (0, "tray:") | (1, "goal:") => headings_read += 1

@@ -135,7 +135,7 @@ pub fn small_pace(seed: u64) -> Pace {
     max_batch_size: 1 + rng.below(9),
     min_batch_size: 1 + rng.below(4),
     catalog_threshold: 1 + rng.below([2, 30, 300][rng.below(3)]),
-    max_rests: [0, 20, 10_000, 10_000][rng.below(4)],
+    max_atlas_rests: [0, 20, 10_000, 10_000][rng.below(4)],
     max_seed_rests: [0, 20, 10_000, 10_000][rng.below(4)],
     easy_rests: [0, 0, 10, 10_000][rng.below(4)],
     min_sample_size: 1 + rng.below(4),

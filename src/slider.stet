@@ -416,19 +416,27 @@ inline fn Scratch.set_pending(edit self, at: Size, pending: Row) -> u64 {
 
 // Goes through the pending bits of each active node. `passed` has those of the first that it's
 // done.
-data Walk { active: u64, passed: u64 = 0, picks: ProofOnly<List<Pick>> = proof_only([]) }
+data PendingWalk { active: u64, passed: u64 = 0, picks: ProofOnly<List<Pick>> = proof_only([]) }
 
-inline fn Walk.over(active: u64, node_count: Size, _pending: ProofOnly<[u64; group_size]>) -> Walk {
+inline fn PendingWalk.over(
+  active: u64,
+  node_count: Size,
+  _pending: ProofOnly<[u64; group_size]>,
+) -> PendingWalk {
   proved require node_count <= group_size
   proved require every i in 0..node_count { has(active, i) == (_pending[i] != 0) }
   claim result.is_through(_pending, node_count) and result.picks.is_empty()
 
   kept = if node_count < group_size { active & (only(node_count) - 1) } else { active }
-  Walk { active: kept }
+  PendingWalk { active: kept }
 }
 
 // Returns a node's index, and its pending bits from the next one on.
-inline fn Walk.next(edit self, pending: [u64; group_size], _node_count: Size) -> (Cell, u64) {
+inline fn PendingWalk.next(
+  edit self,
+  pending: [u64; group_size],
+  _node_count: Size,
+) -> (Cell, u64) {
   require @active != 0
   proved require @is_through(pending, _node_count)
   claim @is_through(pending, _node_count)

@@ -170,7 +170,8 @@ simd fn Slider.find_movers(self, metric: Metric, nodes: [Node], edit scratch: Sc
 
   room = nodes.size * @block_count
   if scratch.movers.size < room { scratch.movers.grow_to(room, Mover {}) }
-  var walk = Walk.over(active, nodes.size, proof_only(scratch.pending)), mover_count: Size = 0
+  var walk = PendingWalk.over(active, nodes.size, proof_only(scratch.pending))
+  var mover_count: Size = 0
   while walk.active != 0 {
     invariant @lists_movers(metric, nodes, walk.picks, scratch.movers[..mover_count])
 
@@ -251,7 +252,7 @@ inline fn Slider.loose_anchors(self, marked: NodeRow) -> Row {
 }
 
 // Picks a node for each of the next pending blocks, and returns how many.
-inline fn Scratch.pick_blocks(edit self, nodes: [Node], edit walk: Walk) -> Size {
+inline fn Scratch.pick_blocks(edit self, nodes: [Node], edit walk: PendingWalk) -> Size {
   proved require walk.is_through(@pending, nodes.size)
   claim walk.is_through(@pending, nodes.size) and (old walk.picks).is_prefix_of(walk.picks)
   claim walk.picks.size == old walk.picks.size + result and result <= group_size

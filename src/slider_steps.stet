@@ -13,7 +13,7 @@ simd fn Slider.expand_steps(self, nodes: [Node], edit scratch: Scratch, edit out
   claim (old out).is_prefix_of(out) and @is_expansion(:steps, nodes, out[old out.size..])
 
   active = @find_steps(nodes, edit scratch)
-  var walk = Walk.over(active, nodes.size, proof_only(scratch.pending))
+  var walk = PendingWalk.over(active, nodes.size, proof_only(scratch.pending))
   while walk.active != 0 {
     invariant out.size == old out.size + walk.picks.size
       and @are_stepped(nodes, walk.picks, out, old out.size)
@@ -163,7 +163,12 @@ inline fn Slider.lone_directions(
 }
 
 // Picks a node for each of the next steps that are awake, and returns how many.
-inline fn Slider.pick_steps(self, nodes: [Node], edit walk: Walk, edit scratch: Scratch) -> Size {
+inline fn Slider.pick_steps(
+  self,
+  nodes: [Node],
+  edit walk: PendingWalk,
+  edit scratch: Scratch,
+) -> Size {
   proved require walk.is_through(scratch.pending, nodes.size), @block_count <= max_quick_blocks
   proved require every i in 0..nodes.size { @has_steps(scratch, nodes[i], i) }
   claim walk.is_through(scratch.pending, nodes.size) and (old walk.picks).is_prefix_of(walk.picks)

@@ -491,14 +491,14 @@ spec fn are_all_picks(pending: [u64; group_size], count: Int, picks: [Pick]) -> 
   }
 }
 
-spec fn Walk.has_left(self, pending: [u64; group_size], index: Int, bit: Int) -> Bool {
+spec fn PendingWalk.has_left(self, pending: [u64; group_size], index: Int, bit: Int) -> Bool {
   has(@active, index)
     and has(pending[index], bit)
     and not (index == first(@active) and has(@passed, bit))
 }
 
 // Says that each pending bit has been picked, or else is still to come, after all that have been.
-spec fn Walk.is_through(self, pending: [u64; group_size], count: Int) -> Bool {
+spec fn PendingWalk.is_through(self, pending: [u64; group_size], count: Int) -> Bool {
   opaque
 
   claim if result { are_picks(pending, count, @picks) }
@@ -536,7 +536,13 @@ proof fn passing_a_bit(word: u64, passed: u64, left: u64) {
   } by bits
 }
 
-proof fn walking_on(before: Walk, after: Walk, pending: [u64; group_size], count: Int, left: u64) {
+proof fn walking_on(
+  before: PendingWalk,
+  after: PendingWalk,
+  pending: [u64; group_size],
+  count: Int,
+  left: u64,
+) {
   require before.is_through(pending, count), before.active != 0
   require left == pending[first(before.active)] & ~before.passed
   require after.picks
