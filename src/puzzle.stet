@@ -46,7 +46,12 @@ pub type Puzzle {
 // Reads a drawing under the heading `tray:`, and another under `goal:`. Unless it `needs_goal`, the
 // second may have no block, or be left out, with or without its heading.
 pub fn Puzzle.parse(text: Str, needs_goal: Bool = true) -> Puzzle {
-  (tray_rows, goal_rows) = split_sections(text, needs_goal)
+  sections = split_sections(text)
+  if needs_goal and sections.goal is none {
+    fail BadPuzzle { message: "expected the headings tray: and goal:" }
+  }
+
+  tray_rows = sections.tray else fail BadPuzzle { message: "expected the heading tray:" }
   tray = Drawing.parse("tray", tray_rows)
   shapes = group_by_shape(tray)
   bits = arrangement.field_bits_for(tray.blocks.size, shapes.size) else fail BadPuzzle {
@@ -60,7 +65,9 @@ pub fn Puzzle.parse(text: Str, needs_goal: Bool = true) -> Puzzle {
     drawn = drawn.with_block(bits, first(block.cells), shape)
   }
 
-  goal = goal_rows.map(rows => goal_blocks(tray, shapes, Drawing.parse("goal", rows))) else []
+  goal_rows = sections.goal else []
+  is_left_out = goal_rows.is_empty() and not needs_goal
+  goal = if is_left_out { [] } else { goal_blocks(tray, shapes, Drawing.parse("goal", goal_rows)) }
   if needs_goal and goal.is_empty() { fail BadPuzzle { message: "the goal has no block" } }
   Puzzle { grid: tray.grid, floor: tray.floor, shapes, bits, drawn, goal }
 }
@@ -127,28 +134,28 @@ pub fn Puzzle.shape_with(self, cells: Cells) -> read Shape? {
   @shapes.first_where(shape => shape.outline == outline)
 }
 
-fn split_sections(text: Str, needs_goal: Bool) -> (List<DrawnRow>, List<DrawnRow>?) {
-  var tray = List<DrawnRow>(), goal = List<DrawnRow>(), headings_read = 0
+// The rows under each heading, or none if the file doesn't have that heading.
+data Sections { tray: List<DrawnRow>? = none, goal: List<DrawnRow>? = none }
+
+fn split_sections(text: Str) -> Sections {
+  var sections = Sections {}
   for index, raw_line in text.trim_prefix("\u{feff}").lines() {
     (uncommented, _) = raw_line.cut_text("//")
     indent = uncommented.first_bytes(uncommented.size - uncommented.trim_start().size)
     row = DrawnRow { line_number: index + 1, indent, symbols: uncommented.trim() }
-    match (headings_read, row.symbols) {
-      (_, "") => {}
-      (0, "tray:") | (1, "goal:") => headings_read += 1
-      (0, _) => fail BadPuzzle { message: "line {row.line_number}: expected the heading tray:" }
-      (1, _) => tray.push(row)
-      else => goal.push(row)
+    if row.symbols.is_empty() { continue }
+    if edit sections.goal is some(rows) {
+      rows.push(row)
+    } else if edit sections.tray is some(rows) {
+      if row.symbols == "goal:" { sections.goal = List<DrawnRow>() } else { rows.push(row) }
+    } else if row.symbols == "tray:" {
+      sections.tray = List<DrawnRow>()
+    } else {
+      fail BadPuzzle { message: "line {row.line_number}: expected the heading tray:" }
     }
   }
 
-  if headings_read == 2 and (needs_goal or not goal.is_empty()) { return (tray, goal) }
-  if needs_goal {
-    fail BadPuzzle { message: "expected the headings tray: and goal:" }
-  }
-
-  if headings_read == 0 { fail BadPuzzle { message: "expected the heading tray:" } }
-  (tray, none)
+  sections
 }
 
 // Shapes are numbered as they're met in reading order, so the labels have no effect on the search.
