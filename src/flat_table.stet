@@ -1,5 +1,4 @@
-// A set of arrangements that numbers them in the order they're added, so it's also a search's
-// queue.
+// A set of arrangements that numbers them in the order they're added.
 //
 // The arrangements are in one flat list. They're found through 32-bit slots with open addressing. A
 // slot's low bits hold one more than an arrangement's number, and the rest hold part of its hash,

@@ -1,4 +1,5 @@
-// The survey as it was before it was tuned: one search at a time, with Sets and Maps.
+// A plain version of the survey: one search at a time, with Sets and Maps. It takes the seeds the
+// same way up as the program's catalog of them does.
 //
 // The model says what's true of a puzzle. This also fixes what the rules leave open: which starts
 // come first, how ties are ranked, and exactly where each limit takes effect.

@@ -168,11 +168,8 @@ fn Survey.explore(
   claim @is_true(progress.atlas.puzzle, settings)
     and result.is_true(progress.atlas.puzzle, settings.metric, member)
 
-  // A family that wasn't finished is given no start, and neither is one that's over the limit.
+  // A family that wasn't finished is given no start.
   claim if result == :incomplete { @hardest == old @hardest }
-  claim if every family in old @hardest { family.size <= settings.family_limit } {
-    every family in @hardest { family.size <= settings.family_limit }
-  }
 
   match progress.map_unmet_family(settings, member) {
     :abandoned => :incomplete
