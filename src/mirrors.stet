@@ -57,7 +57,9 @@ pub fn without_mirrors(puzzle: Puzzle, additions: [Block]) -> List<Block> {
 fn mirrors_any(puzzle: Puzzle, flips: [Flip], added: Block, others: [Block]) -> Bool {
   claim result == any other in others { are_mirrors(puzzle, flips, added, other) }
 
-  for flip in flips {
+  for done, flip in flips {
+    invariant not any other in others { are_mirrors(puzzle, flips[..done], added, other) }
+
     image = flip.turn_cells(puzzle.grid, cells_of(puzzle, added))
     if others.any(other => cells_of(puzzle, other) == image) { return true }
   }
