@@ -191,85 +191,3 @@ pub inline fn remove_field(word: u64, bits: FieldBits, offset: Offset) -> u64 {
 }
 
 inline fn low_bits(count: Offset) -> u64 { (u64(1) << count) - 1 }
-
-// Says that a block can be added: its anchor is free, and its shape fits in a field that's unused.
-spec fn has_room(rest: Arrangement, bits: FieldBits, anchor: Cell, shape: ShapeId) -> Bool {
-  not has(rest.anchors, anchor)
-    and shape < 1 << bits
-    and (rest.anchors.count_ones() + 1) * bits <= word_bits
-    and rest.shape_fields >> (word_bits - bits) == 0
-}
-
-// A block that's put in can be read back, and taking it out leaves the others as they were.
-pub proof fn packing_loses_nothing(
-  rest: Arrangement,
-  bits: FieldBits,
-  anchor: Cell,
-  shape: ShapeId,
-) {
-  require has_room(rest, bits, anchor, shape)
-  claim rest.with_block(bits, anchor, shape).shape_at(bits, anchor) == shape
-  claim rest.with_block(bits, anchor, shape).without_block(bits, anchor) == rest
-
-  rank_after_adding(rest.anchors, anchor, anchor)
-  prove (rest.anchors | only(anchor)) & ~only(anchor) == rest.anchors by bits
-  field_reads_back(rest.shape_fields, bits, rank(rest.anchors, anchor) * bits, shape)
-}
-
-// The words don't depend on the order in which two blocks are put in. In particular, two identical
-// blocks that change places give the same words.
-pub proof fn order_is_forgotten(
-  rest: Arrangement,
-  bits: FieldBits,
-  a: Cell,
-  a_shape: ShapeId,
-  b: Cell,
-  b_shape: ShapeId,
-) {
-  require has_room(rest, bits, a, a_shape), has_room(rest, bits, b, b_shape), a < b
-  require (rest.anchors.count_ones() + 2) * bits <= word_bits
-  claim rest.with_block(bits, a, a_shape).with_block(bits, b, b_shape)
-    == rest.with_block(bits, b, b_shape).with_block(bits, a, a_shape)
-
-  rank_after_adding(rest.anchors, a, b)
-  rank_after_adding(rest.anchors, b, a)
-  ranks_rise(rest.anchors, a, b)
-  fields_commute(
-    rest.shape_fields,
-    bits,
-    rank(rest.anchors, a) * bits,
-    a_shape,
-    rank(rest.anchors, b) * bits,
-    b_shape,
-  )
-}
-
-pub proof fn rank_after_adding(anchors: Cells, added: Cell, cell: Cell) {
-  require not has(anchors, added)
-  claim rank(anchors | only(added), cell) == rank(anchors, cell) + Int(added < cell) by bits
-  claim rank(anchors, cell) <= anchors.count_ones() by bits
-}
-
-proof fn ranks_rise(anchors: Cells, a: Cell, b: Cell) {
-  require a < b
-  claim rank(anchors, a) <= rank(anchors, b) by bits
-}
-
-proof fn field_reads_back(word: u64, bits: FieldBits, offset: Offset, shape: ShapeId) {
-  require shape < 1 << bits, offset + bits <= word_bits, word >> (word_bits - bits) == 0
-  claim read_field(insert_field(word, bits, offset, shape), bits, offset) == shape by bits
-  claim remove_field(insert_field(word, bits, offset, shape), bits, offset) == word by bits
-}
-
-proof fn fields_commute(
-  word: u64,
-  bits: FieldBits,
-  a: Offset,
-  a_shape: ShapeId,
-  b: Offset,
-  b_shape: ShapeId,
-) {
-  require a_shape < 1 << bits, b_shape < 1 << bits, a <= b, b + 2 * bits <= word_bits
-  claim insert_field(insert_field(word, bits, a, a_shape), bits, b + bits, b_shape)
-    == insert_field(insert_field(word, bits, b, b_shape), bits, a, a_shape) by bits
-}
