@@ -84,20 +84,20 @@ spec fn has_queued(before: [Node], after: [Node], neighbors: [Node], fresh: [u32
 spec fn is_search(
   trail: Trail,
   slider: Slider,
-  seed: Arrangement,
+  source: Arrangement,
   members: [Arrangement],
   queue: [Node],
 ) -> Bool {
   trail.is_sound(slider, :steps)
     and not trail.has_layers
-    and trail.starts_from([seed])
+    and trail.starts_from([source])
     and members == trail.positions()
-    and members.first() == seed
+    and members.first() == source
     and queue == trail.nodes[trail.expanded..]
 }
 
-spec fn Scout.is_searching(self, slider: Slider, seed: Arrangement) -> Bool {
-  is_search(@trail, slider, seed, @members, @queue) and @can_find_members()
+spec fn Scout.is_searching(self, slider: Slider, source: Arrangement) -> Bool {
+  is_search(@trail, slider, source, @members, @queue) and @can_find_members()
 }
 
 spec fn first_trail(node: Node) -> Trail {
@@ -114,7 +114,7 @@ proof fn setting_out(slider: Slider, node: Node) {
 proof fn going_on(
   trail: Trail,
   slider: Slider,
-  seed: Arrangement,
+  source: Arrangement,
   count: Size,
   neighbors: [Node],
   fresh: [u32],
@@ -122,7 +122,7 @@ proof fn going_on(
   queue: [Node],
 ) {
   require trail.is_sound(slider, :steps),
-    is_search(trail, slider, seed, trail.positions(), trail.nodes[trail.expanded..]),
+    is_search(trail, slider, source, trail.positions(), trail.nodes[trail.expanded..]),
     0 < count <= trail.size() - trail.expanded
   require slider.is_expansion(
     :steps,
@@ -134,7 +134,7 @@ proof fn going_on(
   claim is_search(
     trail.extended(trail.expanded + count, 1, neighbors, fresh),
     slider,
-    seed,
+    source,
     members,
     queue,
   )
