@@ -25,11 +25,9 @@ None.
 These are the ones that neither SPEC.md nor README.md gives.
 
 ### Blocks and drawings
-- A move may go around corners, as published pars count it. One block moves at a time, so blocks
-  that could only slide together are stuck.
+- One block moves at a time, so blocks that could only slide together are stuck.
 - Two blocks have the same shape only if they lie the same way, and a mirror image of an arrangement
   is another arrangement.
-- A block's cells have to be joined by their sides, and the goal has to repeat the tray's walls.
 - Of a drawing's mistakes, an unequal indent is named first, at the first row that differs from the
   top one. A row of walls counts. Headings, blank lines, comments and space after a row don't.
 
@@ -48,8 +46,8 @@ These are the ones that neither SPEC.md nor README.md gives.
 ### The limits
 - `--survey-limit` counts the arrangements of every search, even one that gives up, and each new
   search of the same family. So one huge family can use it all before any small one is begun, and a
-  lower `--family-limit` doesn't always help. It's also a separate limit on the dead ends in laying
-  out the blocks, but only if the seeds have no catalog.
+  lower `--family-limit` doesn't always help. Dead ends in laying out the blocks are counted apart
+  from those arrangements, and only if the seeds have no catalog.
 - If any family is incomplete, even one that couldn't be solved, or the run is cut short, the
   puzzle's hardest par is reported as unknown. The finished families still get their starts.
 - One huge family may be listed as incomplete more than once, if it was entered at places too far
@@ -57,18 +55,18 @@ These are the ones that neither SPEC.md nor README.md gives.
 
 ### Finding a goal
 - Comments under `goal:` count as nothing, but a drawing there that's all walls is refused.
-- A shape is tried in each place that's on the floor and clear of the drawn goal's blocks, even where
-  the other blocks can't be packed around it.
+- A shape is tried in each place that's on the floor and clear of the drawn goal's blocks, even
+  where the other blocks can't be packed around it.
 - A flip counts only if it leaves the walls as they were, and each shape has as many blocks as its
   mirror image has. Whole goals are then compared, by shape and place. Labels, a frame of walls and
   where the tray's blocks are drawn don't matter.
-- Of the goals that mirror one another and that `--blocks` asked for, only the first in the order for
-  ties is run, even if its run is unfinished. The others count as mirrored, and not as tried or
+- Of the goals that mirror one another and that `--blocks` asked for, only the first in the order
+  for ties is run, even if its run is unfinished. The others count as mirrored, and not as tried or
   unfinished.
 - The drawn goal's blocks keep their labels. The added one takes its shape's first label that the
   drawn goal doesn't use: digits, then capitals, then small letters.
-- In `--blocks`, any label of a shape stands for it, and repeats don't matter. Of several labels that
-  aren't in the tray, the first is named.
+- In `--blocks`, any label of a shape stands for it, and repeats don't matter. Of several labels
+  that aren't in the tray, the first is named.
 - A goal whose run shows no start has no par and isn't listed. It still counts as tried, and if its
   run is unfinished, it counts as unfinished and makes the best goal's par unknown.
 - Higher pars come first, finished or not. Ties go by the added block's cells, listed in reading

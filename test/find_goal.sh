@@ -3,7 +3,7 @@
 # as it's listed and in each mirror.
 set -eu
 . "$(dirname "$0")/helpers.sh"
-sed '/^goal:/,$d' "$(dirname "$0")/../puzzles/klotski.txt" > tray
+cp "$(dirname "$0")/../puzzles/klotski_tray.txt" tray
 
 "$PROGRAM" tray --find-goal --goals 63 > found
 expect_line found 'Goals tried:  20'
