@@ -146,6 +146,7 @@ fn Walk.new(course: Course) -> Walk {
   walk.waiting.push(Waiting { par: course.pars[0], number: 0 }, is_nearer)
   proof beginning(course, walk)
   for done, source in course.sources {
+    // The walk has met each source so far, on the path or off it.
     invariant every i in 0..done { walk.has_met(course, course.sources[i]) }
 
     proof setting_out(course, walk, source)

@@ -70,6 +70,8 @@ simd fn Catalog.number_group(self, count: Size, edit abacus: Abacus, edit out: L
 
   for i in 0..count {
     invariant out.size == old out.size + i and (old out).is_prefix_of(out)
+
+    // With no block left, each lane's link holds its arrangement's number.
     invariant every j in 0..i { out[old out.size + j] == @number(loose.position(j)) }
 
     out.push(Int(abacus.links[i] >> row_bits))

@@ -157,7 +157,6 @@ pub fn Distances.par_of(self, puzzle: Puzzle, member: Arrangement) -> Size {
   while not puzzle.is_solved(position) {
     invariant @members.has(position) and @true_par(position) == whole - par
 
-    proof having_a_mark(self, position)
     mark = @visited.mark_of(position)
     nearer = @last_marked(neighbors_of(puzzle, @metric, position), mark_before(mark))
       else panic("an arrangement gets its par from a neighbor whose par is one less")

@@ -45,7 +45,10 @@ pub fn without_mirrors(puzzle: Puzzle, additions: [Block]) -> List<Block> {
   flips = symmetries(puzzle)
   var kept = List<Block>()
   for done, added in additions {
+    // What's kept comes from the additions so far.
     invariant kept.size <= done and every other in kept { additions.has(other) }
+
+    // One is only kept if it mirrors none of the others.
     invariant are_unmirrored(puzzle, flips, kept)
 
     if not mirrors_any(puzzle, flips, added, kept) { kept.push(added) }

@@ -178,7 +178,6 @@ pub fn Search.new(edit atlas: Atlas, plan: Plan, sources: [Arrangement], min_siz
   claim result.findings.trail.starts_from(sources) and result.findings.size_before == 0
 
   var search = Search { plan }
-  proof beginning(atlas.slider, plan, search.findings)
   search.findings.use_catalog(edit atlas, plan, min_size)
   var done: Size = 0
   while done < sources.size {

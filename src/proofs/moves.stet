@@ -110,8 +110,14 @@ proof fn entering(puzzle: Puzzle, outline: Cells, empty: Cells, from: Cell, to: 
   last = 63 - outline.leading_zeros()
   prove has(outline, last)
     and every cell in 0..64 { cell <= last or not has(outline, cell) } by bits
+
+  // The block's front cell is its first or its last.
   front = if to < from { 0 } else { last }
+
+  // It enters a cell that the block didn't cover.
   prove has(outline <<% to, front + to) and not has(outline <<% from, front + to)
+
+  // So the block was beside an empty cell.
   being_beside(puzzle, empty, front + from)
 }
 

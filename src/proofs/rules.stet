@@ -182,7 +182,6 @@ pub proof fn adjacent_cells(puzzle: Puzzle, cells: Cells) {
   } by {
     width = puzzle.grid.width
     prove if b > 0 and b % width != 0 { are_adjacent(puzzle, b - 1, b) }
-    prove if b >= width { are_adjacent(puzzle, b - width, b) }
   }
 }
 

@@ -375,19 +375,6 @@ proof fn keeping(before: Findings, after: Findings, batch: Batch, sifted: Batch)
   claim after.has_sifted_one(before, batch, sifted)
 }
 
-proof fn beginning(slider: Slider, plan: Plan, findings: Findings) {
-  require findings.trail == Trail.empty(has_layers: true),
-    findings.size == 0,
-    findings.depth == 0,
-    findings.size_before == 0
-  require findings.deepest_count == 0, findings.deepest.is_empty(), findings.latest.is_empty()
-  require findings.visited.is_for(slider.puzzle, plan.mark_width()),
-    every position: Arrangement { findings.visited.at(position) == 0 }
-  claim findings.are_true(slider, plan)
-
-  trails.beginning(slider, plan.metric, has_layers: true)
-}
-
 proof fn renumbering(before: Visited, after: Visited, puzzle: Puzzle, plan: Plan, trail: Trail) {
   require marks_trail(before, puzzle, plan, trail), after.is_for(puzzle, plan.mark_width())
   require every position: Arrangement {

@@ -449,10 +449,6 @@ proof fn listing_a_mover(
   require slider.are_targets(metric, nodes[mover.index], mover.anchor, mover.targets)
   require longer == if mover.targets != 0 { listed + [mover] } else { listed }
   claim slider.lists_movers(metric, nodes, picks[..at + 1], longer)
-
-  prove every j in 0..listed.size {
-    longer[j] == listed[j] and (listed[j].index, listed[j].anchor) < (mover.index, mover.anchor)
-  }
 }
 
 proof fn listing_all_movers(

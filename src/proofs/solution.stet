@@ -111,7 +111,6 @@ proof fn following_steps(puzzle: Puzzle, shape: Int, room: Cells, move: [Step], 
   decreases count
   claim rules.can_travel(puzzle, shape, room, move[0].from, move[count - 1].to)
 
-  rules.traveling(puzzle, shape, room, move[0].from)
   if count > 1 { following_steps(puzzle, shape, room, move, count - 1) }
 }
 
@@ -128,9 +127,6 @@ pub proof fn playing(puzzle: Puzzle, metric: Metric, start: Arrangement, moves: 
 
   if moves.last() is some(last) {
     earlier = moves[..moves.size - 1]
-    prove every i in 0..moves.size {
-      after_moves(start, earlier, i) == after_moves(start, moves, i)
-    }
 
     playing(puzzle, metric, start, earlier)
     (path, before) = (positions_of(start, earlier), after_moves(start, moves, moves.size - 1))

@@ -100,8 +100,6 @@ proof fn excusing(
   (puzzle, slide) = (slider.puzzle, slides[m])
   i = trail.expanded + slide.index
   (parent, next) = (trail.nodes[i], slid(puzzle, children[m].position(), a, b))
-  prove after.nodes[i] == parent
-    and slider.is_child(metric, parent, slide.from, slide.to, children[m])
   prove slider.may_sleep(metric, parent, slide.from, a, b, next)
   if next != parent.position() and not is_neighbor(puzzle, metric, parent.position(), next) {
     other = slid(puzzle, parent.position(), a, b)
@@ -258,7 +256,6 @@ proof fn adding_a_child(
   prove after.nodes[i] == children[m]
     and after.nodes[parent] == trail.nodes[parent]
     and after.depths[parent] == trail.depths[parent]
-  placing(trail, after, end, depth, children, fresh, m, i)
   prove every a in 0..64 {
     every b in 0..64 {
       if can_slide(slider.puzzle, metric, children[m].position(), a, b)
